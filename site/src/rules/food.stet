@@ -1,0 +1,31 @@
+// A kind of food that came on the truck, and where its items have gone.
+import ./diet { Diet, Ingredient, forbids }
+
+pub table Group | label: Str   | emoji: Str {
+  protein       | "Protein"    | "🍗"
+  grains        | "Grains"     | "🌾"
+  vegetables    | "Vegetables" | "🥕"
+  fruit         | "Fruit"      | "🍎"
+  dairy         | "Dairy"      | "🥛"
+}
+
+pub const max_stock = 99_999
+
+// An item is whatever is handed over in one piece, such as a can, a loaf or a bag of apples.
+pub type Count = Int where it >= 0
+pub type Stock = Int where 0 <= it <= max_stock, "Enter a whole number from 0 to 99,999."
+
+pub data Label { name: Text, emoji: Text, contains: List<Ingredient> = [] }
+
+pub data Food {
+  key id: Int,
+  label: Label,
+  left: Count,
+  given: Count = 0,
+  // How many times an item was offered and turned down. Those items are still counted in `left`.
+  declined: Count = 0,
+}
+
+pub fn Food.suits(self, diet: Diet) -> Bool {
+  not @label.contains.any(ingredient => forbids(diet, ingredient))
+}

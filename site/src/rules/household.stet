@@ -1,0 +1,33 @@
+// A household in line, and what it will and won't take.
+import ./diet { Diet, forbids }
+import ./food { Count, Food }
+
+pub const max_people = 99
+
+pub type People = Int where 1 <= it <= max_people, "Enter a whole number from 1 to 99."
+pub type Ticket = Int where it >= 1
+
+pub data Household {
+  key ticket: Ticket,
+  people: People,
+  diets: List<Diet> = [],
+  // The ids of the foods that it has turned down. It's offered substitutes for them.
+  declined: List<Int> = [],
+  // For a food that it wants fewer of, the most that it will take. It wants no substitute.
+  limits: Map<Int, Count> = Map(),
+}
+
+pub fn Household.can_eat(self, food: Food) -> Bool {
+  claim result == every diet in @diets {
+    every ingredient in food.label.contains { not forbids(diet, ingredient) }
+  }
+
+  @diets.all(diet => food.suits(diet))
+}
+
+pub fn Household.accepts(self, food: Food) -> Bool { @can_eat(food) and not @declined.has(food.id) }
+
+// If this is false, there's nothing among these foods that could be set aside for it.
+pub fn Household.accepts_any(self, foods: [Food]) -> Bool {
+  foods.any(food => food.left > 0 and @accepts(food))
+}
