@@ -1,0 +1,61 @@
+// The ladder of rates that a food group can be handed out at. A rate turns a household's size into
+// a whole number of items. One rung is the group's basic share, and the rungs above it give extras.
+import ./food { Count, Group }
+import ./household { Household, People }
+
+// `turns` is how many households in every four get anything. It's under four only when there's less
+// than an item for each household, and taking turns is all that gets some to the end of the line.
+// A rate with no `people` is the same for a household of any size.
+pub table Rate  | label: Str                  | turns: Int | items: Int | people: Int? {
+  one_in_four   | "1 for every 4th household" | 1          | 1          | none
+  one_in_two    | "1 for every 2nd household" | 2          | 1          | none
+  three_in_four | "1 for 3 households in 4"   | 3          | 1          | none
+  per_household | "1 per household"           | 4          | 1          | none
+  per_four      | "1 per 4 people"            | 4          | 1          | 4
+  per_three     | "1 per 3 people"            | 4          | 1          | 3
+  per_two       | "1 per 2 people"            | 4          | 1          | 2
+  two_per_three | "2 per 3 people"            | 4          | 2          | 3
+  per_person    | "1 per person"              | 4          | 1          | 1
+  three_per_two | "3 per 2 people"            | 4          | 3          | 2
+  two_each      | "2 per person"              | 4          | 2          | 1
+  three_each    | "3 per person"              | 4          | 3          | 1
+}
+
+pub const full_turns = 4
+
+// A basic share leaves no household out.
+pub type Basic = Rate where it.turns == full_turns
+
+pub fn Rate.is_above(self, other: Rate) -> Bool { Int(self) > Int(other) }
+
+// What a household of this size gets when it's its turn. A part of an item is rounded up.
+pub fn Rate.items_for(self, people: People) -> Count {
+  claim result >= 1
+
+  if @people is some(sharing) { (people * @items).ceil_div(sharing) } else { @items }
+}
+
+pub fn Rate.portion(self, household: Household, group: Group) -> Count {
+  claim if @turns == full_turns { result >= 1 }
+
+  if place_in_turn(household, group) < @turns { @items_for(household.people) } else { 0 }
+}
+
+// Tickets are ranked 0, 2, 1, 3, so that the turns are evenly spaced at every rate. Each group
+// starts at another ticket, so that it isn't the same households that go without everything.
+fn place_in_turn(household: Household, group: Group) -> Int {
+  match (household.ticket % full_turns + Int(group)) % full_turns {
+    0 => 0
+    1 => 2
+    2 => 1
+    else => 3
+  }
+}
+
+pub proof fn a_higher_rate_never_gives_less(low: Rate, high: Rate, home: Household, group: Group) {
+  claim if high.is_above(low) { high.portion(home, group) >= low.portion(home, group) }
+}
+
+pub proof fn a_larger_household_never_gets_less(rate: Rate, few: People, many: People) {
+  claim if many > few { rate.items_for(many) >= rate.items_for(few) }
+}
