@@ -31,3 +31,8 @@ pub fn Household.accepts(self, food: Food) -> Bool { @can_eat(food) and not @dec
 pub fn Household.accepts_any(self, foods: [Food]) -> Bool {
   foods.any(food => food.left > 0 and @accepts(food))
 }
+
+// How many it takes when it's offered this many.
+pub fn Household.takes(self, food: Food, offered: Count) -> Count {
+  min(offered, @limits.get(food.id) else offered)
+}

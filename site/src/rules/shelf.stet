@@ -1,0 +1,121 @@
+// One food group's stock, and what it suggests for the household at the table.
+import ./food { Count, Food, Group }
+import ./household { Household }
+import ./rate { Basic, Rate }
+import ./reserve { Reserve, set_aside }
+
+pub data Shelf {
+  key group: Group,
+  foods: List<Food> = [],
+  // What every household should get, if the truck allows.
+  basic: Basic,
+  // What's being handed out now.
+  rate: Rate,
+}
+
+pub fn Shelf.left(self) -> Int { @foods.sum(food => food.left) }
+
+pub fn Shelf.given(self) -> Int { @foods.sum(food => food.given) }
+
+pub fn Shelf.basic_share(self, household: Household) -> Count { @basic.portion(household, @group) }
+
+pub fn Shelf.portion(self, household: Household) -> Count { @rate.portion(household, @group) }
+
+// What has to be set aside for a waiting household before anyone gets extras. That's its whole
+// basic share, unless nothing that it accepts is left, so that holding food back couldn't help it.
+pub fn Shelf.owed(self, household: Household) -> Count {
+  if household.accepts_any(@foods) { @basic_share(household) } else { 0 }
+}
+
+// Divides the shelf between the household at the table, which is the result's first, and the others
+// who are waiting.
+pub fn Shelf.plan(self, household: Household, others: [Household]) -> Reserve {
+  claim identical(result.foods, @foods) and identical(result.line, [household] + others)
+  claim result.held[0].sum() <= @portion(household)
+
+  // Extras are suggested only after the basic share for everyone already waiting is set aside.
+  claim if result.held[0].sum() > @basic_share(household) {
+    every place, other in others { result.held[place + 1].sum() >= @owed(other) }
+  }
+
+  var line: List<Household> = [household]
+  line.extend(others)
+  shares: List<Count> = line.map(each => min(@portion(each), @basic_share(each)))
+  var reserve = set_aside(@foods, line, shares)
+
+  count = if @covers(reserve, others) { @portion(household) } else { reserve.held[0].sum() }
+  reserve.pack(0, count)
+  reserve
+}
+
+fn Shelf.covers(self, reserve: Reserve, others: [Household]) -> Bool {
+  for place, other in others {
+    if reserve.held[place + 1].sum() < @owed(other) { return false }
+  }
+
+  true
+}
+
+// How many of each food go in the household's bag.
+pub fn Shelf.suggest(self, household: Household, others: [Household]) -> List<Count> {
+  claim result.size == @foods.size
+
+  // A portion never exceeds what remains.
+  claim every at, food in @foods { result[at] <= food.left }
+
+  // Nothing in the bag, and so no substitute, breaks a restriction or has been declined.
+  claim every at, food in @foods { result[at] == 0 or household.accepts(food) }
+
+  // The bag takes nothing that the plan has set aside for someone else.
+  claim every at in 0..@foods.size { result[at] <= @plan(household, others).held[0][at] }
+
+  // Extras never leave the table with too little for the people who are standing in line.
+  claim if result.sum() > @basic_share(household) {
+    @left() - result.sum() >= others.sum(other => @owed(other))
+  }
+
+  reserve = @plan(household, others)
+  bag = List<Count>.filled_by(@foods.size, at => household.takes(@foods[at], reserve.held[0][at]))
+  prove bag.sum() <= reserve.held[0].sum()
+  proof if bag.sum() > @basic_share(household) { shares_add_up(self, reserve.held[1..], others) }
+  bag
+}
+
+// If each household has what it's owed set aside, so does the line as a whole.
+proof fn shares_add_up(shelf: Shelf, held: [List<Count>], line: [Household]) {
+  require held.size == line.size
+  require every place, household in line { held[place].sum() >= shelf.owed(household) }
+  claim held.sum(row => row.sum()) >= line.sum(household => shelf.owed(household))
+
+  if line.size > 0 { shares_add_up(shelf, held[1..], line[1..]) }
+}
+
+// What the household would have been offered if it had turned nothing down.
+pub fn Shelf.first_offer(self, household: Household, others: [Household]) -> List<Count> {
+  claim result.size == @foods.size
+
+  @suggest(Household { ..household, declined: [], limits: Map() }, others)
+}
+
+// Takes the suggested bag off the shelf, and returns how many items that was.
+pub fn Shelf.hand_out(edit self, household: Household, others: [Household]) -> Count {
+  spec bag = old @suggest(household, others)
+  claim result == bag.sum() and identical(self, Shelf { ..old self, foods: @foods })
+
+  // Only what's in the bag leaves the stock, so whatever was declined is there for the next.
+  claim @foods.size == old @foods.size
+  claim every at, before in old @foods {
+    @foods[at].left == before.left - bag[at] and @foods[at].given == before.given + bag[at]
+  }
+
+  claim @given() == old @given() + result
+
+  (offered, taken) = (@first_offer(household, others), @suggest(household, others))
+  for at in 0..@foods.size {
+    @foods[at].left -= taken[at]
+    @foods[at].given += taken[at]
+    @foods[at].declined += max(0, offered[at] - taken[at])
+  }
+
+  taken.sum()
+}
