@@ -1,0 +1,50 @@
+import ./helpers { food_of, home }
+
+fn beans(left: Count, rate: Rate = :per_two) -> Shelf {
+  Shelf { group: :protein, foods: [food_of(0, "Beans", left)], basic: :per_two, rate }
+}
+
+// These need 48 items at one per household, 64 at one per three, 84 at one per two, 116 at two per
+// three, 148 at one per person and 232 at three per two.
+const coming = Crowd { waiting: [], to_come: 48 }
+
+test "a fresh rate is the basic share if that will last, and extras need room to spare" {
+  expect fresh_rate(beans(83), coming) == :per_three
+  expect fresh_rate(beans(84), coming) == :per_two
+  expect fresh_rate(beans(150), coming) == :per_two
+  expect fresh_rate(beans(151), coming) == :two_per_three
+  expect fresh_rate(beans(24), coming) == :one_in_two
+  expect fresh_rate(beans(9999), coming) == :three_per_two
+}
+
+test "a rate stays put through a wide swing" {
+  for left in 72..=150 { expect next_rate(beans(left), coming, true) == :per_two }
+}
+
+test "a rate that won't last comes down at once, and as far as it has to" {
+  expect next_rate(beans(71), coming, false) == :per_three
+  expect next_rate(beans(48), coming, false) == :per_household
+}
+
+test "extras wait until the rate has settled, but a basic share doesn't" {
+  expect next_rate(beans(151), coming, false) == :per_two
+  expect next_rate(beans(151), coming, true) == :two_per_three
+  expect next_rate(beans(151, rate: :per_household), coming, false) == :per_two
+  expect next_rate(beans(90, rate: :per_household), coming, false) == :per_household
+}
+
+test "the last household isn't sent away with less than is there" {
+  last = Crowd { waiting: [home(1, 8)], to_come: 0 }
+  expect next_rate(beans(3, rate: :one_in_four), last, false) == :per_three
+}
+
+test "a new rate isn't changed again until something else changes" (
+  left: u8,
+  rate: Rate,
+  to_come: u8,
+  is_settled: Bool,
+) {
+  crowd = Crowd { waiting: [home(1, 2), home(2, 5), home(3, 1)], to_come }
+  first = next_rate(beans(left, rate: rate), crowd, is_settled)
+  expect next_rate(beans(left, rate: first), crowd, is_settled) == first
+}
