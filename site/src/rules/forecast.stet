@@ -1,11 +1,9 @@
 // Who is likely still to come, and how much food they and the line will need.
 import ./food { Count }
-import ./household { Household, People }
+import ./household { Household, Minute, People }
 import ./rate { Rate, full_turns }
 import ./shelf { Shelf }
 
-// Time is counted in whole minutes since the line opened.
-pub type Minute = Int where it >= 0
 pub type Turnout = Int where 1 <= it <= 9999, "Enter a whole number from 1 to 9,999."
 pub type Length = Int where 1 <= it <= 1440, "Enter a whole number of minutes, from 1 to 1,440."
 

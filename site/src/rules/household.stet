@@ -7,10 +7,14 @@ pub const max_people = 99
 pub type People = Int where 1 <= it <= max_people, "Enter a whole number from 1 to 99."
 pub type Ticket = Int where it >= 1
 
+// Time is counted in whole minutes since the line opened.
+pub type Minute = Int where it >= 0
+
 pub data Household {
   key ticket: Ticket,
   people: People,
   diets: List<Diet> = [],
+  arrived: Minute = 0,
   // The ids of the foods that it has turned down. It's offered substitutes for them.
   declined: List<Int> = [],
   // For a food that it wants fewer of, the most that it will take. It wants no substitute.

@@ -100,7 +100,8 @@ pub fn Shelf.first_offer(self, household: Household, others: [Household]) -> Lis
 // Takes the suggested bag off the shelf, and returns how many items that was.
 pub fn Shelf.hand_out(edit self, household: Household, others: [Household]) -> Count {
   spec bag = old @suggest(household, others)
-  claim result == bag.sum() and identical(self, Shelf { ..old self, foods: @foods })
+  claim result == bag.sum()
+  claim identical(self, Shelf { ..old self, foods: @foods })
 
   // Only what's in the bag leaves the stock, so whatever was declined is there for the next.
   claim @foods.size == old @foods.size
@@ -108,7 +109,8 @@ pub fn Shelf.hand_out(edit self, household: Household, others: [Household]) -> C
     @foods[at].left == before.left - bag[at] and @foods[at].given == before.given + bag[at]
   }
 
-  claim @given() == old @given() + result
+  claim gave_only_accepted(old self, self, household)
+  claim @foods.sum(food => food.given) == (old @foods).sum(food => food.given) + result
 
   (offered, taken) = (@first_offer(household, others), @suggest(household, others))
   for at in 0..@foods.size {
@@ -118,4 +120,10 @@ pub fn Shelf.hand_out(edit self, household: Household, others: [Household]) -> C
   }
 
   taken.sum()
+}
+
+pub spec fn gave_only_accepted(before: Shelf, after: Shelf, household: Household) -> Bool {
+  after.foods.size == before.foods.size and every at, food in before.foods {
+    after.foods[at].left == food.left or household.accepts(food)
+  }
 }

@@ -1,0 +1,218 @@
+// One day's distribution: the shelves, the line, and the record of who got what.
+import ./diet { Diet }
+import ./food { Count, Food, Group, Label, Stock }
+import ./forecast { Crowd, Outlook, households_to_come }
+import ./household { Household, Minute, People, Ticket }
+import ./rate { Basic, Rate }
+import ./shelf { Shelf, gave_only_accepted }
+import ./steady { fresh_rate, next_rate, steady_households }
+
+pub type Phase = setting_up | open | closed
+pub type Refusal = not_open | not_in_line | no_such_food | already_given
+
+// `items` has a count for each shelf, and `basic_share` is what a full basic bag would have held.
+pub data Visit { household: Household, items: List<Count>, basic_share: Count }
+
+// `served` is how many households had been served when the rate changed.
+pub data RateChange { group: Group, from: Rate, to: Rate, served: Count }
+
+pub type Day {
+  pub readonly phase: Phase = :setting_up,
+  pub readonly outlook: Outlook = Outlook {},
+  pub readonly shelves: List<Shelf>,
+  pub readonly line: List<Household> = [],
+  pub readonly visits: List<Visit> = [],
+  // The households that left without being served.
+  pub readonly gone: List<Household> = [],
+  pub readonly changes: List<RateChange> = [],
+  pub readonly last_ticket: Count = 0,
+  last_food_id: Count = 0,
+}
+  claim @shelves.size == Group.all.size
+  claim every at, shelf in @shelves { Int(shelf.group) == at }
+  // Every household that took a ticket is waiting, was served or has left.
+  claim @last_ticket == @line.size + @visits.size + @gone.size
+  // The households received just what the shelves gave out.
+  claim every visit in @visits { visit.items.size == @shelves.size }
+  claim every at, shelf in @shelves {
+    shelf.foods.sum(food => food.given) == @visits.sum(visit => visit.items[at])
+  }
+
+table usual_basic(group: Group) -> Basic {
+  :protein or :grains or :vegetables => :per_two
+  :fruit or :dairy                   => :per_three
+}
+
+pub fn Day.new() -> Day {
+  Day {
+    shelves: Group.all.map(group => Shelf {
+      group,
+      basic: usual_basic(group),
+      rate: usual_basic(group),
+    }),
+  }
+}
+
+pub fn Day.shelf(self, group: Group) -> read Shelf { @shelves[Int(group)] }
+
+pub fn Day.arrivals(self) -> List<Household> {
+  @visits.map(visit => visit.household) + @gone + @line
+}
+
+pub fn Day.crowd(self, now: Minute) -> Crowd {
+  arrivals = @arrivals()
+  to_come = households_to_come(@outlook, arrivals.map(home => home.arrived), now)
+  Crowd { waiting: @line, to_come, sizes: arrivals.map(home => home.people) }
+}
+
+// Everyone in line but the household at this place.
+pub fn Day.others(self, place: Size) -> List<Household> {
+  require place < @line.size
+  claim identical(result, @line.without(place))
+
+  var others = copy @line
+  others.remove(place)
+  others
+}
+
+pub fn Day.open(edit self) { @phase = :open }
+
+pub fn Day.close(edit self) { @phase = :closed }
+
+pub fn Day.set_outlook(edit self, outlook: Outlook, now: Minute) {
+  @outlook = outlook
+  @review(now, news_for: Group.all)
+}
+
+// Puts a household at the end of the line.
+pub fn Day.arrive(edit self, people: People, diets: [Diet], now: Minute) {
+  if @phase != :open { fail Refusal.not_open }
+
+  @last_ticket += 1
+  @line.push(Household { ticket: @last_ticket, people, diets, arrived: now })
+  @review(now)
+}
+
+// Corrects a waiting household's size or restrictions, or records what it declines.
+pub fn Day.revise(edit self, ticket: Ticket, now: Minute, change: fn(edit Household)) {
+  place = @place_of(ticket)
+  change(edit @line[place])
+  @review(now)
+}
+
+pub fn Day.leave(edit self, ticket: Ticket, now: Minute) {
+  place = @place_of(ticket)
+  @gone.push(@line.remove(place))
+  @review(now)
+}
+
+// Gives a household the bag that's suggested for it.
+pub fn Day.serve(edit self, ticket: Ticket, now: Minute) {
+  claim succeeds == (old @phase == :open and (old @line).any(home => home.ticket == ticket))
+  claim if fails { identical(self, old self) }
+
+  // Nothing leaves the shelves that the household with this ticket can't eat, or has declined.
+  claim if succeeds and @visits.last() is some(visit) {
+    visit.household.ticket == ticket
+      and (old @line).has(visit.household)
+      and every at, shelf in old @shelves {
+        gave_only_accepted(shelf, @shelves[at], visit.household)
+      }
+  }
+
+  place = @place_of(ticket)
+  (household, others) = (copy @line[place], @others(place))
+  basic_share = @shelves.sum(shelf => shelf.basic_share(household))
+
+  var items = List<Count>()
+  for at in 0..@shelves.size {
+    invariant items.size == at and @shelves.size == old @shelves.size
+    invariant every each, shelf in @shelves {
+      shelf.foods.sum(food => food.given)
+        == @visits.sum(visit => visit.items[each]) + if each < at { items[each] } else { 0 }
+    }
+
+    invariant every each, shelf in old @shelves {
+      if each < at {
+        gave_only_accepted(shelf, @shelves[each], household)
+      } else {
+        identical(shelf, @shelves[each])
+      }
+    }
+
+    items.push(@shelves[at].hand_out(household, others))
+  }
+
+  @visits.push(Visit { household, items, basic_share })
+  @line = others
+  @review(now)
+}
+
+fn Day.place_of(self, ticket: Ticket) -> Size {
+  if @phase != :open { fail Refusal.not_open }
+  @line.find_where(home => home.ticket == ticket) else fail Refusal.not_in_line
+}
+
+pub fn Day.add_food(edit self, group: Group, label: Label, left: Stock, now: Minute) {
+  @last_food_id += 1
+  @shelves[Int(group)].foods.push(Food { id: @last_food_id, label, left })
+  @review(now, news_for: [group])
+}
+
+// Corrects a food's label, or its count after a recount or a second delivery.
+pub fn Day.revise_food(edit self, group: Group, id: Int, label: Label, left: Stock, now: Minute) {
+  edit foods = @shelves[Int(group)].foods
+  at = foods.find_where(food => food.id == id) else fail Refusal.no_such_food
+  foods[at].label = label
+  foods[at].left = left
+  @review(now, news_for: [group])
+}
+
+// A food that anyone has been given stays, since it's part of the day's totals.
+pub fn Day.remove_food(edit self, group: Group, id: Int, now: Minute) {
+  edit foods = @shelves[Int(group)].foods
+  at = foods.find_where(food => food.id == id) else fail Refusal.no_such_food
+  if foods[at].given > 0 { fail Refusal.already_given }
+  foods.remove(at)
+  @review(now, news_for: [group])
+}
+
+pub fn Day.set_basic(edit self, group: Group, basic: Basic, now: Minute) {
+  @shelves[Int(group)].basic = basic
+  @set_rate(group, fresh_rate(@shelf(group), @crowd(now)))
+}
+
+// Reconsiders each rate. Only a volunteer's step calls this, and never the clock, so a bag doesn't
+// change by itself while it's being packed. News, such as a delivery, can raise a rate at once.
+fn Day.review(edit self, now: Minute, news_for: [Group] = []) {
+  crowd = @crowd(now)
+  for group in Group.all {
+    rate = if @phase == :setting_up {
+      fresh_rate(@shelf(group), crowd)
+    } else {
+      next_rate(@shelf(group), crowd, news_for.has(group) or @is_settled(group, crowd))
+    }
+
+    @set_rate(group, rate)
+  }
+}
+
+pub fn Day.last_change(self, group: Group) -> RateChange? {
+  @changes.last_where(change => change.group == group)
+}
+
+fn Day.is_settled(self, group: Group, crowd: Crowd) -> Bool {
+  served_since = @visits.size - (@last_change(group)?.served else 0)
+  @visits.is_empty() or min(served_since, crowd.size()) >= steady_households
+}
+
+// It only counts as a change once someone has been served.
+fn Day.set_rate(edit self, group: Group, to: Rate) {
+  from = @shelf(group).rate
+  if to == from { return }
+
+  @shelves[Int(group)].rate = to
+  if not @visits.is_empty() {
+    @changes.push(RateChange { group, from, to, served: @visits.size })
+  }
+}

@@ -1,0 +1,71 @@
+fn label(name: Str) -> Label { Label { name, emoji: "" } }
+
+// An open day with only beans, whose line is closed, so that nobody is forecast.
+fn bean_day(beans: Stock, sizes: [People]) -> Day {
+  var day = Day()
+  day.add_food(:protein, label("Beans"), beans, 0)
+  day.open()
+  for people in sizes { day.arrive(people, [], 0) }
+  day.set_outlook(Outlook { is_line_closed: true }, 0)
+  day
+}
+
+fn beans_given(day: Day) -> List<Count> { day.visits.map(visit => visit.items[0]) }
+
+test "a short truck is stretched to the end of the line" {
+  var day = bean_day(8, [6, 6, 6, 6])
+  for ticket in 1..=4 { day.serve(ticket, 1) }
+  expect beans_given(day) == [2, 2, 2, 2]
+  expect day.changes.is_empty()
+}
+
+test "a line that grows brings the rate down, and the change is recorded" {
+  var day = bean_day(9, [6, 6, 6])
+  day.serve(1, 1)
+  day.arrive(6, [], 2)
+  for ticket in 2..=4 { day.serve(ticket, 3) }
+  expect beans_given(day) == [3, 2, 2, 2]
+  expect day.changes == [RateChange { group: :protein, from: :per_two, to: :per_three, served: 1 }]
+}
+
+test "what one household declines goes to those behind it" {
+  var day = bean_day(6, [6, 6, 6])
+  day.revise(1, 0, home => home.declined.push(1))
+  for ticket in 1..=3 { day.serve(ticket, 1) }
+  expect beans_given(day) == [0, 3, 3]
+}
+
+test "a household can be served out of turn, but not twice, or after it has left" {
+  var day = bean_day(6, [2, 4, 6])
+  day.serve(2, 1)
+  day.leave(3, 1)
+  expect day.serve(2, 1) fails :not_in_line
+  expect day.serve(3, 1) fails :not_in_line
+  expect day.line.map(home => home.ticket) == [1]
+  expect beans_given(day) == [2]
+}
+
+test "nobody arrives or is served unless the day is open" {
+  var day = bean_day(6, [2]), unopened = Day()
+  day.close()
+  expect day.serve(1, 1) fails :not_open
+  expect unopened.arrive(2, [], 0) fails :not_open
+}
+
+test "a second delivery raises the rate at once" {
+  var day = bean_day(3, [6, 6, 6])
+  day.serve(1, 1)
+  day.revise_food(:protein, 1, label("Beans"), 12, 2)
+  day.serve(2, 3)
+  expect beans_given(day) == [1, 6]
+}
+
+test "a food can be removed only until some has been given out" {
+  var day = bean_day(6, [2])
+  day.serve(1, 1)
+  day.add_food(:protein, label("Lentils"), 5, 1)
+  day.remove_food(:protein, 2, 1)
+  expect day.remove_food(:protein, 1, 1) fails :already_given
+  expect day.remove_food(:protein, 2, 1) fails :no_such_food
+  expect day.shelf(:protein).foods.map(food => food.id) == [1]
+}
