@@ -206,13 +206,15 @@ fn Day.is_settled(self, group: Group, crowd: Crowd) -> Bool {
   @visits.is_empty() or min(served_since, crowd.size()) >= steady_households
 }
 
-// It only counts as a change once someone has been served.
+// A change is recorded only from a rate that someone was served at.
 fn Day.set_rate(edit self, group: Group, to: Rate) {
-  from = @shelf(group).rate
-  if to == from { return }
-
+  var from = @shelf(group).rate
   @shelves[Int(group)].rate = to
-  if not @visits.is_empty() {
-    @changes.push(RateChange { group, from, to, served: @visits.size })
+
+  served = @visits.size
+  if @changes.find_where(change => change.group == group and change.served == served) is some(at) {
+    from = @changes.remove(at).from
   }
+
+  if to != from and served > 0 { @changes.push(RateChange { group, from, to, served }) }
 }

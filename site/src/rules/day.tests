@@ -28,6 +28,14 @@ test "a line that grows brings the rate down, and the change is recorded" {
   expect day.changes == [RateChange { group: :protein, from: :per_two, to: :per_three, served: 1 }]
 }
 
+test "a change that's reversed before anyone is served leaves no record" {
+  var day = bean_day(9, [6, 6, 6])
+  day.serve(1, 1)
+  day.arrive(6, [], 2)
+  day.leave(4, 2)
+  expect day.shelf(:protein).rate == :per_two and day.changes.is_empty()
+}
+
 test "what one household declines goes to those behind it" {
   var day = bean_day(6, [6, 6, 6])
   day.revise(1, 0, home => home.declined.push(1))

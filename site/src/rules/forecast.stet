@@ -12,10 +12,11 @@ pub data Outlook { households: Turnout = 60, minutes: Length = 120, is_line_clos
 
 // People queue before a pantry opens, so the first arrivals say nothing about the later pace.
 const rush_minutes = 15
-const pace_minutes = 60
 
-// The pace of the last hour, kept up until closing time. Until there has been a whole hour since
-// the opening rush, the volunteers' guess stands in for the rest of it.
+// The volunteers' guess counts for as much as this many minutes of watching people arrive.
+const guess_minutes = 20
+
+// The pace since the opening rush, blended with the guess, and kept up until closing time.
 pub fn households_to_come(outlook: Outlook, arrivals: [Minute], now: Minute) -> Count {
   claim if outlook.is_line_closed or now >= outlook.minutes { result == 0 }
 
@@ -26,11 +27,10 @@ pub fn households_to_come(outlook: Outlook, arrivals: [Minute], now: Minute) -> 
   guessed = max(outlook.households - in_rush, outlook.households / 4)
   if now < rush_minutes { return guessed }
 
-  watched = min(now - rush_minutes, pace_minutes)
-  seen = arrivals.count(minute => minute >= now - watched)
+  (watched, seen) = (now - rush_minutes, arrivals.size - in_rush)
   span = outlook.minutes - rush_minutes
-  pace_by_span = seen * span + guessed * (pace_minutes - watched)
-  (pace_by_span * (outlook.minutes - now)).ceil_div(pace_minutes * span)
+  blended = seen * span + guessed * guess_minutes
+  (blended * (outlook.minutes - now)).ceil_div((watched + guess_minutes) * span)
 }
 
 // These are mixed in with the day's own sizes, so that the first few arrivals don't count too much.
@@ -49,13 +49,13 @@ pub fn Crowd.line_needs(self, shelf: Shelf, rate: Rate) -> Int {
   })
 }
 
-// What the households still to come would need, if `percent` of the forecast came.
-pub fn Crowd.later_needs(self, rate: Rate, percent: Count = 100) -> Count {
+// What this many more households would need, if they're the size of those so far.
+pub fn Crowd.later_needs(self, rate: Rate, households: Count) -> Count {
   sample = typical_sizes + @sizes
   items = sample.sum(people => rate.items_for(people))
-  (@to_come * percent * items * rate.turns).ceil_div(100 * sample.size * full_turns)
+  (households * items * rate.turns).ceil_div(sample.size * full_turns)
 }
 
-pub fn Crowd.needs(self, shelf: Shelf, rate: Rate, percent: Count = 100) -> Int {
-  @line_needs(shelf, rate) + @later_needs(rate, percent: percent)
+pub fn Crowd.needs(self, shelf: Shelf, rate: Rate) -> Int {
+  @line_needs(shelf, rate) + @later_needs(rate, @to_come)
 }

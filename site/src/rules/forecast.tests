@@ -27,9 +27,9 @@ test "an opening line that's longer than the guess doesn't mean that nobody else
 
 test "the day's own pace takes over from the guess" {
   expect households_to_come(outlook, steady_arrivals(2, 45), 45) == 45
-  expect households_to_come(outlook, steady_arrivals(1, 45), 45) == 68
-  expect households_to_come(outlook, steady_arrivals(1, 95), 95) == 40
-  expect households_to_come(outlook, at_opening(20), 75) == 0
+  expect households_to_come(outlook, steady_arrivals(1, 45), 45) == 72
+  expect households_to_come(outlook, steady_arrivals(1, 95), 95) == 36
+  expect households_to_come(outlook, at_opening(20), 75) == 8
 }
 
 test "nobody is expected after closing time, or once the line is closed" {
@@ -47,7 +47,7 @@ test "demand is the line's portions, and an average one for each household to co
   shelf = Shelf { group: :dairy, foods, basic: :per_two, rate: :per_two }
   crowd = Crowd { waiting: [home(1, 5), home(2, 4, diets: [:no_dairy])], to_come: 12 }
   expect crowd.needs(shelf, :per_person) == 5 + 37
-  expect crowd.needs(shelf, :per_household, percent: 50) == 1 + 6
-  expect crowd.later_needs(:one_in_four) == 3
-  expect Crowd { ..crowd, to_come: 13, sizes: [15] }.later_needs(:per_person) == 37 + 15
+  expect crowd.needs(shelf, :per_household) == 1 + 12
+  expect crowd.later_needs(:one_in_four, 12) == 3
+  expect Crowd { ..crowd, sizes: [15] }.later_needs(:per_person, 13) == 37 + 15
 }

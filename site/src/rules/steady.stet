@@ -5,43 +5,54 @@ import ./forecast { Crowd }
 import ./rate { Rate }
 import ./shelf { Shelf }
 
-// These are percentages of the households that are forecast. The gap between them is what stops a
-// rate from going back and forth. The households in line always count in full.
-const keep_percent = 85
-const raise_percent = 130
+// The forecast is allowed to be out by this percentage, and by a few households more.
+const doubt_percent = 25
+const doubt_households = 3
 
 // A rate is worth raising once it has stood for this many households, with as many still to serve.
-pub const steady_households = 10
+pub const steady_households = 12
 
 // However much is over, extras stop this many rungs above the basic share.
 const extra_rungs = 3
 
 const lowest = Rate.one_in_four
 
-fn lasts(shelf: Shelf, crowd: Crowd, rate: Rate, percent: Count) -> Bool {
-  crowd.needs(shelf, rate, percent: percent) <= shelf.left()
+fn doubt(crowd: Crowd) -> Count {
+  if crowd.to_come == 0 { 0 } else { crowd.to_come * doubt_percent / 100 + doubt_households }
 }
 
-fn highest_lasting(shelf: Shelf, crowd: Crowd, percent: Count, up_to: Int) -> Rate {
-  claim result == lowest or (Int(result) <= up_to and lasts(shelf, crowd, result, percent))
+// A rate is kept while it would last through a quiet day, and is raised only to one that would last
+// through a busy day. The gap between the two is what stops it from going back and forth.
+// It's narrower on the quiet side, since the end of the line pays for a rate that's kept too long.
+fn if_quiet(crowd: Crowd) -> Count { max(0, crowd.to_come - doubt(crowd) / 2) }
 
-  Rate.all.last_where(rate => Int(rate) <= up_to and lasts(shelf, crowd, rate, percent)) else lowest
+fn if_busy(crowd: Crowd) -> Count { crowd.to_come + doubt(crowd) }
+
+// Whether there's enough for the whole line, and for `later` more households.
+fn lasts(shelf: Shelf, crowd: Crowd, rate: Rate, later: Count) -> Bool {
+  crowd.line_needs(shelf, rate) + crowd.later_needs(rate, later) <= shelf.left()
+}
+
+fn highest_lasting(shelf: Shelf, crowd: Crowd, later: Count, up_to: Int) -> Rate {
+  claim result == lowest or (Int(result) <= up_to and lasts(shelf, crowd, result, later))
+
+  Rate.all.last_where(rate => Int(rate) <= up_to and lasts(shelf, crowd, rate, later)) else lowest
 }
 
 // The best rate for a shelf with no past to keep to. Only extras need food to spare.
 pub fn fresh_rate(shelf: Shelf, crowd: Crowd) -> Rate {
   claim result == lowest or crowd.line_needs(shelf, result) <= shelf.left()
 
-  generous = highest_lasting(shelf, crowd, raise_percent, Int(shelf.basic) + extra_rungs)
+  generous = highest_lasting(shelf, crowd, if_busy(crowd), Int(shelf.basic) + extra_rungs)
   if generous.is_above(shelf.basic) { return generous }
-  highest_lasting(shelf, crowd, 100, Int(shelf.basic))
+  highest_lasting(shelf, crowd, crowd.to_come, Int(shelf.basic))
 }
 
 // `is_settled` says that the rate has stood long enough for a rise to be worth the disturbance.
 pub fn next_rate(shelf: Shelf, crowd: Crowd, is_settled: Bool) -> Rate {
   // A rate comes down only when it wouldn't last, and goes up only to one that lasts with room.
-  claim if shelf.rate.is_above(result) { not lasts(shelf, crowd, shelf.rate, keep_percent) }
-  claim if result.is_above(shelf.rate) { lasts(shelf, crowd, result, raise_percent) }
+  claim if shelf.rate.is_above(result) { not lasts(shelf, crowd, shelf.rate, if_quiet(crowd)) }
+  claim if result.is_above(shelf.rate) { lasts(shelf, crowd, result, if_busy(crowd)) }
 
   // Until it has settled, a rate rises only to restore the basic share.
   claim if result.is_above(shelf.rate) and not is_settled { not result.is_above(shelf.basic) }
@@ -51,12 +62,12 @@ pub fn next_rate(shelf: Shelf, crowd: Crowd, is_settled: Bool) -> Rate {
   claim result == lowest or shelf.left() == 0 or crowd.line_needs(shelf, result) <= shelf.left()
 
   if shelf.left() == 0 or crowd.size() == 0 { return shelf.rate }
-  if not lasts(shelf, crowd, shelf.rate, keep_percent) {
-    return highest_lasting(shelf, crowd, 100, Int(shelf.rate) - 1)
+  if not lasts(shelf, crowd, shelf.rate, if_quiet(crowd)) {
+    return highest_lasting(shelf, crowd, crowd.to_come, Int(shelf.rate) - 1)
   }
 
   up_to = Int(shelf.basic) + if is_settled { extra_rungs } else { 0 }
-  higher = highest_lasting(shelf, crowd, raise_percent, up_to)
+  higher = highest_lasting(shelf, crowd, if_busy(crowd), up_to)
 
   // Nobody is kept from a basic share, or from the last of the food, just to avoid a change.
   is_urgent = higher == shelf.basic or crowd.to_come == 0

@@ -5,31 +5,32 @@ fn beans(left: Count, rate: Rate = :per_two) -> Shelf {
 }
 
 // These need 48 items at one per household, 64 at one per three, 84 at one per two, 116 at two per
-// three, 148 at one per person and 232 at three per two.
+// three, 148 at one per person and 232 at three per two. A quiet day would have 41 of them, and a
+// busy one 63.
 const coming = Crowd { waiting: [], to_come: 48 }
 
 test "a fresh rate is the basic share if that will last, and extras need room to spare" {
   expect fresh_rate(beans(83), coming) == :per_three
   expect fresh_rate(beans(84), coming) == :per_two
-  expect fresh_rate(beans(150), coming) == :per_two
-  expect fresh_rate(beans(151), coming) == :two_per_three
+  expect fresh_rate(beans(152), coming) == :per_two
+  expect fresh_rate(beans(153), coming) == :two_per_three
   expect fresh_rate(beans(24), coming) == :one_in_two
   expect fresh_rate(beans(9999), coming) == :three_per_two
 }
 
 test "a rate stays put through a wide swing" {
-  for left in 72..=150 { expect next_rate(beans(left), coming, true) == :per_two }
+  for left in 72..=152 { expect next_rate(beans(left), coming, true) == :per_two }
 }
 
 test "a rate that won't last comes down at once, and as far as it has to" {
   expect next_rate(beans(71), coming, false) == :per_three
-  expect next_rate(beans(48), coming, false) == :per_household
+  expect next_rate(beans(24), coming, false) == :one_in_two
 }
 
 test "extras wait until the rate has settled, but a basic share doesn't" {
-  expect next_rate(beans(151), coming, false) == :per_two
-  expect next_rate(beans(151), coming, true) == :two_per_three
-  expect next_rate(beans(151, rate: :per_household), coming, false) == :per_two
+  expect next_rate(beans(153), coming, false) == :per_two
+  expect next_rate(beans(153), coming, true) == :two_per_three
+  expect next_rate(beans(153, rate: :per_household), coming, false) == :per_two
   expect next_rate(beans(90, rate: :per_household), coming, false) == :per_household
 }
 
