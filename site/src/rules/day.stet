@@ -1,4 +1,5 @@
 // One day's distribution: the shelves, the line, and the record of who got what.
+import json { Json }
 import ./diet { Diet }
 import ./food { Count, Food, Group, Label, Stock }
 import ./forecast { Crowd, Outlook, households_to_come }
@@ -32,11 +33,14 @@ pub type Day {
   claim every at, shelf in @shelves { Int(shelf.group) == at }
   // Every household that took a ticket is waiting, was served or has left.
   claim @last_ticket == @line.size + @visits.size + @gone.size
-  // The households received just what the shelves gave out.
   claim every visit in @visits { visit.items.size == @shelves.size }
+  // The households received just what the shelves gave out.
+  // allow(slow-guard): There are only five shelves.
   claim every at, shelf in @shelves {
     shelf.foods.sum(food => food.given) == @visits.sum(visit => visit.items[at])
   }
+
+pub Day is Json
 
 table usual_basic(group: Group) -> Basic {
   :protein or :grains or :vegetables => :per_two
@@ -159,22 +163,29 @@ pub fn Day.add_food(edit self, group: Group, label: Label, left: Stock, now: Min
   @review(now, news_for: [group])
 }
 
-// Corrects a food's label, or its count after a recount or a second delivery.
-pub fn Day.revise_food(edit self, group: Group, id: Int, label: Label, left: Stock, now: Minute) {
-  edit foods = @shelves[Int(group)].foods
-  at = foods.find_where(food => food.id == id) else fail Refusal.no_such_food
-  foods[at].label = label
-  foods[at].left = left
+// Sets how many of a food are left, after a recount or a second delivery.
+pub fn Day.recount_food(edit self, group: Group, id: Int, left: Stock, now: Minute) {
+  at = @find_food(group, id)
+  @shelves[Int(group)].foods[at].left = left
   @review(now, news_for: [group])
+}
+
+pub fn Day.relabel_food(edit self, group: Group, id: Int, label: Label, now: Minute) {
+  at = @find_food(group, id)
+  @shelves[Int(group)].foods[at].label = label
+  @review(now)
 }
 
 // A food that anyone has been given stays, since it's part of the day's totals.
 pub fn Day.remove_food(edit self, group: Group, id: Int, now: Minute) {
-  edit foods = @shelves[Int(group)].foods
-  at = foods.find_where(food => food.id == id) else fail Refusal.no_such_food
-  if foods[at].given > 0 { fail Refusal.already_given }
-  foods.remove(at)
+  at = @find_food(group, id)
+  if @shelf(group).foods[at].given > 0 { fail Refusal.already_given }
+  @shelves[Int(group)].foods.remove(at)
   @review(now, news_for: [group])
+}
+
+fn Day.find_food(self, group: Group, id: Int) -> Size {
+  @shelf(group).foods.find_where(food => food.id == id) else fail Refusal.no_such_food
 }
 
 pub fn Day.set_basic(edit self, group: Group, basic: Basic, now: Minute) {

@@ -63,7 +63,7 @@ test "nobody arrives or is served unless the day is open" {
 test "a second delivery raises the rate at once" {
   var day = bean_day(3, [6, 6, 6])
   day.serve(1, 1)
-  day.revise_food(:protein, 1, label("Beans"), 12, 2)
+  day.recount_food(:protein, 1, 12, 2)
   day.serve(2, 3)
   expect beans_given(day) == [1, 6]
 }

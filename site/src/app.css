@@ -1,0 +1,13 @@
+.app { min-height: 100dvh; }
+main { display: grid; grid-template-columns: minmax(0, 1fr); gap: 16px; max-width: 90rem; margin-inline: auto; padding: 16px; }
+
+.bar { display: flex; align-items: center; gap: 8px 16px; padding: 8px 16px; background: var(--awning); color: #fff; }
+h1 { display: flex; align-items: center; gap: 10px; margin: 0 auto 0 0; font-size: 1.2rem; white-space: nowrap; }
+.bar button { border-color: #ffffff40; background: none; box-shadow: none; color: inherit; }
+.bar button:hover:enabled { background: #ffffff20; }
+.undo small { max-width: 11rem; overflow: hidden; font-weight: 400; color: inherit; text-overflow: ellipsis; white-space: nowrap; opacity: .85; }
+
+@media (max-width: 50rem) {
+  main { gap: 12px; padding: 12px; }
+  .undo small { display: none; }
+}

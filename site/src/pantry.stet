@@ -1,0 +1,74 @@
+// The day that's on the screen, which is saved in the browser after every step. Other files change
+// it only through the functions here, so that every step can be undone.
+import json { Json }
+import storage
+import extra/undo
+import widgets/toasts
+import ./rules/day { Day, Refusal }
+import ./rules/household { Minute }
+
+data Session { day: Day, opened_at: Moment? = none }
+
+// `last_step` says what Undo would take back.
+data Saved { session: Session, last_step: Text = "" }
+Saved is Json
+
+var history = undo.History<Saved>.new(max_steps: 100)
+var clock = Clock.now()
+
+live store = storage.slot(
+  "pantry",
+  Saved { session: Session { day: Day() } },
+  area: :unsent,
+  on.outside_change: @history.clear(),
+)
+
+pub live today = @store.value.session.day
+pub live now = @store.value.session.minute_at(@clock)
+pub live undoable_step: Text? = if @history.can_undo() { @store.value.last_step } else { none }
+
+task keep_time {
+  loop {
+    await sleep(10s)
+    @clock = Clock.now()
+  }
+}
+
+// A device's clock can be set back, which mustn't take the day to before it opened.
+fn Session.minute_at(self, moment: Moment) -> Minute {
+  opened_at = @opened_at else return 0
+  max(0, (moment - opened_at).ms() / 60_000)
+}
+
+table explain(refusal: Refusal) -> Str {
+  :not_open      => "The line isn't open."
+  :not_in_line   => "That household is no longer in line."
+  :no_such_food  => "That food is no longer on the list."
+  :already_given => "Some of that food has been given out, so it has to stay in the totals."
+}
+
+// Makes a change as one step, and saves it. A refusal usually means that another tab got there
+// first.
+fn step(name: Str, change: pure fn(edit Saved, Moment) fails Refusal) {
+  moment = Clock.now()
+  @clock = moment
+  before = @store.change(saved => {
+    previous = copy saved
+    change(edit saved, moment)
+    saved.last_step = name
+    previous
+  }) catch refusal {
+    return toasts.show(explain(refusal), kind: :warning)
+  }
+
+  @history.record(before)
+}
+
+pub fn change_day(name: Str, change: pure fn(edit Day, Minute) fails Refusal) {
+  step(name, (saved, moment) => change(edit saved.session.day, saved.session.minute_at(moment)))
+}
+
+pub fn undo_step() {
+  var saved = copy @store.value
+  if @history.undo(edit saved) { @store.set(saved) }
+}
