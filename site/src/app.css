@@ -7,6 +7,10 @@ h1 { display: flex; align-items: center; gap: 10px; margin: 0 auto 0 0; font-siz
 .bar button:hover:enabled { background: #ffffff20; }
 .undo small { max-width: 11rem; overflow: hidden; font-weight: 400; color: inherit; text-overflow: ellipsis; white-space: nowrap; opacity: .85; }
 
+.screens { gap: 4px; margin: 0; padding: 0; border: 0; box-shadow: none; }
+.screens :global([role="tab"]) { min-height: 40px; margin: 0; padding-inline: 18px; border: 0; border-radius: 99px; box-shadow: none; color: #fff; }
+.screens :global([role="tab"][aria-selected="true"]) { background: #f6f1e6; color: #1c4a36; }
+
 @media (max-width: 50rem) {
   main { gap: 12px; padding: 12px; }
   .undo small { display: none; }

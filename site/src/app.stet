@@ -1,17 +1,48 @@
 // Pantry Line Portions: a counter for a mobile pantry, which adjusts each household's portions so
 // that the end of the line gets a fair share.
 import icons { Icon }
+import widgets/tabs
 import widgets/toasts
 import ./pantry
+import ./views/counter { CounterScreen }
 import ./views/stock { StockScreen }
+
+table Screen | label: Str {
+  counter    | "Counter"
+  stock      | "Stock"
+}
+
+var screen = Screen.counter
 
 view Page() {
   <div class="app">
     <header class="bar">
       <h1><Icon name={icons.shopping_basket}/><span>"Pantry Line Portions"</span></h1>
+      if pantry.today.phase == :open {
+        <tabs.Tabs
+          id="screens"
+          class="screens"
+          aria-label="Screens"
+          items={Screen.all}
+          selected={@screen}
+          on.select={@screen = value}
+        >
+          view label(each) { {each.label} }
+        </tabs.Tabs>
+      }
       <UndoButton/>
     </header>
-    <main><StockScreen/></main>
+    <main>
+      match pantry.today.phase {
+        :setting_up => <StockScreen/>
+        :open | :closed => <tabs.Panel id="screens">
+          match @screen {
+            :counter => <CounterScreen/>
+            :stock => <StockScreen/>
+          }
+        </tabs.Panel>
+      }
+    </main>
     <toasts.ToastList/>
   </div>
 }

@@ -25,6 +25,7 @@ live store = storage.slot(
 
 pub live today = @store.value.session.day
 pub live now = @store.value.session.minute_at(@clock)
+pub live crowd = @today.crowd(@now)
 pub live undoable_step: Text? = if @history.can_undo() { @store.value.last_step } else { none }
 
 task keep_time {
@@ -66,6 +67,13 @@ fn step(name: Str, change: pure fn(edit Saved, Moment) fails Refusal) {
 
 pub fn change_day(name: Str, change: pure fn(edit Day, Minute) fails Refusal) {
   step(name, (saved, moment) => change(edit saved.session.day, saved.session.minute_at(moment)))
+}
+
+pub fn open_line() {
+  step("opening the line", (saved, moment) => {
+    saved.session.day.open()
+    saved.session.opened_at = saved.session.opened_at else moment
+  })
 }
 
 pub fn undo_step() {

@@ -1,5 +1,8 @@
 // Each thing that a volunteer can do to the day, with the name that Undo gives it.
 import ./pantry { change_day }
+import ./rules/diet { Diet }
+import ./rules/forecast { Outlook }
+import ./rules/household { People, Ticket }
 import ./rules/food { Food, Group, Label, Stock }
 import ./rules/rate { Basic }
 
@@ -24,4 +27,26 @@ pub fn remove_food(group: Group, food: Food) {
 
 pub fn set_basic(group: Group, basic: Basic) {
   change_day("the basic share", (day, now) => day.set_basic(group, basic, now))
+}
+
+pub fn set_outlook(outlook: Outlook) {
+  change_day("the forecast", (day, now) => day.set_outlook(outlook, now))
+}
+
+pub fn arrive(people: People, diets: [Diet]) {
+  change_day("a household of {people}", (day, now) => day.arrive(people, diets, now))
+}
+
+pub fn correct_household(ticket: Ticket, people: People, diets: [Diet]) {
+  change_day("editing #{ticket}", (day, now) => {
+    day.revise(ticket, now, home => (home.people, home.diets) = (people, diets))
+  })
+}
+
+pub fn call(ticket: Ticket) {
+  change_day("calling #{ticket}", (day, _) => day.call(ticket))
+}
+
+pub fn leave(ticket: Ticket) {
+  change_day("#{ticket} leaving", (day, now) => day.leave(ticket, now))
 }

@@ -104,6 +104,12 @@ pub fn Day.revise(edit self, ticket: Ticket, now: Minute, change: fn(edit Househ
   @review(now)
 }
 
+// Brings a household to the table out of turn. The others stay in the order of their tickets.
+pub fn Day.call(edit self, ticket: Ticket) {
+  _ = @place_of(ticket)
+  @line.sort_by(home => if home.ticket == ticket { 0 } else { home.ticket })
+}
+
 pub fn Day.leave(edit self, ticket: Ticket, now: Minute) {
   place = @place_of(ticket)
   @gone.push(@line.remove(place))

@@ -8,9 +8,11 @@ import ../rules/rate { Basic, Rate, full_turns }
 import ../rules/shelf { Shelf }
 import ../steps
 import ./food_dialog { FoodDialog, Subject }
+import ./plan { PlanCard }
 
 pub view StockScreen() {
   <div class="stock">
+    <PlanCard/>
     for shelf in pantry.today.shelves { <ShelfCard shelf={shelf}/> }
   </div>
 }

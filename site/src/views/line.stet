@@ -1,0 +1,87 @@
+// The pad for tapping in arrivals, and the households that are waiting.
+import ../pantry
+import ../rules/diet { Diet }
+import ../rules/household { Household, People }
+import ../steps
+import ./details { Details, DietTags, DietToggles, HouseholdDialog, count_people }
+
+pub const pad_sizes: List<People> = [1, 2, 3, 4, 5, 6, 7, 8, 9]
+
+// The restrictions that have been marked for the next arrival.
+var next_diets: List<Diet> = []
+
+pub fn add_arrival(people: People) {
+  steps.arrive(people, @next_diets)
+  @next_diets = []
+}
+
+pub view ArrivalPad() {
+  var is_entering_large = false
+
+  <section class="panel arrivals">
+    <h2>"Who just arrived?"</h2>
+    <DietToggles legend="Mark any restrictions first" diets={edit @next_diets}/>
+    <fieldset class="pad">
+      <legend>"Then tap the household's size"</legend>
+      for people in pad_sizes {
+        <button aria-label="Add a household of {people}" on.click={add_arrival(people)}>
+          "{people}"
+        </button>
+      }
+      <button
+        class="more"
+        aria-label="Add a household of 10 or more"
+        on.click={@is_entering_large = true}
+      >
+        "10+"
+      </button>
+    </fieldset>
+    if @is_entering_large {
+      <HouseholdDialog
+        title="Add a large household"
+        start={Details { people: 10, diets: @next_diets }}
+        on.save={
+          @next_diets = value.diets
+          add_arrival(value.people)
+        }
+        on.close={@is_entering_large = false}
+      />
+    }
+  </section>
+}
+
+pub view WaitingList() {
+  live line = pantry.today.line
+
+  <section class="panel waiting">
+    <header>
+      <h2>"In line"</h2>
+      if @line.size > 0 {
+        <p role="status">
+          "{count_people(@line.sum(home => home.people))} · last ticket #{pantry.today.last_ticket}"
+        </p>
+      }
+    </header>
+    if @line.is_empty() { <p class="muted">"Nobody is waiting."</p> }
+    <ol>
+      for place, household in @line {
+        <WaitingRow household={household} is_at_table={place == 0}/>
+      }
+    </ol>
+  </section>
+}
+
+view WaitingRow(household: Household, is_at_table: Bool) {
+  <li>
+    <button
+      class="plain"
+      aria-current={if is_at_table { "true" }}
+      title="Call to the table"
+      on.click={if not is_at_table { steps.call(household.ticket) }}
+    >
+      <b class="ticket">"#{household.ticket}"</b>
+      <span class="people">{count_people(household.people)}</span>
+      <DietTags diets={household.diets}/>
+    </button>
+  </li>
+}

@@ -1,0 +1,42 @@
+// What the volunteers expect of the day, and the button that starts it.
+import ../pantry
+import ../rules/forecast { Outlook }
+import ../steps
+
+pub view PlanCard() {
+  live outlook = pantry.today.outlook
+  live has_food = pantry.today.shelves.any(shelf => shelf.left() > 0)
+
+  <section class="panel">
+    <h2>"Today"</h2>
+    <div class="fields">
+      <label>
+        "Households expected"
+        <input
+          inputmode="numeric"
+          value={@outlook.households}
+          on.change={steps.set_outlook(Outlook { ..@outlook, households: value })}
+        />
+      </label>
+      <label>
+        "Minutes open"
+        <input
+          inputmode="numeric"
+          value={@outlook.minutes}
+          on.change={steps.set_outlook(Outlook { ..@outlook, minutes: value })}
+        />
+      </label>
+    </div>
+    <p class="muted">
+      "A rough guess will do. As people arrive, the forecast follows the real pace."
+    </p>
+    if pantry.today.phase == :setting_up {
+      <button class="primary" disabled={not @has_food} on.click={pantry.open_line()}>
+        "Open the line"
+      </button>
+      if not @has_food {
+        <p class="muted">"First, tap the foods that came on the truck."</p>
+      }
+    }
+  </section>
+}
