@@ -1,5 +1,5 @@
 // Steps that the page tests share.
-import test_tabs { BrowserTab, css, open_tab }
+import test_tabs { BrowserTab, css, open_tab, wait }
 
 pub fn add_food(tab: BrowserTab, name: Str, count: Int) {
   tab.click("Add {name}")
@@ -27,3 +27,17 @@ pub fn arrive(tab: BrowserTab, people: Int, diets: [Str] = []) {
 
 // The households served, in line and likely to come.
 pub fn progress(tab: BrowserTab) -> List<Text> { tab.texts(css(".progress dd")) }
+
+pub fn close_line(tab: BrowserTab) { tab.click("Nobody else is coming") }
+
+pub fn serve(tab: BrowserTab) {
+  tab.click(css(".serve"))
+  wait(1s)
+}
+
+pub fn in_stock(tab: BrowserTab, name: Str) -> Text {
+  tab.click("Stock")
+  count = tab.value("{name} in stock")
+  tab.click("Counter")
+  count
+}

@@ -1,9 +1,10 @@
 // Each thing that a volunteer can do to the day, with the name that Undo gives it.
 import ./pantry { change_day }
+import ./rules/bag { Item }
 import ./rules/diet { Diet }
 import ./rules/forecast { Outlook }
 import ./rules/household { People, Ticket }
-import ./rules/food { Food, Group, Label, Stock }
+import ./rules/food { Count, Food, Group, Label, Stock }
 import ./rules/rate { Basic }
 
 pub fn add_food(group: Group, label: Label, count: Stock) {
@@ -49,4 +50,26 @@ pub fn call(ticket: Ticket) {
 
 pub fn leave(ticket: Ticket) {
   change_day("#{ticket} leaving", (day, now) => day.leave(ticket, now))
+}
+
+pub fn decline(ticket: Ticket, food: Food) {
+  change_day("declining {food.label.name}", (day, now) => {
+    day.revise(ticket, now, home => home.decline(food.id))
+  })
+}
+
+pub fn reconsider(ticket: Ticket, food: Food) {
+  change_day("taking {food.label.name}", (day, now) => {
+    day.revise(ticket, now, home => home.reconsider(food.id))
+  })
+}
+
+pub fn take_only(ticket: Ticket, item: Item, count: Count) {
+  change_day("{item.food.label.name} × {count}", (day, now) => {
+    day.revise(ticket, now, home => home.take_only(item.food.id, count, item.offered))
+  })
+}
+
+pub fn serve(ticket: Ticket) {
+  change_day("serving #{ticket}", (day, now) => day.serve(ticket, now))
 }

@@ -40,3 +40,17 @@ pub fn Household.accepts_any(self, foods: [Food]) -> Bool {
 pub fn Household.takes(self, food: Food, offered: Count) -> Count {
   min(offered, @limits.get(food.id) else offered)
 }
+
+pub fn Household.decline(edit self, food_id: Int) {
+  claim @declined.has(food_id)
+
+  if not @declined.has(food_id) { @declined.push(food_id) }
+  @limits.retain((id, _) => id != food_id)
+}
+
+pub fn Household.reconsider(edit self, food_id: Int) { @declined.retain(id => id != food_id) }
+
+// Taking all that's offered lifts the limit, so that it can't hold back a later substitute.
+pub fn Household.take_only(edit self, food_id: Int, count: Count, offered: Count) {
+  if count < offered { @limits[food_id] = count } else { @limits.retain((id, _) => id != food_id) }
+}

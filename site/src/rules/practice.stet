@@ -68,7 +68,7 @@ pub fn pass_minute(edit day: Day, now: Minute, seed: u64 = 0) {
   foods = day.shelves.flat_map(shelf => shelf.foods.map(food => food.id))
   if dice.below(3) == 0 and not foods.is_empty() {
     unwanted = foods[dice.below(foods.size)]
-    day.revise(ticket, now, household => household.declined.push(unwanted))
+    day.revise(ticket, now, household => household.decline(unwanted))
   }
 
   day.serve(ticket, now)

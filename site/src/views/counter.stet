@@ -4,11 +4,13 @@ import ../pantry
 import ../rules/forecast { Outlook }
 import ../steps
 import ./line { ArrivalPad, WaitingList }
+import ./at_table { AtTable }
 
 pub view CounterScreen() {
   <div class="counter">
     <Progress/>
     <div class="door"><ArrivalPad/><WaitingList/></div>
+    <AtTable/>
   </div>
 }
 

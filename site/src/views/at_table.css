@@ -1,0 +1,21 @@
+.table { gap: 8px; padding-bottom: 0; box-shadow: 0 6px 24px -12px #0005; outline: none; }
+header { display: flex; flex-wrap: wrap; align-items: center; gap: 4px 12px; }
+header h2 { display: flex; align-items: center; gap: 10px; font-size: 1.6rem; }
+.ticket { padding: 2px 12px; border-radius: 8px; background: var(--awning); font-family: var(--font-sans); font-size: 1.4rem; color: #fff; }
+.diets { display: flex; flex: 1; flex-wrap: wrap; gap: 4px; }
+.parts { display: grid; gap: 8px; }
+
+/* The button stays in reach however long the bag is. */
+footer { position: sticky; bottom: 0; padding-block: 8px 16px; background: var(--panel); }
+.serve { width: 100%; min-height: 56px; font-size: 1.25rem; font-weight: 700; }
+
+.nobody { display: grid; place-content: center; justify-items: center; gap: 8px; min-height: 18rem; text-align: center; color: var(--muted-foreground); }
+.nobody :global(svg) { width: 56px; height: 56px; stroke-width: 1.25; }
+
+@media (prefers-reduced-motion: no-preference) {
+  .parts { animation: step-up .3s ease-out; }
+}
+
+@keyframes step-up {
+  from { opacity: 0; translate: -16px 0; }
+}

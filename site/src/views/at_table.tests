@@ -1,0 +1,149 @@
+import test_tabs { BrowserTab, css, open_tab, wait }
+import ../helpers { arrive, close_line, in_stock, open_with, progress, serve }
+
+with test_tabs
+
+fn packed(tab: BrowserTab) -> List<Text> { tab.texts(css(".item .what")) }
+
+// There's enough for the sixty who are expected to have the basic share, but no extras.
+fn grain_day() -> BrowserTab { open_with([("Bread", 70), ("Rice", 70)]) }
+
+test "a household is served its bag, which comes out of the stock" {
+  tab = grain_day()
+  expect tab.is_visible("Nobody is at the table")
+  arrive(tab, 5)
+  expect packed(tab) == ["2 Bread", "1 Rice"]
+  expect tab.texts(css(".part .rate")) == ["1 per 2 people"]
+  expect tab.is_visible("Served #1 · 3 items")
+  serve(tab)
+  expect progress(tab) == ["1", "0", "59"]
+  expect (in_stock(tab, "Bread"), in_stock(tab, "Rice")) == ("68", "69")
+}
+
+test "a declined food gets a substitute, stays in stock, and is offered to the next household" {
+  tab = grain_day()
+  arrive(tab, 4)
+  arrive(tab, 4)
+  expect not tab.is_visible("substitute")
+  tab.click("Decline Bread")
+  expect packed(tab) == ["2 Rice"] and tab.is_visible("substitute")
+  serve(tab)
+  expect (in_stock(tab, "Bread"), in_stock(tab, "Rice")) == ("70", "68")
+  expect packed(tab) == ["1 Bread", "1 Rice"]
+}
+
+test "a household can decline everything, and change its mind" {
+  tab = grain_day()
+  arrive(tab, 4)
+  tab.click("Decline Bread")
+  tab.click("Decline Rice")
+  expect tab.is_visible("There's nothing else here for them.")
+  expect tab.is_visible("Served #1 · 0 items")
+  tab.click("Offer Bread again")
+  expect packed(tab) == ["2 Bread"]
+}
+
+test "items are handed back one at a time with no substitute, and can't go above the offer" {
+  tab = grain_day()
+  arrive(tab, 8)
+  tab.click("One fewer Rice")
+  tab.click("One fewer Rice")
+  expect packed(tab) == ["2 Bread", "0 Rice"] and tab.is_disabled("One fewer Rice")
+  tab.click("One more Rice")
+  tab.click("One more Rice")
+  expect not tab.is_visible("One more Rice")
+  tab.click("Decline Bread")
+  expect packed(tab) == ["4 Rice"]
+  tab.click("One fewer Rice")
+  expect tab.is_visible("Served #1 · 3 items")
+  serve(tab)
+  expect in_stock(tab, "Rice") == "67"
+}
+
+test "a restriction that's stated at the table changes the bag, and no decline gets round it" {
+  tab = grain_day()
+  arrive(tab, 4)
+  tab.click("Edit")
+  tab.type("People", "6")
+  tab.click(css("dialog button", text: "No gluten"))
+  tab.click("Save")
+  expect packed(tab) == ["3 Rice"] and tab.is_visible("substitute")
+  expect tab.is_visible("Not for them: Bread")
+  tab.click("Decline Rice")
+  expect packed(tab).is_empty()
+}
+
+test "correcting a food's ingredients takes it out of the bag at once" {
+  tab = grain_day()
+  arrive(tab, 4, diets: ["No soy"])
+  tab.click("Stock")
+  tab.click("Edit Bread")
+  tab.click("Soy")
+  tab.click("Save")
+  tab.click("Counter")
+  expect packed(tab) == ["2 Rice"]
+}
+
+test "extras go as soon as someone joins the line whose basic share can't be set aside" {
+  tab = open_with([("Bread", 40), ("Rice", 1)])
+  arrive(tab, 4)
+  close_line(tab)
+  expect tab.is_visible("Served #1 · 6 items") and tab.is_visible("Includes 4 extra")
+  arrive(tab, 4, diets: ["No gluten"])
+  expect packed(tab) == ["2 Bread"] and tab.count(css(".extras")) == 0
+  expect tab.is_visible("What's left is set aside for others in line.")
+  serve(tab)
+  expect packed(tab) == ["1 Rice"]
+}
+
+test "with less than an item each, households take turns until it's gone" {
+  tab = open_with([("Rice", 2)])
+  for _ in 0..4 { arrive(tab, 3) }
+  close_line(tab)
+  expect packed(tab) == ["1 Rice"]
+  serve(tab)
+  expect tab.is_visible("There isn't one for every household, and it's another's turn.")
+  serve(tab)
+  expect packed(tab) == ["1 Rice"]
+  serve(tab)
+  expect tab.is_visible("All gone.")
+}
+
+test "a bag stays as it is while others arrive and time passes, and through a reload" {
+  tab = grain_day()
+  arrive(tab, 7)
+  tab.click("One fewer Bread")
+  for people in 1..=6 { arrive(tab, people) }
+  wait(3h)
+  tab.reload()
+  expect packed(tab) == ["1 Bread", "2 Rice"]
+}
+
+test "a double tap serves one household, and Undo puts it and its food back" {
+  tab = grain_day()
+  for _ in 0..3 { arrive(tab, 4) }
+  tab.double_click(css(".serve"))
+  expect progress(tab)[..2] == ["1", "2"]
+  tab.click("Undo")
+  expect progress(tab)[..2] == ["0", "3"] and in_stock(tab, "Rice") == "70"
+}
+
+test "a household that leaves takes nothing, and isn't counted as served" {
+  tab = grain_day()
+  arrive(tab, 4)
+  arrive(tab, 1)
+  tab.double_click("Left the line")
+  expect progress(tab)[..2] == ["0", "1"] and in_stock(tab, "Rice") == "70"
+}
+
+test "one tab taps arrivals while another serves, and an open form doesn't move to the next" {
+  door = grain_day()
+  counter = open_tab("/")
+  arrive(door, 4)
+  arrive(door, 2)
+  door.click("Edit")
+  serve(counter)
+  expect door.count(css("dialog")) == 0
+  arrive(door, 3)
+  expect progress(counter) == ["1", "2", "57"] and progress(door) == progress(counter)
+}
