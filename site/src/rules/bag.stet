@@ -29,9 +29,7 @@ pub data Part {
 pub fn front_bag(day: Day) -> List<Part> {
   household = day.line.first() else return []
   others = day.others(0)
-  day.shelves
-    .filter(shelf => not shelf.foods.is_empty())
-    .map(shelf => part_for(shelf, household, others))
+  day.stocked_shelves().map(shelf => part_for(shelf, household, others))
 }
 
 fn part_for(shelf: Shelf, household: Household, others: [Household]) -> Part {

@@ -59,6 +59,11 @@ pub fn Day.new() -> Day {
 
 pub fn Day.shelf(self, group: Group) -> read Shelf { @shelves[Int(group)] }
 
+// The shelves of the groups that came on the truck, even if they're now empty.
+pub fn Day.stocked_shelves(self) -> List<Shelf> {
+  @shelves.filter(shelf => not shelf.foods.is_empty())
+}
+
 pub fn Day.arrivals(self) -> List<Household> {
   @visits.map(visit => visit.household) + @gone + @line
 }
@@ -214,8 +219,16 @@ fn Day.review(edit self, now: Minute, news_for: [Group] = []) {
   }
 }
 
-pub fn Day.last_change(self, group: Group) -> RateChange? {
+fn Day.last_change(self, group: Group) -> RateChange? {
   @changes.last_where(change => change.group == group)
+}
+
+// A change stays news until this many households have been served at the new rate.
+const news_households = 3
+
+pub fn Day.recent_change(self, group: Group) -> RateChange? {
+  change = try @last_change(group)
+  if @visits.size - change.served < news_households { change } else { none }
 }
 
 fn Day.is_settled(self, group: Group, crowd: Crowd) -> Bool {

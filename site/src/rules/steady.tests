@@ -4,7 +4,7 @@ fn beans(left: Count, rate: Rate = :per_two) -> Shelf {
   Shelf { group: :protein, foods: [food_of(0, "Beans", left)], basic: :per_two, rate }
 }
 
-// These need 48 items at one per household, 64 at one per three, 84 at one per two, 116 at two per
+// These need 48 items at one per household, 68 at one per three, 84 at one per two, 116 at two per
 // three, 148 at one per person and 232 at three per two. A quiet day would have 41 of them, and a
 // busy one 63.
 const coming = Crowd { waiting: [], to_come: 48 }

@@ -13,6 +13,7 @@ header { display: grid; }
 h3 { margin: 0; font-size: 1.05rem; }
 small { font-size: .8125rem; }
 .rate { color: var(--muted-foreground); }
+.changed { font-weight: 600; color: var(--caution); }
 .extras { font-weight: 600; color: var(--good); }
 
 .contents { display: grid; gap: 3px; }
@@ -29,3 +30,8 @@ small { font-size: .8125rem; }
 .emoji { width: 2.2rem; font-size: 1.6rem; line-height: 1; }
 .none .emoji, .none .what { opacity: .55; }
 .substitute { padding: 0 8px; border: 1px solid; border-radius: 99px; font-weight: 600; color: var(--diet); }
+
+@media (max-width: 34rem) {
+  .part { grid-template-columns: minmax(0, 1fr); }
+  header { display: flex; flex-wrap: wrap; align-items: baseline; gap: 0 8px; }
+}

@@ -10,6 +10,11 @@ pub view BagPart(ticket: Ticket, part: Part) {
     <header>
       <h3>{part.group.label}</h3>
       <small class="rate">{pantry.today.shelf(part.group).rate.label}</small>
+      if pantry.today.recent_change(part.group) is some(change) {
+        <small class="changed" title="It was {change.from.label}">
+          if change.to.is_above(change.from) { "▲ Just raised" } else { "▼ Just lowered" }
+        </small>
+      }
       if part.extras > 0 { <small class="extras">"Includes {part.extras} extra"</small> }
     </header>
     <div class="contents">

@@ -3,6 +3,7 @@ import locale
 import ../pantry
 import ../rules/forecast { Outlook }
 import ../steps
+import ./supplies { Supplies }
 import ./line { ArrivalPad, WaitingList }
 import ./at_table { AtTable }
 
@@ -11,6 +12,7 @@ pub view CounterScreen() {
     <Progress/>
     <div class="door"><ArrivalPad/><WaitingList/></div>
     <AtTable/>
+    <Supplies/>
   </div>
 }
 
