@@ -6,6 +6,7 @@ import widgets/toasts
 import ./pantry
 import ./views/counter { CounterScreen }
 import ./views/stock { StockScreen }
+import ./views/welcome { PracticeBar, Welcome }
 
 table Screen | label: Str {
   counter    | "Counter"
@@ -32,9 +33,13 @@ view Page() {
       }
       <UndoButton/>
     </header>
+    if pantry.is_practice { <PracticeBar/> }
     <main>
       match pantry.today.phase {
-        :setting_up => <StockScreen/>
+        :setting_up => {
+          <Welcome/>
+          <StockScreen/>
+        }
         :open | :closed => <tabs.Panel id="screens">
           match @screen {
             :counter => <CounterScreen/>

@@ -6,11 +6,13 @@ import extra/undo
 import widgets/toasts
 import ./rules/day { Day, Refusal }
 import ./rules/household { Minute }
+import ./rules/practice
 
 data Session { day: Day, opened_at: Moment? = none }
 
-// `last_step` says what Undo would take back.
-data Saved { session: Session, last_step: Text = "" }
+// During practice, the real day waits in `real_session`. `last_step` says what Undo would take
+// back.
+data Saved { session: Session, real_session: Session? = none, last_step: Text = "" }
 Saved is Json
 
 var history = undo.History<Saved>.new(max_steps: 100)
@@ -26,6 +28,7 @@ live store = storage.slot(
 pub live today = @store.value.session.day
 pub live now = @store.value.session.minute_at(@clock)
 pub live crowd = @today.crowd(@now)
+pub live is_practice = @store.value.real_session is not none
 pub live undoable_step: Text? = if @history.can_undo() { @store.value.last_step } else { none }
 
 task keep_time {
@@ -74,6 +77,39 @@ pub fn open_line() {
     saved.session.day.open()
     saved.session.opened_at = saved.session.opened_at else moment
   })
+}
+
+pub fn start_practice() {
+  step("starting practice", (saved, moment) => {
+    saved.real_session = saved.real_session else saved.session
+    saved.session = Session { day: practice.opening_day(), opened_at: moment }
+  })
+}
+
+pub const skipped_minutes = 15
+
+// Time is skipped by moving the opening back, so the clock itself is never wrong.
+pub fn skip_ahead() {
+  step("skipping ahead", (saved, moment) => {
+    if saved.real_session is none { return }
+
+    start = saved.session.minute_at(moment)
+    for minute in 1..=skipped_minutes {
+      practice.pass_minute(edit saved.session.day, start + minute)
+    }
+
+    saved.session.opened_at = saved.session.opened_at.map(opening => opening - 1m * skipped_minutes)
+  })
+}
+
+pub fn end_practice() {
+  step(
+    "ending practice",
+    (saved, _) => saved.session = saved.real_session.take() else saved.session,
+  )
+
+  // Undo mustn't bring made-up households into the real day.
+  @history.clear()
 }
 
 pub fn undo_step() {

@@ -44,9 +44,12 @@ pub fn opening_day() -> Day {
 
 const sizes: List<People> = [1, 1, 1, 2, 2, 2, 3, 3, 4, 4, 4, 5, 5, 6, 8]
 
+// This one brings about a third more households than were expected.
+const usual_seed: u64 = 4
+
 // Lets a minute go by, in which households come and are served with no help from the volunteer.
 // Another seed gives another day.
-pub fn pass_minute(edit day: Day, now: Minute, seed: u64 = 0) {
+pub fn pass_minute(edit day: Day, now: Minute, seed: u64 = usual_seed) {
   var dice = random.new(seed * 10_000 + u64(now))
   is_arriving = now < day.outlook.minutes and not day.outlook.is_line_closed
 
