@@ -16,13 +16,14 @@
 }
 
 body { background: var(--paper); }
+h2 { font-family: var(--font-heading); }
 button { touch-action: manipulation; }
 
 /* Each food group keeps its color on every screen. */
 [data-group="protein"] { --group: light-dark(#c4533a, #e8836b); }
 [data-group="grains"] { --group: light-dark(#c9921c, #e3b34d); }
 [data-group="vegetables"] { --group: light-dark(#4a8f3f, #7cc070); }
-[data-group="fruit"] { --group: light-dark(#b8487f, #e384b2); }
+[data-group="fruit"] { --group: light-dark(#b03f96, #e08ad0); }
 [data-group="dairy"] { --group: light-dark(#3d82b8, #77b3e0); }
 
 .panel {
@@ -36,5 +37,5 @@ button { touch-action: manipulation; }
   background: var(--panel);
 }
 
-.panel h2 { margin: 0; font-size: 1.25rem; }
+.panel h2 { margin: 0; font-size: 1.35rem; }
 .panel p { margin: 0; }

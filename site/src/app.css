@@ -3,7 +3,7 @@ main { display: grid; grid-template-columns: minmax(0, 1fr); gap: 16px; max-widt
 
 .bar { display: flex; align-items: center; gap: 8px 16px; padding: 8px 16px; background: var(--awning); color: #fff; }
 h1 { display: flex; align-items: center; gap: 10px; margin: 0 auto 0 0; font-size: 1.2rem; white-space: nowrap; }
-.bar button { border-color: #ffffff40; background: none; box-shadow: none; color: inherit; }
+.bar button { background: none; box-shadow: none; color: inherit; }
 .bar button:hover:enabled { background: #ffffff20; }
 .undo small { max-width: 11rem; overflow: hidden; font-weight: 400; color: inherit; text-overflow: ellipsis; white-space: nowrap; opacity: .85; }
 
@@ -14,4 +14,7 @@ h1 { display: flex; align-items: center; gap: 10px; margin: 0 auto 0 0; font-siz
 @media (max-width: 50rem) {
   main { gap: 12px; padding: 12px; }
   .undo small { display: none; }
+  .bar { flex-wrap: wrap; gap: 4px 0; padding-inline: 12px; }
+  .screens { order: 1; width: 100%; }
+  .screens :global([role="tab"]) { flex: 1; justify-content: center; min-height: 36px; }
 }

@@ -6,11 +6,15 @@ header h2 { display: flex; align-items: center; gap: 10px; font-size: 1.6rem; }
 .parts { display: grid; gap: 8px; }
 
 /* The button stays in reach however long the bag is. */
-footer { position: sticky; bottom: 0; padding-block: 8px 16px; background: var(--panel); }
+footer { position: sticky; bottom: 0; margin-top: auto; padding-block: 12px; background: linear-gradient(transparent, var(--panel) 12px); }
 .serve { width: 100%; min-height: 56px; font-size: 1.25rem; font-weight: 700; }
 
-.nobody { display: grid; place-content: center; justify-items: center; gap: 8px; min-height: 18rem; text-align: center; color: var(--muted-foreground); }
+.nobody { display: grid; place-content: center; justify-items: center; gap: 8px; flex: 1; min-height: 14rem; text-align: center; color: var(--muted-foreground); }
 .nobody :global(svg) { width: 56px; height: 56px; stroke-width: 1.25; }
+
+@media (min-width: 70rem) {
+  .table { min-height: min(44rem, 100dvh - 12.5rem); }
+}
 
 @media (prefers-reduced-motion: no-preference) {
   .parts { animation: step-up .3s ease-out; }

@@ -12,7 +12,7 @@ test "a household is served its bag, which comes out of the stock" {
   tab = grain_day()
   expect tab.is_visible("Nobody is at the table")
   arrive(tab, 5)
-  expect packed(tab) == ["2 Bread", "1 Rice"]
+  expect packed(tab) == ["2 × Bread", "1 × Rice"]
   expect tab.texts(css(".part .rate")) == ["1 per 2 people"]
   expect tab.is_visible("Served #1 · 3 items")
   serve(tab)
@@ -26,10 +26,10 @@ test "a declined food gets a substitute, stays in stock, and is offered to the n
   arrive(tab, 4)
   expect not tab.is_visible("substitute")
   tab.click("Decline Bread")
-  expect packed(tab) == ["2 Rice"] and tab.is_visible("substitute")
+  expect packed(tab) == ["2 × Rice"] and tab.is_visible("substitute")
   serve(tab)
   expect (in_stock(tab, "Bread"), in_stock(tab, "Rice")) == ("70", "68")
-  expect packed(tab) == ["1 Bread", "1 Rice"]
+  expect packed(tab) == ["1 × Bread", "1 × Rice"]
 }
 
 test "a household can decline everything, and change its mind" {
@@ -40,7 +40,7 @@ test "a household can decline everything, and change its mind" {
   expect tab.is_visible("There's nothing else here for them.")
   expect tab.is_visible("Served #1 · 0 items")
   tab.click("Offer Bread again")
-  expect packed(tab) == ["2 Bread"]
+  expect packed(tab) == ["2 × Bread"]
 }
 
 test "items are handed back one at a time with no substitute, and can't go above the offer" {
@@ -48,12 +48,12 @@ test "items are handed back one at a time with no substitute, and can't go above
   arrive(tab, 8)
   tab.click("One fewer Rice")
   tab.click("One fewer Rice")
-  expect packed(tab) == ["2 Bread", "0 Rice"] and tab.is_disabled("One fewer Rice")
+  expect packed(tab) == ["2 × Bread", "0 × Rice"] and tab.is_disabled("One fewer Rice")
   tab.click("One more Rice")
   tab.click("One more Rice")
   expect not tab.is_visible("One more Rice")
   tab.click("Decline Bread")
-  expect packed(tab) == ["4 Rice"]
+  expect packed(tab) == ["4 × Rice"]
   tab.click("One fewer Rice")
   expect tab.is_visible("Served #1 · 3 items")
   serve(tab)
@@ -67,7 +67,7 @@ test "a restriction that's stated at the table changes the bag, and no decline g
   tab.type("People", "6")
   tab.click(css("dialog button", text: "No gluten"))
   tab.click("Save")
-  expect packed(tab) == ["3 Rice"] and tab.is_visible("substitute")
+  expect packed(tab) == ["3 × Rice"] and tab.is_visible("substitute")
   expect tab.is_visible("Not for them: Bread")
   tab.click("Decline Rice")
   expect packed(tab).is_empty()
@@ -81,7 +81,7 @@ test "correcting a food's ingredients takes it out of the bag at once" {
   tab.click("Soy")
   tab.click("Save")
   tab.click("Counter")
-  expect packed(tab) == ["2 Rice"]
+  expect packed(tab) == ["2 × Rice"]
 }
 
 test "extras go as soon as someone joins the line whose basic share can't be set aside" {
@@ -90,21 +90,21 @@ test "extras go as soon as someone joins the line whose basic share can't be set
   close_line(tab)
   expect tab.is_visible("Served #1 · 6 items") and tab.is_visible("Includes 4 extra")
   arrive(tab, 4, diets: ["No gluten"])
-  expect packed(tab) == ["2 Bread"] and tab.count(css(".extras")) == 0
+  expect packed(tab) == ["2 × Bread"] and tab.count(css(".extras")) == 0
   expect tab.is_visible("What's left is set aside for others in line.")
   serve(tab)
-  expect packed(tab) == ["1 Rice"]
+  expect packed(tab) == ["1 × Rice"]
 }
 
 test "with less than an item each, households take turns until it's gone" {
   tab = open_with([("Rice", 2)])
   for _ in 0..4 { arrive(tab, 3) }
   close_line(tab)
-  expect packed(tab) == ["1 Rice"]
+  expect packed(tab) == ["1 × Rice"]
   serve(tab)
   expect tab.is_visible("There isn't one for every household, and it's another's turn.")
   serve(tab)
-  expect packed(tab) == ["1 Rice"]
+  expect packed(tab) == ["1 × Rice"]
   serve(tab)
   expect tab.is_visible("All gone.")
 }
@@ -116,7 +116,7 @@ test "a bag stays as it is while others arrive and time passes, and through a re
   for people in 1..=6 { arrive(tab, people) }
   wait(3h)
   tab.reload()
-  expect packed(tab) == ["1 Bread", "2 Rice"]
+  expect packed(tab) == ["1 × Bread", "2 × Rice"]
 }
 
 test "a double tap serves one household, and Undo puts it and its food back" {

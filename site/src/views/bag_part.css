@@ -25,7 +25,8 @@ small { font-size: .8125rem; }
 .item { display: flex; align-items: center; gap: 6px; }
 .item p { display: flex; flex: 1; flex-wrap: wrap; align-items: center; gap: 0 8px; min-width: 0; font-size: 1.1rem; overflow-wrap: anywhere; }
 .item b { font-size: 1.4rem; line-height: 1; }
-.item button { min-height: 38px; font-size: .875rem; }
+.item button { min-height: 38px; border: 1px solid var(--border); background: var(--panel); font-size: .875rem; }
+.item button:hover:enabled { border-color: var(--group); }
 .item .icon { min-width: 38px; }
 .emoji { width: 2.2rem; font-size: 1.6rem; line-height: 1; }
 .none .emoji, .none .what { opacity: .55; }

@@ -45,7 +45,7 @@ view ItemRow(ticket: Ticket, item: Item) {
   <div class="item" class.none={item.count == 0}>
     <span class="emoji" aria-hidden="true">{item.food.label.emoji}</span>
     <p>
-      <span class="what"><b>"{item.count}"</b>" {@name}"</span>
+      <span class="what"><b>"{item.count}"</b>" × {@name}"</span>
       if item.is_substitute { <small class="substitute">"substitute"</small> }
     </p>
     if item.count < item.offered {

@@ -23,3 +23,8 @@ li button:hover { background: var(--muted); }
 li button[aria-current] { background: color-mix(in oklab, var(--good) 13%, transparent); }
 .ticket { min-width: 2.4rem; font-variant-numeric: tabular-nums; }
 .people { margin-inline-end: auto; }
+
+@media (max-width: 50rem) {
+  .arrivals { gap: 8px; padding: 12px; }
+  .pad button { height: 46px; }
+}

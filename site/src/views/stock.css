@@ -1,5 +1,5 @@
 .stock { display: grid; grid-template-columns: repeat(auto-fill, minmax(min(100%, 22rem), 1fr)); gap: 16px; }
-section { border-top: 4px solid var(--group); }
+section.panel { border-top: 4px solid var(--group); }
 header { display: flex; align-items: center; justify-content: space-between; gap: 12px; }
 .basic { display: flex; align-items: center; gap: 8px; font-size: .8125rem; font-weight: 400; color: var(--muted-foreground); white-space: nowrap; }
 .basic select { width: auto; color: var(--foreground); }
@@ -14,5 +14,5 @@ ul:empty { display: none; }
 .emoji { font-size: 1.6rem; }
 
 .additions { display: flex; flex-wrap: wrap; gap: 6px; }
-.additions button { border-style: dashed; border-radius: 99px; background: none; box-shadow: none; font-size: .875rem; font-weight: 400; }
+.additions button { border: 1px dashed color-mix(in oklab, var(--group) 70%, transparent); border-radius: 99px; background: none; box-shadow: none; font-size: .875rem; font-weight: 400; }
 .additions button:hover { background: color-mix(in oklab, var(--group) 12%, transparent); }
