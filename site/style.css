@@ -39,3 +39,8 @@ button { touch-action: manipulation; }
 
 .panel h2 { margin: 0; font-size: 1.35rem; }
 .panel p { margin: 0; }
+
+@media print {
+  body { background: none; }
+  .screen-only { display: none !important; }
+}

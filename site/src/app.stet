@@ -1,23 +1,33 @@
 // Pantry Line Portions: a counter for a mobile pantry, which adjusts each household's portions so
 // that the end of the line gets a fair share.
 import icons { Icon }
+import widgets/dialog
 import widgets/tabs
 import widgets/toasts
 import ./pantry
 import ./views/counter { CounterScreen }
+import ./views/report { ReportScreen }
 import ./views/stock { StockScreen }
 import ./views/welcome { PracticeBar, Welcome }
 
 table Screen | label: Str {
   counter    | "Counter"
   stock      | "Stock"
+  totals     | "Totals"
 }
 
 var screen = Screen.counter
 
+// Each time the line opens, the volunteer starts at the counter.
+task return_to_counter {
+  run while pantry.today.phase != :open
+
+  @screen = :counter
+}
+
 view Page() {
   <div class="app">
-    <header class="bar">
+    <header class="bar screen-only">
       <h1><Icon name={icons.shopping_basket}/><span>"Pantry Line Portions"</span></h1>
       if pantry.today.phase == :open {
         <tabs.Tabs
@@ -40,15 +50,18 @@ view Page() {
           <Welcome/>
           <StockScreen/>
         }
-        :open | :closed => <tabs.Panel id="screens">
+        :closed => <ReportScreen/>
+        :open => <tabs.Panel id="screens">
           match @screen {
             :counter => <CounterScreen/>
             :stock => <StockScreen/>
+            :totals => <ReportScreen/>
           }
         </tabs.Panel>
       }
     </main>
     <toasts.ToastList/>
+    <dialog.ConfirmDialog/>
   </div>
 }
 

@@ -41,3 +41,18 @@ pub fn in_stock(tab: BrowserTab, name: Str) -> Text {
   tab.click("Counter")
   count
 }
+
+// Households of 4, 1 and 6 are served, one of 3 leaves, and one of 2 is still in line. The first
+// takes rice for its bread, and the third hands back a bag of apples.
+pub fn small_day() -> BrowserTab {
+  tab = open_with([("Bread", 70), ("Rice", 70), ("Apples", 100)])
+  for people in [4, 1, 6, 3, 2] { arrive(tab, people) }
+  tab.click("Decline Bread")
+  serve(tab)
+  serve(tab)
+  tab.click("One fewer Apples")
+  serve(tab)
+  tab.click("Left the line")
+  tab.click("Totals")
+  tab
+}

@@ -1,6 +1,7 @@
 // The day that's on the screen, which is saved in the browser after every step. Other files change
 // it only through the functions here, so that every step can be undone.
 import json { Json }
+import locale
 import storage
 import extra/undo
 import widgets/toasts
@@ -28,6 +29,7 @@ live store = storage.slot(
 pub live today = @store.value.session.day
 pub live now = @store.value.session.minute_at(@clock)
 pub live crowd = @today.crowd(@now)
+pub live opened_on = locale.local_date(@store.value.session.opened_at else @clock)
 pub live is_practice = @store.value.real_session is not none
 pub live undoable_step: Text? = if @history.can_undo() { @store.value.last_step } else { none }
 
@@ -46,6 +48,7 @@ fn Session.minute_at(self, moment: Moment) -> Minute {
 
 table explain(refusal: Refusal) -> Str {
   :not_open      => "The line isn't open."
+  :not_closed    => "The day is still open."
   :not_in_line   => "That household is no longer in line."
   :no_such_food  => "That food is no longer on the list."
   :already_given => "Some of that food has been given out, so it has to stay in the totals."
@@ -76,6 +79,14 @@ pub fn open_line() {
   step("opening the line", (saved, moment) => {
     saved.session.day.open()
     saved.session.opened_at = saved.session.opened_at else moment
+  })
+}
+
+// Another tab may have reopened the day while this one was asking.
+pub fn start_new_day() {
+  step("starting a new day", (saved, _) => {
+    if saved.session.day.phase != :closed { fail Refusal.not_closed }
+    saved.session = Session { day: saved.session.day.next() }
   })
 }
 

@@ -73,3 +73,5 @@ pub fn take_only(ticket: Ticket, item: Item, count: Count) {
 pub fn serve(ticket: Ticket) {
   change_day("serving #{ticket}", (day, now) => day.serve(ticket, now))
 }
+
+pub fn close_day() { change_day("closing the day", (day, _) => day.close()) }

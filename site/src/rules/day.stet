@@ -6,12 +6,13 @@ import ./forecast { Crowd, Outlook, households_to_come }
 import ./household { Household, Minute, People, Ticket }
 import ./rate { Basic, Rate }
 import ./shelf { Shelf, gave_only_accepted }
-import ./steady { fresh_rate, next_rate, steady_households }
+import ./steady { fresh_rate, next_rate, rate_after_news, steady_households }
 
 pub type Phase = setting_up | open | closed
-pub type Refusal = not_open | not_in_line | no_such_food | already_given
+pub type Refusal = not_open | not_closed | not_in_line | no_such_food | already_given
 
-// `items` has a count for each shelf, and `basic_share` is what a full basic bag would have held.
+// `items` has a count for each shelf, and `basic_share` is what a full basic bag would have held
+// of the groups that came on the truck.
 pub data Visit { household: Household, items: List<Count>, basic_share: Count }
 
 // `served` is how many households had been served when the rate changed.
@@ -88,6 +89,20 @@ pub fn Day.open(edit self) { @phase = :open }
 
 pub fn Day.close(edit self) { @phase = :closed }
 
+// The next distribution starts with the same settings, and with the food that was left over.
+pub fn Day.next(self) -> Day {
+  var next = Day()
+  next.set_outlook(Outlook { ..@outlook, is_line_closed: false }, 0)
+  for shelf in @shelves {
+    next.set_basic(shelf.group, shelf.basic, 0)
+    for food in shelf.foods {
+      if food.left > 0 { next.add_food(shelf.group, food.label, food.left, 0) }
+    }
+  }
+
+  next
+}
+
 pub fn Day.set_outlook(edit self, outlook: Outlook, now: Minute) {
   @outlook = outlook
   @review(now, news_for: Group.all)
@@ -137,7 +152,7 @@ pub fn Day.serve(edit self, ticket: Ticket, now: Minute) {
 
   place = @place_of(ticket)
   (household, others) = (copy @line[place], @others(place))
-  basic_share = @shelves.sum(shelf => shelf.basic_share(household))
+  basic_share = @stocked_shelves().sum(shelf => shelf.basic_share(household))
 
   var items = List<Count>()
   for at in 0..@shelves.size {
@@ -205,14 +220,16 @@ pub fn Day.set_basic(edit self, group: Group, basic: Basic, now: Minute) {
 }
 
 // Reconsiders each rate. Only a volunteer's step calls this, and never the clock, so a bag doesn't
-// change by itself while it's being packed. News, such as a delivery, can raise a rate at once.
+// change by itself while it's being packed.
 fn Day.review(edit self, now: Minute, news_for: [Group] = []) {
   crowd = @crowd(now)
   for group in Group.all {
     rate = if @phase == :setting_up {
       fresh_rate(@shelf(group), crowd)
+    } else if news_for.has(group) {
+      rate_after_news(@shelf(group), crowd)
     } else {
-      next_rate(@shelf(group), crowd, news_for.has(group) or @is_settled(group, crowd))
+      next_rate(@shelf(group), crowd, @is_settled(group, crowd))
     }
 
     @set_rate(group, rate)

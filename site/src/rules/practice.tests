@@ -1,4 +1,4 @@
-import ./day { Visit }
+import ./totals { percent_of_basic }
 
 const days_tried = 40
 
@@ -6,10 +6,6 @@ fn whole_day(seed: Size) -> Day {
   var day = opening_day()
   for minute in 0..170 { pass_minute(edit day, minute, seed: u64(seed)) }
   day
-}
-
-fn percent_of_basic(visits: [Visit]) -> Int {
-  100 * visits.sum(visit => visit.items.sum()) / visits.sum(visit => visit.basic_share)
 }
 
 test "though a quarter more come than were expected, the end of the line does well" {

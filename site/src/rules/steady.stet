@@ -73,3 +73,13 @@ pub fn next_rate(shelf: Shelf, crowd: Crowd, is_settled: Bool) -> Rate {
   is_urgent = higher == shelf.basic or crowd.to_come == 0
   if higher.is_above(shelf.rate) and (is_settled or is_urgent) { higher } else { shelf.rate }
 }
+
+// News, such as a delivery or a new guess, isn't a swing in the forecast. If it allows a better
+// rate, that starts at once.
+pub fn rate_after_news(shelf: Shelf, crowd: Crowd) -> Rate {
+  claim result == lowest or shelf.left() == 0 or crowd.line_needs(shelf, result) <= shelf.left()
+
+  if shelf.left() == 0 or crowd.size() == 0 { return shelf.rate }
+  fresh = fresh_rate(shelf, crowd)
+  if fresh.is_above(shelf.rate) { fresh } else { next_rate(shelf, crowd, false) }
+}

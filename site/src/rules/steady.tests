@@ -34,6 +34,12 @@ test "extras wait until the rate has settled, but a basic share doesn't" {
   expect next_rate(beans(90, rate: :per_household), coming, false) == :per_household
 }
 
+test "a delivery restores the basic share as soon as it covers the forecast" {
+  expect rate_after_news(beans(84, rate: :per_household), coming) == :per_two
+  expect rate_after_news(beans(72), coming) == :per_two
+  expect rate_after_news(beans(71), coming) == :per_three
+}
+
 test "the last household isn't sent away with less than is there" {
   last = Crowd { waiting: [home(1, 8)], to_come: 0 }
   expect next_rate(beans(3, rate: :one_in_four), last, false) == :per_three

@@ -48,7 +48,7 @@ view Bags(caption: Str, counts: [Int]) {
 }
 
 pub view PracticeBar() {
-  <aside class="practice" aria-label="Practice">
+  <aside class="practice screen-only" aria-label="Practice">
     <p>
       <b>"Practice day."</b>" Serve a few households, then skip ahead to see the portions adjust."
     </p>

@@ -1,0 +1,26 @@
+.report { display: grid; grid-template-columns: minmax(0, 3fr) minmax(0, 2fr); align-items: start; gap: 16px; max-width: 72rem; margin-inline: auto; }
+header { display: flex; flex-wrap: wrap; grid-column: 1 / -1; align-items: center; justify-content: space-between; gap: 12px; }
+header h2 { font-size: 2rem; }
+header p { margin: 0; }
+
+.figures { display: grid; grid-column: 1 / -1; grid-template-columns: repeat(auto-fit, minmax(9.5rem, 1fr)); gap: 12px; margin: 0; }
+.figures .panel { flex-direction: column-reverse; justify-content: flex-end; gap: 0; }
+.figures .panel:first-child { border-color: transparent; background: var(--awning); color: #fff; }
+dd { margin: 0; font-size: 2.5rem; font-weight: 700; line-height: 1.15; }
+dt { font-weight: 400; color: inherit; opacity: .8; }
+
+.foods p { font-size: .875rem; }
+ol { margin: 0; padding: 0; list-style: none; }
+li { display: flex; align-items: baseline; gap: 8px; margin: 0; padding-block: 7px; border-top: 1px solid var(--border); font-size: .9375rem; }
+li::before { flex: none; width: 10px; height: 10px; border-radius: 3px; background: var(--group); content: ""; }
+li span { flex: 1; }
+li small { color: var(--muted-foreground); white-space: nowrap; }
+
+@media (max-width: 60rem), print {
+  .report { grid-template-columns: minmax(0, 1fr); }
+}
+
+@media print {
+  .figures { grid-template-columns: repeat(5, 1fr); }
+  .figures .panel:first-child { border-color: var(--border); background: none; color: inherit; }
+}

@@ -1,0 +1,79 @@
+// The totals for people served and food given out, during the day and after it closes.
+import locale
+import extra/data_table
+import ../pantry
+import ../rules/totals { food_totals }
+import ./closing { ClosingButtons }
+
+pub view ReportScreen() {
+  <div class="report">
+    <header>
+      <hgroup>
+        <h2>
+          if pantry.today.phase == :closed { "The day's totals" } else { "Totals so far" }
+        </h2>
+        if pantry.opened_on is some(date) {
+          <p>
+            {locale.date(date)} if pantry.is_practice { " (practice)" }
+          </p>
+        }
+      </hgroup>
+      <ClosingButtons/>
+    </header>
+    <Figures/>
+    <FoodTable/>
+    <Changes/>
+  </div>
+}
+
+view Figures() {
+  live sums = totals.totals(pantry.today)
+
+  <dl class="figures">
+    <Figure label="People served" count={@sums.people}/>
+    <Figure label="Households served" count={@sums.households}/>
+    <Figure label="Items given out" count={@sums.given}/>
+    <Figure label="Items left" count={@sums.left}/>
+    <Figure label="Households not served" count={@sums.unserved}/>
+  </dl>
+}
+
+view Figure(label: Str, count: Int) {
+  <div class="panel"><dt>{label}</dt><dd>{count.with_commas()}</dd></div>
+}
+
+view FoodTable() {
+  live columns = [
+    data_table.column("name", "Food"),
+    data_table.column("group", "Group"),
+    data_table.column("given", "Given out"),
+    data_table.column("declined", "Declined"),
+    data_table.column("left", "Left"),
+  ]
+  live table =
+    data_table.table(food_totals(pantry.today), food => "{food.id}", @columns, is_paged: false)
+
+  <section class="panel foods">
+    <h2>"Food"</h2>
+    <data_table.Table table={@table} label="Food given out" empty="No food is listed."/>
+    <p class="muted">"Declined items went back into stock, and may have gone to someone else."</p>
+  </section>
+}
+
+view Changes() {
+  <section class="panel changes">
+    <h2>"Portion changes"</h2>
+    if pantry.today.changes.is_empty() { <p class="muted">"No portion has had to change."</p> }
+    <ol>
+      for i, change in pantry.today.changes key i {
+        <li data-group={change.group.name}>
+          <span>
+            <b>{change.group.label}</b>
+            " {if change.to.is_above(change.from) { "raised" } else { "lowered" }} to {change.to.label}"
+          </span>
+          <small>"after {change.served.with_noun("household", "households")}"</small>
+        </li>
+      }
+    </ol>
+  </section>
+}

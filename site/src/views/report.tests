@@ -1,0 +1,96 @@
+import test_tabs { BrowserTab, css }
+import ../helpers { arrive, open_with, progress, serve, set_field, small_day }
+
+with test_tabs
+
+// The people and households served, the items given out and left, and the households not served.
+fn figures(tab: BrowserTab) -> List<Text> { tab.texts(css(".figures dd")) }
+
+fn close(tab: BrowserTab) {
+  tab.click("Close the day")
+  tab.click("Close anyway")
+}
+
+test "the totals count only the households that were served, and only what they took" {
+  tab = small_day()
+  expect figures(tab) == ["11", "3", "10", "230", "1"]
+  expect tab.texts(css(".foods td")) == [
+    "Bread", "Grains", "3", "1", "67",
+    "Rice", "Grains", "3", "0", "67",
+    "Apples", "Fruit", "4", "1", "96",
+  ]
+  expect tab.is_visible("No portion has had to change.")
+}
+
+test "a day with nobody in it closes with zeros, and with no question" {
+  tab = open_with([("Rice", 5)])
+  tab.click("Totals")
+  tab.click("Close the day")
+  expect tab.is_visible("The day's totals") and figures(tab) == ["0", "0", "0", "5", "0"]
+}
+
+test "closing asks about those still in line, and they're there again if the day reopens" {
+  tab = small_day()
+  tab.click("Close the day")
+  expect tab.is_visible("Close with 1 household still in line?")
+  tab.click("Cancel")
+  expect tab.is_visible("Totals so far")
+  close(tab)
+  tab.reload()
+  expect figures(tab)[4] == "2"
+  tab.click("Reopen")
+  expect progress(tab)[..2] == ["3", "1"]
+}
+
+test "each change of portion is listed" {
+  tab = open_with([("Rice", 120)])
+  for _ in 0..2 { arrive(tab, 2) }
+  for count in [60, 120] {
+    serve(tab)
+    tab.click("Stock")
+    set_field(tab, "Rice in stock", count)
+    tab.click("Counter")
+  }
+
+  tab.click("Totals")
+  expect tab.texts(css(".changes li span"))
+    == ["Grains lowered to 1 per household", "Grains raised to 1 per 2 people"]
+  expect tab.texts(css(".changes li small")) == ["after 1 household", "after 2 households"]
+}
+
+test "the download has the same totals as the screen" {
+  tab = small_day()
+  tab.click("Download")
+  expect tab.downloads().size == 1
+  expect tab.downloads()[0].body.lines() == [
+    "\u{feff}Households served,3,,,",
+    "People served,11,,,",
+    "Households not served,1,,,",
+    "Food,Group,Given out,Declined,Left",
+    "Bread,Grains,3,1,67",
+    "Rice,Grains,3,0,67",
+    "Apples,Fruit,4,1,96",
+    "All food,,10,2,230",
+  ]
+}
+
+test "a new day erases the totals, and keeps the settings and what was left over" {
+  tab = small_day()
+  tab.click("Stock")
+  set_field(tab, "Bread in stock", 0)
+  set_field(tab, "Households expected", 45)
+  tab.type("Basic share of fruit", "1 per person")
+  tab.click("Totals")
+  close(tab)
+  tab.click("Start a new day")
+  tab.click("Cancel")
+  expect figures(tab)[0] == "11"
+  tab.click("Start a new day")
+  tab.click("Erase and start")
+  expect tab.texts(css(".food strong")) == ["Rice", "Apples"]
+  expect tab.value("Rice in stock") == "67" and tab.value("Basic share of fruit") == "per_person"
+  tab.click("Open the line")
+  expect progress(tab) == ["0", "0", "45"]
+  tab.click("Totals")
+  expect figures(tab) == ["0", "0", "0", "163", "0"]
+}
