@@ -4,6 +4,7 @@ import extra/data_table
 import ../pantry
 import ../rules/totals { food_totals }
 import ./closing { ClosingButtons }
+import ./fairness { Fairness }
 
 pub view ReportScreen() {
   <div class="report">
@@ -21,6 +22,7 @@ pub view ReportScreen() {
       <ClosingButtons/>
     </header>
     <Figures/>
+    <Fairness/>
     <FoodTable/>
     <Changes/>
   </div>
