@@ -33,7 +33,7 @@ pub fn supplies(day: Day, crowd: Crowd) -> List<Supply> {
   day.stocked_shelves().map(shelf => supply_of(shelf, crowd, arrivals))
 }
 
-fn supply_of(shelf: Shelf, crowd: Crowd, arrivals: [Household]) -> Supply {
+pub fn supply_of(shelf: Shelf, crowd: Crowd, arrivals: [Household]) -> Supply {
   (left, needed) = (shelf.left(), crowd.needs(shelf, shelf.basic))
   Supply {
     group: shelf.group,

@@ -5,6 +5,8 @@ header { display: flex; align-items: center; justify-content: space-between; gap
 .basic select { width: auto; color: var(--foreground); }
 ul { margin: 0; padding: 0; list-style: none; }
 ul:empty { display: none; }
+footer { margin-top: auto; padding-top: 4px; }
+footer :global(h3) { font-size: .875rem; }
 
 .food { display: flex; align-items: center; gap: 10px; padding-block: 6px; border-bottom: 1px solid var(--border); }
 .food div { display: grid; flex: 1; min-width: 0; overflow-wrap: anywhere; }

@@ -6,9 +6,11 @@ import ../rules/catalog { common_foods }
 import ../rules/food { Food, Group, Stock }
 import ../rules/rate { Basic, Rate, full_turns }
 import ../rules/shelf { Shelf }
+import ../rules/supply { supply_of }
 import ../steps
 import ./food_dialog { FoodDialog, Subject }
 import ./plan { PlanCard }
+import ./supplies { SupplyRow }
 
 pub view StockScreen() {
   <div class="stock">
@@ -44,6 +46,14 @@ view ShelfCard(shelf: Shelf) {
         <Icon name={icons.plus}/>"Other"
       </button>
     </div>
+    if not shelf.foods.is_empty() {
+      <footer>
+        <SupplyRow
+          title={shelf.rate.label}
+          supply={supply_of(shelf, pantry.crowd, pantry.today.arrivals())}
+        />
+      </footer>
+    }
     if @editing is some(subject) {
       <FoodDialog group={shelf.group} subject={subject} on.close={@editing = none}/>
     }

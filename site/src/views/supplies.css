@@ -16,4 +16,5 @@ h3 { margin: 0; font-size: 1.05rem; }
 
 .caution { display: flex; gap: 6px; font-size: .8125rem; line-height: 1.35; color: var(--caution); }
 .caution :global(svg) { flex: none; margin-top: 2px; }
+.steady { font-size: .8125rem; color: var(--muted-foreground); }
 .for-diet { color: var(--diet); }

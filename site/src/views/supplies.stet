@@ -9,14 +9,16 @@ pub view Supplies() {
       <h2>"Will it last?"</h2>
       <p class="muted">"What's left, against a basic share for everyone"</p>
     </header>
-    for each in supplies(pantry.today, pantry.crowd) { <SupplyRow supply={each}/> }
+    for each in supplies(pantry.today, pantry.crowd) {
+      <SupplyRow title={each.group.label} supply={each}/>
+    }
   </section>
 }
 
-view SupplyRow(supply: Supply) {
+pub view SupplyRow(title: Str, supply: Supply) {
   <div class="supply" data-group={supply.group.name}>
     <div class="heading">
-      <h3>{supply.group.label}</h3>
+      <h3>{title}</h3>
       <span class="figures">
         "{supply.left.with_commas()} left · {supply.needed.with_commas()} needed"
       </span>
@@ -28,6 +30,9 @@ view SupplyRow(supply: Supply) {
         <Icon name={icons.triangle_alert}/>
         {shortage_warning(supply, households, pantry.crowd.size())}
       </p>
+    }
+    if supply.status == :stretched and supply.runs_out_after is none {
+      <p class="steady">"The portion will go back up once there's some to spare."</p>
     }
     for gap in supply.gaps key gap.diets {
       <p class="caution for-diet"><Icon name={icons.triangle_alert}/>{gap_warning(gap)}</p>

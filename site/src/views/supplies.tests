@@ -1,5 +1,5 @@
-import test_tabs { css }
-import ../helpers { arrive, close_line, open_with, serve, set_field }
+import test_tabs { css, open_tab }
+import ../helpers { add_food, arrive, close_line, open_with, serve, set_field }
 
 with test_tabs
 
@@ -85,4 +85,23 @@ test "a larger basic share changes what's needed" {
   tab.click("Counter")
   expect tab.texts(css(".figures")) == ["200 left · 185 needed"]
   expect tab.texts(css(".state")) == ["On track"]
+}
+
+test "the stock screen shows the portion and the shortage before the line opens" {
+  tab = open_tab("/")
+  add_food(tab, "Eggs", 70)
+  expect tab.texts(css(".supply h3")) == ["1 per 4 people"]
+  expect tab.texts(css(".figures")) == ["70 left · 105 needed"]
+  set_field(tab, "Households expected", 40)
+  expect tab.texts(css(".supply h3")) == ["1 per 2 people"]
+  expect tab.texts(css(".figures")) == ["70 left · 70 needed"]
+}
+
+test "a portion that's being held steady says why, until it goes back up" {
+  tab = open_with([("Rice", 104)])
+  for _ in 0..2 { arrive(tab, 1) }
+  expect tab.texts(css(".figures")) == ["104 left · 98 needed"]
+  expect tab.is_visible("The portion will go back up once there's some to spare.")
+  for _ in 0..12 { arrive(tab, 1) }
+  expect tab.texts(css(".state")) == ["On track"] and tab.count(css(".steady")) == 0
 }
