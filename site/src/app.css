@@ -1,20 +1,6 @@
 .app { min-height: 100dvh; }
 main { display: grid; grid-template-columns: minmax(0, 1fr); gap: 16px; max-width: 90rem; margin-inline: auto; padding: 16px; }
 
-.bar { display: flex; align-items: center; gap: 8px 16px; padding: 8px 16px; background: var(--awning); color: #fff; }
-h1 { display: flex; align-items: center; gap: 10px; margin: 0 auto 0 0; font-size: 1.2rem; white-space: nowrap; }
-.bar button { background: none; box-shadow: none; color: inherit; }
-.bar button:hover:enabled { background: #ffffff20; }
-.undo small { max-width: 11rem; overflow: hidden; font-weight: 400; color: inherit; text-overflow: ellipsis; white-space: nowrap; opacity: .85; }
-
-.screens { gap: 4px; margin: 0; padding: 0; border: 0; box-shadow: none; }
-.screens :global([role="tab"]) { min-height: 40px; margin: 0; padding-inline: 18px; border: 0; border-radius: 99px; box-shadow: none; color: #fff; }
-.screens :global([role="tab"][aria-selected="true"]) { background: #f6f1e6; color: #1c4a36; }
-
 @media (max-width: 50rem) {
   main { gap: 12px; padding: 12px; }
-  .undo small { display: none; }
-  .bar { flex-wrap: wrap; gap: 4px 0; padding-inline: 12px; }
-  .screens { order: 1; width: 100%; }
-  .screens :global([role="tab"]) { flex: 1; justify-content: center; min-height: 36px; }
 }

@@ -1,79 +1,89 @@
 // Pantry Line Portions: a counter for a mobile pantry, which adjusts each household's portions so
 // that the end of the line gets a fair share.
-import icons { Icon }
 import widgets/dialog
+import widgets/shortcuts { Command, Keys }
 import widgets/tabs
 import widgets/toasts
 import ./pantry
+import ./rules/household { People }
+import ./views/at_table
 import ./views/counter { CounterScreen }
+import ./views/help { HelpDialog }
+import ./views/line { add_arrival, pad_sizes }
 import ./views/report { ReportScreen }
 import ./views/stock { StockScreen }
+import ./views/top_bar { TopBar }
 import ./views/welcome { PracticeBar, Welcome }
 
-table Screen | label: Str {
-  counter    | "Counter"
-  stock      | "Stock"
-  totals     | "Totals"
-}
+type Shortcut = arrive(People) | serve | undo | help
 
-var screen = Screen.counter
+const named_keys: List<Command<Shortcut>> = [
+  Command { id: :serve, label: "Serve the household at the table", keys: "s" },
+  Command { id: :undo, label: "Undo", keys: "mod+z" },
+  Command { id: :help, label: "How it works", keys: "?" },
+]
 
-// Each time the line opens, the volunteer starts at the counter.
-task return_to_counter {
-  run while pantry.today.phase != :open
+const size_keys: List<Command<Shortcut>> = pad_sizes.map(people => {
+  Command {
+    id: Shortcut.arrive(people),
+    label: "Add a household of {people}",
+    keys: Keys("{people}"),
+  }
+})
 
-  @screen = :counter
+var listener = shortcuts.Listener()
+var shows_help = false
+
+live is_at_counter = pantry.today.phase == :open and top_bar.screen == :counter
+
+// A key that's held down would otherwise fill the line, or serve all of it.
+fn press(key: KeyEvent) {
+  if key.repeat { return }
+
+  shortcut = @listener.press(key, named_keys + size_keys) else return
+  match shortcut {
+    :arrive(people) => if @is_at_counter { add_arrival(people) }
+    :serve => if @is_at_counter and pantry.today.line.first()?.ticket is some(ticket) {
+      at_table.finish(ticket, :served)
+    }
+    :undo => pantry.undo_step()
+    :help => @shows_help = true
+  }
 }
 
 view Page() {
-  <div class="app">
-    <header class="bar screen-only">
-      <h1><Icon name={icons.shopping_basket}/><span>"Pantry Line Portions"</span></h1>
-      if pantry.today.phase == :open {
-        <tabs.Tabs
-          id="screens"
-          class="screens"
-          aria-label="Screens"
-          items={Screen.all}
-          selected={@screen}
-          on.select={@screen = value}
-        >
-          view label(each) { {each.label} }
-        </tabs.Tabs>
-      }
-      <UndoButton/>
-    </header>
+  <div class="app" on.keydown={press(event)}>
+    <TopBar on.help={@shows_help = true}/>
     if pantry.is_practice { <PracticeBar/> }
     <main>
-      match pantry.today.phase {
-        :setting_up => {
-          <Welcome/>
-          <StockScreen/>
-        }
-        :closed => <ReportScreen/>
-        :open => <tabs.Panel id="screens">
-          match @screen {
-            :counter => <CounterScreen/>
-            :stock => <StockScreen/>
-            :totals => <ReportScreen/>
-          }
-        </tabs.Panel>
+      if pantry.is_unreadable {
+        <p class="alert danger" role="alert">
+          "The day that was saved in this browser couldn't be read, so this is a new one."
+        </p>
       }
+      <CurrentScreen/>
     </main>
+    if @shows_help {
+      <HelpDialog commands={named_keys} on.close={@shows_help = false}/>
+    }
     <toasts.ToastList/>
     <dialog.ConfirmDialog/>
   </div>
 }
 
-view UndoButton() {
-  <button
-    class="undo"
-    aria-label="Undo"
-    disabled={pantry.undoable_step is none}
-    on.click={pantry.undo_step()}
-  >
-    <Icon name={icons.undo_2}/>
-    "Undo"
-    if pantry.undoable_step is some(name) { <small>{name}</small> }
-  </button>
+view CurrentScreen() {
+  match pantry.today.phase {
+    :setting_up => {
+      <Welcome/>
+      <StockScreen/>
+    }
+    :open => <tabs.Panel id="screens">
+      match top_bar.screen {
+        :counter => <CounterScreen/>
+        :stock => <StockScreen/>
+        :totals => <ReportScreen/>
+      }
+    </tabs.Panel>
+    :closed => <ReportScreen/>
+  }
 }

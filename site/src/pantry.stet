@@ -30,6 +30,7 @@ pub live today = @store.value.session.day
 pub live now = @store.value.session.minute_at(@clock)
 pub live crowd = @today.crowd(@now)
 pub live opened_on = locale.local_date(@store.value.session.opened_at else @clock)
+pub live is_unreadable = @store.is_unreadable
 pub live is_practice = @store.value.real_session is not none
 pub live undoable_step: Text? = if @history.can_undo() { @store.value.last_step } else { none }
 

@@ -1,4 +1,4 @@
-.report { display: grid; grid-template-columns: minmax(0, 3fr) minmax(0, 2fr); align-items: start; gap: 16px; max-width: 72rem; margin-inline: auto; }
+.report { display: grid; grid-template-columns: minmax(0, 6fr) minmax(0, 5fr); align-items: start; gap: 16px; max-width: 72rem; margin-inline: auto; }
 header { display: flex; flex-wrap: wrap; grid-column: 1 / -1; align-items: center; justify-content: space-between; gap: 12px; }
 header h2 { font-size: 2rem; }
 header p { margin: 0; }
@@ -18,6 +18,14 @@ li small { color: var(--muted-foreground); white-space: nowrap; }
 
 @media (max-width: 60rem), print {
   .report { grid-template-columns: minmax(0, 1fr); }
+}
+
+@media (max-width: 34rem) {
+  .figures .panel:first-child { grid-column: span 2; }
+  .foods :global(tr > :nth-child(2)) { display: none; }
+  .foods :global(table) { font-size: .875rem; }
+  li { flex-wrap: wrap; gap: 0 8px; }
+  li small { width: 100%; padding-left: 18px; }
 }
 
 @media print {

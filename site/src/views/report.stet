@@ -57,7 +57,12 @@ view FoodTable() {
 
   <section class="panel foods">
     <h2>"Food"</h2>
-    <data_table.Table table={@table} label="Food given out" empty="No food is listed."/>
+    <data_table.Table
+      table={@table}
+      label="Food given out"
+      empty="No food is listed."
+      cards={false}
+    />
     <p class="muted">"Declined items went back into stock, and may have gone to someone else."</p>
   </section>
 }

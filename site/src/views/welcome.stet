@@ -1,6 +1,8 @@
 // What the page is for, and the way into and out of the practice day.
 import icons { Icon }
 import ../pantry
+import ../rules/day { Day }
+import ../rules/forecast { Crowd }
 
 // The same 24 items, shared among eight households in two ways.
 const first_come = [4, 4, 4, 4, 4, 4, 0, 0]
@@ -47,11 +49,21 @@ view Bags(caption: Str, counts: [Int]) {
   </figure>
 }
 
+fn practice_hint(day: Day, crowd: Crowd) -> Str {
+  if day.phase == :closed {
+    return "That's all there is to it. Nothing here touches your real day."
+  }
+
+  if crowd.size() == 0 {
+    return "Everyone has been served, so have a look at the Totals."
+  }
+
+  "Serve a few households, then skip ahead to see the portions adjust."
+}
+
 pub view PracticeBar() {
   <aside class="practice screen-only" aria-label="Practice">
-    <p>
-      <b>"Practice day."</b>" Serve a few households, then skip ahead to see the portions adjust."
-    </p>
+    <p><b>"Practice day. "</b>{practice_hint(pantry.today, pantry.crowd)}</p>
     if pantry.today.phase == :open {
       <button class="small" on.click={pantry.skip_ahead()}>
         <Icon name={icons.fast_forward}/>"Skip {pantry.skipped_minutes} minutes"

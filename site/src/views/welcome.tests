@@ -13,6 +13,7 @@ test "a practice day opens with a line, and skipping ahead serves all of it in t
   expect progress(tab) == ["0", "8", "52"] and tab.is_visible("2h to go")
   for _ in 0..10 { tab.click("Skip 15 minutes") }
   expect progress(tab)[1..] == ["0", "0"]
+  expect tab.has_text(css(".practice"), "Everyone has been served")
 }
 
 test "practice leaves the real truck as it was, even across a reload" {
