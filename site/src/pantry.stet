@@ -93,7 +93,7 @@ pub fn start_new_day() {
 
 pub fn start_practice() {
   step("starting practice", (saved, moment) => {
-    saved.real_session = saved.real_session else saved.session
+    saved.real_session = saved.real_session else copy saved.session
     saved.session = Session { day: practice.opening_day(), opened_at: moment }
   })
 }

@@ -37,8 +37,8 @@ pub type Day {
   claim every visit in @visits { visit.items.size == @shelves.size }
   // The households received just what the shelves gave out.
   // allow(slow-guard): There are only five shelves.
-  claim every at, shelf in @shelves {
-    shelf.foods.sum(food => food.given) == @visits.sum(visit => visit.items[at])
+  claim every shelf in @shelves {
+    shelf.foods.sum(food => food.given) == @visits.sum(visit => visit.items[Int(shelf.group)])
   }
 
 pub Day is Json
