@@ -32,11 +32,14 @@ pub fn Rate.is_above(self, other: Rate) -> Bool { Int(self) > Int(other) }
 pub fn Rate.items_for(self, people: People) -> Count {
   claim result >= 1
 
+  // It's the fewest whole items that give everyone the rate.
+  claim if @people is some(sharing) { (result - 1) * sharing < people * @items <= result * sharing }
+
   if @people is some(sharing) { (people * @items).ceil_div(sharing) } else { @items }
 }
 
 pub fn Rate.portion(self, household: Household, group: Group) -> Count {
-  claim if @turns == full_turns { result >= 1 }
+  claim if @turns == full_turns { result == @items_for(household.people) }
 
   if place_in_turn(household, group) < @turns { @items_for(household.people) } else { 0 }
 }

@@ -1,4 +1,5 @@
 // One food group's stock, and what it suggests for the household at the table.
+import ./diet { forbids }
 import ./food { Count, Food, Group }
 import ./household { Household }
 import ./rate { Basic, Rate }
@@ -24,6 +25,12 @@ pub fn Shelf.portion(self, household: Household) -> Count { @rate.portion(househ
 // What has to be set aside for a waiting household before anyone gets extras. That's its whole
 // basic share, unless nothing that it accepts is left, so that holding food back couldn't help it.
 pub fn Shelf.owed(self, household: Household) -> Count {
+  claim every food in @foods {
+    if food.left > 0 and household.can_eat(food) and not household.declined.has(food.id) {
+      result == @basic.items_for(household.people)
+    }
+  }
+
   if household.accepts_any(@foods) { @basic_share(household) } else { 0 }
 }
 
@@ -65,6 +72,11 @@ pub fn Shelf.suggest(self, household: Household, others: [Household]) -> List<Co
 
   // Nothing in the bag, and so no substitute, breaks a restriction or has been declined.
   claim every at, food in @foods { result[at] == 0 or household.accepts(food) }
+  claim every at, food in @foods {
+    every diet in household.diets {
+      every ingredient in food.label.contains { result[at] == 0 or not forbids(diet, ingredient) }
+    }
+  }
 
   // The bag takes nothing that the plan has set aside for someone else.
   claim every at in 0..@foods.size { result[at] <= @plan(household, others).held[0][at] }
