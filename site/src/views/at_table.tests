@@ -32,6 +32,14 @@ test "a declined food gets a substitute, stays in stock, and is offered to the n
   expect packed(tab) == ["1 × Bread", "1 × Rice"]
 }
 
+test "only the food that stands in for another is called a substitute" {
+  tab = open_with([("Bread", 45), ("Rice", 45), ("Pasta", 45)])
+  arrive(tab, 4)
+  tab.click("Decline Bread")
+  expect packed(tab) == ["1 × Rice", "1 × Pasta"]
+  expect tab.texts(css(".what:has(+ .substitute)")) == ["1 × Pasta"]
+}
+
 test "a household can decline everything, and change its mind" {
   tab = grain_day()
   arrive(tab, 4)

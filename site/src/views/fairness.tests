@@ -1,5 +1,5 @@
 import test_tabs { BrowserTab, css }
-import ../helpers { open_with, small_day }
+import ../helpers { arrive, close_line, open_with, serve, small_day }
 
 with test_tabs
 
@@ -21,6 +21,17 @@ test "each bar shows what a household took, against its basic share" {
   expect of_column(tab, 3, "[data-group=grains]", "style") == "flex-grow: 3;"
   expect of_column(tab, 3, "[data-group=fruit]", "style") == "flex-grow: 1;"
   expect tab.texts(css(".legend li")) == ["Grains", "Fruit", "Basic share"]
+}
+
+test "the chart makes room for extras, and the basic share's line comes down" {
+  tab = open_with([("Rice", 500)])
+  arrive(tab, 2)
+  close_line(tab)
+  serve(tab)
+  tab.click("Totals")
+  expect of_column(tab, 1, "", "title") == "#1, 2 people: 3 items, 300%"
+  expect of_column(tab, 1, "", "style") == "height: 100%;"
+  expect tab.attribute(css(".chart .basic"), "style") == "bottom: 33%;"
 }
 
 test "there's no chart until someone has been served" {

@@ -1,5 +1,5 @@
-import test_tabs { BrowserTab, css }
-import ../helpers { arrive, open_with, progress, serve, set_field, small_day }
+import test_tabs { BrowserTab, css, wait }
+import ../helpers { arrive, close_line, open_with, progress, serve, set_field, small_day }
 
 with test_tabs
 
@@ -36,10 +36,16 @@ test "closing asks about those still in line, and they're there again if the day
   tab.click("Cancel")
   expect tab.is_visible("Totals so far")
   close(tab)
+  wait(10m)
   tab.reload()
   expect figures(tab)[4] == "2"
   tab.click("Reopen")
-  expect progress(tab)[..2] == ["3", "1"]
+
+  // The household that left is still one of the sixty who were expected.
+  expect progress(tab) == ["3", "1", "55"] and tab.is_visible("1h 50m to go")
+  expect tab.attribute(css(".track .served"), "style") == "flex-grow: 3;"
+  expect tab.attribute(css(".track .in-line"), "style") == "flex-grow: 1;"
+  expect tab.attribute(css(".track .likely"), "style") == "flex-grow: 55;"
 }
 
 test "each change of portion is listed" {
@@ -76,6 +82,8 @@ test "the download has the same totals as the screen" {
 
 test "a new day erases the totals, and keeps the settings and what was left over" {
   tab = small_day()
+  tab.click("Counter")
+  close_line(tab)
   tab.click("Stock")
   set_field(tab, "Bread in stock", 0)
   set_field(tab, "Households expected", 45)
