@@ -4,6 +4,7 @@ import widgets/dialog
 import widgets/shortcuts { Command, Keys }
 import widgets/tabs
 import widgets/toasts
+import widgets/tooltips
 import ./pantry
 import ./rules/household { People }
 import ./views/at_table
@@ -67,6 +68,7 @@ view Page() {
       <HelpDialog commands={named_keys} on.close={@shows_help = false}/>
     }
     <toasts.ToastList/>
+    <tooltips.Tooltips/>
     <dialog.ConfirmDialog/>
   </div>
 }

@@ -11,7 +11,7 @@ pub view BagPart(ticket: Ticket, part: Part) {
       <h3>{part.group.label}</h3>
       <small class="rate">{pantry.today.shelf(part.group).rate.label}</small>
       if pantry.today.recent_change(part.group) is some(change) {
-        <small class="changed" title="It was {change.from.label}">
+        <small class="changed" data-tip="It was {change.from.label}">
           if change.to.is_above(change.from) { "▲ Just raised" } else { "▼ Just lowered" }
         </small>
       }
@@ -52,7 +52,7 @@ view ItemRow(ticket: Ticket, item: Item) {
       <button
         class="icon"
         aria-label="One more {@name}"
-        title="One more"
+        data-tip="One more"
         on.click={steps.take_only(ticket, item, item.count + 1)}
       >
         <Icon name={icons.plus}/>
@@ -61,7 +61,7 @@ view ItemRow(ticket: Ticket, item: Item) {
     <button
       class="icon"
       aria-label="One fewer {@name}"
-      title="One fewer, with no substitute"
+      data-tip="One fewer, with no substitute"
       disabled={item.count == 0}
       on.click={steps.take_only(ticket, item, item.count - 1)}
     >
@@ -69,7 +69,7 @@ view ItemRow(ticket: Ticket, item: Item) {
     </button>
     <button
       aria-label="Decline {@name}"
-      title="Decline, and offer a substitute"
+      data-tip="Decline, and offer a substitute"
       on.click={steps.decline(ticket, item.food)}
     >
       "Decline"

@@ -53,7 +53,7 @@ view Column(visit: Visit, top: Int) {
   <div
     class="column"
     style.height="{100 * @percent / top}%"
-    title="{@who}: {visit.items.sum().with_noun("item", "items")}, {@percent}%"
+    data-tip="{@who}: {visit.items.sum().with_noun("item", "items")}, {@percent}%"
   >
     for group in Group.all {
       <span data-group={group.name} style.flex-grow={visit.items[Int(group)]}></span>

@@ -12,7 +12,7 @@ test "each bar shows what a household took, against its basic share" {
   tab = small_day()
   expect tab.texts(css(".fairness dd")) == ["100%", "100%", "80%"]
   expect tab.count(css(".column")) == 3
-  expect of_column(tab, 3, "", "title") == "#3, 6 people: 4 items, 80%"
+  expect of_column(tab, 3, "", "data-tip") == "#3, 6 people: 4 items, 80%"
 
   // The chart goes up to 125%.
   expect tab.attribute(css(".chart .basic"), "style") == "bottom: 80%;"
@@ -29,7 +29,7 @@ test "the chart makes room for extras, and the basic share's line comes down" {
   close_line(tab)
   serve(tab)
   tab.click("Totals")
-  expect of_column(tab, 1, "", "title") == "#1, 2 people: 3 items, 300%"
+  expect of_column(tab, 1, "", "data-tip") == "#1, 2 people: 3 items, 300%"
   expect of_column(tab, 1, "", "style") == "height: 100%;"
   expect tab.attribute(css(".chart .basic"), "style") == "bottom: 33%;"
 }

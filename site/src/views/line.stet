@@ -76,7 +76,7 @@ view WaitingRow(household: Household, is_at_table: Bool) {
     <button
       class="plain"
       aria-current={if is_at_table { "true" }}
-      title="Call to the table"
+      data-tip={if not is_at_table { "Call to the table" }}
       on.click={if not is_at_table { steps.call(household.ticket) }}
     >
       <b class="ticket">"#{household.ticket}"</b>
