@@ -34,7 +34,7 @@ pub fn supplies(day: Day, crowd: Crowd) -> List<Supply> {
 }
 
 pub fn supply_of(shelf: Shelf, crowd: Crowd, arrivals: [Household]) -> Supply {
-  (left, needed) = (shelf.left(), crowd.needs(shelf, shelf.basic))
+  (left, needed) = (shelf.left(), basic_needs(shelf, crowd))
   Supply {
     group: shelf.group,
     status: status_of(shelf, needed),
@@ -43,6 +43,13 @@ pub fn supply_of(shelf: Shelf, crowd: Crowd, arrivals: [Household]) -> Supply {
     runs_out_after: if needed > left { households_covered(shelf, crowd) } else { none },
     gaps: diet_gaps(shelf, crowd, arrivals),
   }
+}
+
+// Nobody accepts anything from an empty shelf, but the line still needs its share.
+fn basic_needs(shelf: Shelf, crowd: Crowd) -> Int {
+  if shelf.left() > 0 { return crowd.needs(shelf, shelf.basic) }
+  crowd.waiting.sum(household => shelf.basic_share(household))
+    + crowd.later_needs(shelf.basic, crowd.to_come)
 }
 
 fn status_of(shelf: Shelf, needed: Int) -> Status {
@@ -55,6 +62,7 @@ fn status_of(shelf: Shelf, needed: Int) -> Status {
 // This is only asked of a shelf that's short, so if it covers the line, more are expected.
 fn households_covered(shelf: Shelf, crowd: Crowd) -> Int {
   var left = shelf.left()
+  if left == 0 { return 0 }
   for place, household in crowd.waiting {
     left -= shelf.owed(household)
     if left < 0 { return place }

@@ -17,3 +17,7 @@ dd { margin: 0; font-size: 1.5rem; font-weight: 700; line-height: 1.1; }
 li { display: flex; align-items: center; gap: 6px; margin: 0; }
 li::before { width: 10px; height: 10px; border-radius: 3px; background: var(--group); content: ""; }
 li.dashes::before { width: 20px; height: 0; border-top: 2px dashed; border-radius: 0; }
+
+@media (max-width: 34rem) {
+  .chart:has(> :nth-child(40)) { gap: 0; }
+}

@@ -23,7 +23,8 @@ li small { color: var(--muted-foreground); white-space: nowrap; }
 @media (max-width: 34rem) {
   .figures .panel:first-child { grid-column: span 2; }
   .foods :global(tr > :nth-child(2)) { display: none; }
-  .foods :global(table) { font-size: .875rem; }
+  .foods :global(table) { width: 100% !important; min-width: 0 !important; table-layout: auto; font-size: .875rem; }
+  .foods :global(:is(col, th, td)) { width: auto !important; min-width: 0 !important; padding-inline: 4px; }
   li { flex-wrap: wrap; gap: 0 8px; }
   li small { width: 100%; padding-left: 18px; }
 }

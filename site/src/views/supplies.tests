@@ -105,3 +105,11 @@ test "a portion that's being held steady says why, until it goes back up" {
   for _ in 0..12 { arrive(tab, 1) }
   expect tab.texts(css(".state")) == ["On track"] and tab.count(css(".steady")) == 0
 }
+
+test "an empty shelf is still short of what the line needs" {
+  tab = open_with([("Rice", 20), ("Apples", 0)])
+  arrive(tab, 7)
+  close_line(tab)
+  expect tab.texts(css(".figures"))[1] == "0 left · 3 needed"
+  expect tab.texts(css(".caution")) == ["3 short."]
+}
