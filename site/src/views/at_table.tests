@@ -68,6 +68,69 @@ test "items are handed back one at a time with no substitute, and can't go above
   expect in_stock(tab, "Rice") == "67"
 }
 
+// The household of this size at the table hands back its bread, and then declines its pasta.
+fn minus_then_decline(foods: [(Str, Int)], people: Int) -> BrowserTab {
+  tab = open_with(foods)
+  arrive(tab, people)
+  tab.click("One fewer Bread")
+  tab.click("Decline Pasta")
+  tab
+}
+
+fn substitutes(tab: BrowserTab) -> List<Text> { tab.texts(css(".what:has(+ .substitute)")) }
+
+const three_grains: [(Str, Int)] = [("Bread", 50), ("Pasta", 50), ("Rice", 50)]
+
+test "after a minus, a declined food is made up from one that wasn't handed back" {
+  tab = minus_then_decline(three_grains, 6)
+  expect packed(tab) == ["0 × Bread", "2 × Rice"] and substitutes(tab) == ["2 × Rice"]
+  expect tab.count(css(".shortfall")) == 0
+  serve(tab)
+  expect ["Bread", "Pasta", "Rice"].map(name => in_stock(tab, name)) == ["50", "50", "48"]
+  tab.click("Totals")
+  expect tab.texts(css(".figures dd"))[2] == "2"
+  expect tab.texts(css(".foods td")) == [
+    "Bread", "Grains", "0", "1", "50",
+    "Pasta", "Grains", "0", "1", "50",
+    "Rice", "Grains", "2", "0", "48",
+  ]
+}
+
+test "after a minus, Offer again takes back the decline and leaves the minus" {
+  tab = minus_then_decline(three_grains, 6)
+  tab.click("Offer Pasta again")
+  expect packed(tab) == ["0 × Bread", "1 × Pasta", "1 × Rice"]
+}
+
+test "after a decline, plus puts back what was handed back and leaves the substitute" {
+  tab = minus_then_decline(three_grains, 6)
+  tab.click("One more Bread")
+  expect packed(tab) == ["1 × Bread", "2 × Rice"] and not tab.is_visible("One more Bread")
+}
+
+test "after a minus, a scarce food is a substitute too" {
+  tab = minus_then_decline([("Bread", 60), ("Pasta", 60), ("Rice", 4)], 4)
+  expect packed(tab) == ["0 × Bread", "1 × Rice"] and substitutes(tab) == ["1 × Rice"]
+}
+
+test "the bag says so when the only other food is one that was handed back" {
+  tab = minus_then_decline([("Bread", 70), ("Pasta", 70)], 4)
+  expect tab.is_visible("Served #1 · 0 items")
+  expect tab.texts(css(".shortfall")) == ["There's nothing else here for them."]
+}
+
+test "after a minus, the bag says so when the only substitute is set aside" {
+  tab = open_with([("Bread", 60), ("Pasta", 60), ("Rice", 2)])
+  arrive(tab, 4)
+  arrive(tab, 4, diets: ["No gluten"])
+  tab.click("One fewer Bread")
+  tab.click("Decline Pasta")
+  expect tab.is_visible("Served #1 · 0 items")
+  expect tab.texts(css(".shortfall")) == ["What's left is set aside for others in line."]
+  serve(tab)
+  expect packed(tab) == ["2 × Rice"]
+}
+
 test "a restriction that's stated at the table changes the bag, and no decline gets round it" {
   tab = grain_day()
   arrive(tab, 4)
