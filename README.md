@@ -29,6 +29,18 @@ To see it all in a minute, press **Try a practice day**. `?` opens the help and 
   household of each size gets. Which foods make it up varies from bag to bag, so that they run down
   together and the end of the line has about the same choice as the front.
 
+## Declining and handing back
+
+- What's declined is made up, item for item, from the group's other foods that the household can eat,
+  hasn't declined and hasn't handed any back of. That goes as far as the stock allows, after what's
+  set aside for others in line. If an item can't be made up, the bag says why.
+- What's handed back with minus isn't made up, and the household is given no more of that food than
+  it kept. If it then declines that food, only what it kept is made up.
+- **Offer again** takes back a decline. Plus puts back what was handed back, and leaves a substitute
+  in the bag, unless the line can spare only one of the two.
+- From the first minus in a group, that part of the bag keeps its foods as far as it can, and no
+  decline changes how much is set aside for others.
+
 ## The rules
 
 These are proved of the code in site/src/rules, for every call that returns.
@@ -40,6 +52,9 @@ These are proved of the code in site/src/rules, for every call that returns.
   question above.
 - **Declined food stays in stock.** Handing out a bag takes just what's in it, and a declined food
   is never in it.
+- **A household is given no more of a food than it kept** after a minus.
+- **A short bag gives a reason.** With no reason shown, a bag has the group's whole portion, less
+  what's on record as handed back. Keeping that record, and which reason is given, are only tested.
 - **Nothing in a bag breaks a restriction,** whether it's a substitute or not. That goes by the
   ingredients marked for each food, so someone still has to read the packets.
 - **The books balance.** For each group, the households received just as many items as the stock
@@ -53,6 +68,8 @@ These are only tested.
 
 - That a bag is as full as it can be. The proofs set limits, and an empty bag would meet them. What's
   set aside is compared with a brute-force answer on generated lines.
+- That a declined item is made up whenever the line can spare a substitute, and that one that was
+  handed back isn't. Drawn runs of minus, plus, Decline and Offer again are held to a plain count.
 - That the bag on the screen is the one that's handed out, that it's planned against the rest of the
   line, and that each step of the day reconsiders the portions.
 - Which ingredients each restriction rules out.
@@ -72,8 +89,7 @@ These are only tested.
 - A rise to extras waits until 12 households have been served at the old portion, with 12 still to
   serve. A recount, a new food, a new guess or **Nobody else is coming** can raise it at once.
   Extras stop three steps above the basic share.
-- **Decline** offers a substitute, and the minus button doesn't. Tap a household in line to bring it
-  to the table out of turn.
+- Tap a household in line to bring it to the table out of turn.
 - The day is saved in this browser only, and holds no names. Tabs share it, but devices don't. Undo
   goes back 100 steps, and is cleared by a reload, by another tab's change and by ending practice.
 - A new day erases the totals, and keeps the settings and the food that was left.

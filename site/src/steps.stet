@@ -59,14 +59,12 @@ pub fn decline(ticket: Ticket, food: Food) {
 }
 
 pub fn reconsider(ticket: Ticket, food: Food) {
-  change_day("taking {food.label.name}", (day, now) => {
-    day.revise(ticket, now, home => home.reconsider(food.id))
-  })
+  change_day("taking {food.label.name}", (day, now) => day.reconsider(ticket, food.id, now))
 }
 
 pub fn take_only(ticket: Ticket, item: Item, count: Count) {
   change_day("{item.food.label.name} × {count}", (day, now) => {
-    day.revise(ticket, now, home => home.take_only(item.food.id, count, item.offered))
+    day.take_only(ticket, item.food.id, count, item.offered, now)
   })
 }
 

@@ -3,10 +3,11 @@
 import ./day { Day }
 import ./food { Count, Food, Group }
 import ./household { Household }
-import ./shelf { Shelf }
+import ./shelf { Plan, Shelf }
 
-// `count` is less than `offered` when the household has handed some back.
-pub data Item { food: Food, count: Count, offered: Count, is_substitute: Bool }
+// `count` is less than `offered` when the household has handed some back. `can_add` is true then,
+// and also in a short bag whose household could lift its limit on the food.
+pub data Item { food: Food, count: Count, offered: Count, can_add: Bool, is_substitute: Bool }
 
 pub table Shortfall | reason: Str {
   all_gone          | "All gone."
@@ -33,8 +34,15 @@ pub fn front_bag(day: Day) -> List<Part> {
 }
 
 fn part_for(shelf: Shelf, household: Household, others: [Household]) -> Part {
+  // A part that gives no reason has the whole portion, but for what the household handed back.
+  claim if result.shortfall is none {
+    result.items.sum(item => item.count) + shelf.foods.sum(food => household.handed_back(food))
+      >= shelf.portion(household)
+  }
+
   taken = shelf.suggest(household, others)
-  offered = shelf.plan(household, others).held[0]
+  plan = shelf.plan(household, others)
+  shortfall = shortfall_of(shelf, household, plan)
   usual = shelf.first_offer(Household { ..household, diets: [] }, others)
 
   var items = List<Item>(), is_replacing = false
@@ -43,9 +51,16 @@ fn part_for(shelf: Shelf, household: Household, others: [Household]) -> Part {
   }
 
   for at, food in shelf.foods {
-    if offered[at] == 0 { continue }
+    invariant items.sum(item => item.count) == taken[..at].sum()
+    invariant plan.handed_back[..at].sum()
+      <= shelf.foods[..at].sum(each => household.handed_back(each))
+
+    offered = taken[at] + plan.handed_back[at]
+    is_held_down = plan.missing > 0 and household.limits.get(food.id) == taken[at]
+    can_add = taken[at] < offered or (is_held_down and taken[at] < food.left)
+    if not household.accepts(food) or (taken[at] == 0 and not can_add) { continue }
     is_substitute = is_replacing and taken[at] > usual[at]
-    items.push(Item { food, count: taken[at], offered: offered[at], is_substitute })
+    items.push(Item { food, count: taken[at], offered, can_add, is_substitute })
   }
 
   Part {
@@ -56,16 +71,25 @@ fn part_for(shelf: Shelf, household: Household, others: [Household]) -> Part {
     ),
     unsafe: shelf.foods.filter(food => food.left > 0 and not household.can_eat(food)),
     extras: max(0, taken.sum() - shelf.basic_share(household)),
-    shortfall: shortfall_of(shelf, household, offered.sum()),
+    shortfall,
   }
 }
 
-fn shortfall_of(shelf: Shelf, household: Household, offered: Int) -> Shortfall? {
+fn shortfall_of(shelf: Shelf, household: Household, plan: Plan) -> Shortfall? {
   portion = shelf.portion(household)
-  acceptable = shelf.foods.sum(food => if household.accepts(food) { food.left } else { 0 })
+  taken = plan.reserve.held[0].sum()
+  offered = taken + plan.handed_back.sum()
 
   if shelf.left() == 0 { return :all_gone }
   if portion == 0 { return :not_their_turn }
   if offered == portion { return none }
-  if offered == acceptable { :nothing_else } else { :set_aside }
+
+  // A food that was handed back is no help where a substitute is missing.
+  has_had_all = if plan.missing > 0 {
+    taken == shelf.foods.sum(food => household.takes(food, food.left))
+  } else {
+    offered >= shelf.foods.sum(food => if household.accepts(food) { food.left } else { 0 })
+  }
+
+  if has_had_all { :nothing_else } else { :set_aside }
 }

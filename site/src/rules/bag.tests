@@ -30,7 +30,7 @@ fn take_step(edit day: Day, step: Step) {
   match step {
     :arrive(people, diet) => day.arrive(people, Diet.all.filter(each => each == diet), 0)
     :decline(food) => day.revise(front, 0, home => home.decline(food))
-    :hand_back(food) => day.revise(front, 0, home => home.take_only(food, 1, 2))
+    :hand_back(food) => day.take_only(front, food, 1, 2, 0)
     :recount(food, left) => day.recount_food(:protein, food, left, 0)
     :call(ticket) => day.call(ticket)
     :expect_more(households) => day.set_outlook(
@@ -73,7 +73,9 @@ fn check_front_bag(day: Day) {
   could_cover =
     can_cover(before.foods, others + [household]) and not before.basic.is_above(before.rate)
   if part.extras > 0 or could_cover { expect can_cover(after.foods, others) }
-  if could_cover {
+
+  // Once a food has been handed back there may be no substitute, which the test of taps checks.
+  if could_cover and household.limits.is_empty() {
     expect part.items.sum(item => item.offered) >= (household.people + 1) / 2
   }
 }
@@ -128,10 +130,23 @@ fn count_of(part: Part, id: Int) -> Int {
   part.items.sum(item => if item.food.id == id { item.count } else { 0 })
 }
 
+// Whether the bag could have one more of this food, and leave the line its basic shares.
+fn can_spare(day: Day, part: Part, id: Int) -> Bool {
+  foods = day.shelf(:protein).foods
+  var rest = copy foods
+  for edit food in rest {
+    taken = count_of(part, food.id) + if food.id == id { 1 } else { 0 }
+    if taken > food.left { return false }
+    food.left -= taken
+  }
+
+  can_cover(rest, day.line[1..].filter(other => other.accepts_any(foods)))
+}
+
 // Taps minus or plus, which changes nothing else in a bag that isn't short.
 fn tap_count(edit day: Day, edit notes: Notes, item: Item, change: Int) {
   (before, id, count) = (front_bag(day)[0], item.food.id, item.count + change)
-  day.revise(1, 0, home => home.take_only(id, count, item.offered))
+  day.take_only(1, id, count, item.offered, 0)
   handed_back = max(0, (notes.get(id)?.handed_back else 0) - change)
   notes[id] = Note { kept: count, handed_back }
   if count >= item.offered { notes.retain((each, _) => each != id) }
@@ -139,16 +154,37 @@ fn tap_count(edit day: Day, edit notes: Notes, item: Item, change: Int) {
   after = front_bag(day)[0]
   if before.shortfall is not none { return }
   expect size_of(after) <= size_of(before) + change
-  if after.shortfall is not none { return }
+
+  // What was handed back may have gone to another household since.
+  if change > 0 and not can_spare(day, before, id) { return }
   for other in 1..=4 {
     expect count_of(after, other) == count_of(before, other) + if other == id { change } else { 0 }
   }
 }
 
+fn set_aside_for_others(day: Day) -> List<Int> {
+  day.shelf(:protein).plan(day.line[0], day.others(0)).reserve.held[1..].map(row => row.sum())
+}
+
 fn tap_decline(edit day: Day, edit notes: Notes, item: Item) {
-  before = front_bag(day)[0]
+  (before, set_aside) = (front_bag(day)[0], set_aside_for_others(day))
+  rate = day.shelf(:protein).rate
   day.revise(1, 0, home => home.decline(item.food.id))
   after = front_bag(day)[0]
+
+  // After a minus, a substitute never comes out of what was set aside.
+  if not notes.is_empty() and day.shelf(:protein).rate == rate {
+    expect set_aside_for_others(day) == set_aside
+  }
+
+  // Offer again gives back the very same bag.
+  var undone = copy day
+  undone.reconsider(1, item.food.id, 0)
+  if undone.shelf(:protein).rate == rate and item.count > 0 {
+    for id in 1..=4 {
+      expect count_of(front_bag(undone)[0], id) == count_of(before, id)
+    }
+  }
 
   // If none of the food was kept, it's what was handed back that is declined.
   var due = size_of(before)
@@ -157,23 +193,16 @@ fn tap_decline(edit day: Day, edit notes: Notes, item: Item) {
     notes.retain((id, _) => id != item.food.id)
   }
 
+  for id, _ in notes { expect count_of(after, id) <= count_of(before, id) }
   if before.shortfall is none { expect size_of(after) <= due }
   if size_of(after) >= due { return }
 
   // The bag is short, so there must be nothing that it could have had.
-  foods = day.shelf(:protein).foods
-  rest = foods.map(food => Food { ..food, left: food.left - count_of(after, food.id) })
-  others = day.line[1..].filter(other => other.accepts_any(foods))
   var reason = Shortfall.nothing_else
-  for at, food in rest {
-    most = notes.get(food.id)?.kept else Int.max_value()
-    if food.left == 0 or not day.line[0].accepts(food) or count_of(after, food.id) >= most {
-      continue
-    }
-
-    var without = copy rest
-    without[at].left -= 1
-    expect not can_cover(without, others)
+  for food in day.shelf(:protein).foods {
+    is_wanted = day.line[0].accepts(food) and not notes.has(food.id)
+    if not is_wanted or count_of(after, food.id) == food.left { continue }
+    expect not can_spare(day, after, food.id)
     reason = :set_aside
   }
 
@@ -186,15 +215,14 @@ fn tap(edit day: Day, edit notes: Notes, step: Tap) {
     :minus(row) => if at_row(part.items.filter(item => item.count > 0), row) is some(item) {
       tap_count(edit day, edit notes, item, -1)
     }
-    :plus(row) => if at_row(part.items.filter(item => item.count < item.offered), row)
-        is some(item) {
+    :plus(row) => if at_row(part.items.filter(item => item.can_add), row) is some(item) {
       tap_count(edit day, edit notes, item, 1)
     }
     :decline(row) => if at_row(part.items, row) is some(item) {
       tap_decline(edit day, edit notes, item)
     }
     :offer_again(row) => if at_row(part.declined, row) is some(food) {
-      day.revise(1, 0, home => home.reconsider(food.id))
+      day.reconsider(1, food.id, 0)
     }
     :edit_household(people, diet) => day.revise(1, 0, home => {
       (home.people, home.diets) = (people, Diet.all.filter(each => each == diet))
@@ -203,6 +231,37 @@ fn tap(edit day: Day, edit notes: Notes, step: Tap) {
     :arrive(people, diet) => take_step(edit day, :arrive(people, diet))
     :serve_another => if day.line.get(1)?.ticket is some(ticket) { day.serve(ticket, 0) }
   }
+}
+
+// The bag of the first household in line, after these taps.
+fn bag_after(stock: [Stocked], line: [(Few, Diet?)], taps: [Tap]) -> List<Int> {
+  var day = protein_day(stock), notes = Notes()
+  for (people, diet) in line { take_step(edit day, :arrive(people, diet)) }
+  for step in taps { tap(edit day, edit notes, step) }
+  List<Int>.filled_by(stock.size, at => count_of(front_bag(day)[0], at + 1))
+}
+
+test "what was handed back isn't made up when the food runs out" {
+  taps: List<Tap> = [:minus(0), :minus(0), :recount(0, 2), :recount(1, 0), :plus(0)]
+  expect bag_after([0, 2, 0, 0], [(1, none)], taps) == [1, 0, 0, 0]
+}
+
+test "a food that was handed back can free a substitute that another household needed" {
+  line: List<(Few, Diet?)> = [(4, none), (1, :vegetarian)]
+  expect bag_after([1, 1, 0, 1], line, []) == [1, 1, 0, 0]
+  expect bag_after([1, 1, 0, 1], line, [:minus(1), :decline(0)]) == [0, 0, 0, 1]
+}
+
+test "Offer again doesn't make up what was handed back, in a bag that has changed size" {
+  taps: List<Tap> = [
+    :minus(0), :edit_household(3, none), :minus(0), :plus(1), :decline(0), :offer_again(0),
+  ]
+  expect bag_after([0, 2, 0, 3], [(1, none), (1, none), (1, none)], taps) == [0, 1, 0, 1]
+}
+
+test "declining the rest of a food takes nothing that was set aside" {
+  line: List<(Few, Diet?)> = [(4, none), (4, :vegetarian)]
+  expect bag_after([2, 2, 0, 0], line, [:minus(0), :decline(0)]) == [0, 0, 0, 0]
 }
 
 test "whatever is tapped, a bag is short only by what was handed back, or it says why" (

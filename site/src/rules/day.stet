@@ -120,7 +120,32 @@ pub fn Day.arrive(edit self, people: People, diets: [Diet], now: Minute) {
 // Corrects a waiting household's size or restrictions, or records what it declines.
 pub fn Day.revise(edit self, ticket: Ticket, now: Minute, change: fn(edit Household)) {
   place = @place_of(ticket)
+  others = @others(place)
+  for shelf in @shelves { shelf.note_bag(edit @line[place], others) }
   change(edit @line[place])
+  @review(now)
+}
+
+// Records that a household keeps `count` of a food, out of the `offered` that its bag shows.
+pub fn Day.take_only(
+  edit self,
+  ticket: Ticket,
+  food_id: Int,
+  count: Count,
+  offered: Count,
+  now: Minute,
+) {
+  place = @place_of(ticket)
+
+  // With one offer on record, the rest of that group's part of the bag is noted too.
+  _ = @line[place].offers.get_or_insert(food_id, offered)
+  @revise(ticket, now, home => home.take_only(food_id, count, offered))
+}
+
+// Takes back a decline. The bag isn't noted first, so that the substitute gives way.
+pub fn Day.reconsider(edit self, ticket: Ticket, food_id: Int, now: Minute) {
+  place = @place_of(ticket)
+  @line[place].reconsider(food_id)
   @review(now)
 }
 

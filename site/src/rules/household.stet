@@ -19,6 +19,9 @@ pub data Household {
   declined: List<Int> = [],
   // For a food that it wants fewer of, the most that it will take. It wants no substitute.
   limits: Map<Int, Count> = Map(),
+  // From its first minus in a group, how many of each of those foods it was last offered. What's
+  // over a food's limit is what it handed back.
+  offers: Map<Int, Count> = Map(),
 }
 
 pub fn Household.can_eat(self, food: Food) -> Bool {
@@ -38,14 +41,38 @@ pub fn Household.accepts_any(self, foods: [Food]) -> Bool {
 
 // How many it takes when it's offered this many.
 pub fn Household.takes(self, food: Food, offered: Count) -> Count {
-  min(offered, @limits.get(food.id) else offered)
+  if @accepts(food) { min(offered, @limits.get(food.id) else offered) } else { 0 }
 }
 
+// How many of a food it has handed back. If a day was saved with a limit and no offer, that's
+// whatever is over the limit.
+pub fn Household.handed_back(self, food: Food) -> Count {
+  kept = @limits.get(food.id) else return 0
+  if @can_eat(food) { max(0, (@offers.get(food.id) else food.left) - kept) } else { 0 }
+}
+
+// Whether minus has been tapped on any of these foods, even if plus has since put it back.
+pub fn Household.has_adjusted(self, foods: [Food]) -> Bool {
+  foods.any(food => @limits.has(food.id) or @offers.has(food.id))
+}
+
+// The household as it was before it turned anything down.
+pub fn Household.on_arrival(self) -> Household {
+  Household { ..self, declined: [], limits: Map(), offers: Map() }
+}
+
+// The household without the declines that came after a minus in their group.
+pub fn Household.before_minus(self) -> Household {
+  Household { ..self, declined: @declined.filter(id => not @offers.has(id)) }
+}
+
+// It's what was kept that is declined. If none was, the tap can only mean that the household wants
+// a substitute for what it handed back after all.
 pub fn Household.decline(edit self, food_id: Int) {
   claim @declined.has(food_id)
 
   if not @declined.has(food_id) { @declined.push(food_id) }
-  @limits.retain((id, _) => id != food_id)
+  @limits.retain((id, kept) => id != food_id or kept > 0)
 }
 
 pub fn Household.reconsider(edit self, food_id: Int) { @declined.retain(id => id != food_id) }

@@ -60,16 +60,83 @@ pub fn Reserve.pack(edit self, place: Size, count: Count) {
     other == place or @held[other].sum() == old @held[other].sum()
   }
 
-  for food in 0..@foods.size {
-    invariant @held[place][..food].sum() == 0
-
-    @release(place, food, @held[place][food])
-  }
-
+  @release_all(place)
   for packed in 0..count {
     invariant @held[place].sum() <= packed
 
     @add_item(place)
+  }
+}
+
+// The bag has only what the household will take, and passes over only what it handed back.
+pub spec fn heeds(household: Household, foods: [Food], bag: [Count], passed_over: [Count]) -> Bool {
+  bag.size == foods.size and passed_over.size == foods.size and every at, food in foods {
+    household.takes(food, bag[at]) == bag[at] and passed_over[at] <= household.handed_back(food)
+  }
+}
+
+// Chooses as many items again, for a household that has since turned some down. What it has handed
+// back counts among them, so that it isn't made up, but holds no stock. The result is how many of
+// each food that is.
+pub fn Reserve.repack(edit self, place: Size, household: Household) -> List<Count> {
+  require place < @line.size
+  claim identical(@foods, old @foods) and identical(@line, old @line)
+  claim @held[place].sum() + result.sum() <= old @held[place].sum()
+  claim every other in 0..@line.size {
+    other == place or @held[other].sum() == old @held[other].sum()
+  }
+
+  claim heeds(household, @foods, @held[place], result)
+
+  count = @held[place].sum()
+  var handed_back = List<Count>.filled(@foods.size, 0)
+  @release_all(place)
+  for packed in 0..count {
+    invariant @held[place].sum() + handed_back.sum() <= packed
+    invariant heeds(household, @foods, @held[place], handed_back)
+
+    @repack_item(place, household, edit handed_back)
+  }
+
+  handed_back
+}
+
+// Adds one item to a bag, or passes over one that was handed back. What the household was last
+// offered comes first, so that a bag that it has begun to go through isn't rearranged.
+fn Reserve.repack_item(
+  edit self,
+  place: Size,
+  household: Household,
+  edit handed_back: List<Count>,
+) {
+  require place < @line.size and handed_back.size == @foods.size
+  proved require heeds(household, @foods, @held[place], handed_back)
+  claim identical(@foods, old @foods) and identical(@line, old @line)
+  claim every other in 0..@line.size {
+    other == place or @held[other].sum() == old @held[other].sum()
+  }
+
+  claim heeds(household, @foods, @held[place], handed_back)
+  claim @held[place].sum() + handed_back.sum() <= old @held[place].sum() + old handed_back.sum() + 1
+
+  offered = List<Count>.filled_by(@foods.size, food => @held[place][food] + handed_back[food])
+  choices = @preferences(offered).sorted_by(food => {
+    household.offers.get(@foods[food].id) is some(last) and offered[food] >= last
+  })
+
+  var tried = Set<Size>()
+  for food in choices {
+    invariant identical(@held[place], old @held[place]) and identical(handed_back, old handed_back)
+
+    wants_more = household.takes(@foods[food], @held[place][food] + 1) > @held[place][food]
+    if wants_more and @line[place].accepts(@foods[food]) and @free_up(food, place, edit tried) {
+      return @hold(place, food)
+    }
+
+    if handed_back[food] < household.handed_back(@foods[food]) {
+      handed_back[food] += 1
+      return
+    }
   }
 }
 
@@ -83,7 +150,7 @@ fn Reserve.add_item(edit self, place: Size) {
   }
 
   var tried = Set<Size>()
-  for food in @preferences(place) {
+  for food in @preferences(@held[place]) {
     invariant @held[place].sum() == old @held[place].sum()
 
     if @line[place].accepts(@foods[food]) and @free_up(food, place, edit tried) {
@@ -98,6 +165,7 @@ fn Reserve.free_up(edit self, food: Size, asker: Size, edit tried: Set<Size>) ->
   require food < @foods.size
   claim identical(@foods, old @foods) and identical(@line, old @line)
   claim if result { @free[food] > 0 }
+  claim if asker < @line.size { identical(@held[asker], old @held[asker]) }
   claim every place in 0..@line.size { @held[place].sum() == old @held[place].sum() }
 
   if @free[food] > 0 { return true }
@@ -134,17 +202,34 @@ fn Reserve.release(edit self, place: Size, food: Size, count: Count) {
   @free[food] += count
 }
 
+fn Reserve.release_all(edit self, place: Size) {
+  require place < @line.size
+  claim identical(@foods, old @foods) and identical(@line, old @line)
+  claim every other in 0..@line.size {
+    other == place or @held[other].sum() == old @held[other].sum()
+  }
+
+  claim @held[place].sum() == 0 and every count in @held[place] { count == 0 }
+
+  for food in 0..@foods.size {
+    invariant @held[place][..food].sum() == 0
+    invariant every earlier in 0..food { @held[place][earlier] == 0 }
+
+    @release(place, food, @held[place][food])
+  }
+}
+
 // A second item of the same food counts as this many thousandths less plentiful, for variety.
 const repeat_penalty = 100
 
 // The foods, starting with the one that has the largest part of its delivery left. Taking from that
 // one makes them all run down together, so the end of the line has the same choice as the front.
-fn Reserve.preferences(self, place: Size) -> List<Size> {
+fn Reserve.preferences(self, taken: [Count]) -> List<Size> {
   claim every food in result { food < @foods.size }
 
   List<Size>
     .filled_by(@foods.size, food => food)
-    .sorted_by(food => -plenty(@foods[food], @held[place][food]))
+    .sorted_by(food => -plenty(@foods[food], taken[food]))
 }
 
 // Measuring from the middle of the next item spreads a scarce food evenly along the line.

@@ -3,7 +3,7 @@ import ./diet { forbids }
 import ./food { Count, Food, Group }
 import ./household { Household }
 import ./rate { Basic, Rate }
-import ./reserve { Reserve, set_aside }
+import ./reserve { Reserve, heeds, set_aside }
 
 pub data Shelf {
   key group: Group,
@@ -34,25 +34,45 @@ pub fn Shelf.owed(self, household: Household) -> Count {
   if household.accepts_any(@foods) { @basic_share(household) } else { 0 }
 }
 
-// Divides the shelf between the household at the table, which is the result's first, and the others
-// who are waiting.
-pub fn Shelf.plan(self, household: Household, others: [Household]) -> Reserve {
-  claim identical(result.foods, @foods) and identical(result.line, [household] + others)
-  claim result.held[0].sum() <= @portion(household)
+pub data Plan {
+  // The household at the table is its first.
+  reserve: Reserve,
+  // How many of each food that household has handed back.
+  handed_back: List<Count>,
+  // How many items it has lost since its first minus, for want of a substitute.
+  missing: Count,
+}
+
+// Divides the shelf between the household at the table and the others who are waiting.
+pub fn Shelf.plan(self, household: Household, others: [Household]) -> Plan {
+  claim identical(result.reserve.foods, @foods)
+  claim identical(result.reserve.line, [household.before_minus()] + others)
+  claim result.reserve.held[0].sum() + result.handed_back.sum() <= @portion(household)
+  claim heeds(household, @foods, result.reserve.held[0], result.handed_back)
 
   // Extras are suggested only after the basic share for everyone already waiting is set aside.
-  claim if result.held[0].sum() > @basic_share(household) {
-    every place, other in others { result.held[place + 1].sum() >= @owed(other) }
+  claim if result.reserve.held[0].sum() > @basic_share(household) {
+    every place, other in others { result.reserve.held[place + 1].sum() >= @owed(other) }
   }
 
-  var line: List<Household> = [household]
+  // Nothing that's tapped from the first minus on changes what's set aside for the others.
+  var line: List<Household> = [household.before_minus()]
   line.extend(others)
   shares: List<Count> = line.map(each => min(@portion(each), @basic_share(each)))
   var reserve = set_aside(@foods, line, shares)
 
   count = if @covers(reserve, others) { @portion(household) } else { reserve.held[0].sum() }
   reserve.pack(0, count)
-  reserve
+
+  due = reserve.held[0].sum()
+  handed_back = if household.has_adjusted(@foods) {
+    reserve.repack(0, household)
+  } else {
+    List<Count>.filled(@foods.size, 0)
+  }
+
+  missing = due - reserve.held[0].sum() - handed_back.sum()
+  Plan { reserve, handed_back, missing }
 }
 
 fn Shelf.covers(self, reserve: Reserve, others: [Household]) -> Bool {
@@ -78,17 +98,21 @@ pub fn Shelf.suggest(self, household: Household, others: [Household]) -> List<Co
     }
   }
 
+  // A household is given no more of a food than it kept.
+  claim every at, food in @foods {
+    if household.limits.get(food.id) is some(kept) { result[at] <= kept }
+  }
+
   // The bag takes nothing that the plan has set aside for someone else.
-  claim every at in 0..@foods.size { result[at] <= @plan(household, others).held[0][at] }
+  claim identical(result, @plan(household, others).reserve.held[0])
 
   // Extras never leave the table with too little for the people who are standing in line.
   claim if result.sum() > @basic_share(household) {
     @left() - result.sum() >= others.sum(other => @owed(other))
   }
 
-  reserve = @plan(household, others)
-  bag = List<Count>.filled_by(@foods.size, at => household.takes(@foods[at], reserve.held[0][at]))
-  prove bag.sum() <= reserve.held[0].sum()
+  reserve = @plan(household, others).reserve
+  bag = reserve.held[0]
   proof if bag.sum() > @basic_share(household) { shares_add_up(self, reserve.held[1..], others) }
   bag
 }
@@ -106,7 +130,23 @@ proof fn shares_add_up(shelf: Shelf, held: [List<Count>], line: [Household]) {
 pub fn Shelf.first_offer(self, household: Household, others: [Household]) -> List<Count> {
   claim result.size == @foods.size
 
-  @suggest(Household { ..household, declined: [], limits: Map() }, others)
+  @suggest(household.on_arrival(), others)
+}
+
+// Notes the bag of a household that has tapped minus, so that the next change starts from it.
+pub fn Shelf.note_bag(self, edit household: Household, others: [Household]) {
+  if not household.has_adjusted(@foods) { return }
+
+  plan = @plan(household, others)
+  for at, food in @foods {
+    (packed, handed_back) = (plan.reserve.held[0][at], plan.handed_back[at])
+    if household.accepts(food) {
+      household.offers[food.id] = packed + handed_back
+      if household.limits.has(food.id) { household.limits[food.id] = packed }
+    } else if household.limits.get(food.id) is some(kept) {
+      household.offers[food.id] = kept + handed_back
+    }
+  }
 }
 
 // Takes the suggested bag off the shelf, and returns how many items that was.
@@ -124,14 +164,24 @@ pub fn Shelf.hand_out(edit self, household: Household, others: [Household]) -> C
   claim gave_only_accepted(old self, self, household)
   claim @foods.sum(food => food.given) == (old @foods).sum(food => food.given) + result
 
-  (offered, taken) = (@first_offer(household, others), @suggest(household, others))
+  plan = @plan(household, others)
+  taken = plan.reserve.held[0]
+  turned_down = plan.turned_down(household, @first_offer(household, others))
   for at in 0..@foods.size {
     @foods[at].left -= taken[at]
     @foods[at].given += taken[at]
-    @foods[at].declined += max(0, offered[at] - taken[at])
+    @foods[at].declined += turned_down[at]
   }
 
   taken.sum()
+}
+
+// How many of each food in its first offer the household has declined or handed back.
+fn Plan.turned_down(self, household: Household, first_offer: [Count]) -> List<Count> {
+  List<Count>.filled_by(first_offer.size, at => {
+    fewer = max(0, first_offer[at] - @reserve.held[0][at])
+    if household.accepts(@reserve.foods[at]) { min(fewer, @handed_back[at]) } else { fewer }
+  })
 }
 
 pub spec fn gave_only_accepted(before: Shelf, after: Shelf, household: Household) -> Bool {

@@ -131,6 +131,56 @@ test "after a minus, the bag says so when the only substitute is set aside" {
   expect packed(tab) == ["2 × Rice"]
 }
 
+test "declining the rest of a food makes up what was kept, and not what was handed back" {
+  tab = grain_day()
+  arrive(tab, 8)
+  tab.click("One fewer Bread")
+  tab.click("Decline Bread")
+  expect packed(tab) == ["3 × Rice"] and tab.count(css(".shortfall")) == 0
+  tab.click("Offer Bread again")
+  expect packed(tab) == ["1 × Bread", "2 × Rice"]
+  tab.click("One fewer Bread")
+
+  // With none kept, there's nothing else that the tap could be asking for.
+  tab.click("Decline Bread")
+  expect packed(tab) == ["4 × Rice"]
+}
+
+test "after a minus, a restriction that's stated at the table gets its substitute" {
+  tab = open_with([("Bread", 50), ("Rice", 50), ("Corn tortillas", 50)])
+  arrive(tab, 6)
+  tab.click("One fewer Rice")
+  tab.click("Edit")
+  tab.click(css("dialog button", text: "No gluten"))
+  tab.click("Save")
+  expect packed(tab) == ["0 × Rice", "2 × Corn tortillas"]
+}
+
+test "plus is there for a food that was handed back, whenever it's all that could fill the bag" {
+  tab = grain_day()
+  arrive(tab, 2)
+  tab.click("Decline Bread")
+  tab.click("One fewer Rice")
+  tab.click("Offer Bread again")
+  expect packed(tab) == ["1 × Bread"]
+  tab.click("Decline Bread")
+  expect packed(tab) == ["0 × Rice"] and tab.is_visible("There's nothing else here for them.")
+  tab.click("One more Rice")
+  expect packed(tab) == ["1 × Rice"] and tab.count(css(".shortfall")) == 0
+}
+
+test "a minus that was saved before offers were noted still stands, and a decline is made up" {
+  tab = open_with(three_grains)
+  arrive(tab, 6)
+  saved = tab.stored(:unsent, "pantry") else panic("the day is saved")
+  tab.store(:unsent, "pantry", saved.replace(`"limits":[],"offers":[]`, `"limits":[[1,0]]`))
+  tab.reload()
+  expect packed(tab) == ["0 × Bread", "1 × Pasta", "1 × Rice"]
+  tab.click("Decline Pasta")
+  tab.reload()
+  expect packed(tab) == ["0 × Bread", "2 × Rice"]
+}
+
 test "a restriction that's stated at the table changes the bag, and no decline gets round it" {
   tab = grain_day()
   arrive(tab, 4)

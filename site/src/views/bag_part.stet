@@ -48,7 +48,7 @@ view ItemRow(ticket: Ticket, item: Item) {
       <span class="what"><b>"{item.count}"</b>" × {@name}"</span>
       if item.is_substitute { <small class="substitute">"substitute"</small> }
     </p>
-    if item.count < item.offered {
+    if item.can_add {
       <button
         class="icon"
         aria-label="One more {@name}"
