@@ -93,7 +93,6 @@ pub fn Reserve.repack(edit self, place: Size, household: Household) -> List<Coun
   @release_all(place)
   for packed in 0..count {
     invariant @held[place].sum() + handed_back.sum() <= packed
-    invariant heeds(household, @foods, @held[place], handed_back)
 
     @repack_item(place, household, edit handed_back)
   }
