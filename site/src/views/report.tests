@@ -1,4 +1,4 @@
-import test_tabs { BrowserTab, css, wait }
+import test_tabs { BrowserTab, css, open_tab, wait }
 import ../helpers { arrive, close_line, open_with, progress, serve, set_field, small_day }
 
 with test_tabs
@@ -101,4 +101,44 @@ test "a new day erases the totals, and keeps the settings and what was left over
   expect progress(tab) == ["0", "0", "45"]
   tab.click("Totals")
   expect figures(tab) == ["0", "0", "0", "163", "0"]
+}
+
+// Every food has its row, and no heading or cell is cut off or has to be scrolled to.
+fn expect_whole_table(tab: BrowserTab, width: Int, foods: Int) {
+  tab.resize(width, 800)
+  wait(1s)
+  expect tab.texts(css(".foods th")).filter(text => text != "Group")
+    == ["Food", "Given out", "Declined", "Left"]
+  expect tab.texts(css(".foods td:last-child")).size == foods
+  expect not tab.overflows_horizontally(css("html, .foods, .foods :is(div, th, td, button)"))
+  panel = tab.bounding_box(css(".foods"))
+  for cell in tab.bounding_boxes(css(".foods :is(th, td)")) {
+    expect panel.x <= cell.x and cell.x + cell.width <= panel.x + panel.width <= F64(width)
+  }
+}
+
+const widths = [360, 768, 1024, 1280, 1920]
+
+test "what's left after the practice day can be read at any width" {
+  set_time_limit(120s)
+  tab = open_tab("/")
+  tab.click("Try a practice day")
+  for _ in 0..11 { tab.click("Skip 15 minutes") }
+  tab.click("Totals")
+  for width in widths { expect_whole_table(tab, width, 15) }
+}
+
+test "the longest name and the largest count can be read at any width" {
+  name = "W".repeat(40)
+  tab = open_tab("/")
+  tab.click("Add Rice")
+  tab.type("Name", name)
+  tab.type("How many", "99999")
+  tab.click("Save")
+  tab.click("Open the line")
+  tab.click("Totals")
+  for width in widths {
+    expect_whole_table(tab, width, 1)
+    expect tab.texts(css(".foods td:is(:first-child, :last-child)")) == [name, "99,999"]
+  }
 }
