@@ -59,6 +59,23 @@ test "every screen fits a small phone" {
   }
 }
 
+test "no panel of any screen cuts anything off or scrolls sideways, at any width" {
+  set_time_limit(120s)
+  tab = open_tab("/")
+  tab.click("Try a practice day")
+  tab.click("Skip 15 minutes")
+  for screen in ["Counter", "Stock", "Totals"] {
+    tab.click(screen)
+    for width in 360..=1920 by 120 {
+      tab.resize(width, 800)
+
+      // A gauge's mark is meant to stand astride its end.
+      inside = ":is(div, ol, ul, th, td):not(.supply, .gauge)"
+      expect not tab.overflows_horizontally(css("html, .panel, .panel {inside}"))
+    }
+  }
+}
+
 test "nothing that's pressed or typed at random breaks the page" {
   set_time_limit(120s)
   tab = open_tab("/")

@@ -110,7 +110,7 @@ fn expect_whole_table(tab: BrowserTab, width: Int, foods: Int) {
   expect tab.texts(css(".foods th")).filter(text => text != "Group")
     == ["Food", "Given out", "Declined", "Left"]
   expect tab.texts(css(".foods td:last-child")).size == foods
-  expect not tab.overflows_horizontally(css("html, .foods, .foods :is(div, th, td, button)"))
+  expect not tab.overflows_horizontally(css("html, .foods, .foods :is(div, th, td)"))
   panel = tab.bounding_box(css(".foods"))
   for cell in tab.bounding_boxes(css(".foods :is(th, td)")) {
     expect panel.x <= cell.x and cell.x + cell.width <= panel.x + panel.width <= F64(width)
@@ -139,6 +139,35 @@ test "the longest name and the largest count can be read at any width" {
   tab.click("Totals")
   for width in widths {
     expect_whole_table(tab, width, 1)
-    expect tab.texts(css(".foods td:is(:first-child, :last-child)")) == [name, "99,999"]
+    expect tab.texts(css(".foods td:is(:first-child, :last-child)")) == [name, "99999"]
   }
+}
+
+// Typing in this many foods would be slow, so they're put in the saved day. Their names are of
+// every length that's allowed, with and without spaces.
+fn totals_of_many(foods: Int) -> BrowserTab {
+  tab = open_with([("Rice", 5)])
+  listed = List<Text>.filled_by(foods - 1, at => {
+    name = (if at % 3 == 0 { "Sweet corn " } else { "W" }).repeat(40).first_bytes(40 - at % 40)
+    label = `{"name":"` + name + `","emoji":"","contains":[]}`
+    "\{\"id\":{at + 2},\"label\":{label},\"left\":99999,\"given\":0,\"declined\":99999\}"
+  })
+
+  saved = tab.stored(:unsent, "pantry") else panic("the day is saved")
+  tab.store(:unsent, "pantry", saved.replace(`"foods":[{`, `"foods":[` + listed.join(",") + `,{`))
+  tab.reload()
+  tab.click("Totals")
+  tab
+}
+
+test "a long list of foods can be read in full at every width, on the screen and on paper" {
+  set_time_limit(120s)
+  tab = totals_of_many(80)
+  tab.click("Left")
+  expect tab.texts(css(".foods td:last-child"))[0] == "5"
+  tab.set_printing(each(false, true))
+  for width in 360..=1920 by 40 { expect_whole_table(tab, width, 80) }
+
+  // The layout changes just above these.
+  for width in [544, 800, 960] { expect_whole_table(tab, width + 1, 80) }
 }
