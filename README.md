@@ -79,6 +79,8 @@ These are only tested.
   a group's portion changed two or three times a day on average, and the last quarter of the line
   took at least 90% of the basic share on average, and never under 60%. It hasn't been used at a
   real pantry.
+- That each food's name, Given out, Declined and Left can be read in full under **Totals**, with no
+  sideways scrolling, at widths from 360 to 1920 pixels and with the print styles.
 - Saving, Undo, double taps, and two tabs on one day.
 
 ## Other things you might notice

@@ -41,19 +41,27 @@ view Figures() {
 }
 
 view Figure(label: Str, count: Int) {
-  <div class="panel"><dt>{label}</dt><dd>{count.with_commas()}</dd></div>
+  <div class="panel"><dt>{label}</dt><dd class.long={count > 9_999}>{count.with_commas()}</dd></div>
 }
 
+// The foods are all on one page, since an unpaged table has set widths and scrolls sideways.
 view FoodTable() {
+  var query = data_table.Query { page_size: 0xffff_ffff }
+
   live columns = [
-    data_table.column("name", "Food"),
+    data_table.column("name", "Food", cell_class: "wrap"),
     data_table.column("group", "Group"),
     data_table.column("given", "Given out"),
     data_table.column("declined", "Declined"),
     data_table.column("left", "Left"),
   ]
-  live table =
-    data_table.table(food_totals(pantry.today), food => "{food.id}", @columns, is_paged: false)
+  live table = data_table.table(
+    food_totals(pantry.today),
+    food => "{food.id}",
+    @columns,
+    @query,
+    on.query: @query = value,
+  )
 
   <section class="panel foods">
     <h2>"Food"</h2>
