@@ -17,16 +17,24 @@ To see it all in a minute, press **Try a practice day**. `?` opens the help and 
     stet prove          # proves the claims
     stet release        # writes the site to site/dist
 
-## Questions that the brief leaves open
+## Open questions
 
-- **What if a waiting household can take nothing that's left in a group?** Then there's nothing to
-  set aside for it, so it doesn't hold up that group's extras. If it can take even one item, extras
-  wait until its whole basic share is set aside.
-- **What if there's less than one item for each household?** They take turns by ticket number, as in
-  every second household, so that some reaches the end of the line. A household can therefore go
-  without a group while there's still some on the table, and the bag says why.
-- **What is changed as seldom as it can be?** The portion, which is how many items of a group a
-  household of each size gets. Which foods make it up varies from bag to bag, so that they run down
+- **Should Decline make up a food that was all handed back?** It does. With none kept, the tap can
+  only be asking for a substitute, and a household that declines a food must get one.
+- **Should a decline with no minus before it leave the set-aside as it was?** It doesn't. If the
+  household and another in line then both depend on one scarce food, they share it an item at a time.
+  With 120 Bread and 2 Rice, a household of 4 that declines bread gets 1 Rice, and so does a household
+  of 4 behind it with No gluten, which had 2 set aside.
+
+## Sharing the food
+
+- **A waiting household that can take nothing that's left in a group doesn't hold up that group's
+  extras.** If it can take even one item, extras wait until its whole basic share is set aside.
+- **With less than one item each, households take turns by ticket,** as in every second household,
+  so that some reaches the end of the line. A household can therefore go without a group while
+  there's still some on the table, and the bag says why.
+- **What changes as seldom as it can is the portion,** which is how many items of a group a household
+  of each size gets. The foods that make it up may vary from bag to bag, so that they run down
   together and the end of the line has about the same choice as the front.
 
 ## Declining and handing back
@@ -41,20 +49,20 @@ To see it all in a minute, press **Try a practice day**. `?` opens the help and 
 - From the first minus in a group, that part of the bag keeps its foods as far as it can, and no
   decline changes how much is set aside for others.
 
-## The rules
+## What's proved and what's tested
 
 These are proved of the code in site/src/rules, for every call that returns.
 
 - **Portions are whole items, and never exceed what remains** of any food.
 - **Extras come only after the line's basic share.** If a bag has more of a group than the basic
   share, every other waiting household has its whole basic share of that group set aside, in foods
-  that it can eat and hasn't declined, with no item counted twice. The one exception is the first
-  question above.
+  that it can eat and hasn't declined, with no item counted twice. The one exception is a household
+  that can take nothing that's left.
 - **Declined food stays in stock.** Handing out a bag takes just what's in it, and a declined food
   is never in it.
-- **A household is given no more of a food than it kept** after a minus.
+- **A household is given no more of a food than it's on record as keeping** after a minus.
 - **A short bag gives a reason.** With no reason shown, a bag has the group's whole portion, less
-  what's on record as handed back. Keeping that record, and which reason is given, are only tested.
+  what's on record as handed back. Keeping both records, and which reason is given, are only tested.
 - **Nothing in a bag breaks a restriction,** whether it's a substitute or not. That goes by the
   ingredients marked for each food, so someone still has to read the packets.
 - **The books balance.** For each group, the households received just as many items as the stock
