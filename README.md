@@ -74,8 +74,8 @@ These are proved of the code in site/src/rules, for every call that returns.
 
 These are only tested.
 
-- That a bag is as full as it can be. The proofs set limits, and an empty bag would meet them. What's
-  set aside is compared with a brute-force answer on generated lines.
+- That a bag is as full as it can be. The proofs set limits, which an empty bag with a reason would
+  meet. What's set aside is compared with a brute-force answer on generated lines.
 - That a declined item is made up whenever the line can spare a substitute, and that one that was
   handed back isn't. Drawn runs of minus, plus, Decline and Offer again are held to a plain count.
 - That the bag on the screen is the one that's handed out, that it's planned against the rest of the
