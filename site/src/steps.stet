@@ -39,9 +39,7 @@ pub fn arrive(people: People, diets: [Diet]) {
 }
 
 pub fn correct_household(ticket: Ticket, people: People, diets: [Diet]) {
-  change_day("editing #{ticket}", (day, now) => {
-    day.revise(ticket, now, home => (home.people, home.diets) = (people, diets))
-  })
+  change_day("editing #{ticket}", (day, now) => day.correct(ticket, people, diets, now))
 }
 
 pub fn call(ticket: Ticket) {
@@ -53,9 +51,7 @@ pub fn leave(ticket: Ticket) {
 }
 
 pub fn decline(ticket: Ticket, food: Food) {
-  change_day("declining {food.label.name}", (day, now) => {
-    day.revise(ticket, now, home => home.decline(food.id))
-  })
+  change_day("declining {food.label.name}", (day, now) => day.decline(ticket, food.id, now))
 }
 
 pub fn reconsider(ticket: Ticket, food: Food) {

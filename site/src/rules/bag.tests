@@ -29,7 +29,7 @@ fn take_step(edit day: Day, step: Step) {
   front = day.line.first()?.ticket else 1
   match step {
     :arrive(people, diet) => day.arrive(people, Diet.all.filter(each => each == diet), 0)
-    :decline(food) => day.revise(front, 0, home => home.decline(food))
+    :decline(food) => day.decline(front, food, 0)
     :hand_back(food) => day.take_only(front, food, 1, 2, 0)
     :recount(food, left) => day.recount_food(:protein, food, left, 0)
     :call(ticket) => day.call(ticket)
@@ -169,7 +169,7 @@ fn set_aside_for_others(day: Day) -> List<Int> {
 fn tap_decline(edit day: Day, edit notes: Notes, item: Item) {
   (before, set_aside) = (front_bag(day)[0], set_aside_for_others(day))
   rate = day.shelf(:protein).rate
-  day.revise(1, 0, home => home.decline(item.food.id))
+  day.decline(1, item.food.id, 0)
   after = front_bag(day)[0]
 
   // After a minus, a substitute never comes out of what was set aside.
@@ -224,9 +224,8 @@ fn tap(edit day: Day, edit notes: Notes, step: Tap) {
     :offer_again(row) => if at_row(part.declined, row) is some(food) {
       day.reconsider(1, food.id, 0)
     }
-    :edit_household(people, diet) => day.revise(1, 0, home => {
-      (home.people, home.diets) = (people, Diet.all.filter(each => each == diet))
-    })
+    :edit_household(people, diet) =>
+      day.correct(1, people, Diet.all.filter(each => each == diet), 0)
     :recount(food, left) => take_step(edit day, :recount(food + 1, left))
     :arrive(people, diet) => take_step(edit day, :arrive(people, diet))
     :serve_another => if day.line.get(1)?.ticket is some(ticket) { day.serve(ticket, 0) }

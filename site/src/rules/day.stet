@@ -117,12 +117,19 @@ pub fn Day.arrive(edit self, people: People, diets: [Diet], now: Minute) {
   @review(now)
 }
 
-// Corrects a waiting household's size or restrictions, or records what it declines.
-pub fn Day.revise(edit self, ticket: Ticket, now: Minute, change: fn(edit Household)) {
+// Corrects a waiting household's size or restrictions.
+pub fn Day.correct(edit self, ticket: Ticket, people: People, diets: [Diet], now: Minute) {
   place = @place_of(ticket)
-  others = @others(place)
-  for shelf in @shelves { shelf.note_bag(edit @line[place], others) }
-  change(edit @line[place])
+  @line[place] = Household { ..@with_bag_noted(place), people, diets }
+  @review(now)
+}
+
+// Records that a household wants a substitute for a food.
+pub fn Day.decline(edit self, ticket: Ticket, food_id: Int, now: Minute) {
+  place = @place_of(ticket)
+  var household = @with_bag_noted(place)
+  household.decline(food_id)
+  @line[place] = household
   @review(now)
 }
 
@@ -136,10 +143,26 @@ pub fn Day.take_only(
   now: Minute,
 ) {
   place = @place_of(ticket)
+  var household = @with_bag_noted(place, tapped: food_id)
+  household.take_only(food_id, count, offered)
+  @line[place] = household
+  @review(now)
+}
 
-  // With one offer on record, the rest of that group's part of the bag is noted too.
-  _ = @line[place].offers.get_or_insert(food_id, offered)
-  @revise(ticket, now, home => home.take_only(food_id, count, offered))
+// The household at this place, with a note of each part of its bag in which minus has been tapped,
+// whether earlier or just now.
+fn Day.with_bag_noted(self, place: Size, tapped: Int? = none) -> Household {
+  require place < @line.size
+
+  others = @others(place)
+  var household = @line[place]
+  for shelf in @shelves {
+    if @line[place].has_adjusted(shelf.foods) or shelf.foods.any(food => food.id == tapped) {
+      shelf.plan(@line[place], others).note_bag(edit household)
+    }
+  }
+
+  household
 }
 
 // Takes back a decline. The bag isn't noted first, so that the substitute gives way.

@@ -38,7 +38,7 @@ test "a change that's reversed before anyone is served leaves no record" {
 
 test "what one household declines goes to those behind it" {
   var day = bean_day(6, [6, 6, 6])
-  day.revise(1, 0, home => home.declined.push(1))
+  day.decline(1, 1, 0)
   for ticket in 1..=3 { day.serve(ticket, 1) }
   expect beans_given(day) == [0, 3, 3]
 }

@@ -79,5 +79,6 @@ pub fn Household.reconsider(edit self, food_id: Int) { @declined.retain(id => id
 
 // Taking all that's offered lifts the limit, so that it can't hold back a later substitute.
 pub fn Household.take_only(edit self, food_id: Int, count: Count, offered: Count) {
+  _ = @offers.get_or_insert(food_id, offered)
   if count < offered { @limits[food_id] = count } else { @limits.retain((id, _) => id != food_id) }
 }

@@ -134,12 +134,9 @@ pub fn Shelf.first_offer(self, household: Household, others: [Household]) -> Lis
 }
 
 // Notes the bag of a household that has tapped minus, so that the next change starts from it.
-pub fn Shelf.note_bag(self, edit household: Household, others: [Household]) {
-  if not household.has_adjusted(@foods) { return }
-
-  plan = @plan(household, others)
-  for at, food in @foods {
-    (packed, handed_back) = (plan.reserve.held[0][at], plan.handed_back[at])
+pub fn Plan.note_bag(self, edit household: Household) {
+  for at, food in @reserve.foods {
+    (packed, handed_back) = (@reserve.held[0][at], @handed_back[at])
     if household.accepts(food) {
       household.offers[food.id] = packed + handed_back
       if household.limits.has(food.id) { household.limits[food.id] = packed }
