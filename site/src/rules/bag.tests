@@ -74,9 +74,18 @@ fn check_front_bag(day: Day) {
     can_cover(before.foods, others + [household]) and not before.basic.is_above(before.rate)
   if part.extras > 0 or could_cover { expect can_cover(after.foods, others) }
 
-  // Once a food has been handed back there may be no substitute, which the test of taps checks.
   if could_cover and household.limits.is_empty() {
     expect part.items.sum(item => item.offered) >= (household.people + 1) / 2
+  }
+
+  // After a minus too, the bag has as much of its portion as there's room for beside the line's
+  // shares, unless the line can spare nothing more that the household would take.
+  if not could_have_more(day, part) { return }
+  offered =
+    part.items.sum(item => item.offered) + part.declined.sum(food => household.handed_back(food))
+  if offered < before.portion(household) {
+    wanting_one_more = Household { ..household, people: 2 * (offered + 1) }
+    expect not can_cover(before.foods, others + [wanting_one_more])
   }
 }
 
@@ -143,6 +152,14 @@ fn can_spare(day: Day, part: Part, id: Int) -> Bool {
   can_cover(rest, day.line[1..].filter(other => other.accepts_any(foods)))
 }
 
+// Whether the line can spare one more of any food that the household at the table would take.
+fn could_have_more(day: Day, part: Part) -> Bool {
+  day.shelf(:protein).foods.any(food => {
+    is_at_limit = day.line[0].limits.get(food.id) == count_of(part, food.id)
+    day.line[0].accepts(food) and not is_at_limit and can_spare(day, part, food.id)
+  })
+}
+
 // Taps minus or plus, which changes nothing else in a bag that isn't short.
 fn tap_count(edit day: Day, edit notes: Notes, item: Item, change: Int) {
   (before, id, count) = (front_bag(day)[0], item.food.id, item.count + change)
@@ -198,7 +215,7 @@ fn tap_decline(edit day: Day, edit notes: Notes, item: Item) {
   if size_of(after) >= due { return }
 
   // The bag is short, so there must be nothing that it could have had.
-  var reason = Shortfall.nothing_else
+  var reason: Shortfall = if day.shelf(:protein).left() == 0 { :all_gone } else { :nothing_else }
   for food in day.shelf(:protein).foods {
     is_wanted = day.line[0].accepts(food) and not notes.has(food.id)
     if not is_wanted or count_of(after, food.id) == food.left { continue }
@@ -263,20 +280,60 @@ test "declining the rest of a food takes nothing that was set aside" {
   expect bag_after([2, 2, 0, 0], line, [:minus(0), :decline(0)]) == [0, 0, 0, 0]
 }
 
+test "a bag keeps the rest of its food when what it handed back goes to a new arrival" {
+  taps: List<Tap> = [:minus(0), :arrive(1, :vegetarian)]
+  expect bag_after([25, 1, 0, 1], [(3, :vegetarian)], taps) == [0, 0, 0, 1]
+}
+
+fn check_taps(stock: [Stocked], line: [(Few, Diet?)], taps: [Tap]) {
+  var day = protein_day(stock), notes = Notes(), gone_through = 0
+  for (people, diet) in line { take_step(edit day, :arrive(people, diet)) }
+  for step in taps {
+    (before, household) = (front_bag(day)[0], copy day.line[0])
+    tap(edit day, edit notes, step)
+    part = front_bag(day)[0]
+    for id, note in notes { expect count_of(part, id) <= note.kept }
+    handed_back = notes.values().sum(note => note.handed_back)
+    portion = day.shelf(:protein).portion(day.line[0])
+    if part.shortfall is none { expect size_of(part) + handed_back >= portion }
+
+    // A bag that the household has gone through loses none of its basic share that can be spared.
+    if day.line[0] != household and step is not :offer_again(_) {
+      gone_through = before.items.sum(item => item.offered)
+    }
+
+    if could_have_more(day, part) {
+      basic_share = (day.line[0].people + 1) / 2
+      expect size_of(part) + handed_back >= min(gone_through, min(portion, basic_share))
+    }
+  }
+}
+
 test "whatever is tapped, a bag is short only by what was handed back, or it says why" (
   stock: [Stocked; 4],
   first: [(Few, Diet?); 3],
   taps: List<Tap>,
 ) {
-  var day = protein_day(stock), notes = Notes()
-  for (people, diet) in first { take_step(edit day, :arrive(people, diet)) }
-  for step in taps {
-    tap(edit day, edit notes, step)
-    part = front_bag(day)[0]
-    for id, note in notes { expect count_of(part, id) <= note.kept }
-    handed_back = notes.values().sum(note => note.handed_back)
-    if part.shortfall is none {
-      expect size_of(part) + handed_back >= day.shelf(:protein).portion(day.line[0])
-    }
-  }
+  check_taps(stock, first, taps)
+}
+
+type Scarce = Int where 0 <= it <= 3
+
+// The chicken keeps the portions up, so these bags are often short, and compete for the same foods.
+test "the same holds where vegetarians share the little that they can eat" (
+  beans: Scarce,
+  peanut_butter: Scarce,
+  people: Few,
+  taps: List<Tap>,
+) {
+  vegetarian_taps = taps.map(step => match step {
+    :arrive(size, none) => Tap.arrive(size, :vegetarian)
+    else => step
+  })
+
+  check_taps([25, beans, 25, peanut_butter], [(people, :vegetarian)], vegetarian_taps)
+}
+
+test "a food that was all handed back can be declined after the group has run out" {
+  expect bag_after([1, 0, 0, 0], [(1, none)], [:minus(0), :recount(0, 0), :decline(0)]).sum() == 0
 }

@@ -158,7 +158,7 @@ fn Day.with_bag_noted(self, place: Size, tapped: Int? = none) -> Household {
   var household = @line[place]
   for shelf in @shelves {
     if @line[place].has_adjusted(shelf.foods) or shelf.foods.any(food => food.id == tapped) {
-      shelf.plan(@line[place], others).note_bag(edit household)
+      shelf.plan(@line[place], others).note_bag(edit household, shelf.group)
     }
   }
 

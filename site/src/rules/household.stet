@@ -1,6 +1,6 @@
 // A household in line, and what it will and won't take.
 import ./diet { Diet, forbids }
-import ./food { Count, Food }
+import ./food { Count, Food, Group }
 
 pub const max_people = 99
 
@@ -22,6 +22,8 @@ pub data Household {
   // From its first minus in a group, how many of each of those foods it was last offered. What's
   // over a food's limit is what it handed back.
   offers: Map<Int, Count> = Map(),
+  // For each such group, how many items it was last offered in all.
+  offered_in_all: Map<Group, Count> = Map(),
 }
 
 pub fn Household.can_eat(self, food: Food) -> Bool {
@@ -58,7 +60,7 @@ pub fn Household.has_adjusted(self, foods: [Food]) -> Bool {
 
 // The household as it was before it turned anything down.
 pub fn Household.on_arrival(self) -> Household {
-  Household { ..self, declined: [], limits: Map(), offers: Map() }
+  Household { ..self, declined: [], limits: Map(), offers: Map(), offered_in_all: Map() }
 }
 
 // The household without the declines that came after a minus in their group.

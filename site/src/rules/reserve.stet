@@ -75,20 +75,19 @@ pub spec fn heeds(household: Household, foods: [Food], bag: [Count], passed_over
   }
 }
 
-// Chooses as many items again, for a household that has since turned some down. What it has handed
+// Chooses `count` items again, for a household that has since turned some down. What it has handed
 // back counts among them, so that it isn't made up, but holds no stock. The result is how many of
 // each food that is.
-pub fn Reserve.repack(edit self, place: Size, household: Household) -> List<Count> {
+pub fn Reserve.repack(edit self, place: Size, household: Household, count: Count) -> List<Count> {
   require place < @line.size
   claim identical(@foods, old @foods) and identical(@line, old @line)
-  claim @held[place].sum() + result.sum() <= old @held[place].sum()
+  claim @held[place].sum() + result.sum() <= count
   claim every other in 0..@line.size {
     other == place or @held[other].sum() == old @held[other].sum()
   }
 
   claim heeds(household, @foods, @held[place], result)
 
-  count = @held[place].sum()
   var handed_back = List<Count>.filled(@foods.size, 0)
   @release_all(place)
   for packed in 0..count {

@@ -61,16 +61,17 @@ pub fn Shelf.plan(self, household: Household, others: [Household]) -> Plan {
   shares: List<Count> = line.map(each => min(@portion(each), @basic_share(each)))
   var reserve = set_aside(@foods, line, shares)
 
-  count = if @covers(reserve, others) { @portion(household) } else { reserve.held[0].sum() }
-  reserve.pack(0, count)
-
-  due = reserve.held[0].sum()
-  handed_back = if household.has_adjusted(@foods) {
-    reserve.repack(0, household)
-  } else {
-    List<Count>.filled(@foods.size, 0)
+  allowed = if @covers(reserve, others) { @portion(household) } else { shares[0] }
+  reserve.pack(0, allowed)
+  if not household.has_adjusted(@foods) {
+    return Plan { reserve, handed_back: List.filled(@foods.size, 0), missing: 0 }
   }
 
+  // What was handed back may have gone to someone else since. The bag still counts it, so it has to
+  // keep its size, or the household would lose as many again.
+  last_size = household.offered_in_all.get(@group) else 0
+  due = max(reserve.held[0].sum(), min(last_size, allowed))
+  handed_back = reserve.repack(0, household, due)
   missing = due - reserve.held[0].sum() - handed_back.sum()
   Plan { reserve, handed_back, missing }
 }
@@ -134,7 +135,8 @@ pub fn Shelf.first_offer(self, household: Household, others: [Household]) -> Lis
 }
 
 // Notes the bag of a household that has tapped minus, so that the next change starts from it.
-pub fn Plan.note_bag(self, edit household: Household) {
+pub fn Plan.note_bag(self, edit household: Household, group: Group) {
+  household.offered_in_all[group] = @reserve.held[0].sum() + @handed_back.sum()
   for at, food in @reserve.foods {
     (packed, handed_back) = (@reserve.held[0][at], @handed_back[at])
     if household.accepts(food) {

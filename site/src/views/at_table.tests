@@ -173,7 +173,11 @@ test "a minus that was saved before offers were noted still stands, and a declin
   tab = open_with(three_grains)
   arrive(tab, 6)
   saved = tab.stored(:unsent, "pantry") else panic("the day is saved")
-  tab.store(:unsent, "pantry", saved.replace(`"limits":[],"offers":[]`, `"limits":[[1,0]]`))
+  tab.store(
+    :unsent,
+    "pantry",
+    saved.replace(`"limits":[],"offers":[],"offered_in_all":[]`, `"limits":[[1,0]]`),
+  )
   tab.reload()
   expect packed(tab) == ["0 × Bread", "1 × Pasta", "1 × Rice"]
   tab.click("Decline Pasta")
