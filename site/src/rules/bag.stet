@@ -14,6 +14,8 @@ pub table Shortfall | reason: Str {
   not_their_turn    | "There isn't one for every household, and it's another's turn."
   nothing_else      | "There's nothing else here for them."
   set_aside         | "What's left is set aside for others in line."
+  extras_wait       | "No extras while someone in line is short of a basic share."
+  not_made_up       | "What was handed back isn't made up."
 }
 
 pub data Part {
@@ -77,19 +79,22 @@ fn part_for(shelf: Shelf, household: Household, others: [Household]) -> Part {
 
 fn shortfall_of(shelf: Shelf, household: Household, plan: Plan) -> Shortfall? {
   portion = shelf.portion(household)
-  taken = plan.reserve.held[0].sum()
-  offered = taken + plan.handed_back.sum()
+  bag = plan.reserve.held[0]
+  offered = bag.sum() + plan.handed_back.sum()
 
   if shelf.left() == 0 { return :all_gone }
   if portion == 0 { return :not_their_turn }
   if offered == portion { return none }
 
-  // A food that was handed back is no help where a substitute is missing.
-  has_had_all = if plan.missing > 0 {
-    taken == shelf.foods.sum(food => household.takes(food, food.left))
-  } else {
-    offered >= shelf.foods.sum(food => if household.accepts(food) { food.left } else { 0 })
+  var reason = Shortfall.nothing_else
+  for at, food in shelf.foods {
+    if bag[at] == food.left or not household.wants_more(food, bag[at]) { continue }
+    if plan.reserve.free[at] > 0 {
+      return if offered == plan.allowed { :extras_wait } else { :not_made_up }
+    }
+
+    reason = :set_aside
   }
 
-  if has_had_all { :nothing_else } else { :set_aside }
+  reason
 }

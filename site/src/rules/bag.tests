@@ -58,6 +58,7 @@ fn can_cover(foods: [Food], line: [Household]) -> Bool {
 fn check_front_bag(day: Day) {
   household = day.line.first() else return
   part = front_bag(day)[0]
+  check_reason(day, part)
   var served = copy day
   served.serve(household.ticket, 0)
   (before, after) = (day.shelf(:protein), served.shelf(:protein))
@@ -152,12 +153,41 @@ fn can_spare(day: Day, part: Part, id: Int) -> Bool {
   can_cover(rest, day.line[1..].filter(other => other.accepts_any(foods)))
 }
 
-// Whether the line can spare one more of any food that the household at the table would take.
-fn could_have_more(day: Day, part: Part) -> Bool {
-  day.shelf(:protein).foods.any(food => {
-    is_at_limit = day.line[0].limits.get(food.id) == count_of(part, food.id)
-    day.line[0].accepts(food) and not is_at_limit and can_spare(day, part, food.id)
+// The foods on the table that the household there would take more of.
+fn wanted_foods(day: Day, part: Part) -> List<Food> {
+  day.shelf(:protein).foods.filter(food => {
+    count = count_of(part, food.id)
+    count < food.left and day.line[0].accepts(food) and day.line[0].limits.get(food.id) != count
   })
+}
+
+fn could_have_more(day: Day, part: Part) -> Bool {
+  wanted_foods(day, part).any(food => can_spare(day, part, food.id))
+}
+
+// Holds the bag's reason to what a volunteer could count on the table and in the line.
+fn check_reason(day: Day, part: Part) {
+  reason = part.shortfall else return
+  (shelf, household) = (day.shelf(:protein), day.line[0])
+  others = day.line[1..].filter(other => other.accepts_any(shelf.foods))
+  handed_back = shelf.foods.sum(food => household.handed_back(food))
+  wanted = wanted_foods(day, part)
+  match reason {
+    :all_gone => expect shelf.foods.all(food => food.left == 0)
+    :not_their_turn => expect shelf.rate.turns < 4 and size_of(part) == 0
+    :nothing_else => expect wanted.is_empty()
+    :set_aside => {
+      shares =
+        others.sum(other => if other.accepts_any(wanted) { (other.people + 1) / 2 } else { 0 })
+      expect 0 < wanted.sum(food => food.left - count_of(part, food.id)) <= shares
+      if handed_back == 0 { expect not could_have_more(day, part) }
+    }
+    :extras_wait => {
+      expect size_of(part) + handed_back >= (household.people + 1) / 2
+      expect not can_cover(shelf.foods, others + [household])
+    }
+    :not_made_up => expect handed_back > 0 and not wanted.is_empty()
+  }
 }
 
 // Taps minus or plus, which changes nothing else in a bag that isn't short.
@@ -292,6 +322,7 @@ fn check_taps(stock: [Stocked], line: [(Few, Diet?)], taps: [Tap]) {
     (before, household) = (front_bag(day)[0], copy day.line[0])
     tap(edit day, edit notes, step)
     part = front_bag(day)[0]
+    check_reason(day, part)
     for id, note in notes { expect count_of(part, id) <= note.kept }
     handed_back = notes.values().sum(note => note.handed_back)
     portion = day.shelf(:protein).portion(day.line[0])

@@ -46,6 +46,10 @@ pub fn Household.takes(self, food: Food, offered: Count) -> Count {
   if @accepts(food) { min(offered, @limits.get(food.id) else offered) } else { 0 }
 }
 
+pub fn Household.wants_more(self, food: Food, count: Count) -> Bool {
+  @accepts(food) and (@limits.get(food.id).map(kept => count < kept) else true)
+}
+
 // How many of a food it has handed back. If a day was saved with a limit and no offer, that's
 // whatever is over the limit.
 pub fn Household.handed_back(self, food: Food) -> Count {

@@ -126,7 +126,7 @@ fn Reserve.repack_item(
   for food in choices {
     invariant identical(@held[place], old @held[place]) and identical(handed_back, old handed_back)
 
-    wants_more = household.takes(@foods[food], @held[place][food] + 1) > @held[place][food]
+    wants_more = household.wants_more(@foods[food], @held[place][food])
     if wants_more and @line[place].accepts(@foods[food]) and @free_up(food, place, edit tried) {
       return @hold(place, food)
     }

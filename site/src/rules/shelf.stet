@@ -37,6 +37,8 @@ pub fn Shelf.owed(self, household: Household) -> Count {
 pub data Plan {
   // The household at the table is its first.
   reserve: Reserve,
+  // Its portion, less any extras that have to wait.
+  allowed: Count,
   // How many of each food that household has handed back.
   handed_back: List<Count>,
   // How many items it has lost since its first minus, for want of a substitute.
@@ -64,7 +66,7 @@ pub fn Shelf.plan(self, household: Household, others: [Household]) -> Plan {
   allowed = if @covers(reserve, others) { @portion(household) } else { shares[0] }
   reserve.pack(0, allowed)
   if not household.has_adjusted(@foods) {
-    return Plan { reserve, handed_back: List.filled(@foods.size, 0), missing: 0 }
+    return Plan { reserve, allowed, handed_back: List.filled(@foods.size, 0), missing: 0 }
   }
 
   // What was handed back may have gone to someone else since. The bag still counts it, so it has to
@@ -73,7 +75,7 @@ pub fn Shelf.plan(self, household: Household, others: [Household]) -> Plan {
   due = max(reserve.held[0].sum(), min(last_size, allowed))
   handed_back = reserve.repack(0, household, due)
   missing = due - reserve.held[0].sum() - handed_back.sum()
-  Plan { reserve, handed_back, missing }
+  Plan { reserve, allowed, handed_back, missing }
 }
 
 fn Shelf.covers(self, reserve: Reserve, others: [Household]) -> Bool {

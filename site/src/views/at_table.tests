@@ -1,5 +1,5 @@
 import test_tabs { BrowserTab, css, open_tab, wait }
-import ../helpers { arrive, close_line, in_stock, open_with, progress, serve }
+import ../helpers { arrive, close_line, in_stock, open_with, progress, serve, set_field }
 
 with test_tabs
 
@@ -216,9 +216,22 @@ test "extras go as soon as someone joins the line whose basic share can't be set
   expect tab.is_visible("Served #1 · 6 items") and tab.is_visible("Includes 4 extra")
   arrive(tab, 4, diets: ["No gluten"])
   expect packed(tab) == ["2 × Bread"] and tab.count(css(".extras")) == 0
-  expect tab.is_visible("What's left is set aside for others in line.")
+  expect tab.is_visible("No extras while someone in line is short of a basic share.")
   serve(tab)
   expect packed(tab) == ["1 × Rice"]
+}
+
+test "a short bag doesn't say that nothing is there when it's a minus that holds it back" {
+  tab = open_with([("Bread", 140), ("Rice", 1), ("Corn tortillas", 1)])
+  arrive(tab, 6, diets: ["No gluten"])
+  tab.click("One fewer Rice")
+  expect tab.texts(css(".shortfall")) == ["There's nothing else here for them."]
+  tab.click("Stock")
+  set_field(tab, "Rice in stock", 0)
+  set_field(tab, "Corn tortillas in stock", 2)
+  tab.click("Counter")
+  expect packed(tab) == ["0 × Rice", "1 × Corn tortillas"]
+  expect tab.texts(css(".shortfall")) == ["What was handed back isn't made up."]
 }
 
 test "with less than an item each, households take turns until it's gone" {
