@@ -77,3 +77,31 @@ test "a food can be removed only until some has been given out" {
   expect day.remove_food(:protein, 2, 1) fails :no_such_food
   expect day.shelf(:protein).foods.map(food => food.id) == [1]
 }
+
+fn declined_counts(day: Day) -> List<Count> { day.shelf(:protein).foods.map(food => food.declined) }
+
+test "what's handed back counts as declined, though the stock changes before the bag goes" {
+  var day = bean_day(20, [2])
+  day.add_food(:protein, label("Lentils"), 0, 0)
+  day.take_only(1, 1, 2, 3, 0)
+  day.recount_food(:protein, 2, 20, 0)
+  day.serve(1, 0)
+  expect beans_given(day) == [2] and declined_counts(day) == [1, 0]
+}
+
+test "a food that's handed back and then declined is counted once" {
+  var day = bean_day(20, [2])
+  day.take_only(1, 1, 2, 3, 0)
+  day.decline(1, 1, 0)
+  day.serve(1, 0)
+  expect declined_counts(day) == [3]
+}
+
+test "a decline isn't counted if it's taken back, or if the household leaves" {
+  var day = bean_day(20, [2, 2])
+  for ticket in 1..=2 { day.decline(ticket, 1, 0) }
+  day.reconsider(1, 1, 0)
+  day.serve(1, 0)
+  day.leave(2, 0)
+  expect declined_counts(day) == [0]
+}

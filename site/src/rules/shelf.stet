@@ -177,11 +177,11 @@ pub fn Shelf.hand_out(edit self, household: Household, others: [Household]) -> C
   taken.sum()
 }
 
-// How many of each food in its first offer the household has declined or handed back.
+// How many of each food the household has handed back, or has declined out of its first offer.
 fn Plan.turned_down(self, household: Household, first_offer: [Count]) -> List<Count> {
   List<Count>.filled_by(first_offer.size, at => {
-    fewer = max(0, first_offer[at] - @reserve.held[0][at])
-    if household.accepts(@reserve.foods[at]) { min(fewer, @handed_back[at]) } else { fewer }
+    is_declined = household.declined.has(@reserve.foods[at].id)
+    max(@handed_back[at], if is_declined { first_offer[at] } else { 0 })
   })
 }
 
