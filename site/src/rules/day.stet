@@ -6,7 +6,9 @@ import ./forecast { Crowd, Outlook, households_to_come }
 import ./household { Household, Minute, People, Ticket }
 import ./rate { Basic, Rate }
 import ./shelf { Shelf, gave_only_accepted }
-import ./steady { fresh_rate, next_rate, rate_after_news, steady_households }
+import ./steady {
+  fresh_rate, is_justified, keeps_up, next_rate, rate_after_news, steady_households,
+}
 
 pub type Phase = setting_up | open | closed
 pub type Refusal = not_open | not_closed | not_in_line | no_such_food | already_given
@@ -40,6 +42,16 @@ pub type Day {
   claim every shelf in @shelves {
     shelf.foods.sum(food => food.given) == @visits.sum(visit => visit.items[Int(shelf.group)])
   }
+  // Once the line has opened, no step changes a portion without cause, unless it sets a basic
+  // share.
+  claim every pub method except [set_basic] {
+    every at, shelf in @shelves {
+      unchanged = Shelf { ..shelf, rate: (old @shelves)[at].rate }
+      @phase == :setting_up
+        or shelf.rate == unchanged.rate
+        or any now: Minute { is_justified(unchanged, @crowd(now), shelf.rate, true) }
+    }
+  }
 
 pub Day is Json
 
@@ -70,6 +82,8 @@ pub fn Day.arrivals(self) -> List<Household> {
 }
 
 pub fn Day.crowd(self, now: Minute) -> Crowd {
+  claim identical(result.waiting, @line)
+
   arrivals = @arrivals()
   to_come = households_to_come(@outlook, arrivals.map(home => home.arrived), now)
   Crowd { waiting: @line, to_come, sizes: arrivals.map(home => home.people) }
@@ -104,12 +118,16 @@ pub fn Day.next(self) -> Day {
 }
 
 pub fn Day.set_outlook(edit self, outlook: Outlook, now: Minute) {
+  claim @is_reviewed(old self, now, Group.all)
+
   @outlook = outlook
   @review(now, news_for: Group.all)
 }
 
 // Puts a household at the end of the line.
 pub fn Day.arrive(edit self, people: People, diets: [Diet], now: Minute) {
+  claim if succeeds { @is_reviewed(old self, now, no_news) }
+
   if @phase != :open { fail Refusal.not_open }
 
   @last_ticket += 1
@@ -119,6 +137,8 @@ pub fn Day.arrive(edit self, people: People, diets: [Diet], now: Minute) {
 
 // Corrects a waiting household's size or restrictions.
 pub fn Day.correct(edit self, ticket: Ticket, people: People, diets: [Diet], now: Minute) {
+  claim if succeeds { @is_reviewed(old self, now, no_news) }
+
   place = @place_of(ticket)
   @line[place] = Household { ..@with_bag_noted(place), people, diets }
   @review(now)
@@ -126,6 +146,8 @@ pub fn Day.correct(edit self, ticket: Ticket, people: People, diets: [Diet], now
 
 // Records that a household wants a substitute for a food.
 pub fn Day.decline(edit self, ticket: Ticket, food_id: Int, now: Minute) {
+  claim if succeeds { @is_reviewed(old self, now, no_news) }
+
   place = @place_of(ticket)
   var household = @with_bag_noted(place)
   household.decline(food_id)
@@ -142,6 +164,8 @@ pub fn Day.take_only(
   offered: Count,
   now: Minute,
 ) {
+  claim if succeeds { @is_reviewed(old self, now, no_news) }
+
   place = @place_of(ticket)
   var household = @with_bag_noted(place, tapped: food_id)
   household.take_only(food_id, count, offered)
@@ -167,6 +191,8 @@ fn Day.with_bag_noted(self, place: Size, tapped: Int? = none) -> Household {
 
 // Takes back a decline. The bag isn't noted first, so that the substitute gives way.
 pub fn Day.reconsider(edit self, ticket: Ticket, food_id: Int, now: Minute) {
+  claim if succeeds { @is_reviewed(old self, now, no_news) }
+
   place = @place_of(ticket)
   @line[place].reconsider(food_id)
   @review(now)
@@ -179,6 +205,8 @@ pub fn Day.call(edit self, ticket: Ticket) {
 }
 
 pub fn Day.leave(edit self, ticket: Ticket, now: Minute) {
+  claim if succeeds { @is_reviewed(old self, now, no_news) }
+
   place = @place_of(ticket)
   @gone.push(@line.remove(place))
   @review(now)
@@ -186,6 +214,7 @@ pub fn Day.leave(edit self, ticket: Ticket, now: Minute) {
 
 // Gives a household the bag that's suggested for it.
 pub fn Day.serve(edit self, ticket: Ticket, now: Minute) {
+  claim if succeeds { @is_reviewed(old self, now, no_news) }
   claim succeeds == (old @phase == :open and (old @line).any(home => home.ticket == ticket))
   claim if fails { identical(self, old self) }
 
@@ -232,6 +261,8 @@ fn Day.place_of(self, ticket: Ticket) -> Size {
 }
 
 pub fn Day.add_food(edit self, group: Group, label: Label, left: Stock, now: Minute) {
+  claim @is_reviewed(old self, now, [group])
+
   @last_food_id += 1
   @shelves[Int(group)].foods.push(Food { id: @last_food_id, label, left })
   @review(now, news_for: [group])
@@ -239,12 +270,16 @@ pub fn Day.add_food(edit self, group: Group, label: Label, left: Stock, now: Min
 
 // Sets how many of a food are left, after a recount or a second delivery.
 pub fn Day.recount_food(edit self, group: Group, id: Int, left: Stock, now: Minute) {
+  claim if succeeds { @is_reviewed(old self, now, [group]) }
+
   at = @find_food(group, id)
   @shelves[Int(group)].foods[at].left = left
   @review(now, news_for: [group])
 }
 
 pub fn Day.relabel_food(edit self, group: Group, id: Int, label: Label, now: Minute) {
+  claim if succeeds { @is_reviewed(old self, now, no_news) }
+
   at = @find_food(group, id)
   @shelves[Int(group)].foods[at].label = label
   @review(now)
@@ -252,6 +287,8 @@ pub fn Day.relabel_food(edit self, group: Group, id: Int, label: Label, now: Min
 
 // A food that anyone has been given stays, since it's part of the day's totals.
 pub fn Day.remove_food(edit self, group: Group, id: Int, now: Minute) {
+  claim if succeeds { @is_reviewed(old self, now, [group]) }
+
   at = @find_food(group, id)
   if @shelf(group).foods[at].given > 0 { fail Refusal.already_given }
   @shelves[Int(group)].foods.remove(at)
@@ -263,15 +300,51 @@ fn Day.find_food(self, group: Group, id: Int) -> Size {
 }
 
 pub fn Day.set_basic(edit self, group: Group, basic: Basic, now: Minute) {
+  claim @shelf(group).basic == basic and keeps_up(@shelf(group), @crowd(now), @shelf(group).rate)
+  claim every at, shelf in old @shelves { shelf.group == group or identical(@shelves[at], shelf) }
+
   @shelves[Int(group)].basic = basic
   @set_rate(group, fresh_rate(@shelf(group), @crowd(now)))
+}
+
+const no_news: List<Group> = []
+
+// Each rate has been reconsidered for the stock and the line as they are now, and has changed only
+// if it had to. Before the line opens there's no past to keep to.
+spec fn Day.is_reviewed(self, before: Day, now: Minute, news_for: [Group]) -> Bool {
+  @phase == :setting_up or every at, shelf in @shelves {
+    unchanged = Shelf { ..shelf, rate: before.shelves[at].rate }
+    is_justified(unchanged, @crowd(now), shelf.rate, news_for.has(shelf.group))
+  }
+}
+
+spec fn Day.differs_only_in_rates(self, before: Day) -> Bool {
+  identical((@line, @visits, @gone), (before.line, before.visits, before.gone))
+    and (@phase, @outlook) == (before.phase, before.outlook)
+    and (@last_ticket, @last_food_id) == (before.last_ticket, before.last_food_id)
+    and every at, shelf in before.shelves {
+      identical(@shelves[at], Shelf { ..shelf, rate: @shelves[at].rate })
+    }
 }
 
 // Reconsiders each rate. Only a volunteer's step calls this, and never the clock, so a bag doesn't
 // change by itself while it's being packed.
 fn Day.review(edit self, now: Minute, news_for: [Group] = []) {
+  claim @differs_only_in_rates(old self)
+  claim @is_reviewed(old self, now, news_for)
+
   crowd = @crowd(now)
-  for group in Group.all {
+  for done, group in Group.all {
+    invariant @differs_only_in_rates(old self)
+    invariant every at, shelf in old @shelves {
+      if at >= done {
+        @shelves[at].rate == shelf.rate
+      } else {
+        @phase == :setting_up
+          or is_justified(shelf, crowd, @shelves[at].rate, news_for.has(shelf.group))
+      }
+    }
+
     rate = if @phase == :setting_up {
       fresh_rate(@shelf(group), crowd)
     } else if news_for.has(group) {
@@ -303,6 +376,11 @@ fn Day.is_settled(self, group: Group, crowd: Crowd) -> Bool {
 
 // A change is recorded only from a rate that someone was served at.
 fn Day.set_rate(edit self, group: Group, to: Rate) {
+  claim @differs_only_in_rates(old self)
+  claim every at, shelf in old @shelves {
+    @shelves[at].rate == if shelf.group == group { to } else { shelf.rate }
+  }
+
   var from = @shelf(group).rate
   @shelves[Int(group)].rate = to
 

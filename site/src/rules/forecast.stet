@@ -51,9 +51,24 @@ pub fn Crowd.line_needs(self, shelf: Shelf, rate: Rate) -> Int {
 
 // What this many more households would need, if they're the size of those so far.
 pub fn Crowd.later_needs(self, rate: Rate, households: Count) -> Count {
+  claim result == @exact_later_needs(rate, households)
+
   sample = typical_sizes + @sizes
   items = sample.sum(people => rate.items_for(people))
   (households * items * rate.turns).ceil_div(sample.size * full_turns)
+}
+
+// The same for claims, in numbers that can't overflow.
+pub spec fn Crowd.exact_later_needs(self, rate: Rate, households: Int) -> Int {
+  sample = typical_sizes + @sizes
+  items = sample.sum(people => rate.items_for(people))
+  (households * items * rate.turns).ceil_div(sample.size * full_turns)
+}
+
+pub proof fn fewer_need_no_more(crowd: Crowd, rate: Rate, few: Int, many: Int) {
+  claim if few <= many {
+    crowd.exact_later_needs(rate, few) <= crowd.exact_later_needs(rate, many)
+  }
 }
 
 pub fn Crowd.needs(self, shelf: Shelf, rate: Rate) -> Int {

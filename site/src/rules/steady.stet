@@ -1,7 +1,7 @@
 // Chooses each shelf's rate, and changes it as seldom as it can. A rate is kept through small
 // swings in the forecast, comes down as soon as it won't last, and goes up only with food to spare.
 import ./food { Count }
-import ./forecast { Crowd }
+import ./forecast { Crowd, fewer_need_no_more }
 import ./rate { Rate }
 import ./shelf { Shelf }
 
@@ -17,6 +17,42 @@ const extra_rungs = 3
 
 const lowest = Rate.one_in_four
 
+// What has to be true for a shelf to go from its rate to this one, or to stay where it is.
+pub spec fn is_justified(shelf: Shelf, crowd: Crowd, to: Rate, is_news: Bool) -> Bool {
+  has_cause(shelf, crowd, to, is_news) and keeps_up(shelf, crowd, to)
+}
+
+// A rate comes down only when it wouldn't last through a quiet day. It goes up only to one that
+// would last through a busy day, though after news it's only extras that need that margin.
+spec fn has_cause(shelf: Shelf, crowd: Crowd, to: Rate, is_news: Bool) -> Bool {
+  if shelf.rate.is_above(to) {
+    return not is_enough(shelf, crowd, shelf.rate, quiet_day(crowd))
+  }
+
+  to == shelf.rate
+    or is_enough(shelf, crowd, to, crowd.to_come + margin(crowd))
+    or (is_news and not to.is_above(shelf.basic) and is_enough(shelf, crowd, to, crowd.to_come))
+}
+
+// Steadiness mustn't cost the end of the line its food, so no rate is kept that would run out even
+// on a quiet day.
+pub spec fn keeps_up(shelf: Shelf, crowd: Crowd, to: Rate) -> Bool {
+  to == lowest
+    or shelf.left() == 0
+    or crowd.size() == 0
+    or is_enough(shelf, crowd, to, quiet_day(crowd))
+}
+
+spec fn margin(crowd: Crowd) -> Int {
+  if crowd.to_come == 0 { 0 } else { crowd.to_come / 4 + 3 }
+}
+
+spec fn quiet_day(crowd: Crowd) -> Int { max(0, crowd.to_come - margin(crowd) / 2) }
+
+spec fn is_enough(shelf: Shelf, crowd: Crowd, rate: Rate, later: Int) -> Bool {
+  crowd.line_needs(shelf, rate) + crowd.exact_later_needs(rate, later) <= shelf.left()
+}
+
 fn doubt(crowd: Crowd) -> Count {
   if crowd.to_come == 0 { 0 } else { crowd.to_come * doubt_percent / 100 + doubt_households }
 }
@@ -30,18 +66,28 @@ fn if_busy(crowd: Crowd) -> Count { crowd.to_come + doubt(crowd) }
 
 // Whether there's enough for the whole line, and for `later` more households.
 fn lasts(shelf: Shelf, crowd: Crowd, rate: Rate, later: Count) -> Bool {
+  claim result == is_enough(shelf, crowd, rate, later)
+
   crowd.line_needs(shelf, rate) + crowd.later_needs(rate, later) <= shelf.left()
 }
 
 fn highest_lasting(shelf: Shelf, crowd: Crowd, later: Count, up_to: Int) -> Rate {
   claim result == lowest or (Int(result) <= up_to and lasts(shelf, crowd, result, later))
+  claim if later >= crowd.to_come { keeps_up(shelf, crowd, result) }
+  claim every rate: Rate {
+    if rate.is_above(result) and Int(rate) <= up_to { not is_enough(shelf, crowd, rate, later) }
+  }
 
-  Rate.all.last_where(rate => Int(rate) <= up_to and lasts(shelf, crowd, rate, later)) else lowest
+  highest =
+    Rate.all.last_where(rate => Int(rate) <= up_to and lasts(shelf, crowd, rate, later)) else lowest
+  proof fewer_need_no_more(crowd, highest, quiet_day(crowd), later)
+  highest
 }
 
 // The best rate for a shelf with no past to keep to. Only extras need food to spare.
 pub fn fresh_rate(shelf: Shelf, crowd: Crowd) -> Rate {
   claim result == lowest or crowd.line_needs(shelf, result) <= shelf.left()
+  claim keeps_up(shelf, crowd, result)
 
   generous = highest_lasting(shelf, crowd, if_busy(crowd), Int(shelf.basic) + extra_rungs)
   if generous.is_above(shelf.basic) { return generous }
@@ -53,6 +99,14 @@ pub fn next_rate(shelf: Shelf, crowd: Crowd, is_settled: Bool) -> Rate {
   // A rate comes down only when it wouldn't last, and goes up only to one that lasts with room.
   claim if shelf.rate.is_above(result) { not lasts(shelf, crowd, shelf.rate, if_quiet(crowd)) }
   claim if result.is_above(shelf.rate) { lasts(shelf, crowd, result, if_busy(crowd)) }
+  claim is_justified(shelf, crowd, result, false)
+
+  // It comes down no further than the forecast calls for.
+  claim every rate: Rate {
+    if shelf.rate.is_above(rate) and rate.is_above(result) {
+      not is_enough(shelf, crowd, rate, crowd.to_come)
+    }
+  }
 
   // Until it has settled, a rate rises only to restore the basic share.
   claim if result.is_above(shelf.rate) and not is_settled { not result.is_above(shelf.basic) }
@@ -77,6 +131,7 @@ pub fn next_rate(shelf: Shelf, crowd: Crowd, is_settled: Bool) -> Rate {
 // News, such as a delivery or a new guess, isn't a swing in the forecast. If it allows a better
 // rate, that starts at once.
 pub fn rate_after_news(shelf: Shelf, crowd: Crowd) -> Rate {
+  claim is_justified(shelf, crowd, result, true)
   claim result == lowest or shelf.left() == 0 or crowd.line_needs(shelf, result) <= shelf.left()
 
   if shelf.left() == 0 or crowd.size() == 0 { return shelf.rate }
