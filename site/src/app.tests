@@ -47,6 +47,45 @@ test "a saved day whose counts don't add up isn't used, and the page says so" {
   expect tab.has_text(css(".alert"), "couldn't be read") and tab.is_disabled("Open the line")
 }
 
+// The page saved this before it checked tickets and ids, or noted the size of a bag. Ticket 3 has
+// been called out of turn, and has handed back a loaf.
+const earlier_save: Text = [
+  `{"session":{"day":{"phase":"open",`,
+  `"outlook":{"households":60,"minutes":120,"is_line_closed":false},"shelves":[`,
+  `{"group":"protein","foods":[],"basic":"per_two","rate":"one_in_four"},`,
+  `{"group":"grains","foods":[{"id":1,"label":{"name":"Bread","emoji":"🍞","contains":["gluten"]},`,
+  `"left":69,"given":1,"declined":0},{"id":2,"label":{"name":"Rice","emoji":"🍚","contains":[]},`,
+  `"left":70,"given":0,"declined":0}],"basic":"per_two","rate":"per_two"},`,
+  `{"group":"vegetables","foods":[],"basic":"per_two","rate":"one_in_four"},`,
+  `{"group":"fruit","foods":[],"basic":"per_three","rate":"one_in_four"},`,
+  `{"group":"dairy","foods":[],"basic":"per_three","rate":"one_in_four"}],`,
+  `"line":[{"ticket":3,"people":8,"diets":[],"arrived":0,`,
+  `"declined":[],"limits":[[1,1]],"offers":[[1,2],[2,2]]},`,
+  `{"ticket":2,"people":3,"diets":["no_gluten"],"arrived":0,`,
+  `"declined":[],"limits":[],"offers":[]}],`,
+  `"visits":[{"household":{"ticket":1,"people":2,"diets":[],"arrived":0,`,
+  `"declined":[],"limits":[],"offers":[]},"items":[0,1,0,0,0],"basic_share":1}],`,
+  `"gone":[],"changes":[],"last_ticket":3,"last_food_id":2},`,
+  `"opened_at":"2027-03-01T09:00:00.000252Z"},"last_step":"Bread × 1"}`,
+].join("")
+
+test "a day that an earlier version saved still opens, and can be carried on" {
+  tab = open_tab("/")
+  tab.store(:unsent, "pantry", earlier_save)
+  tab.reload()
+  expect tab.texts(css(".item .what")) == ["1 × Bread", "2 × Rice"]
+  tab.click("Decline Bread")
+  expect tab.is_visible("Served #3 · 3 items")
+}
+
+test "a saved day isn't used if two households or two foods can't be told apart" {
+  (right, wrong) = each((`"ticket":2`, `"ticket":3`), (`"id":2`, `"id":1`))
+  tab = open_tab("/")
+  tab.store(:unsent, "pantry", earlier_save.replace(right, wrong))
+  tab.reload()
+  expect tab.has_text(css(".alert"), "couldn't be read")
+}
+
 test "every screen fits a small phone" {
   tab = open_tab("/")
   tab.resize(340, 700)

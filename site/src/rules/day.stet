@@ -5,7 +5,7 @@ import ./food { Count, Food, Group, Label, Stock }
 import ./forecast { Crowd, Outlook, households_to_come }
 import ./household { Household, Minute, People, Ticket }
 import ./rate { Basic, Rate }
-import ./shelf { Shelf, gave_only_accepted }
+import ./shelf { Shelf, gave_bag, gave_only_accepted }
 import ./steady {
   fresh_rate, is_justified, keeps_up, next_rate, rate_after_news, steady_households,
 }
@@ -42,6 +42,29 @@ pub type Day {
   claim every shelf in @shelves {
     shelf.foods.sum(food => food.given) == @visits.sum(visit => visit.items[Int(shelf.group)])
   }
+  // No two households in line have the same ticket, so a tap can't land on the wrong one.
+  claim every home in @line { home.ticket <= @last_ticket }
+  // allow(slow-guard): A line has a few hundred households at most.
+  claim every at, home in @line {
+    every other_at, other in @line { at == other_at or home.ticket != other.ticket }
+  }
+  // Nor do two foods have the same id, so turning one down can't affect another.
+  claim every shelf in @shelves {
+    every food in shelf.foods { food.id <= @last_food_id }
+  }
+  // allow(slow-guard): Foods are entered by hand, so there are a few dozen at most.
+  claim has_distinct_foods(@shelves)
+  // A household keeps its place in line, its ticket, its size and its restrictions. Each exception
+  // claims just what it does to the line.
+  claim every pub method except [arrive, correct, call, leave, serve] {
+    @line.size == old @line.size and every at, home in old @line { @line[at].is_same_as(home) }
+  }
+  claim every pub method except [serve] { identical(@visits, old @visits) }
+  claim every pub method except [leave] { identical(@gone, old @gone) }
+  // Only serving and the Stock screen change the stock, so declined food stays in it.
+  claim every pub method except [serve, add_food, recount_food, relabel_food, remove_food] {
+    every at, shelf in old @shelves { identical(@shelves[at].foods, shelf.foods) }
+  }
   // Once the line has opened, no step changes a portion without cause, unless it sets a basic
   // share.
   claim every pub method except [set_basic] {
@@ -54,6 +77,18 @@ pub type Day {
   }
 
 pub Day is Json
+
+spec fn has_distinct_foods(shelves: [Shelf]) -> Bool {
+  every group, shelf in shelves {
+    every other_group, other_shelf in shelves {
+      every at, food in shelf.foods {
+        every other_at, other in other_shelf.foods {
+          food.id != other.id or (group == other_group and at == other_at)
+        }
+      }
+    }
+  }
+}
 
 table usual_basic(group: Group) -> Basic {
   :protein or :grains or :vegetables => :per_two
@@ -126,6 +161,12 @@ pub fn Day.set_outlook(edit self, outlook: Outlook, now: Minute) {
 
 // Puts a household at the end of the line.
 pub fn Day.arrive(edit self, people: People, diets: [Diet], now: Minute) {
+  claim succeeds == (old @phase == :open)
+  claim if fails { identical(self, old self) }
+  claim if succeeds {
+    identical(@line, old @line + [Household { ticket: @last_ticket, people, diets, arrived: now }])
+  }
+
   claim if succeeds { @is_reviewed(old self, now, no_news) }
 
   if @phase != :open { fail Refusal.not_open }
@@ -137,6 +178,18 @@ pub fn Day.arrive(edit self, people: People, diets: [Diet], now: Minute) {
 
 // Corrects a waiting household's size or restrictions.
 pub fn Day.correct(edit self, ticket: Ticket, people: People, diets: [Diet], now: Minute) {
+  claim succeeds == old @is_waiting(ticket)
+  claim if fails { identical(self, old self) }
+  claim if succeeds {
+    @line.size == old @line.size and every at, home in old @line {
+      if home.ticket == ticket {
+        @line[at].is_same_as(Household { ..home, people, diets })
+      } else {
+        identical(@line[at], home)
+      }
+    }
+  }
+
   claim if succeeds { @is_reviewed(old self, now, no_news) }
 
   place = @place_of(ticket)
@@ -177,6 +230,7 @@ pub fn Day.take_only(
 // whether earlier or just now.
 fn Day.with_bag_noted(self, place: Size, tapped: Int? = none) -> Household {
   require place < @line.size
+  claim result.is_same_as(@line[place])
 
   others = @others(place)
   var household = @line[place]
@@ -200,11 +254,23 @@ pub fn Day.reconsider(edit self, ticket: Ticket, food_id: Int, now: Minute) {
 
 // Brings a household to the table out of turn. The others stay in the order of their tickets.
 pub fn Day.call(edit self, ticket: Ticket) {
+  claim succeeds == old @is_waiting(ticket)
+  claim is_permutation(@line, old @line)
+  claim if succeeds { @line[0].ticket == ticket }
+
   _ = @place_of(ticket)
   @line.sort_by(home => if home.ticket == ticket { 0 } else { home.ticket })
 }
 
 pub fn Day.leave(edit self, ticket: Ticket, now: Minute) {
+  claim succeeds == old @is_waiting(ticket)
+  claim if fails { identical(self, old self) }
+  claim every place, home in old @line {
+    if succeeds and home.ticket == ticket {
+      identical(@line, (old @line).without(place)) and identical(@gone, old @gone + [home])
+    }
+  }
+
   claim if succeeds { @is_reviewed(old self, now, no_news) }
 
   place = @place_of(ticket)
@@ -215,8 +281,21 @@ pub fn Day.leave(edit self, ticket: Ticket, now: Minute) {
 // Gives a household the bag that's suggested for it.
 pub fn Day.serve(edit self, ticket: Ticket, now: Minute) {
   claim if succeeds { @is_reviewed(old self, now, no_news) }
-  claim succeeds == (old @phase == :open and (old @line).any(home => home.ticket == ticket))
+  claim succeeds == old @is_waiting(ticket)
   claim if fails { identical(self, old self) }
+  claim every place, home in old @line {
+    if succeeds and home.ticket == ticket {
+      identical(@line, (old @line).without(place))
+        and @visits.last() is some(visit)
+        and identical(visit.household, home)
+        and identical(@visits, old @visits + [visit])
+    }
+  }
+
+  // Each shelf plans the bag against everyone who's left in line.
+  claim if succeeds and @visits.last() is some(visit) {
+    every at, shelf in old @shelves { gave_bag(shelf, @shelves[at], visit.household, @line) }
+  }
 
   // Nothing leaves the shelves that the household with this ticket can't eat, or has declined.
   claim if succeeds and @visits.last() is some(visit) {
@@ -242,6 +321,7 @@ pub fn Day.serve(edit self, ticket: Ticket, now: Minute) {
     invariant every each, shelf in old @shelves {
       if each < at {
         gave_only_accepted(shelf, @shelves[each], household)
+          and gave_bag(shelf, @shelves[each], household, others)
       } else {
         identical(shelf, @shelves[each])
       }
@@ -253,6 +333,10 @@ pub fn Day.serve(edit self, ticket: Ticket, now: Minute) {
   @visits.push(Visit { household, items, basic_share })
   @line = others
   @review(now)
+}
+
+spec fn Day.is_waiting(self, ticket: Ticket) -> Bool {
+  @phase == :open and @line.any(home => home.ticket == ticket)
 }
 
 fn Day.place_of(self, ticket: Ticket) -> Size {

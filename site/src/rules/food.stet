@@ -29,3 +29,11 @@ pub data Food {
 pub fn Food.suits(self, diet: Diet) -> Bool {
   not @label.contains.any(ingredient => forbids(diet, ingredient))
 }
+
+// Whether this is the same food, with `count` more of it given out.
+pub spec fn Food.has_given(self, before: Food, count: Int) -> Bool {
+  @id == before.id
+    and @label == before.label
+    and @left == before.left - count
+    and @given == before.given + count
+}

@@ -26,6 +26,14 @@ pub data Household {
   offered_in_all: Map<Group, Count> = Map(),
 }
 
+// Whether the two differ only in what they've turned down.
+pub spec fn Household.is_same_as(self, other: Household) -> Bool {
+  @ticket == other.ticket
+    and @people == other.people
+    and @diets == other.diets
+    and @arrived == other.arrived
+}
+
 pub fn Household.can_eat(self, food: Food) -> Bool {
   claim result == every diet in @diets {
     every ingredient in food.label.contains { not forbids(diet, ingredient) }

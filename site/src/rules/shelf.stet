@@ -111,7 +111,7 @@ pub fn Shelf.suggest(self, household: Household, others: [Household]) -> List<Co
 
   // Extras never leave the table with too little for the people who are standing in line.
   claim if result.sum() > @basic_share(household) {
-    @left() - result.sum() >= others.sum(other => @owed(other))
+    @foods.sum(food => food.left) - result.sum() >= others.sum(other => @owed(other))
   }
 
   reserve = @plan(household, others).reserve
@@ -138,6 +138,8 @@ pub fn Shelf.first_offer(self, household: Household, others: [Household]) -> Lis
 
 // Notes the bag of a household that has tapped minus, so that the next change starts from it.
 pub fn Plan.note_bag(self, edit household: Household, group: Group) {
+  claim household.is_same_as(old household) and household.declined == old household.declined
+
   household.offered_in_all[group] = @reserve.held[0].sum() + @handed_back.sum()
   for at, food in @reserve.foods {
     (packed, handed_back) = (@reserve.held[0][at], @handed_back[at])
@@ -163,12 +165,16 @@ pub fn Shelf.hand_out(edit self, household: Household, others: [Household]) -> C
   }
 
   claim gave_only_accepted(old self, self, household)
+  claim gave_bag(old self, self, household, others)
   claim @foods.sum(food => food.given) == (old @foods).sum(food => food.given) + result
 
   plan = @plan(household, others)
   taken = plan.reserve.held[0]
   turned_down = plan.turned_down(household, @first_offer(household, others))
   for at in 0..@foods.size {
+    invariant @foods.sum(food => food.left)
+      == (old @foods).sum(food => food.left) - taken[..at].sum()
+
     @foods[at].left -= taken[at]
     @foods[at].given += taken[at]
     @foods[at].declined += turned_down[at]
@@ -188,5 +194,24 @@ fn Plan.turned_down(self, household: Household, first_offer: [Count]) -> List<Co
 pub spec fn gave_only_accepted(before: Shelf, after: Shelf, household: Household) -> Bool {
   after.foods.size == before.foods.size and every at, food in before.foods {
     after.foods[at].left == food.left or household.accepts(food)
+  }
+}
+
+// What left the shelf is the bag that was planned against these others. If that had extras, enough
+// is still there for all their basic shares.
+pub spec fn gave_bag(
+  before: Shelf,
+  after: Shelf,
+  household: Household,
+  others: [Household],
+) -> Bool {
+  opaque
+
+  if before.suggest(household, others) returns bag {
+    after.foods.size == before.foods.size
+      and (every at, food in before.foods { after.foods[at].has_given(food, bag[at]) })
+      and if bag.sum() > before.basic_share(household) {
+        after.foods.sum(food => food.left) >= others.sum(other => before.owed(other))
+      }
   }
 }

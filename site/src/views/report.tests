@@ -154,7 +154,8 @@ fn totals_of_many(foods: Int) -> BrowserTab {
   })
 
   saved = tab.stored(:unsent, "pantry") else panic("the day is saved")
-  tab.store(:unsent, "pantry", saved.replace(`"foods":[{`, `"foods":[` + listed.join(",") + `,{`))
+  stocked = saved.replace(`"foods":[{`, `"foods":[` + listed.join(",") + `,{`)
+  tab.store(:unsent, "pantry", stocked.replace(`"last_food_id":1`, "\"last_food_id\":{foods}"))
   tab.reload()
   tab.click("Totals")
   tab
