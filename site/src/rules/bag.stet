@@ -1,8 +1,9 @@
 // A household's bag as the volunteer sees it: what to pack, what stands in for what, and why a part
 // of it is short. The counts are the shelves' own suggestions, and nothing here changes them.
 import ./day { Day }
-import ./food { Count, Food, Group }
-import ./household { Household }
+import ./diet { forbids }
+import ./food { Count, Food, Group, are_distinct }
+import ./household { Household, Minute }
 import ./shelf { Plan, Shelf }
 
 // `count` is less than `offered` when the household has handed some back. `can_add` is true then,
@@ -30,12 +31,71 @@ pub data Part {
 
 // The bag for the household at the front of the line, with a part for each group on the truck.
 pub fn front_bag(day: Day) -> List<Part> {
+  // Nothing that's shown breaks one of the household's restrictions, or has been declined.
+  claim every part in result {
+    every item in part.items { day.line.size > 0 and is_safe_for(day.line[0], item.food) }
+  }
+
+  // Each group on the truck has a part, which shows the bag that's planned against the rest of the
+  // line.
+  claim if day.line.size > 0 {
+    stocked = day.shelves.filter(shelf => not shelf.foods.is_empty())
+    result.size == stocked.size and every at, shelf in stocked {
+      result[at].shows_plan(shelf, day.line[0], day.line.without(0))
+    }
+  }
+
   household = day.line.first() else return []
   others = day.others(0)
   day.stocked_shelves().map(shelf => part_for(shelf, household, others))
 }
 
+spec fn is_safe_for(household: Household, food: Food) -> Bool {
+  not household.declined.has(food.id) and every diet in household.diets {
+    every ingredient in food.label.contains { not forbids(diet, ingredient) }
+  }
+}
+
+spec fn count_in(items: [Item], food_id: Int) -> Int {
+  items.sum(item => if item.food.id == food_id { item.count } else { 0 })
+}
+
+spec fn Part.shows_plan(self, shelf: Shelf, household: Household, others: [Household]) -> Bool {
+  opaque
+
+  @group == shelf.group
+    and shelf.suggest(household, others) returns _
+    and (every item in @items { shelf.foods.has(item.food) })
+    and if shelf.suggest(household, others) returns bag {
+      every at, food in shelf.foods { count_in(@items, food.id) == bag[at] }
+    }
+}
+
+// The bag on the screen is just what leaves the stock when Served is tapped. A claim can't call
+// `serve`, so this function does, and it's proved for every day.
+pub fn what_is_shown_is_handed_out(day: Day, now: Minute) -> ProofOnly<Bool> {
+  require day.phase == :open and day.line.size > 0
+  claim succeeds and result
+
+  parts = front_bag(day)
+  var served = copy day
+  served.serve(day.line[0].ticket, now)
+  proof_only(
+    every part in parts {
+      every at, food in day.shelf(part.group).foods {
+        served.shelf(part.group).foods[at].has_given(food, count_in(part.items, food.id))
+      }
+    }
+  )
+}
+
 fn part_for(shelf: Shelf, household: Household, others: [Household]) -> Part {
+  claim every item in result.items {
+    shelf.foods.has(item.food) and is_safe_for(household, item.food)
+  }
+
+  claim if are_distinct(shelf.foods) { result.shows_plan(shelf, household, others) }
+
   // A part that gives no reason has the whole portion, but for what the household handed back.
   claim if result.shortfall is none {
     result.items.sum(item => item.count) + shelf.foods.sum(food => household.handed_back(food))
@@ -54,6 +114,16 @@ fn part_for(shelf: Shelf, household: Household, others: [Household]) -> Part {
 
   for at, food in shelf.foods {
     invariant items.sum(item => item.count) == taken[..at].sum()
+    invariant every item in items {
+      shelf.foods.has(item.food) and is_safe_for(household, item.food)
+    }
+
+    invariant if are_distinct(shelf.foods) {
+      every each, other in shelf.foods {
+        count_in(items, other.id) == if each < at { taken[each] } else { 0 }
+      }
+    }
+
     invariant plan.handed_back[..at].sum()
       <= shelf.foods[..at].sum(each => household.handed_back(each))
 

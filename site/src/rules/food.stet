@@ -37,3 +37,9 @@ pub spec fn Food.has_given(self, before: Food, count: Int) -> Bool {
     and @left == before.left - count
     and @given == before.given + count
 }
+
+pub spec fn are_distinct(foods: [Food]) -> Bool {
+  every at, food in foods {
+    every other_at, other in foods { at == other_at or food.id != other.id }
+  }
+}
