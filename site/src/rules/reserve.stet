@@ -3,6 +3,8 @@
 import ./food { Count, Food }
 import ./household { Household }
 
+part proofs/reserve
+
 // A household is known here by its place in `line`, and a food by its place in `foods`.
 pub type Reserve {
   pub readonly foods: List<Food>,
@@ -26,6 +28,36 @@ pub type Reserve {
     }
   }
 
+// However the foods were divided, this household couldn't have more than `most` items without
+// someone else in line losing one.
+pub spec fn Reserve.can_spare_at_most(self, place: Size, household: Household, most: Int) -> Bool {
+  every rival: Reserve {
+    if rival.does_as_well_as(self, place) {
+      rival.within_reach(place, household, @foods.size) <= most
+    }
+  }
+}
+
+// It divides the same foods among the same line, and has as many items for everyone but `place`.
+pub spec fn Reserve.does_as_well_as(self, other: Reserve, place: Size) -> Bool {
+  identical(@foods, other.foods)
+    and identical(@line, other.line)
+    and place < @line.size
+    and every each in 0..@line.size { each == place or @held[each].sum() >= other.held[each].sum() }
+}
+
+// How many items the household would take, of the foods before `end`, if it were offered all that
+// isn't set aside for someone else.
+pub spec fn Reserve.within_reach(self, place: Size, household: Household, end: Size) -> Int {
+  require place < @line.size and end <= @foods.size
+
+  if end == 0 { return 0 }
+  food = @foods[end - 1]
+  there = @held[place][end - 1] + @free[end - 1]
+  taken = if household.limits.get(food.id) is some(kept) { min(kept, there) } else { there }
+  @within_reach(place, household, end - 1) + if household.accepts(food) { taken } else { 0 }
+}
+
 // Sets aside as much of each household's share as the foods allow. It goes round the line an item
 // at a time, so if some have to go short, they all get a first item before any gets a second.
 pub fn set_aside(foods: [Food], line: [Household], shares: [Count]) -> Reserve {
@@ -43,7 +75,7 @@ pub fn set_aside(foods: [Food], line: [Household], shares: [Count]) -> Reserve {
   for round in 0..(shares.max() else 0) {
     for place, share in shares {
       // A household that went short in an earlier round would go short in this one too.
-      if round < share and reserve.held[place].sum() == round { reserve.add_item(place) }
+      if round < share and reserve.held[place].sum() == round { _ = reserve.add_item(place) }
     }
   }
 
@@ -56,15 +88,16 @@ pub fn Reserve.pack(edit self, place: Size, count: Count) {
   require place < @line.size
   claim identical(@foods, old @foods) and identical(@line, old @line)
   claim @held[place].sum() <= count
+  claim @held[place].sum() == count or @can_spare_at_most(place, @line[place], @held[place].sum())
   claim every other in 0..@line.size {
     other == place or @held[other].sum() == old @held[other].sum()
   }
 
   @release_all(place)
   for packed in 0..count {
-    invariant @held[place].sum() <= packed
+    invariant @held[place].sum() == packed
 
-    @add_item(place)
+    if not @add_item(place) { return }
   }
 }
 
@@ -80,8 +113,14 @@ pub spec fn heeds(household: Household, foods: [Food], bag: [Count], passed_over
 // each food that is.
 pub fn Reserve.repack(edit self, place: Size, household: Household, count: Count) -> List<Count> {
   require place < @line.size
+  proved require every food in @foods {
+    if household.accepts(food) { @line[place].accepts(food) }
+  }
+
   claim identical(@foods, old @foods) and identical(@line, old @line)
   claim @held[place].sum() + result.sum() <= count
+  claim @held[place].sum() + result.sum() == count
+    or @can_spare_at_most(place, household, @held[place].sum())
   claim every other in 0..@line.size {
     other == place or @held[other].sum() == old @held[other].sum()
   }
@@ -91,9 +130,9 @@ pub fn Reserve.repack(edit self, place: Size, household: Household, count: Count
   var handed_back = List<Count>.filled(@foods.size, 0)
   @release_all(place)
   for packed in 0..count {
-    invariant @held[place].sum() + handed_back.sum() <= packed
+    invariant @held[place].sum() + handed_back.sum() == packed
 
-    @repack_item(place, household, edit handed_back)
+    if not @repack_item(place, household, edit handed_back) { break }
   }
 
   handed_back
@@ -106,8 +145,12 @@ fn Reserve.repack_item(
   place: Size,
   household: Household,
   edit handed_back: List<Count>,
-) {
+) -> Bool {
   require place < @line.size and handed_back.size == @foods.size
+  proved require every food in @foods {
+    if household.accepts(food) { @line[place].accepts(food) }
+  }
+
   proved require heeds(household, @foods, @held[place], handed_back)
   claim identical(@foods, old @foods) and identical(@line, old @line)
   claim every other in 0..@line.size {
@@ -115,7 +158,9 @@ fn Reserve.repack_item(
   }
 
   claim heeds(household, @foods, @held[place], handed_back)
-  claim @held[place].sum() + handed_back.sum() <= old @held[place].sum() + old handed_back.sum() + 1
+  claim @held[place].sum() + handed_back.sum()
+    == old @held[place].sum() + old handed_back.sum() + if result { 1 } else { 0 }
+  claim result or @can_spare_at_most(place, household, @held[place].sum())
 
   offered = List<Count>.filled_by(@foods.size, food => @held[place][food] + handed_back[food])
   choices = @preferences(offered).sorted_by(food => {
@@ -123,38 +168,56 @@ fn Reserve.repack_item(
   })
 
   var tried = Set<Size>()
-  for food in choices {
-    invariant identical(@held[place], old @held[place]) and identical(handed_back, old handed_back)
+  prove every food in 0..@foods.size { choices.has(food) }
+  for done, food in choices {
+    invariant identical(self, old self) and identical(handed_back, old handed_back)
+    invariant @is_dead_end(place, tried)
+    invariant every each in choices[..done] {
+      tried.has(each) or not household.wants_more(@foods[each], @held[place][each])
+    }
 
-    wants_more = household.wants_more(@foods[food], @held[place][food])
-    if wants_more and @line[place].accepts(@foods[food]) and @free_up(food, place, edit tried) {
-      return @hold(place, food)
+    if household.wants_more(@foods[food], @held[place][food])
+        and @free_up(food, place, edit tried) {
+      @hold(place, food)
+      return true
     }
 
     if handed_back[food] < household.handed_back(@foods[food]) {
       handed_back[food] += 1
-      return
+      return true
     }
   }
+
+  proof a_dead_end_is_final(self, place, household, tried)
+  false
 }
 
 // Sets one more item aside for a household, if that can be done at nobody else's expense.
-fn Reserve.add_item(edit self, place: Size) {
+fn Reserve.add_item(edit self, place: Size) -> Bool {
   require place < @line.size
   claim identical(@foods, old @foods) and identical(@line, old @line)
-  claim old @held[place].sum() <= @held[place].sum() <= old @held[place].sum() + 1
+  claim @held[place].sum() == old @held[place].sum() + if result { 1 } else { 0 }
+  claim result or @can_spare_at_most(place, @line[place], @held[place].sum())
   claim every other in 0..@line.size {
     other == place or @held[other].sum() == old @held[other].sum()
   }
 
   var tried = Set<Size>()
-  for food in @preferences(@held[place]) {
-    invariant @held[place].sum() == old @held[place].sum()
+  choices = @preferences(@held[place])
+  for done, food in choices {
+    invariant identical(self, old self) and @is_dead_end(place, tried)
+    invariant every each in choices[..done] {
+      tried.has(each) or not @line[place].accepts(@foods[each])
+    }
 
     if @line[place].accepts(@foods[food]) and @free_up(food, place, edit tried) {
-      return @hold(place, food)
+      @hold(place, food)
+      return true
     }
   }
+
+  proof a_dead_end_is_final(self, place, @line[place], tried)
+  false
 }
 
 // Makes an item of `food` free, if need be by moving a household to another food, which may in turn
@@ -165,14 +228,28 @@ fn Reserve.free_up(edit self, food: Size, asker: Size, edit tried: Set<Size>) ->
   claim if result { @free[food] > 0 }
   claim if asker < @line.size { identical(@held[asker], old @held[asker]) }
   claim every place in 0..@line.size { @held[place].sum() == old @held[place].sum() }
+  claim if not result { identical(self, old self) and tried.has(food) }
+  claim if not result { @found_nothing(asker, old tried, tried) }
 
   if @free[food] > 0 { return true }
   if tried.has(food) { return false }
   tried.add(food)
 
+  spec begun = tried
   for holder in 0..@line.size {
+    invariant identical(self, old self) and @found_nothing(asker, begun, tried)
+    invariant every each in 0..holder {
+      each == asker or @held[each][food] == 0 or @has_tried_all(each, tried)
+    }
+
     if holder == asker { continue }
+    spec so_far = tried
     for other in 0..@foods.size {
+      invariant identical(self, old self) and @found_nothing(asker, so_far, tried)
+      invariant every each in 0..other {
+        @held[holder][food] == 0 or tried.has(each) or not @line[holder].accepts(@foods[each])
+      }
+
       if @held[holder][food] == 0 or not @line[holder].accepts(@foods[other]) { continue }
       if @free_up(other, asker, edit tried) {
         @hold(holder, other)
@@ -224,6 +301,7 @@ const repeat_penalty = 100
 // one makes them all run down together, so the end of the line has the same choice as the front.
 fn Reserve.preferences(self, taken: [Count]) -> List<Size> {
   claim every food in result { food < @foods.size }
+  claim every food in 0..@foods.size { result.has(food) }
 
   List<Size>
     .filled_by(@foods.size, food => food)

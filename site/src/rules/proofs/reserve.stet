@@ -1,0 +1,170 @@
+// Why a failed search shows that no arrangement could do better. The foods that it tried are all
+// held, by households that accept nothing else. So those households need as many of them in any
+// other arrangement, which leaves no more for the one that asked.
+part of reserve
+
+// The food is all held, and no holder but the asker could be moved to one that's untried.
+spec fn Reserve.is_tied_up(self, food: Size, asker: Size, tried: Set<Size>) -> Bool {
+  @free[food] == 0 and every holder in 0..@line.size {
+    holder == asker or @held[holder][food] == 0 or @has_tried_all(holder, tried)
+  }
+}
+
+spec fn Reserve.has_tried_all(self, place: Size, tried: Set<Size>) -> Bool {
+  every food in 0..@foods.size { tried.has(food) or not @line[place].accepts(@foods[food]) }
+}
+
+spec fn Reserve.is_dead_end(self, asker: Size, tried: Set<Size>) -> Bool {
+  every food in 0..@foods.size { not tried.has(food) or @is_tied_up(food, asker, tried) }
+}
+
+// The search has gone on from `before`, and has found only foods that are tied up.
+spec fn Reserve.found_nothing(self, asker: Size, before: Set<Size>, tried: Set<Size>) -> Bool {
+  every food in 0..@foods.size {
+    if before.has(food) {
+      tried.has(food)
+    } else {
+      not tried.has(food) or @is_tied_up(food, asker, tried)
+    }
+  }
+}
+
+// The row's items of the foods before `end` that were tried.
+spec fn among(row: [Count], tried: Set<Size>, end: Size) -> Int {
+  claim result >= 0
+
+  if end == 0 { return 0 }
+  among(row, tried, end - 1) + if end <= row.size and tried.has(end - 1) { row[end - 1] } else { 0 }
+}
+
+proof fn a_dead_end_is_final(
+  reserve: Reserve,
+  place: Size,
+  household: Household,
+  tried: Set<Size>,
+) {
+  require place < reserve.line.size and reserve.is_dead_end(place, tried)
+  require every at, food in reserve.foods {
+    tried.has(at) or not household.wants_more(food, reserve.held[place][at])
+  }
+
+  claim reserve.can_spare_at_most(place, household, reserve.held[place].sum())
+
+  end = reserve.foods.size
+  prove every rival: Reserve {
+    if rival.does_as_well_as(reserve, place) {
+      rival.within_reach(place, household, end) <= reserve.held[place].sum()
+    }
+  } by {
+    prove every holder in 0..reserve.line.size {
+      if holder != place {
+        among(reserve.held[holder], tried, end) <= among(rival.held[holder], tried, end)
+      }
+    } by {
+      a_holder_needs_as_many(reserve, rival, place, holder, tried)
+    }
+
+    rows_add_up(reserve.held, rival.held, place, tried, end)
+    the_stock_is_the_same(reserve, rival, tried, end)
+    none_among(reserve.free, tried, end)
+    reach_is_among_tried(rival, place, household, reserve.held[place], tried, end)
+  }
+}
+
+proof fn a_holder_needs_as_many(
+  reserve: Reserve,
+  rival: Reserve,
+  asker: Size,
+  holder: Size,
+  tried: Set<Size>,
+) {
+  require holder < reserve.line.size and holder != asker
+  require reserve.is_dead_end(asker, tried) and rival.does_as_well_as(reserve, asker)
+  claim among(reserve.held[holder], tried, reserve.foods.size)
+    <= among(rival.held[holder], tried, reserve.foods.size)
+
+  if reserve.has_tried_all(holder, tried) {
+    at_most_all(reserve.held[holder], tried, reserve.foods.size)
+    all_among(rival.held[holder], tried, reserve.foods.size)
+  } else {
+    none_among(reserve.held[holder], tried, reserve.foods.size)
+  }
+}
+
+proof fn at_most_all(row: [Count], tried: Set<Size>, end: Size) {
+  require end <= row.size
+  claim among(row, tried, end) <= row[..end].sum()
+
+  if end > 0 { at_most_all(row, tried, end - 1) }
+}
+
+proof fn all_among(row: [Count], tried: Set<Size>, end: Size) {
+  require end <= row.size and every food in 0..end { tried.has(food) or row[food] == 0 }
+  claim among(row, tried, end) == row[..end].sum()
+
+  if end > 0 { all_among(row, tried, end - 1) }
+}
+
+proof fn none_among(row: [Count], tried: Set<Size>, end: Size) {
+  require end <= row.size and every food in 0..end { not tried.has(food) or row[food] == 0 }
+  claim among(row, tried, end) == 0
+
+  if end > 0 { none_among(row, tried, end - 1) }
+}
+
+proof fn rows_add_up(
+  fewer: [List<Count>],
+  more: [List<Count>],
+  but: Int,
+  tried: Set<Size>,
+  end: Size,
+) {
+  require fewer.size == more.size and but < fewer.size
+  require every at in 0..fewer.size {
+    if at != but { among(fewer[at], tried, end) <= among(more[at], tried, end) }
+  }
+
+  claim more.sum(row => among(row, tried, end)) - fewer.sum(row => among(row, tried, end))
+    >= if but < 0 { 0 } else { among(more[but], tried, end) - among(fewer[but], tried, end) }
+
+  if fewer.size > 0 { rows_add_up(fewer[1..], more[1..], but - 1, tried, end) }
+}
+
+proof fn the_stock_is_the_same(reserve: Reserve, rival: Reserve, tried: Set<Size>, end: Size) {
+  require identical(reserve.foods, rival.foods) and end <= reserve.foods.size
+  claim among(reserve.free, tried, end) + reserve.held.sum(row => among(row, tried, end))
+    == among(rival.free, tried, end) + rival.held.sum(row => among(row, tried, end))
+
+  if end > 0 {
+    the_stock_is_the_same(reserve, rival, tried, end - 1)
+    one_more_column(reserve.held, tried, end - 1)
+    one_more_column(rival.held, tried, end - 1)
+  }
+}
+
+proof fn one_more_column(rows: [List<Count>], tried: Set<Size>, food: Size) {
+  require every row in rows { food < row.size }
+  claim rows.sum(row => among(row, tried, food + 1))
+    == rows.sum(row => among(row, tried, food))
+      + if tried.has(food) { rows.sum(row => row[food]) } else { 0 }
+
+  if rows.size > 0 { one_more_column(rows[1..], tried, food) }
+}
+
+proof fn reach_is_among_tried(
+  rival: Reserve,
+  place: Size,
+  household: Household,
+  bag: [Count],
+  tried: Set<Size>,
+  end: Size,
+) {
+  require place < rival.line.size and end <= bag.size and bag.size == rival.foods.size
+  require every at, food in rival.foods { tried.has(at) or not household.wants_more(food, bag[at]) }
+  claim rival.within_reach(place, household, end) - bag[..end].sum()
+    <= among(rival.held[place], tried, end) + among(rival.free, tried, end) - among(bag, tried, end)
+
+  if end > 0 {
+    reach_is_among_tried(rival, place, household, bag, tried, end - 1)
+  }
+}
