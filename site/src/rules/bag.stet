@@ -4,6 +4,8 @@ import ./day { Day }
 import ./diet { forbids }
 import ./food { Count, Food, Group, are_distinct }
 import ./household { Household, Minute }
+import ./rate { full_turns }
+import ./reserve { a_full_bag_leaves_none_free }
 import ./shelf { Plan, Shelf }
 
 // `count` is less than `offered` when the household has handed some back. `can_add` is true then,
@@ -42,6 +44,7 @@ pub fn front_bag(day: Day) -> List<Part> {
     stocked = day.shelves.filter(shelf => not shelf.foods.is_empty())
     result.size == stocked.size and every at, shelf in stocked {
       result[at].shows_plan(shelf, day.line[0], day.line.without(0))
+        and result[at].gives_true_reason(shelf, day.line[0], day.line.without(0))
     }
   }
 
@@ -71,6 +74,49 @@ spec fn Part.shows_plan(self, shelf: Shelf, household: Household, others: [House
     }
 }
 
+spec fn Part.gives_true_reason(
+  self,
+  shelf: Shelf,
+  household: Household,
+  others: [Household],
+) -> Bool {
+  opaque
+
+  shelf.plan(household, others) returns _
+    and if shelf.plan(household, others) returns plan {
+      explains(@shortfall, shelf, household, plan)
+        and (if @shortfall == :extras_wait {
+          plan.allowed == shelf.basic_share(household) and shelf.leaves_short(plan.reserve, others)
+        })
+        and if @shortfall == :not_made_up { plan.handed_back.sum() > 0 }
+    }
+}
+
+// What each reason says about the table, and what it says to give none.
+spec fn explains(shortfall: Shortfall?, shelf: Shelf, household: Household, plan: Plan) -> Bool {
+  require identical(plan.reserve.foods, shelf.foods) and plan.reserve.line.size > 0
+
+  (bag, portion) = (plan.reserve.held[0], shelf.portion(household))
+  offered = bag.sum() + plan.handed_back.sum()
+  is_more_there = any at, food in shelf.foods {
+    household.wants_more(food, bag[at]) and bag[at] < food.left
+  }
+
+  is_more_free = any at, food in shelf.foods {
+    household.wants_more(food, bag[at]) and plan.reserve.free[at] > 0
+  }
+
+  reason = shortfall else return offered == portion
+  match reason {
+    :all_gone => shelf.foods.sum(food => food.left) == 0
+    :not_their_turn => portion == 0 and shelf.rate.turns < full_turns
+    :nothing_else => offered < portion and not is_more_there
+    :set_aside => offered < portion and is_more_there and not is_more_free
+    :extras_wait => offered < portion and offered == plan.allowed
+    :not_made_up => offered < plan.allowed and is_more_free
+  }
+}
+
 // The bag on the screen is just what leaves the stock when Served is tapped. A claim can't call
 // `serve`, so this function does, and it's proved for every day.
 pub fn what_is_shown_is_handed_out(day: Day, now: Minute) -> ProofOnly<Bool> {
@@ -95,6 +141,7 @@ fn part_for(shelf: Shelf, household: Household, others: [Household]) -> Part {
   }
 
   claim if are_distinct(shelf.foods) { result.shows_plan(shelf, household, others) }
+  claim result.gives_true_reason(shelf, household, others)
 
   // A part that gives no reason has the whole portion, but for what the household handed back.
   claim if result.shortfall is none {
@@ -105,6 +152,7 @@ fn part_for(shelf: Shelf, household: Household, others: [Household]) -> Part {
   taken = shelf.suggest(household, others)
   plan = shelf.plan(household, others)
   shortfall = shortfall_of(shelf, household, plan)
+  proof a_full_bag_leaves_none_free(plan.reserve, 0, household)
   usual = shelf.first_offer(Household { ..household, diets: [] }, others)
 
   var items = List<Item>(), is_replacing = false
@@ -148,6 +196,11 @@ fn part_for(shelf: Shelf, household: Household, others: [Household]) -> Part {
 }
 
 fn shortfall_of(shelf: Shelf, household: Household, plan: Plan) -> Shortfall? {
+  proved require identical(plan.reserve.foods, shelf.foods) and plan.reserve.line.size > 0
+  spec counted = plan.reserve.held[0].sum() + plan.handed_back.sum()
+  proved require counted <= plan.allowed <= shelf.portion(household)
+  claim explains(result, shelf, household, plan)
+
   portion = shelf.portion(household)
   bag = plan.reserve.held[0]
   offered = bag.sum() + plan.handed_back.sum()

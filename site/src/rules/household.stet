@@ -55,6 +55,11 @@ pub fn Household.takes(self, food: Food, offered: Count) -> Count {
 }
 
 pub fn Household.wants_more(self, food: Food, count: Count) -> Bool {
+  claim result
+    == (@can_eat(food)
+      and not @declined.has(food.id)
+      and not (@limits.get(food.id) is some(kept) and kept <= count))
+
   @accepts(food) and (@limits.get(food.id).map(kept => count < kept) else true)
 }
 

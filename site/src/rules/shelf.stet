@@ -3,7 +3,7 @@ import ./diet { forbids }
 import ./food { Count, Food, Group }
 import ./household { Household }
 import ./rate { Basic, Rate }
-import ./reserve { Reserve, heeds, set_aside }
+import ./reserve { Reserve, a_bound_carries_over, declining_gains_nothing, heeds, set_aside }
 
 pub data Shelf {
   key group: Group,
@@ -31,6 +31,8 @@ pub fn Shelf.owed(self, household: Household) -> Count {
     }
   }
 
+  claim if every food in @foods { food.left == 0 or not household.accepts(food) } { result == 0 }
+
   if household.accepts_any(@foods) { @basic_share(household) } else { 0 }
 }
 
@@ -57,6 +59,21 @@ pub fn Shelf.plan(self, household: Household, others: [Household]) -> Plan {
     every place, other in others { result.reserve.held[place + 1].sum() >= @owed(other) }
   }
 
+  // Nobody has more than a basic share set aside, and extras wait only if someone has less.
+  claim every place, other in others {
+    result.reserve.held[place + 1].sum() <= min(@portion(other), @basic_share(other))
+  }
+
+  claim result.allowed == @portion(household)
+    or (result.allowed == @basic_share(household)
+      and result.allowed < @portion(household)
+      and @leaves_short(result.reserve, others))
+
+  // The bag is as full as it can be, counting what was handed back.
+  spec offered = result.reserve.held[0].sum() + result.handed_back.sum()
+  claim offered <= result.allowed
+  claim offered == result.allowed or result.reserve.can_spare_at_most(0, household, offered)
+
   // Nothing that's tapped from the first minus on changes what's set aside for the others.
   var line: List<Household> = [household.before_minus()]
   line.extend(others)
@@ -65,6 +82,8 @@ pub fn Shelf.plan(self, household: Household, others: [Household]) -> Plan {
 
   allowed = if @covers(reserve, others) { @portion(household) } else { shares[0] }
   reserve.pack(0, allowed)
+  spec packed = reserve
+  proof declining_gains_nothing(packed, 0, household, packed.held[0].sum())
   if not household.has_adjusted(@foods) {
     return Plan { reserve, allowed, handed_back: List.filled(@foods.size, 0), missing: 0 }
   }
@@ -74,8 +93,14 @@ pub fn Shelf.plan(self, household: Household, others: [Household]) -> Plan {
   last_size = household.offered_in_all.get(@group) else 0
   due = max(reserve.held[0].sum(), min(last_size, allowed))
   handed_back = reserve.repack(0, household, due)
+  proof a_bound_carries_over(packed, reserve, 0, household, packed.held[0].sum(), due)
   missing = due - reserve.held[0].sum() - handed_back.sum()
   Plan { reserve, allowed, handed_back, missing }
+}
+
+pub spec fn Shelf.leaves_short(self, reserve: Reserve, others: [Household]) -> Bool {
+  reserve.held.size == others.size + 1
+    and any place, other in others { reserve.held[place + 1].sum() < @owed(other) }
 }
 
 fn Shelf.covers(self, reserve: Reserve, others: [Household]) -> Bool {

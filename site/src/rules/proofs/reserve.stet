@@ -168,3 +168,91 @@ proof fn reach_is_among_tried(
     reach_is_among_tried(rival, place, household, bag, tried, end - 1)
   }
 }
+
+pub proof fn a_bound_carries_over(
+  before: Reserve,
+  after: Reserve,
+  place: Size,
+  household: Household,
+  most: Int,
+  more: Int,
+) {
+  claim if after.does_as_well_as(before, place)
+      and before.can_spare_at_most(place, household, most)
+      and most <= more {
+    after.can_spare_at_most(place, household, more)
+  }
+}
+
+pub proof fn declining_gains_nothing(
+  reserve: Reserve,
+  place: Size,
+  household: Household,
+  most: Int,
+) {
+  require place < reserve.line.size and identical(household.limits, reserve.line[place].limits)
+  require every food in reserve.foods {
+    if household.accepts(food) { reserve.line[place].accepts(food) }
+  }
+
+  claim if reserve.can_spare_at_most(place, reserve.line[place], most) {
+    reserve.can_spare_at_most(place, household, most)
+  }
+
+  end = reserve.foods.size
+  prove every rival: Reserve {
+    if rival.does_as_well_as(reserve, place) {
+      rival.within_reach(place, household, end)
+        <= rival.within_reach(place, reserve.line[place], end)
+    }
+  } by {
+    reaches_no_more(rival, place, household, end)
+  }
+}
+
+proof fn reaches_no_more(reserve: Reserve, place: Size, household: Household, end: Size) {
+  require place < reserve.line.size and end <= reserve.foods.size
+  require identical(household.limits, reserve.line[place].limits)
+  require every food in reserve.foods {
+    if household.accepts(food) { reserve.line[place].accepts(food) }
+  }
+
+  claim reserve.within_reach(place, household, end)
+    <= reserve.within_reach(place, reserve.line[place], end)
+
+  if end > 0 { reaches_no_more(reserve, place, household, end - 1) }
+}
+
+pub proof fn a_full_bag_leaves_none_free(reserve: Reserve, place: Size, household: Household) {
+  require place < reserve.line.size
+  require every at, food in reserve.foods {
+    household.takes(food, reserve.held[place][at]) == reserve.held[place][at]
+  }
+
+  claim if reserve.can_spare_at_most(place, household, reserve.held[place].sum()) {
+    every at, food in reserve.foods {
+      reserve.free[at] == 0 or not household.wants_more(food, reserve.held[place][at])
+    }
+  }
+
+  prove reserve.does_as_well_as(reserve, place)
+
+  reaches_what_is_free(reserve, place, household, reserve.foods.size)
+}
+
+proof fn reaches_what_is_free(reserve: Reserve, place: Size, household: Household, end: Size) {
+  require place < reserve.line.size and end <= reserve.foods.size
+
+  spec bag = reserve.held[place]
+
+  require every at, food in reserve.foods { household.takes(food, bag[at]) == bag[at] }
+
+  claim reserve.within_reach(place, household, end) >= bag[..end].sum()
+  claim every at in 0..end {
+    if reserve.free[at] > 0 and household.wants_more(reserve.foods[at], bag[at]) {
+      reserve.within_reach(place, household, end) > bag[..end].sum()
+    }
+  }
+
+  if end > 0 { reaches_what_is_free(reserve, place, household, end - 1) }
+}
