@@ -44,7 +44,7 @@ pub fn front_bag(day: Day) -> List<Part> {
     stocked = day.shelves.filter(shelf => not shelf.foods.is_empty())
     result.size == stocked.size and every at, shelf in stocked {
       result[at].shows_plan(shelf, day.line[0], day.line.without(0))
-        and result[at].gives_true_reason(shelf, day.line[0], day.line.without(0))
+        and result[at].is_truthful(shelf, day.line[0], day.line.without(0))
     }
   }
 
@@ -74,17 +74,24 @@ spec fn Part.shows_plan(self, shelf: Shelf, household: Household, others: [House
     }
 }
 
-spec fn Part.gives_true_reason(
-  self,
-  shelf: Shelf,
-  household: Household,
-  others: [Household],
-) -> Bool {
+// Minus and plus send these two numbers, so the difference has to be what was handed back.
+spec fn Item.is_from(self, plan: Plan) -> Bool {
+  plan.reserve.line.size > 0
+    and plan.handed_back.size == plan.reserve.foods.size
+    and any at, food in plan.reserve.foods {
+      @food == food
+        and @count == plan.reserve.held[0][at]
+        and @offered == @count + plan.handed_back[at]
+    }
+}
+
+spec fn Part.is_truthful(self, shelf: Shelf, household: Household, others: [Household]) -> Bool {
   opaque
 
   shelf.plan(household, others) returns _
     and if shelf.plan(household, others) returns plan {
-      explains(@shortfall, shelf, household, plan)
+      (every item in @items { item.is_from(plan) })
+        and explains(@shortfall, shelf, household, plan)
         and (if @shortfall == :extras_wait {
           plan.allowed == shelf.basic_share(household) and shelf.leaves_short(plan.reserve, others)
         })
@@ -141,7 +148,7 @@ fn part_for(shelf: Shelf, household: Household, others: [Household]) -> Part {
   }
 
   claim if are_distinct(shelf.foods) { result.shows_plan(shelf, household, others) }
-  claim result.gives_true_reason(shelf, household, others)
+  claim result.is_truthful(shelf, household, others)
 
   // A part that gives no reason has the whole portion, but for what the household handed back.
   claim if result.shortfall is none {
@@ -166,6 +173,7 @@ fn part_for(shelf: Shelf, household: Household, others: [Household]) -> Part {
       shelf.foods.has(item.food) and is_safe_for(household, item.food)
     }
 
+    invariant every item in items { item.is_from(plan) }
     invariant if are_distinct(shelf.foods) {
       every each, other in shelf.foods {
         count_in(items, other.id) == if each < at { taken[each] } else { 0 }

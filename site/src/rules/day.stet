@@ -59,6 +59,16 @@ pub type Day {
   claim every pub method except [arrive, correct, call, leave, serve] {
     @line.size == old @line.size and every at, home in old @line { @line[at].is_same_as(home) }
   }
+  claim every pub method except [
+    arrive,
+    correct,
+    call,
+    leave,
+    serve,
+    decline,
+    take_only,
+    reconsider,
+  ] { identical(@line, old @line) }
   claim every pub method except [serve] { identical(@visits, old @visits) }
   claim every pub method except [leave] { identical(@gone, old @gone) }
   // Only serving and the Stock screen change the stock, so declined food stays in it.
@@ -184,6 +194,8 @@ pub fn Day.correct(edit self, ticket: Ticket, people: People, diets: [Diet], now
     @line.size == old @line.size and every at, home in old @line {
       if home.ticket == ticket {
         @line[at].is_same_as(Household { ..home, people, diets })
+          and @line[at].declined == home.declined
+          and every shelf in old @shelves { (old self).has_noted(shelf, at, @line[at], none, none) }
       } else {
         identical(@line[at], home)
       }
@@ -199,6 +211,28 @@ pub fn Day.correct(edit self, ticket: Ticket, people: People, diets: [Diet], now
 
 // Records that a household wants a substitute for a food.
 pub fn Day.decline(edit self, ticket: Ticket, food_id: Int, now: Minute) {
+  claim succeeds == old @is_waiting(ticket)
+  claim if fails { identical(self, old self) }
+  claim @line.size == old @line.size and every place, before in old @line {
+    after = @line[place]
+    if succeeds and before.ticket == ticket {
+      (every id: Int {
+        after.declined.has(id) == (id == food_id or before.declined.has(id))
+      })
+        and every shelf in old @shelves {
+          (old self).has_noted(
+            shelf,
+            place,
+            after,
+            none,
+            if after.limits.has(food_id) { none } else { some(food_id) },
+          )
+        }
+    } else {
+      identical(after, before)
+    }
+  }
+
   claim if succeeds { @is_reviewed(old self, now, no_news) }
 
   place = @place_of(ticket)
@@ -217,25 +251,82 @@ pub fn Day.take_only(
   offered: Count,
   now: Minute,
 ) {
+  claim succeeds == old @is_waiting(ticket)
+  claim if fails { identical(self, old self) }
+  claim @line.size == old @line.size and every place, before in old @line {
+    after = @line[place]
+    if succeeds and before.ticket == ticket {
+      after.declined == before.declined
+        and (if count < offered {
+          after.limits.get(food_id) == count
+        } else {
+          not after.limits.has(food_id)
+        })
+        and every shelf in old @shelves {
+          (old self).has_noted(shelf, place, after, food_id, food_id)
+        }
+    } else {
+      identical(after, before)
+    }
+  }
+
   claim if succeeds { @is_reviewed(old self, now, no_news) }
 
   place = @place_of(ticket)
-  var household = @with_bag_noted(place, tapped: food_id)
+  var household = @with_bag_noted(place, minus: food_id)
   household.take_only(food_id, count, offered)
+  prove every shelf in @shelves { @has_noted(shelf, place, household, food_id, food_id) }
   @line[place] = household
   @review(now)
 }
 
+// If minus has been tapped in this group, whether earlier or now on `minus`, then `after` has the
+// bag that was showing on record. Otherwise its record is as it was.
+spec fn Day.has_noted(
+  self,
+  shelf: Shelf,
+  place: Size,
+  after: Household,
+  minus: Int?,
+  tapped: Int?,
+) -> Bool {
+  require place < @line.size
+
+  before = @line[place]
+  if before.has_adjusted(shelf.foods) or shelf.foods.any(food => food.id == minus) {
+    if shelf.plan(before, @line.without(place)) returns plan {
+      plan.is_noted(shelf.group, before, after, tapped)
+    }
+  } else {
+    has_same_notes(shelf, before, after)
+  }
+}
+
+spec fn has_same_notes(shelf: Shelf, before: Household, after: Household) -> Bool {
+  after.offered_in_all.get(shelf.group) == before.offered_in_all.get(shelf.group)
+    and every food in shelf.foods { after.has_same_note(before, food.id) }
+}
+
 // The household at this place, with a note of each part of its bag in which minus has been tapped,
 // whether earlier or just now.
-fn Day.with_bag_noted(self, place: Size, tapped: Int? = none) -> Household {
+fn Day.with_bag_noted(self, place: Size, minus: Int? = none) -> Household {
   require place < @line.size
-  claim result.is_same_as(@line[place])
+  claim result.is_same_as(@line[place]) and result.declined == @line[place].declined
+  claim every shelf in @shelves { @has_noted(shelf, place, result, minus, none) }
 
   others = @others(place)
   var household = @line[place]
-  for shelf in @shelves {
-    if @line[place].has_adjusted(shelf.foods) or shelf.foods.any(food => food.id == tapped) {
+  for done, shelf in @shelves {
+    invariant household.is_same_as(@line[place]) and household.declined == @line[place].declined
+    invariant every at, each in @shelves {
+      if at < done {
+        @has_noted(each, place, household, minus, none)
+      } else {
+        has_same_notes(each, @line[place], household)
+      }
+    }
+
+    if @line[place].has_adjusted(shelf.foods) or shelf.foods.any(food => food.id == minus) {
       shelf.plan(@line[place], others).note_bag(edit household, shelf.group)
     }
   }
@@ -245,6 +336,19 @@ fn Day.with_bag_noted(self, place: Size, tapped: Int? = none) -> Household {
 
 // Takes back a decline. The bag isn't noted first, so that the substitute gives way.
 pub fn Day.reconsider(edit self, ticket: Ticket, food_id: Int, now: Minute) {
+  claim succeeds == old @is_waiting(ticket)
+  claim if fails { identical(self, old self) }
+  claim @line.size == old @line.size and every place, before in old @line {
+    after = @line[place]
+    if succeeds and before.ticket == ticket {
+      identical(after, Household { ..before, declined: after.declined }) and every id: Int {
+        after.declined.has(id) == (id != food_id and before.declined.has(id))
+      }
+    } else {
+      identical(after, before)
+    }
+  }
+
   claim if succeeds { @is_reviewed(old self, now, no_news) }
 
   place = @place_of(ticket)

@@ -34,6 +34,11 @@ pub spec fn Household.is_same_as(self, other: Household) -> Bool {
     and @arrived == other.arrived
 }
 
+pub spec fn Household.has_same_note(self, other: Household, food_id: Int) -> Bool {
+  @limits.get(food_id) == other.limits.get(food_id)
+    and @offers.get(food_id) == other.offers.get(food_id)
+}
+
 pub fn Household.can_eat(self, food: Food) -> Bool {
   claim result == every diet in @diets {
     every ingredient in food.label.contains { not forbids(diet, ingredient) }
@@ -66,6 +71,13 @@ pub fn Household.wants_more(self, food: Food, count: Count) -> Bool {
 // How many of a food it has handed back. If a day was saved with a limit and no offer, that's
 // whatever is over the limit.
 pub fn Household.handed_back(self, food: Food) -> Count {
+  claim if not @limits.has(food.id) { result == 0 }
+  claim if @can_eat(food)
+      and @limits.get(food.id) is some(limit)
+      and @offers.get(food.id) is some(offer) {
+    result == max(0, offer - limit)
+  }
+
   kept = @limits.get(food.id) else return 0
   if @can_eat(food) { max(0, (@offers.get(food.id) else food.left) - kept) } else { 0 }
 }
@@ -89,6 +101,13 @@ pub fn Household.before_minus(self) -> Household {
 // a substitute for what it handed back after all.
 pub fn Household.decline(edit self, food_id: Int) {
   claim @declined.has(food_id)
+  claim every id: Int {
+    if id == food_id and (old @limits).get(id) == 0 {
+      not @limits.has(id)
+    } else {
+      @limits.get(id) == (old @limits).get(id)
+    }
+  }
 
   if not @declined.has(food_id) { @declined.push(food_id) }
   @limits.retain((id, kept) => id != food_id or kept > 0)
@@ -98,6 +117,11 @@ pub fn Household.reconsider(edit self, food_id: Int) { @declined.retain(id => id
 
 // Taking all that's offered lifts the limit, so that it can't hold back a later substitute.
 pub fn Household.take_only(edit self, food_id: Int, count: Count, offered: Count) {
+  claim identical(self, Household { ..old self, limits: @limits, offers: @offers })
+  claim if count < offered { @limits.get(food_id) == count } else { not @limits.has(food_id) }
+  claim @offers.get(food_id) == ((old @offers).get(food_id) else offered)
+  claim every id: Int { id == food_id or @has_same_note(old self, id) }
+
   _ = @offers.get_or_insert(food_id, offered)
   if count < offered { @limits[food_id] = count } else { @limits.retain((id, _) => id != food_id) }
 }

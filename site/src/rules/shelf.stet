@@ -1,6 +1,6 @@
 // One food group's stock, and what it suggests for the household at the table.
 import ./diet { forbids }
-import ./food { Count, Food, Group }
+import ./food { Count, Food, Group, are_distinct }
 import ./household { Household }
 import ./rate { Basic, Rate }
 import ./reserve { Reserve, a_bound_carries_over, declining_gains_nothing, heeds, set_aside }
@@ -161,12 +161,71 @@ pub fn Shelf.first_offer(self, household: Household, others: [Household]) -> Lis
   @suggest(household.on_arrival(), others)
 }
 
+// Whether `after` has this bag on record. The `tapped` food's limit is for the tap to say.
+pub spec fn Plan.is_noted(
+  self,
+  group: Group,
+  before: Household,
+  after: Household,
+  tapped: Int?,
+) -> Bool {
+  @reserve.line.size > 0
+    and @handed_back.size == @reserve.foods.size
+    and after.offered_in_all.get(group) is some(size)
+    and size == @reserve.held[0].sum() + @handed_back.sum()
+    and every at, food in @reserve.foods {
+      notes_food(before, after, food, @reserve.held[0][at], @handed_back[at], food.id == tapped)
+    }
+}
+
+// The offer on record is what's kept plus what was handed back, and any limit is what's kept. A
+// food that was declined keeps its limit, so that Offer again can bring it back as it was.
+spec fn notes_food(
+  before: Household,
+  after: Household,
+  food: Food,
+  packed: Count,
+  handed_back: Count,
+  is_tapped: Bool,
+) -> Bool {
+  kept = if before.accepts(food) { some(packed) } else { before.limits.get(food.id) }
+  count = kept else return is_tapped or after.has_same_note(before, food.id)
+  offered = after.offers.get(food.id) else return false
+  limit = if before.limits.has(food.id) { kept } else { none }
+  offered == count + handed_back and (is_tapped or after.limits.get(food.id) == limit)
+}
+
 // Notes the bag of a household that has tapped minus, so that the next change starts from it.
 pub fn Plan.note_bag(self, edit household: Household, group: Group) {
+  proved require are_distinct(@reserve.foods) and @handed_back.size == @reserve.foods.size
   claim household.is_same_as(old household) and household.declined == old household.declined
+  claim @is_noted(group, old household, household, none)
+  claim every id: Int {
+    @reserve.foods.any(food => food.id == id) or household.has_same_note(old household, id)
+  }
+
+  claim every other: Group {
+    other == group
+      or household.offered_in_all.get(other) == (old household).offered_in_all.get(other)
+  }
 
   household.offered_in_all[group] = @reserve.held[0].sum() + @handed_back.sum()
   for at, food in @reserve.foods {
+    invariant every each, other in @reserve.foods {
+      if each < at {
+        notes_food(
+          old household,
+          household,
+          other,
+          @reserve.held[0][each],
+          @handed_back[each],
+          false,
+        )
+      } else {
+        household.has_same_note(old household, other.id)
+      }
+    }
+
     (packed, handed_back) = (@reserve.held[0][at], @handed_back[at])
     if household.accepts(food) {
       household.offers[food.id] = packed + handed_back
