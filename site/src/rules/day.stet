@@ -5,7 +5,7 @@ import ./food { Count, Food, Group, Label, Stock }
 import ./forecast { Crowd, Outlook, households_to_come }
 import ./household { Household, Minute, People, Ticket }
 import ./rate { Basic, Rate }
-import ./shelf { Shelf, gave_bag, gave_only_accepted }
+import ./shelf { Shelf, counted_declines, gave_bag, gave_only_accepted }
 import ./steady {
   fresh_rate, is_justified, keeps_up, next_rate, rate_after_news, steady_households,
 }
@@ -398,7 +398,10 @@ pub fn Day.serve(edit self, ticket: Ticket, now: Minute) {
 
   // Each shelf plans the bag against everyone who's left in line.
   claim if succeeds and @visits.last() is some(visit) {
-    every at, shelf in old @shelves { gave_bag(shelf, @shelves[at], visit.household, @line) }
+    every at, shelf in old @shelves {
+      gave_bag(shelf, @shelves[at], visit.household, @line)
+        and counted_declines(shelf, @shelves[at], visit.household, @line)
+    }
   }
 
   // Nothing leaves the shelves that the household with this ticket can't eat, or has declined.
@@ -426,6 +429,7 @@ pub fn Day.serve(edit self, ticket: Ticket, now: Minute) {
       if each < at {
         gave_only_accepted(shelf, @shelves[each], household)
           and gave_bag(shelf, @shelves[each], household, others)
+          and counted_declines(shelf, @shelves[each], household, others)
       } else {
         identical(shelf, @shelves[each])
       }

@@ -250,6 +250,7 @@ pub fn Shelf.hand_out(edit self, household: Household, others: [Household]) -> C
 
   claim gave_only_accepted(old self, self, household)
   claim gave_bag(old self, self, household, others)
+  claim counted_declines(old self, self, household, others)
   claim @foods.sum(food => food.given) == (old @foods).sum(food => food.given) + result
 
   plan = @plan(household, others)
@@ -297,5 +298,29 @@ pub spec fn gave_bag(
       and if bag.sum() > before.basic_share(household) {
         after.foods.sum(food => food.left) >= others.sum(other => before.owed(other))
       }
+  }
+}
+
+// Declined rises by what was handed back of a food, or if that food was declined, by what the bag
+// would have had of it, if that's more. It never rises for a food that nobody tapped.
+pub spec fn counted_declines(
+  before: Shelf,
+  after: Shelf,
+  household: Household,
+  others: [Household],
+) -> Bool {
+  opaque
+
+  if before.plan(household, others) returns plan {
+    if before.suggest(household.on_arrival(), others) returns untouched {
+      after.foods.size == before.foods.size and every at, food in before.foods {
+        rise = after.foods[at].declined - food.declined
+        if household.declined.has(food.id) {
+          rise == max(untouched[at], plan.handed_back[at])
+        } else {
+          rise == plan.handed_back[at] and (rise == 0 or household.limits.has(food.id))
+        }
+      }
+    }
   }
 }

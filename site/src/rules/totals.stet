@@ -14,6 +14,24 @@ pub data Totals {
 }
 
 pub fn totals(day: Day) -> Totals {
+  claim result.households == day.visits.size
+  claim result.people == day.visits.sum(visit => visit.household.people)
+
+  // Every ticket is counted once, as served or not, but for those still waiting on an open day.
+  claim result.households + result.unserved
+    == day.last_ticket - if day.phase == :closed { 0 } else { day.line.size }
+
+  // What's given out is what the households received.
+  claim result.given == day.visits.sum(visit => visit.items.sum())
+
+  // The food table's columns add up to these.
+  claim if food_totals(day) returns rows {
+    result.given == rows.sum(row => row.given)
+      and result.declined == rows.sum(row => row.declined)
+      and result.left == rows.sum(row => row.left)
+  }
+
+  proof shelves_add_up(day, day.shelves.size)
   Totals {
     households: day.visits.size,
     people: day.visits.sum(visit => visit.household.people),
@@ -24,18 +42,53 @@ pub fn totals(day: Day) -> Totals {
   }
 }
 
+// The books balance for each group, so they do for the first few groups together.
+proof fn shelves_add_up(day: Day, groups: Size) {
+  require groups <= day.shelves.size
+  claim day.shelves[..groups].sum(shelf => shelf.foods.sum(food => food.given))
+    == day.visits.sum(visit => visit.items[..groups].sum())
+
+  if groups > 0 { shelves_add_up(day, groups - 1) }
+}
+
 pub data FoodTotal { id: Int, name: Text, group: Text, given: Int, declined: Int, left: Int }
 pub FoodTotal is fields.Fields
 
 pub fn food_totals(day: Day) -> List<FoodTotal> {
-  day.shelves.flat_map(shelf => shelf.foods.map(food => FoodTotal {
-    id: food.id,
-    name: food.label.name,
-    group: shelf.group.label,
-    given: food.given,
-    declined: food.declined,
-    left: food.left,
-  }))
+  // Each food has one row, with its own counts.
+  claim result.size == day.shelves.sum(shelf => shelf.foods.size)
+  claim every shelf in day.shelves {
+    every food in shelf.foods {
+      any row in result {
+        (row.id, row.name, row.group) == (food.id, food.label.name, shelf.group.label)
+          and row.given == food.given
+          and row.declined == food.declined
+          and row.left == food.left
+      }
+    }
+  }
+
+  claim result.sum(row => row.given)
+    == day.shelves.sum(shelf => shelf.foods.sum(food => food.given))
+  claim result.sum(row => row.declined)
+    == day.shelves.sum(shelf => shelf.foods.sum(food => food.declined))
+  claim result.sum(row => row.left) == day.shelves.sum(shelf => shelf.foods.sum(food => food.left))
+
+  var rows = List<FoodTotal>()
+  for shelf in day.shelves {
+    for food in shelf.foods {
+      rows.push(FoodTotal {
+        id: food.id,
+        name: food.label.name,
+        group: shelf.group.label,
+        given: food.given,
+        declined: food.declined,
+        left: food.left,
+      })
+    }
+  }
+
+  rows
 }
 
 // What these households took, as a percentage of their basic shares, to the nearest whole number.
