@@ -75,6 +75,10 @@ pub type Day {
   claim every pub method except [serve, add_food, recount_food, relabel_food, remove_food] {
     every at, shelf in old @shelves { identical(@shelves[at].foods, shelf.foods) }
   }
+  // No change of portion is recorded before anyone has been served.
+  claim every method {
+    if @visits.is_empty() and old @changes.is_empty() { @changes.is_empty() }
+  }
   // Once the line has opened, no step changes a portion without cause, unless it sets a basic
   // share.
   claim every pub method except [set_basic] {
@@ -148,13 +152,34 @@ pub fn Day.open(edit self) { @phase = :open }
 
 pub fn Day.close(edit self) { @phase = :closed }
 
+spec fn Day.is_unstarted(self) -> Bool {
+  @phase == :setting_up and @last_ticket == 0 and @changes.is_empty()
+}
+
 // The next distribution starts with the same settings, and with the food that was left over.
 pub fn Day.next(self) -> Day {
+  claim result.is_unstarted()
+  claim result.outlook == Outlook { ..@outlook, is_line_closed: false }
+  claim every at, shelf in @shelves { result.shelves[at].carries_over(shelf, shelf.foods.size) }
+
   var next = Day()
   next.set_outlook(Outlook { ..@outlook, is_line_closed: false }, 0)
-  for shelf in @shelves {
+  for done, shelf in @shelves {
+    invariant next.is_unstarted() and next.outlook == Outlook { ..@outlook, is_line_closed: false }
+    invariant every at, each in @shelves {
+      if at < done {
+        next.shelves[at].carries_over(each, each.foods.size)
+      } else {
+        next.shelves[at].foods.is_empty()
+      }
+    }
+
     next.set_basic(shelf.group, shelf.basic, 0)
-    for food in shelf.foods {
+    spec begun = next
+    for seen, food in shelf.foods {
+      invariant next.is_unstarted() and next.differs_only_in_stock(begun, shelf.group)
+      invariant next.shelves[done].carries_over(shelf, seen)
+
       if food.left > 0 { next.add_food(shelf.group, food.label, food.left, 0) }
     }
   }
@@ -163,6 +188,7 @@ pub fn Day.next(self) -> Day {
 }
 
 pub fn Day.set_outlook(edit self, outlook: Outlook, now: Minute) {
+  claim @outlook == outlook
   claim @is_reviewed(old self, now, Group.all)
 
   @outlook = outlook
@@ -452,7 +478,20 @@ fn Day.place_of(self, ticket: Ticket) -> Size {
   @line.find_where(home => home.ticket == ticket) else fail Refusal.not_in_line
 }
 
+// The settings are as they were, and so are the other groups' foods.
+spec fn Day.differs_only_in_stock(self, before: Day, group: Group) -> Bool {
+  (@phase, @outlook) == (before.phase, before.outlook) and every at, shelf in before.shelves {
+    @shelves[at].basic == shelf.basic
+      and (shelf.group == group or identical(@shelves[at].foods, shelf.foods))
+  }
+}
+
 pub fn Day.add_food(edit self, group: Group, label: Label, left: Stock, now: Minute) {
+  claim identical(
+    @shelf(group).foods,
+    old @shelf(group).foods + [Food { id: @last_food_id, label, left }],
+  )
+  claim @differs_only_in_stock(old self, group)
   claim @is_reviewed(old self, now, [group])
 
   @last_food_id += 1
@@ -462,6 +501,12 @@ pub fn Day.add_food(edit self, group: Group, label: Label, left: Stock, now: Min
 
 // Sets how many of a food are left, after a recount or a second delivery.
 pub fn Day.recount_food(edit self, group: Group, id: Int, left: Stock, now: Minute) {
+  spec before = old @shelf(group).foods
+  claim @shelf(group).foods.size == before.size and every at, food in before {
+    @shelf(group).foods[at] == if food.id == id { Food { ..food, left } } else { food }
+  }
+
+  claim @differs_only_in_stock(old self, group)
   claim if succeeds { @is_reviewed(old self, now, [group]) }
 
   at = @find_food(group, id)
@@ -470,6 +515,12 @@ pub fn Day.recount_food(edit self, group: Group, id: Int, left: Stock, now: Minu
 }
 
 pub fn Day.relabel_food(edit self, group: Group, id: Int, label: Label, now: Minute) {
+  spec before = old @shelf(group).foods
+  claim @shelf(group).foods.size == before.size and every at, food in before {
+    @shelf(group).foods[at] == if food.id == id { Food { ..food, label } } else { food }
+  }
+
+  claim @differs_only_in_stock(old self, group)
   claim if succeeds { @is_reviewed(old self, now, no_news) }
 
   at = @find_food(group, id)
@@ -479,6 +530,14 @@ pub fn Day.relabel_food(edit self, group: Group, id: Int, label: Label, now: Min
 
 // A food that anyone has been given stays, since it's part of the day's totals.
 pub fn Day.remove_food(edit self, group: Group, id: Int, now: Minute) {
+  spec before = old @shelf(group).foods
+  claim succeeds == before.any(food => food.id == id and food.given == 0)
+  claim if fails { identical(self, old self) }
+  claim every at, food in before {
+    if succeeds and food.id == id { identical(@shelf(group).foods, before.without(at)) }
+  }
+
+  claim @differs_only_in_stock(old self, group)
   claim if succeeds { @is_reviewed(old self, now, [group]) }
 
   at = @find_food(group, id)
