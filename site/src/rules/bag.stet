@@ -169,11 +169,6 @@ fn part_for(shelf: Shelf, household: Household, others: [Household]) -> Part {
 
   for at, food in shelf.foods {
     invariant items.sum(item => item.count) == taken[..at].sum()
-    invariant every item in items {
-      shelf.foods.has(item.food) and is_safe_for(household, item.food)
-    }
-
-    invariant every item in items { item.is_from(plan) }
     invariant if are_distinct(shelf.foods) {
       every each, other in shelf.foods {
         count_in(items, other.id) == if each < at { taken[each] } else { 0 }

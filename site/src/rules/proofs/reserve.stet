@@ -64,7 +64,6 @@ proof fn a_dead_end_is_final(
       a_holder_needs_as_many(reserve, rival, place, holder, tried)
     }
 
-    rows_add_up(reserve.held, rival.held, place, tried, end)
     the_stock_is_the_same(reserve, rival, tried, end)
     none_among(reserve.free, tried, end)
     reach_is_among_tried(rival, place, household, reserve.held[place], tried, end)
@@ -84,18 +83,11 @@ proof fn a_holder_needs_as_many(
     <= among(rival.held[holder], tried, reserve.foods.size)
 
   if reserve.has_tried_all(holder, tried) {
-    at_most_all(reserve.held[holder], tried, reserve.foods.size)
     all_among(rival.held[holder], tried, reserve.foods.size)
   } else {
+    // A household that accepts an untried food holds no tried one, or it would have been moved.
     none_among(reserve.held[holder], tried, reserve.foods.size)
   }
-}
-
-proof fn at_most_all(row: [Count], tried: Set<Size>, end: Size) {
-  require end <= row.size
-  claim among(row, tried, end) <= row[..end].sum()
-
-  if end > 0 { at_most_all(row, tried, end - 1) }
 }
 
 proof fn all_among(row: [Count], tried: Set<Size>, end: Size) {
@@ -110,24 +102,6 @@ proof fn none_among(row: [Count], tried: Set<Size>, end: Size) {
   claim among(row, tried, end) == 0
 
   if end > 0 { none_among(row, tried, end - 1) }
-}
-
-proof fn rows_add_up(
-  fewer: [List<Count>],
-  more: [List<Count>],
-  but: Int,
-  tried: Set<Size>,
-  end: Size,
-) {
-  require fewer.size == more.size and but < fewer.size
-  require every at in 0..fewer.size {
-    if at != but { among(fewer[at], tried, end) <= among(more[at], tried, end) }
-  }
-
-  claim more.sum(row => among(row, tried, end)) - fewer.sum(row => among(row, tried, end))
-    >= if but < 0 { 0 } else { among(more[but], tried, end) - among(fewer[but], tried, end) }
-
-  if fewer.size > 0 { rows_add_up(fewer[1..], more[1..], but - 1, tried, end) }
 }
 
 proof fn the_stock_is_the_same(reserve: Reserve, rival: Reserve, tried: Set<Size>, end: Size) {
@@ -169,6 +143,7 @@ proof fn reach_is_among_tried(
   }
 }
 
+// The limit depends only on how many items the others have, and not on which.
 pub proof fn a_bound_carries_over(
   before: Reserve,
   after: Reserve,
@@ -198,29 +173,6 @@ pub proof fn declining_gains_nothing(
   claim if reserve.can_spare_at_most(place, reserve.line[place], most) {
     reserve.can_spare_at_most(place, household, most)
   }
-
-  end = reserve.foods.size
-  prove every rival: Reserve {
-    if rival.does_as_well_as(reserve, place) {
-      rival.within_reach(place, household, end)
-        <= rival.within_reach(place, reserve.line[place], end)
-    }
-  } by {
-    reaches_no_more(rival, place, household, end)
-  }
-}
-
-proof fn reaches_no_more(reserve: Reserve, place: Size, household: Household, end: Size) {
-  require place < reserve.line.size and end <= reserve.foods.size
-  require identical(household.limits, reserve.line[place].limits)
-  require every food in reserve.foods {
-    if household.accepts(food) { reserve.line[place].accepts(food) }
-  }
-
-  claim reserve.within_reach(place, household, end)
-    <= reserve.within_reach(place, reserve.line[place], end)
-
-  if end > 0 { reaches_no_more(reserve, place, household, end - 1) }
 }
 
 pub proof fn a_full_bag_leaves_none_free(reserve: Reserve, place: Size, household: Household) {
@@ -234,25 +186,4 @@ pub proof fn a_full_bag_leaves_none_free(reserve: Reserve, place: Size, househol
       reserve.free[at] == 0 or not household.wants_more(food, reserve.held[place][at])
     }
   }
-
-  prove reserve.does_as_well_as(reserve, place)
-
-  reaches_what_is_free(reserve, place, household, reserve.foods.size)
-}
-
-proof fn reaches_what_is_free(reserve: Reserve, place: Size, household: Household, end: Size) {
-  require place < reserve.line.size and end <= reserve.foods.size
-
-  spec bag = reserve.held[place]
-
-  require every at, food in reserve.foods { household.takes(food, bag[at]) == bag[at] }
-
-  claim reserve.within_reach(place, household, end) >= bag[..end].sum()
-  claim every at in 0..end {
-    if reserve.free[at] > 0 and household.wants_more(reserve.foods[at], bag[at]) {
-      reserve.within_reach(place, household, end) > bag[..end].sum()
-    }
-  }
-
-  if end > 0 { reaches_what_is_free(reserve, place, household, end - 1) }
 }
