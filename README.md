@@ -25,6 +25,10 @@ To see it all in a minute, press **Try a practice day**. `?` opens the help and 
   household and another in line then both depend on one scarce food, they share it an item at a time.
   With 120 Bread and 2 Rice, a household of 4 that declines bread gets 1 Rice, and so does a household
   of 4 behind it with No gluten, which had 2 set aside.
+- **Should the forecast allow for busloads and a late rush?** It doesn't. It expects the pace so far
+  to go on, so on such days a group's portion changes six or seven times, and after a late rush the
+  end of the line takes about 70% of the basic share, though the front had extras. Holding extras
+  back for longer would help, and would leave more food over on ordinary days.
 
 ## Sharing the food
 
@@ -48,48 +52,95 @@ To see it all in a minute, press **Try a practice day**. `?` opens the help and 
   in the bag, unless the line can spare only one of the two.
 - From the first minus in a group, that part of the bag keeps its foods as far as it can, and no
   decline changes how much is set aside for others.
+- **Declined,** under Totals, counts each item that was handed back. For a declined food, it counts
+  what the bag would have had of it with nothing turned down, if that's more. So a declined
+  substitute may go uncounted. It's counted at **Served,** and not for a household that leaves.
 
 ## What's proved and what's tested
 
-These are proved of the code in site/src/rules, for every call that returns.
+These are proved of the code in site/src/rules, for every call that returns. No proof covers what a
+view draws, or what a button sends.
 
 - **Portions are whole items, and never exceed what remains** of any food.
 - **Extras come only after the line's basic share.** If a bag has more of a group than the basic
   share, every other waiting household has its whole basic share of that group set aside, in foods
   that it can eat and hasn't declined, with no item counted twice. The one exception is a household
   that can take nothing that's left.
-- **Declined food stays in stock.** Handing out a bag takes just what's in it, and a declined food
-  is never in it.
-- **A household is given no more of a food than it's on record as keeping** after a minus.
-- **A short bag gives a reason.** With no reason shown, a bag has the group's whole portion, less
-  what's on record as handed back. Keeping both records, and which reason is given, are only tested.
+- **The bag that's worked out for the screen is just what Served takes from the stock,** and both
+  are planned against everyone else in line.
+- **Declined food stays in stock.** A declined food is never in the bag, and only Served and the
+  steps under Stock change the stock.
 - **Nothing in a bag breaks a restriction,** whether it's a substitute or not. That goes by the
   ingredients marked for each food, so someone still has to read the packets.
-- **The books balance.** For each group, the households received just as many items as the stock
-  gave out. The households waiting, served and gone add up to the tickets issued.
-- **A portion isn't changed without cause.** As households come and go, it's lowered only if it
-  wouldn't last even with fewer arrivals than forecast, and raised only to one that would last with
-  the forecast's margin added. By count, the portion chosen covers everyone in line, unless it's
-  already the lowest or the group is all gone.
+- **A bag is as full as it can be.** Counting what was handed back, it has the whole portion, or as
+  many items as the household could get without someone else losing one that's set aside. Nobody has
+  more than a basic share set aside, and extras are withheld only while someone has less.
+- **A short bag gives a reason, and the reason is true.** With none shown, a bag has the group's
+  whole portion, less what was handed back.
+
+  | The bag says | Only if |
+  |-|-|
+  | All gone | Nothing is left of the group. |
+  | It's another's turn | The portion in force goes by turns, and this ticket's is nothing. |
+  | There's nothing else here for them | Nothing more is there that the household would take. |
+  | What's left is set aside | There's more that it would take, and all of that is set aside. |
+  | No extras | It was offered its basic share, and another's isn't all set aside. |
+  | What was handed back isn't made up | It has handed something back, and there's more it would take. |
+
+- **Each tap is recorded, for that household alone.** Minus and plus record the count that they're
+  sent, and the household is given no more of that food. From a group's first minus, each minus,
+  plus, Decline and Edit also records the bag as it stood: what was offered of each food, and what
+  was kept. Decline and Offer again add or remove just that one decline.
+- **A household keeps its ticket, and only Edit changes its size or restrictions.** No two in line
+  have the same ticket.
+- **The books balance, and the totals agree with them.** For each group, the households received
+  just as many items as the stock gave out. The households waiting, served and gone add up to the
+  tickets issued. People served is the sum of those households' sizes. Each food has one row, the
+  rows add up to the totals, and Declined is counted as above.
+- **A new day has just the food that was left,** with its names and ingredients, and the same guess
+  and basic shares. Every other count starts at zero.
+- **A portion isn't changed without cause** once the line has opened, unless its basic share is
+  set. It's lowered only if it wouldn't last even with fewer arrivals than forecast. It's raised only
+  to one that would last with the forecast's margin added, though after a change to the stock or the
+  guess, only extras need that margin.
+- **The portions are reconsidered** when a household comes, goes, is edited or turns something down,
+  and when the stock or the guess changes. By count, each then covers everyone in line and the
+  forecast less half its margin, unless it's already the lowest or the group is all gone. Both of
+  these go by the forecast and by the count of what the line needs, which are only tested.
+
+A saved day is checked each time that it's read. It's refused if its books don't balance, or if two
+households in line have one ticket, or two foods one id.
 
 These are only tested.
 
-- That a bag is as full as it can be. The proofs set limits, which an empty bag with a reason would
-  meet. What's set aside is compared with a brute-force answer on generated lines.
-- That a declined item is made up whenever the line can spare a substitute, and that one that was
-  handed back isn't. Drawn runs of minus, plus, Decline and Offer again are held to a plain count.
-- That the bag on the screen is the one that's handed out, that it's planned against the rest of the
-  line, and that each step of the day reconsiders the portions.
+- That as much is set aside for the line as could be, which is compared with a brute-force answer on
+  generated lines. The proofs above would allow too little, with the extras then withheld.
+- That a declined item is made up item for item, that one that was handed back isn't, and that a bag
+  keeps its other foods after a minus. Drawn runs of minus, plus, Decline and Offer again are held
+  to a plain count, while households arrive and the stock changes.
+- That the page draws the bag and the totals that were worked out, that each button sends what it
+  should, and what's in the download.
 - Which ingredients each restriction rules out.
-- The forecast, the warnings, the totals and the chart, which are read back from the page and
-  compared with answers worked out by hand.
-- How well it all works. Over 40 made-up days on which about a quarter more came than were expected,
-  a group's portion changed two or three times a day on average, and the last quarter of the line
-  took at least 90% of the basic share on average, and never under 60%. It hasn't been used at a
-  real pantry.
+- The forecast, the warnings, the chart and the list of portion changes, which are compared with
+  answers worked out by hand.
+- How well it all works, on made-up days with the practice truck and a guess of 60 households. These
+  are averages over 40 days for the first row, and 10 for each other. The tests fail if they get much
+  worse. It hasn't been used at a real pantry.
+
+  | The day | The last quarter's take, of its basic share | Changes to a group's portion |
+  |-|-|-|
+  | About 75 at a steady pace | at least 90%, and never under 60% | 2 or 3 |
+  | 75, all there at opening | 116%, though the first quarter gets 83% | 1.5 |
+  | 75, tapering off | 94% | 4 |
+  | 75, in three busloads | 128%, though the first quarter gets 81% | 6 |
+  | 75, most in the last half hour | 70%, and at worst 57% | 7 |
+  | 60, with the large households last | 104% | 4 |
+  | 120 at a steady pace | 64%, and at worst 53% | 5 |
+  | 30 at a steady pace | 181% | 1 |
+
 - That each food's name, Given out, Declined and Left can be read in full under **Totals**, with no
   sideways scrolling, at widths from 360 to 1920 pixels and with the print styles.
-- Saving, Undo, double taps, and two tabs on one day.
+- Saving, opening a day that an earlier version saved, Undo, double taps, and two tabs on one day.
 
 ## Other things you might notice
 
@@ -107,8 +158,9 @@ These are only tested.
 ## The code
 
 site/src/rules has the rules, with no vars or views. Start at shelf.stet, which makes a bag,
-reserve.stet, which sets food aside, and steady.stet, which chooses the portions. pantry.stet and
-steps.stet hold the state, and site/src/views draws it.
+reserve.stet, which sets food aside, and steady.stet, which chooses the portions. The lemmas about
+setting aside are in proofs/reserve.stet there. pantry.stet and steps.stet hold the state, and
+site/src/views draws it.
 
 The page uses Stet's look, icons, dialogs, toasts, tabs, tooltips, shortcuts, undo and data table. It
 leaves out two parts that might have fit. Restrictions and ingredients are toggle buttons and not
