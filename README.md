@@ -103,10 +103,11 @@ view draws, or what a button sends.
   set. It's lowered only if it wouldn't last even with fewer arrivals than forecast. It's raised only
   to one that would last with the forecast's margin added, though after a change to the stock or the
   guess, only extras need that margin.
-- **The portions are reconsidered** when a household comes, goes, is edited or turns something down,
-  and when the stock or the guess changes. By count, each then covers everyone in line and the
-  forecast less half its margin, unless it's already the lowest or the group is all gone. Both of
-  these go by the forecast and by the count of what the line needs, which are only tested.
+- **The portions are reconsidered,** once the line has opened, when a household comes, goes, is
+  edited or turns something down, and when the stock or the guess changes. By count, each then covers
+  everyone in line and the forecast less half its margin, unless it's already the lowest or the group
+  is all gone. This rule and the last go by the forecast and by the count of what the line needs,
+  which are only tested.
 
 A saved day is checked each time that it's read. It's refused if its books don't balance, or if two
 households in line have one ticket, or two foods one id.
