@@ -285,3 +285,16 @@ test "one tab taps arrivals while another serves, and an open form doesn't move 
   arrive(door, 3)
   expect progress(counter) == ["1", "2", "57"] and progress(door) == progress(counter)
 }
+
+test "households stop taking turns once there's plenty for one each, however few are left" {
+  tab = open_with([("Rice", 14)])
+  arrive(tab, 2)
+  serve(tab)
+  wait(95m)
+  for _ in 0..3 { arrive(tab, 6) }
+  expect progress(tab) == ["1", "3", "4"] and in_stock(tab, "Rice") == "14"
+  for _ in 0..3 {
+    expect tab.texts(css(".shortfall")).is_empty() and packed(tab).size == 1
+    serve(tab)
+  }
+}
