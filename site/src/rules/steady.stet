@@ -19,7 +19,9 @@ const lowest = Rate.one_in_four
 
 // What has to be true for a shelf to go from its rate to this one, or to stay where it is.
 pub spec fn is_justified(shelf: Shelf, crowd: Crowd, to: Rate, is_news: Bool) -> Bool {
-  has_cause(shelf, crowd, to, is_news) and keeps_up(shelf, crowd, to)
+  has_cause(shelf, crowd, to, is_news)
+    and keeps_up(shelf, crowd, to)
+    and stints_nobody(shelf, crowd, to)
 }
 
 // A rate comes down only when it wouldn't last through a quiet day. It goes up only to one that
@@ -41,6 +43,15 @@ pub spec fn keeps_up(shelf: Shelf, crowd: Crowd, to: Rate) -> Bool {
     or shelf.left() == 0
     or crowd.size() == 0
     or is_enough(shelf, crowd, to, quiet_day(crowd))
+}
+
+// Nor may it cost anyone food that's plainly there. If a busy day could have one item each, nobody
+// goes without, and if it could have the basic share, nobody has less.
+pub spec fn stints_nobody(shelf: Shelf, crowd: Crowd, to: Rate) -> Bool {
+  busy_day = crowd.to_come + margin(crowd)
+  shelf.left() == 0 or crowd.size() == 0 or every floor in [Rate.per_household, shelf.basic] {
+    if is_enough(shelf, crowd, floor, busy_day) { not floor.is_above(to) }
+  }
 }
 
 spec fn margin(crowd: Crowd) -> Int {
