@@ -106,8 +106,9 @@ view draws, or what a button sends.
 - **The portions are reconsidered,** once the line has opened, when a household comes, goes, is
   edited or turns something down, and when the stock or the guess changes. By count, each then covers
   everyone in line and the forecast less half its margin, unless it's already the lowest or the group
-  is all gone. This rule and the last go by the forecast and by the count of what the line needs,
-  which are only tested.
+  is all gone. If there's one item each with the whole margin added, households don't take turns, and
+  if there's a basic share each, the portion is no less. This rule and the last go by the forecast and
+  by the count of what the line needs, which are only tested.
 
 A saved day is checked each time that it's read. It's refused if its books don't balance, or if two
 households in line have one ticket, or two foods one id.
@@ -148,9 +149,9 @@ These are only tested.
 - The forecast starts from your guess. After the first 15 minutes it blends in the real pace. It's
   zero after closing time, so if you stay open late, add minutes under **Stock**.
 - Portions change only when you tap something, and never by the clock while you're packing.
-- A rise to extras waits until 12 households have been served at the old portion, with 12 still to
-  serve. A recount, a new food, a new guess or **Nobody else is coming** can raise it at once.
-  Extras stop three steps above the basic share.
+- A rise waits until 12 households have been served at the old portion, with 12 still to serve,
+  unless it ends the turns or restores the basic share. A recount, a new food, a new guess or
+  **Nobody else is coming** can raise it at once. Extras stop three steps above the basic share.
 - Tap a household in line to bring it to the table out of turn.
 - The day is saved in this browser only, and holds no names. Tabs share it, but devices don't. Undo
   goes back 100 steps, and is cleared by a reload, by another tab's change and by ending practice.

@@ -14,7 +14,7 @@ pub data Item { food: Food, count: Count, offered: Count, can_add: Bool, is_subs
 
 pub table Shortfall | reason: Str {
   all_gone          | "All gone."
-  not_their_turn    | "There isn't one for every household, and it's another's turn."
+  not_their_turn    | "There may not be one for everyone, and it's another's turn."
   nothing_else      | "There's nothing else here for them."
   set_aside         | "What's left is set aside for others in line."
   extras_wait       | "No extras while someone in line is short of a basic share."

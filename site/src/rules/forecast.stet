@@ -71,6 +71,26 @@ pub proof fn fewer_need_no_more(crowd: Crowd, rate: Rate, few: Int, many: Int) {
   }
 }
 
+pub proof fn a_lower_rate_needs_no_more(
+  crowd: Crowd,
+  shelf: Shelf,
+  low: Rate,
+  high: Rate,
+  later: Int,
+) {
+  require later >= 0 and not low.is_above(high)
+  claim crowd.line_needs(shelf, low) <= crowd.line_needs(shelf, high)
+  claim crowd.exact_later_needs(low, later) <= crowd.exact_later_needs(high, later)
+
+  prove every people: People { low.items_for(people) <= high.items_for(people) }
+
+  sample = typical_sizes + crowd.sizes
+  prove 0
+    <= sample.sum(people => low.items_for(people))
+    <= sample.sum(people => high.items_for(people))
+  prove 0 <= low.turns <= high.turns
+}
+
 pub fn Crowd.needs(self, shelf: Shelf, rate: Rate) -> Int {
   @line_needs(shelf, rate) + @later_needs(rate, @to_come)
 }

@@ -1,8 +1,8 @@
 // Chooses each shelf's rate, and changes it as seldom as it can. A rate is kept through small
 // swings in the forecast, comes down as soon as it won't last, and goes up only with food to spare.
 import ./food { Count }
-import ./forecast { Crowd, fewer_need_no_more }
-import ./rate { Rate }
+import ./forecast { Crowd, a_lower_rate_needs_no_more, fewer_need_no_more }
+import ./rate { Rate, full_turns }
 import ./shelf { Shelf }
 
 // The forecast is allowed to be out by this percentage, and by a few households more.
@@ -50,7 +50,9 @@ pub spec fn keeps_up(shelf: Shelf, crowd: Crowd, to: Rate) -> Bool {
 pub spec fn stints_nobody(shelf: Shelf, crowd: Crowd, to: Rate) -> Bool {
   busy_day = crowd.to_come + margin(crowd)
   shelf.left() == 0 or crowd.size() == 0 or every floor in [Rate.per_household, shelf.basic] {
-    if is_enough(shelf, crowd, floor, busy_day) { not floor.is_above(to) }
+    if crowd.line_needs(shelf, floor) returns _ and is_enough(shelf, crowd, floor, busy_day) {
+      not floor.is_above(to)
+    }
   }
 }
 
@@ -82,6 +84,22 @@ fn lasts(shelf: Shelf, crowd: Crowd, rate: Rate, later: Count) -> Bool {
   crowd.line_needs(shelf, rate) + crowd.later_needs(rate, later) <= shelf.left()
 }
 
+// A rate that lasts through a busy day lasts through the forecast, and `lower` through a quiet day.
+proof fn a_busy_day_is_the_test(shelf: Shelf, crowd: Crowd, lower: Rate) {
+  claim every rate: Rate {
+    if is_enough(shelf, crowd, rate, crowd.to_come + margin(crowd)) {
+      is_enough(shelf, crowd, rate, crowd.to_come)
+        and (lower.is_above(rate) or is_enough(shelf, crowd, lower, quiet_day(crowd)))
+    }
+  } by {
+    fewer_need_no_more(crowd, rate, crowd.to_come, crowd.to_come + margin(crowd))
+    fewer_need_no_more(crowd, rate, quiet_day(crowd), crowd.to_come)
+    if not lower.is_above(rate) {
+      a_lower_rate_needs_no_more(crowd, shelf, lower, rate, quiet_day(crowd))
+    }
+  }
+}
+
 fn highest_lasting(shelf: Shelf, crowd: Crowd, later: Count, up_to: Int) -> Rate {
   claim result == lowest or (Int(result) <= up_to and lasts(shelf, crowd, result, later))
   claim if later >= crowd.to_come { keeps_up(shelf, crowd, result) }
@@ -98,8 +116,9 @@ fn highest_lasting(shelf: Shelf, crowd: Crowd, later: Count, up_to: Int) -> Rate
 // The best rate for a shelf with no past to keep to. Only extras need food to spare.
 pub fn fresh_rate(shelf: Shelf, crowd: Crowd) -> Rate {
   claim result == lowest or crowd.line_needs(shelf, result) <= shelf.left()
-  claim keeps_up(shelf, crowd, result)
+  claim keeps_up(shelf, crowd, result) and stints_nobody(shelf, crowd, result)
 
+  proof a_busy_day_is_the_test(shelf, crowd, shelf.rate)
   generous = highest_lasting(shelf, crowd, if_busy(crowd), Int(shelf.basic) + extra_rungs)
   if generous.is_above(shelf.basic) { return generous }
   highest_lasting(shelf, crowd, crowd.to_come, Int(shelf.basic))
@@ -119,7 +138,7 @@ pub fn next_rate(shelf: Shelf, crowd: Crowd, is_settled: Bool) -> Rate {
     }
   }
 
-  // Until it has settled, a rate rises only to restore the basic share.
+  // Until it has settled, a rate doesn't rise to extras.
   claim if result.is_above(shelf.rate) and not is_settled { not result.is_above(shelf.basic) }
 
   // A rate is never one that would run out before the last household that's standing in line,
@@ -128,14 +147,16 @@ pub fn next_rate(shelf: Shelf, crowd: Crowd, is_settled: Bool) -> Rate {
 
   if shelf.left() == 0 or crowd.size() == 0 { return shelf.rate }
   if not lasts(shelf, crowd, shelf.rate, if_quiet(crowd)) {
+    proof a_busy_day_is_the_test(shelf, crowd, shelf.rate)
     return highest_lasting(shelf, crowd, crowd.to_come, Int(shelf.rate) - 1)
   }
 
   up_to = Int(shelf.basic) + if is_settled { extra_rungs } else { 0 }
   higher = highest_lasting(shelf, crowd, if_busy(crowd), up_to)
 
-  // Nobody is kept from a basic share, or from the last of the food, just to avoid a change.
-  is_urgent = higher == shelf.basic or crowd.to_come == 0
+  // Nobody is kept from a first item, a basic share or the last of the food just to avoid a change.
+  ends_turns = shelf.rate.turns < full_turns and higher.turns == full_turns
+  is_urgent = ends_turns or higher == shelf.basic or crowd.to_come == 0
   if higher.is_above(shelf.rate) and (is_settled or is_urgent) { higher } else { shelf.rate }
 }
 

@@ -240,7 +240,7 @@ test "with less than an item each, households take turns until it's gone" {
   close_line(tab)
   expect packed(tab) == ["1 × Rice"]
   serve(tab)
-  expect tab.is_visible("There isn't one for every household, and it's another's turn.")
+  expect tab.is_visible("There may not be one for everyone, and it's another's turn.")
   serve(tab)
   expect packed(tab) == ["1 × Rice"]
   serve(tab)
