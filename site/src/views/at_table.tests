@@ -298,3 +298,12 @@ test "households stop taking turns once there's plenty for one each, however few
     serve(tab)
   }
 }
+
+test "when two groups are short, it isn't the same households that miss both" {
+  tab = open_with([("Eggs", 30), ("Milk", 30)])
+  for _ in 0..4 { arrive(tab, 3) }
+  for ticket in 1..=4 {
+    expect tab.texts(css(".serve")) == ["Served #{ticket} · 1 item"]
+    serve(tab)
+  }
+}
