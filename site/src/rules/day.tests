@@ -105,3 +105,21 @@ test "a decline isn't counted if it's taken back, or if the household leaves" {
   day.leave(2, 0)
   expect declined_counts(day) == [0]
 }
+
+// For sixty households, these are nothing, and enough for one in four, one in two and three in
+// four.
+type Quarters = Int where 0 <= it <= 3
+
+test "whichever groups go by turns, no household gets two items more than another" (
+  quarters: [Quarters; 5],
+) {
+  var day = Day()
+  for at, group in Group.all { day.add_food(group, label("Food"), 15 * quarters[at], 0) }
+  day.open()
+  for _ in 0..8 { day.arrive(1, [], 0) }
+  for ticket in 1..=8 { day.serve(ticket, 0) }
+
+  bags = day.visits.map(visit => visit.items.sum())
+  expect bags.sum() == 2 * quarters.sum(count => Int(count))
+  expect bags.all(bag => bags.all(other => bag <= other + 1))
+}
