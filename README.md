@@ -36,7 +36,8 @@ To see it all in a minute, press **Try a practice day**. `?` opens the help and 
   extras.** If it can take even one item, extras wait until its whole basic share is set aside.
 - **With less than one item each, households take turns by ticket,** as in every second household,
   so that some reaches the end of the line. A household can therefore go without a group while
-  there's still some on the table, and the bag says why.
+  there's still some on the table, and the bag says why. If several groups go by turns, each takes
+  up where the last left off, so that it isn't the same households that miss them all.
 - **What changes as seldom as it can is the portion,** which is how many items of a group a household
   of each size gets. The foods that make it up may vary from bag to bag, so that they run down
   together and the end of the line has about the same choice as the front.

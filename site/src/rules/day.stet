@@ -563,39 +563,55 @@ const no_news: List<Group> = []
 // Each rate has been reconsidered for the stock and the line as they are now, and has changed only
 // if it had to. Before the line opens there's no past to keep to.
 spec fn Day.is_reviewed(self, before: Day, now: Minute, news_for: [Group]) -> Bool {
-  @phase == :setting_up or every at, shelf in @shelves {
+  @turns_follow_on(@shelves.size) and (@phase == :setting_up or every at, shelf in @shelves {
     unchanged = Shelf { ..shelf, rate: before.shelves[at].rate }
     is_justified(unchanged, @crowd(now), shelf.rate, news_for.has(shelf.group))
+  })
+}
+
+spec fn Day.turns_follow_on(self, end: Size) -> Bool {
+  every at, shelf in @shelves {
+    if 0 < at < end and @shelves[at - 1].next_turn() returns turn { shelf.first_turn == turn }
   }
 }
 
-spec fn Day.differs_only_in_rates(self, before: Day) -> Bool {
+spec fn Day.differs_only_in_portions(self, before: Day) -> Bool {
   identical((@line, @visits, @gone), (before.line, before.visits, before.gone))
     and (@phase, @outlook) == (before.phase, before.outlook)
     and (@last_ticket, @last_food_id) == (before.last_ticket, before.last_food_id)
     and every at, shelf in before.shelves {
-      identical(@shelves[at], Shelf { ..shelf, rate: @shelves[at].rate })
+      identical(@shelves[at], Shelf {
+        ..shelf,
+        rate: @shelves[at].rate,
+        first_turn: @shelves[at].first_turn,
+      })
     }
 }
 
 // Reconsiders each rate. Only a volunteer's step calls this, and never the clock, so a bag doesn't
 // change by itself while it's being packed.
 fn Day.review(edit self, now: Minute, news_for: [Group] = []) {
-  claim @differs_only_in_rates(old self)
+  claim @differs_only_in_portions(old self)
   claim @is_reviewed(old self, now, news_for)
 
   crowd = @crowd(now)
   for done, group in Group.all {
-    invariant @differs_only_in_rates(old self)
+    invariant @differs_only_in_portions(old self) and @turns_follow_on(done)
     invariant every at, shelf in old @shelves {
       if at >= done {
         @shelves[at].rate == shelf.rate
       } else {
         @phase == :setting_up
-          or is_justified(shelf, crowd, @shelves[at].rate, news_for.has(shelf.group))
+          or is_justified(
+            Shelf { ..@shelves[at], rate: shelf.rate },
+            crowd,
+            @shelves[at].rate,
+            news_for.has(shelf.group),
+          )
       }
     }
 
+    if done > 0 { @shelves[done].first_turn = @shelves[done - 1].next_turn() }
     rate = if @phase == :setting_up {
       fresh_rate(@shelf(group), crowd)
     } else if news_for.has(group) {
@@ -627,9 +643,9 @@ fn Day.is_settled(self, group: Group, crowd: Crowd) -> Bool {
 
 // A change is recorded only from a rate that someone was served at.
 fn Day.set_rate(edit self, group: Group, to: Rate) {
-  claim @differs_only_in_rates(old self)
+  claim @differs_only_in_portions(old self)
   claim every at, shelf in old @shelves {
-    @shelves[at].rate == if shelf.group == group { to } else { shelf.rate }
+    identical(@shelves[at], if shelf.group == group { Shelf { ..shelf, rate: to } } else { shelf })
   }
 
   var from = @shelf(group).rate

@@ -43,7 +43,7 @@ pub fn Crowd.size(self) -> Int { @waiting.size + @to_come }
 
 pub fn Crowd.line_needs(self, shelf: Shelf, rate: Rate) -> Int {
   @waiting.sum(home => if home.accepts_any(shelf.foods) {
-    rate.portion(home, shelf.group)
+    rate.portion(home, shelf.first_turn)
   } else {
     0
   })

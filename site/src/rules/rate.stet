@@ -1,6 +1,6 @@
 // The ladder of rates that a food group can be handed out at. A rate turns a household's size into
 // a whole number of items. One rung is the group's basic share, and the rungs above it give extras.
-import ./food { Count, Group }
+import ./food { Count }
 import ./household { Household, People }
 
 // `turns` is how many households in every four get anything. It's under four only when there's less
@@ -23,6 +23,8 @@ pub table Rate  | label: Str                  | turns: Int | items: Int | people
 
 pub const full_turns = 4
 
+pub type Turn = Int where 0 <= it < full_turns
+
 // A basic share leaves no household out.
 pub type Basic = Rate where it.turns == full_turns
 
@@ -38,25 +40,26 @@ pub fn Rate.items_for(self, people: People) -> Count {
   if @people is some(sharing) { (people * @items).ceil_div(sharing) } else { @items }
 }
 
-pub fn Rate.portion(self, household: Household, group: Group) -> Count {
+// `first_turn` is where in the round of four this rate's turns begin.
+pub fn Rate.portion(self, household: Household, first_turn: Turn) -> Count {
   claim if @turns == full_turns { result == @items_for(household.people) }
 
-  if place_in_turn(household, group) < @turns { @items_for(household.people) } else { 0 }
+  is_its_turn = (place_in_round(household) - first_turn).floor_mod(full_turns) < @turns
+  if is_its_turn { @items_for(household.people) } else { 0 }
 }
 
-// Tickets are ranked 0, 2, 1, 3, so that the turns are evenly spaced at every rate. Each group
-// starts at another ticket, so that it isn't the same households that go without everything.
-fn place_in_turn(household: Household, group: Group) -> Int {
-  match (household.ticket % full_turns + Int(group)) % full_turns {
-    0 => 0
-    1 => 2
-    2 => 1
+// Tickets are ranked 0, 2, 1, 3, so that the turns are spread along the line at every rate.
+fn place_in_round(household: Household) -> Turn {
+  match household.ticket % full_turns {
+    1 => 0
+    2 => 2
+    3 => 1
     else => 3
   }
 }
 
-pub proof fn a_higher_rate_never_gives_less(low: Rate, high: Rate, home: Household, group: Group) {
-  claim if high.is_above(low) { high.portion(home, group) >= low.portion(home, group) }
+pub proof fn a_higher_rate_never_gives_less(low: Rate, high: Rate, home: Household, first: Turn) {
+  claim if high.is_above(low) { high.portion(home, first) >= low.portion(home, first) }
 }
 
 pub proof fn a_larger_household_never_gets_less(rate: Rate, few: People, many: People) {

@@ -1,9 +1,9 @@
 fn by_size(rate: Rate) -> List<Int> {
-  [1, 2, 3, 4, 5, 9].map(people => rate.portion(Household { ticket: 1, people }, :fruit))
+  [1, 2, 3, 4, 5, 9].map(people => rate.portion(Household { ticket: 1, people }, 0))
 }
 
-fn by_ticket(rate: Rate, group: Group) -> List<Int> {
-  [1, 2, 3, 4, 5, 6, 7, 8].map(ticket => rate.portion(Household { ticket, people: 6 }, group))
+fn by_ticket(rate: Rate, first_turn: Turn) -> List<Int> {
+  [1, 2, 3, 4, 5, 6, 7, 8].map(ticket => rate.portion(Household { ticket, people: 6 }, first_turn))
 }
 
 test "each rate gives what its label says, rounded up to whole items" {
@@ -19,11 +19,11 @@ test "each rate gives what its label says, rounded up to whole items" {
 }
 
 test "with less than an item each, households take evenly spaced turns" {
-  expect by_ticket(:one_in_four, :protein) == [0, 0, 0, 1, 0, 0, 0, 1]
-  expect by_ticket(:one_in_two, :protein) == [0, 1, 0, 1, 0, 1, 0, 1]
-  expect by_ticket(:three_in_four, :protein) == [1, 1, 0, 1, 1, 1, 0, 1]
+  expect by_ticket(:one_in_four, 0) == [1, 0, 0, 0, 1, 0, 0, 0]
+  expect by_ticket(:one_in_two, 0) == [1, 0, 1, 0, 1, 0, 1, 0]
+  expect by_ticket(:three_in_four, 0) == [1, 1, 1, 0, 1, 1, 1, 0]
 }
 
 test "a household that misses one group's turn gets the next group's" {
-  expect by_ticket(:one_in_two, :grains) == [1, 0, 1, 0, 1, 0, 1, 0]
+  expect by_ticket(:one_in_two, 2) == [0, 1, 0, 1, 0, 1, 0, 1]
 }

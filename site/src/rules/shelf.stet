@@ -2,7 +2,7 @@
 import ./diet { forbids }
 import ./food { Count, Food, Group, are_distinct }
 import ./household { Household }
-import ./rate { Basic, Rate }
+import ./rate { Basic, Rate, Turn, full_turns }
 import ./reserve { Reserve, a_bound_carries_over, declining_gains_nothing, heeds, set_aside }
 
 pub data Shelf {
@@ -12,15 +12,25 @@ pub data Shelf {
   basic: Basic,
   // What's being handed out now.
   rate: Rate,
+  // Who goes first, if households have to take turns.
+  first_turn: Turn = 0,
 }
 
 pub fn Shelf.left(self) -> Int { @foods.sum(food => food.left) }
 
 pub fn Shelf.given(self) -> Int { @foods.sum(food => food.given) }
 
-pub fn Shelf.basic_share(self, household: Household) -> Count { @basic.portion(household, @group) }
+// The next group's turns begin where this one's end, so that it isn't the same households that go
+// without both.
+pub fn Shelf.next_turn(self) -> Turn {
+  if @left() == 0 { @first_turn } else { (@first_turn + @rate.turns) % full_turns }
+}
 
-pub fn Shelf.portion(self, household: Household) -> Count { @rate.portion(household, @group) }
+pub fn Shelf.basic_share(self, household: Household) -> Count {
+  @basic.portion(household, @first_turn)
+}
+
+pub fn Shelf.portion(self, household: Household) -> Count { @rate.portion(household, @first_turn) }
 
 // What has to be set aside for a waiting household before anyone gets extras. That's its whole
 // basic share, unless nothing that it accepts is left, so that holding food back couldn't help it.

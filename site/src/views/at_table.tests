@@ -292,7 +292,7 @@ test "households stop taking turns once there's plenty for one each, however few
   serve(tab)
   wait(95m)
   for _ in 0..3 { arrive(tab, 6) }
-  expect progress(tab) == ["1", "3", "4"] and in_stock(tab, "Rice") == "14"
+  expect progress(tab) == ["1", "3", "4"] and in_stock(tab, "Rice") == "13"
   for _ in 0..3 {
     expect tab.texts(css(".shortfall")).is_empty() and packed(tab).size == 1
     serve(tab)
