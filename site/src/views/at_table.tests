@@ -307,3 +307,25 @@ test "when two groups are short, it isn't the same households that miss both" {
     serve(tab)
   }
 }
+
+fn call_up(tab: BrowserTab, ticket: Int) { tab.click(css(".waiting .ticket", text: "#{ticket}")) }
+
+test "what a household has handed back isn't held for it while another is called up" {
+  tab = open_with([("Bread", 140), ("Rice", 2)])
+  for _ in 0..2 { arrive(tab, 4, diets: ["No gluten"]) }
+  tab.click("One fewer Rice")
+  call_up(tab, 2)
+  expect packed(tab) == ["2 × Rice"]
+}
+
+test "what a household has kept doesn't go as extras to another that's called up" {
+  tab = open_with([("Bread", 40), ("Rice", 1)])
+  for _ in 0..2 { arrive(tab, 8) }
+  close_line(tab)
+  for _ in 0..11 { tab.click("One fewer Bread") }
+  expect packed(tab) == ["0 × Bread", "1 × Rice"]
+  call_up(tab, 2)
+  expect packed(tab) == ["12 × Bread"]
+  serve(tab)
+  expect packed(tab) == ["0 × Bread", "1 × Rice"]
+}
