@@ -563,10 +563,11 @@ const no_news: List<Group> = []
 // Each rate has been reconsidered for the stock and the line as they are now, and has changed only
 // if it had to. Before the line opens there's no past to keep to.
 spec fn Day.is_reviewed(self, before: Day, now: Minute, news_for: [Group]) -> Bool {
-  @turns_follow_on(@shelves.size) and (@phase == :setting_up or every at, shelf in @shelves {
-    unchanged = Shelf { ..shelf, rate: before.shelves[at].rate }
-    is_justified(unchanged, @crowd(now), shelf.rate, news_for.has(shelf.group))
-  })
+  @turns_follow_on(@shelves.size)
+    and (@phase == :setting_up or every at, shelf in @shelves {
+      unchanged = Shelf { ..shelf, rate: before.shelves[at].rate }
+      is_justified(unchanged, @crowd(now), shelf.rate, news_for.has(shelf.group))
+    })
 }
 
 spec fn Day.turns_follow_on(self, end: Size) -> Bool {

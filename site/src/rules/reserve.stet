@@ -21,10 +21,10 @@ pub type Reserve {
     @free[food] + @held.sum(row => row[food]) == @foods[food].left
   }
   claim @free.sum() + @held.sum(row => row.sum()) == @foods.sum(food => food.left)
-  // Nobody is promised what they can't eat or have declined.
+  // Nobody is promised what they can't eat, have declined or have handed back.
   claim every place in 0..@line.size {
     every food in 0..@foods.size {
-      @held[place][food] == 0 or @line[place].accepts(@foods[food])
+      @line[place].takes(@foods[food], @held[place][food]) == @held[place][food]
     }
   }
 
