@@ -49,6 +49,8 @@ To see it all in a minute, press **Try a practice day**. `?` opens the help and 
   set aside for others in line. If an item can't be made up, the bag says why.
 - What's handed back with minus isn't made up, and the household is given no more of that food than
   it kept. If it then declines that food, only what it kept is made up.
+- If another household is called up meanwhile, nothing is set aside for what was handed back. Extras
+  count as handed back first.
 - **Offer again** takes back a decline. Plus puts back what was handed back, and leaves a substitute
   in the bag, unless the line can spare only one of the two.
 - From the first minus in a group, that part of the bag keeps its foods as far as it can, and no
@@ -65,8 +67,8 @@ view draws, or what a button sends.
 - **Portions are whole items, and never exceed what remains** of any food.
 - **Extras come only after the line's basic share.** If a bag has more of a group than the basic
   share, every other waiting household has its whole basic share of that group set aside, in foods
-  that it can eat and hasn't declined, with no item counted twice. The one exception is a household
-  that can take nothing that's left.
+  that it can eat and hasn't declined or handed back, with no item counted twice. The exceptions are
+  a household that can take nothing that's left, and any of its basic share that one has handed back.
 - **The bag that's worked out for the screen is just what Served takes from the stock,** and both
   are planned against everyone else in line.
 - **Declined food stays in stock.** A declined food is never in the bag, and only Served and the

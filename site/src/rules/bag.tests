@@ -43,17 +43,41 @@ fn take_step(edit day: Day, step: Step) {
 }
 
 // By Hall's theorem, every household can have its share just if each set of foods has enough for
-// the households that accept nothing outside it.
+// the part of each share that can't come from outside it.
 fn can_cover(foods: [Food], line: [Household]) -> Bool {
   for chosen in 0..(1 << foods.size) {
     outside = foods.filter(food => (chosen >> (food.id - 1)) & 1 == 0)
     inside = foods.sum(food => food.left) - outside.sum(food => food.left)
-    confined = line.filter(home => not home.accepts_any(outside))
-    if confined.sum(home => (home.people + 1) / 2) > inside { return false }
+    confined = line.sum(home => {
+      share = (home.people + 1) / 2
+      max(0, share - outside.sum(food => home.takes(food, share)))
+    })
+
+    if confined > inside { return false }
   }
 
   true
 }
+
+// The households behind the first that food can be set aside for. One that has handed back part of
+// its basic share counts as a smaller one.
+fn rest_of_line(day: Day) -> List<Household> {
+  shelf = day.shelf(:protein)
+  var rest = List<Household>()
+  for home in day.line[1..] {
+    if shelf.foods.all(food => home.takes(food, food.left) == 0) { continue }
+    share = (home.people + 1) / 2
+    kept = max(share, shelf.portion(home)) - shelf.foods.sum(food => home.handed_back(food))
+    if kept > 0 {
+      rest.push(Household { ..home, people: 2 * min(share, kept) })
+    }
+  }
+
+  rest
+}
+
+// The household at the table has a share set aside as though it had handed nothing back.
+fn with_no_minus(household: Household) -> Household { Household { ..household, limits: Map() } }
 
 fn check_front_bag(day: Day) {
   household = day.line.first() else return
@@ -70,9 +94,9 @@ fn check_front_bag(day: Day) {
   }
 
   // Neither extras nor a basic share take what the rest of the line could have counted on.
-  others = served.line.filter(other => other.accepts_any(before.foods))
-  could_cover =
-    can_cover(before.foods, others + [household]) and not before.basic.is_above(before.rate)
+  others = rest_of_line(day)
+  could_cover = can_cover(before.foods, others + [with_no_minus(household)])
+    and not before.basic.is_above(before.rate)
   if part.extras > 0 or could_cover { expect can_cover(after.foods, others) }
 
   if could_cover and household.limits.is_empty() {
@@ -85,7 +109,7 @@ fn check_front_bag(day: Day) {
   offered =
     part.items.sum(item => item.offered) + part.declined.sum(food => household.handed_back(food))
   if offered < before.portion(household) {
-    wanting_one_more = Household { ..household, people: 2 * (offered + 1) }
+    wanting_one_more = Household { ..with_no_minus(household), people: 2 * (offered + 1) }
     expect not can_cover(before.foods, others + [wanting_one_more])
   }
 }
@@ -150,7 +174,7 @@ fn can_spare(day: Day, part: Part, id: Int) -> Bool {
     food.left -= taken
   }
 
-  can_cover(rest, day.line[1..].filter(other => other.accepts_any(foods)))
+  can_cover(rest, rest_of_line(day))
 }
 
 // The foods on the table that the household there would take more of.
@@ -169,7 +193,7 @@ fn could_have_more(day: Day, part: Part) -> Bool {
 fn check_reason(day: Day, part: Part) {
   reason = part.shortfall else return
   (shelf, household) = (day.shelf(:protein), day.line[0])
-  others = day.line[1..].filter(other => other.accepts_any(shelf.foods))
+  others = rest_of_line(day)
   handed_back = shelf.foods.sum(food => household.handed_back(food))
   wanted = wanted_foods(day, part)
   match reason {
@@ -184,7 +208,7 @@ fn check_reason(day: Day, part: Part) {
     }
     :extras_wait => {
       expect size_of(part) + handed_back >= (household.people + 1) / 2
-      expect not can_cover(shelf.foods, others + [household])
+      expect not can_cover(shelf.foods, others + [with_no_minus(household)])
     }
     :not_made_up => expect handed_back > 0 and not wanted.is_empty()
   }

@@ -92,9 +92,9 @@ pub fn Household.on_arrival(self) -> Household {
   Household { ..self, declined: [], limits: Map(), offers: Map(), offered_in_all: Map() }
 }
 
-// The household without the declines that came after a minus in their group.
+// The household without its minuses, or the declines that came after one in their group.
 pub fn Household.before_minus(self) -> Household {
-  Household { ..self, declined: @declined.filter(id => not @offers.has(id)) }
+  Household { ..self, declined: @declined.filter(id => not @offers.has(id)), limits: Map() }
 }
 
 // It's what was kept that is declined. If none was, the tap can only mean that the household wants

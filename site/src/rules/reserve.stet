@@ -83,7 +83,7 @@ pub fn set_aside(foods: [Food], line: [Household], shares: [Count]) -> Reserve {
 }
 
 // Chooses one household's items afresh, up to `count` of them. No other household loses an item,
-// though one may be moved to another food that it accepts.
+// though one may be moved to another food that it would take.
 pub fn Reserve.pack(edit self, place: Size, count: Count) {
   require place < @line.size
   claim identical(@foods, old @foods) and identical(@line, old @line)
@@ -108,14 +108,19 @@ pub spec fn heeds(household: Household, foods: [Food], bag: [Count], passed_over
   }
 }
 
+// The household that's on record at this place would take whatever this one would.
+pub spec fn Reserve.is_no_fussier(self, place: Size, household: Household) -> Bool {
+  place < @line.size and @line[place].limits.is_empty() and every food in @foods {
+    if household.accepts(food) { @line[place].accepts(food) }
+  }
+}
+
 // Chooses `count` items again, for a household that has since turned some down. What it has handed
 // back counts among them, so that it isn't made up, but holds no stock. The result is how many of
 // each food that is.
 pub fn Reserve.repack(edit self, place: Size, household: Household, count: Count) -> List<Count> {
   require place < @line.size
-  proved require every food in @foods {
-    if household.accepts(food) { @line[place].accepts(food) }
-  }
+  proved require @is_no_fussier(place, household)
 
   claim identical(@foods, old @foods) and identical(@line, old @line)
   claim @held[place].sum() + result.sum() <= count
@@ -147,9 +152,7 @@ fn Reserve.repack_item(
   edit handed_back: List<Count>,
 ) -> Bool {
   require place < @line.size and handed_back.size == @foods.size
-  proved require every food in @foods {
-    if household.accepts(food) { @line[place].accepts(food) }
-  }
+  proved require @is_no_fussier(place, household)
 
   proved require heeds(household, @foods, @held[place], handed_back)
   claim identical(@foods, old @foods) and identical(@line, old @line)
@@ -206,11 +209,9 @@ fn Reserve.add_item(edit self, place: Size) -> Bool {
   choices = @preferences(@held[place])
   for done, food in choices {
     invariant identical(self, old self) and @is_dead_end(place, tried)
-    invariant every each in choices[..done] {
-      tried.has(each) or not @line[place].accepts(@foods[each])
-    }
+    invariant every each in choices[..done] { tried.has(each) or not @has_room(place, each) }
 
-    if @line[place].accepts(@foods[food]) and @free_up(food, place, edit tried) {
+    if @has_room(place, food) and @free_up(food, place, edit tried) {
       @hold(place, food)
       return true
     }
@@ -231,6 +232,14 @@ fn Reserve.free_up(edit self, food: Size, asker: Size, edit tried: Set<Size>) ->
   claim if not result { identical(self, old self) and tried.has(food) }
   claim if not result { @found_nothing(asker, old tried, tried) }
 
+  // Nobody is moved to a food that's being freed, so whoever had room for it still has.
+  claim if result { old @free[food] > 0 or not (old tried).has(food) }
+  claim every each in 0..@foods.size {
+    if each == food or ((old tried).has(each) and old @free[each] == 0) {
+      every place in 0..@line.size { @held[place][each] <= old @held[place][each] }
+    }
+  }
+
   if @free[food] > 0 { return true }
   if tried.has(food) { return false }
   tried.add(food)
@@ -247,10 +256,10 @@ fn Reserve.free_up(edit self, food: Size, asker: Size, edit tried: Set<Size>) ->
     for other in 0..@foods.size {
       invariant identical(self, old self) and @found_nothing(asker, so_far, tried)
       invariant every each in 0..other {
-        @held[holder][food] == 0 or tried.has(each) or not @line[holder].accepts(@foods[each])
+        @held[holder][food] == 0 or tried.has(each) or not @has_room(holder, each)
       }
 
-      if @held[holder][food] == 0 or not @line[holder].accepts(@foods[other]) { continue }
+      if @held[holder][food] == 0 or not @has_room(holder, other) { continue }
       if @free_up(other, asker, edit tried) {
         @hold(holder, other)
         @release(holder, food, 1)
@@ -262,9 +271,16 @@ fn Reserve.free_up(edit self, food: Size, asker: Size, edit tried: Set<Size>) ->
   false
 }
 
+// Whether the household would take one more of this food than it holds.
+fn Reserve.has_room(self, place: Size, food: Size) -> Bool {
+  require place < @line.size and food < @foods.size
+
+  @line[place].wants_more(@foods[food], @held[place][food])
+}
+
 fn Reserve.hold(edit self, place: Size, food: Size) {
   require place < @line.size and food < @foods.size
-  proved require @free[food] > 0 and @line[place].accepts(@foods[food])
+  proved require @free[food] > 0 and @has_room(place, food)
 
   @free[food] -= 1
   @held[place][food] += 1

@@ -43,15 +43,14 @@ fn Three.pick<T: Copy>(self, all: [T]) -> List<T> {
 }
 
 // By the max-flow min-cut theorem, the most that can be handed out is the least, over every set of
-// foods, of its stock plus the shares of the households that accept something outside it.
+// foods, of its stock plus as much of each household's share as it would take from outside it.
 fn most_possible(foods: [Food], line: [Household], shares: [Count]) -> Int {
   var least = Int.max_value()
   for chosen in 0..(1 << foods.size) {
     var cut = foods.sum(food => if (chosen >> food.id) & 1 == 1 { food.left } else { 0 })
     for place, household in line {
-      if foods.any(food => (chosen >> food.id) & 1 == 0 and household.accepts(food)) {
-        cut += shares[place]
-      }
+      outside = foods.filter(food => (chosen >> food.id) & 1 == 0)
+      cut += min(shares[place], outside.sum(food => household.takes(food, shares[place])))
     }
 
     least = min(least, cut)
@@ -63,6 +62,7 @@ fn most_possible(foods: [Food], line: [Household], shares: [Count]) -> Int {
 test "as much is set aside as any arrangement could manage" (
   stock: [(Three, Few); 5],
   homes: [(Three, Few); 6],
+  limits: List<(Few, Few, Few)>,
 ) {
   var foods = List<Food>(), line = List<Household>(), shares = List<Count>()
   for id, (three, left) in stock {
@@ -73,6 +73,8 @@ test "as much is set aside as any arrangement could manage" (
     line.push(home(place + 1, 1, diets: three.pick([Diet.no_gluten, :no_nuts, :no_soy])))
     shares.push(share)
   }
+
+  for (place, id, kept) in limits { line[place].limits[id] = kept }
 
   var reserve = set_aside(foods, line, shares)
   expect reserve.held.sum(row => row.sum()) == most_possible(foods, line, shares)

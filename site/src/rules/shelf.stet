@@ -33,17 +33,30 @@ pub fn Shelf.basic_share(self, household: Household) -> Count {
 pub fn Shelf.portion(self, household: Household) -> Count { @rate.portion(household, @first_turn) }
 
 // What has to be set aside for a waiting household before anyone gets extras. That's its whole
-// basic share, unless nothing that it accepts is left, so that holding food back couldn't help it.
+// basic share, unless it has handed some of that back, or nothing that it would take is left, so
+// that holding food back couldn't help it.
 pub fn Shelf.owed(self, household: Household) -> Count {
+  spec basic = @basic.items_for(household.people)
+  spec handed_back = @foods.sum(food => household.handed_back(food))
   claim every food in @foods {
-    if food.left > 0 and household.can_eat(food) and not household.declined.has(food.id) {
-      result == @basic.items_for(household.people)
+    if food.left > 0 and household.wants_more(food, 0) {
+      basic - handed_back <= result <= basic
+        and result >= min(basic, @portion(household) - handed_back)
     }
   }
 
-  claim if every food in @foods { food.left == 0 or not household.accepts(food) } { result == 0 }
+  claim if every food in @foods { food.left == 0 or not household.wants_more(food, 0) } {
+    result == 0
+  }
 
-  if household.accepts_any(@foods) { @basic_share(household) } else { 0 }
+  if not @foods.any(food => food.left > 0 and household.wants_more(food, 0)) { return 0 }
+  @basic_part(household, max(@portion(household), @basic_share(household)))
+}
+
+// How much of a basic share the household keeps out of a bag of this size. Extras go back first.
+fn Shelf.basic_part(self, household: Household, size: Count) -> Count {
+  handed_back = @foods.sum(food => household.handed_back(food))
+  min(@basic_share(household), max(0, size - handed_back))
 }
 
 pub data Plan {
@@ -71,7 +84,8 @@ pub fn Shelf.plan(self, household: Household, others: [Household]) -> Plan {
 
   // Nobody has more than a basic share set aside, and extras wait only if someone has less.
   claim every place, other in others {
-    result.reserve.held[place + 1].sum() <= min(@portion(other), @basic_share(other))
+    kept = max(0, @portion(other) - @foods.sum(food => other.handed_back(food)))
+    result.reserve.held[place + 1].sum() <= min(kept, @basic_share(other))
   }
 
   claim result.allowed == @portion(household)
@@ -87,7 +101,7 @@ pub fn Shelf.plan(self, household: Household, others: [Household]) -> Plan {
   // Nothing that's tapped from the first minus on changes what's set aside for the others.
   var line: List<Household> = [household.before_minus()]
   line.extend(others)
-  shares: List<Count> = line.map(each => min(@portion(each), @basic_share(each)))
+  shares: List<Count> = line.map(each => @basic_part(each, @portion(each)))
   var reserve = set_aside(@foods, line, shares)
 
   allowed = if @covers(reserve, others) { @portion(household) } else { shares[0] }
@@ -158,7 +172,10 @@ pub fn Shelf.suggest(self, household: Household, others: [Household]) -> List<Co
 // If each household has what it's owed set aside, so does the line as a whole.
 proof fn shares_add_up(shelf: Shelf, held: [List<Count>], line: [Household]) {
   require held.size == line.size
-  require every place, household in line { held[place].sum() >= shelf.owed(household) }
+  require every place, household in line {
+    shelf.owed(household) returns _ and held[place].sum() >= shelf.owed(household)
+  }
+
   claim held.sum(row => row.sum()) >= line.sum(household => shelf.owed(household))
 
   if line.size > 0 { shares_add_up(shelf, held[1..], line[1..]) }

@@ -64,7 +64,7 @@ fn households_covered(shelf: Shelf, crowd: Crowd) -> Int {
   var left = shelf.left()
   if left == 0 { return 0 }
   for place, household in crowd.waiting {
-    left -= shelf.owed(household)
+    if household.accepts_any(shelf.foods) { left -= shelf.basic_share(household) }
     if left < 0 { return place }
   }
 

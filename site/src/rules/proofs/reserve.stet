@@ -1,6 +1,6 @@
 // Why a failed search shows that no arrangement could do better. The foods that it tried are all
-// held, by households that accept nothing else. So those households need as many of them in any
-// other arrangement, which leaves no more for the one that asked.
+// held, by households that would take no more of anything else. So those households need as many of
+// them in any other arrangement, which leaves no more for the one that asked.
 part of reserve
 
 // The food is all held, and no holder but the asker could be moved to one that's untried.
@@ -11,7 +11,7 @@ spec fn Reserve.is_tied_up(self, food: Size, asker: Size, tried: Set<Size>) -> B
 }
 
 spec fn Reserve.has_tried_all(self, place: Size, tried: Set<Size>) -> Bool {
-  every food in 0..@foods.size { tried.has(food) or not @line[place].accepts(@foods[food]) }
+  every food in 0..@foods.size { tried.has(food) or not @has_room(place, food) }
 }
 
 spec fn Reserve.is_dead_end(self, asker: Size, tried: Set<Size>) -> Bool {
@@ -83,18 +83,19 @@ proof fn a_holder_needs_as_many(
     <= among(rival.held[holder], tried, reserve.foods.size)
 
   if reserve.has_tried_all(holder, tried) {
-    all_among(rival.held[holder], tried, reserve.foods.size)
+    no_more_outside(reserve.held[holder], rival.held[holder], tried, reserve.foods.size)
   } else {
-    // A household that accepts an untried food holds no tried one, or it would have been moved.
+    // A household with room for an untried food holds no tried one, or it would have been moved.
     none_among(reserve.held[holder], tried, reserve.foods.size)
   }
 }
 
-proof fn all_among(row: [Count], tried: Set<Size>, end: Size) {
-  require end <= row.size and every food in 0..end { tried.has(food) or row[food] == 0 }
-  claim among(row, tried, end) == row[..end].sum()
+proof fn no_more_outside(row: [Count], rival: [Count], tried: Set<Size>, end: Size) {
+  require end <= row.size and end <= rival.size
+  require every food in 0..end { tried.has(food) or rival[food] <= row[food] }
+  claim rival[..end].sum() - among(rival, tried, end) <= row[..end].sum() - among(row, tried, end)
 
-  if end > 0 { all_among(row, tried, end - 1) }
+  if end > 0 { no_more_outside(row, rival, tried, end - 1) }
 }
 
 proof fn none_among(row: [Count], tried: Set<Size>, end: Size) {
@@ -165,11 +166,7 @@ pub proof fn declining_gains_nothing(
   household: Household,
   most: Int,
 ) {
-  require place < reserve.line.size and identical(household.limits, reserve.line[place].limits)
-  require every food in reserve.foods {
-    if household.accepts(food) { reserve.line[place].accepts(food) }
-  }
-
+  require reserve.is_no_fussier(place, household)
   claim if reserve.can_spare_at_most(place, reserve.line[place], most) {
     reserve.can_spare_at_most(place, household, most)
   }
