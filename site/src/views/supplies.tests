@@ -113,3 +113,12 @@ test "an empty shelf is still short of what the line needs" {
   expect tab.texts(css(".figures"))[1] == "0 left · 3 needed"
   expect tab.texts(css(".caution")) == ["3 short."]
 }
+
+test "different restrictions that depend on the same food are warned of together" {
+  tab = open_with([("Ham", 100), ("Black beans", 3)])
+  close_line(tab)
+  arrive(tab, 4, diets: ["Vegetarian"])
+  expect tab.count(css(".caution")) == 0
+  arrive(tab, 4, diets: ["No pork"])
+  expect tab.texts(css(".caution")) == ["Vegetarian or No pork: 3 suitable, and 4 needed."]
+}
