@@ -127,7 +127,8 @@ These are only tested.
   should, and what's in the download.
 - Which ingredients each restriction rules out.
 - The forecast, the warnings, the chart and the list of portion changes, which are compared with
-  answers worked out by hand.
+  answers worked out by hand. On drawn lines, a warning about restrictions shows just if someone
+  waiting would have to go short.
 - How well it all works, on made-up days with the practice truck and a guess of 60 households. These
   are averages over 40 days for the first row, and 10 for each other. The tests fail if they get much
   worse. It hasn't been used at a real pantry.

@@ -5,6 +5,7 @@ import ./diet { Diet }
 import ./food { Group }
 import ./forecast { Crowd }
 import ./household { Household }
+import ./reserve { set_aside }
 import ./shelf { Shelf }
 
 pub table Status | label: Str {
@@ -15,8 +16,8 @@ pub table Status | label: Str {
   gone           | "All gone"
 }
 
-// Too little of a shelf suits the households that have all of these restrictions.
-pub data DietGap { diets: List<Diet>, suitable: Int, needed: Int }
+// Too little of a shelf suits the households that have any one of these sets of restrictions.
+pub data DietGap { restrictions: List<List<Diet>>, suitable: Int, needed: Int }
 
 pub data Supply {
   key group: Group,
@@ -76,29 +77,83 @@ fn households_covered(shelf: Shelf, crowd: Crowd) -> Int {
 const unrestricted_allowance = 10
 
 fn diet_gaps(shelf: Shelf, crowd: Crowd, arrivals: [Household]) -> List<DietGap> {
-  restrictions = Set.of(arrivals.map(household => diets_that_matter(shelf, household)))
   var gaps = List<DietGap>()
-  for diets in restrictions {
-    if diets.is_empty() { continue }
-    suitable =
-      shelf.foods.sum(food => if diets.all(diet => food.suits(diet)) { food.left } else { 0 })
-    seen = arrivals.count(household => has_all(household, diets))
-    later = crowd.to_come * seen / (arrivals.size + unrestricted_allowance)
-    waiting = crowd.waiting.filter(household => has_all(household, diets))
-    needed =
-      waiting.sum(household => shelf.basic_share(household)) + crowd.later_needs(shelf.basic, later)
-    if needed > suitable { gaps.push(DietGap { diets, suitable, needed }) }
+  for pool in Set.of(arrivals.map(household => edible_by(shelf, [household]))) {
+    if gap_in(pool, shelf, crowd, arrivals) is some(gap) { gaps.push(gap) }
+  }
+
+  // Households that each have enough to choose from can still be short together.
+  if gaps.is_empty()
+      and gap_in(contested(shelf, crowd.waiting), shelf, crowd, arrivals) is some(gap) {
+    gaps.push(gap)
   }
 
   gaps
+}
+
+// The ids of some of the foods in stock.
+type Pool = List<Int>
+
+fn edible_by(shelf: Shelf, households: [Household]) -> Pool {
+  shelf.foods
+    .filter(food => food.left > 0 and households.any(home => home.can_eat(food)))
+    .map(food => food.id)
+}
+
+// Compares these foods with the needs of every household that can eat nothing else.
+fn gap_in(pool: Pool, shelf: Shelf, crowd: Crowd, arrivals: [Household]) -> DietGap? {
+  rest = shelf.foods.filter(food => food.left > 0 and not pool.has(food.id))
+
+  // A shortage of the whole group has its own warning.
+  if rest.is_empty() { return none }
+
+  seen = arrivals.filter(home => not rest.any(food => home.can_eat(food)))
+  waiting = crowd.waiting.filter(home => not rest.any(food => home.can_eat(food)))
+  later = crowd.to_come * seen.size / (arrivals.size + unrestricted_allowance)
+  needed = waiting.sum(home => shelf.basic_share(home)) + crowd.later_needs(shelf.basic, later)
+  suitable = shelf.left() - rest.sum(food => food.left)
+  if needed <= suitable { return none }
+  DietGap { restrictions: name_restrictions(shelf, seen), suitable, needed }
+}
+
+// The foods that the line would run out of: those that a household that's left short can eat, and
+// in turn those of any household that has some of them set aside.
+fn contested(shelf: Shelf, waiting: [Household]) -> Pool {
+  line = waiting.map(household => household.on_arrival())
+  shares = line.map(household => shelf.basic_share(household))
+  held = set_aside(shelf.foods, line, shares).held
+
+  var pool = Pool()
+  loop {
+    var competing = List<Household>()
+    for place, household in line {
+      var is_competing = held[place].sum() < shares[place]
+      for at, food in shelf.foods {
+        if held[place][at] > 0 and pool.has(food.id) { is_competing = true }
+      }
+
+      if is_competing { competing.push(household) }
+    }
+
+    wider = edible_by(shelf, competing)
+    if wider == pool { return pool }
+    pool = wider
+  }
+}
+
+// Where "No gluten" is named, "No gluten + No nuts" goes without saying.
+fn name_restrictions(shelf: Shelf, households: [Household]) -> List<List<Diet>> {
+  var all = List<List<Diet>>()
+  for household in households {
+    diets = diets_that_matter(shelf, household)
+    if not all.has(diets) { all.push(diets) }
+  }
+
+  all.filter(diets => not all.any(fewer => fewer != diets and fewer.all(diet => diets.has(diet))))
 }
 
 fn diets_that_matter(shelf: Shelf, household: Household) -> List<Diet> {
   Diet.all.filter(diet => {
     household.diets.has(diet) and shelf.foods.any(food => food.left > 0 and not food.suits(diet))
   })
-}
-
-fn has_all(household: Household, diets: [Diet]) -> Bool {
-  diets.all(diet => household.diets.has(diet))
 }

@@ -34,7 +34,7 @@ pub view SupplyRow(title: Str, supply: Supply) {
     if supply.status == :stretched and supply.runs_out_after is none {
       <p class="steady">"The portion will go back up once there's some to spare."</p>
     }
-    for gap in supply.gaps key gap.diets {
+    for gap in supply.gaps key gap.restrictions {
       <p class="caution for-diet"><Icon name={icons.triangle_alert}/>{gap_warning(gap)}</p>
     }
   </div>
@@ -56,6 +56,7 @@ fn shortage_warning(supply: Supply, covered: Int, households: Int) -> Text {
 }
 
 fn gap_warning(gap: DietGap) -> Text {
-  names = gap.diets.map(diet => Text(diet.label)).join(" + ")
+  names =
+    gap.restrictions.map(diets => diets.map(diet => Text(diet.label)).join(" + ")).join(" or ")
   "{names}: {gap.suitable} suitable, and {gap.needed} needed."
 }
