@@ -329,3 +329,15 @@ test "what a household has kept doesn't go as extras to another that's called up
   serve(tab)
   expect packed(tab) == ["0 × Bread", "1 × Rice"]
 }
+
+test "saving an open form doesn't erase a restriction that another tab has marked" {
+  (counter, door) = (grain_day(), open_tab("/"))
+  arrive(door, 4)
+  counter.click("Edit")
+  door.click("Edit")
+  door.click(css("dialog button", text: "No gluten"))
+  door.click("Save")
+  counter.type("People", "6")
+  counter.click("Save")
+  expect packed(counter) == ["3 × Rice"]
+}
