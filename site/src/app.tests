@@ -1,4 +1,4 @@
-import test_tabs { css, open_blank_tab, open_tab, wait }
+import test_tabs { BrowserTab, css, open_blank_tab, open_tab, wait }
 import ./helpers { add_food, arrive, open_with, progress, serve }
 
 with test_tabs
@@ -120,4 +120,46 @@ test "nothing that's pressed or typed at random breaks the page" {
   tab = open_tab("/")
   if each(true, false) { tab.click("Try a practice day") }
   tab.run_random_steps(120)
+}
+
+// Each form has a field and a row of toggles. A choice is a new entry for the field, or a toggle.
+fn edit_in_two_tabs(tabs: (BrowserTab, BrowserTab), form: Str, field: Str, choices: (Str, Str)) {
+  for tab in [tabs.0, tabs.1] { tab.click(form) }
+  for (tab, choice) in [(tabs.0, choices.0), (tabs.1, choices.1)] {
+    if choice == "9" {
+      tab.type(field, choice)
+    } else {
+      tab.click(css("dialog button", text: choice))
+    }
+
+    tab.click("Save")
+  }
+
+  tabs.0.click(form)
+}
+
+fn marked(tab: BrowserTab) -> List<Text> { tab.texts(css("dialog [aria-pressed=true]")) }
+
+test "whatever two tabs change about a household at once, both changes are kept" {
+  (first, second) = (each("9", "No gluten", "No nuts"), each("9", "No gluten", "No nuts"))
+  tab = open_with([("Rice", 120)])
+  arrive(tab, 2, diets: ["No gluten"])
+  edit_in_two_tabs((tab, open_tab("/")), "Edit", "People", (first, second))
+
+  chosen = [first, second]
+  expect tab.value("People") == if chosen.has("9") { "9" } else { "2" }
+  expect marked(tab).has("No gluten") != chosen.has("No gluten")
+  expect marked(tab).has("No nuts") == chosen.has("No nuts")
+}
+
+test "whatever two tabs change about a food at once, both changes are kept" {
+  (first, second) = (each("9", "Pork", "Soy"), each("9", "Pork", "Soy"))
+  tab = open_tab("/")
+  add_food(tab, "Ham", 12)
+  edit_in_two_tabs((tab, open_tab("/")), css(".food button"), "Name", (first, second))
+
+  chosen = [first, second]
+  expect tab.value("Name") == if chosen.has("9") { "9" } else { "Ham" }
+  expect marked(tab).has("Pork") != chosen.has("Pork")
+  expect marked(tab).has("Soy") == chosen.has("Soy")
 }
