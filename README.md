@@ -157,7 +157,8 @@ These are only tested.
   unless it ends the turns or restores the basic share. A recount, a new food, a new guess or
   **Nobody else is coming** can raise it at once. Extras stop three steps above the basic share.
 - Tap a household in line to bring it to the table out of turn.
-- The day is saved in this browser only, and holds no names. Tabs share it, but devices don't. Undo
+- The day is saved in this browser only, and holds no names. Tabs share it, but devices don't. A
+  form saves only what was changed in it, so it doesn't erase another tab's change. Undo
   goes back 100 steps, and is cleared by a reload, by another tab's change and by ending practice.
 - A new day erases the totals, and keeps the settings and the food that was left.
 

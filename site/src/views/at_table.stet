@@ -67,7 +67,7 @@ view Heading(household: Household) {
   if @is_editing {
     <HouseholdDialog
       title="Edit #{household.ticket}"
-      start={Details { people: household.people, diets: household.diets }}
+      latest={Details { people: household.people, diets: household.diets }}
       on.save={steps.correct_household(household.ticket, value.people, value.diets)}
       on.close={@is_editing = false}
     />

@@ -2,6 +2,7 @@
 import widgets/dialog
 import ../rules/diet { Diet }
 import ../rules/household { People }
+import ../rules/merge { merge_entry, merge_marks }
 import ./toggles { Toggles }
 
 pub data Details { people: People, diets: List<Diet> }
@@ -18,12 +19,17 @@ pub view DietToggles(legend: Str, edit diets: List<Diet>) {
   </Toggles>
 }
 
-pub view HouseholdDialog(title: Str, start: Details, on.save: Details, on.close) {
-  var people: People? = start.people
-  var diets = start.diets
+pub view HouseholdDialog(title: Str, latest: Details, on.save: Details, on.close) {
+  var opened = latest
+  var people: People? = latest.people
+  var diets = latest.diets
 
   fn save() {
-    on.save(Details { people: @people else return, diets: @diets })
+    on.save(Details {
+      people: merge_entry(@opened.people, @people else return, latest.people),
+      diets: merge_marks(Diet.all, @opened.diets, @diets, latest.diets),
+    })
+
     on.close()
   }
 

@@ -4,6 +4,7 @@ import widgets/dialog
 import ../pantry
 import ../rules/diet { Ingredient }
 import ../rules/food { Food, Group, Label, Stock }
+import ../rules/merge { merge_entry, merge_marks }
 import ../steps
 import ./toggles { Toggles }
 
@@ -48,13 +49,25 @@ pub view FoodDialog(group: Group, subject: Subject, on.close) {
     none
   }
 
+  fn merged(opened: Food, entered: Label) -> Label {
+    foods = pantry.today.shelf(group).foods
+    latest = foods.first_where(food => food.id == opened.id)?.label else return entered
+    Label {
+      ..latest,
+      name: merge_entry(opened.label.name, entered.name, latest.name),
+      contains: merge_marks(
+        Ingredient.all, opened.label.contains, entered.contains, latest.contains,
+      ),
+    }
+  }
+
   fn save() {
     @problem = find_problem()
     if @problem is not none { return }
 
     saved = Label { ..@label, name: unicode.trim(@label.name) }
-    if @listed?.id is some(id) {
-      steps.relabel_food(group, id, saved)
+    if @listed is some(food) {
+      steps.relabel_food(group, food.id, merged(food, saved))
     } else if @count is some(left) {
       steps.add_food(group, saved, left)
     }

@@ -39,7 +39,7 @@ pub view ArrivalPad() {
     if @is_entering_large {
       <HouseholdDialog
         title="Add a large household"
-        start={Details { people: 10, diets: @next_diets }}
+        latest={Details { people: 10, diets: @next_diets }}
         on.save={
           @next_diets = value.diets
           add_arrival(value.people)
