@@ -62,3 +62,11 @@ test "the forecast follows the guess, the clock and the switch" {
   wait(20m)
   expect progress(tab)[2] == "0" and tab.is_visible("Past closing time")
 }
+
+test "a restriction isn't lost when the wrong size is tapped and undone" {
+  tab = open_with([("Peanut butter", 70), ("Eggs", 70)])
+  arrive(tab, 3, diets: ["No nuts"])
+  tab.click("Undo")
+  arrive(tab, 4)
+  expect tab.texts(css(".item .what")) == ["2 × Eggs"]
+}
