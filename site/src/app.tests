@@ -163,3 +163,30 @@ test "whatever two tabs change about a food at once, both changes are kept" {
   expect marked(tab).has("Pork") != chosen.has("Pork")
   expect marked(tab).has("Soy") == chosen.has("Soy")
 }
+
+fn counter_state(tab: BrowserTab) -> (List<Text>, List<Text>) {
+  (tab.texts(css(".counter .panel")), tab.texts(css(".counter [aria-pressed=true]")))
+}
+
+test "whatever is tapped at the counter, Undo puts the whole counter back as it was" {
+  tab = open_with([("Bread", 70), ("Rice", 70)])
+  for _ in 0..2 { arrive(tab, 4) }
+  tab.click("No soy")
+  before = counter_state(tab)
+  tab.click(
+    each(
+      "Add a household of 3",
+      "Add a household of 10 or more",
+      "One fewer Rice",
+      "Decline Rice",
+      "Left the line",
+      "Nobody else is coming",
+      css(".serve"),
+      css(".waiting .ticket", text: "#2"),
+    )
+  )
+  if tab.is_visible("Save") { tab.click("Save") }
+  expect counter_state(tab) != before
+  if each(true, false) { tab.click("Undo") } else { tab.press("ctrl+z") }
+  expect counter_state(tab) == before
+}
