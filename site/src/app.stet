@@ -10,7 +10,7 @@ import ./rules/household { People }
 import ./views/at_table
 import ./views/counter { CounterScreen }
 import ./views/help { HelpDialog }
-import ./views/line { add_arrival, pad_sizes }
+import ./views/line { add_arrival, pad_sizes, undo_tap }
 import ./views/report { ReportScreen }
 import ./views/stock { StockScreen }
 import ./views/top_bar { TopBar }
@@ -47,7 +47,7 @@ fn press(key: KeyEvent) {
     :serve => if @is_at_counter and pantry.today.line.first()?.ticket is some(ticket) {
       at_table.finish(ticket, :served)
     }
-    :undo => pantry.undo_step()
+    :undo => undo_tap()
     :help => @shows_help = true
   }
 }

@@ -15,6 +15,16 @@ pub fn add_arrival(people: People) {
   @next_diets = []
 }
 
+// If the step was an arrival, its restrictions are marked again, ready for the right size.
+pub fn undo_tap() {
+  last_ticket = pantry.today.last_ticket
+  newest = pantry.today.line.first_where(home => home.ticket == last_ticket)?.diets else []
+  pantry.undo_step()
+  if pantry.today.last_ticket == last_ticket - 1 {
+    @next_diets = Diet.all.filter(diet => newest.has(diet) or @next_diets.has(diet))
+  }
+}
+
 pub view ArrivalPad() {
   var is_entering_large = false
 

@@ -2,6 +2,7 @@
 import icons { Icon }
 import widgets/tabs
 import ../pantry
+import ./line { undo_tap }
 
 pub table Screen | label: Str {
   counter        | "Counter"
@@ -45,7 +46,7 @@ view UndoButton() {
     class="undo"
     aria-label="Undo"
     disabled={pantry.undoable_step is none}
-    on.click={pantry.undo_step()}
+    on.click={undo_tap()}
   >
     <Icon name={icons.undo_2}/>
     "Undo"
