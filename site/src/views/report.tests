@@ -172,3 +172,16 @@ test "a long list of foods can be read in full at every width, on the screen and
   // The layout changes just above these.
   for width in [544, 800, 960] { expect_whole_table(tab, width + 1, 80) }
 }
+
+test "a substitute that's declined is counted too" {
+  tab = open_with([("Bread", 70), ("Rice", 70)])
+  arrive(tab, 2)
+  tab.click("Decline Bread")
+  tab.click("Decline Rice")
+  serve(tab)
+  tab.click("Totals")
+  expect tab.texts(css(".foods td")) == [
+    "Bread", "Grains", "0", "1", "70",
+    "Rice", "Grains", "0", "1", "70",
+  ]
+}
