@@ -392,3 +392,25 @@ test "the same holds where vegetarians share the little that they can eat" (
 test "a food that was all handed back can be declined after the group has run out" {
   expect bag_after([1, 0, 0, 0], [(1, none)], [:minus(0), :recount(0, 0), :decline(0)]).sum() == 0
 }
+
+test "whatever else is tapped, a declined food counts as many as its row had offered" (
+  stock: [Stocked; 4],
+  first: [(Few, Diet?); 3],
+  taps: List<Tap>,
+) {
+  var day = protein_day(stock), notes = Notes(), declined = Map<Int, Count>()
+  for (people, diet) in first { take_step(edit day, :arrive(people, diet)) }
+  for step in taps {
+    if step is :decline(row) and at_row(front_bag(day)[0].items, row) is some(item) {
+      declined[item.food.id] = item.offered
+    }
+
+    tap(edit day, edit notes, step)
+  }
+
+  household = copy day.line[0]
+  day.serve(1, 0)
+  for food in day.shelf(:protein).foods {
+    if household.declined.has(food.id) { expect declined.get(food.id) == food.declined }
+  }
+}
