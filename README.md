@@ -55,9 +55,9 @@ To see it all in a minute, press **Try a practice day**. `?` opens the help and 
   in the bag, unless the line can spare only one of the two.
 - From the first minus in a group, that part of the bag keeps its foods as far as it can, and no
   decline changes how much is set aside for others.
-- **Declined,** under Totals, counts each item that was handed back. For a declined food, it counts
-  what the bag would have had of it with nothing turned down, if that's more. So a declined
-  substitute may go uncounted. It's counted at **Served,** and not for a household that leaves.
+- **Declined,** under Totals, counts each item that was handed back. For a declined food, even a
+  substitute, it counts all that was on offer at the tap. It's counted at **Served,** and not for a
+  household that leaves.
 
 ## What's proved and what's tested
 
@@ -99,7 +99,8 @@ view draws, or what a button sends.
 - **The books balance, and the totals agree with them.** For each group, the households received
   just as many items as the stock gave out. The households waiting, served and gone add up to the
   tickets issued. People served is the sum of those households' sizes. Each food has one row, the
-  rows add up to the totals, and Declined is counted as above.
+  rows add up to the totals, and Declined rises by what was handed back, or by the count that was
+  recorded with a decline. That this count is what the bag showed is only tested.
 - **A new day has just the food that was left,** with its names and ingredients, and the same guess
   and basic shares. Every other count starts at zero.
 - **A portion isn't changed without cause** once the line has opened, unless its basic share is

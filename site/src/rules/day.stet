@@ -263,9 +263,22 @@ pub fn Day.decline(edit self, ticket: Ticket, food_id: Int, now: Minute) {
 
   place = @place_of(ticket)
   var household = @with_bag_noted(place)
-  household.decline(food_id)
+  household.decline(food_id, @on_offer(place, food_id))
   @line[place] = household
   @review(now)
+}
+
+// How many of a food this household's bag shows, counting any that it has handed back.
+fn Day.on_offer(self, place: Size, food_id: Int) -> Count {
+  require place < @line.size
+
+  for shelf in @shelves {
+    at = shelf.foods.find_where(food => food.id == food_id) else continue
+    plan = shelf.plan(@line[place], @others(place))
+    return plan.reserve.held[0][at] + plan.handed_back[at]
+  }
+
+  0
 }
 
 // Records that a household keeps `count` of a food, out of the `offered` that its bag shows.

@@ -24,6 +24,8 @@ pub data Household {
   offers: Map<Int, Count> = Map(),
   // For each such group, how many items it was last offered in all.
   offered_in_all: Map<Group, Count> = Map(),
+  // How many of a food it was being offered when it last declined that food.
+  declined_counts: Map<Int, Count> = Map(),
 }
 
 // Whether the two differ only in what they've turned down.
@@ -82,6 +84,11 @@ pub fn Household.handed_back(self, food: Food) -> Count {
   if @can_eat(food) { max(0, (@offers.get(food.id) else food.left) - kept) } else { 0 }
 }
 
+// What counts under Declined, given how many of the food its bag shows as handed back.
+pub fn Household.turned_down(self, food: Food, handed_back: Count) -> Count {
+  if @declined.has(food.id) { @declined_counts.get(food.id) else handed_back } else { handed_back }
+}
+
 // Whether minus has been tapped on any of these foods, even if plus has since put it back.
 pub fn Household.has_adjusted(self, foods: [Food]) -> Bool {
   foods.any(food => @limits.has(food.id) or @offers.has(food.id))
@@ -89,7 +96,14 @@ pub fn Household.has_adjusted(self, foods: [Food]) -> Bool {
 
 // The household as it was before it turned anything down.
 pub fn Household.on_arrival(self) -> Household {
-  Household { ..self, declined: [], limits: Map(), offers: Map(), offered_in_all: Map() }
+  Household {
+    ..self,
+    declined: [],
+    limits: Map(),
+    offers: Map(),
+    offered_in_all: Map(),
+    declined_counts: Map(),
+  }
 }
 
 // The household without its minuses, or the declines that came after one in their group.
@@ -99,7 +113,7 @@ pub fn Household.before_minus(self) -> Household {
 
 // It's what was kept that is declined. If none was, the tap can only mean that the household wants
 // a substitute for what it handed back after all.
-pub fn Household.decline(edit self, food_id: Int) {
+pub fn Household.decline(edit self, food_id: Int, offered: Count) {
   claim @declined.has(food_id)
   claim every id: Int {
     if id == food_id and (old @limits).get(id) == 0 {
@@ -109,7 +123,11 @@ pub fn Household.decline(edit self, food_id: Int) {
     }
   }
 
-  if not @declined.has(food_id) { @declined.push(food_id) }
+  if not @declined.has(food_id) {
+    @declined.push(food_id)
+    @declined_counts[food_id] = offered
+  }
+
   @limits.retain((id, kept) => id != food_id or kept > 0)
 }
 

@@ -282,25 +282,16 @@ pub fn Shelf.hand_out(edit self, household: Household, others: [Household]) -> C
 
   plan = @plan(household, others)
   taken = plan.reserve.held[0]
-  turned_down = plan.turned_down(household, @first_offer(household, others))
   for at in 0..@foods.size {
     invariant @foods.sum(food => food.left)
       == (old @foods).sum(food => food.left) - taken[..at].sum()
 
     @foods[at].left -= taken[at]
     @foods[at].given += taken[at]
-    @foods[at].declined += turned_down[at]
+    @foods[at].declined += household.turned_down(@foods[at], plan.handed_back[at])
   }
 
   taken.sum()
-}
-
-// How many of each food the household has handed back, or has declined out of its first offer.
-fn Plan.turned_down(self, household: Household, first_offer: [Count]) -> List<Count> {
-  List<Count>.filled_by(first_offer.size, at => {
-    is_declined = household.declined.has(@reserve.foods[at].id)
-    max(@handed_back[at], if is_declined { first_offer[at] } else { 0 })
-  })
 }
 
 pub spec fn gave_only_accepted(before: Shelf, after: Shelf, household: Household) -> Bool {
@@ -328,8 +319,8 @@ pub spec fn gave_bag(
   }
 }
 
-// Declined rises by what was handed back of a food, or if that food was declined, by what the bag
-// would have had of it, if that's more. It never rises for a food that nobody tapped.
+// Declined rises by what was handed back of a food, or if that food was declined, by what was being
+// offered at the time. It never rises for a food that nobody tapped.
 pub spec fn counted_declines(
   before: Shelf,
   after: Shelf,
@@ -339,14 +330,12 @@ pub spec fn counted_declines(
   opaque
 
   if before.plan(household, others) returns plan {
-    if before.suggest(household.on_arrival(), others) returns untouched {
-      after.foods.size == before.foods.size and every at, food in before.foods {
-        rise = after.foods[at].declined - food.declined
-        if household.declined.has(food.id) {
-          rise == max(untouched[at], plan.handed_back[at])
-        } else {
-          rise == plan.handed_back[at] and (rise == 0 or household.limits.has(food.id))
-        }
+    after.foods.size == before.foods.size and every at, food in before.foods {
+      rise = after.foods[at].declined - food.declined
+      if household.declined.has(food.id) and household.declined_counts.get(food.id) is some(count) {
+        rise == count
+      } else {
+        rise == plan.handed_back[at] and (rise == 0 or household.limits.has(food.id))
       }
     }
   }

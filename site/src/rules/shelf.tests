@@ -43,8 +43,9 @@ test "a substitute isn't taken from what a waiting household depends on" {
 }
 
 test "declined food stays in stock, and its substitute leaves" {
-  var shelf = grains(20, 20)
-  expect shelf.hand_out(Household { ..home(1, 8), declined: [0] }, []) == 4
+  var shelf = grains(20, 20), household = home(1, 8)
+  household.decline(0, 2)
+  expect shelf.hand_out(household, []) == 4
   expect shelf.foods.map(food => (food.left, food.given, food.declined)) == [(20, 0, 2), (16, 4, 0)]
 }
 
