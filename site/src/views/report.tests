@@ -1,5 +1,5 @@
 import test_tabs { BrowserTab, css, open_tab, wait }
-import ../helpers { arrive, close_line, open_with, progress, serve, set_field, small_day }
+import ../helpers { add_food, arrive, close_line, open_with, progress, serve, set_field, small_day }
 
 with test_tabs
 
@@ -184,4 +184,16 @@ test "a substitute that's declined is counted too" {
     "Bread", "Grains", "0", "1", "70",
     "Rice", "Grains", "0", "1", "70",
   ]
+}
+
+test "a group that's delivered late hasn't had its portion changed" {
+  tab = open_with([("Rice", 120)])
+  for _ in 0..2 { arrive(tab, 2) }
+  serve(tab)
+  tab.click("Stock")
+  for (name, count) in [("Apples", 40), ("Oranges", 60)] { add_food(tab, name, count) }
+  tab.click("Counter")
+  expect tab.count(css(".changed")) == 0
+  tab.click("Totals")
+  expect tab.is_visible("No portion has had to change.")
 }
