@@ -79,6 +79,8 @@ pub type Day {
   claim every method {
     if @visits.is_empty() and old @changes.is_empty() { @changes.is_empty() }
   }
+  // Nor is one recorded for a group that nobody has had any of.
+  claim every method { @records_only_real_changes(old @changes) }
   // Once the line has opened, no step changes a portion without cause, unless it sets a basic
   // share.
   claim every pub method except [set_basic] {
@@ -91,6 +93,12 @@ pub type Day {
   }
 
 pub Day is Json
+
+spec fn Day.records_only_real_changes(self, earlier: [RateChange]) -> Bool {
+  every change in @changes {
+    earlier.has(change) or @shelves[Int(change.group)].foods.any(food => food.given > 0)
+  }
+}
 
 spec fn has_distinct_foods(shelves: [Shelf]) -> Bool {
   every group, shelf in shelves {
