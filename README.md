@@ -157,6 +157,7 @@ These are only tested.
 - A rise waits until 12 households have been served at the old portion, with 12 still to serve,
   unless it ends the turns or restores the basic share. A recount, a new food, a new guess or
   **Nobody else is coming** can raise it at once. Extras stop three steps above the basic share.
+- A change of portion is flagged and listed only once some of that group has been given out.
 - Undoing an arrival marks its restrictions again, ready for the right size.
 - Tap a household in line to bring it to the table out of turn.
 - The day is saved in this browser only, and holds no names. Tabs share it, but devices don't. A

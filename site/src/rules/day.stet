@@ -663,7 +663,8 @@ fn Day.is_settled(self, group: Group, crowd: Crowd) -> Bool {
   @visits.is_empty() or min(served_since, crowd.size()) >= steady_households
 }
 
-// A change is recorded only from a rate that someone was served at.
+// A change is recorded only from a rate that someone was served at, once the group has been given
+// out.
 fn Day.set_rate(edit self, group: Group, to: Rate) {
   claim @differs_only_in_portions(old self)
   claim every at, shelf in old @shelves {
@@ -678,5 +679,6 @@ fn Day.set_rate(edit self, group: Group, to: Rate) {
     from = @changes.remove(at).from
   }
 
-  if to != from and served > 0 { @changes.push(RateChange { group, from, to, served }) }
+  has_been_given = served > 0 and @shelf(group).foods.any(food => food.given > 0)
+  if to != from and has_been_given { @changes.push(RateChange { group, from, to, served }) }
 }
