@@ -197,3 +197,14 @@ test "a group that's delivered late hasn't had its portion changed" {
   tab.click("Totals")
   expect tab.is_visible("No portion has had to change.")
 }
+
+test "a question about closing the practice day can't close the real one" {
+  tab = open_tab("/")
+  add_food(tab, "Rice", 50)
+  tab.click("Try a practice day")
+  tab.click("Totals")
+  tab.click("Close the day")
+  open_tab("/").click("End practice")
+  if tab.is_visible("Close anyway") { tab.click("Close anyway") }
+  expect tab.is_visible("Open the line")
+}
