@@ -208,3 +208,23 @@ test "a question about closing the practice day can't close the real one" {
   if tab.is_visible("Close anyway") { tab.click("Close anyway") }
   expect tab.is_visible("Open the line")
 }
+
+test "no question outlasts the day that it was about, even once the next is at the same stage" {
+  tab = small_day()
+  is_erasing = each(false, true)
+  if is_erasing { close(tab) }
+  tab.click(if is_erasing { "Start a new day" } else { "Close the day" })
+  expect tab.count(css("dialog[open]")) == 1
+
+  other = open_tab("/")
+  if not is_erasing {
+    other.click("Totals")
+    close(other)
+  }
+
+  for target in ["Start a new day", "Erase and start", "Open the line"] { other.click(target) }
+  arrive(other, 2)
+  other.click("Totals")
+  if is_erasing { close(other) }
+  expect tab.count(css("dialog[open]")) == 0
+}
