@@ -29,7 +29,8 @@ live store = storage.slot(
 pub live today = @store.value.session.day
 pub live now = @store.value.session.minute_at(@clock)
 pub live crowd = @today.crowd(@now)
-pub live opened_on = locale.local_date(@store.value.session.opened_at else @clock)
+pub live opened_at = @store.value.session.opened_at
+pub live opened_on = locale.local_date(@opened_at else @clock)
 pub live is_unreadable = @store.is_unreadable
 pub live is_practice = @store.value.real_session is not none
 pub live undoable_step: Text? = if @history.can_undo() { @store.value.last_step } else { none }
@@ -43,8 +44,8 @@ task keep_time {
 
 // A device's clock can be set back, which mustn't take the day to before it opened.
 fn Session.minute_at(self, moment: Moment) -> Minute {
-  opened_at = @opened_at else return 0
-  max(0, (moment - opened_at).ms() / 60_000)
+  opening = @opened_at else return 0
+  max(0, (moment - opening).ms() / 60_000)
 }
 
 table explain(refusal: Refusal) -> Str {

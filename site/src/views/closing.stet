@@ -38,6 +38,14 @@ action start_over() {
   }
 }
 
+// Another tab may move on while this one is asking, and the answer mustn't go to a different day.
+task withdraw_questions {
+  restart on pantry.today.phase, pantry.opened_at
+
+  close_day.stop()
+  start_over.stop()
+}
+
 fn download() {
   date = pantry.opened_on.map(day => "-{day}") else ""
   kind = if pantry.is_practice { "practice" } else { "pantry" }
