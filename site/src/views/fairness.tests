@@ -40,3 +40,10 @@ test "there's no chart until someone has been served" {
   expect tab.is_visible("Each household gets a bar here once it has been served.")
   expect tab.count(css(".fairness dd")) == 0
 }
+
+test "what each bar's tip says can be read with the keyboard alone" {
+  tab = small_day()
+  tab.press_in(css(".fairness summary"), "enter")
+  expect tab.texts(css(".households li"))
+    == ["#1, 4 people: 4 items, 100%", "#2, 1 person: 2 items, 100%", "#3, 6 people: 4 items, 80%"]
+}
