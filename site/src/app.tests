@@ -190,3 +190,21 @@ test "whatever is tapped at the counter, Undo puts the whole counter back as it 
   if each(true, false) { tab.click("Undo") } else { tab.press("ctrl+z") }
   expect counter_state(tab) == before
 }
+
+test "every tip is on something that takes the focus, or is also in the chart's list" {
+  tab = open_tab("/")
+  tab.click("Try a practice day")
+  for _ in 0..12 {
+    if tab.count(css(".changed")) == 0 { serve(tab) }
+    if tab.count(css(".changed")) == 0 { arrive(tab, 9) }
+  }
+
+  expect tab.count(css(".changed")) > 0
+  for screen in ["Counter", "Stock", "Totals"] {
+    tab.click(screen)
+    expect tab.texts(css("[data-tip]:not(button, [tabindex='0'], .column)")).is_empty()
+  }
+
+  tab.press_in(css(".fairness summary"), "enter")
+  expect tab.count(css(".column")) == tab.count(css(".households li"))
+}
