@@ -11,7 +11,7 @@ pub view BagPart(ticket: Ticket, part: Part) {
       <h3>{part.group.label}</h3>
       <small class="rate">{pantry.today.shelf(part.group).rate.label}</small>
       if pantry.today.recent_change(part.group) is some(change) {
-        <small class="changed" data-tip="It was {change.from.label}">
+        <small class="changed" tabindex="0" data-tip="It was {change.from.label}">
           if change.to.is_above(change.from) { "▲ Just raised" } else { "▼ Just lowered" }
         </small>
       }

@@ -14,9 +14,13 @@ dd { margin: 0; font-size: 1.5rem; font-weight: 700; line-height: 1.1; }
 .basic { position: absolute; inset-inline: 0; border-top: 2px dashed var(--foreground); pointer-events: none; }
 
 .legend { display: flex; flex-wrap: wrap; gap: 4px 16px; margin: 0; padding: 0; font-size: .8125rem; list-style: none; }
-li { display: flex; align-items: center; gap: 6px; margin: 0; }
-li::before { width: 10px; height: 10px; border-radius: 3px; background: var(--group); content: ""; }
-li.dashes::before { width: 20px; height: 0; border-top: 2px dashed; border-radius: 0; }
+.legend li { display: flex; align-items: center; gap: 6px; margin: 0; }
+.legend li::before { width: 10px; height: 10px; border-radius: 3px; background: var(--group); content: ""; }
+.legend li.dashes::before { width: 20px; height: 0; border-top: 2px dashed; border-radius: 0; }
+
+.households { font-size: .875rem; }
+.households ol { columns: 15rem; margin: 8px 0 0; padding: 0; list-style: none; }
+.households li { margin: 0; }
 
 @media (max-width: 34rem) {
   .chart:has(> :nth-child(40)) { gap: 0; }

@@ -27,6 +27,7 @@ pub view Fairness() {
     } else {
       <Chart visits={@visits}/>
       <Legend/>
+      <Households visits={@visits}/>
     }
   </section>
 }
@@ -46,15 +47,25 @@ view Chart(visits: [Visit]) {
   </div>
 }
 
+fn describe(visit: Visit) -> Text {
+  who = "#{visit.household.ticket}, {count_people(visit.household.people)}"
+  "{who}: {visit.items.sum().with_noun("item", "items")}, {percent_of_basic([visit])}%"
+}
+
+// A keyboard can't reach the bars' tips, so the same figures are listed here.
+view Households(visits: [Visit]) {
+  <details class="households screen-only">
+    <summary>"List each household"</summary>
+    <ol>
+      for visit in visits key visit.household.ticket { <li>{describe(visit)}</li> }
+    </ol>
+  </details>
+}
+
 view Column(visit: Visit, top: Int) {
   live percent = percent_of_basic([visit])
-  live who = "#{visit.household.ticket}, {count_people(visit.household.people)}"
 
-  <div
-    class="column"
-    style.height="{100 * @percent / top}%"
-    data-tip="{@who}: {visit.items.sum().with_noun("item", "items")}, {@percent}%"
-  >
+  <div class="column" style.height="{100 * @percent / top}%" data-tip={describe(visit)}>
     for group in Group.all {
       <span data-group={group.name} style.flex-grow={visit.items[Int(group)]}></span>
     }
