@@ -304,7 +304,6 @@ fn Reserve.release_all(edit self, place: Size) {
 
   for food in 0..@foods.size {
     invariant @held[place][..food].sum() == 0
-    invariant every earlier in 0..food { @held[place][earlier] == 0 }
 
     @release(place, food, @held[place][food])
   }
