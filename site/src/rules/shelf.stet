@@ -128,6 +128,9 @@ pub spec fn Shelf.leaves_short(self, reserve: Reserve, others: [Household]) -> B
 }
 
 fn Shelf.covers(self, reserve: Reserve, others: [Household]) -> Bool {
+  require reserve.held.size == others.size + 1
+  claim result == every place, other in others { reserve.held[place + 1].sum() >= @owed(other) }
+
   for place, other in others {
     if reserve.held[place + 1].sum() < @owed(other) { return false }
   }
