@@ -19,14 +19,26 @@ To see it all in a minute, press **Try a practice day**. `?` opens the help and 
 
 ## Open questions
 
+- **Should a bag hold still while it's being packed?** It doesn't. Any tap can change it, even one in
+  another tab, and Served records the bag that's showing by then. An arrival with No gluten can take
+  Rice out of it. And each tap catches up with the clock, so on a quiet day a minus on Bread can
+  also turn 1 Rice into 3. Holding it would need a tap to start packing, and would let extras go past
+  a new arrival who's short.
+- **Should a scarce food be kept for restricted households that haven't come yet?** It isn't, and
+  the page only warns. On practice days, one in ten of the later households with No gluten gets no
+  grains, since the Rice has run out, and anyone may be given it. Keeping it would leave some over
+  on other days.
+- **Should the portion allow for what a household can't eat?** Only if it can eat nothing that's
+  left. With 4 Bread and 1 Rice for two households of 8, the second with No gluten, the first is cut
+  to 2 Bread and the other 2 are left over. Allowing for it might mean more changes of portion.
 - **Should Decline make up a food that was all handed back?** It does. With none kept, the tap can
   only be asking for a substitute, and a household that declines a food must get one.
 - **Should a decline with no minus before it leave the set-aside as it was?** It doesn't. If the
-  household and another in line then both depend on one scarce food, they share it an item at a time.
-  With 120 Bread and 2 Rice, a household of 4 that declines bread gets 1 Rice, and so does a household
-  of 4 behind it with No gluten, which had 2 set aside.
+  household and another in line then both depend on one scarce food, they share it an item at a
+  time. With 120 Bread and 2 Rice, a household of 4 that declines bread gets 1 Rice, and so does a
+  household of 4 behind it with No gluten, which had 2 set aside.
 - **Should the forecast allow for busloads and a late rush?** It doesn't. It expects the pace so far
-  to go on, so on such days a group's portion changes six or seven times, and after a late rush the
+  to go on, so on such days a group's portion changes six to eight times, and after a late rush the
   end of the line takes about 70% of the basic share, though the front had extras. Holding extras
   back for longer would help, and would leave more food over on ordinary days.
 
@@ -106,13 +118,13 @@ view draws, or what a button sends.
 - **A portion isn't changed without cause** once the line has opened, unless its basic share is
   set. It's lowered only if it wouldn't last even with fewer arrivals than forecast. It's raised only
   to one that would last with the forecast's margin added, though after a change to the stock or the
-  guess, only extras need that margin.
+  guess, only extras need that margin. Whose turn it is can still move with another group's portion.
 - **The portions are reconsidered,** once the line has opened, when a household comes, goes, is
-  edited or turns something down, and when the stock or the guess changes. By count, each then covers
-  everyone in line and the forecast less half its margin, unless it's already the lowest or the group
-  is all gone. If there's one item each with the whole margin added, households don't take turns, and
-  if there's a basic share each, the portion is no less. This rule and the last go by the forecast and
-  by the count of what the line needs, which are only tested.
+  edited or turns something down, and when the stock or the guess changes. By count, each then
+  covers everyone in line and the forecast less half its margin, unless it's already the lowest or
+  the group is all gone. If there's one item each with the whole margin added, households don't take
+  turns, and if there's a basic share each, the portion is no less. This rule and the last go by the
+  forecast and by the count of what the line needs, which are only tested.
 
 A saved day is checked each time that it's read. It's refused if its books don't balance, or if two
 households in line have one ticket, or two foods one id.
@@ -124,6 +136,7 @@ These are only tested.
 - That a declined item is made up item for item, that one that was handed back isn't, and that a bag
   keeps its other foods after a minus. Drawn runs of minus, plus, Decline and Offer again are held
   to a plain count, while households arrive and the stock changes.
+- That when several groups go by turns, the households miss them evenly.
 - That the page draws the bag and the totals that were worked out, that each button sends what it
   should, and what's in the download.
 - Which ingredients each restriction rules out.
@@ -140,9 +153,9 @@ These are only tested.
   | 75, all there at opening | 116%, though the first quarter gets 83% | 1.5 |
   | 75, tapering off | 94% | 4 |
   | 75, in three busloads | 128%, though the first quarter gets 81% | 6 |
-  | 75, most in the last half hour | 70%, and at worst 57% | 7 |
+  | 75, most in the last half hour | 70%, and at worst 57% | 7 or 8 |
   | 60, with the large households last | 104% | 4 |
-  | 120 at a steady pace | 64%, and at worst 53% | 5 |
+  | 120 at a steady pace | 64%, and at worst 52% | 5 |
   | 30 at a steady pace | 181% | 1 |
 
 - That each food's name, Given out, Declined and Left can be read in full under **Totals**, with no
@@ -158,11 +171,11 @@ These are only tested.
   unless it ends the turns or restores the basic share. A recount, a new food, a new guess or
   **Nobody else is coming** can raise it at once. Extras stop three steps above the basic share.
 - A change of portion is flagged and listed only once some of that group has been given out.
-- Undoing an arrival marks its restrictions again, ready for the right size.
 - Tap a household in line to bring it to the table out of turn.
 - The day is saved in this browser only, and holds no names. Tabs share it, but devices don't. A
-  form saves only what was changed in it, so it doesn't erase another tab's change. Undo
-  goes back 100 steps, and is cleared by a reload, by another tab's change and by ending practice.
+  form saves only what was changed in it, so it doesn't erase another tab's change.
+- Undo goes back 100 steps, and is cleared by a reload, by another tab's change and by ending
+  practice. Undoing an arrival marks its restrictions again, ready for the right size.
 - A new day erases the totals, and keeps the settings and the food that was left.
 
 ## The code
