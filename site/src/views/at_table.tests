@@ -341,3 +341,27 @@ test "saving an open form doesn't erase a restriction that another tab has marke
   counter.click("Save")
   expect packed(counter) == ["3 × Rice"]
 }
+
+fn portions(tab: BrowserTab) -> List<Text> { tab.texts(css(".part .rate")) }
+
+test "a minus after a quiet spell changes nothing else in the bag" {
+  tab = open_with([("Bread", 60), ("Rice", 60)])
+  arrive(tab, 4)
+  expect packed(tab) == ["1 × Bread", "1 × Rice"]
+  wait(95m)
+  tab.click("One fewer Bread")
+  expect packed(tab) == ["0 × Bread", "1 × Rice"] and portions(tab) == ["1 per 2 people"]
+}
+
+test "a rush is warned of at once, and lowers the portion only for the next household" {
+  tab = open_with([("Bread", 120)])
+  arrive(tab, 6)
+  expect packed(tab) == ["3 × Bread"]
+  for _ in 0..20 { arrive(tab, 6) }
+  expect packed(tab) == ["3 × Bread"] and portions(tab) == ["1 per 2 people"]
+  expect not tab.is_visible("This bag has changed")
+  expect tab.texts(css(".figures")) == ["120 left · 163 needed"]
+  serve(tab)
+  expect in_stock(tab, "Bread") == "117"
+  expect packed(tab) == ["2 × Bread"] and portions(tab) == ["1 per 3 people"]
+}
