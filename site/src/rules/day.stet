@@ -75,6 +75,20 @@ pub type Day {
   claim every pub method except [serve, add_food, recount_food, relabel_food, remove_food] {
     every at, shelf in old @shelves { identical(@shelves[at].foods, shelf.foods) }
   }
+  // A bag holds still while it's being packed. No other step changes a portion or whose turn it is,
+  // and an arrival does so only if nobody was at the table.
+  claim every pub method except [
+    arrive,
+    correct,
+    leave,
+    serve,
+    set_outlook,
+    set_basic,
+    add_food,
+    recount_food,
+    relabel_food,
+    remove_food,
+  ] { identical(@shelves, old @shelves) }
   // No change of portion is recorded before anyone has been served.
   claim every method {
     if @visits.is_empty() and old @changes.is_empty() { @changes.is_empty() }
@@ -212,6 +226,7 @@ pub fn Day.arrive(edit self, people: People, diets: [Diet], now: Minute) {
   }
 
   claim if succeeds { @is_reviewed(old self, now, no_news) }
+  claim if old @line.size > 0 { identical(@shelves, old @shelves) }
 
   if @phase != :open { fail Refusal.not_open }
 
