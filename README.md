@@ -19,11 +19,6 @@ To see it all in a minute, press **Try a practice day**. `?` opens the help and 
 
 ## Open questions
 
-- **Should a bag hold still while it's being packed?** It doesn't. Any tap can change it, even one in
-  another tab, and Served records the bag that's showing by then. An arrival with No gluten can take
-  Rice out of it. And each tap catches up with the clock, so on a quiet day a minus on Bread can
-  also turn 1 Rice into 3. Holding it would need a tap to start packing, and would let extras go past
-  a new arrival who's short.
 - **Should a scarce food be kept for restricted households that haven't come yet?** It isn't, and
   the page only warns. On practice days, one in ten of the later households with No gluten gets no
   grains, since the Rice has run out, and anyone may be given it. Keeping it would leave some over
@@ -53,6 +48,14 @@ To see it all in a minute, press **Try a practice day**. `?` opens the help and 
 - **What changes as seldom as it can is the portion,** which is how many items of a group a household
   of each size gets. The foods that make it up may vary from bag to bag, so that they run down
   together and the end of the line has about the same choice as the front.
+
+## While a bag is being packed
+
+- **The portion holds still.** While a household is at the table, no arrival, minus, plus, Decline or
+  Offer again changes any portion, or whose turn it is. Nor does the clock.
+- Portions are reconsidered at an arrival to an empty line, **Served,** **Left the line,** **Edit,**
+  **Nobody else is coming,** and a change to the stock, the guess or a basic share. **Will it last?**
+  compares needs with stock at every arrival.
 
 ## Declining and handing back
 
@@ -115,12 +118,14 @@ view draws, or what a button sends.
   recorded with a decline. That this count is what the bag showed is only tested.
 - **A new day has just the food that was left,** with its names and ingredients, and the same guess
   and basic shares. Every other count starts at zero.
+- **No tap on the bag changes a portion or whose turn it is,** and nor does an arrival while a
+  household is at the table.
 - **A portion isn't changed without cause** once the line has opened, unless its basic share is
   set. It's lowered only if it wouldn't last even with fewer arrivals than forecast. It's raised only
   to one that would last with the forecast's margin added, though after a change to the stock or the
   guess, only extras need that margin. Whose turn it is can still move with another group's portion.
-- **The portions are reconsidered,** once the line has opened, when a household comes, goes, is
-  edited or turns something down, and when the stock or the guess changes. By count, each then
+- **The portions are reconsidered,** once the line has opened, when a household comes to an empty
+  line, goes or is edited, and when the stock or the guess changes. By count, each then
   covers everyone in line and the forecast less half its margin, unless it's already the lowest or
   the group is all gone. If there's one item each with the whole margin added, households don't take
   turns, and if there's a basic share each, the portion is no less. This rule and the last go by the
@@ -166,7 +171,6 @@ These are only tested.
 
 - The forecast starts from your guess. After the first 15 minutes it blends in the real pace. It's
   zero after closing time, so if you stay open late, add minutes under **Stock**.
-- Portions change only when you tap something, and never by the clock while you're packing.
 - A rise waits until 12 households have been served at the old portion, with 12 still to serve,
   unless it ends the turns or restores the basic share. A recount, a new food, a new guess or
   **Nobody else is coming** can raise it at once. Extras stop three steps above the basic share.

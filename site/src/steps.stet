@@ -51,16 +51,16 @@ pub fn leave(ticket: Ticket) {
 }
 
 pub fn decline(ticket: Ticket, food: Food) {
-  change_day("declining {food.label.name}", (day, now) => day.decline(ticket, food.id, now))
+  change_day("declining {food.label.name}", (day, _) => day.decline(ticket, food.id))
 }
 
 pub fn reconsider(ticket: Ticket, food: Food) {
-  change_day("taking {food.label.name}", (day, now) => day.reconsider(ticket, food.id, now))
+  change_day("taking {food.label.name}", (day, _) => day.reconsider(ticket, food.id))
 }
 
 pub fn take_only(ticket: Ticket, item: Item, count: Count) {
-  change_day("{item.food.label.name} × {count}", (day, now) => {
-    day.take_only(ticket, item.food.id, count, item.offered, now)
+  change_day("{item.food.label.name} × {count}", (day, _) => {
+    day.take_only(ticket, item.food.id, count, item.offered)
   })
 }
 

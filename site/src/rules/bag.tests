@@ -17,11 +17,12 @@ type Step =
   | serve
 
 // The foods are chicken, beans, tuna and peanut butter, so the diets overlap in every way.
-fn protein_day(stock: [Stocked]) -> Day {
+fn protein_day(stock: [Stocked], line: [(Few, Diet?)]) -> Day {
   var day = Day()
   for at, left in stock { day.add_food(:protein, common_foods(:protein)[at], left, 0) }
-  day.set_outlook(Outlook { is_line_closed: true }, 0)
   day.open()
+  for (people, diet) in line { take_step(edit day, :arrive(people, diet)) }
+  day.set_outlook(Outlook { is_line_closed: true }, 0)
   day
 }
 
@@ -29,8 +30,8 @@ fn take_step(edit day: Day, step: Step) {
   front = day.line.first()?.ticket else 1
   match step {
     :arrive(people, diet) => day.arrive(people, Diet.all.filter(each => each == diet), 0)
-    :decline(food) => day.decline(front, food, 0)
-    :hand_back(food) => day.take_only(front, food, 1, 2, 0)
+    :decline(food) => day.decline(front, food)
+    :hand_back(food) => day.take_only(front, food, 1, 2)
     :recount(food, left) => day.recount_food(:protein, food, left, 0)
     :call(ticket) => day.call(ticket)
     :expect_more(households) => day.set_outlook(
@@ -119,8 +120,7 @@ test "each bag is safe, is what leaves the stock, and leaves the line its share"
   first: [(Few, Diet?); 3],
   steps: List<Step>,
 ) {
-  var day = protein_day(stock)
-  for (people, diet) in first { take_step(edit day, :arrive(people, diet)) }
+  var day = protein_day(stock, first)
   for step in steps {
     check_front_bag(day)
     take_step(edit day, step) catch :not_in_line | :no_such_food {}
@@ -129,7 +129,7 @@ test "each bag is safe, is what leaves the stock, and leaves the line its share"
 
 test "a very long line is served down to the last item" {
   set_time_limit(60s)
-  var day = protein_day([25, 25, 25, 25])
+  var day = protein_day([25, 25, 25, 25], [])
   for ticket in 1..=300 { day.arrive(ticket % 99 + 1, [Diet.all[ticket % 8]], 0) }
   for ticket in 1..=300 { day.serve(ticket, 0) }
   expect day.shelf(:protein).left() == 0
@@ -217,7 +217,7 @@ fn check_reason(day: Day, part: Part) {
 // Taps minus or plus, which changes nothing else in a bag that isn't short.
 fn tap_count(edit day: Day, edit notes: Notes, item: Item, change: Int) {
   (before, id, count) = (front_bag(day)[0], item.food.id, item.count + change)
-  day.take_only(1, id, count, item.offered, 0)
+  day.take_only(1, id, count, item.offered)
   handed_back = max(0, (notes.get(id)?.handed_back else 0) - change)
   notes[id] = Note { kept: count, handed_back }
   if count >= item.offered { notes.retain((each, _) => each != id) }
@@ -239,19 +239,16 @@ fn set_aside_for_others(day: Day) -> List<Int> {
 
 fn tap_decline(edit day: Day, edit notes: Notes, item: Item) {
   (before, set_aside) = (front_bag(day)[0], set_aside_for_others(day))
-  rate = day.shelf(:protein).rate
-  day.decline(1, item.food.id, 0)
+  day.decline(1, item.food.id)
   after = front_bag(day)[0]
 
   // After a minus, a substitute never comes out of what was set aside.
-  if not notes.is_empty() and day.shelf(:protein).rate == rate {
-    expect set_aside_for_others(day) == set_aside
-  }
+  if not notes.is_empty() { expect set_aside_for_others(day) == set_aside }
 
   // Offer again gives back the very same bag.
   var undone = copy day
-  undone.reconsider(1, item.food.id, 0)
-  if undone.shelf(:protein).rate == rate and item.count > 0 {
+  undone.reconsider(1, item.food.id)
+  if item.count > 0 {
     for id in 1..=4 {
       expect count_of(front_bag(undone)[0], id) == count_of(before, id)
     }
@@ -292,9 +289,7 @@ fn tap(edit day: Day, edit notes: Notes, step: Tap) {
     :decline(row) => if at_row(part.items, row) is some(item) {
       tap_decline(edit day, edit notes, item)
     }
-    :offer_again(row) => if at_row(part.declined, row) is some(food) {
-      day.reconsider(1, food.id, 0)
-    }
+    :offer_again(row) => if at_row(part.declined, row) is some(food) { day.reconsider(1, food.id) }
     :edit_household(people, diet) =>
       day.correct(1, people, Diet.all.filter(each => each == diet), 0)
     :recount(food, left) => take_step(edit day, :recount(food + 1, left))
@@ -305,8 +300,7 @@ fn tap(edit day: Day, edit notes: Notes, step: Tap) {
 
 // The bag of the first household in line, after these taps.
 fn bag_after(stock: [Stocked], line: [(Few, Diet?)], taps: [Tap]) -> List<Int> {
-  var day = protein_day(stock), notes = Notes()
-  for (people, diet) in line { take_step(edit day, :arrive(people, diet)) }
+  var day = protein_day(stock, line), notes = Notes()
   for step in taps { tap(edit day, edit notes, step) }
   List<Int>.filled_by(stock.size, at => count_of(front_bag(day)[0], at + 1))
 }
@@ -340,8 +334,7 @@ test "a bag keeps the rest of its food when what it handed back goes to a new ar
 }
 
 fn check_taps(stock: [Stocked], line: [(Few, Diet?)], taps: [Tap]) {
-  var day = protein_day(stock), notes = Notes(), gone_through = 0
-  for (people, diet) in line { take_step(edit day, :arrive(people, diet)) }
+  var day = protein_day(stock, line), notes = Notes(), gone_through = 0
   for step in taps {
     (before, household) = (front_bag(day)[0], copy day.line[0])
     tap(edit day, edit notes, step)
@@ -398,8 +391,7 @@ test "whatever else is tapped, a declined food counts as many as its row had off
   first: [(Few, Diet?); 3],
   taps: List<Tap>,
 ) {
-  var day = protein_day(stock), notes = Notes(), declined = Map<Int, Count>()
-  for (people, diet) in first { take_step(edit day, :arrive(people, diet)) }
+  var day = protein_day(stock, first), notes = Notes(), declined = Map<Int, Count>()
   for step in taps {
     if step is :decline(row) and at_row(front_bag(day)[0].items, row) is some(item) {
       declined[item.food.id] = item.offered

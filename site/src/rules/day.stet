@@ -225,14 +225,14 @@ pub fn Day.arrive(edit self, people: People, diets: [Diet], now: Minute) {
     identical(@line, old @line + [Household { ticket: @last_ticket, people, diets, arrived: now }])
   }
 
-  claim if succeeds { @is_reviewed(old self, now, no_news) }
+  claim if succeeds and old @line.size == 0 { @is_reviewed(old self, now, no_news) }
   claim if old @line.size > 0 { identical(@shelves, old @shelves) }
 
   if @phase != :open { fail Refusal.not_open }
 
   @last_ticket += 1
   @line.push(Household { ticket: @last_ticket, people, diets, arrived: now })
-  @review(now)
+  if @line.size == 1 { @review(now) }
 }
 
 // Corrects a waiting household's size or restrictions.
@@ -259,7 +259,7 @@ pub fn Day.correct(edit self, ticket: Ticket, people: People, diets: [Diet], now
 }
 
 // Records that a household wants a substitute for a food.
-pub fn Day.decline(edit self, ticket: Ticket, food_id: Int, now: Minute) {
+pub fn Day.decline(edit self, ticket: Ticket, food_id: Int) {
   claim succeeds == old @is_waiting(ticket)
   claim if fails { identical(self, old self) }
   claim @line.size == old @line.size and every place, before in old @line {
@@ -282,13 +282,10 @@ pub fn Day.decline(edit self, ticket: Ticket, food_id: Int, now: Minute) {
     }
   }
 
-  claim if succeeds { @is_reviewed(old self, now, no_news) }
-
   place = @place_of(ticket)
   var household = @with_bag_noted(place)
   household.decline(food_id, @on_offer(place, food_id))
   @line[place] = household
-  @review(now)
 }
 
 // How many of a food this household's bag shows, counting any that it has handed back.
@@ -305,14 +302,7 @@ fn Day.on_offer(self, place: Size, food_id: Int) -> Count {
 }
 
 // Records that a household keeps `count` of a food, out of the `offered` that its bag shows.
-pub fn Day.take_only(
-  edit self,
-  ticket: Ticket,
-  food_id: Int,
-  count: Count,
-  offered: Count,
-  now: Minute,
-) {
+pub fn Day.take_only(edit self, ticket: Ticket, food_id: Int, count: Count, offered: Count) {
   claim succeeds == old @is_waiting(ticket)
   claim if fails { identical(self, old self) }
   claim @line.size == old @line.size and every place, before in old @line {
@@ -332,14 +322,11 @@ pub fn Day.take_only(
     }
   }
 
-  claim if succeeds { @is_reviewed(old self, now, no_news) }
-
   place = @place_of(ticket)
   var household = @with_bag_noted(place, minus: food_id)
   household.take_only(food_id, count, offered)
   prove every shelf in @shelves { @has_noted(shelf, place, household, food_id, food_id) }
   @line[place] = household
-  @review(now)
 }
 
 // If minus has been tapped in this group, whether earlier or now on `minus`, then `after` has the
@@ -397,7 +384,7 @@ fn Day.with_bag_noted(self, place: Size, minus: Int? = none) -> Household {
 }
 
 // Takes back a decline. The bag isn't noted first, so that the substitute gives way.
-pub fn Day.reconsider(edit self, ticket: Ticket, food_id: Int, now: Minute) {
+pub fn Day.reconsider(edit self, ticket: Ticket, food_id: Int) {
   claim succeeds == old @is_waiting(ticket)
   claim if fails { identical(self, old self) }
   claim @line.size == old @line.size and every place, before in old @line {
@@ -411,11 +398,8 @@ pub fn Day.reconsider(edit self, ticket: Ticket, food_id: Int, now: Minute) {
     }
   }
 
-  claim if succeeds { @is_reviewed(old self, now, no_news) }
-
   place = @place_of(ticket)
   @line[place].reconsider(food_id)
-  @review(now)
 }
 
 // Brings a household to the table out of turn. The others stay in the order of their tickets.
@@ -625,8 +609,8 @@ spec fn Day.differs_only_in_portions(self, before: Day) -> Bool {
     }
 }
 
-// Reconsiders each rate. Only a volunteer's step calls this, and never the clock, so a bag doesn't
-// change by itself while it's being packed.
+// Reconsiders each rate. The clock never calls this, and nor does a tap on the bag or an arrival
+// behind it, so a portion doesn't change while it's being packed.
 fn Day.review(edit self, now: Minute, news_for: [Group] = []) {
   claim @differs_only_in_portions(old self)
   claim @is_reviewed(old self, now, news_for)

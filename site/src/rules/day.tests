@@ -19,26 +19,28 @@ test "a short truck is stretched to the end of the line" {
   expect day.changes.is_empty()
 }
 
-test "a line that grows brings the rate down, and the change is recorded" {
+test "a line that grows brings the rate down at the next Served, and the change is recorded" {
   var day = bean_day(9, [6, 6, 6])
   day.serve(1, 1)
   day.arrive(6, [], 2)
   for ticket in 2..=4 { day.serve(ticket, 3) }
   expect beans_given(day) == [3, 2, 2, 2]
-  expect day.changes == [RateChange { group: :protein, from: :per_two, to: :per_three, served: 1 }]
+  expect day.changes == [RateChange { group: :protein, from: :per_two, to: :per_three, served: 2 }]
 }
 
 test "a change that's reversed before anyone is served leaves no record" {
   var day = bean_day(9, [6, 6, 6])
   day.serve(1, 1)
-  day.arrive(6, [], 2)
+  for _ in 0..2 { day.arrive(6, [], 2) }
+  day.leave(5, 2)
+  expect day.shelf(:protein).rate == :per_three and day.changes.size == 1
   day.leave(4, 2)
   expect day.shelf(:protein).rate == :per_two and day.changes.is_empty()
 }
 
 test "what one household declines goes to those behind it" {
   var day = bean_day(6, [6, 6, 6])
-  day.decline(1, 1, 0)
+  day.decline(1, 1)
   for ticket in 1..=3 { day.serve(ticket, 1) }
   expect beans_given(day) == [0, 3, 3]
 }
@@ -83,7 +85,7 @@ fn declined_counts(day: Day) -> List<Count> { day.shelf(:protein).foods.map(food
 test "what's handed back counts as declined, though the stock changes before the bag goes" {
   var day = bean_day(20, [2])
   day.add_food(:protein, label("Lentils"), 0, 0)
-  day.take_only(1, 1, 2, 3, 0)
+  day.take_only(1, 1, 2, 3)
   day.recount_food(:protein, 2, 20, 0)
   day.serve(1, 0)
   expect beans_given(day) == [2] and declined_counts(day) == [1, 0]
@@ -91,16 +93,16 @@ test "what's handed back counts as declined, though the stock changes before the
 
 test "a food that's handed back and then declined is counted once" {
   var day = bean_day(20, [2])
-  day.take_only(1, 1, 2, 3, 0)
-  day.decline(1, 1, 0)
+  day.take_only(1, 1, 2, 3)
+  day.decline(1, 1)
   day.serve(1, 0)
   expect declined_counts(day) == [3]
 }
 
 test "a decline isn't counted if it's taken back, or if the household leaves" {
   var day = bean_day(20, [2, 2])
-  for ticket in 1..=2 { day.decline(ticket, 1, 0) }
-  day.reconsider(1, 1, 0)
+  for ticket in 1..=2 { day.decline(ticket, 1) }
+  day.reconsider(1, 1)
   day.serve(1, 0)
   day.leave(2, 0)
   expect declined_counts(day) == [0]

@@ -71,7 +71,7 @@ pub fn pass_minute(edit day: Day, now: Minute, seed: u64 = usual_seed) {
   foods = day.shelves.flat_map(shelf => shelf.foods.map(food => food.id))
   if dice.below(3) == 0 and not foods.is_empty() {
     unwanted = foods[dice.below(foods.size)]
-    day.decline(ticket, unwanted, now)
+    day.decline(ticket, unwanted)
   }
 
   day.serve(ticket, now)

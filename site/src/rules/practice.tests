@@ -41,10 +41,10 @@ test "every item that came on the truck is given out or left" {
 // last quarter takes on average, and `worst` is the least that its first or last quarter ever does.
 // `changes` is the day's portion changes on average, over all five groups.
 table Shape       | households: Int | end: Int | worst: Int | changes: Int {
-  all_at_opening  | 67              | 110      | 70         | 9
+  all_at_opening  | 67              | 110      | 70         | 14
   tapering_off    | 67              | 90       | 80         | 21
-  three_busloads  | 67              | 120      | 60         | 34
-  late_rush       | 67              | 65       | 55         | 39
+  three_busloads  | 67              | 120      | 60         | 37
+  late_rush       | 67              | 65       | 52         | 37
   large_ones_last | 52              | 100      | 75         | 21
   twice_the_guess | 112             | 60       | 50         | 28
   half_the_guess  | 22              | 170      | 110        | 7

@@ -103,6 +103,7 @@ test "a portion that's being held steady says why, until it goes back up" {
   expect tab.texts(css(".figures")) == ["104 left · 98 needed"]
   expect tab.is_visible("The portion will go back up once there's some to spare.")
   for _ in 0..12 { arrive(tab, 1) }
+  serve(tab)
   expect tab.texts(css(".state")) == ["On track"] and tab.count(css(".steady")) == 0
 }
 
