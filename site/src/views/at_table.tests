@@ -365,3 +365,19 @@ test "a rush is warned of at once, and lowers the portion only for the next hous
   expect in_stock(tab, "Bread") == "117"
   expect packed(tab) == ["2 × Bread"] and portions(tab) == ["1 per 3 people"]
 }
+
+fn recount(tab: BrowserTab, name: Str, left: Int) {
+  tab.click("Stock")
+  set_field(tab, "{name} in stock", left)
+  tab.click("Counter")
+}
+
+test "a tap on the fruit doesn't cost a household any of the grains that it kept" {
+  tab = open_with([("Bread", 140), ("Rice", 3), ("Apples", 100)])
+  arrive(tab, 6, diets: ["No gluten"])
+  tab.click("One fewer Rice")
+  recount(tab, "Rice", 1)
+  tab.click(each("One fewer Apples", "Decline Apples"))
+  recount(tab, "Rice", 3)
+  expect packed(tab)[0] == "2 × Rice"
+}
