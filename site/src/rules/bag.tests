@@ -406,3 +406,30 @@ test "whatever else is tapped, a declined food counts as many as its row had off
     if household.declined.has(food.id) { expect declined.get(food.id) == food.declined }
   }
 }
+
+test "whatever is tapped in one group, the bag's other groups stay just as they were" (
+  stock: [Scarce; 3],
+  people: Few,
+  taps: List<Tap>,
+) {
+  var day = protein_day([25, stock[0], stock[1], stock[2]], [(people, :vegetarian)])
+  var notes = Notes()
+  day.add_food(:fruit, common_foods(:fruit)[0], 50, 0)
+  apples = day.shelf(:fruit).foods[0].id
+  for turn, step in taps {
+    fruit = front_bag(day)[1]
+    tap(edit day, edit notes, step)
+    if step is :minus(_) | :plus(_) | :decline(_) | :offer_again(_) {
+      expect front_bag(day)[1] == fruit
+    }
+
+    protein = front_bag(day)[0]
+    match turn % 3 {
+      0 => day.take_only(1, apples, 0, 1)
+      1 => day.decline(1, apples)
+      else => day.reconsider(1, apples)
+    }
+
+    expect front_bag(day)[0] == protein
+  }
+}

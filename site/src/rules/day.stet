@@ -244,7 +244,9 @@ pub fn Day.correct(edit self, ticket: Ticket, people: People, diets: [Diet], now
       if home.ticket == ticket {
         @line[at].is_same_as(Household { ..home, people, diets })
           and @line[at].declined == home.declined
-          and every shelf in old @shelves { (old self).has_noted(shelf, at, @line[at], none, none) }
+          and every shelf in old @shelves {
+            (old self).has_noted(shelf, at, @line[at], home.has_adjusted(shelf.foods), none)
+          }
       } else {
         identical(@line[at], home)
       }
@@ -273,7 +275,7 @@ pub fn Day.decline(edit self, ticket: Ticket, food_id: Int) {
             shelf,
             place,
             after,
-            none,
+            shelf.has_food(food_id) and before.has_adjusted(shelf.foods),
             if after.limits.has(food_id) { none } else { some(food_id) },
           )
         }
@@ -315,7 +317,7 @@ pub fn Day.take_only(edit self, ticket: Ticket, food_id: Int, count: Count, offe
           not after.limits.has(food_id)
         })
         and every shelf in old @shelves {
-          (old self).has_noted(shelf, place, after, food_id, food_id)
+          (old self).has_noted(shelf, place, after, shelf.has_food(food_id), food_id)
         }
     } else {
       identical(after, before)
@@ -325,24 +327,27 @@ pub fn Day.take_only(edit self, ticket: Ticket, food_id: Int, count: Count, offe
   place = @place_of(ticket)
   var household = @with_bag_noted(place, minus: food_id)
   household.take_only(food_id, count, offered)
-  prove every shelf in @shelves { @has_noted(shelf, place, household, food_id, food_id) }
+  prove every shelf in @shelves {
+    @has_noted(shelf, place, household, shelf.has_food(food_id), food_id)
+  }
+
   @line[place] = household
 }
 
-// If minus has been tapped in this group, whether earlier or now on `minus`, then `after` has the
-// bag that was showing on record. Otherwise its record is as it was.
+// If a note of this group `is_due`, then `after` has the bag that was showing on record. Otherwise
+// its record is as it was.
 spec fn Day.has_noted(
   self,
   shelf: Shelf,
   place: Size,
   after: Household,
-  minus: Int?,
+  is_due: Bool,
   tapped: Int?,
 ) -> Bool {
   require place < @line.size
 
   before = @line[place]
-  if before.has_adjusted(shelf.foods) or shelf.foods.any(food => food.id == minus) {
+  if is_due {
     if shelf.plan(before, @line.without(place)) returns plan {
       plan.is_noted(shelf.group, before, after, tapped)
     }
@@ -361,7 +366,15 @@ spec fn has_same_notes(shelf: Shelf, before: Household, after: Household) -> Boo
 fn Day.with_bag_noted(self, place: Size, minus: Int? = none) -> Household {
   require place < @line.size
   claim result.is_same_as(@line[place]) and result.declined == @line[place].declined
-  claim every shelf in @shelves { @has_noted(shelf, place, result, minus, none) }
+  claim every shelf in @shelves {
+    @has_noted(
+      shelf,
+      place,
+      result,
+      @line[place].has_adjusted(shelf.foods) or shelf.foods.any(food => food.id == minus),
+      none,
+    )
+  }
 
   others = @others(place)
   var household = @line[place]
@@ -369,7 +382,13 @@ fn Day.with_bag_noted(self, place: Size, minus: Int? = none) -> Household {
     invariant household.is_same_as(@line[place]) and household.declined == @line[place].declined
     invariant every at, each in @shelves {
       if at < done {
-        @has_noted(each, place, household, minus, none)
+        @has_noted(
+          each,
+          place,
+          household,
+          @line[place].has_adjusted(each.foods) or each.foods.any(food => food.id == minus),
+          none,
+        )
       } else {
         has_same_notes(each, @line[place], household)
       }

@@ -20,6 +20,8 @@ pub fn Shelf.left(self) -> Int { @foods.sum(food => food.left) }
 
 pub fn Shelf.given(self) -> Int { @foods.sum(food => food.given) }
 
+pub fn Shelf.has_food(self, id: Int) -> Bool { @foods.any(food => food.id == id) }
+
 // The next group's turns begin where this one's end, so that it isn't the same households that go
 // without both.
 pub fn Shelf.next_turn(self) -> Turn {
