@@ -52,7 +52,8 @@ To see it all in a minute, press **Try a practice day**. `?` opens the help and 
 ## While a bag is being packed
 
 - **The portion holds still.** While a household is at the table, no arrival, minus, plus, Decline or
-  Offer again changes any portion, or whose turn it is. Nor does the clock.
+  Offer again changes any portion, or whose turn it is. Nor does the clock. A tap on the bag changes
+  only that food's group.
 - Portions are reconsidered at an arrival to an empty line, **Served,** **Left the line,** **Edit,**
   **Nobody else is coming,** and a change to the stock, the guess or a basic share. **Will it last?**
   compares needs with stock at every arrival.
@@ -107,8 +108,9 @@ view draws, or what a button sends.
 
 - **Each tap is recorded, for that household alone.** Minus and plus record the count that they're
   sent, and the household is given no more of that food. From a group's first minus, each minus,
-  plus, Decline and Edit also records the bag as it stood: what was offered of each food, and what
-  was kept. Decline and Offer again add or remove just that one decline.
+  plus and Decline in it, and each Edit, also records that part of the bag as it stood: what was
+  offered of each food, and what was kept. A tap leaves the other groups' records alone. Decline and
+  Offer again add or remove just that one decline.
 - **A household keeps its ticket, and only Edit changes its size or restrictions.** No two in line
   have the same ticket.
 - **The books balance, and the totals agree with them.** For each group, the households received

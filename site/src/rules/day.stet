@@ -256,7 +256,8 @@ pub fn Day.correct(edit self, ticket: Ticket, people: People, diets: [Diet], now
   claim if succeeds { @is_reviewed(old self, now, no_news) }
 
   place = @place_of(ticket)
-  @line[place] = Household { ..@with_bag_noted(place), people, diets }
+  noted = @with_bag_noted(place, shelf => @line[place].has_adjusted(shelf.foods))
+  @line[place] = Household { ..noted, people, diets }
   @review(now)
 }
 
@@ -285,7 +286,10 @@ pub fn Day.decline(edit self, ticket: Ticket, food_id: Int) {
   }
 
   place = @place_of(ticket)
-  var household = @with_bag_noted(place)
+  var household = @with_bag_noted(
+    place,
+    shelf => shelf.has_food(food_id) and @line[place].has_adjusted(shelf.foods),
+  )
   household.decline(food_id, @on_offer(place, food_id))
   @line[place] = household
 }
@@ -325,7 +329,7 @@ pub fn Day.take_only(edit self, ticket: Ticket, food_id: Int, count: Count, offe
   }
 
   place = @place_of(ticket)
-  var household = @with_bag_noted(place, minus: food_id)
+  var household = @with_bag_noted(place, shelf => shelf.has_food(food_id))
   household.take_only(food_id, count, offered)
   prove every shelf in @shelves {
     @has_noted(shelf, place, household, shelf.has_food(food_id), food_id)
@@ -361,40 +365,21 @@ spec fn has_same_notes(shelf: Shelf, before: Household, after: Household) -> Boo
     and every food in shelf.foods { after.has_same_note(before, food.id) }
 }
 
-// The household at this place, with a note of each part of its bag in which minus has been tapped,
-// whether earlier or just now.
-fn Day.with_bag_noted(self, place: Size, minus: Int? = none) -> Household {
+// The household at this place, with a note of each part of its bag for which one `is_due`.
+fn Day.with_bag_noted(self, place: Size, is_due: pure fn(Shelf) -> Bool) -> Household {
   require place < @line.size
   claim result.is_same_as(@line[place]) and result.declined == @line[place].declined
-  claim every shelf in @shelves {
-    @has_noted(
-      shelf,
-      place,
-      result,
-      @line[place].has_adjusted(shelf.foods) or shelf.foods.any(food => food.id == minus),
-      none,
-    )
-  }
+  claim every shelf in @shelves { @has_noted(shelf, place, result, is_due(shelf), none) }
 
   others = @others(place)
   var household = @line[place]
   for done, shelf in @shelves {
     invariant household.is_same_as(@line[place]) and household.declined == @line[place].declined
     invariant every at, each in @shelves {
-      if at < done {
-        @has_noted(
-          each,
-          place,
-          household,
-          @line[place].has_adjusted(each.foods) or each.foods.any(food => food.id == minus),
-          none,
-        )
-      } else {
-        has_same_notes(each, @line[place], household)
-      }
+      @has_noted(each, place, household, at < done and is_due(each), none)
     }
 
-    if @line[place].has_adjusted(shelf.foods) or shelf.foods.any(food => food.id == minus) {
+    if is_due(shelf) {
       shelf.plan(@line[place], others).note_bag(edit household, shelf.group)
     }
   }
