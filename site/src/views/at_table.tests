@@ -381,3 +381,37 @@ test "a tap on the fruit doesn't cost a household any of the grains that it kept
   recount(tab, "Rice", 3)
   expect packed(tab)[0] == "2 × Rice"
 }
+
+// The first household declines its bread, and the one behind it can eat only the rice.
+fn decline_before_no_gluten() -> BrowserTab {
+  tab = open_with([("Bread", 120), ("Rice", 2)])
+  arrive(tab, 4)
+  arrive(tab, 4, diets: ["No gluten"])
+  tab.click("Decline Bread")
+  tab
+}
+
+test "a decline takes nothing that's set aside for the household behind" {
+  tab = decline_before_no_gluten()
+  expect tab.is_visible("Served #1 · 0 items")
+  expect tab.texts(css(".shortfall")) == ["What's left is set aside for others in line."]
+  serve(tab)
+  expect packed(tab) == ["2 × Rice"]
+}
+
+test "nor does it if the household behind is called up first" {
+  tab = decline_before_no_gluten()
+  call_up(tab, 2)
+  expect packed(tab) == ["2 × Rice"]
+}
+
+test "a substitute gives way to a household that arrives after the decline" {
+  tab = open_with([("Bread", 120), ("Rice", 3)])
+  arrive(tab, 4)
+  tab.click("Decline Bread")
+  expect packed(tab) == ["2 × Rice"]
+  arrive(tab, 4, diets: ["No gluten"])
+  expect packed(tab) == ["1 × Rice"]
+  serve(tab)
+  expect packed(tab) == ["2 × Rice"]
+}
