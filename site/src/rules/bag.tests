@@ -242,8 +242,8 @@ fn tap_decline(edit day: Day, edit notes: Notes, item: Item) {
   day.decline(1, item.food.id)
   after = front_bag(day)[0]
 
-  // After a minus, a substitute never comes out of what was set aside.
-  if not notes.is_empty() { expect set_aside_for_others(day) == set_aside }
+  // A substitute never comes out of what was set aside.
+  expect set_aside_for_others(day) == set_aside
 
   // Offer again gives back the very same bag.
   var undone = copy day
@@ -431,5 +431,45 @@ test "whatever is tapped in one group, the bag's other groups stay just as they 
     }
 
     expect front_bag(day)[0] == protein
+  }
+}
+
+// What can happen before anyone is served.
+type Shuffle = arrive(people: Few, diet: Diet?) | decline(food: Row) | call(ticket: Row)
+
+test "a household that declines nothing has no less because others have declined something" (
+  chicken: Stocked,
+  stock: [Scarce; 3],
+  first: [(Few, Diet?); 3],
+  shuffles: List<Shuffle>,
+) {
+  var day = protein_day([chicken, stock[0], stock[1], stock[2]], first)
+  var undeclined = copy day
+  for shuffle in shuffles {
+    step: Step = match shuffle {
+      :arrive(people, diet) => :arrive(people, diet)
+      :decline(food) => :decline(food + 1)
+      :call(ticket) => :call(ticket % 3 + 1)
+    }
+
+    take_step(edit day, step)
+    if step is not :decline(_) { take_step(edit undeclined, step) }
+
+    (household, part) = (day.line[0], front_bag(day)[0])
+    if household.declined.is_empty() {
+      expect size_of(part) >= min(size_of(front_bag(undeclined)[0]), (household.people + 1) / 2)
+    }
+
+    // Once the bag has gone, there's still all that the others would have had set aside.
+    var rest = copy day.shelf(:protein).foods, owed = List<Household>()
+    for edit food in rest { food.left -= count_of(part, food.id) }
+    for place, count in set_aside_for_others(undeclined) {
+      other = day.line[place + 1]
+      if count > 0 and other.declined.is_empty() {
+        owed.push(Household { ..other, people: 2 * count })
+      }
+    }
+
+    expect can_cover(rest, owed)
   }
 }

@@ -124,6 +124,17 @@ pub fn Shelf.plan(self, household: Household, others: [Household]) -> Plan {
   Plan { reserve, allowed, handed_back, missing }
 }
 
+// Whatever the household at the table has turned down, and whenever the others came, each of them
+// has just as much set aside as if it had turned nothing down.
+pub proof fn no_tap_costs_the_line(shelf: Shelf, household: Household, others: [Household]) {
+  claim if shelf.plan(household, others) returns plan
+      and shelf.plan(household.on_arrival(), others) returns untapped {
+    every place in 1..=others.size {
+      plan.reserve.held[place].sum() == untapped.reserve.held[place].sum()
+    }
+  }
+}
+
 pub spec fn Shelf.leaves_short(self, reserve: Reserve, others: [Household]) -> Bool {
   reserve.held.size == others.size + 1
     and any place, other in others { reserve.held[place + 1].sum() < @owed(other) }
