@@ -28,10 +28,6 @@ To see it all in a minute, press **Try a practice day**. `?` opens the help and 
   to 2 Bread and the other 2 are left over. Allowing for it might mean more changes of portion.
 - **Should Decline make up a food that was all handed back?** It does. With none kept, the tap can
   only be asking for a substitute, and a household that declines a food must get one.
-- **Should a decline with no minus before it leave the set-aside as it was?** It doesn't. If the
-  household and another in line then both depend on one scarce food, they share it an item at a
-  time. With 120 Bread and 2 Rice, a household of 4 that declines bread gets 1 Rice, and so does a
-  household of 4 behind it with No gluten, which had 2 set aside.
 - **Should the forecast allow for busloads and a late rush?** It doesn't. It expects the pace so far
   to go on, so on such days a group's portion changes six to eight times, and after a late rush the
   end of the line takes about 70% of the basic share, though the front had extras. Holding extras
@@ -63,14 +59,15 @@ To see it all in a minute, press **Try a practice day**. `?` opens the help and 
 - What's declined is made up, item for item, from the group's other foods that the household can eat,
   hasn't declined and hasn't handed any back of. That goes as far as the stock allows, after what's
   set aside for others in line. If an item can't be made up, the bag says why.
+- **No substitute takes what would be set aside for another household had nothing been declined.**
+  That holds for one that arrives after the decline, and for one that's called up out of turn.
 - What's handed back with minus isn't made up, and the household is given no more of that food than
   it kept. If it then declines that food, only what it kept is made up.
 - If another household is called up meanwhile, nothing is set aside for what was handed back. Extras
   count as handed back first.
 - **Offer again** takes back a decline. Plus puts back what was handed back, and leaves a substitute
   in the bag, unless the line can spare only one of the two.
-- From the first minus in a group, that part of the bag keeps its foods as far as it can, and no
-  decline changes how much is set aside for others.
+- From the first minus in a group, that part of the bag keeps its foods as far as it can.
 - **Declined,** under Totals, counts each item that was handed back. For a declined food, even a
   substitute, it counts all that was on offer at the tap. It's counted at **Served,** and not for a
   household that leaves.
@@ -89,6 +86,8 @@ view draws, or what a button sends.
   are planned against everyone else in line.
 - **Declined food stays in stock.** A declined food is never in the bag, and only Served and the
   steps under Stock change the stock.
+- **Nothing that the household at the table declines or hands back changes how much is set aside
+  for any other,** whenever that one came.
 - **Nothing in a bag breaks a restriction,** whether it's a substitute or not. That goes by the
   ingredients marked for each food, so someone still has to read the packets.
 - **A bag is as full as it can be.** Counting what was handed back, it has the whole portion, or as
@@ -143,6 +142,8 @@ These are only tested.
 - That a declined item is made up item for item, that one that was handed back isn't, and that a bag
   keeps its other foods after a minus. Drawn runs of minus, plus, Decline and Offer again are held
   to a plain count, while households arrive and the stock changes.
+- That a household that declines nothing has no less because of the declines of others in line.
+- That a tap changes nothing that the bag shows of another group.
 - That when several groups go by turns, the households miss them evenly.
 - That the page draws the bag and the totals that were worked out, that each button sends what it
   should, and what's in the download.

@@ -94,6 +94,10 @@ pub fn Household.has_adjusted(self, foods: [Food]) -> Bool {
   foods.any(food => @limits.has(food.id) or @offers.has(food.id))
 }
 
+pub fn Household.has_declined(self, foods: [Food]) -> Bool {
+  foods.any(food => @declined.has(food.id))
+}
+
 // The household as it was before it turned anything down.
 pub fn Household.on_arrival(self) -> Household {
   Household {
@@ -106,10 +110,7 @@ pub fn Household.on_arrival(self) -> Household {
   }
 }
 
-// The household without its minuses, or the declines that came after one in their group.
-pub fn Household.before_minus(self) -> Household {
-  Household { ..self, declined: @declined.filter(id => not @offers.has(id)), limits: Map() }
-}
+pub fn Household.without_declines(self) -> Household { Household { ..self, declined: [] } }
 
 // It's what was kept that is declined. If none was, the tap can only mean that the household wants
 // a substitute for what it handed back after all.

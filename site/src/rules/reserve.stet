@@ -58,8 +58,7 @@ pub spec fn Reserve.within_reach(self, place: Size, household: Household, end: S
   @within_reach(place, household, end - 1) + if household.accepts(food) { taken } else { 0 }
 }
 
-// Sets aside as much of each household's share as the foods allow. It goes round the line an item
-// at a time, so if some have to go short, they all get a first item before any gets a second.
+// Sets aside as much of each household's share as the foods allow.
 pub fn set_aside(foods: [Food], line: [Household], shares: [Count]) -> Reserve {
   require shares.size == line.size
   claim identical(result.foods, foods) and identical(result.line, line)
@@ -72,14 +71,47 @@ pub fn set_aside(foods: [Food], line: [Household], shares: [Count]) -> Reserve {
     free: foods.map(food => food.left),
   }
 
+  reserve.fill(shares)
+  reserve
+}
+
+// Goes round the line an item at a time, so if some have to go short, they all get a first item
+// before any gets a second.
+fn Reserve.fill(edit self, shares: [Count]) {
+  require shares.size == @line.size
+  claim identical(@foods, old @foods) and identical(@line, old @line)
+  claim every place, row in old @held {
+    row.sum() <= @held[place].sum() <= max(row.sum(), shares[place])
+  }
+
   for round in 0..(shares.max() else 0) {
     for place, share in shares {
       // A household that went short in an earlier round would go short in this one too.
-      if round < share and reserve.held[place].sum() == round { _ = reserve.add_item(place) }
+      if round < share and @held[place].sum() == round { _ = @add_item(place) }
+    }
+  }
+}
+
+// Takes the same line again, now with its declines. Each household gives up what it has declined,
+// and its substitutes come from what's over, so they cost no other household an item.
+pub fn Reserve.heed_declines(edit self, line: [Household], shares: [Count]) {
+  require line.size == @line.size and shares.size == line.size
+  claim identical(@foods, old @foods) and identical(@line, line)
+  claim every place, row in old @held {
+    @held[place].sum() <= max(row.sum(), shares[place])
+      and (@held[place].sum() >= row.sum() or not identical(line[place], (old @line)[place]))
+  }
+
+  spare = @free.sum()
+  for place, household in line {
+    for food in 0..@foods.size {
+      count = @held[place][food]
+      @release(place, food, count - household.takes(@foods[food], count))
     }
   }
 
-  reserve
+  @line = line
+  if @free.sum() > spare { @fill(shares) }
 }
 
 // Chooses one household's items afresh, up to `count` of them. No other household loses an item,

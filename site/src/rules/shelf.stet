@@ -75,7 +75,7 @@ pub data Plan {
 // Divides the shelf between the household at the table and the others who are waiting.
 pub fn Shelf.plan(self, household: Household, others: [Household]) -> Plan {
   claim identical(result.reserve.foods, @foods)
-  claim identical(result.reserve.line, [household.before_minus()] + others)
+  claim identical(result.reserve.line, [household.on_arrival()] + others)
   claim result.reserve.held[0].sum() + result.handed_back.sum() <= @portion(household)
   claim heeds(household, @foods, result.reserve.held[0], result.handed_back)
 
@@ -100,17 +100,24 @@ pub fn Shelf.plan(self, household: Household, others: [Household]) -> Plan {
   claim offered <= result.allowed
   claim offered == result.allowed or result.reserve.can_spare_at_most(0, household, offered)
 
-  // Nothing that's tapped from the first minus on changes what's set aside for the others.
-  var line: List<Household> = [household.before_minus()]
-  line.extend(others)
-  shares: List<Count> = line.map(each => @basic_part(each, @portion(each)))
-  var reserve = set_aside(@foods, line, shares)
+  // Nothing that's tapped on the bag changes what's set aside for the others.
+  claim if @reserve_for(household.on_arrival(), others) returns untapped {
+    every place in 1..=others.size {
+      result.reserve.held[place].sum() == untapped.held[place].sum()
+    }
+  }
 
-  allowed = if @covers(reserve, others) { @portion(household) } else { shares[0] }
+  var reserve = @reserve_for(household.on_arrival(), others)
+  allowed = if @covers(reserve, others) {
+    @portion(household)
+  } else {
+    @share(household.on_arrival())
+  }
+
   reserve.pack(0, allowed)
   spec packed = reserve
   proof declining_gains_nothing(packed, 0, household, packed.held[0].sum())
-  if not household.has_adjusted(@foods) {
+  if not household.has_adjusted(@foods) and not household.has_declined(@foods) {
     return Plan { reserve, allowed, handed_back: List.filled(@foods.size, 0), missing: 0 }
   }
 
@@ -122,6 +129,23 @@ pub fn Shelf.plan(self, household: Household, others: [Household]) -> Plan {
   proof a_bound_carries_over(packed, reserve, 0, household, packed.held[0].sum(), due)
   missing = due - reserve.held[0].sum() - handed_back.sum()
   Plan { reserve, allowed, handed_back, missing }
+}
+
+// How much is set aside for a household, if there's enough.
+fn Shelf.share(self, household: Household) -> Count { @basic_part(household, @portion(household)) }
+
+// The food is first divided as though nothing had been declined, and substitutes come after that.
+fn Shelf.reserve_for(self, first: Household, others: [Household]) -> Reserve {
+  spec all = [first] + others
+  claim identical(result.foods, @foods) and identical(result.line, all)
+  claim every place, each in all { result.held[place].sum() <= @share(each) }
+
+  var line: List<Household> = [first]
+  line.extend(others)
+  shares: List<Count> = line.map(each => @share(each))
+  var reserve = set_aside(@foods, line.map(each => each.without_declines()), shares)
+  reserve.heed_declines(line, shares)
+  reserve
 }
 
 // Whatever the household at the table has turned down, and whenever the others came, each of them
