@@ -411,7 +411,33 @@ test "a substitute gives way to a household that arrives after the decline" {
   tab.click("Decline Bread")
   expect packed(tab) == ["2 × Rice"]
   arrive(tab, 4, diets: ["No gluten"])
-  expect packed(tab) == ["1 × Rice"]
+  expect packed(tab) == ["1 × Rice"] and tab.is_visible("Rice was 2, now 1")
   serve(tab)
   expect packed(tab) == ["2 × Rice"]
+}
+
+fn notice(tab: BrowserTab) -> List<Text> { tab.texts(css(".bag-changed :is(b, li)")) }
+
+// The first household's extras, which are its rice, go to one that arrives after all.
+fn late_arrival() -> BrowserTab {
+  tab = open_with([("Bread", 2), ("Rice", 2)])
+  arrive(tab, 4)
+  close_line(tab)
+  expect packed(tab) == ["2 × Bread", "2 × Rice"] and notice(tab).is_empty()
+  arrive(tab, 4, diets: ["No gluten"])
+  tab
+}
+
+test "when an arrival changes the bag, every tab says so until the next household's" {
+  tab = late_arrival()
+  second = open_tab("/")
+  for each in [tab, second] {
+    expect packed(each) == ["2 × Bread"]
+    expect notice(each) == ["This bag has changed", "Rice was 2, now 0"]
+  }
+
+  serve(tab)
+  for each in [tab, second] {
+    expect packed(each) == ["2 × Rice"] and notice(each).is_empty()
+  }
 }
