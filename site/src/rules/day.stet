@@ -4,8 +4,9 @@ import ./diet { Diet }
 import ./food { Count, Food, Group, Label, Stock }
 import ./forecast { Crowd, Outlook, households_to_come }
 import ./household { Household, Minute, People, Ticket }
+import ./packed { Packing, packed, records_changes }
 import ./rate { Basic, Rate }
-import ./shelf { Shelf, counted_declines, gave_bag, gave_only_accepted }
+import ./shelf { Shelf, counted_declines, gave_bag, gave_only_accepted, has_distinct_foods }
 import ./steady {
   fresh_rate, is_justified, keeps_up, next_rate, rate_after_news, steady_households,
 }
@@ -31,6 +32,8 @@ pub type Day {
   pub readonly changes: List<RateChange> = [],
   pub readonly last_ticket: Count = 0,
   last_food_id: Count = 0,
+  // The foods in the bag at the table that an arrival has changed, as they were before it did.
+  pub readonly bag_was: Packing = Map(),
 }
   claim @shelves.size == Group.all.size
   claim every at, shelf in @shelves { Int(shelf.group) == at }
@@ -111,18 +114,6 @@ pub Day is Json
 spec fn Day.records_only_real_changes(self, earlier: [RateChange]) -> Bool {
   every change in @changes {
     earlier.has(change) or @shelves[Int(change.group)].foods.any(food => food.given > 0)
-  }
-}
-
-spec fn has_distinct_foods(shelves: [Shelf]) -> Bool {
-  every group, shelf in shelves {
-    every other_group, other_shelf in shelves {
-      every at, food in shelf.foods {
-        every other_at, other in other_shelf.foods {
-          food.id != other.id or (group == other_group and at == other_at)
-        }
-      }
-    }
   }
 }
 
@@ -227,6 +218,14 @@ pub fn Day.arrive(edit self, people: People, diets: [Diet], now: Minute) {
 
   claim if succeeds and old @line.size == 0 { @is_reviewed(old self, now, no_news) }
   claim if old @line.size > 0 { identical(@shelves, old @shelves) }
+
+  // An arrival never changes the bag at the table without saying so.
+  claim if succeeds
+      and old @line.size > 0
+      and packed(old @shelves, old @line) returns before
+      and packed(@shelves, @line) returns after {
+    records_changes(old @bag_was, before, after, @bag_was)
+  }
 
   if @phase != :open { fail Refusal.not_open }
 

@@ -16,6 +16,18 @@ pub data Shelf {
   first_turn: Turn = 0,
 }
 
+pub spec fn has_distinct_foods(shelves: [Shelf]) -> Bool {
+  every group, shelf in shelves {
+    every other_group, other_shelf in shelves {
+      every at, food in shelf.foods {
+        every other_at, other in other_shelf.foods {
+          food.id != other.id or (group == other_group and at == other_at)
+        }
+      }
+    }
+  }
+}
+
 pub fn Shelf.left(self) -> Int { @foods.sum(food => food.left) }
 
 pub fn Shelf.given(self) -> Int { @foods.sum(food => food.given) }

@@ -1,0 +1,70 @@
+// What's in the bag at the table, food by food, so that it can be compared with an earlier one.
+import ./food { Count }
+import ./household { Household }
+import ./shelf { Shelf, has_distinct_foods }
+
+// The name is kept, since the food may be removed from the list while it's still in the bag.
+pub data Packed { name: Text, count: Count }
+
+// Foods are known here by their ids.
+pub type Packing = Map<Int, Packed>
+
+pub fn packed(shelves: [Shelf], line: [Household]) -> Packing {
+  require line.size > 0
+  claim if has_distinct_foods(shelves) {
+    every shelf in shelves { lists_bag(result, shelf, line) }
+  }
+
+  var packing = Packing()
+  for done, shelf in shelves {
+    invariant if has_distinct_foods(shelves) {
+      every at, each in shelves { at >= done or lists_bag(packing, each, line) }
+    }
+
+    if shelf.foods.is_empty() { continue }
+    bag = shelf.suggest(line[0], line[1..])
+    spec so_far = packing
+    for at, food in shelf.foods {
+      invariant every id: Int { shelf.has_food(id) or packing.get(id) == so_far.get(id) }
+      invariant if has_distinct_foods(shelves) {
+        every each, other in shelf.foods[..at] {
+          packing.get(other.id) == Packed { name: other.label.name, count: bag[each] }
+        }
+      }
+
+      packing[food.id] = Packed { name: food.label.name, count: bag[at] }
+    }
+  }
+
+  packing
+}
+
+spec fn lists_bag(packing: Packing, shelf: Shelf, line: [Household]) -> Bool {
+  require line.size > 0
+
+  if shelf.suggest(line[0], line[1..]) returns bag {
+    every at, food in shelf.foods {
+      packing.get(food.id) == Packed { name: food.label.name, count: bag[at] }
+    }
+  }
+}
+
+pub fn count_of(packing: Packing, food_id: Int) -> Count { packing.get(food_id)?.count else 0 }
+
+// As the bag goes from `before` to `after`, its record goes from `earlier` to `later`. That has
+// each food that has changed, now or earlier, as it was before the first change, unless its count
+// is back.
+pub spec fn records_changes(
+  earlier: Packing,
+  before: Packing,
+  after: Packing,
+  later: Packing,
+) -> Bool {
+  every id: Int {
+    if (earlier.get(id) else before.get(id)) is some(first) {
+      later.get(id) == if first.count == count_of(after, id) { none } else { some(first) }
+    } else {
+      not later.has(id)
+    }
+  }
+}
