@@ -53,6 +53,10 @@ To see it all in a minute, press **Try a practice day**. `?` opens the help and 
 - Portions are reconsidered at an arrival to an empty line, **Served,** **Left the line,** **Edit,**
   **Nobody else is coming,** and a change to the stock, the guess or a basic share. **Will it last?**
   compares needs with stock at every arrival.
+- **If an arrival changes the bag, it says "This bag has changed",** and gives each such food as "Rice
+  was 2, now 0". After several arrivals, "was" is the count before the first that changed that food.
+  Every tab shows this until the counts are back, the bag is tapped, or another household is at the
+  table. Edit and the steps under Stock aren't taps on the bag.
 
 ## Declining and handing back
 
@@ -121,6 +125,9 @@ view draws, or what a button sends.
   and basic shares. Every other count starts at zero.
 - **No tap on the bag changes a portion or whose turn it is,** and nor does an arrival while a
   household is at the table.
+- **An arrival never changes the bag without saying so.** Each food whose count it changes is listed,
+  with the count before the first such change, unless it's back to that. The list is emptied when
+  another household comes to the table.
 - **A portion isn't changed without cause** once the line has opened, unless its basic share is
   set. It's lowered only if it wouldn't last even with fewer arrivals than forecast. It's raised only
   to one that would last with the forecast's margin added, though after a change to the stock or the
@@ -144,6 +151,7 @@ These are only tested.
   to a plain count, while households arrive and the stock changes.
 - That a household that declines nothing has no less because of the declines of others in line.
 - That a tap changes nothing that the bag shows of another group.
+- That "This bag has changed" stays until the counts are back or the bag is tapped, and then goes.
 - That when several groups go by turns, the households miss them evenly.
 - That the page draws the bag and the totals that were worked out, that each button sends what it
   should, and what's in the download.

@@ -4,6 +4,7 @@ import ./day { Day }
 import ./diet { forbids }
 import ./food { Count, Food, Group, are_distinct }
 import ./household { Household, Minute }
+import ./packed { count_in_bag, packed }
 import ./rate { full_turns }
 import ./reserve { a_full_bag_leaves_none_free }
 import ./shelf { Plan, Shelf }
@@ -51,6 +52,30 @@ pub fn front_bag(day: Day) -> List<Part> {
   household = day.line.first() else return []
   others = day.others(0)
   day.stocked_shelves().map(shelf => part_for(shelf, household, others))
+}
+
+pub data Change { key food_id: Int, name: Text, was: Count, now: Count }
+
+// What arrivals have done to the bag at the front of the line.
+pub fn bag_changes(day: Day) -> List<Change> {
+  claim if packed(day.shelves, day.line) returns packing {
+    every id, was in day.bag_was {
+      now = count_in_bag(packing, id)
+      now == was.count or any change in result {
+        (change.food_id, change.was, change.now) == (id, was.count, now)
+      }
+    }
+  }
+
+  if day.bag_was.is_empty() { return [] }
+
+  packing = packed(day.shelves, day.line)
+  day.bag_was
+    .map((food_id, was) => {
+      name = packing.get(food_id)?.name else was.name
+      Change { food_id, name, was: was.count, now: count_in_bag(packing, food_id) }
+    })
+    .filter(change => change.now != change.was)
 }
 
 spec fn is_safe_for(household: Household, food: Food) -> Bool {

@@ -1,6 +1,7 @@
 // Random days, in which each bag that's shown is held to the brief's rules by plain counting.
 import ./catalog { common_foods }
 import ./diet { Diet }
+import ./food { Label }
 import ./forecast { Outlook }
 
 type Few = Int where 1 <= it <= 8
@@ -472,4 +473,50 @@ test "a household that declines nothing has no less because others have declined
 
     expect can_cover(rest, owed)
   }
+}
+
+fn counts_shown(day: Day) -> List<Count> {
+  parts = front_bag(day)
+  List<Count>.filled_by(4, at => parts.sum(part => count_of(part, at + 1)))
+}
+
+test "whatever happens, the bag tells of just the counts that arrivals changed and aren't back" (
+  stock: [Scarce; 4],
+  people: Few,
+  steps: List<Step>,
+) {
+  var day = protein_day(stock.map(left => Stocked(left)), [(people, none)])
+  var was = Map<Count, Count>()
+  for step in steps {
+    (front, before) = (day.line.first()?.ticket, counts_shown(day))
+    take_step(edit day, step) catch :not_in_line | :no_such_food {}
+    now = counts_shown(day)
+    if day.line.first()?.ticket != front or step is :decline(_) | :hand_back(_) {
+      was.clear()
+    } else if step is :arrive(_, _) {
+      for at, count in before { _ = was.get_or_insert(at, count) }
+    }
+
+    was.retain((at, count) => count != now[at])
+    expect bag_changes(day).map(change => (change.food_id, change.was, change.now)).sorted()
+      == was.map((at, count) => (Int(at) + 1, count, now[at])).sorted()
+  }
+}
+
+test "a change is told under the food's new name, and still told if the food is removed" {
+  var day = protein_day([0, 2, 0, 0], [(4, none)])
+  day.arrive(4, [], 0)
+  day.relabel_food(:protein, 2, Label { name: "Lentils", emoji: "" }, 0)
+  expect bag_changes(day) == [Change { food_id: 2, name: "Lentils", was: 2, now: 1 }]
+  day.remove_food(:protein, 2, 0)
+  expect bag_changes(day) == [Change { food_id: 2, name: "Black beans", was: 2, now: 0 }]
+}
+
+test "plus and Offer again are taps on the bag too, but a late tap on another's bag isn't" {
+  var day = protein_day([0, 2, 0, 0], [(4, none)])
+  day.arrive(4, [], 0)
+  day.decline(2, 1)
+  expect bag_changes(day).size == 1
+  if each(true, false) { day.take_only(1, 2, 1, 1) } else { day.reconsider(1, 1) }
+  expect bag_changes(day).is_empty()
 }

@@ -4,7 +4,7 @@ import ./diet { Diet }
 import ./food { Count, Food, Group, Label, Stock }
 import ./forecast { Crowd, Outlook, households_to_come }
 import ./household { Household, Minute, People, Ticket }
-import ./packed { Packing, packed, records_changes }
+import ./packed { Packing, packed, record_changes, records_changes }
 import ./rate { Basic, Rate }
 import ./shelf { Shelf, counted_declines, gave_bag, gave_only_accepted, has_distinct_foods }
 import ./steady {
@@ -92,6 +92,10 @@ pub type Day {
     relabel_food,
     remove_food,
   ] { identical(@shelves, old @shelves) }
+  // One household is never told of a change to another's bag.
+  claim every pub method {
+    if old @line.size > 0 and @line.first()?.ticket != (old @line)[0].ticket { @bag_was.is_empty() }
+  }
   // No change of portion is recorded before anyone has been served.
   claim every method {
     if @visits.is_empty() and old @changes.is_empty() { @changes.is_empty() }
@@ -229,9 +233,17 @@ pub fn Day.arrive(edit self, people: People, diets: [Diet], now: Minute) {
 
   if @phase != :open { fail Refusal.not_open }
 
+  before = packed(@shelves, @line)
   @last_ticket += 1
   @line.push(Household { ticket: @last_ticket, people, diets, arrived: now })
-  if @line.size == 1 { @review(now) }
+  if @line.size == 1 { return @review(now) }
+  record_changes(edit @bag_was, before, packed(@shelves, @line))
+}
+
+// A food whose count is back is no longer a change, even if a later recount moves it again.
+fn Day.forget_restored(edit self) {
+  if @bag_was.is_empty() { return }
+  record_changes(edit @bag_was, Packing(), packed(@shelves, @line))
 }
 
 // Corrects a waiting household's size or restrictions.
@@ -291,6 +303,7 @@ pub fn Day.decline(edit self, ticket: Ticket, food_id: Int) {
   )
   household.decline(food_id, @on_offer(place, food_id))
   @line[place] = household
+  if place == 0 { @bag_was.clear() }
 }
 
 // How many of a food this household's bag shows, counting any that it has handed back.
@@ -335,6 +348,7 @@ pub fn Day.take_only(edit self, ticket: Ticket, food_id: Int, count: Count, offe
   }
 
   @line[place] = household
+  if place == 0 { @bag_was.clear() }
 }
 
 // If a note of this group `is_due`, then `after` has the bag that was showing on record. Otherwise
@@ -403,6 +417,7 @@ pub fn Day.reconsider(edit self, ticket: Ticket, food_id: Int) {
 
   place = @place_of(ticket)
   @line[place].reconsider(food_id)
+  if place == 0 { @bag_was.clear() }
 }
 
 // Brings a household to the table out of turn. The others stay in the order of their tickets.
@@ -411,7 +426,7 @@ pub fn Day.call(edit self, ticket: Ticket) {
   claim is_permutation(@line, old @line)
   claim if succeeds { @line[0].ticket == ticket }
 
-  _ = @place_of(ticket)
+  if @place_of(ticket) > 0 { @bag_was.clear() }
   @line.sort_by(home => if home.ticket == ticket { 0 } else { home.ticket })
 }
 
@@ -428,6 +443,7 @@ pub fn Day.leave(edit self, ticket: Ticket, now: Minute) {
 
   place = @place_of(ticket)
   @gone.push(@line.remove(place))
+  if place == 0 { @bag_was.clear() }
   @review(now)
 }
 
@@ -489,6 +505,7 @@ pub fn Day.serve(edit self, ticket: Ticket, now: Minute) {
 
   @visits.push(Visit { household, items, basic_share })
   @line = others
+  if place == 0 { @bag_was.clear() }
   @review(now)
 }
 
@@ -579,6 +596,7 @@ pub fn Day.set_basic(edit self, group: Group, basic: Basic, now: Minute) {
 
   @shelves[Int(group)].basic = basic
   @set_rate(group, fresh_rate(@shelf(group), @crowd(now)))
+  @forget_restored()
 }
 
 const no_news: List<Group> = []
@@ -617,6 +635,7 @@ spec fn Day.differs_only_in_portions(self, before: Day) -> Bool {
 fn Day.review(edit self, now: Minute, news_for: [Group] = []) {
   claim @differs_only_in_portions(old self)
   claim @is_reviewed(old self, now, news_for)
+  claim if old @bag_was.is_empty() { @bag_was.is_empty() }
 
   crowd = @crowd(now)
   for done, group in Group.all {
@@ -646,6 +665,8 @@ fn Day.review(edit self, now: Minute, news_for: [Group] = []) {
 
     @set_rate(group, rate)
   }
+
+  @forget_restored()
 }
 
 fn Day.last_change(self, group: Group) -> RateChange? {

@@ -10,12 +10,12 @@ pub data Packed { name: Text, count: Count }
 pub type Packing = Map<Int, Packed>
 
 pub fn packed(shelves: [Shelf], line: [Household]) -> Packing {
-  require line.size > 0
-  claim if has_distinct_foods(shelves) {
+  claim if line.size > 0 and has_distinct_foods(shelves) {
     every shelf in shelves { lists_bag(result, shelf, line) }
   }
 
   var packing = Packing()
+  if line.is_empty() { return packing }
   for done, shelf in shelves {
     invariant if has_distinct_foods(shelves) {
       every at, each in shelves { at >= done or lists_bag(packing, each, line) }
@@ -49,7 +49,7 @@ spec fn lists_bag(packing: Packing, shelf: Shelf, line: [Household]) -> Bool {
   }
 }
 
-pub fn count_of(packing: Packing, food_id: Int) -> Count { packing.get(food_id)?.count else 0 }
+pub fn count_in_bag(packing: Packing, food_id: Int) -> Count { packing.get(food_id)?.count else 0 }
 
 // As the bag goes from `before` to `after`, its record goes from `earlier` to `later`. That has
 // each food that has changed, now or earlier, as it was before the first change, unless its count
@@ -62,9 +62,28 @@ pub spec fn records_changes(
 ) -> Bool {
   every id: Int {
     if (earlier.get(id) else before.get(id)) is some(first) {
-      later.get(id) == if first.count == count_of(after, id) { none } else { some(first) }
+      later.get(id) == if first.count == count_in_bag(after, id) { none } else { some(first) }
     } else {
       not later.has(id)
     }
   }
+}
+
+pub fn record_changes(edit was: Packing, before: Packing, after: Packing) {
+  claim records_changes(old was, before, after, was)
+
+  for id, first in before {
+    invariant every each: Int {
+      was.get(each)
+        == if (old was).has(each) or _rest.has(each) {
+          (old was).get(each)
+        } else {
+          before.get(each)
+        }
+    }
+
+    _ = was.get_or_insert(id, first)
+  }
+
+  was.retain((id, first) => first.count != count_in_bag(after, id))
 }

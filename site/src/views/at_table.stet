@@ -1,7 +1,7 @@
 // The household at the table, and its bag.
 import icons { Icon }
 import ../pantry
-import ../rules/bag { front_bag }
+import ../rules/bag { bag_changes, front_bag }
 import ../rules/household { Household, Ticket }
 import ../steps
 import ./bag_part { BagPart }
@@ -44,11 +44,26 @@ view Bag(household: Household) {
     for part in @parts { <BagPart ticket={household.ticket} part={part}/> }
   </div>
   <footer>
+    <ChangeNotice/>
     <button class="primary serve" on.click={finish(household.ticket, :served)}>
       <Icon name={icons.check}/>
       "Served #{household.ticket} · {@total.with_noun("item", "items")}"
     </button>
   </footer>
+}
+
+// This sits with the Served button, so that it's in sight however far the bag is scrolled.
+view ChangeNotice() {
+  live changes = bag_changes(pantry.today)
+
+  if not @changes.is_empty() {
+    <div class="alert warning bag-changed" role="alert">
+      <b>"This bag has changed"</b>
+      <ul>
+        for change in @changes { <li>"{change.name} was {change.was}, now {change.now}"</li> }
+      </ul>
+    </div>
+  }
 }
 
 view Heading(household: Household) {

@@ -441,3 +441,39 @@ test "when an arrival changes the bag, every tab says so until the next househol
     expect packed(each) == ["2 × Rice"] and notice(each).is_empty()
   }
 }
+
+test "after several arrivals, the count that it was is the one before the first" {
+  tab = open_with([("Bread", 120), ("Rice", 3)])
+  arrive(tab, 6, diets: ["No gluten"])
+  arrive(tab, 6, diets: ["No gluten"])
+  expect notice(tab)[1..] == ["Rice was 3, now 2"]
+  arrive(tab, 6, diets: ["No gluten"])
+  arrive(tab, 6)
+  tab.reload()
+  expect notice(tab)[1..] == ["Rice was 3, now 1"]
+}
+
+test "the notice goes once the bag is tapped, the arrival is undone, or the household has gone" {
+  tab = late_arrival()
+  tab.click(each("One fewer Bread", "Decline Bread", "Undo", "Left the line"))
+  expect notice(tab).is_empty()
+}
+
+test "the notice goes when another household is called up, and doesn't come back" {
+  tab = late_arrival()
+  for ticket in [2, 1] {
+    call_up(tab, ticket)
+    expect notice(tab).is_empty()
+  }
+}
+
+test "the notice follows a recount until the count is back, and a later one doesn't revive it" {
+  tab = open_with([("Bread", 120), ("Rice", 3)])
+  for _ in 0..2 { arrive(tab, 6, diets: ["No gluten"]) }
+  recount(tab, "Rice", 2)
+  expect notice(tab)[1..] == ["Rice was 3, now 1"]
+  for left in [6, 2] {
+    recount(tab, "Rice", left)
+    expect notice(tab).is_empty()
+  }
+}

@@ -12,6 +12,10 @@ pub view HelpDialog<T: Copy + Equal + Owned>(commands: [shortcuts.Command<T>], o
         "households still likely to come, it's stretched. It isn't changed for small swings."
       </p>
       <p>
+        <b>"A bag holds still while you pack it. "</b>
+        "If a new arrival needs some of it for their own share, the bag says what has changed."
+      </p>
+      <p>
         <b>"Extras come last. "</b>
         "They're suggested only once a basic share is set aside for everyone in line, in food that "
         "they can eat."
