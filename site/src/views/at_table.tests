@@ -477,3 +477,23 @@ test "the notice follows a recount until the count is back, and a later one does
     expect notice(tab).is_empty()
   }
 }
+
+test "an arrival whose share can be set aside from what's outside the bag leaves it alone" {
+  tab = open_with([("Bread", 1), ("Rice", 2)])
+  arrive(tab, 2)
+  arrive(tab, 4, diets: ["No gluten"])
+  close_line(tab)
+  expect packed(tab) == ["1 × Bread"]
+  arrive(tab, 2)
+  expect packed(tab) == ["1 × Bread"] and notice(tab).is_empty()
+}
+
+test "when an arrival makes the extras wait, those that were handed back go first" {
+  tab = open_with([("Bread", 40), ("Pasta", 40), ("Rice", 1)])
+  arrive(tab, 4)
+  close_line(tab)
+  for _ in 0..3 { tab.click("One fewer Bread") }
+  expect packed(tab) == ["0 × Bread", "3 × Pasta"]
+  arrive(tab, 4, diets: ["No gluten"])
+  expect tab.is_visible("Served #1 · 2 items") and notice(tab)[1..] == ["Pasta was 3, now 2"]
+}
