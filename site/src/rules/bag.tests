@@ -435,14 +435,28 @@ test "whatever is tapped in one group, the bag's other groups stay just as they 
   }
 }
 
+// Whether the others could each have this many items, once this bag had gone.
+fn leaves_enough(day: Day, bag: [Count], owed: [Int]) -> Bool {
+  var rest = copy day.shelf(:protein).foods, line = List<Household>()
+  for at, count in bag { rest[at].left -= count }
+  for place, count in owed {
+    if count > 0 {
+      line.push(Household { ..day.line[place + 1], people: 2 * count })
+    }
+  }
+
+  can_cover(rest, line)
+}
+
 // What can happen before anyone is served.
 type Shuffle = arrive(people: Few, diet: Diet?) | decline(food: Row) | call(ticket: Row)
+type Shuffles = List<Shuffle> where it.size <= 24
 
 test "a household that declines nothing has no less because others have declined something" (
   chicken: Stocked,
   stock: [Scarce; 3],
   first: [(Few, Diet?); 3],
-  shuffles: List<Shuffle>,
+  shuffles: Shuffles,
 ) {
   var day = protein_day([chicken, stock[0], stock[1], stock[2]], first)
   var undeclined = copy day
@@ -462,16 +476,12 @@ test "a household that declines nothing has no less because others have declined
     }
 
     // Once the bag has gone, there's still all that the others would have had set aside.
-    var rest = copy day.shelf(:protein).foods, owed = List<Household>()
-    for edit food in rest { food.left -= count_of(part, food.id) }
-    for place, count in set_aside_for_others(undeclined) {
-      other = day.line[place + 1]
-      if count > 0 and other.declined.is_empty() {
-        owed.push(Household { ..other, people: 2 * count })
-      }
+    var owed = set_aside_for_others(undeclined)
+    for place, other in day.others(0) {
+      if not other.declined.is_empty() { owed[place] = 0 }
     }
 
-    expect can_cover(rest, owed)
+    expect leaves_enough(day, counts_shown(day), owed)
   }
 }
 
@@ -519,4 +529,50 @@ test "plus and Offer again are taps on the bag too, but a late tap on another's 
   expect bag_changes(day).size == 1
   if each(true, false) { day.take_only(1, 2, 1, 1) } else { day.reconsider(1, 1) }
   expect bag_changes(day).is_empty()
+}
+
+// Each item that an arrival takes out of the bag is needed for the line, or is an extra that has to
+// wait. Only a substitute that was lacking can make the bag any larger.
+fn check_arrival(edit day: Day, people: Few, diet: Diet?) {
+  (before, was_short) = (counts_shown(day), front_bag(day)[0].shortfall is not none)
+  take_step(edit day, :arrive(people, diet))
+  (after, household) = (counts_shown(day), day.line[0])
+  expect after.sum() <= before.sum() or (was_short and not household.declined.is_empty())
+
+  kept = List<Count>.filled_by(4, at => min(before[at], after[at]))
+  is_line_short =
+    not can_cover(day.shelf(:protein).foods, rest_of_line(day) + [household.on_arrival()])
+  if is_line_short and kept.sum() >= (household.people + 1) / 2 { return }
+  for at, count in before {
+    if kept[at] == count { continue }
+    one_more = List<Count>.filled_by(4, each => kept[each] + if each == at { 1 } else { 0 })
+    expect not leaves_enough(day, one_more, set_aside_for_others(day))
+  }
+}
+
+type Taps = List<Tap> where it.size <= 24
+
+test "whatever has been tapped, an arrival changes the bag only for the line's sake" (
+  plenty: [Stocked; 2],
+  scarce: [Scarce; 4],
+  is_all_scarce: Bool,
+  first: [(Few, Diet?); 2],
+  taps: Taps,
+) {
+  stock: List<Stocked> = if is_all_scarce {
+    scarce.map(left => Stocked(left))
+  } else {
+    [plenty[0], scarce[1], plenty[1], scarce[3]]
+  }
+
+  var day = protein_day(stock, first), notes = Notes()
+  for step in taps {
+    var tried = copy day
+    check_arrival(edit tried, 4, :vegetarian)
+    if step is :arrive(people, diet) {
+      check_arrival(edit day, people, diet)
+    } else {
+      tap(edit day, edit notes, step)
+    }
+  }
 }
