@@ -53,6 +53,10 @@ To see it all in a minute, press **Try a practice day**. `?` opens the help and 
 - Portions are reconsidered at an arrival to an empty line, **Served,** **Left the line,** **Edit,**
   **Nobody else is coming,** and a change to the stock, the guess or a basic share. **Will it last?**
   compares needs with stock at every arrival.
+- **An arrival changes the bag only so that those in line have their share set aside.** It takes out
+  what they need, and any extras if someone is short, starting with extras that were handed back.
+  Other foods make that up if they can. Dividing a scarce food again can also free an item for a bag
+  that was short after a decline or a minus, and the bag then gets it.
 - **If an arrival changes the bag, it says "This bag has changed",** and gives each such food as "Rice
   was 2, now 0". After several arrivals, "was" is the count before the first that changed that food.
   Every tab shows this until the counts are back, the bag is tapped, or another household is at the
@@ -74,7 +78,7 @@ To see it all in a minute, press **Try a practice day**. `?` opens the help and 
 - From the first minus in a group, that part of the bag keeps its foods as far as it can.
 - **Declined,** under Totals, counts each item that was handed back. For a declined food, even a
   substitute, it counts all that was on offer at the tap. It's counted at **Served,** and not for a
-  household that leaves.
+  household that leaves, or for extras that have since been withdrawn.
 
 ## What's proved and what's tested
 
@@ -151,6 +155,7 @@ These are only tested.
   to a plain count, while households arrive and the stock changes.
 - That a household that declines nothing has no less because of the declines of others in line.
 - That a tap changes nothing that the bag shows of another group.
+- That an arrival takes no more out of the bag than the line needs.
 - That "This bag has changed" stays until the counts are back or the bag is tapped, and then goes.
 - That when several groups go by turns, the households miss them evenly.
 - That the page draws the bag and the totals that were worked out, that each button sends what it

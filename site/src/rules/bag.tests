@@ -151,6 +151,8 @@ type Tap =
   | arrive(people: Few, diet: Diet?)
   | serve_another
 
+type Taps = List<Tap> where it.size <= 24
+
 // The volunteer's own note of a food that has been handed back.
 data Note { kept: Count, handed_back: Count }
 type Notes = Map<Int, Note>
@@ -411,7 +413,7 @@ test "whatever else is tapped, a declined food counts as many as its row had off
 test "whatever is tapped in one group, the bag's other groups stay just as they were" (
   stock: [Scarce; 3],
   people: Few,
-  taps: List<Tap>,
+  taps: Taps,
 ) {
   var day = protein_day([25, stock[0], stock[1], stock[2]], [(people, :vegetarian)])
   var notes = Notes()
@@ -532,12 +534,13 @@ test "plus and Offer again are taps on the bag too, but a late tap on another's 
 }
 
 // Each item that an arrival takes out of the bag is needed for the line, or is an extra that has to
-// wait. Only a substitute that was lacking can make the bag any larger.
+// wait. The bag can grow only if it was short, and its share had been in food that it turned down.
 fn check_arrival(edit day: Day, people: Few, diet: Diet?) {
   (before, was_short) = (counts_shown(day), front_bag(day)[0].shortfall is not none)
   take_step(edit day, :arrive(people, diet))
   (after, household) = (counts_shown(day), day.line[0])
-  expect after.sum() <= before.sum() or (was_short and not household.declined.is_empty())
+  has_turned_down = not household.declined.is_empty() or not household.limits.is_empty()
+  expect after.sum() <= before.sum() or (was_short and has_turned_down)
 
   kept = List<Count>.filled_by(4, at => min(before[at], after[at]))
   is_line_short =
@@ -549,8 +552,6 @@ fn check_arrival(edit day: Day, people: Few, diet: Diet?) {
     expect not leaves_enough(day, one_more, set_aside_for_others(day))
   }
 }
-
-type Taps = List<Tap> where it.size <= 24
 
 test "whatever has been tapped, an arrival changes the bag only for the line's sake" (
   plenty: [Stocked; 2],
@@ -575,4 +576,24 @@ test "whatever has been tapped, an arrival changes the bag only for the line's s
       tap(edit day, edit notes, step)
     }
   }
+}
+
+// The arrival's first item comes before the vegetarian's second, so some beans are no longer set
+// aside, and a bag has to be as full as it can be.
+test "a short bag gets an item that an arrival has freed, and says so" {
+  var day = protein_day([1, 2, 0, 0], [(2, none), (4, :vegetarian)])
+  day.decline(1, 1)
+  expect counts_shown(day).sum() == 0
+  day.arrive(2, [], 0)
+  expect bag_changes(day) == [Change { food_id: 2, name: "Black beans", was: 0, now: 1 }]
+}
+
+test "so does one that's short after a minus" {
+  taps: List<Tap> = [
+    :recount(1, 4), :serve_another, :recount(3, 2), :minus(1), :arrive(5, :no_nuts),
+    :edit_household(3, none),
+  ]
+  line: List<(Few, Diet?)> = [(1, none), (1, none)]
+  expect bag_after([1, 0, 0, 0], line, taps) == [0, 0, 0, 0]
+  expect bag_after([1, 0, 0, 0], line, taps + [Tap.arrive(4, :vegetarian)]) == [1, 0, 0, 0]
 }

@@ -217,7 +217,12 @@ pub fn Day.arrive(edit self, people: People, diets: [Diet], now: Minute) {
   claim succeeds == (old @phase == :open)
   claim if fails { identical(self, old self) }
   claim if succeeds {
-    identical(@line, old @line + [Household { ticket: @last_ticket, people, diets, arrived: now }])
+    arrival = Household { ticket: @last_ticket, people, diets, arrived: now }
+    @line.size == old @line.size + 1
+      and identical(@line[@line.size - 1], arrival)
+      and every place, home in old @line {
+        identical(@line[place], home) or (place == 0 and (old self).has_only_noted(@line[0]))
+      }
   }
 
   claim if succeeds and old @line.size == 0 { @is_reviewed(old self, now, no_news) }
@@ -233,11 +238,45 @@ pub fn Day.arrive(edit self, people: People, diets: [Diet], now: Minute) {
 
   if @phase != :open { fail Refusal.not_open }
 
+  var line = copy @line
+  line.push(Household { ticket: @last_ticket + 1, people, diets, arrived: now })
   before = packed(@shelves, @line)
+  if @line.size > 0 {
+    after = @hold_bag(edit line, before)
+    record_changes(edit @bag_was, before, after)
+  }
+
   @last_ticket += 1
-  @line.push(Household { ticket: @last_ticket, people, diets, arrived: now })
-  if @line.size == 1 { return @review(now) }
-  record_changes(edit @bag_was, before, packed(@shelves, @line))
+  @line = line
+  if @line.size == 1 { @review(now) }
+}
+
+// Returns the bag at the table once the line is `longer`. If working it out afresh would disturb
+// more of it than the line needs, it's first put on record, as it is at a minus.
+fn Day.hold_bag(self, edit longer: List<Household>, before: Packing) -> Packing {
+  require 0 < @line.size < longer.size
+  claim identical(result, packed(@shelves, longer))
+  claim longer.size == old longer.size and every place, home in old longer {
+    identical(longer[place], home) or (place == 0 and @has_only_noted(longer[0]))
+  }
+
+  afresh = packed(@shelves, longer)
+  if afresh == before { return afresh }
+
+  var noted = copy longer
+  noted[0] =
+    @with_bag_noted(0, shelf => shelf.foods.any(food => afresh.get(food.id) != before.get(food.id)))
+  held = packed(@shelves, noted)
+  if held == afresh { return afresh }
+  longer = noted
+  held
+}
+
+// Whether this is the household at the table, with some of its bag put on record as it stands.
+spec fn Day.has_only_noted(self, after: Household) -> Bool {
+  @line.size > 0 and after.differs_only_in_notes(@line[0]) and every shelf in @shelves {
+    @has_noted(shelf, 0, after, true, none) or @has_noted(shelf, 0, after, false, none)
+  }
 }
 
 // A food whose count is back is no longer a change, even if a later recount moves it again.
@@ -381,13 +420,13 @@ spec fn has_same_notes(shelf: Shelf, before: Household, after: Household) -> Boo
 // The household at this place, with a note of each part of its bag for which one `is_due`.
 fn Day.with_bag_noted(self, place: Size, is_due: pure fn(Shelf) -> Bool) -> Household {
   require place < @line.size
-  claim result.is_same_as(@line[place]) and result.declined == @line[place].declined
+  claim result.differs_only_in_notes(@line[place])
   claim every shelf in @shelves { @has_noted(shelf, place, result, is_due(shelf), none) }
 
   others = @others(place)
   var household = @line[place]
   for done, shelf in @shelves {
-    invariant household.is_same_as(@line[place]) and household.declined == @line[place].declined
+    invariant household.differs_only_in_notes(@line[place])
     invariant every at, each in @shelves {
       @has_noted(each, place, household, at < done and is_due(each), none)
     }

@@ -19,8 +19,9 @@ pub data Household {
   declined: List<Int> = [],
   // For a food that it wants fewer of, the most that it will take. It wants no substitute.
   limits: Map<Int, Count> = Map(),
-  // From its first minus in a group, how many of each of those foods it was last offered. What's
-  // over a food's limit is what it handed back.
+  // From its first minus in a group, or the first arrival that would disturb that part of its bag,
+  // how many of each of those foods it was last offered. What's over a food's limit is what it
+  // handed back.
   offers: Map<Int, Count> = Map(),
   // For each such group, how many items it was last offered in all.
   offered_in_all: Map<Group, Count> = Map(),
@@ -34,6 +35,15 @@ pub spec fn Household.is_same_as(self, other: Household) -> Bool {
     and @people == other.people
     and @diets == other.diets
     and @arrived == other.arrived
+}
+
+pub spec fn Household.differs_only_in_notes(self, other: Household) -> Bool {
+  identical(self, Household {
+    ..other,
+    limits: @limits,
+    offers: @offers,
+    offered_in_all: @offered_in_all,
+  })
 }
 
 pub spec fn Household.has_same_note(self, other: Household, food_id: Int) -> Bool {
@@ -89,7 +99,7 @@ pub fn Household.turned_down(self, food: Food, handed_back: Count) -> Count {
   if @declined.has(food.id) { @declined_counts.get(food.id) else handed_back } else { handed_back }
 }
 
-// Whether minus has been tapped on any of these foods, even if plus has since put it back.
+// Whether this part of its bag is on record, even if plus has since put back every minus.
 pub fn Household.has_adjusted(self, foods: [Food]) -> Bool {
   foods.any(food => @limits.has(food.id) or @offers.has(food.id))
 }

@@ -148,9 +148,15 @@ pub spec fn Reserve.is_no_fussier(self, place: Size, household: Household) -> Bo
 }
 
 // Chooses `count` items again, for a household that has since turned some down. What it has handed
-// back counts among them, so that it isn't made up, but holds no stock. The result is how many of
-// each food that is.
-pub fn Reserve.repack(edit self, place: Size, household: Household, count: Count) -> List<Count> {
+// back counts among them, up to `most_passed` items, so that it isn't made up, but holds no stock.
+// The result is how many of each food that is.
+pub fn Reserve.repack(
+  edit self,
+  place: Size,
+  household: Household,
+  count: Count,
+  most_passed: Int,
+) -> List<Count> {
   require place < @line.size
   proved require @is_no_fussier(place, household)
 
@@ -169,7 +175,8 @@ pub fn Reserve.repack(edit self, place: Size, household: Household, count: Count
   for packed in 0..count {
     invariant @held[place].sum() + handed_back.sum() == packed
 
-    if not @repack_item(place, household, edit handed_back) { break }
+    may_pass = handed_back.sum() < most_passed
+    if not @repack_item(place, household, edit handed_back, may_pass) { break }
   }
 
   handed_back
@@ -182,6 +189,7 @@ fn Reserve.repack_item(
   place: Size,
   household: Household,
   edit handed_back: List<Count>,
+  may_pass: Bool,
 ) -> Bool {
   require place < @line.size and handed_back.size == @foods.size
   proved require @is_no_fussier(place, household)
@@ -217,7 +225,7 @@ fn Reserve.repack_item(
       return true
     }
 
-    if handed_back[food] < household.handed_back(@foods[food]) {
+    if may_pass and handed_back[food] < household.handed_back(@foods[food]) {
       handed_back[food] += 1
       return true
     }

@@ -137,7 +137,11 @@ pub fn Shelf.plan(self, household: Household, others: [Household]) -> Plan {
   // keep its size, or the household would lose as many again.
   last_size = household.offered_in_all.get(@group) else 0
   due = max(reserve.held[0].sum(), min(last_size, allowed))
-  handed_back = reserve.repack(0, household, due)
+
+  // If extras that it was offered now have to wait, those that it handed back go first.
+  withdrawn = max(0, min(last_size, @portion(household)) - allowed)
+  most_passed = @foods.sum(food => household.handed_back(food)) - withdrawn
+  handed_back = reserve.repack(0, household, due, most_passed)
   proof a_bound_carries_over(packed, reserve, 0, household, packed.held[0].sum(), due)
   missing = due - reserve.held[0].sum() - handed_back.sum()
   Plan { reserve, allowed, handed_back, missing }
@@ -274,10 +278,10 @@ spec fn notes_food(
   offered == count + handed_back and (is_tapped or after.limits.get(food.id) == limit)
 }
 
-// Notes the bag of a household that has tapped minus, so that the next change starts from it.
+// Notes a household's bag, so that the next change starts from it.
 pub fn Plan.note_bag(self, edit household: Household, group: Group) {
   proved require are_distinct(@reserve.foods) and @handed_back.size == @reserve.foods.size
-  claim household.is_same_as(old household) and household.declined == old household.declined
+  claim household.differs_only_in_notes(old household)
   claim @is_noted(group, old household, household, none)
   claim every id: Int {
     @reserve.foods.any(food => food.id == id) or household.has_same_note(old household, id)

@@ -497,3 +497,13 @@ test "when an arrival makes the extras wait, those that were handed back go firs
   arrive(tab, 4, diets: ["No gluten"])
   expect tab.is_visible("Served #1 · 2 items") and notice(tab)[1..] == ["Pasta was 3, now 2"]
 }
+
+test "what a household kept comes back once there's enough, however many arrivals took it" {
+  tab = open_with([("Bread", 140), ("Rice", 4)])
+  arrive(tab, 8, diets: ["No gluten"])
+  tab.click("One fewer Rice")
+  for _ in 0..3 { arrive(tab, 2, diets: ["No gluten"]) }
+  expect notice(tab)[1..] == ["Rice was 3, now 1"]
+  recount(tab, "Rice", 9)
+  expect packed(tab) == ["3 × Rice"] and notice(tab).is_empty()
+}
