@@ -507,3 +507,25 @@ test "what a household kept comes back once there's enough, however many arrival
   recount(tab, "Rice", 9)
   expect packed(tab) == ["3 × Rice"] and notice(tab).is_empty()
 }
+
+test "a portion isn't cut to save food that the household behind can't eat" {
+  tab = open_with([("Bread", 4), ("Rice", 1)])
+  arrive(tab, 8)
+  arrive(tab, 8, diets: ["No gluten"])
+  close_line(tab)
+  expect packed(tab) == ["4 × Bread"]
+  expect tab.texts(css(".figures")) == ["5 left · 8 needed"]
+  serve(tab)
+  expect packed(tab) == ["1 × Rice"]
+  serve(tab)
+  expect (in_stock(tab, "Bread"), in_stock(tab, "Rice")) == ("0", "0")
+}
+
+test "the last household gets all that's left, if that's less than its basic share" {
+  tab = open_with([("Bread", 3)])
+  tab.click("Add a household of 10 or more")
+  tab.type("People", "14")
+  tab.click("Save")
+  close_line(tab)
+  expect packed(tab) == ["3 × Bread"]
+}
