@@ -23,9 +23,6 @@ To see it all in a minute, press **Try a practice day**. `?` opens the help and 
   the page only warns. On practice days, one in ten of the later households with No gluten gets no
   grains, since the Rice has run out, and anyone may be given it. Keeping it would leave some over
   on other days.
-- **Should the portion allow for what a household can't eat?** Only if it can eat nothing that's
-  left. With 4 Bread and 1 Rice for two households of 8, the second with No gluten, the first is cut
-  to 2 Bread and the other 2 are left over. Allowing for it might mean more changes of portion.
 - **Should Decline make up a food that was all handed back?** It does. With none kept, the tap can
   only be asking for a substitute, and a household that declines a food must get one.
 - **Should the forecast allow for busloads and a late rush?** It doesn't. It expects the pace so far
@@ -37,6 +34,11 @@ To see it all in a minute, press **Try a practice day**. `?` opens the help and 
 
 - **A waiting household that can take nothing that's left in a group doesn't hold up that group's
   extras.** If it can take even one item, extras wait until its whole basic share is set aside.
+- **A portion isn't cut to save food that nobody behind can take.** In judging whether the basic
+  share or a smaller portion will last, each waiting household counts for no more items than are left
+  of the foods that it would take. Those are the ones that it can eat, hasn't declined and hasn't
+  handed all back. Extras and the warnings count its whole portion, if anything that's left suits it
+  and hasn't been declined.
 - **With less than one item each, households take turns by ticket,** as in every second household,
   so that some reaches the end of the line. A household can therefore go without a group while
   there's still some on the table, and the bag says why. If several groups go by turns, each takes
@@ -190,6 +192,8 @@ These are only tested.
 - A rise waits until 12 households have been served at the old portion, with 12 still to serve,
   unless it ends the turns or restores the basic share. A recount, a new food, a new guess or
   **Nobody else is coming** can raise it at once. Extras stop three steps above the basic share.
+- With one household left and nobody else expected, a stretched portion goes back up to the basic
+  share, even if there's too little left for the bag to be any larger.
 - A change of portion is flagged and listed only once some of that group has been given out.
 - Tap a household in line to bring it to the table out of turn.
 - The day is saved in this browser only, and holds no names. Tabs share it, but devices don't. A

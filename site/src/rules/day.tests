@@ -12,11 +12,14 @@ fn bean_day(beans: Stock, sizes: [People]) -> Day {
 
 fn beans_given(day: Day) -> List<Count> { day.visits.map(visit => visit.items[0]) }
 
+// The last household can take no more than is left, so for that one the basic share lasts.
+const for_the_last = RateChange { group: :protein, from: :per_three, to: :per_two, served: 3 }
+
 test "a short truck is stretched to the end of the line" {
   var day = bean_day(8, [6, 6, 6, 6])
   for ticket in 1..=4 { day.serve(ticket, 1) }
   expect beans_given(day) == [2, 2, 2, 2]
-  expect day.changes.is_empty()
+  expect day.changes == [for_the_last]
 }
 
 test "a line that grows brings the rate down at the next Served, and the change is recorded" {
@@ -25,7 +28,8 @@ test "a line that grows brings the rate down at the next Served, and the change 
   day.arrive(6, [], 2)
   for ticket in 2..=4 { day.serve(ticket, 3) }
   expect beans_given(day) == [3, 2, 2, 2]
-  expect day.changes == [RateChange { group: :protein, from: :per_two, to: :per_three, served: 2 }]
+  expect day.changes
+    == [RateChange { group: :protein, from: :per_two, to: :per_three, served: 2 }, for_the_last]
 }
 
 test "a change that's reversed before anyone is served leaves no record" {

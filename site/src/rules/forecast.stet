@@ -41,11 +41,21 @@ pub data Crowd { waiting: List<Household>, to_come: Count, sizes: List<People> =
 
 pub fn Crowd.size(self) -> Int { @waiting.size + @to_come }
 
+fn needs(household: Household, shelf: Shelf, rate: Rate) -> Count {
+  if household.accepts_any(shelf.foods) { rate.portion(household, shelf.first_turn) } else { 0 }
+}
+
 pub fn Crowd.line_needs(self, shelf: Shelf, rate: Rate) -> Int {
-  @waiting.sum(home => if home.accepts_any(shelf.foods) {
-    rate.portion(home, shelf.first_turn)
-  } else {
-    0
+  @waiting.sum(home => needs(home, shelf, rate))
+}
+
+// What the line counts for, in judging whether a rate will last. Up to the basic share, that's no
+// more for each household than is left of the foods that it would take, since cutting a portion
+// can't give it more. Extras have to leave room for whole portions.
+pub fn Crowd.line_takes(self, shelf: Shelf, rate: Rate) -> Int {
+  @waiting.sum(home => {
+    needed = needs(home, shelf, rate)
+    if rate.is_above(shelf.basic) { needed } else { min(needed, shelf.left_for(home)) }
   })
 }
 
@@ -79,7 +89,7 @@ pub proof fn a_lower_rate_needs_no_more(
   later: Int,
 ) {
   require later >= 0 and not low.is_above(high)
-  claim crowd.line_needs(shelf, low) <= crowd.line_needs(shelf, high)
+  claim crowd.line_takes(shelf, low) <= crowd.line_takes(shelf, high)
   claim crowd.exact_later_needs(low, later) <= crowd.exact_later_needs(high, later)
 
   prove every people: People { low.items_for(people) <= high.items_for(people) }

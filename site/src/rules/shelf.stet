@@ -30,6 +30,11 @@ pub spec fn has_distinct_foods(shelves: [Shelf]) -> Bool {
 
 pub fn Shelf.left(self) -> Int { @foods.sum(food => food.left) }
 
+// How many items are left of the foods that this household would take.
+pub fn Shelf.left_for(self, household: Household) -> Count {
+  @foods.sum(food => if household.wants_more(food, 0) { food.left } else { 0 })
+}
+
 pub fn Shelf.given(self) -> Int { @foods.sum(food => food.given) }
 
 pub fn Shelf.has_food(self, id: Int) -> Bool { @foods.any(food => food.id == id) }

@@ -50,7 +50,7 @@ pub spec fn keeps_up(shelf: Shelf, crowd: Crowd, to: Rate) -> Bool {
 pub spec fn stints_nobody(shelf: Shelf, crowd: Crowd, to: Rate) -> Bool {
   busy_day = crowd.to_come + margin(crowd)
   shelf.left() == 0 or crowd.size() == 0 or every floor in [Rate.per_household, shelf.basic] {
-    if crowd.line_needs(shelf, floor) returns _ and is_enough(shelf, crowd, floor, busy_day) {
+    if crowd.line_takes(shelf, floor) returns _ and is_enough(shelf, crowd, floor, busy_day) {
       not floor.is_above(to)
     }
   }
@@ -63,7 +63,7 @@ spec fn margin(crowd: Crowd) -> Int {
 spec fn quiet_day(crowd: Crowd) -> Int { max(0, crowd.to_come - margin(crowd) / 2) }
 
 spec fn is_enough(shelf: Shelf, crowd: Crowd, rate: Rate, later: Int) -> Bool {
-  crowd.line_needs(shelf, rate) + crowd.exact_later_needs(rate, later) <= shelf.left()
+  crowd.line_takes(shelf, rate) + crowd.exact_later_needs(rate, later) <= shelf.left()
 }
 
 fn doubt(crowd: Crowd) -> Count {
@@ -81,7 +81,7 @@ fn if_busy(crowd: Crowd) -> Count { crowd.to_come + doubt(crowd) }
 fn lasts(shelf: Shelf, crowd: Crowd, rate: Rate, later: Count) -> Bool {
   claim result == is_enough(shelf, crowd, rate, later)
 
-  crowd.line_needs(shelf, rate) + crowd.later_needs(rate, later) <= shelf.left()
+  crowd.line_takes(shelf, rate) + crowd.later_needs(rate, later) <= shelf.left()
 }
 
 // A rate that lasts through a busy day lasts through the forecast, and `lower` through a quiet day.
@@ -115,7 +115,7 @@ fn highest_lasting(shelf: Shelf, crowd: Crowd, later: Count, up_to: Int) -> Rate
 
 // The best rate for a shelf with no past to keep to. Only extras need food to spare.
 pub fn fresh_rate(shelf: Shelf, crowd: Crowd) -> Rate {
-  claim result == lowest or crowd.line_needs(shelf, result) <= shelf.left()
+  claim result == lowest or crowd.line_takes(shelf, result) <= shelf.left()
   claim keeps_up(shelf, crowd, result) and stints_nobody(shelf, crowd, result)
 
   proof a_busy_day_is_the_test(shelf, crowd, shelf.rate)
@@ -143,7 +143,7 @@ pub fn next_rate(shelf: Shelf, crowd: Crowd, is_settled: Bool) -> Rate {
 
   // A rate is never one that would run out before the last household that's standing in line,
   // while there's any food and a lower rate to go to.
-  claim result == lowest or shelf.left() == 0 or crowd.line_needs(shelf, result) <= shelf.left()
+  claim result == lowest or shelf.left() == 0 or crowd.line_takes(shelf, result) <= shelf.left()
 
   if shelf.left() == 0 or crowd.size() == 0 { return shelf.rate }
   if not lasts(shelf, crowd, shelf.rate, if_quiet(crowd)) {
@@ -164,7 +164,7 @@ pub fn next_rate(shelf: Shelf, crowd: Crowd, is_settled: Bool) -> Rate {
 // rate, that starts at once.
 pub fn rate_after_news(shelf: Shelf, crowd: Crowd) -> Rate {
   claim is_justified(shelf, crowd, result, true)
-  claim result == lowest or shelf.left() == 0 or crowd.line_needs(shelf, result) <= shelf.left()
+  claim result == lowest or shelf.left() == 0 or crowd.line_takes(shelf, result) <= shelf.left()
 
   if shelf.left() == 0 or crowd.size() == 0 { return shelf.rate }
   fresh = fresh_rate(shelf, crowd)

@@ -44,7 +44,7 @@ test "a delivery restores the basic share as soon as it covers the forecast" {
 
 test "the last household isn't sent away with less than is there" {
   last = Crowd { waiting: [home(1, 8)], to_come: 0 }
-  expect next_rate(beans(3, rate: :one_in_four), last, false) == :per_three
+  expect next_rate(beans(3, rate: :one_in_four), last, false) == :per_two
 }
 
 test "a new rate isn't changed again until something else changes" (
