@@ -126,7 +126,9 @@ view draws, or what a button sends.
   just as many items as the stock gave out. The households waiting, served and gone add up to the
   tickets issued. People served is the sum of those households' sizes. Each food has one row, the
   rows add up to the totals, and Declined rises by what was handed back, or by the count that was
-  recorded with a decline. That this count is what the bag showed is only tested.
+  recorded with a decline.
+- **A decline records just what the bag was offering of that food at the tap,** counting any that
+  had been handed back. No other step changes that count while the household is in line.
 - **A new day has just the food that was left,** with its names and ingredients, and the same guess
   and basic shares. Every other count starts at zero.
 - **No tap on the bag changes a portion or whose turn it is,** and nor does an arrival while a

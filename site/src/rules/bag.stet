@@ -167,6 +167,21 @@ pub fn what_is_shown_is_handed_out(day: Day, now: Minute) -> ProofOnly<Bool> {
   )
 }
 
+// Decline on any row of the bag records just what that row was offering.
+pub fn what_is_shown_is_declined(day: Day, item: Item) -> ProofOnly<Bool> {
+  require day.phase == :open and day.line.size > 0
+  claim succeeds and result
+
+  parts = front_bag(day)
+  var declined = copy day
+  declined.decline(day.line[0].ticket, item.food.id)
+  proof_only(
+    every part in parts {
+      not part.items.has(item) or declined.line[0].declined_counts.get(item.food.id) == item.offered
+    }
+  )
+}
+
 fn part_for(shelf: Shelf, household: Household, others: [Household]) -> Part {
   claim every item in result.items {
     shelf.foods.has(item.food) and is_safe_for(household, item.food)

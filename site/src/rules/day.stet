@@ -72,6 +72,14 @@ pub type Day {
     take_only,
     reconsider,
   ] { identical(@line, old @line) }
+  // What's recorded with a decline stays with its household until that one is served.
+  claim every pub method except [decline] {
+    every home in @line {
+      every before in old @line {
+        home.ticket != before.ticket or identical(home.declined_counts, before.declined_counts)
+      }
+    }
+  }
   claim every pub method except [serve] { identical(@visits, old @visits) }
   claim every pub method except [leave] { identical(@gone, old @gone) }
   // Only serving and the Stock screen change the stock, so declined food stays in it.
@@ -335,19 +343,51 @@ pub fn Day.decline(edit self, ticket: Ticket, food_id: Int) {
     }
   }
 
+  // The count that's recorded is what the bag was offering of that food. No other count changes,
+  // and nor does this one if the food was already declined.
+  claim every place, before in old @line {
+    counts = @line[place].declined_counts
+    (every id: Int {
+      (id == food_id and not before.declined.has(id))
+        or counts.get(id) == before.declined_counts.get(id)
+    })
+      and if succeeds and before.ticket == ticket and not before.declined.has(food_id) {
+        counts.get(food_id) is some(count) and (old self).offers(place, food_id, count)
+      }
+  }
+
   place = @place_of(ticket)
   var household = @with_bag_noted(
     place,
     shelf => shelf.has_food(food_id) and @line[place].has_adjusted(shelf.foods),
   )
   household.decline(food_id, @on_offer(place, food_id))
+  spec tapped = if household.limits.has(food_id) { none } else { some(food_id) }
+  prove every shelf in @shelves {
+    is_due = shelf.has_food(food_id) and @line[place].has_adjusted(shelf.foods)
+    @has_noted(shelf, place, household, is_due, tapped)
+  }
+
   @line[place] = household
   if place == 0 { @bag_was.clear() }
 }
 
-// How many of a food this household's bag shows, counting any that it has handed back.
+// Whether this household's bag shows `count` of a food, counting any that it has handed back.
+spec fn Day.offers(self, place: Size, food_id: Int, count: Count) -> Bool {
+  require place < @line.size
+
+  every shelf in @shelves {
+    if shelf.plan(@line[place], @line.without(place)) returns plan {
+      every at, food in shelf.foods {
+        food.id != food_id or count == plan.reserve.held[0][at] + plan.handed_back[at]
+      }
+    }
+  }
+}
+
 fn Day.on_offer(self, place: Size, food_id: Int) -> Count {
   require place < @line.size
+  claim @offers(place, food_id, result)
 
   for shelf in @shelves {
     at = shelf.foods.find_where(food => food.id == food_id) else continue

@@ -529,3 +529,19 @@ test "the last household gets all that's left, if that's less than its basic sha
   close_line(tab)
   expect packed(tab) == ["3 × Bread"]
 }
+
+test "a declined food counts as many as the bag was offering at the tap" {
+  tab = open_with(three_grains)
+  arrive(tab, 6)
+  expect packed(tab) == ["1 × Bread", "1 × Pasta", "1 × Rice"]
+  tab.click("Decline Bread")
+  expect packed(tab) == ["2 × Pasta", "1 × Rice"]
+  tab.click("Decline Pasta")
+  serve(tab)
+  tab.click("Totals")
+  expect tab.texts(css(".foods td")) == [
+    "Bread", "Grains", "0", "1", "50",
+    "Pasta", "Grains", "0", "2", "50",
+    "Rice", "Grains", "3", "0", "47",
+  ]
+}
