@@ -17,19 +17,6 @@ To see it all in a minute, press **Try a practice day**. `?` opens the help and 
     stet prove          # proves the claims
     stet release        # writes the site to site/dist
 
-## Open questions
-
-- **Should a scarce food be kept for restricted households that haven't come yet?** It isn't, and
-  the page only warns. On practice days, one in ten of the later households with No gluten gets no
-  grains, since the Rice has run out, and anyone may be given it. Keeping it would leave some over
-  on other days.
-- **Should Decline make up a food that was all handed back?** It does. With none kept, the tap can
-  only be asking for a substitute, and a household that declines a food must get one.
-- **Should the forecast allow for busloads and a late rush?** It doesn't. It expects the pace so far
-  to go on, so on such days a group's portion changes six to eight times, and after a late rush the
-  end of the line takes about 70% of the basic share, though the front had extras. Holding extras
-  back for longer would help, and would leave more food over on ordinary days.
-
 ## Sharing the food
 
 - **A waiting household that can take nothing that's left in a group doesn't hold up that group's
@@ -39,6 +26,12 @@ To see it all in a minute, press **Try a practice day**. `?` opens the help and 
   of the foods that it would take. Those are the ones that it can eat, hasn't declined and hasn't
   handed all back. Extras and the warnings count its whole portion, if anything that's left suits it
   and hasn't been declined.
+- **Nothing is set aside for households that haven't come.** The page warns when too little suits a
+  restriction, but anyone may be given that food. On practice days, about one in ten of the later
+  households with No gluten gets no grains, since the Rice has run out.
+- **The forecast expects the pace so far to go on, so busloads and a late rush are its limit.** On
+  such days a group's portion changes about seven times. After a late rush the end of the line takes
+  about two thirds of the basic share, though the front had extras.
 - **With less than one item each, households take turns by ticket,** as in every second household,
   so that some reaches the end of the line. A household can therefore go without a group while
   there's still some on the table, and the bag says why. If several groups go by turns, each takes
@@ -73,6 +66,8 @@ To see it all in a minute, press **Try a practice day**. `?` opens the help and 
   That holds for one that arrives after the decline, and for one that's called up out of turn.
 - What's handed back with minus isn't made up, and the household is given no more of that food than
   it kept. If it then declines that food, only what it kept is made up.
+- **Decline on a food that was all handed back gets a substitute,** since with none kept, the tap can
+  only be asking for one.
 - If another household is called up meanwhile, nothing is set aside for what was handed back. Extras
   count as handed back first.
 - **Offer again** takes back a decline. Plus puts back what was handed back, and leaves a substitute
@@ -164,6 +159,8 @@ These are only tested.
 - That when several groups go by turns, the households miss them evenly.
 - That the page draws the bag and the totals that were worked out, that each button sends what it
   should, and what's in the download.
+- That the line is counted for no more than it could take, which is compared with a plain count on
+  drawn lines.
 - Which ingredients each restriction rules out.
 - The forecast, the warnings, the chart and the list of portion changes, which are compared with
   answers worked out by hand. On drawn lines, a warning about restrictions shows just if someone
@@ -175,13 +172,13 @@ These are only tested.
   | The day | The last quarter's take, of its basic share | Changes to a group's portion |
   |-|-|-|
   | About 75 at a steady pace | at least 90%, and never under 60% | 2 or 3 |
-  | 75, all there at opening | 116%, though the first quarter gets 83% | 1.5 |
-  | 75, tapering off | 94% | 4 |
-  | 75, in three busloads | 128%, though the first quarter gets 81% | 6 |
-  | 75, most in the last half hour | 70%, and at worst 57% | 7 or 8 |
-  | 60, with the large households last | 104% | 4 |
-  | 120 at a steady pace | 64%, and at worst 52% | 5 |
-  | 30 at a steady pace | 181% | 1 |
+  | 75, all there at opening | 116%, though the first quarter gets 83% | 2 or 3 |
+  | 75, tapering off | 93% | 4 |
+  | 75, in three busloads | 125%, though the first quarter gets 81% | 7 |
+  | 75, most in the last half hour | 67%, and at worst 53% | 7 |
+  | 60, with the large households last | 101% | 4 |
+  | 120 at a steady pace | 63%, and at worst 53% | 5 |
+  | 30 at a steady pace | 178% | 1 |
 
 - That each food's name, Given out, Declined and Left can be read in full under **Totals**, with no
   sideways scrolling, at widths from 360 to 1920 pixels and with the print styles.
@@ -207,9 +204,9 @@ These are only tested.
 ## The code
 
 site/src/rules has the rules, with no vars or views. Start at shelf.stet, which makes a bag,
-reserve.stet, which sets food aside, and steady.stet, which chooses the portions. The lemmas about
-setting aside are in proofs/reserve.stet there. pantry.stet and steps.stet hold the state, and
-site/src/views draws it.
+reserve.stet, which sets food aside, and steady.stet, which chooses the portions. packed.stet
+compares a bag with the one before an arrival. The lemmas about setting aside are in
+proofs/reserve.stet there. pantry.stet and steps.stet hold the state, and site/src/views draws it.
 
 The page uses Stet's look, icons, dialogs, toasts, tabs, tooltips, shortcuts, undo and data table. It
 leaves out two parts that might have fit. Restrictions and ingredients are toggle buttons and not
