@@ -86,6 +86,9 @@ fn Reserve.fill(edit self, shares: [Count]) {
 
   for round in 0..(shares.max() else 0) {
     for place, share in shares {
+      // With every item taken, each search would go through the whole line for nothing.
+      if @free.all(count => count == 0) { return }
+
       // A household that went short in an earlier round would go short in this one too.
       if round < share and @held[place].sum() == round { _ = @add_item(place) }
     }

@@ -164,6 +164,8 @@ fn Shelf.reserve_for(self, first: Household, others: [Household]) -> Reserve {
   var line: List<Household> = [first]
   line.extend(others)
   shares: List<Count> = line.map(each => @share(each))
+  if line.all(each => each.declined.is_empty()) { return set_aside(@foods, line, shares) }
+
   var reserve = set_aside(@foods, line.map(each => each.without_declines()), shares)
   reserve.heed_declines(line, shares)
   reserve
