@@ -248,8 +248,8 @@ pub fn Day.arrive(edit self, people: People, diets: [Diet], now: Minute) {
 
   var line = copy @line
   line.push(Household { ticket: @last_ticket + 1, people, diets, arrived: now })
-  before = packed(@shelves, @line)
   if @line.size > 0 {
+    before = packed(@shelves, @line)
     after = @hold_bag(edit line, before)
     record_changes(edit @bag_was, before, after)
   }
@@ -315,7 +315,12 @@ pub fn Day.correct(edit self, ticket: Ticket, people: People, diets: [Diet], now
 
   place = @place_of(ticket)
   noted = @with_bag_noted(place, shelf => @line[place].has_adjusted(shelf.foods))
-  @line[place] = Household { ..noted, people, diets }
+  corrected = Household { ..noted, people, diets }
+  prove every shelf in @shelves {
+    @has_noted(shelf, place, corrected, @line[place].has_adjusted(shelf.foods), none)
+  }
+
+  @line[place] = corrected
   @review(now)
 }
 

@@ -16,11 +16,7 @@ pub fn packed(shelves: [Shelf], line: [Household]) -> Packing {
 
   var packing = Packing()
   if line.is_empty() { return packing }
-  for done, shelf in shelves {
-    invariant if has_distinct_foods(shelves) {
-      every at, each in shelves { at >= done or lists_bag(packing, each, line) }
-    }
-
+  for shelf in shelves {
     if shelf.foods.is_empty() { continue }
     bag = shelf.suggest(line[0], line[1..])
     spec so_far = packing
