@@ -4,11 +4,12 @@ A counter for a mobile food pantry. It suggests what to put in each bag, and adj
 that the end of the line gets a fair share. It runs in the browser, with no server. It's written in
 Stet, whose pages are experimental, and it has been tried only in Chromium.
 
-1. Enter what came on the truck, guess how many households will come, and open the line.
-2. As each household arrives, mark any dietary restrictions and tap its size.
+1. Enter what came on the truck, choose the site or guess how many households will come, and open the
+   line.
+2. As each household arrives, even before opening, mark any dietary restrictions and tap its size.
 3. Pack the bag that's shown, tap anything that's declined, and tap **Served**.
 4. Watch **Will it last?** for shortages. At the end, close the day under **Totals**, which you can
-   print or download.
+   print or download. It's then listed under **Past days**.
 
 To see it all in a minute, press **Try a practice day**. `?` opens the help and lists the keys.
 
@@ -16,6 +17,46 @@ To see it all in a minute, press **Try a practice day**. `?` opens the help and 
     stet test           # runs the tests
     stet prove          # proves the claims
     stet release        # writes the site to site/dist
+
+## Signing in early
+
+- Households can be tapped in at the **Counter** before **Open the line,** even before any food is
+  listed. They get tickets, and count as arriving at minute 0.
+- **Nobody is served before opening,** and those signed in early have their basic share set aside
+  before any extras.
+- Until opening there's no bag, and each arrival sets the portions afresh, with no change listed.
+  Undo takes back a wrong tap. Edit, Left the line and calling out of turn wait for the opening.
+
+## Sites and past days
+
+- A day may have a site, which can be changed under **Stock** until the day closes. A new day has
+  none, and nor does a practice day.
+- A site has at most 40 characters, and case and outer spaces don't tell sites apart. Earlier sites
+  are offered, and one that's typed takes its latest spelling. Typing today's site again in another
+  case changes the spelling, and leaves the guess alone.
+- **Each real day that closes with a ticket issued is listed once under Past days, with the totals
+  that it closed with,** until it's reopened, deleted or undone. A practice day is never listed.
+- The list is newest first, by when each day opened. Each calendar month has totals of all but the
+  items left, and the download has both the days and the months.
+- An earlier day can be deleted, after a question, and Undo brings it back. Today can't be deleted
+  until a new day has been started.
+
+## Planning from a site's past days
+
+- **A site is planned from its latest three past days,** or as many as it has. No other site's day
+  affects its plan, and no practice day does.
+- Choosing it sets Households expected to their mean number of tickets, rounded up, and Minutes open
+  to the latest one's. Both can still be changed. A site with no past day leaves them as they were.
+- The *later share* is the fraction of all those days' households that arrived after the present
+  minute, with each day's times scaled, unrounded, to today's Minutes open. Before opening, it's
+  minute 0. **Likely to come** is the largest of these, rounded up:
+  - later share × (tickets so far + later share × Households expected)
+  - (Households expected − tickets so far) × the fraction of Minutes open that's left
+  - 1
+- It's 0 from closing time, or with **Nobody else is coming.**
+- Changing the site, or deleting one of its days, reconsiders the portions as a new guess does. A
+  deletion leaves the guess alone, and if today is closed, the portions wait for **Reopen.**
+- **A day unlike the site's last three is planned poorly.**
 
 ## Sharing the food
 
@@ -29,9 +70,9 @@ To see it all in a minute, press **Try a practice day**. `?` opens the help and 
 - **Nothing is set aside for households that haven't come.** The page warns when too little suits a
   restriction, but anyone may be given that food. On practice days, about one in ten of the later
   households with No gluten gets no grains, since the Rice has run out.
-- **The forecast expects the pace so far to go on, so busloads and a late rush are its limit.** On
-  such days a group's portion changes about seven times. After a late rush the end of the line takes
-  about two thirds of the basic share, though the front had extras.
+- **With no past day to plan from, the forecast expects the pace so far to go on, so busloads and a
+  late rush are its limit.** On such days a group's portion changes about seven times. After a late
+  rush the end of the line takes about two thirds of the basic share, though the front had extras.
 - **With less than one item each, households take turns by ticket,** as in every second household,
   so that some reaches the end of the line. A household can therefore go without a group while
   there's still some on the table, and the bag says why. If several groups go by turns, each takes
@@ -46,8 +87,8 @@ To see it all in a minute, press **Try a practice day**. `?` opens the help and 
   Offer again changes any portion, or whose turn it is. Nor does the clock. A tap on the bag changes
   only that food's group.
 - Portions are reconsidered at an arrival to an empty line, **Served,** **Left the line,** **Edit,**
-  **Nobody else is coming,** and a change to the stock, the guess or a basic share. **Will it last?**
-  compares needs with stock at every arrival.
+  **Nobody else is coming,** and a change to the stock, the guess, the site or a basic share.
+  **Will it last?** compares needs with stock at every arrival.
 - **An arrival changes the bag only so that those in line have their share set aside.** It takes out
   what they need, and any extras if someone is short, starting with extras that were handed back.
   Other foods make that up if they can. Dividing a scarce food again can also free an item for a bag
@@ -186,8 +227,9 @@ These are only tested.
 
 ## Other things you might notice
 
-- The forecast starts from your guess. After the first 15 minutes it blends in the real pace. It's
-  zero after closing time, so if you stay open late, add minutes under **Stock**.
+- With no site, or no past day there, the forecast starts from your guess. After the first 15 minutes
+  it blends in the real pace.
+- Any forecast is zero after closing time, so if you stay open late, add minutes under **Stock**.
 - A rise waits until 12 households have been served at the old portion, with 12 still to serve,
   unless it ends the turns or restores the basic share. A recount, a new food, a new guess or
   **Nobody else is coming** can raise it at once. Extras stop three steps above the basic share.
@@ -199,7 +241,8 @@ These are only tested.
   form saves only what was changed in it, so it doesn't erase another tab's change.
 - Undo goes back 100 steps, and is cleared by a reload, by another tab's change and by ending
   practice. Undoing an arrival marks its restrictions again, ready for the right size.
-- A new day erases the totals, and keeps the settings and the food that was left.
+- A new day erases the last one's rows for each food, its chart and its portion changes. It keeps the
+  guess, the basic shares and the food that was left.
 
 ## The code
 
