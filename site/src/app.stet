@@ -35,7 +35,8 @@ const size_keys: List<Command<Shortcut>> = pad_sizes.map(people => {
 var listener = shortcuts.Listener()
 var shows_help = false
 
-live is_at_counter = pantry.today.phase == :open and top_bar.screen == :counter
+live is_at_counter = top_bar.screen == :counter
+live is_serving = @is_at_counter and pantry.today.phase == :open
 
 // A key that's held down would otherwise fill the line, or serve all of it.
 fn press(key: KeyEvent) {
@@ -44,7 +45,7 @@ fn press(key: KeyEvent) {
   shortcut = @listener.press(key, named_keys + size_keys) else return
   match shortcut {
     :arrive(people) => if @is_at_counter { add_arrival(people) }
-    :serve => if @is_at_counter and pantry.today.line.first()?.ticket is some(ticket) {
+    :serve => if @is_serving and pantry.today.line.first()?.ticket is some(ticket) {
       at_table.finish(ticket, :served)
     }
     :undo => undo_tap()
@@ -74,18 +75,12 @@ view Page() {
 }
 
 view CurrentScreen() {
-  match pantry.today.phase {
-    :setting_up => {
-      <Welcome/>
-      <StockScreen/>
+  if pantry.today.phase == :setting_up and top_bar.screen == :stock { <Welcome/> }
+  <tabs.Panel id="screens">
+    match top_bar.screen {
+      :counter => <CounterScreen/>
+      :stock => <StockScreen/>
+      :totals => <ReportScreen/>
     }
-    :open => <tabs.Panel id="screens">
-      match top_bar.screen {
-        :counter => <CounterScreen/>
-        :stock => <StockScreen/>
-        :totals => <ReportScreen/>
-      }
-    </tabs.Panel>
-    :closed => <ReportScreen/>
-  }
+  </tabs.Panel>
 }

@@ -82,6 +82,10 @@ pub type Day {
   }
   claim every pub method except [serve] { identical(@visits, old @visits) }
   claim every pub method except [leave] { identical(@gone, old @gone) }
+  // Nobody is served before opening.
+  claim every pub method {
+    if old @phase == :setting_up { identical(@visits, old @visits) }
+  }
   // Only serving and the Stock screen change the stock, so declined food stays in it.
   claim every pub method except [serve, add_food, recount_food, relabel_food, remove_food] {
     every at, shelf in old @shelves { identical(@shelves[at].foods, shelf.foods) }
@@ -220,35 +224,40 @@ pub fn Day.set_outlook(edit self, outlook: Outlook, now: Minute) {
   @review(now, news_for: Group.all)
 }
 
-// Puts a household at the end of the line.
+// Puts a household at the end of the line. Before opening, nobody is at the table.
 pub fn Day.arrive(edit self, people: People, diets: [Diet], now: Minute) {
-  claim succeeds == (old @phase == :open)
+  spec is_packing = old @phase == :open and old @line.size > 0
+  claim succeeds == (old @phase != :closed)
   claim if fails { identical(self, old self) }
   claim if succeeds {
-    arrival = Household { ticket: @last_ticket, people, diets, arrived: now }
+    minute = if @phase == :setting_up { 0 } else { now }
+    arrival = Household { ticket: @last_ticket, people, diets, arrived: minute }
     @line.size == old @line.size + 1
       and identical(@line[@line.size - 1], arrival)
       and every place, home in old @line {
-        identical(@line[place], home) or (place == 0 and (old self).has_only_noted(@line[0]))
+        identical(@line[place], home)
+          or (is_packing and place == 0 and (old self).has_only_noted(@line[0]))
       }
   }
 
-  claim if succeeds and old @line.size == 0 { @is_reviewed(old self, now, no_news) }
-  claim if old @line.size > 0 { identical(@shelves, old @shelves) }
+  claim if succeeds and not is_packing { @is_reviewed(old self, now, no_news) }
+  claim if is_packing { identical(@shelves, old @shelves) }
 
   // An arrival never changes the bag at the table without saying so.
   claim if succeeds
-      and old @line.size > 0
+      and is_packing
       and packed(old @shelves, old @line) returns before
       and packed(@shelves, @line) returns after {
     records_changes(old @bag_was, before, after, @bag_was)
   }
 
-  if @phase != :open { fail Refusal.not_open }
+  if @phase == :closed { fail Refusal.not_open }
 
+  arrived = if @phase == :setting_up { 0 } else { now }
+  has_bag = @phase == :open and @line.size > 0
   var line = copy @line
-  line.push(Household { ticket: @last_ticket + 1, people, diets, arrived: now })
-  if @line.size > 0 {
+  line.push(Household { ticket: @last_ticket + 1, people, diets, arrived })
+  if has_bag {
     before = packed(@shelves, @line)
     after = @hold_bag(edit line, before)
     record_changes(edit @bag_was, before, after)
@@ -256,7 +265,7 @@ pub fn Day.arrive(edit self, people: People, diets: [Diet], now: Minute) {
 
   @last_ticket += 1
   @line = line
-  if @line.size == 1 { @review(now) }
+  if not has_bag { @review(now) }
 }
 
 // Returns the bag at the table once the line is `longer`. If working it out afresh would disturb

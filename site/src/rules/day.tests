@@ -59,11 +59,32 @@ test "a household can be served out of turn, but not twice, or after it has left
   expect beans_given(day) == [2]
 }
 
-test "nobody arrives or is served unless the day is open" {
+test "nobody is served unless the day is open, and nobody arrives once it has closed" {
   var day = bean_day(6, [2]), unopened = Day()
   day.close()
   expect day.serve(1, 1) fails :not_open
-  expect unopened.arrive(2, [], 0) fails :not_open
+  expect day.arrive(2, [], 1) fails :not_open
+  unopened.arrive(2, [], 7)
+  expect unopened.line == [Household { ticket: 1, people: 2, arrived: 0 }]
+  expect unopened.serve(1, 0) fails :not_open
+}
+
+test "until opening, the portion is the same whether the food or the line came first" (
+  beans: u8,
+  sizes: [People; 6],
+) {
+  var food_first = Day(), line_first = Day()
+  food_first.add_food(:protein, label("Beans"), beans, 0)
+  for people in sizes {
+    food_first.arrive(people, [], 0)
+    line_first.arrive(people, [], 0)
+    shelf = food_first.shelf(:protein)
+    expect shelf.rate == fresh_rate(shelf, food_first.crowd(0))
+  }
+
+  line_first.add_food(:protein, label("Beans"), beans, 0)
+  expect food_first == line_first
+  expect food_first.changes.is_empty() and food_first.bag_was.is_empty()
 }
 
 test "a second delivery raises the rate at once" {

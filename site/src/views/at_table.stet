@@ -6,6 +6,7 @@ import ../rules/household { Household, Ticket }
 import ../steps
 import ./bag_part { BagPart }
 import ./details { Details, DietTags, HouseholdDialog, count_people }
+import ./plan { OpenButton }
 
 pub type Ending = served | left
 
@@ -23,7 +24,14 @@ pub action finish(ticket: Ticket, ending: Ending) {
 
 pub view AtTable() {
   <section class="panel table" aria-label="At the table" tabindex="-1">
-    if pantry.today.line.first() is some(household) {
+    if pantry.today.phase == :setting_up {
+      <div class="nobody">
+        <Icon name={icons.clock}/>
+        <h2>"Signing in early"</h2>
+        <p>"Tap in the households that are already here. Bags will show once the line is open."</p>
+        <OpenButton/>
+      </div>
+    } else if pantry.today.line.first() is some(household) {
       <Bag household={household}/>
     } else {
       <div class="nobody">

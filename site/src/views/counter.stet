@@ -1,4 +1,4 @@
-// The screen that a volunteer works from while the line is open.
+// The screen that a volunteer works from while households are signing in and being served.
 import locale
 import ../pantry
 import ../rules/forecast { Outlook }
@@ -35,7 +35,9 @@ view Progress() {
       <span class="likely" style.flex-grow={@to_come}></span>
     </div>
     <p class="clock">
-      if @minutes_left > 0 {
+      if pantry.today.phase == :setting_up {
+        "Not open yet"
+      } else if @minutes_left > 0 {
         "{locale.duration(1m * @minutes_left)} to go"
       } else {
         "Past closing time"

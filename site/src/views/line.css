@@ -19,7 +19,8 @@ header p { font-size: .875rem; color: var(--muted-foreground); }
 ol { max-height: 22rem; margin: 0 -8px; padding: 0; overflow-y: auto; list-style: none; }
 li { margin: 0; }
 li button { display: flex; flex-wrap: wrap; align-items: center; gap: 4px 8px; width: 100%; min-height: 40px; padding: 4px 8px; border-radius: 8px; outline-offset: -2px; }
-li button:hover { background: var(--muted); }
+li button:disabled { opacity: 1; }
+li button:hover:enabled { background: var(--muted); }
 li button[aria-current] { background: color-mix(in oklab, var(--good) 13%, transparent); }
 .ticket { min-width: 2.4rem; font-variant-numeric: tabular-nums; }
 .people { margin-inline-end: auto; }

@@ -17,10 +17,10 @@ pub fn add_arrival(people: People) {
 
 // If the step was an arrival, its restrictions are marked again, ready for the right size.
 pub fn undo_tap() {
-  last_ticket = pantry.today.last_ticket
+  (last_ticket, was_practice) = (pantry.today.last_ticket, pantry.is_practice)
   newest = pantry.today.line.first_where(home => home.ticket == last_ticket)?.diets else []
   pantry.undo_step()
-  if pantry.today.last_ticket == last_ticket - 1 {
+  if pantry.today.last_ticket == last_ticket - 1 and pantry.is_practice == was_practice {
     @next_diets = Diet.all.filter(diet => newest.has(diet) or @next_diets.has(diet))
   }
 }
@@ -62,6 +62,7 @@ pub view ArrivalPad() {
 
 pub view WaitingList() {
   live line = pantry.today.line
+  live is_open = pantry.today.phase == :open
 
   <section class="panel waiting">
     <header>
@@ -75,18 +76,19 @@ pub view WaitingList() {
     if @line.is_empty() { <p class="muted">"Nobody is waiting."</p> }
     <ol>
       for place, household in @line {
-        <WaitingRow household={household} is_at_table={place == 0}/>
+        <WaitingRow household={household} is_open={@is_open} is_at_table={@is_open and place == 0}/>
       }
     </ol>
   </section>
 }
 
-view WaitingRow(household: Household, is_at_table: Bool) {
+view WaitingRow(household: Household, is_open: Bool, is_at_table: Bool) {
   <li>
     <button
       class="plain"
+      disabled={not is_open}
       aria-current={if is_at_table { "true" }}
-      data-tip={if not is_at_table { "Call to the table" }}
+      data-tip={if is_open and not is_at_table { "Call to the table" }}
       on.click={if not is_at_table { steps.call(household.ticket) }}
     >
       <b class="ticket">"#{household.ticket}"</b>

@@ -1,5 +1,5 @@
 import test_tabs { css, open_tab, wait }
-import ../helpers { add_food, arrive, open_with, progress, set_field }
+import ../helpers { add_food, add_food, arrive, open_with, progress, set_field }
 
 with test_tabs
 
@@ -69,4 +69,58 @@ test "a restriction isn't lost when the wrong size is tapped and undone" {
   tab.click("Undo")
   arrive(tab, 4)
   expect tab.texts(css(".item .what")) == ["2 × Eggs"]
+}
+
+test "households that sign in early are counted, and get no bag until the line opens" {
+  tab = open_tab("/")
+  add_food(tab, "Bread", 120)
+  tab.click("Sign in early")
+  for _ in 0..21 { arrive(tab, 6) }
+  wait(35m)
+  tab.press("s")
+  expect tab.count(css(".item, .serve, .toast, .waiting [aria-current]")) == 0
+  expect progress(tab) == ["0", "21", "39"] and tab.is_visible("Not open yet")
+  expect tab.texts(css(".supply .figures")) == ["120 left · 163 needed"]
+
+  tab.click("Open the line")
+  expect tab.texts(css(".item .what")) == ["2 × Bread"] and tab.is_visible("Served #1 · 2 items")
+  expect tab.is_visible("1 per 3 people") and tab.is_visible("2h to go")
+  expect tab.count(css(".bag-changed, .changed")) == 0
+  tab.click("Totals")
+  expect tab.is_visible("No portion has had to change.")
+}
+
+test "households can sign in before any food is listed, and keep their tickets over a reload" {
+  tab = open_tab("/")
+  tab.click("Counter")
+  arrive(tab, 3, diets: ["No gluten"])
+  tab.press("2")
+  expect tab.is_disabled("Open the line")
+  tab.reload()
+  expect tab.is_visible("Sign in early · 2 in line")
+  add_food(tab, "Rice", 120)
+  tab.click("Open the line")
+  expect tab.texts(css(".waiting .ticket")) == ["#1", "#2"]
+  expect tab.texts(css(".waiting .diet")) == ["No gluten"]
+}
+
+test "extras wait for the basic share of a household that signed in early" {
+  tab = open_tab("/")
+  add_food(tab, "Bread", 900)
+  add_food(tab, "Rice", 1)
+  tab.click("Counter")
+  arrive(tab, 2)
+  arrive(tab, 4, diets: ["No gluten"])
+  tab.click("Open the line")
+  expect tab.texts(css(".item .what")) == ["1 × Bread"]
+  expect tab.is_visible("No extras while someone in line is short of a basic share.")
+}
+
+// The practice day opens with eight in line, and the last has restrictions.
+test "undoing the start of practice marks no restriction for the next real household" {
+  tab = open_tab("/")
+  tab.click("Counter")
+  for _ in 0..7 { arrive(tab, 2) }
+  for target in ["Stock", "Try a practice day", "Undo", "Counter"] { tab.click(target) }
+  expect progress(tab)[1] == "7" and tab.count(css(".arrivals [aria-pressed=true]")) == 0
 }

@@ -2,10 +2,11 @@
 import ../pantry
 import ../rules/forecast { Outlook }
 import ../steps
+import ./top_bar { show_screen }
 
 pub view PlanCard() {
   live outlook = pantry.today.outlook
-  live has_food = pantry.today.shelves.any(shelf => shelf.left() > 0)
+  live signed_in = pantry.today.line.size
 
   <section class="panel">
     <h2>"Today"</h2>
@@ -31,12 +32,21 @@ pub view PlanCard() {
       "A rough guess will do. As people arrive, the forecast follows the real pace."
     </p>
     if pantry.today.phase == :setting_up {
-      <button class="primary" disabled={not @has_food} on.click={pantry.open_line()}>
-        "Open the line"
+      <button on.click={show_screen(:counter)}>
+        "Sign in early" if @signed_in > 0 { " · {@signed_in} in line" }
       </button>
-      if not @has_food {
-        <p class="muted">"First, tap the foods that came on the truck."</p>
-      }
+      <OpenButton/>
     }
   </section>
+}
+
+pub view OpenButton() {
+  live has_food = pantry.today.shelves.any(shelf => shelf.left() > 0)
+
+  <button class="primary" disabled={not @has_food} on.click={pantry.open_line()}>
+    "Open the line"
+  </button>
+  if not @has_food {
+    <p class="muted">"First, tap the foods that came on the truck, under Stock."</p>
+  }
 }

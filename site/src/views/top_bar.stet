@@ -2,6 +2,7 @@
 import icons { Icon }
 import widgets/tabs
 import ../pantry
+import ../rules/day { Phase }
 import ./line { undo_tap }
 
 pub table Screen | label: Str {
@@ -10,31 +11,41 @@ pub table Screen | label: Str {
   totals         | "Totals"
 }
 
-pub var screen = Screen.counter
+fn screens_while(phase: Phase) -> List<Screen> {
+  match phase {
+    :setting_up => [:stock, :counter]
+    :open => [:counter, :stock, :totals]
+    :closed => [:totals]
+  }
+}
 
-// Each time the line opens, the volunteer starts at the counter.
-task return_to_counter {
-  run while pantry.today.phase != :open
+live screens = screens_while(pantry.today.phase)
 
-  @screen = :counter
+pub var screen = @screens[0]
+
+pub fn show_screen(chosen: Screen) { @screen = chosen }
+
+// Each part of the day starts at its first screen.
+task follow_phase {
+  restart on pantry.today.phase
+
+  @screen = @screens[0]
 }
 
 pub view TopBar(on.help) {
   <header class="bar screen-only">
     <h1><Icon name={icons.shopping_basket}/><span>"Pantry Line Portions"</span></h1>
     <UndoButton/>
-    if pantry.today.phase == :open {
-      <tabs.Tabs
-        id="screens"
-        class="screens"
-        aria-label="Screens"
-        items={Screen.all}
-        selected={@screen}
-        on.select={@screen = value}
-      >
-        view label(each) { {each.label} }
-      </tabs.Tabs>
-    }
+    <tabs.Tabs
+      id="screens"
+      class="screens"
+      aria-label="Screens"
+      items={@screens}
+      selected={@screen}
+      on.select={@screen = value}
+    >
+      view label(each) { {each.label} }
+    </tabs.Tabs>
     <button class="icon" aria-label="How it works" on.click={on.help()}>
       <Icon name={icons.circle_question_mark}/>
     </button>
