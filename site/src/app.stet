@@ -11,6 +11,7 @@ import ./views/at_table
 import ./views/counter { CounterScreen }
 import ./views/help { HelpDialog }
 import ./views/line { add_arrival, pad_sizes, undo_tap }
+import ./views/past_days { PastScreen }
 import ./views/report { ReportScreen }
 import ./views/stock { StockScreen }
 import ./views/top_bar { TopBar }
@@ -81,6 +82,7 @@ view CurrentScreen() {
       :counter => <CounterScreen/>
       :stock => <StockScreen/>
       :totals => <ReportScreen/>
+      :past => <PastScreen/>
     }
   </tabs.Panel>
 }

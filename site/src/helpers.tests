@@ -56,3 +56,26 @@ pub fn small_day() -> BrowserTab {
   tab.click("Totals")
   tab
 }
+
+// Closes the day, even with households still in line.
+pub fn close_day(tab: BrowserTab) {
+  tab.click("Totals")
+  tab.click("Close the day")
+  if tab.is_visible("Close anyway") { tab.click("Close anyway") }
+}
+
+pub fn start_new_day(tab: BrowserTab) {
+  for target in ["Totals", "Start a new day", "Erase and start"] { tab.click(target) }
+}
+
+// The cells of each row under Past days, without any that are empty.
+pub fn past_rows(tab: BrowserTab, table: Str = ".days") -> List<Text> {
+  tab.click("Past days")
+  var rows = List<Text>()
+  for row in 1..=tab.count(css("{table} tbody tr:has(td + td)")) {
+    cells = tab.texts(css("{table} tbody tr:nth-child({row}) td"))
+    rows.push(cells.filter(text => not text.is_blank()).join(" | "))
+  }
+
+  rows
+}

@@ -3,20 +3,26 @@
 import json { Json }
 import locale
 import storage
+import time
 import extra/undo
 import widgets/toasts
 import ./rules/day { Day, Refusal }
+import ./rules/food { Count }
 import ./rules/household { Minute }
+import ./rules/past { Opening, Past, PastDay, as_past }
 import ./rules/practice
 
-data Session { day: Day, opened_at: Moment? = none }
+data Session { day: Day, opened_at: Moment? = none, number: Count = 0 }
 
 // During practice, the real day waits in `real_session`. `last_step` says what Undo would take
 // back.
 data Saved { session: Session, real_session: Session? = none, last_step: Text = "" }
 Saved is Json
 
-var history = undo.History<Saved>.new(max_steps: 100)
+// What Undo goes back to. It has the past days only if the step changed them.
+data Before { saved: Saved, past: Past? = none }
+
+var history = undo.History<Before>.new(max_steps: 100)
 var clock = Clock.now()
 
 live store = storage.slot(
@@ -26,6 +32,27 @@ live store = storage.slot(
   on.outside_change: @history.clear(),
 )
 
+// These are saved apart from today, so that a tap never has to copy or write them.
+live past_store =
+  storage.slot("past_days", Past(), area: :unsent, on.outside_change: @history.clear())
+
+live real_opening = @store.value.real().opening()
+live closed_day = @store.value.real().as_past()
+
+// Today is listed only from its own session, even if a failed save has left it in both places.
+pub live earlier: Past = {
+  var past = copy @past_store.value
+  if @real_opening is some(opening) { past.remove(opening) }
+  past
+}
+
+pub live listed: Past = {
+  var past = copy @earlier
+  if @closed_day is some(day) { past.add(day) }
+  past
+}
+
+pub live is_past_unreadable = @past_store.is_unreadable
 pub live today = @store.value.session.day
 pub live now = @store.value.session.minute_at(@clock)
 pub live crowd = @today.crowd(@now)
@@ -48,6 +75,17 @@ fn Session.minute_at(self, moment: Moment) -> Minute {
   max(0, (moment - opening).ms() / 60_000)
 }
 
+fn Session.opening(self) -> Opening? { Opening { at: try @opened_at, number: @number } }
+
+fn Session.as_past(self) -> PastDay? {
+  opening = try @opening()
+  as_past(@day, opening, locale.local_date(opening.at) else time.date(opening.at))
+}
+
+fn Saved.real(self) -> read Session {
+  if @real_session is some(session) { session } else { @session }
+}
+
 table explain(refusal: Refusal) -> Str {
   :not_open      => "The line isn't open."
   :not_closed    => "The day is still open."
@@ -56,25 +94,48 @@ table explain(refusal: Refusal) -> Str {
   :already_given => "Some of that food has been given out, so it has to stay in the totals."
 }
 
-// Makes a change as one step, and saves it. A refusal usually means that another tab got there
+// Saves a change, and returns what it replaced. A refusal usually means that another tab got there
 // first.
-fn step(name: Str, change: pure fn(edit Saved, Moment) fails Refusal) {
+fn save(name: Str, change: pure fn(edit Saved, Moment) fails Refusal) -> Saved? {
   moment = Clock.now()
   @clock = moment
-  before = @store.change(saved => {
+  @store.change(saved => {
     previous = copy saved
     change(edit saved, moment)
     saved.last_step = name
     previous
   }) catch refusal {
-    return toasts.show(explain(refusal), kind: :warning)
+    toasts.show(explain(refusal), kind: :warning)
+    return none
   }
-
-  @history.record(before)
 }
 
+// Makes a change as one step that can be undone.
+fn step(name: Str, change: pure fn(edit Saved, Moment) fails Refusal) {
+  saved = save(name, change) else return
+  @history.record(Before { saved })
+
+  // Otherwise today could be saved over a day that never reached the list.
+  if @past_store.has_failed {
+    _ = change_past(_ => {})
+  }
+}
+
+// Returns the past days as they were.
+fn change_past(change: pure fn(edit Past)) -> Past {
+  @past_store.change(past => {
+    previous = copy past
+    change(edit past)
+    previous
+  })
+}
+
+// A closed day keeps the totals that it closed with, whatever another tab still has to send.
 pub fn change_day(name: Str, change: pure fn(edit Day, Minute) fails Refusal) {
-  step(name, (saved, moment) => change(edit saved.session.day, saved.session.minute_at(moment)))
+  step(name, (saved, moment) => {
+    if saved.session.day.phase == :closed { fail Refusal.not_open }
+    change(edit saved.session.day, saved.session.minute_at(moment))
+  })
 }
 
 pub fn open_line() {
@@ -86,10 +147,15 @@ pub fn open_line() {
 
 // Another tab may have reopened the day while this one was asking.
 pub fn start_new_day() {
-  step("starting a new day", (saved, _) => {
+  before = save("starting a new day", (saved, _) => {
     if saved.session.day.phase != :closed { fail Refusal.not_closed }
-    saved.session = Session { day: saved.session.day.next() }
-  })
+    saved.session = Session { day: saved.session.day.next(), number: saved.session.number + 1 }
+  }) else return
+
+  // This comes second, so that the old day has made room for it if the storage is nearly full.
+  ended = before.real().as_past()
+  past = change_past(past => if ended is some(day) { past.add(day) })
+  @history.record(Before { saved: before, past })
 }
 
 pub fn start_practice() {
@@ -126,6 +192,8 @@ pub fn end_practice() {
 }
 
 pub fn undo_step() {
-  var saved = copy @store.value
-  if @history.undo(edit saved) { @store.set(saved) }
+  var before = Before { saved: @store.value }
+  if not @history.undo(edit before) { return }
+  if before.past is some(past) { @past_store.set(past) }
+  @store.set(before.saved)
 }

@@ -27,7 +27,7 @@ action close_day() {
 action start_over() {
   skip if running
 
-  detail = "This erases today's totals, so download or print them first. The food that's left stays on the list."
+  detail = "This erases today's rows for each food, so download or print them first. Past days keeps the totals of any day that issued a ticket, and the food that's left stays on the list."
   if await dialog.confirm(
     "Start a new day?",
     detail: detail,

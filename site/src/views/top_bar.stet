@@ -9,13 +9,14 @@ pub table Screen | label: Str {
   counter        | "Counter"
   stock          | "Stock"
   totals         | "Totals"
+  past           | "Past days"
 }
 
 fn screens_while(phase: Phase) -> List<Screen> {
   match phase {
-    :setting_up => [:stock, :counter]
-    :open => [:counter, :stock, :totals]
-    :closed => [:totals]
+    :setting_up => [:stock, :counter, :past]
+    :open => [:counter, :stock, :totals, :past]
+    :closed => [:totals, :past]
   }
 }
 
@@ -25,11 +26,11 @@ pub var screen = @screens[0]
 
 pub fn show_screen(chosen: Screen) { @screen = chosen }
 
-// Each part of the day starts at its first screen.
+// Each part of the day starts at its first screen, unless the past days are being read.
 task follow_phase {
   restart on pantry.today.phase
 
-  @screen = @screens[0]
+  if @screen != :past { @screen = @screens[0] }
 }
 
 pub view TopBar(on.help) {
