@@ -7,6 +7,7 @@ import ./household { Household, Minute, People, Ticket }
 import ./packed { Packing, packed, record_changes, records_changes }
 import ./rate { Basic, Rate }
 import ./shelf { Shelf, counted_declines, gave_bag, gave_only_accepted, has_distinct_foods }
+import ./site { Site }
 import ./steady {
   fresh_rate, is_justified, keeps_up, next_rate, rate_after_news, steady_households,
 }
@@ -24,6 +25,7 @@ pub data RateChange { group: Group, from: Rate, to: Rate, served: Count }
 pub type Day {
   pub readonly phase: Phase = :setting_up,
   pub readonly outlook: Outlook = Outlook {},
+  pub readonly site: Site? = none,
   pub readonly shelves: List<Shelf>,
   pub readonly line: List<Household> = [],
   pub readonly visits: List<Visit> = [],
@@ -82,6 +84,7 @@ pub type Day {
   }
   claim every pub method except [serve] { identical(@visits, old @visits) }
   claim every pub method except [leave] { identical(@gone, old @gone) }
+  claim every pub method except [set_site] { identical(@site, old @site) }
   // Nobody is served before opening.
   claim every pub method {
     if old @phase == :setting_up { identical(@visits, old @visits) }
@@ -98,6 +101,7 @@ pub type Day {
     leave,
     serve,
     set_outlook,
+    set_site,
     set_basic,
     add_food,
     recount_food,
@@ -163,7 +167,12 @@ pub fn Day.crowd(self, now: Minute) -> Crowd {
   claim identical(result.waiting, @line)
 
   arrivals = @arrivals()
-  to_come = households_to_come(@outlook, arrivals.map(home => home.arrived), now)
+  to_come = if @site is some(site) and site.days.size > 0 {
+    site.households_to_come(@outlook, arrivals.size, now)
+  } else {
+    households_to_come(@outlook, arrivals.map(home => home.arrived), now)
+  }
+
   Crowd { waiting: @line, to_come, sizes: arrivals.map(home => home.people) }
 }
 
@@ -182,10 +191,11 @@ pub fn Day.open(edit self) { @phase = :open }
 pub fn Day.close(edit self) { @phase = :closed }
 
 spec fn Day.is_unstarted(self) -> Bool {
-  @phase == :setting_up and @last_ticket == 0 and @changes.is_empty()
+  @phase == :setting_up and @last_ticket == 0 and @changes.is_empty() and @site is none
 }
 
-// The next distribution starts with the same settings, and with the food that was left over.
+// The next distribution starts with the same guess and shares, and with the food that was left
+// over.
 pub fn Day.next(self) -> Day {
   claim result.is_unstarted()
   claim result.outlook == Outlook { ..@outlook, is_line_closed: false }
@@ -222,6 +232,20 @@ pub fn Day.set_outlook(edit self, outlook: Outlook, now: Minute) {
 
   @outlook = outlook
   @review(now, news_for: Group.all)
+}
+
+// A site comes with a guess, so that the portions are reconsidered once, for both.
+pub fn Day.set_site(edit self, site: Site?, outlook: Outlook, now: Minute) {
+  claim succeeds == (old @phase != :closed)
+  claim if fails { identical(self, old self) }
+  claim if succeeds {
+    identical(@site, site) and @outlook == outlook and @is_reviewed(old self, now, Group.all)
+  }
+
+  if @phase == :closed { fail Refusal.not_open }
+
+  @site = site
+  @set_outlook(outlook, now)
 }
 
 // Puts a household at the end of the line. Before opening, nobody is at the table.
@@ -711,7 +735,7 @@ spec fn Day.turns_follow_on(self, end: Size) -> Bool {
 }
 
 spec fn Day.differs_only_in_portions(self, before: Day) -> Bool {
-  identical((@line, @visits, @gone), (before.line, before.visits, before.gone))
+  identical((@line, @visits, @gone, @site), (before.line, before.visits, before.gone, before.site))
     and (@phase, @outlook) == (before.phase, before.outlook)
     and (@last_ticket, @last_food_id) == (before.last_ticket, before.last_food_id)
     and every at, shelf in before.shelves {

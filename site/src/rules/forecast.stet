@@ -4,7 +4,9 @@ import ./household { Household, Minute, People }
 import ./rate { Rate, full_turns }
 import ./shelf { Shelf }
 
-pub type Turnout = Int where 1 <= it <= 9999, "Enter a whole number from 1 to 9,999."
+pub const max_turnout = 9999
+
+pub type Turnout = Int where 1 <= it <= max_turnout, "Enter a whole number from 1 to 9,999."
 pub type Length = Int where 1 <= it <= 1440, "Enter a whole number of minutes, from 1 to 1,440."
 
 // What the volunteers expect of the day.

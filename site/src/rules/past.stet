@@ -1,7 +1,10 @@
-// What's kept of each day once it has closed.
+// What's kept of each day once it has closed, and which of those days a site is planned from.
 import json { Json }
 import time { Date }
+import unicode
 import ./day { Day }
+import ./household { Minute }
+import ./site { Attendance, Site, SiteName, is_same_site }
 import ./food { Count }
 import ./totals { Totals, totals }
 
@@ -13,17 +16,32 @@ pub fn Opening.is_after(self, other: Opening) -> Bool {
   @at > other.at or (@at == other.at and @number > other.number)
 }
 
-pub data PastDay { key opening: Opening, date: Date, totals: Totals }
+pub data PastDay {
+  key opening: Opening,
+  date: Date,
+  site: SiteName?,
+  attendance: Attendance,
+  totals: Totals,
+}
+
+fn PastDay.was_at(self, name: Str) -> Bool { @site is some(site) and is_same_site(site, name) }
 
 // A day is listed while it's closed, if it issued a ticket.
 pub fn as_past(day: Day, opening: Opening, date: Date) -> PastDay? {
   claim (result is not none) == (day.phase == :closed and day.last_ticket > 0)
   claim if result is some(past) {
-    (past.opening, past.date) == (opening, date) and past.totals == totals(day)
+    (past.opening, past.date) == (opening, date)
+      and past.site == day.site?.name
+      and past.totals == totals(day)
+      and past.attendance.minutes == day.outlook.minutes
+      and past.attendance.arrivals.size == day.last_ticket
   }
 
   if day.phase != :closed or day.last_ticket == 0 { return none }
-  PastDay { opening, date, totals: totals(day) }
+
+  arrivals = day.arrivals().map(home => home.arrived)
+  attendance = Attendance { minutes: day.outlook.minutes, arrivals }
+  PastDay { opening, date, site: day.site?.name, attendance, totals: totals(day) }
 }
 
 pub type Past { pub readonly days: List<PastDay> = [] }
@@ -52,4 +70,46 @@ pub fn Past.remove(edit self, opening: Opening) {
   claim @days == (old @days).filter(day => day.opening != opening)
 
   @days.retain(day => day.opening != opening)
+}
+
+const days_planned_from = 3
+
+// A site with its latest three days, or as many as it has. No other day has any part in it.
+pub fn Past.site_named(self, name: SiteName) -> Site {
+  spec own = @days.filter(day => day.site is some(site) and is_same_site(site, name))
+  claim result.name == name and result.days.size == min(3, own.size)
+  claim every at, day in result.days { day == own[at].attendance }
+
+  var days = @days.filter(day => day.was_at(name)).map(day => day.attendance)
+  days.truncate(days_planned_from)
+  Site { name, days }
+}
+
+// Each site once, as it was last spelled, with the latest first.
+pub fn Past.site_names(self) -> List<SiteName> {
+  var names = Map<Text, SiteName>()
+  for day in @days {
+    if day.site is some(name) { _ = names.get_or_insert(unicode.name_key(name), name) }
+  }
+
+  names.values()
+}
+
+pub fn Past.choose_site(self, edit day: Day, typed: SiteName?, now: Minute) {
+  claim if succeeds { (day.site is none) == (typed is none) }
+  claim if succeeds and day.site is some(site) and typed is some(name) {
+    is_same_site(site.name, name) and site == @site_named(site.name)
+  }
+
+  guess = copy day.outlook
+  name = typed else return day.set_site(none, guess, now)
+
+  // Typing today's site in another way only corrects its spelling.
+  if day.site is some(current) and current.name != name and is_same_site(current.name, name) {
+    return day.set_site(@site_named(name), guess, now)
+  }
+
+  site = @site_named(@days.first_where(past => past.was_at(name))?.site else name)
+  outlook = site.outlook(guess)
+  day.set_site(site, outlook, now)
 }
