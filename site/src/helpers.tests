@@ -79,3 +79,31 @@ pub fn past_rows(tab: BrowserTab, table: Str = ".days") -> List<Text> {
 
   rows
 }
+
+pub fn type_site(tab: BrowserTab, name: Str) {
+  tab.click("Stock")
+  tab.type("Site", name)
+  tab.press("enter")
+}
+
+// Households expected, and Minutes open.
+pub fn guess(tab: BrowserTab) -> List<Text> {
+  tab.click("Stock")
+  [tab.value("Households expected"), tab.value("Minutes open")]
+}
+
+pub fn sign_in(tab: BrowserTab, households: Int, people: Int = 2) {
+  tab.click("Counter")
+  for _ in 0..households { arrive(tab, people) }
+}
+
+// Runs a day at which everyone signs in early and nobody is served, and starts the next. There has
+// to be some food.
+pub fn hold_day(tab: BrowserTab, site: Str, tickets: Int, minutes: Int = 120) {
+  type_site(tab, site)
+  set_field(tab, "Minutes open", minutes)
+  sign_in(tab, tickets)
+  tab.click("Open the line")
+  close_day(tab)
+  start_new_day(tab)
+}

@@ -11,6 +11,7 @@ import ./rules/food { Count }
 import ./rules/household { Minute }
 import ./rules/past { Opening, Past, PastDay, as_past }
 import ./rules/practice
+import ./rules/site { SiteName }
 
 data Session { day: Day, opened_at: Moment? = none, number: Count = 0 }
 
@@ -92,6 +93,7 @@ table explain(refusal: Refusal) -> Str {
   :not_in_line   => "That household is no longer in line."
   :no_such_food  => "That food is no longer on the list."
   :already_given => "Some of that food has been given out, so it has to stay in the totals."
+  :in_practice   => "A practice day has no site."
 }
 
 // Saves a change, and returns what it replaced. A refusal usually means that another tab got there
@@ -142,6 +144,14 @@ pub fn open_line() {
   step("opening the line", (saved, moment) => {
     saved.session.day.open()
     saved.session.opened_at = saved.session.opened_at else moment
+  })
+}
+
+pub fn choose_site(name: SiteName?) {
+  past = copy @earlier
+  step("the site", (saved, moment) => {
+    if saved.real_session is not none { fail Refusal.in_practice }
+    past.choose_site(edit saved.session.day, name, saved.session.minute_at(moment))
   })
 }
 

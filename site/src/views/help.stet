@@ -29,7 +29,12 @@ pub view HelpDialog<T: Copy + Equal + Owned>(commands: [shortcuts.Command<T>], o
         <b>"Restrictions go by your labels. "</b>
         "The page knows only the ingredients that are marked on the Stock screen, so check the packets."
       </p>
-      <p class="muted">"The day is saved in this browser, and nothing is sent anywhere."</p>
+      <p>
+        <b>"A site is planned from its last three days. "</b>
+        "Choose it under Stock, and sign in those who come early. A day unlike those three is "
+        "planned poorly."
+      </p>
+      <p class="muted">"The days are saved in this browser, and nothing is sent anywhere."</p>
       <shortcuts.Sheet commands={commands}/>
       <p>"At the counter, the keys 1 to 9 add a household of that size."</p>
       <button on.click={on.close()}>"Done"</button>

@@ -21,6 +21,7 @@ pub view PastScreen() {
 data DayRow {
   opening: Opening,
   date: Date,
+  site: Text,
   households: Int,
   people: Int,
   unserved: Int,
@@ -34,6 +35,7 @@ fn day_row(day: PastDay) -> DayRow {
   DayRow {
     opening: day.opening,
     date: day.date,
+    site: day.site else "",
     households: day.totals.households,
     people: day.totals.people,
     unserved: day.totals.unserved,
@@ -45,6 +47,7 @@ fn day_row(day: PastDay) -> DayRow {
 view Days() {
   live columns = [
     data_table.column("date", "Date"),
+    data_table.column("site", "Site", cell_class: "wrap"),
     data_table.column("households", "Households served"),
     data_table.column("people", "People served"),
     data_table.column("unserved", "Households not served"),

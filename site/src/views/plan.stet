@@ -2,6 +2,7 @@
 import ../pantry
 import ../rules/forecast { Outlook }
 import ../steps
+import ./site_field { SiteField }
 import ./top_bar { show_screen }
 
 pub view PlanCard() {
@@ -10,6 +11,7 @@ pub view PlanCard() {
 
   <section class="panel">
     <h2>"Today"</h2>
+    if not pantry.is_practice { <SiteField/> }
     <div class="fields">
       <label>
         "Households expected"
@@ -29,7 +31,11 @@ pub view PlanCard() {
       </label>
     </div>
     <p class="muted">
-      "A rough guess will do. As people arrive, the forecast follows the real pace."
+      if pantry.today.site is some(site) and site.days.size > 0 {
+        "A rough guess will do. As people arrive, the forecast goes by this site's pattern."
+      } else {
+        "A rough guess will do. As people arrive, the forecast follows the real pace."
+      }
     </p>
     if pantry.today.phase == :setting_up {
       <button on.click={show_screen(:counter)}>

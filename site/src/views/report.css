@@ -1,7 +1,7 @@
 .report { display: grid; grid-template-columns: minmax(0, 6fr) minmax(0, 5fr); align-items: start; gap: 16px; max-width: 72rem; margin-inline: auto; }
 header { display: flex; flex-wrap: wrap; grid-column: 1 / -1; align-items: center; justify-content: space-between; gap: 12px; }
 header h2 { font-size: 2rem; }
-header p { margin: 0; }
+header p { margin: 0; overflow-wrap: anywhere; }
 
 .figures { display: grid; grid-column: 1 / -1; grid-template-columns: repeat(auto-fit, minmax(9.5rem, 1fr)); gap: 12px; margin: 0; }
 .figures .panel { flex-direction: column-reverse; justify-content: flex-end; gap: 0; }

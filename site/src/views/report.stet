@@ -16,6 +16,7 @@ pub view ReportScreen() {
         if pantry.opened_on is some(date) {
           <p>
             {locale.date(date)} if pantry.is_practice { " (practice)" }
+            if pantry.today.site is some(site) { " · {site.name}" }
           </p>
         }
       </hgroup>
