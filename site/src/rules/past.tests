@@ -1,18 +1,5 @@
 import ./forecast { Outlook }
-
-fn opening_at(hour: Int, number: Count) -> Opening {
-  Opening { at: Date { year: 2027, month: 1, day: 9 }.start_of_day() + 1h * hour, number }
-}
-
-fn day_serving(households: Size, opening: Opening, site: SiteName? = none) -> PastDay {
-  PastDay {
-    opening,
-    date: time.date(opening.at),
-    site,
-    attendance: Attendance { minutes: 120, arrivals: List<Minute>.filled(households, 0) },
-    totals: Totals { households, people: 0, given: 0, declined: 0, left: 0, unserved: 0 },
-  }
-}
+import ./helpers { day_serving, opening_at }
 
 test "days are kept newest first, once each, even if the clock stood still or was set back" {
   var past = Past()

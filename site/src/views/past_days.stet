@@ -1,20 +1,35 @@
-// The days that have closed.
+// The days that have closed, and their totals for each month.
+import browser
 import fields
+import icons { Icon }
 import locale
 import time { Date }
 import extra/data_table
 import ../pantry
+import ../rules/months { month_totals, past_spreadsheet }
 import ../rules/past { Opening, PastDay }
 
+fn download() {
+  Files.download(File([past_spreadsheet(pantry.listed.days)], "pantry-past-days.csv"))
+}
+
 pub view PastScreen() {
+  live has_days = not pantry.listed.days.is_empty()
+
   <div class="past">
-    <header><h2>"Past days"</h2></header>
+    <header>
+      <h2>"Past days"</h2>
+      <button class="screen-only" disabled={not @has_days} on.click={download()}>
+        <Icon name={icons.download}/>"Download"
+      </button>
+    </header>
     if pantry.is_past_unreadable {
       <p class="alert danger" role="alert">
         "The past days that were saved in this browser couldn't be read."
       </p>
     }
     <Days/>
+    if @has_days { <Months/> }
   </div>
 }
 
@@ -44,16 +59,23 @@ fn day_row(day: PastDay) -> DayRow {
   }
 }
 
-view Days() {
-  live columns = [
-    data_table.column("date", "Date"),
-    data_table.column("site", "Site", cell_class: "wrap"),
+// The counts that both a day and a month have.
+fn count_columns() -> List<data_table.Column> {
+  [
     data_table.column("households", "Households served"),
     data_table.column("people", "People served"),
     data_table.column("unserved", "Households not served"),
     data_table.column("given", "Items given out"),
-    data_table.column("left", "Items left"),
   ]
+}
+
+view Days() {
+  live columns = [
+    data_table.column("date", "Date"),
+    data_table.column("site", "Site", cell_class: "wrap"),
+  ]
+    + count_columns()
+    + [data_table.column("left", "Items left")]
   live table = data_table.table(
     pantry.listed.days.map(day_row),
     row => "{row.opening.at} {row.opening.number}",
@@ -74,5 +96,25 @@ view Days() {
       }
     </data_table.Table>
     if @table.page_count > 1 { <data_table.Footer table={@table}/> }
+  </section>
+}
+
+view Months() {
+  live columns = [data_table.column("month", "Month")] + count_columns()
+  live table = data_table.table(month_totals(pantry.listed.days), row => "{row.month}", @columns)
+
+  <section class="panel months">
+    <h2>"By month"</h2>
+    <data_table.Table table={@table} label="Totals by month">
+      view cell(row, field) {
+        match field {
+          "month" => "{locale.month_name(row.month.month)} {row.month.year}"
+          else => "{@table.cell_text(row, field)}"
+        }
+      }
+    </data_table.Table>
+    if @table.page_count > 1 {
+      <data_table.Footer table={@table} label="Pages of months"/>
+    }
   </section>
 }

@@ -1,5 +1,7 @@
-import test_tabs { BrowserTab, css, open_tab, wait }
-import ../helpers { arrive, close_day, open_with, past_rows, serve, small_day, start_new_day }
+import test_tabs { BrowserTab, css, open_blank_tab, open_tab, wait }
+import ../helpers {
+  add_food, arrive, close_day, past_rows, serve, set_field, small_day, start_new_day, type_site,
+}
 
 with test_tabs
 
@@ -69,4 +71,74 @@ test "past days that can't be read don't stop today, and the page says so" {
   tab.reload()
   close_day(tab)
   expect past_rows(tab) == [small_row] and tab.has_text(css(".alert"), "couldn't be read")
+}
+
+// The tab is closed meanwhile, since its clock would have to tick through all of the wait.
+fn come_back(tab: BrowserTab, after: Duration) -> BrowserTab {
+  tab.close()
+  wait(after)
+  open_tab("/")
+}
+
+// Each household that's served gets one loaf, and `unserved` more are left in line.
+fn run_day(tab: BrowserTab, sizes: [Int], unserved: Int = 0) {
+  tab.type("Basic share of grains", "1 per household")
+  set_field(tab, "Households expected", 20)
+  set_field(tab, "Bread in stock", 21)
+  tab.click("Open the line")
+  for people in sizes {
+    arrive(tab, people)
+    serve(tab)
+  }
+
+  for _ in 0..unserved { arrive(tab, 9) }
+  close_day(tab)
+}
+
+test "each month has the totals of the days that opened in it, in the download too" {
+  var tab = come_back(open_tab("/"), 24h * 310)
+  add_food(tab, "Bread", 21)
+  type_site(tab, "Elm Street")
+  run_day(tab, [2; 10], unserved: 1)
+  start_new_day(tab)
+  tab = come_back(tab, 24h * 26)
+  type_site(tab, "=Oak, north")
+  run_day(tab, [1, 2, 4], unserved: 3)
+
+  // This one is still on the screen in February.
+  tab = come_back(tab, 24h)
+  start_new_day(tab)
+  run_day(tab, [1, 2, 2, 2, 2])
+  start_new_day(tab)
+  run_day(tab, [])
+  expect past_rows(tab) == [
+    "Feb 1, 2028 | 5 | 9 | 0 | 5 | 16",
+    "Jan 31, 2028 | =Oak, north | 3 | 7 | 3 | 3 | 18",
+    "Jan 5, 2028 | Elm Street | 10 | 20 | 1 | 10 | 11",
+  ]
+  expect past_rows(tab, table: ".months")
+    == ["February 2028 | 5 | 9 | 0 | 5", "January 2028 | 13 | 27 | 4 | 13"]
+  tab.click("Download")
+  expect tab.downloads()[0].body.lines() == [
+    "\u{feff}Date,Site,Households served,People served,Households not served,Items given out,Items left",
+    "2028-02-01,,5,9,0,5,16",
+    `"2028-01-31","'=Oak, north","3","7","3","3","18"`,
+    "2028-01-05,Elm Street,10,20,1,10,11",
+    "Month,,Households served,People served,Households not served,Items given out,",
+    "2028-02,,5,9,0,5,",
+    "2028-01,,13,27,4,13,",
+  ]
+}
+
+// It's 9:00 on March 1 in London.
+test "a day's date and month are those of the place where it opened" {
+  tab = open_blank_tab()
+  tab.set_time_zone("Pacific/Honolulu")
+  tab.visit("/")
+  add_food(tab, "Bread", 21)
+  run_day(tab, [2])
+  wait(2h)
+  start_new_day(tab)
+  expect past_rows(tab) == ["Feb 28, 2027 | 1 | 2 | 0 | 1 | 20"]
+  expect past_rows(tab, table: ".months") == ["February 2027 | 1 | 2 | 0 | 1"]
 }
