@@ -107,3 +107,10 @@ pub fn hold_day(tab: BrowserTab, site: Str, tickets: Int, minutes: Int = 120) {
   close_day(tab)
   start_new_day(tab)
 }
+
+// Rows are counted from 1.
+pub fn delete_row(tab: BrowserTab, row: Int) {
+  tab.click("Past days")
+  tab.click(css(".days tbody tr:nth-child({row}) button"))
+  tab.click(css("dialog button", text: "Delete"))
+}

@@ -37,7 +37,7 @@ live store = storage.slot(
 live past_store =
   storage.slot("past_days", Past(), area: :unsent, on.outside_change: @history.clear())
 
-live real_opening = @store.value.real().opening()
+pub live real_opening = @store.value.real().opening()
 live closed_day = @store.value.real().as_past()
 
 // Today is listed only from its own session, even if a failed save has left it in both places.
@@ -83,8 +83,8 @@ fn Session.as_past(self) -> PastDay? {
   as_past(@day, opening, locale.local_date(opening.at) else time.date(opening.at))
 }
 
-fn Saved.real(self) -> read Session {
-  if @real_session is some(session) { session } else { @session }
+fn Saved.real(self) -> edit Session {
+  if edit @real_session is some(session) { session } else { @session }
 }
 
 table explain(refusal: Refusal) -> Str {
@@ -94,6 +94,7 @@ table explain(refusal: Refusal) -> Str {
   :no_such_food  => "That food is no longer on the list."
   :already_given => "Some of that food has been given out, so it has to stay in the totals."
   :in_practice   => "A practice day has no site."
+  :no_such_day   => "That day is no longer one of the earlier days."
 }
 
 // Saves a change, and returns what it replaced. A refusal usually means that another tab got there
@@ -141,8 +142,9 @@ pub fn change_day(name: Str, change: pure fn(edit Day, Minute) fails Refusal) {
 }
 
 pub fn open_line() {
+  past = copy @earlier
   step("opening the line", (saved, moment) => {
-    saved.session.day.open()
+    past.open_line(edit saved.session.day, saved.session.minute_at(moment))
     saved.session.opened_at = saved.session.opened_at else moment
   })
 }
@@ -165,6 +167,19 @@ pub fn start_new_day() {
   // This comes second, so that the old day has made room for it if the storage is nearly full.
   ended = before.real().as_past()
   past = change_past(past => if ended is some(day) { past.add(day) })
+  @history.record(Before { saved: before, past })
+}
+
+// During practice, it's the real day that may have to be planned again.
+pub fn delete_day(opening: Opening) {
+  days = copy @earlier
+  before = save("deleting a day", (saved, moment) => {
+    var remaining = copy days
+    edit real = saved.real()
+    remaining.delete(opening, edit real.day, real.minute_at(moment))
+  }) else return
+
+  past = change_past(past => past.remove(opening))
   @history.record(Before { saved: before, past })
 }
 

@@ -13,7 +13,15 @@ import ./steady {
 }
 
 pub type Phase = setting_up | open | closed
-pub type Refusal = not_open | not_closed | not_in_line | no_such_food | already_given | in_practice
+
+pub type Refusal =
+  | not_open
+  | not_closed
+  | not_in_line
+  | no_such_food
+  | already_given
+  | in_practice
+  | no_such_day
 
 // `items` has a count for each shelf, and `basic_share` is what a full basic bag would have held
 // of the groups that came on the truck.

@@ -2,7 +2,7 @@
 import json { Json }
 import time { Date }
 import unicode
-import ./day { Day }
+import ./day { Day, Refusal }
 import ./household { Minute }
 import ./site { Attendance, Site, SiteName, is_same_site }
 import ./food { Count }
@@ -112,4 +112,39 @@ pub fn Past.choose_site(self, edit day: Day, typed: SiteName?, now: Minute) {
   site = @site_named(@days.first_where(past => past.was_at(name))?.site else name)
   outlook = site.outlook(guess)
   day.set_site(site, outlook, now)
+}
+
+// Whether the day is planned from just the days that its site now has.
+spec fn Past.plans(self, day: Day) -> Bool {
+  if day.site is some(site) { site == @site_named(site.name) }
+}
+
+// Deletes a day, and plans today again if it's at the same site. A closed day is left as it closed.
+pub fn Past.delete(edit self, opening: Opening, edit today: Day, now: Minute) {
+  spec is_at_site = (old today).site is some(site)
+    and (old @days).any(day => day.opening == opening and day.was_at(site.name))
+  claim succeeds == (old @days).any(day => day.opening == opening)
+  claim @days == (old @days).filter(day => day.opening != opening)
+  claim today.outlook == old today.outlook
+  claim if is_at_site and today.phase != :closed {
+    @plans(today)
+  } else {
+    identical(today, old today)
+  }
+
+  deleted = copy (@days.first_where(day => day.opening == opening) else fail Refusal.no_such_day)
+  @remove(opening)
+  name = copy (today.site?.name else return)
+  if deleted.was_at(name) and today.phase != :closed {
+    today.set_site(@site_named(name), copy today.outlook, now)
+  }
+}
+
+// Opens the line, and catches up with any of its site's days that were deleted while it was closed.
+pub fn Past.open_line(self, edit today: Day, now: Minute) {
+  claim today.phase == :open and today.outlook == old today.outlook and @plans(today)
+
+  today.open()
+  site = @site_named(today.site?.name else return)
+  if today.site != site { today.set_site(site, copy today.outlook, now) }
 }

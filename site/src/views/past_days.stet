@@ -5,6 +5,7 @@ import icons { Icon }
 import locale
 import time { Date }
 import extra/data_table
+import widgets/dialog
 import ../pantry
 import ../rules/months { month_totals, past_spreadsheet }
 import ../rules/past { Opening, PastDay }
@@ -75,7 +76,7 @@ view Days() {
     data_table.column("site", "Site", cell_class: "wrap"),
   ]
     + count_columns()
-    + [data_table.column("left", "Items left")]
+    + [data_table.column("left", "Items left"), data_table.actions_column("Delete")]
   live table = data_table.table(
     pantry.listed.days.map(day_row),
     row => "{row.opening.at} {row.opening.number}",
@@ -91,12 +92,38 @@ view Days() {
       view cell(row, field) {
         match field {
           "date" => "{locale.date(row.date)}"
+          "actions" => if row.opening != pantry.real_opening { <DeleteButton row={row}/> }
           else => "{@table.cell_text(row, field)}"
         }
       }
     </data_table.Table>
     if @table.page_count > 1 { <data_table.Footer table={@table}/> }
   </section>
+}
+
+action confirm_delete(opening: Opening, name: Text) {
+  skip if running
+
+  if await dialog.confirm(
+    "Delete {name}?",
+    detail: "It will no longer count in its month's totals, or in planning its site.",
+    accept: "Delete",
+    is_destructive: true,
+  ) {
+    pantry.delete_day(opening)
+  }
+}
+
+view DeleteButton(row: DayRow) {
+  live name = locale.date(row.date) + if row.site.is_empty() { "" } else { " at {row.site}" }
+
+  <button
+    class="icon ghost screen-only"
+    aria-label="Delete {@name}"
+    on.click={confirm_delete(row.opening, @name)}
+  >
+    <Icon name={icons.trash_2}/>
+  </button>
 }
 
 view Months() {

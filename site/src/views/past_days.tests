@@ -1,6 +1,7 @@
 import test_tabs { BrowserTab, css, open_blank_tab, open_tab, wait }
 import ../helpers {
-  add_food, arrive, close_day, past_rows, serve, set_field, small_day, start_new_day, type_site,
+  add_food, arrive, close_day, delete_row, hold_day, past_rows, serve, set_field, small_day,
+  start_new_day, type_site,
 }
 
 with test_tabs
@@ -141,4 +142,40 @@ test "a day's date and month are those of the place where it opened" {
   start_new_day(tab)
   expect past_rows(tab) == ["Feb 28, 2027 | 1 | 2 | 0 | 1 | 20"]
   expect past_rows(tab, table: ".months") == ["February 2027 | 1 | 2 | 0 | 1"]
+}
+
+test "an earlier day is deleted after a question, and Undo brings it back" {
+  tab = small_day()
+  close_day(tab)
+  expect past_rows(tab) == [small_row] and not tab.is_visible("Delete Mar 1, 2027")
+  start_new_day(tab)
+  hold_day(tab, "Oak Park", 2)
+  both = ["Mar 1, 2027 | Oak Park | 0 | 0 | 2 | 0 | 230", small_row]
+  expect past_rows(tab) == both
+  tab.click("Delete Mar 1, 2027")
+  expect tab.is_visible("Delete Mar 1, 2027?")
+  tab.click("Cancel")
+  expect past_rows(tab) == both
+  delete_row(tab, 2)
+  expect past_rows(tab) == both[..1]
+  expect past_rows(tab, table: ".months") == ["March 2027 | 0 | 0 | 2 | 0"]
+  tab.click("Undo")
+  tab.reload()
+  expect past_rows(tab) == both
+}
+
+test "two tabs that delete at once delete just what each asked about, and Undo erases neither" {
+  tab = open_tab("/")
+  add_food(tab, "Bread", 9)
+  for site in ["A", "B", "C"] { hold_day(tab, site, 1) }
+  (other, second) = (open_tab("/"), each("A", "B"))
+  for (asker, site) in [(tab, "B"), (other, second)] {
+    asker.click("Past days")
+    asker.click("Delete Mar 1, 2027 at {site}")
+  }
+
+  for asker in [tab, other] { asker.click(css("dialog button", text: "Delete")) }
+  expect tab.texts(css(".days td.wrap")).join(" ") == if second == "A" { "C" } else { "C A" }
+  expect tab.is_disabled("Undo") == (second == "A")
+  expect other.is_visible("That day is no longer one of the earlier days.") == (second == "B")
 }

@@ -1,7 +1,7 @@
 import test_tabs { BrowserTab, css, open_tab, wait }
 import ../helpers {
-  add_food, arrive, close_day, close_line, guess, hold_day, past_rows, progress, serve, set_field,
-  sign_in, start_new_day, type_site,
+  add_food, arrive, close_day, close_line, delete_row, guess, hold_day, past_rows, progress, serve,
+  set_field, sign_in, start_new_day, type_site,
 }
 
 with test_tabs
@@ -189,4 +189,38 @@ test "a practice day has no site, is never listed, and leaves the real day's pla
   expect tab.is_visible("Site") and tab.value("Site") == "Elm Street"
   tab.click("Counter")
   expect progress(tab) == ["0", "3", "7"] and tab.is_visible("Not open yet")
+}
+
+test "once a day is deleted, its site is planned from the three before it" {
+  tab = five_past_days()
+  delete_row(tab, 2)
+  type_site(tab, "Elm Street")
+  expect guess(tab) == ["21", "120"] and plan_hint(tab) == "Planning from 3 past days."
+}
+
+test "deleting the site's day reconsiders the portions, and Undo brings the plan back" {
+  tab = forty_of_four()
+  type_site(tab, "Elm Street")
+  tab.click("Open the line")
+  delete_row(tab, 1)
+  expect_bag(tab, "10", "1 × Bread", "1 per 4 people")
+  tab.click("Undo")
+  expect_bag(tab, "1", "2 × Bread", "1 per 2 people")
+}
+
+test "a day that's deleted during practice, or after closing, is out of the real day's plan" {
+  tab = forty_of_four()
+  type_site(tab, "Elm Street")
+  if each(true, false) {
+    tab.click("Try a practice day")
+    delete_row(tab, 1)
+    for target in ["End practice", "Stock", "Open the line"] { tab.click(target) }
+  } else {
+    tab.click("Open the line")
+    close_day(tab)
+    delete_row(tab, 2)
+    for target in ["Totals", "Reopen"] { tab.click(target) }
+  }
+
+  expect_bag(tab, "10", "1 × Bread", "1 per 4 people")
 }
