@@ -97,7 +97,7 @@ view Days() {
         }
       }
     </data_table.Table>
-    if @table.page_count > 1 { <data_table.Footer table={@table}/> }
+    if not @table.records.is_empty() { <data_table.Footer table={@table} label="Pages of days"/> }
   </section>
 }
 
@@ -140,8 +140,6 @@ view Months() {
         }
       }
     </data_table.Table>
-    if @table.page_count > 1 {
-      <data_table.Footer table={@table} label="Pages of months"/>
-    }
+    <data_table.Footer table={@table} label="Pages of months"/>
   </section>
 }

@@ -1,8 +1,13 @@
+import json
 import test_tabs { BrowserTab, css, open_blank_tab, open_tab, wait }
 import ../helpers {
   add_food, arrive, close_day, delete_row, hold_day, past_rows, serve, set_field, small_day,
   start_new_day, type_site,
 }
+import ../rules/helpers as rule_helpers { day_serving, opening_at }
+import ../rules/past { Past, PastDay }
+import ../rules/site { SiteName }
+import ../rules/totals { Totals }
 
 with test_tabs
 
@@ -178,4 +183,59 @@ test "two tabs that delete at once delete just what each asked about, and Undo e
   expect tab.texts(css(".days td.wrap")).join(" ") == if second == "A" { "C" } else { "C A" }
   expect tab.is_disabled("Undo") == (second == "A")
   expect other.is_visible("That day is no longer one of the earlier days.") == (second == "B")
+}
+
+// Holding this many days would be slow, so they're put in storage. They're a week apart, and the
+// latest has the longest name and large counts.
+fn with_past_days(count: Int) -> BrowserTab {
+  var past = Past()
+  for week in 1..=count {
+    site = SiteName(if week == 1 { "W".repeat(40) } else { "Site {week % 7}" })
+    day = day_serving(100, opening_at(-24 * 7 * week, 0), site: site)
+    large = Totals { ..day.totals, people: 9_900, given: 999_999, left: 9_999_999 }
+    past.add(PastDay { ..day, totals: if week == 1 { large } else { day.totals } })
+  }
+
+  tab = open_tab("/")
+  tab.store(:unsent, "past_days", json.encode(past))
+  tab
+}
+
+test "all of 300 past days can be reached, and are in the download" {
+  tab = with_past_days(300)
+  expect past_rows(tab)[1] == "Dec 26, 2026 | Site 2 | 100 | 0 | 0 | 0 | 0"
+  tab.click(css(".days nav button", text: "12"))
+  expect past_rows(tab).last() == "Apr 10, 2021 | Site 6 | 100 | 0 | 0 | 0 | 0"
+  tab.click("Download")
+
+  // There are 70 months, and two rows of headings.
+  expect tab.downloads()[0].body.lines().size == 372
+}
+
+test "the past days and the tabs can be read in full at any width" {
+  set_time_limit(120s)
+  tab = with_past_days(30)
+  for target in ["Try a practice day", "Past days"] { tab.click(target) }
+  for width in [340, 801, 993] + List<Int>.filled_by(27, at => 360 + 60 * at) {
+    tab.resize(width, 800)
+    expect not tab.overflows_horizontally(css("html, .screens, .panel, .panel :is(div, th, td)"))
+  }
+}
+
+test "what a tap saves is no larger with 300 past days than with 30, and the past isn't written" {
+  sizes = [30, 300].map(count => {
+    tab = with_past_days(count)
+    tab.store(:unsent, "pantry", none)
+
+    // The page would never write this space.
+    past = " {tab.stored(:unsent, "past_days") else panic("the days are saved")}"
+    tab.store(:unsent, "past_days", past)
+    type_site(tab, "Site 3")
+    tab.click("Counter")
+    arrive(tab, 2)
+    expect tab.stored(:unsent, "past_days") == past
+    tab.stored(:unsent, "pantry")?.size
+  })
+
+  expect sizes[0] is not none and sizes[0] == sizes[1]
 }

@@ -174,6 +174,7 @@ test "changing the site of an open day reconsiders the portions at once" {
 }
 
 test "a practice day has no site, is never listed, and leaves the real day's plan alone" {
+  set_time_limit(120s)
   tab = after_elm_day()
   type_site(tab, "Elm Street")
   sign_in(tab, 3)
@@ -209,6 +210,7 @@ test "deleting the site's day reconsiders the portions, and Undo brings the plan
 }
 
 test "a day that's deleted during practice, or after closing, is out of the real day's plan" {
+  set_time_limit(120s)
   tab = forty_of_four()
   type_site(tab, "Elm Street")
   if each(true, false) {

@@ -14,15 +14,19 @@ pub table Screen | label: Str {
 
 fn screens_while(phase: Phase) -> List<Screen> {
   match phase {
-    :setting_up => [:stock, :counter, :past]
+    :setting_up => [:counter, :stock, :past]
     :open => [:counter, :stock, :totals, :past]
     :closed => [:totals, :past]
   }
 }
 
-live screens = screens_while(pantry.today.phase)
+table first_screen(phase: Phase) -> Screen {
+  :setting_up => :stock
+  :open => :counter
+  :closed => :totals
+}
 
-pub var screen = @screens[0]
+pub var screen = first_screen(pantry.today.phase)
 
 pub fn show_screen(chosen: Screen) { @screen = chosen }
 
@@ -30,7 +34,7 @@ pub fn show_screen(chosen: Screen) { @screen = chosen }
 task follow_phase {
   restart on pantry.today.phase
 
-  if @screen != :past { @screen = @screens[0] }
+  if @screen != :past { @screen = first_screen(pantry.today.phase) }
 }
 
 pub view TopBar(on.help) {
@@ -41,7 +45,7 @@ pub view TopBar(on.help) {
       id="screens"
       class="screens"
       aria-label="Screens"
-      items={@screens}
+      items={screens_while(pantry.today.phase)}
       selected={@screen}
       on.select={@screen = value}
     >
