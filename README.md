@@ -221,6 +221,23 @@ These are only tested.
   | 120 at a steady pace | 63%, and at worst 53% | 5 |
   | 30 at a steady pace | 178% | 1 |
 
+- How well planning works, on the same days at a site with three like days behind it, whose opening
+  line is signed in early. Changes here are a day's, over all five groups, and the worst is the least
+  that any day's first or last quarter took. The figures with no site are in brackets.
+
+  | The day | First quarter | Last quarter | At worst | Changes | The owner's bound |
+  |-|-|-|-|-|-|
+  | 75, all there at opening | 94% (83%) | 109% (116%) | 86% (73%) | 3.5 (13.2) | 9 changes |
+  | 75, tapering off | 93% (108%) | 118% (93%) | 88% (82%) | 7.9 (18.9) | |
+  | 75, in three busloads | 95% (81%) | 116% (125%) | 89% (67%) | 14.0 (35.9) | 34 changes |
+  | 75, most in the last half hour | 93% (119%) | 137% (67%) | 88% (53%) | 9.9 (36.6) | 55% at worst |
+  | 60, with the large households last | 111% (114%) | 104% (101%) | 75% (77%) | 17.1 (18.9) | |
+  | 120 at a steady pace | 63% (97%) | 82% (63%) | 57% (53%) | 12.0 (25.7) | |
+  | 30 at a steady pace | 191% (115%) | 209% (178%) | 177% (115%) | 2.0 (6.1) | |
+
+  A plan goes by when households came, and not by their sizes. On one of the days with the large
+  households last, five came in the last five minutes, and two of them got nothing.
+
 - That each food's name, Given out, Declined and Left can be read in full under **Totals**, with no
   sideways scrolling, at widths from 360 to 1920 pixels and with the print styles.
 - Saving, opening a day that an earlier version saved, Undo, double taps, and two tabs on one day.

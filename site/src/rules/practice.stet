@@ -30,13 +30,18 @@ const opening_line: List<(People, List<Diet>)> = [
   (4, [:no_dairy, :no_nuts]),
 ]
 
-pub fn opening_day() -> Day {
+fn loaded_day() -> Day {
   var day = Day()
   day.set_outlook(Outlook { households: 60, minutes: 120 }, 0)
   for group in Group.all {
     for at, count in truck(group) { day.add_food(group, common_foods(group)[at], count, 0) }
   }
 
+  day
+}
+
+pub fn opening_day() -> Day {
+  var day = loaded_day()
   day.open()
   for (people, diets) in opening_line { day.arrive(people, diets, 0) }
   day

@@ -1,3 +1,6 @@
+import time
+import ./helpers { opening_at }
+import ./past { Past, as_past }
 import ./totals { percent_of_basic }
 
 const days_tried = 40
@@ -62,9 +65,10 @@ fn arrival_minute(shape: Shape, edit dice: random.Rng) -> Minute {
   }
 }
 
-// The table serves two households in three minutes, until the line is empty.
-fn shaped_day(shape: Shape, seed: u64) -> Day {
-  var day = opening_day(), dice = random.new(seed), minutes = List<Minute>()
+// The table serves two households in three minutes, until the line is empty. If the day hasn't
+// opened, it does so once those who come at minute 0 have signed in.
+fn shaped_day(take day: Day, shape: Shape, seed: u64) -> Day {
+  var dice = random.new(seed), minutes = List<Minute>()
   for _ in 0..shape.households { minutes.push(arrival_minute(shape, edit dice)) }
   for now in 0..240 {
     for _ in 0..minutes.count(minute => minute == now) {
@@ -80,6 +84,7 @@ fn shaped_day(shape: Shape, seed: u64) -> Day {
       day.arrive(choices[dice.below(choices.size)], Diet.all.filter(each => each == diet), now)
     }
 
+    day.open()
     if now % 3 > 0 and day.line.first()?.ticket is some(ticket) { day.serve(ticket, now) }
   }
 
@@ -91,7 +96,7 @@ test "whatever shape the day takes, the food reaches the end of the line, with f
   shape = each(Shape.all)
   var end_total = 0, changes = 0
   for seed in 0..days_of_each_shape {
-    day = shaped_day(shape, u64(seed))
+    day = shaped_day(opening_day(), shape, u64(seed))
     expect day.visits.size == opening_line.size + shape.households
     expect day.visits.all(visit => visit.items.sum() > 0)
     front = percent_of_basic(day.visits[..day.visits.size / 4])
@@ -103,4 +108,57 @@ test "whatever shape the day takes, the food reaches the end of the line, with f
 
   expect end_total >= shape.end * days_of_each_shape
   expect changes <= shape.changes * days_of_each_shape
+}
+
+// Days of one shape at one site, one after another, with the opening line signed in early. The
+// first three are left out, so each has three like days behind it.
+fn planned_days(shape: Shape) -> List<Day> {
+  var past = Past(), days = List<Day>()
+  for number in 0..3 + days_of_each_shape {
+    var day = loaded_day()
+    past.choose_site(edit day, "Elm Street", 0)
+    for (people, diets) in opening_line { day.arrive(people, diets, 0) }
+
+    // These are the seeds of the test above, so that the same households come.
+    day = shaped_day(day, shape, u64(if number < 3 { 100 + number } else { number - 3 }))
+    day.close()
+    opening = opening_at(24 * number, number)
+    past.add(as_past(day, opening, time.date(opening.at)) else panic("the day issued tickets"))
+    if number >= 3 { days.push(day) }
+  }
+
+  days
+}
+
+data Bounds { end: Int, worst: Int, changes: Int, empty_bags: Int = 0 }
+
+// These are as in Shape, and are also just outside what the page achieves. The owner asked for at
+// most 9 changes with everyone there at opening, 34 with busloads, and at worst 55% with a late
+// rush. `empty_bags` is for all the days together.
+table planned_bounds(shape: Shape) -> Bounds {
+  :all_at_opening  => Bounds { end: 105, worst: 80, changes: 5 }
+  :tapering_off    => Bounds { end: 115, worst: 85, changes: 9 }
+  :three_busloads  => Bounds { end: 110, worst: 85, changes: 16 }
+  :late_rush       => Bounds { end: 130, worst: 85, changes: 11 }
+  :large_ones_last => Bounds { end: 100, worst: 70, changes: 19, empty_bags: 2 }
+  :twice_the_guess => Bounds { end: 80, worst: 55, changes: 13 }
+  :half_the_guess  => Bounds { end: 200, worst: 170, changes: 3 }
+}
+
+test "a site with three like days behind it is fair to the whole line, with fewer changes" {
+  set_time_limit(120s)
+  shape = each(Shape.all)
+  (days, bounds) = (planned_days(shape), planned_bounds(shape))
+  var end_total = 0
+  for day in days {
+    expect day.visits.size == opening_line.size + shape.households
+    front = percent_of_basic(day.visits[..day.visits.size / 4])
+    end = percent_of_basic(day.visits[day.visits.size * 3 / 4..])
+    expect min(front, end) >= bounds.worst
+    end_total += end
+  }
+
+  expect end_total >= bounds.end * days.size
+  expect days.sum(day => day.changes.size) <= bounds.changes * days.size
+  expect days.sum(day => day.visits.count(visit => visit.items.sum() == 0)) <= bounds.empty_bags
 }
