@@ -16,7 +16,10 @@ pub fn month_totals(days: [PastDay]) -> List<MonthTotal> {
   claim every total in result { total.adds_up(days) }
 
   var months = List<YearMonth>()
-  for day in days {
+  for done, day in days {
+    invariant every each in days[..done] { months.has(each.date.year_month()) }
+    invariant every each: YearMonth { months.count(month => month == each) <= 1 }
+
     month = day.date.year_month()
     if not months.has(month) { months.push(month) }
   }
@@ -34,6 +37,8 @@ spec fn MonthTotal.adds_up(self, days: [PastDay]) -> Bool {
 }
 
 fn total_for(month: YearMonth, days: [PastDay]) -> MonthTotal {
+  claim result.month == month and result.adds_up(days)
+
   var total = MonthTotal { month, households: 0, people: 0, unserved: 0, given: 0 }
   for day in days {
     if day.date.year_month() != month { continue }

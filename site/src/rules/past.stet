@@ -96,9 +96,10 @@ pub fn Past.site_names(self) -> List<SiteName> {
 }
 
 pub fn Past.choose_site(self, edit day: Day, typed: SiteName?, now: Minute) {
-  claim if succeeds { (day.site is none) == (typed is none) }
+  claim succeeds == (old day.phase != :closed)
+  claim if succeeds { (day.site is none) == (typed is none) and @plans(day) }
   claim if succeeds and day.site is some(site) and typed is some(name) {
-    is_same_site(site.name, name) and site == @site_named(site.name)
+    site.name == name or is_same_site(site.name, name)
   }
 
   guess = copy day.outlook
@@ -142,6 +143,7 @@ pub fn Past.delete(edit self, opening: Opening, edit today: Day, now: Minute) {
 
 // Opens the line, and catches up with any of its site's days that were deleted while it was closed.
 pub fn Past.open_line(self, edit today: Day, now: Minute) {
+  claim succeeds
   claim today.phase == :open and today.outlook == old today.outlook and @plans(today)
 
   today.open()

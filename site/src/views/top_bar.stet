@@ -22,8 +22,8 @@ fn screens_while(phase: Phase) -> List<Screen> {
 
 table first_screen(phase: Phase) -> Screen {
   :setting_up => :stock
-  :open => :counter
-  :closed => :totals
+  :open       => :counter
+  :closed     => :totals
 }
 
 pub var screen = first_screen(pantry.today.phase)
