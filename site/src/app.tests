@@ -1,5 +1,9 @@
+import random
 import test_tabs { BrowserTab, css, open_blank_tab, open_tab, wait }
-import ./helpers { add_food, arrive, open_with, progress, serve }
+import ./helpers {
+  add_food, arrive, close_day, delete_row, open_with, past_rows, progress, serve, set_field,
+  start_new_day, type_site,
+}
 
 with test_tabs
 
@@ -207,4 +211,114 @@ test "every tip is on something that takes the focus, or is also in the chart's 
 
   tab.press_in(css(".fairness summary"), "enter")
   expect tab.count(css(".column")) == tab.count(css(".households li"))
+}
+
+test "a day that an earlier version closed is listed, and stays listed" {
+  tab = open_tab("/")
+  tab.store(:unsent, "pantry", earlier_save.replace(`"phase":"open"`, `"phase":"closed"`))
+  tab.reload()
+  expect past_rows(tab) == ["Mar 1, 2027 | 1 | 2 | 2 | 1 | 139"]
+  start_new_day(tab)
+  expect past_rows(tab) == ["Mar 1, 2027 | 1 | 2 | 2 | 1 | 139"]
+}
+
+// `go_on` opens the line, closes the day or starts the next, whichever is due. Practice has its own
+// tests, since it needs Chromium, where these runs take too long.
+type DayStep =
+  | arrive
+  | go_on
+  | reopen
+  | choose(is_elm: Bool)
+  | delete(is_oldest: Bool)
+  | undo
+  | reload
+
+// The usual steps come up most, so that a run goes through several days.
+const day_steps: List<DayStep> = [
+  :arrive, :arrive, :arrive, :arrive, :go_on, :go_on, :go_on, :go_on, :go_on, :go_on, :reopen,
+  :choose(true), :choose(true), :choose(false), :delete(true), :delete(false), :undo, :undo, :undo,
+  :reload,
+]
+
+type Stage = early | open | closed
+
+// Nobody is served, so a day is known by its site and its tickets.
+data Held { site: Text = "", tickets: Int = 0 }
+data Diary { earlier: List<Held> = [], today: Held = Held {}, stage: Stage = :early }
+
+fn Diary.listed(self) -> List<Held> {
+  if @stage == :closed and @today.tickets > 0 { [@today] + @earlier } else { @earlier }
+}
+
+// Takes a step on the page and in the diary, if it's one that can be taken now.
+fn follow(tab: BrowserTab, edit diary: Diary, step: DayStep) {
+  match (step, diary.stage) {
+    (:arrive, :early | :open) => {
+      tab.click("Counter")
+      arrive(tab, 2)
+      diary.today.tickets += 1
+    }
+    (:go_on, :early) => {
+      for target in ["Counter", "Open the line"] { tab.click(target) }
+      diary.stage = :open
+    }
+    (:go_on, :open) => {
+      close_day(tab)
+      diary.stage = :closed
+    }
+    (:go_on, :closed) => {
+      start_new_day(tab)
+      diary = Diary { earlier: diary.listed() }
+    }
+    (:reopen, :closed) => {
+      for target in ["Totals", "Reopen"] { tab.click(target) }
+      diary.stage = :open
+    }
+    (:choose(is_elm), :early | :open) => {
+      diary.today.site = if is_elm { "Elm" } else { "Oak" }
+      type_site(tab, diary.today.site)
+    }
+    (:delete(is_oldest), _) if diary.earlier.size > 0 => {
+      at = if is_oldest { diary.earlier.size - 1 } else { 0 }
+      delete_row(tab, 1 + at + diary.listed().size - diary.earlier.size)
+      diary.earlier.remove(at)
+    }
+    else => {}
+  }
+}
+
+fn expect_diary(tab: BrowserTab, diary: Diary) {
+  expect past_rows(tab) == diary.listed().map(day => {
+    site = if day.site.is_empty() { "" } else { "{day.site} | " }
+    "Mar 1, 2027 | {site}0 | 0 | {day.tickets} | 0 | 9"
+  })
+
+  if diary.stage == :closed or diary.today.site.is_empty() { return }
+  days = min(3, diary.earlier.count(day => day.site == diary.today.site))
+  tab.click("Stock")
+  expect tab.has_text(css("#site-hint"), if days == 0 { "No past day" } else { "from {days} past" })
+}
+
+test "after any run of steps, each closed day is listed once, and a site has just its own" {
+  set_time_limit(120s)
+  var dice = random.new(u64(each(0..8)))
+  tab = open_tab("/")
+  add_food(tab, "Rice", 9)
+  var diary = Diary {}, undoable = List<Diary>()
+  for _ in 0..60 {
+    step = day_steps[dice.below(day_steps.size)]
+    if step == :undo and undoable.pop() is some(before) {
+      tab.click("Undo")
+      diary = before
+    } else if step == :reload {
+      tab.reload()
+      undoable.clear()
+    } else {
+      before = copy diary
+      follow(tab, edit diary, step)
+      if diary != before { undoable.push(before) }
+    }
+
+    expect_diary(tab, diary)
+  }
 }
