@@ -166,25 +166,39 @@ view draws, or what a button sends.
 - **A decline records just what the bag was offering of that food at the tap,** counting any that
   had been handed back. No other step changes that count while the household is in line.
 - **A new day has just the food that was left,** with its names and ingredients, and the same guess
-  and basic shares. Every other count starts at zero.
+  and basic shares, and no site. Every other count starts at zero.
+- **Nobody is served before opening.** A household that signs in early joins the same line, at minute
+  0, so the rule about extras covers it too.
+- **A day has a row for Past days just if it's closed and issued a ticket,** and the row has its site
+  and its totals. The list is newest first, and has no day twice. Adding or deleting one leaves the
+  others as they were. That the page adds each day when it should is only tested.
+- **Each listed day is in one month's row,** whose counts are the sums of that month's days.
+- **A site is planned from its own latest three listed days,** or as many as it has, and from no
+  others. That holds after choosing it, opening or reopening the line, and deleting one of its days
+  before today has closed. Deleting any other day leaves today as it was. Which names are the same
+  site is only tested.
+- **A planned forecast is 0 just from closing time, or with Nobody else is coming.** The guess that's
+  worked out for a site is its days' mean, rounded up and at most 9,999, and the latest one's minutes.
 - **No tap on the bag changes a portion or whose turn it is,** and nor does an arrival while a
-  household is at the table.
+  household is at the table. Nobody is at the table until the line opens.
 - **An arrival never changes the bag without saying so.** Each food whose count it changes is listed,
   with the count before the first such change, unless it's back to that. The list is emptied when
   another household comes to the table.
 - **A portion isn't changed without cause** once the line has opened, unless its basic share is
   set. It's lowered only if it wouldn't last even with fewer arrivals than forecast. It's raised only
-  to one that would last with the forecast's margin added, though after a change to the stock or the
-  guess, only extras need that margin. Whose turn it is can still move with another group's portion.
+  to one that would last with the forecast's margin added, though after a change to the stock, the guess
+  or the site, only extras need that margin. Whose turn it is can still move with another group's
+  portion.
 - **The portions are reconsidered,** once the line has opened, when a household comes to an empty
-  line, goes or is edited, and when the stock or the guess changes. By count, each then
+  line, goes or is edited, and when the stock, the guess or the site changes. By count, each then
   covers everyone in line and the forecast less half its margin, unless it's already the lowest or
   the group is all gone. If there's one item each with the whole margin added, households don't take
   turns, and if there's a basic share each, the portion is no less. This rule and the last go by the
   forecast and by the count of what the line needs, which are only tested.
 
 A saved day is checked each time that it's read. It's refused if its books don't balance, or if two
-households in line have one ticket, or two foods one id.
+households in line have one ticket, or two foods one id. The past days are refused if they're out of
+order, or one is there twice.
 
 These are only tested.
 
@@ -202,12 +216,21 @@ These are only tested.
   should, and what's in the download.
 - That the line is counted for no more than it could take, which is compared with a plain count on
   drawn lines.
+- That each arrival before opening sets the portions afresh.
+- That each closed day stays listed, once and with the totals that it closed with. Drawn runs of
+  opening, closing, Reopen, new days, deleting, Undo and reloading are held to a plain diary.
+- That a practice day has no site, is never listed, and affects no plan.
+- That choosing a site puts its guess in the fields, and that deleting one of its days reconsiders the
+  portions.
+- The planned forecast, which is compared with the rule above, in floating point, on drawn days.
+- That a tap doesn't write the past days, and saves no more with 300 of them than with 30. Timed by
+  hand in Chromium, taps took as long with 300 or 5,000 as with none.
 - Which ingredients each restriction rules out.
 - The forecast, the warnings, the chart and the list of portion changes, which are compared with
   answers worked out by hand. On drawn lines, a warning about restrictions shows just if someone
   waiting would have to go short.
-- How well it all works, on made-up days with the practice truck and a guess of 60 households. These
-  are averages over 40 days for the first row, and 10 for each other. The tests fail if they get much
+- How well it all works, on made-up days with the practice truck, no site and a guess of 60.
+  These are averages over 40 days for the first row, and 10 for each other. The tests fail if they get much
   worse. It hasn't been used at a real pantry.
 
   | The day | The last quarter's take, of its basic share | Changes to a group's portion |
@@ -239,7 +262,8 @@ These are only tested.
   households last, five came in the last five minutes, and two of them got nothing.
 
 - That each food's name, Given out, Declined and Left can be read in full under **Totals**, with no
-  sideways scrolling, at widths from 360 to 1920 pixels and with the print styles.
+  sideways scrolling, at widths from 360 to 1920 pixels and with the print styles. So can **Past
+  days,** on the screen.
 - Saving, opening a day that an earlier version saved, Undo, double taps, and two tabs on one day.
 
 ## Other things you might notice
@@ -254,8 +278,9 @@ These are only tested.
   share, even if there's too little left for the bag to be any larger.
 - A change of portion is flagged and listed only once some of that group has been given out.
 - Tap a household in line to bring it to the table out of turn.
-- The day is saved in this browser only, and holds no names. Tabs share it, but devices don't. A
-  form saves only what was changed in it, so it doesn't erase another tab's change.
+- The days are saved in this browser only, and hold no household's name. Tabs share them, but devices
+  don't. A form saves only what was changed in it, so it doesn't erase another tab's change.
+- A past day of 100 households takes about 400 bytes, of the 5 MB or so that a browser allows.
 - Undo goes back 100 steps, and is cleared by a reload, by another tab's change and by ending
   practice. Undoing an arrival marks its restrictions again, ready for the right size.
 - A new day erases the last one's rows for each food, its chart and its portion changes. It keeps the
@@ -266,9 +291,10 @@ These are only tested.
 site/src/rules has the rules, with no vars or views. Start at shelf.stet, which makes a bag,
 reserve.stet, which sets food aside, and steady.stet, which chooses the portions. packed.stet
 compares a bag with the one before an arrival. The lemmas about setting aside are in
-proofs/reserve.stet there. pantry.stet and steps.stet hold the state, and site/src/views draws it.
+proofs/reserve.stet there. past.stet keeps the closed days, site.stet forecasts from them, and
+months.stet adds them up. pantry.stet and steps.stet hold the state, and site/src/views draws it.
 
-The page uses Stet's look, icons, dialogs, toasts, tabs, tooltips, shortcuts, undo and data table. It
-leaves out two parts that might have fit. Restrictions and ingredients are toggle buttons and not
-combobox's MultiSelect, since there are only eight of each, and one tap beats typing at a busy
+The page uses Stet's look, icons, dialogs, toasts, tabs, tooltips, shortcuts, combobox, undo and data
+table. It leaves out two parts that might have fit. Restrictions and ingredients are toggle buttons
+and not combobox's MultiSelect, since there are only eight of each, and one tap beats typing at a busy
 table. The line isn't extra/sortable, since it should stay in ticket order but for the one called up.

@@ -33,7 +33,9 @@ live store = storage.slot(
   on.outside_change: @history.clear(),
 )
 
-// These are saved apart from today, so that a tap never has to copy or write them.
+// These are saved apart from today, so that a tap never has to copy or write them. They're in a
+// slot, and not in records, since a day has to be saved here in the same instant that it's erased
+// there.
 live past_store =
   storage.slot("past_days", Past(), area: :unsent, on.outside_change: @history.clear())
 

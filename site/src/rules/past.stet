@@ -3,9 +3,9 @@ import json { Json }
 import time { Date }
 import unicode
 import ./day { Day, Refusal }
+import ./food { Count }
 import ./household { Minute }
 import ./site { Attendance, Site, SiteName, is_same_site }
-import ./food { Count }
 import ./totals { Totals, totals }
 
 // Days are told apart, and put in order, by when they opened. A device's clock can show the same
