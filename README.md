@@ -79,7 +79,24 @@ To see it all in a minute, press **Try a practice day**. `?` opens the help and 
   up where the last left off, so that it isn't the same households that miss them all.
 - **What changes as seldom as it can is the portion,** which is how many items of a group a household
   of each size gets. The foods that make it up may vary from bag to bag, so that they run down
-  together and the end of the line has about the same choice as the front.
+  together and the end of the line has about the same choice as the front, unless some are marked
+  Give first.
+
+## Giving out first what won't keep
+
+- Under **Stock,** one tap marks a food **Give first** and another unmarks it, until the day closes.
+  Undo takes either back.
+- **Each group's part of a bag is filled from its marked foods, as far as it can be,** and only then
+  from the others. That goes for extras and substitutes too. The marked foods run down together, and
+  so do the others once they're reached.
+- **The end of the line may get none of a marked food.** What a waiting household needs is still set
+  aside, but nothing is kept for one that hasn't come, even if it can eat nothing else.
+- A mark applies at once, even to the bag at the table. A part that has had a minus keeps its foods.
+- **Marking or unmarking changes no portion, nobody's turn, no count in stock, and nothing in another
+  group.** It isn't a change to the stock, so the portions aren't reconsidered.
+- **A group with every food marked gives the same bags as one with none.**
+- A food starts unmarked, as does each in a day that an earlier version saved. It keeps its mark when
+  it's edited, recounted or carried into a new day.
 
 ## While a bag is being packed
 
