@@ -14,14 +14,15 @@ dt { font-weight: 400; color: var(--muted-foreground); white-space: nowrap; }
 .track .likely { background: repeating-linear-gradient(135deg, var(--tone) 0 2px, transparent 2px 6px); opacity: .5; }
 .clock { font-weight: 600; }
 
+/* The last row takes up the height of a long line, so that no gap opens under the table. */
 @media (max-width: 70rem) {
-  .counter { grid-template-columns: minmax(16rem, 19rem) minmax(0, 1fr); }
+  .counter { grid-template: auto auto 1fr / minmax(16rem, 19rem) minmax(0, 1fr); }
   .door { grid-row: span 2; }
 }
 
 /* On a phone, the bag comes straight after the pad, and the line follows it. */
 @media (max-width: 50rem) {
-  .counter { grid-template-columns: minmax(0, 1fr); gap: 12px; }
+  .counter { grid-template: none / minmax(0, 1fr); gap: 12px; }
   .door { display: contents; }
   .door :global(.waiting) { order: 1; }
   .progress { justify-content: space-between; gap: 6px 12px; font-size: .875rem; }

@@ -124,3 +124,15 @@ test "undoing the start of practice marks no restriction for the next real house
   for target in ["Stock", "Try a practice day", "Undo", "Counter"] { tab.click(target) }
   expect progress(tab)[1] == "7" and tab.count(css(".arrivals [aria-pressed=true]")) == 0
 }
+
+test "where Will it last? is under the table, it's straight under, however long the line is" {
+  tab = open_tab("/")
+  add_food(tab, "Bread", 60)
+  tab.click("Counter")
+  for _ in 0..9 { arrive(tab, 4) }
+  for width in [390, 801, 1024, 1120] {
+    tab.resize(width, 800)
+    above = tab.bounding_box(css(".panel.table"))
+    expect 11.0 < tab.bounding_box(css(".supplies")).y - (above.y + above.height) < 17.0
+  }
+}

@@ -9,6 +9,11 @@ button.icon { margin-inline: 0; }
 /* A heading's button reaches 6px past its text. */
 .panel :global(tr > :last-child) { padding-inline-end: 6px; }
 
+/* Otherwise the long headings would take the room that a site's name needs. */
+@media (width > 48rem) {
+  .panel :global(td.wrap) { width: 20%; }
+}
+
 /* On a narrower screen, each row is a card. */
 @media (48rem < width <= 62rem) {
   .panel :global(table) { font-size: .875rem; }

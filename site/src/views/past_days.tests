@@ -222,6 +222,19 @@ test "the past days and the tabs can be read in full at any width" {
   }
 }
 
+test "a site of two words stays on one line where there's room" {
+  set_time_limit(120s)
+  tab = open_tab("/")
+  add_food(tab, "Bread", 9)
+  for site in ["Elm", "Elm", "Elm Street", "Elm"] { hold_day(tab, site, 1) }
+  tab.click("Past days")
+  for width in [801, 993, 1024, 1440] {
+    tab.resize(width, 800)
+    rows = tab.bounding_boxes(css(".days tbody tr"))
+    expect rows[1].height == rows[2].height
+  }
+}
+
 test "what a tap saves is no larger with 300 past days than with 30, and the past isn't written" {
   sizes = [30, 300].map(count => {
     tab = with_past_days(count)
