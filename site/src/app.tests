@@ -82,6 +82,14 @@ test "a day that an earlier version saved still opens, and can be carried on" {
   expect tab.is_visible("Served #3 · 3 items")
 }
 
+test "the foods in a day that an earlier version saved are unmarked" {
+  tab = open_tab("/")
+  tab.store(:unsent, "pantry", earlier_save)
+  tab.reload()
+  tab.click("Stock")
+  expect not tab.is_checked("Give first: Bread") and not tab.is_checked("Give first: Rice")
+}
+
 test "a saved day isn't used if two households or two foods can't be told apart" {
   (right, wrong) = each((`"ticket":2`, `"ticket":3`), (`"id":2`, `"id":1`))
   tab = open_tab("/")

@@ -28,6 +28,8 @@ pub fn arrive(tab: BrowserTab, people: Int, diets: [Str] = []) {
 // The households served, in line and likely to come.
 pub fn progress(tab: BrowserTab) -> List<Text> { tab.texts(css(".progress dd")) }
 
+pub fn packed(tab: BrowserTab) -> List<Text> { tab.texts(css(".item .what")) }
+
 pub fn close_line(tab: BrowserTab) { tab.click("Nobody else is coming") }
 
 pub fn serve(tab: BrowserTab) {

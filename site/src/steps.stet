@@ -22,6 +22,11 @@ pub fn recount_food(group: Group, food: Food, left: Stock) {
   )
 }
 
+pub fn mark_food(group: Group, food: Food, is_marked: Bool) {
+  verb = if is_marked { "marking" } else { "unmarking" }
+  change_day("{verb} {food.label.name}", (day, _) => day.mark_food(group, food.id, is_marked))
+}
+
 pub fn remove_food(group: Group, food: Food) {
   change_day("removing {food.label.name}", (day, now) => day.remove_food(group, food.id, now))
 }

@@ -98,11 +98,18 @@ pub type Day {
     if old @phase == :setting_up { identical(@visits, old @visits) }
   }
   // Only serving and the Stock screen change the stock, so declined food stays in it.
-  claim every pub method except [serve, add_food, recount_food, relabel_food, remove_food] {
+  claim every pub method except [
+    serve,
+    add_food,
+    recount_food,
+    relabel_food,
+    mark_food,
+    remove_food,
+  ] {
     every at, shelf in old @shelves { identical(@shelves[at].foods, shelf.foods) }
   }
   // A bag holds still while it's being packed. No other step changes a portion or whose turn it is,
-  // and an arrival does so only if nobody was at the table.
+  // and an arrival does so only if nobody was at the table. Marking claims that it never does.
   claim every pub method except [
     arrive,
     correct,
@@ -114,6 +121,7 @@ pub type Day {
     add_food,
     recount_food,
     relabel_food,
+    mark_food,
     remove_food,
   ] { identical(@shelves, old @shelves) }
   // One household is never told of a change to another's bag.
@@ -227,7 +235,9 @@ pub fn Day.next(self) -> Day {
       invariant next.is_unstarted() and next.differs_only_in_stock(begun, shelf.group)
       invariant next.shelves[done].carries_over(shelf, seen)
 
-      if food.left > 0 { next.add_food(shelf.group, food.label, food.left, 0) }
+      if food.left > 0 {
+        next.add_food(shelf.group, food.label, food.left, 0, is_marked: food.is_marked)
+      }
     }
   }
 
@@ -651,16 +661,23 @@ spec fn Day.differs_only_in_stock(self, before: Day, group: Group) -> Bool {
   }
 }
 
-pub fn Day.add_food(edit self, group: Group, label: Label, left: Stock, now: Minute) {
+pub fn Day.add_food(
+  edit self,
+  group: Group,
+  label: Label,
+  left: Stock,
+  now: Minute,
+  is_marked: Bool = false,
+) {
   claim identical(
     @shelf(group).foods,
-    old @shelf(group).foods + [Food { id: @last_food_id, label, left }],
+    old @shelf(group).foods + [Food { id: @last_food_id, label, left, is_marked }],
   )
   claim @differs_only_in_stock(old self, group)
   claim @is_reviewed(old self, now, [group])
 
   @last_food_id += 1
-  @shelves[Int(group)].foods.push(Food { id: @last_food_id, label, left })
+  @shelves[Int(group)].foods.push(Food { id: @last_food_id, label, left, is_marked })
   @review(now, news_for: [group])
 }
 
@@ -691,6 +708,28 @@ pub fn Day.relabel_food(edit self, group: Group, id: Int, label: Label, now: Min
   at = @find_food(group, id)
   @shelves[Int(group)].foods[at].label = label
   @review(now)
+}
+
+// Marks a food Give first, or unmarks it. The stock is the same, so no portion is reconsidered.
+pub fn Day.mark_food(edit self, group: Group, id: Int, is_marked: Bool) {
+  spec before = old @shelf(group).foods
+  claim succeeds == (old @phase != :closed and before.any(food => food.id == id))
+  claim if fails { identical(self, old self) }
+  claim @shelf(group).foods.size == before.size and every at, food in before {
+    @shelf(group).foods[at]
+      == if succeeds and food.id == id { Food { ..food, is_marked } } else { food }
+  }
+
+  claim @differs_only_in_stock(old self, group) and identical(@changes, old @changes)
+  claim every at, shelf in old @shelves {
+    identical(@shelves[at], Shelf { ..shelf, foods: @shelves[at].foods })
+  }
+
+  if @phase == :closed { fail Refusal.not_open }
+
+  at = @find_food(group, id)
+  @shelves[Int(group)].foods[at].is_marked = is_marked
+  @forget_restored()
 }
 
 // A food that anyone has been given stays, since it's part of the day's totals.

@@ -150,3 +150,10 @@ test "whichever groups go by turns, no household gets two items more than anothe
   expect bags.sum() == 2 * quarters.sum(count => Int(count))
   expect bags.all(bag => bags.all(other => bag <= other + 1))
 }
+
+test "only a listed food can be marked, and only until the day closes" {
+  var day = bean_day(6, [2])
+  expect day.mark_food(:protein, 2, true) fails :no_such_food
+  day.close()
+  expect day.mark_food(:protein, 1, true) fails :not_open
+}

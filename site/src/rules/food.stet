@@ -24,6 +24,8 @@ pub data Food {
   given: Count = 0,
   // How many times an item was offered and turned down. Those items are still counted in `left`.
   declined: Count = 0,
+  // Whether it's marked Give first, as a food that won't keep is.
+  is_marked: Bool = false,
 }
 
 pub fn Food.suits(self, diet: Diet) -> Bool {
@@ -34,6 +36,7 @@ pub fn Food.suits(self, diet: Diet) -> Bool {
 pub spec fn Food.has_given(self, before: Food, count: Int) -> Bool {
   @id == before.id
     and @label == before.label
+    and @is_marked == before.is_marked
     and @left == before.left - count
     and @given == before.given + count
 }

@@ -76,7 +76,7 @@ pub fn set_aside(foods: [Food], line: [Household], shares: [Count]) -> Reserve {
 }
 
 // Goes round the line an item at a time, so if some have to go short, they all get a first item
-// before any gets a second.
+// before any gets a second. Marks play no part here, so they can't change how much anyone has.
 fn Reserve.fill(edit self, shares: [Count]) {
   require shares.size == @line.size
   claim identical(@foods, old @foods) and identical(@line, old @line)
@@ -90,7 +90,7 @@ fn Reserve.fill(edit self, shares: [Count]) {
       if @free.all(count => count == 0) { return }
 
       // A household that went short in an earlier round would go short in this one too.
-      if round < share and @held[place].sum() == round { _ = @add_item(place) }
+      if round < share and @held[place].sum() == round { _ = @add_item(place, is_for_bag: false) }
     }
   }
 }
@@ -132,7 +132,7 @@ pub fn Reserve.pack(edit self, place: Size, count: Count) {
   for packed in 0..count {
     invariant @held[place].sum() == packed
 
-    if not @add_item(place) { return }
+    if not @add_item(place, is_for_bag: true) { return }
   }
 }
 
@@ -209,7 +209,7 @@ fn Reserve.repack_item(
   claim result or @can_spare_at_most(place, household, @held[place].sum())
 
   offered = List<Count>.filled_by(@foods.size, food => @held[place][food] + handed_back[food])
-  choices = @preferences(offered).sorted_by(food => {
+  choices = @preferences(offered, is_for_bag: true).sorted_by(food => {
     household.offers.get(@foods[food].id) is some(last) and offered[food] >= last
   })
 
@@ -239,7 +239,7 @@ fn Reserve.repack_item(
 }
 
 // Sets one more item aside for a household, if that can be done at nobody else's expense.
-fn Reserve.add_item(edit self, place: Size) -> Bool {
+fn Reserve.add_item(edit self, place: Size, is_for_bag: Bool) -> Bool {
   require place < @line.size
   claim identical(@foods, old @foods) and identical(@line, old @line)
   claim @held[place].sum() == old @held[place].sum() + if result { 1 } else { 0 }
@@ -249,7 +249,7 @@ fn Reserve.add_item(edit self, place: Size) -> Bool {
   }
 
   var tried = Set<Size>()
-  choices = @preferences(@held[place])
+  choices = @preferences(@held[place], is_for_bag)
   for done, food in choices {
     invariant identical(self, old self) and @is_dead_end(place, tried)
     invariant every each in choices[..done] { tried.has(each) or not @has_room(place, each) }
@@ -357,13 +357,14 @@ const repeat_penalty = 100
 
 // The foods, starting with the one that has the largest part of its delivery left. Taking from that
 // one makes them all run down together, so the end of the line has the same choice as the front.
-fn Reserve.preferences(self, taken: [Count]) -> List<Size> {
+// For a bag, the marked foods come before all the others.
+fn Reserve.preferences(self, taken: [Count], is_for_bag: Bool) -> List<Size> {
   claim every food in result { food < @foods.size }
   claim every food in 0..@foods.size { result.has(food) }
 
   List<Size>
     .filled_by(@foods.size, food => food)
-    .sorted_by(food => -plenty(@foods[food], taken[food]))
+    .sorted_by(food => (is_for_bag and not @foods[food].is_marked, -plenty(@foods[food], taken[food])))
 }
 
 // Measuring from the middle of the next item spreads a scarce food evenly along the line.

@@ -405,13 +405,14 @@ pub spec fn counted_declines(
 }
 
 // Whether this shelf has the other's basic share, and just what's left of its foods before `end`,
-// with the same names and ingredients, and with nothing yet given out or declined.
+// with the same names, ingredients and marks, and with nothing yet given out or declined.
 pub spec fn Shelf.carries_over(self, other: Shelf, end: Size) -> Bool {
   require end <= other.foods.size
 
   left_over = other.foods[..end].filter(food => food.left > 0)
   @basic == other.basic and @foods.size == left_over.size and every at, food in @foods {
     food.label == left_over[at].label
+      and food.is_marked == left_over[at].is_marked
       and food.left == left_over[at].left
       and food.given == 0
       and food.declined == 0

@@ -55,3 +55,10 @@ test "an item that's handed back gets no substitute" {
   expect shelf.hand_out(household, []) == 3
   expect shelf.foods.map(food => (food.left, food.given, food.declined)) == [(18, 2, 0), (19, 1, 1)]
 }
+
+test "a marked food is still set aside for a waiting household that can eat nothing else" {
+  var shelf = grains(50, 3)
+  shelf.foods[1].is_marked = true
+  expect shelf.suggest(home(1, 6), [home(2, 4)]) == [0, 3]
+  expect shelf.suggest(home(1, 6), [home(2, 4, diets: [:no_gluten])]) == [2, 1]
+}

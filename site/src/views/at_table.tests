@@ -1,9 +1,7 @@
 import test_tabs { BrowserTab, css, open_tab, wait }
-import ../helpers { arrive, close_line, in_stock, open_with, progress, serve, set_field }
+import ../helpers { arrive, close_line, in_stock, open_with, packed, progress, serve, set_field }
 
 with test_tabs
-
-fn packed(tab: BrowserTab) -> List<Text> { tab.texts(css(".item .what")) }
 
 // There's enough for the sixty who are expected to have the basic share, but no extras.
 fn grain_day() -> BrowserTab { open_with([("Bread", 70), ("Rice", 70)]) }

@@ -26,6 +26,11 @@ pub view HelpDialog<T: Copy + Equal + Owned>(commands: [shortcuts.Command<T>], o
         "with no substitute."
       </p>
       <p>
+        <b>"Give out first what won't keep. "</b>
+        "Mark it Give first under Stock, and bags are filled from it before the rest of its group. "
+        "The end of the line may get none."
+      </p>
+      <p>
         <b>"Restrictions go by your labels. "</b>
         "The page knows only the ingredients that are marked on the Stock screen, so check the packets."
       </p>

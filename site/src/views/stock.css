@@ -12,7 +12,9 @@ footer :global(h3) { font-size: .875rem; }
 .food div { display: grid; flex: 1; min-width: 0; overflow-wrap: anywhere; }
 .food strong { font-weight: 600; }
 .food small { color: var(--muted-foreground); }
-.food input { width: 5rem; font-weight: 600; text-align: end; }
+.food > input { width: 5rem; font-weight: 600; text-align: end; }
+.first { justify-self: start; padding-block: 6px; font-size: .875rem; font-weight: 400; color: var(--muted-foreground); white-space: nowrap; }
+.first:has(:checked) { font-weight: 600; color: var(--good); }
 .emoji { font-size: 1.6rem; }
 
 .additions { display: flex; flex-wrap: wrap; gap: 6px; }

@@ -81,6 +81,15 @@ view FoodRow(group: Group, food: Food, on.open) {
     <div>
       <strong>{food.label.name}</strong>
       <small>{food.label.contains.map(ingredient => Text(ingredient.label)).join(", ")}</small>
+      <label class="first">
+        <input
+          type="checkbox"
+          aria-label="Give first: {food.label.name}"
+          checked={food.is_marked}
+          on.change={steps.mark_food(group, food, checked)}
+        />
+        "Give first"
+      </label>
     </div>
     <input
       inputmode="numeric"

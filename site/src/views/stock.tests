@@ -1,5 +1,7 @@
-import test_tabs { css, open_tab, role }
-import ../helpers { add_food }
+import test_tabs { BrowserTab, css, open_tab, role, wait }
+import ../helpers {
+  add_food, arrive, close_day, open_with, packed, serve, set_field, start_new_day,
+}
 
 with test_tabs
 
@@ -83,4 +85,129 @@ test "Undo doesn't erase what another tab has done" {
   expect first.is_disabled("Undo")
   second.click("Undo")
   expect first.texts(css(".food strong")) == ["Rice"]
+}
+
+fn tap_give_first(tab: BrowserTab, names: [Str]) {
+  tab.click("Stock")
+  for name in names { tab.click("Give first: {name}") }
+  tab.click("Counter")
+}
+
+fn is_marked(tab: BrowserTab, name: Str) -> Bool { tab.is_checked("Give first: {name}") }
+
+test "a mark changes its group's part of the bag at the table, and Undo takes that back" {
+  tab = open_with([("Bread", 60), ("Pasta", 60), ("Apples", 45), ("Oranges", 45)])
+  arrive(tab, 4)
+  one_of_each: List<Text> = ["1 × Bread", "1 × Pasta", "1 × Apples", "1 × Oranges"]
+  expect packed(tab) == one_of_each
+  tap_give_first(tab, ["Bread"])
+  expect packed(tab) == ["2 × Bread", "1 × Apples", "1 × Oranges"]
+  expect tab.texts(css(".undo small")) == ["marking Bread"]
+  tab.click("Undo")
+  expect packed(tab) == one_of_each
+}
+
+test "a second tap unmarks a food, which can be undone, and an edit or a recount keeps the mark" {
+  tab = open_tab("/")
+  add_food(tab, "Bread", 5)
+  expect not is_marked(tab, "Bread")
+  for _ in 0..2 { tab.click("Give first: Bread") }
+  expect not is_marked(tab, "Bread") and tab.texts(css(".undo small")) == ["unmarking Bread"]
+  tab.click("Undo")
+  set_field(tab, "Bread in stock", 8)
+  tab.click("Edit Bread")
+  tab.type("Name", "Rolls")
+  tab.click("Save")
+  expect is_marked(tab, "Rolls")
+}
+
+test "a form that was open doesn't erase another tab's mark" {
+  (first, second) = (open_tab("/"), open_tab("/"))
+  add_food(first, "Bread", 5)
+  first.click("Edit Bread")
+  second.click("Give first: Bread")
+  first.type("Name", "Rolls")
+  first.click("Save")
+  expect is_marked(first, "Rolls") and is_marked(second, "Rolls")
+}
+
+test "the other foods are reached once the marked one runs out" {
+  tab = open_with([("Bread", 3), ("Pasta", 117)])
+  tap_give_first(tab, ["Bread"])
+  for _ in 0..3 { arrive(tab, 4) }
+  expect packed(tab) == ["2 × Bread"]
+  serve(tab)
+  expect packed(tab) == ["1 × Bread", "1 × Pasta"]
+  serve(tab)
+  expect packed(tab) == ["2 × Pasta"]
+}
+
+test "a substitute is a marked food if it can be" {
+  tab = open_with([("Bread", 30), ("Cereal", 30), ("Pasta", 60)])
+  tap_give_first(tab, ["Bread", "Cereal"])
+  arrive(tab, 4)
+  expect packed(tab) == ["1 × Bread", "1 × Cereal"]
+  tab.click("Decline Bread")
+  expect packed(tab) == ["2 × Cereal"]
+  wait(1s)
+  tab.click("Decline Cereal")
+  expect packed(tab) == ["2 × Pasta"]
+}
+
+test "a part that has had a minus keeps its foods, and the next bag follows the mark" {
+  tab = open_with([("Bread", 60), ("Pasta", 60)])
+  arrive(tab, 8)
+  expect packed(tab) == ["2 × Bread", "2 × Pasta"]
+  tab.click("One fewer Pasta")
+  tap_give_first(tab, ["Bread"])
+  expect packed(tab) == ["2 × Bread", "1 × Pasta"]
+  serve(tab)
+  arrive(tab, 4)
+  expect packed(tab) == ["2 × Bread"]
+}
+
+test "a mark doesn't reconsider the portions, and a recount's extras are the marked food" {
+  tab = open_with([("Bread", 60), ("Pasta", 60)])
+  arrive(tab, 4)
+  wait(110m)
+  tap_give_first(tab, ["Bread"])
+  expect packed(tab) == ["2 × Bread"] and tab.texts(css(".part .rate")) == ["1 per 2 people"]
+  tab.click("Stock")
+  set_field(tab, "Bread in stock", 61)
+  tab.click("Counter")
+  expect packed(tab) == ["6 × Bread"] and tab.texts(css(".part .rate")) == ["3 per 2 people"]
+}
+
+fn after_25_households(marked: [Str]) -> BrowserTab {
+  tab = open_with([("Bread", 60), ("Pasta", 60)])
+  tap_give_first(tab, marked)
+  for _ in 0..25 {
+    arrive(tab, 4)
+    serve(tab)
+  }
+
+  tab.click("Totals")
+  expect tab.is_visible("No portion has had to change.")
+  tab
+}
+
+test "a marked food goes first all day, and is still marked in the next" {
+  tab = after_25_households(["Bread"])
+  expect tab.texts(css(".foods td")) == [
+    "Bread", "Grains", "50", "0", "10",
+    "Pasta", "Grains", "0", "0", "60",
+  ]
+  close_day(tab)
+  start_new_day(tab)
+  tab.reload()
+  expect tab.value("Bread in stock") == "10" and is_marked(tab, "Bread")
+  expect tab.value("Pasta in stock") == "60" and not is_marked(tab, "Pasta")
+}
+
+test "with both foods marked, or neither, they run down together" {
+  tab = after_25_households(["Bread", "Pasta"][..each(0, 2)])
+  expect tab.texts(css(".foods td")) == [
+    "Bread", "Grains", "25", "0", "35",
+    "Pasta", "Grains", "25", "0", "35",
+  ]
 }
