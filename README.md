@@ -92,6 +92,9 @@ To see it all in a minute, press **Try a practice day**. `?` opens the help and 
 - **The end of the line may get none of a marked food.** What a waiting household needs is still set
   aside, but nothing is kept for one that hasn't come, even if it can eat nothing else.
 - A mark applies at once, even to the bag at the table. A part that has had a minus keeps its foods.
+- An arrival still changes the bag only for the line's sake. If dividing a scarce food again frees a
+  marked item, a full bag isn't rearranged to take it, since those in line will have it all anyway.
+  That lasts until the group's marks change, or some of that food is spare.
 - **Marking or unmarking changes no portion, nobody's turn, no count in stock, and nothing in another
   group.** It isn't a change to the stock, so the portions aren't reconsidered.
 - **A group with every food marked gives the same bags as one with none.**

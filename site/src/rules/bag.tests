@@ -12,6 +12,7 @@ type Step =
   | decline(food: Few)
   | hand_back(food: Few)
   | recount(food: Few, left: Stocked)
+  | mark(food: Few)
   | call(ticket: Few)
   | expect_more(households: Few?)
   | leave
@@ -27,6 +28,10 @@ fn protein_day(stock: [Stocked], line: [(Few, Diet?)]) -> Day {
   day
 }
 
+fn marked_ids(day: Day) -> List<Int> {
+  day.shelf(:protein).foods.filter(food => food.is_marked).map(food => food.id)
+}
+
 fn take_step(edit day: Day, step: Step) {
   front = day.line.first()?.ticket else 1
   match step {
@@ -34,6 +39,7 @@ fn take_step(edit day: Day, step: Step) {
     :decline(food) => day.decline(front, food)
     :hand_back(food) => day.take_only(front, food, 1, 2)
     :recount(food, left) => day.recount_food(:protein, food, left, 0)
+    :mark(food) => day.mark_food(:protein, food, not marked_ids(day).has(food))
     :call(ticket) => day.call(ticket)
     :expect_more(households) => day.set_outlook(
       Outlook { households: households else 1, is_line_closed: households is none },
@@ -148,6 +154,7 @@ type Tap =
   | offer_again(Row)
   | edit_household(people: Few, diet: Diet?)
   | recount(food: Row, left: Stocked)
+  | mark(food: Row)
   | arrive(people: Few, diet: Diet?)
   | serve_another
 
@@ -296,6 +303,7 @@ fn tap(edit day: Day, edit notes: Notes, step: Tap) {
     :edit_household(people, diet) =>
       day.correct(1, people, Diet.all.filter(each => each == diet), 0)
     :recount(food, left) => take_step(edit day, :recount(food + 1, left))
+    :mark(food) => take_step(edit day, :mark(food + 1))
     :arrive(people, diet) => take_step(edit day, :arrive(people, diet))
     :serve_another => if day.line.get(1)?.ticket is some(ticket) { day.serve(ticket, 0) }
   }
@@ -422,7 +430,7 @@ test "whatever is tapped in one group, the bag's other groups stay just as they 
   for turn, step in taps {
     fruit = front_bag(day)[1]
     tap(edit day, edit notes, step)
-    if step is :minus(_) | :plus(_) | :decline(_) | :offer_again(_) {
+    if step is :minus(_) | :plus(_) | :decline(_) | :offer_again(_) | :mark(_) {
       expect front_bag(day)[1] == fruit
     }
 
@@ -596,4 +604,98 @@ test "so does one that's short after a minus" {
   line: List<(Few, Diet?)> = [(1, none), (1, none)]
   expect bag_after([1, 0, 0, 0], line, taps) == [0, 0, 0, 0]
   expect bag_after([1, 0, 0, 0], line, taps + [Tap.arrive(4, :vegetarian)]) == [1, 0, 0, 0]
+}
+
+// The arrival frees some beans, and the bag is put on record so that it keeps its chicken.
+fn held_bag_after(earlier: [Tap], later: [Tap]) -> List<Int> {
+  bag_after([1, 2, 0, 0], [(2, none), (4, :vegetarian)], earlier + [Tap.arrive(2, none)] + later)
+}
+
+test "a mark applies to a bag that was held still at an arrival, unless it has had a minus" {
+  expect held_bag_after([], []) == [1, 0, 0, 0]
+  expect held_bag_after([], [:mark(1)]) == [0, 1, 0, 0]
+  expect held_bag_after([], [:minus(0), :plus(0), :mark(1)]) == [1, 0, 0, 0]
+}
+
+test "that bag is as it was once no food is marked, or every food is" {
+  expect held_bag_after([], [:mark(1), :mark(1)]) == [1, 0, 0, 0]
+  expect held_bag_after([], [:mark(1), :mark(0), :mark(2), :mark(3)]) == [1, 0, 0, 0]
+}
+
+test "an arrival doesn't swap a marked food into the bag, but a delivery of it does" {
+  expect held_bag_after([:mark(1)], []) == [1, 0, 0, 0]
+  expect held_bag_after([:mark(1)], [:recount(1, 25)]) == [0, 3, 0, 0]
+}
+
+// No unmarked item in the bag could be swapped for a marked one, and leave the line its shares.
+fn check_marked_first(day: Day) {
+  (foods, bag, owed) = (day.shelf(:protein).foods, counts_shown(day), set_aside_for_others(day))
+  for at, food in foods {
+    if not food.is_marked or not day.line[0].accepts(food) or bag[at] == food.left { continue }
+    if day.line[0].has_adjusted(foods) and not is_spare(day, at) { continue }
+    for other_at, other in foods {
+      if other.is_marked or bag[other_at] == 0 { continue }
+      var swapped = copy bag
+      swapped[at] += 1
+      swapped[other_at] -= 1
+      expect not leaves_enough(day, swapped, owed)
+    }
+  }
+}
+
+// Whether everyone in line could be offered as many items with one fewer of this food.
+fn is_spare(day: Day, at: Size) -> Bool {
+  var foods = copy day.shelf(:protein).foods, line = List<Household>()
+  foods[at].left -= 1
+  first_offer = day.shelf(:protein).first_offer(day.line[0], day.others(0))
+  for place, count in [first_offer.sum()] + set_aside_for_others(day) {
+    home = if place == 0 { day.line[0].on_arrival() } else { day.line[place] }
+    if count > 0 { line.push(Household { ..home, people: 2 * count }) }
+  }
+
+  can_cover(foods, line)
+}
+
+fn check_mark(before: Day, after: Day) {
+  expect counts_shown(after).sum() == counts_shown(before).sum()
+  expect set_aside_for_others(after) == set_aside_for_others(before)
+}
+
+fn check_marks(stock: [Stocked], line: [(Few, Diet?)], taps: [Tap]) {
+  var day = protein_day(stock, line), notes = Notes(), has_had_minus = false
+  for step in taps {
+    before = copy day
+    tap(edit day, edit notes, step)
+    if not notes.is_empty() { has_had_minus = true }
+    if has_had_minus { continue }
+    if step is :mark(_) { check_mark(before, day) }
+    check_marked_first(day)
+  }
+}
+
+test "whatever is tapped, marked foods come first until a minus, and cost nobody an item" (
+  chicken: Stocked,
+  stock: [Scarce; 3],
+  first: [(Few, Diet?); 2],
+  marked: Row,
+  taps: Taps,
+) {
+  check_marks([chicken, stock[0], stock[1], stock[2]], first, [Tap.mark(marked)] + taps)
+}
+
+test "whatever is tapped, a group with every food marked gives the same bags as with none" (
+  chicken: Stocked,
+  stock: [Scarce; 3],
+  first: [(Few, Diet?); 2],
+  taps: Taps,
+) {
+  var day = protein_day([chicken, stock[0], stock[1], stock[2]], first), notes = Notes()
+  var marked = copy day, marked_notes = Notes()
+  for food in 1..=4 { marked.mark_food(:protein, food, true) }
+  for step in taps {
+    if step is :mark(_) { continue }
+    tap(edit day, edit notes, step)
+    tap(edit marked, edit marked_notes, step)
+    expect counts_shown(marked) == counts_shown(day) and marked.visits == day.visits
+  }
 }

@@ -478,6 +478,7 @@ pub fn Day.take_only(edit self, ticket: Ticket, food_id: Int, count: Count, offe
   place = @place_of(ticket)
   var household = @with_bag_noted(place, shelf => shelf.has_food(food_id))
   household.take_only(food_id, count, offered)
+  household.noted_firsts.retain((group, _) => not @shelf(group).has_food(food_id))
   prove every shelf in @shelves {
     @has_noted(shelf, place, household, shelf.has_food(food_id), food_id)
   }

@@ -32,6 +32,12 @@ pub fn Food.suits(self, diet: Diet) -> Bool {
   not @label.contains.any(ingredient => forbids(diet, ingredient))
 }
 
+// The ids of the foods that come before the others. If all are marked, none does.
+pub fn firsts(foods: [Food]) -> List<Int> {
+  marked = foods.filter(food => food.is_marked).map(food => food.id)
+  if marked.size == foods.size { [] } else { marked }
+}
+
 // Whether this is the same food, with `count` more of it given out.
 pub spec fn Food.has_given(self, before: Food, count: Int) -> Bool {
   @id == before.id

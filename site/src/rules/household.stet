@@ -25,6 +25,8 @@ pub data Household {
   offers: Map<Int, Count> = Map(),
   // For each such group, how many items it was last offered in all.
   offered_in_all: Map<Group, Count> = Map(),
+  // For each such group that has had no minus, the foods that came first when it was last noted.
+  noted_firsts: Map<Group, List<Int>> = Map(),
   // How many of a food it was being offered when it last declined that food.
   declined_counts: Map<Int, Count> = Map(),
 }
@@ -43,6 +45,7 @@ pub spec fn Household.differs_only_in_notes(self, other: Household) -> Bool {
     limits: @limits,
     offers: @offers,
     offered_in_all: @offered_in_all,
+    noted_firsts: @noted_firsts,
   })
 }
 
@@ -104,6 +107,10 @@ pub fn Household.has_adjusted(self, foods: [Food]) -> Bool {
   foods.any(food => @limits.has(food.id) or @offers.has(food.id))
 }
 
+pub fn Household.has_had_minus(self, group: Group, foods: [Food]) -> Bool {
+  @has_adjusted(foods) and not @noted_firsts.has(group)
+}
+
 pub fn Household.has_declined(self, foods: [Food]) -> Bool {
   foods.any(food => @declined.has(food.id))
 }
@@ -116,6 +123,7 @@ pub fn Household.on_arrival(self) -> Household {
     limits: Map(),
     offers: Map(),
     offered_in_all: Map(),
+    noted_firsts: Map(),
     declined_counts: Map(),
   }
 }

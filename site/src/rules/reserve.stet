@@ -150,6 +150,14 @@ pub spec fn Reserve.is_no_fussier(self, place: Size, household: Household) -> Bo
   }
 }
 
+// What a bag holds on to when it's chosen again. Foods are known here by their ids.
+pub data Keeping {
+  // How many of each food the household was last offered.
+  offers: Map<Int, Count> = Map(),
+  // The marked foods that may take the place of an unmarked one even so.
+  gives_way_to: List<Int> = [],
+}
+
 // Chooses `count` items again, for a household that has since turned some down. What it has handed
 // back counts among them, up to `most_passed` items, so that it isn't made up, but holds no stock.
 // The result is how many of each food that is.
@@ -159,6 +167,7 @@ pub fn Reserve.repack(
   household: Household,
   count: Count,
   most_passed: Int,
+  keeping: Keeping,
 ) -> List<Count> {
   require place < @line.size
   proved require @is_no_fussier(place, household)
@@ -179,7 +188,7 @@ pub fn Reserve.repack(
     invariant @held[place].sum() + handed_back.sum() == packed
 
     may_pass = handed_back.sum() < most_passed
-    if not @repack_item(place, household, edit handed_back, may_pass) { break }
+    if not @repack_item(place, household, edit handed_back, may_pass, keeping) { break }
   }
 
   handed_back
@@ -193,6 +202,7 @@ fn Reserve.repack_item(
   household: Household,
   edit handed_back: List<Count>,
   may_pass: Bool,
+  keeping: Keeping,
 ) -> Bool {
   require place < @line.size and handed_back.size == @foods.size
   proved require @is_no_fussier(place, household)
@@ -210,7 +220,9 @@ fn Reserve.repack_item(
 
   offered = List<Count>.filled_by(@foods.size, food => @held[place][food] + handed_back[food])
   choices = @preferences(offered, is_for_bag: true).sorted_by(food => {
-    household.offers.get(@foods[food].id) is some(last) and offered[food] >= last
+    id = @foods[food].id
+    is_new = keeping.offers.get(id) is some(last) and offered[food] >= last
+    (is_new and not keeping.gives_way_to.has(id), not @foods[food].is_marked, is_new)
   })
 
   var tried = Set<Size>()
@@ -312,6 +324,14 @@ fn Reserve.free_up(edit self, food: Size, asker: Size, edit tried: Set<Size>) ->
   }
 
   false
+}
+
+// Whether everyone could have as many items as now, and leave one of this food over.
+pub fn Reserve.has_spare(self, food_id: Int) -> Bool {
+  food = @foods.find_where(each => each.id == food_id) else return false
+  var moved = copy self, tried = Set<Size>()
+  nobody = @line.size
+  moved.free_up(food, nobody, edit tried)
 }
 
 // Whether the household would take one more of this food than it holds.

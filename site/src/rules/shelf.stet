@@ -1,9 +1,9 @@
 // One food group's stock, and what it suggests for the household at the table.
 import ./diet { forbids }
-import ./food { Count, Food, Group, are_distinct }
+import ./food { Count, Food, Group, are_distinct, firsts }
 import ./household { Household }
 import ./rate { Basic, Rate, Turn, full_turns }
-import ./reserve { Reserve, a_bound_carries_over, declining_gains_nothing, heeds, set_aside }
+import ./reserve { Keeping, Reserve, a_bound_carries_over, declining_gains_nothing, heeds, set_aside }
 
 pub data Shelf {
   key group: Group,
@@ -146,10 +146,19 @@ pub fn Shelf.plan(self, household: Household, others: [Household]) -> Plan {
   // If extras that it was offered now have to wait, those that it handed back go first.
   withdrawn = max(0, min(last_size, @portion(household)) - allowed)
   most_passed = @foods.sum(food => household.handed_back(food)) - withdrawn
-  handed_back = reserve.repack(0, household, due, most_passed)
+  handed_back = reserve.repack(0, household, due, most_passed, @keeping(household, reserve))
   proof a_bound_carries_over(packed, reserve, 0, household, packed.held[0].sum(), due)
   missing = due - reserve.held[0].sum() - handed_back.sum()
   Plan { reserve, allowed, handed_back, missing }
+}
+
+// A part that has had a minus keeps its foods whatever is marked. One that's on record only because
+// of an arrival starts afresh under other marks, and gives way to a marked food that's spare. It
+// doesn't give way to one that the line needs all of, or an arrival could rearrange it.
+fn Shelf.keeping(self, household: Household, reserve: Reserve) -> Keeping {
+  noted = household.noted_firsts.get(@group) else return Keeping { offers: household.offers }
+  if noted != firsts(@foods) { return Keeping {} }
+  Keeping { offers: household.offers, gives_way_to: noted.filter(id => reserve.has_spare(id)) }
 }
 
 // How much is set aside for a household, if there's enough.
@@ -297,6 +306,10 @@ pub fn Plan.note_bag(self, edit household: Household, group: Group) {
   claim every other: Group {
     other == group
       or household.offered_in_all.get(other) == (old household).offered_in_all.get(other)
+  }
+
+  if not household.has_had_minus(group, @reserve.foods) {
+    household.noted_firsts[group] = firsts(@reserve.foods)
   }
 
   household.offered_in_all[group] = @reserve.held[0].sum() + @handed_back.sum()
