@@ -91,7 +91,8 @@ To see it all in a minute, press **Try a practice day**. `?` opens the help and 
   so do the others once they're reached.
 - **The end of the line may get none of a marked food.** What a waiting household needs is still set
   aside, but nothing is kept for one that hasn't come, even if it can eat nothing else.
-- A mark applies at once, even to the bag at the table. A part that has had a minus keeps its foods.
+- A mark applies at once, even to the bag at the table. A part that has had a minus keeps its foods,
+  substitutes and all, even if plus has put everything back. What's added to it later follows the marks.
 - An arrival still changes the bag only for the line's sake. If dividing a scarce food again frees a
   marked item, a full bag isn't rearranged to take it, since those in line will have it all anyway.
   That lasts until the group's marks change, or some of that food is spare.

@@ -656,7 +656,8 @@ fn is_spare(day: Day, at: Size) -> Bool {
   can_cover(foods, line)
 }
 
-fn check_mark(before: Day, after: Day) {
+fn check_mark(before: Day, after: Day, has_had_minus: Bool) {
+  if has_had_minus { expect counts_shown(after) == counts_shown(before) }
   expect counts_shown(after).sum() == counts_shown(before).sum()
   expect set_aside_for_others(after) == set_aside_for_others(before)
 }
@@ -667,9 +668,8 @@ fn check_marks(stock: [Stocked], line: [(Few, Diet?)], taps: [Tap]) {
     before = copy day
     tap(edit day, edit notes, step)
     if not notes.is_empty() { has_had_minus = true }
-    if has_had_minus { continue }
-    if step is :mark(_) { check_mark(before, day) }
-    check_marked_first(day)
+    if step is :mark(_) { check_mark(before, day, has_had_minus) }
+    if not has_had_minus { check_marked_first(day) }
   }
 }
 
@@ -698,4 +698,34 @@ test "whatever is tapped, a group with every food marked gives the same bags as 
     tap(edit marked, edit marked_notes, step)
     expect counts_shown(marked) == counts_shown(day) and marked.visits == day.visits
   }
+}
+
+// The bag has three of each food. One chicken is handed back, and the beans are declined.
+fn substituted_bag_after(later: [Tap]) -> List<Int> {
+  bag_after([25; 4], [(8, none)], [Tap.minus(0), :decline(1)] + later)
+}
+
+test "after a minus, a mark leaves even the substitutes alone, and Offer again still works" {
+  expect substituted_bag_after([]) == [2, 0, 5, 4]
+  expect substituted_bag_after([:mark(3)]) == [2, 0, 5, 4]
+  expect substituted_bag_after([:mark(3), :offer_again(0)]) == [2, 3, 3, 3]
+}
+
+test "what's added to a part after a minus is marked food" {
+  expect substituted_bag_after([:mark(3), :offer_again(0), :decline(1)]) == [2, 0, 3, 6]
+  expect substituted_bag_after([:mark(3), :recount(2, 1)]) == [2, 0, 1, 8]
+}
+
+test "a part that has had a minus keeps its foods if the mark comes while another is called up" {
+  var day = protein_day([25; 4], [(8, none), (1, none)]), notes = Notes()
+  for step in [Tap.minus(0), :decline(1)] { tap(edit day, edit notes, step) }
+  for step in [Step.call(2), :mark(4), :call(1)] { take_step(edit day, step) }
+  expect counts_shown(day) == [2, 0, 5, 4]
+}
+
+test "unmarking doesn't make up what was handed back, in a bag whose portion has come down" {
+  line: List<(Few, Diet?)> = [(2, none), (1, :vegetarian)]
+  taps: List<Tap> = [:mark(0), :minus(0), :arrive(1, none), :serve_another]
+  expect bag_after([2, 0, 1, 0], line, taps) == [1, 0, 0, 0]
+  expect bag_after([2, 0, 1, 0], line, taps + [Tap.mark(0)]) == [1, 0, 0, 0]
 }

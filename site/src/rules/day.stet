@@ -81,6 +81,7 @@ pub type Day {
     decline,
     take_only,
     reconsider,
+    mark_food,
   ] { identical(@line, old @line) }
   // What's recorded with a decline stays with its household until that one is served.
   claim every pub method except [decline] {
@@ -726,10 +727,21 @@ pub fn Day.mark_food(edit self, group: Group, id: Int, is_marked: Bool) {
     identical(@shelves[at], Shelf { ..shelf, foods: @shelves[at].foods })
   }
 
+  claim @line.size == old @line.size and every place, home in old @line {
+    @line[place].differs_only_by_mark(home, group)
+  }
+
   if @phase == :closed { fail Refusal.not_open }
 
   at = @find_food(group, id)
+  earlier = copy @shelf(group)
   @shelves[Int(group)].foods[at].is_marked = is_marked
+  for place in 0..@line.size {
+    if @line[place].has_had_minus(group, earlier.foods) {
+      @line[place] = @shelf(group).with_foods_kept(earlier, @line[place], @others(place))
+    }
+  }
+
   @forget_restored()
 }
 

@@ -10,6 +10,9 @@ pub type Ticket = Int where it >= 1
 // Time is counted in whole minutes since the line opened.
 pub type Minute = Int where it >= 0
 
+// How many of a food are in a bag, and how many that makes with those that were handed back.
+pub data Offer { kept: Count = 0, offered: Count = 0 }
+
 pub data Household {
   key ticket: Ticket,
   people: People,
@@ -27,6 +30,8 @@ pub data Household {
   offered_in_all: Map<Group, Count> = Map(),
   // For each such group that has had no minus, the foods that came first when it was last noted.
   noted_firsts: Map<Group, List<Int>> = Map(),
+  // For each that has, if a mark would have rearranged it since, what it had of each food then.
+  before_mark: Map<Group, Map<Int, Offer>> = Map(),
   // How many of a food it was being offered when it last declined that food.
   declined_counts: Map<Int, Count> = Map(),
 }
@@ -46,7 +51,14 @@ pub spec fn Household.differs_only_in_notes(self, other: Household) -> Bool {
     offers: @offers,
     offered_in_all: @offered_in_all,
     noted_firsts: @noted_firsts,
+    before_mark: @before_mark,
   })
+}
+
+pub spec fn Household.differs_only_by_mark(self, other: Household, group: Group) -> Bool {
+  identical(self, Household { ..other, before_mark: @before_mark }) and every each: Group {
+    each == group or @before_mark.get(each) == other.before_mark.get(each)
+  }
 }
 
 pub spec fn Household.has_same_note(self, other: Household, food_id: Int) -> Bool {
@@ -124,6 +136,7 @@ pub fn Household.on_arrival(self) -> Household {
     offers: Map(),
     offered_in_all: Map(),
     noted_firsts: Map(),
+    before_mark: Map(),
     declined_counts: Map(),
   }
 }

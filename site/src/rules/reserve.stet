@@ -1,7 +1,7 @@
 // Sets real items aside for the households in line. Counting them isn't enough: ten loaves are no
 // use to a household that can't eat gluten, so it's the rice that has to be kept for that one.
 import ./food { Count, Food }
-import ./household { Household }
+import ./household { Household, Offer }
 
 part proofs/reserve
 
@@ -156,6 +156,21 @@ pub data Keeping {
   offers: Map<Int, Count> = Map(),
   // The marked foods that may take the place of an unmarked one even so.
   gives_way_to: List<Int> = [],
+  // What it had of each food when the marks changed.
+  before_mark: Map<Int, Offer> = Map(),
+}
+
+// The food with the lowest rank gives the bag its next item.
+fn Keeping.rank(self, food: Food, so_far: Offer) -> (Bool, Bool, Bool, Bool, Bool) {
+  is_new = @offers.get(food.id) is some(last) and so_far.offered >= last
+  before = @before_mark.get(food.id) else Offer {}
+  (
+    is_new and not @gives_way_to.has(food.id),
+    so_far.kept >= before.kept,
+    so_far.offered >= before.offered,
+    not food.is_marked,
+    is_new,
+  )
 }
 
 // Chooses `count` items again, for a household that has since turned some down. What it has handed
@@ -220,9 +235,7 @@ fn Reserve.repack_item(
 
   offered = List<Count>.filled_by(@foods.size, food => @held[place][food] + handed_back[food])
   choices = @preferences(offered, is_for_bag: true).sorted_by(food => {
-    id = @foods[food].id
-    is_new = keeping.offers.get(id) is some(last) and offered[food] >= last
-    (is_new and not keeping.gives_way_to.has(id), not @foods[food].is_marked, is_new)
+    keeping.rank(@foods[food], Offer { kept: @held[place][food], offered: offered[food] })
   })
 
   var tried = Set<Size>()

@@ -1,7 +1,7 @@
 // One food group's stock, and what it suggests for the household at the table.
 import ./diet { forbids }
 import ./food { Count, Food, Group, are_distinct, firsts }
-import ./household { Household }
+import ./household { Household, Offer }
 import ./rate { Basic, Rate, Turn, full_turns }
 import ./reserve { Keeping, Reserve, a_bound_carries_over, declining_gains_nothing, heeds, set_aside }
 
@@ -156,9 +156,10 @@ pub fn Shelf.plan(self, household: Household, others: [Household]) -> Plan {
 // of an arrival starts afresh under other marks, and gives way to a marked food that's spare. It
 // doesn't give way to one that the line needs all of, or an arrival could rearrange it.
 fn Shelf.keeping(self, household: Household, reserve: Reserve) -> Keeping {
-  noted = household.noted_firsts.get(@group) else return Keeping { offers: household.offers }
+  (offers, before_mark) = (household.offers, household.before_mark.get(@group) else Map())
+  noted = household.noted_firsts.get(@group) else return Keeping { offers, before_mark }
   if noted != firsts(@foods) { return Keeping {} }
-  Keeping { offers: household.offers, gives_way_to: noted.filter(id => reserve.has_spare(id)) }
+  Keeping { offers, gives_way_to: noted.filter(id => reserve.has_spare(id)) }
 }
 
 // How much is set aside for a household, if there's enough.
@@ -312,6 +313,7 @@ pub fn Plan.note_bag(self, edit household: Household, group: Group) {
     household.noted_firsts[group] = firsts(@reserve.foods)
   }
 
+  _ = household.before_mark.swap_remove(group)
   household.offered_in_all[group] = @reserve.held[0].sum() + @handed_back.sum()
   for at, food in @reserve.foods {
     invariant every each, other in @reserve.foods {
@@ -337,6 +339,27 @@ pub fn Plan.note_bag(self, edit household: Household, group: Group) {
       household.offers[food.id] = kept + handed_back
     }
   }
+}
+
+// The household once the marks have changed from those `before`, with the same foods in its bag.
+// Noting the bag would do that too, but its substitutes would then not give way at Offer again.
+pub fn Shelf.with_foods_kept(self, before: Shelf, household: Household, others: [Household]) -> Household {
+  claim result.differs_only_by_mark(household, @group)
+
+  bag = before.plan(household, others).offers()
+  var kept = copy household
+  _ = kept.before_mark.swap_remove(@group)
+  if @plan(kept, others).offers() != bag { kept.before_mark[@group] = bag }
+  kept
+}
+
+fn Plan.offers(self) -> Map<Int, Offer> {
+  var offers = Map<Int, Offer>()
+  for at, kept in @reserve.held[0] {
+    offers[@reserve.foods[at].id] = Offer { kept, offered: kept + @handed_back[at] }
+  }
+
+  offers
 }
 
 // Takes the suggested bag off the shelf, and returns how many items that was.
