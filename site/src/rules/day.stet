@@ -727,9 +727,8 @@ pub fn Day.mark_food(edit self, group: Group, id: Int, is_marked: Bool) {
     identical(@shelves[at], Shelf { ..shelf, foods: @shelves[at].foods })
   }
 
-  claim @line.size == old @line.size and every place, home in old @line {
-    @line[place].differs_only_by_mark(home, group)
-  }
+  claim @line.size == old @line.size
+    and every place, home in old @line { @line[place].differs_only_by_mark(home, group) }
 
   if @phase == :closed { fail Refusal.not_open }
 

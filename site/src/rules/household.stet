@@ -66,6 +66,14 @@ pub spec fn Household.has_same_note(self, other: Household, food_id: Int) -> Boo
     and @offers.get(food_id) == other.offers.get(food_id)
 }
 
+// Whether this is the other household, having also declined each of these foods that's unmarked.
+pub spec fn Household.takes_only_marked(self, other: Household, foods: [Food]) -> Bool {
+  every food in foods {
+    @accepts(food) == (food.is_marked and other.accepts(food))
+      and @limits.get(food.id) == other.limits.get(food.id)
+  }
+}
+
 pub fn Household.can_eat(self, food: Food) -> Bool {
   claim result == every diet in @diets {
     every ingredient in food.label.contains { not forbids(diet, ingredient) }

@@ -58,6 +58,30 @@ pub spec fn Reserve.within_reach(self, place: Size, household: Household, end: S
   @within_reach(place, household, end - 1) + if household.accepts(food) { taken } else { 0 }
 }
 
+// The bag is all marked food, or else has as much of that as a household could get by declining all
+// the rest.
+pub spec fn Reserve.puts_marked_first(self, place: Size, household: Household) -> Bool {
+  require place < @line.size
+
+  marked = marked_in(@held[place], @foods, @foods.size)
+  marked == @held[place].sum() or @can_spare_marked(place, household, marked)
+}
+
+pub spec fn Reserve.can_spare_marked(self, place: Size, household: Household, most: Int) -> Bool {
+  every choosy: Household {
+    if choosy.takes_only_marked(household, @foods) { @can_spare_at_most(place, choosy, most) }
+  }
+}
+
+// The bag's items of the foods before `end` that are marked.
+pub spec fn marked_in(bag: [Count], foods: [Food], end: Size) -> Int {
+  require end <= bag.size and end <= foods.size
+  claim 0 <= result <= bag[..end].sum()
+
+  if end == 0 { return 0 }
+  marked_in(bag, foods, end - 1) + if foods[end - 1].is_marked { bag[end - 1] } else { 0 }
+}
+
 // Sets aside as much of each household's share as the foods allow.
 pub fn set_aside(foods: [Food], line: [Household], shares: [Count]) -> Reserve {
   require shares.size == line.size
@@ -123,6 +147,7 @@ pub fn Reserve.pack(edit self, place: Size, count: Count) {
   require place < @line.size
   claim identical(@foods, old @foods) and identical(@line, old @line)
   claim @held[place].sum() <= count
+  claim @puts_marked_first(place, @line[place])
   claim @held[place].sum() == count or @can_spare_at_most(place, @line[place], @held[place].sum())
   claim every other in 0..@line.size {
     other == place or @held[other].sum() == old @held[other].sum()
@@ -131,6 +156,7 @@ pub fn Reserve.pack(edit self, place: Size, count: Count) {
   @release_all(place)
   for packed in 0..count {
     invariant @held[place].sum() == packed
+    invariant @puts_marked_first(place, @line[place])
 
     if not @add_item(place, is_for_bag: true) { return }
   }
@@ -158,6 +184,10 @@ pub data Keeping {
   gives_way_to: List<Int> = [],
   // What it had of each food when the marks changed.
   before_mark: Map<Int, Offer> = Map(),
+}
+
+spec fn Keeping.is_blank(self, foods: [Food]) -> Bool {
+  @before_mark.is_empty() and every food in foods { not @offers.has(food.id) }
 }
 
 // The food with the lowest rank gives the bag its next item.
@@ -196,11 +226,13 @@ pub fn Reserve.repack(
   }
 
   claim heeds(household, @foods, @held[place], result)
+  claim if keeping.is_blank(@foods) { @puts_marked_first(place, household) }
 
   var handed_back = List<Count>.filled(@foods.size, 0)
   @release_all(place)
   for packed in 0..count {
     invariant @held[place].sum() + handed_back.sum() == packed
+    invariant if keeping.is_blank(@foods) { @puts_marked_first(place, household) }
 
     may_pass = handed_back.sum() < most_passed
     if not @repack_item(place, household, edit handed_back, may_pass, keeping) { break }
@@ -232,6 +264,9 @@ fn Reserve.repack_item(
   claim @held[place].sum() + handed_back.sum()
     == old @held[place].sum() + old handed_back.sum() + if result { 1 } else { 0 }
   claim result or @can_spare_at_most(place, household, @held[place].sum())
+  claim if keeping.is_blank(@foods) and old @puts_marked_first(place, household) {
+    @puts_marked_first(place, household)
+  }
 
   offered = List<Count>.filled_by(@foods.size, food => @held[place][food] + handed_back[food])
   choices = @preferences(offered, is_for_bag: true).sorted_by(food => {
@@ -240,6 +275,7 @@ fn Reserve.repack_item(
 
   var tried = Set<Size>()
   prove every food in 0..@foods.size { choices.has(food) }
+  prove if keeping.is_blank(@foods) { lists_marked_first(choices, @foods) }
   for done, food in choices {
     invariant identical(self, old self) and identical(handed_back, old handed_back)
     invariant @is_dead_end(place, tried)
@@ -247,9 +283,14 @@ fn Reserve.repack_item(
       tried.has(each) or not household.wants_more(@foods[each], @held[place][each])
     }
 
+    spec so_far = tried
     if household.wants_more(@foods[food], @held[place][food])
         and @free_up(food, place, edit tried) {
       @hold(place, food)
+      proof if keeping.is_blank(@foods) {
+        marked_stay_first(old self, self, place, household, choices, done, so_far)
+      }
+
       return true
     }
 
@@ -269,6 +310,10 @@ fn Reserve.add_item(edit self, place: Size, is_for_bag: Bool) -> Bool {
   claim identical(@foods, old @foods) and identical(@line, old @line)
   claim @held[place].sum() == old @held[place].sum() + if result { 1 } else { 0 }
   claim result or @can_spare_at_most(place, @line[place], @held[place].sum())
+  claim if is_for_bag and old @puts_marked_first(place, @line[place]) {
+    @puts_marked_first(place, @line[place])
+  }
+
   claim every other in 0..@line.size {
     other == place or @held[other].sum() == old @held[other].sum()
   }
@@ -279,8 +324,13 @@ fn Reserve.add_item(edit self, place: Size, is_for_bag: Bool) -> Bool {
     invariant identical(self, old self) and @is_dead_end(place, tried)
     invariant every each in choices[..done] { tried.has(each) or not @has_room(place, each) }
 
+    spec so_far = tried
     if @has_room(place, food) and @free_up(food, place, edit tried) {
       @hold(place, food)
+      proof if is_for_bag {
+        marked_stay_first(old self, self, place, @line[place], choices, done, so_far)
+      }
+
       return true
     }
   }
@@ -394,10 +444,13 @@ const repeat_penalty = 100
 fn Reserve.preferences(self, taken: [Count], is_for_bag: Bool) -> List<Size> {
   claim every food in result { food < @foods.size }
   claim every food in 0..@foods.size { result.has(food) }
+  claim if is_for_bag { lists_marked_first(result, @foods) }
 
   List<Size>
     .filled_by(@foods.size, food => food)
-    .sorted_by(food => (is_for_bag and not @foods[food].is_marked, -plenty(@foods[food], taken[food])))
+    .sorted_by(
+      food => (is_for_bag and not @foods[food].is_marked, -plenty(@foods[food], taken[food]))
+    )
 }
 
 // Measuring from the middle of the next item spreads a scarce food evenly along the line.

@@ -3,7 +3,9 @@ import ./diet { forbids }
 import ./food { Count, Food, Group, are_distinct, firsts }
 import ./household { Household, Offer }
 import ./rate { Basic, Rate, Turn, full_turns }
-import ./reserve { Keeping, Reserve, a_bound_carries_over, declining_gains_nothing, heeds, set_aside }
+import ./reserve {
+  Keeping, Reserve, a_bound_carries_over, declining_gains_nothing, heeds, set_aside,
+}
 
 pub data Shelf {
   key group: Group,
@@ -116,6 +118,11 @@ pub fn Shelf.plan(self, household: Household, others: [Household]) -> Plan {
   spec offered = result.reserve.held[0].sum() + result.handed_back.sum()
   claim offered <= result.allowed
   claim offered == result.allowed or result.reserve.can_spare_at_most(0, household, offered)
+
+  // Marked foods come first, even as extras or substitutes, unless the bag has foods to keep.
+  claim if not household.has_adjusted(@foods) and not household.before_mark.has(@group) {
+    result.reserve.puts_marked_first(0, household)
+  }
 
   // Nothing that's tapped on the bag changes what's set aside for the others.
   claim if @reserve_for(household.on_arrival(), others) returns untapped {
@@ -343,7 +350,12 @@ pub fn Plan.note_bag(self, edit household: Household, group: Group) {
 
 // The household once the marks have changed from those `before`, with the same foods in its bag.
 // Noting the bag would do that too, but its substitutes would then not give way at Offer again.
-pub fn Shelf.with_foods_kept(self, before: Shelf, household: Household, others: [Household]) -> Household {
+pub fn Shelf.with_foods_kept(
+  self,
+  before: Shelf,
+  household: Household,
+  others: [Household],
+) -> Household {
   claim result.differs_only_by_mark(household, @group)
 
   bag = before.plan(household, others).offers()

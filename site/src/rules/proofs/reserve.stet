@@ -184,3 +184,74 @@ pub proof fn a_full_bag_leaves_none_free(reserve: Reserve, place: Size, househol
     }
   }
 }
+
+spec fn lists_marked_first(choices: [Size], foods: [Food]) -> Bool {
+  (every food in choices { food < foods.size }) and every later, food in choices {
+    every earlier in 0..later {
+      foods[choices[earlier]].is_marked or not foods[food].is_marked
+    }
+  }
+}
+
+// A bag gets an item of `choices[done]` once the search has failed for each earlier choice. If that
+// item is the first that's unmarked, it has failed for every marked food, and that's final.
+proof fn marked_stay_first(
+  before: Reserve,
+  after: Reserve,
+  place: Size,
+  household: Household,
+  choices: [Size],
+  done: Size,
+  tried: Set<Size>,
+) {
+  require after.does_as_well_as(before, place) and before.is_dead_end(place, tried)
+  require done < choices.size and lists_marked_first(choices, before.foods)
+  require every food in 0..before.foods.size { choices.has(food) }
+  require every food in choices[..done] {
+    tried.has(food) or not household.wants_more(before.foods[food], before.held[place][food])
+  }
+
+  require has_one_more(before.held[place], after.held[place], choices[done])
+  require after.held[place].sum() == before.held[place].sum() + 1
+  claim if before.puts_marked_first(place, household) { after.puts_marked_first(place, household) }
+
+  (foods, bag) = (before.foods, before.held[place])
+  marked = marked_in(bag, foods, foods.size)
+  more = marked_in(after.held[place], foods, foods.size)
+  one_more_marked(bag, after.held[place], foods, choices[done], foods.size)
+  if not foods[choices[done]].is_marked {
+    prove every at, food in foods {
+      if food.is_marked { choices[..done].has(at) }
+    }
+
+    prove every choosy: Household {
+      if choosy.takes_only_marked(household, foods) {
+        before.can_spare_at_most(place, choosy, bag.sum())
+      }
+    } by {
+      a_dead_end_is_final(before, place, choosy, tried)
+    }
+  }
+
+  prove every choosy: Household {
+    if before.can_spare_at_most(place, choosy, marked) {
+      after.can_spare_at_most(place, choosy, more)
+    }
+  } by {
+    a_bound_carries_over(before, after, place, choosy, marked, more)
+  }
+}
+
+spec fn has_one_more(before: [Count], after: [Count], food: Size) -> Bool {
+  after.size == before.size and every at, count in before {
+    after[at] == count + if at == food { 1 } else { 0 }
+  }
+}
+
+proof fn one_more_marked(before: [Count], after: [Count], foods: [Food], food: Size, end: Size) {
+  require has_one_more(before, after, food) and end <= before.size and end <= foods.size
+  claim marked_in(after, foods, end)
+    == marked_in(before, foods, end) + if food < end and foods[food].is_marked { 1 } else { 0 }
+
+  if end > 0 { one_more_marked(before, after, foods, food, end - 1) }
+}
