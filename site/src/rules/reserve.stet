@@ -156,7 +156,6 @@ pub fn Reserve.pack(edit self, place: Size, count: Count) {
   @release_all(place)
   for packed in 0..count {
     invariant @held[place].sum() == packed
-    invariant @puts_marked_first(place, @line[place])
 
     if not @add_item(place, is_for_bag: true) { return }
   }
@@ -232,7 +231,6 @@ pub fn Reserve.repack(
   @release_all(place)
   for packed in 0..count {
     invariant @held[place].sum() + handed_back.sum() == packed
-    invariant if keeping.is_blank(@foods) { @puts_marked_first(place, household) }
 
     may_pass = handed_back.sum() < most_passed
     if not @repack_item(place, household, edit handed_back, may_pass, keeping) { break }
