@@ -4,8 +4,8 @@ A counter for a mobile food pantry. It suggests what to put in each bag, and adj
 that the end of the line gets a fair share. It runs in the browser, with no server. It's written in
 Stet, whose pages are experimental, and it has been tried only in Chromium.
 
-1. Enter what came on the truck, choose the site or guess how many households will come, and open the
-   line.
+1. Enter what came on the truck, and mark what won't keep **Give first.** Choose the site or guess how
+   many households will come, and open the line.
 2. As each household arrives, even before opening, mark any dietary restrictions and tap its size.
 3. Pack the bag that's shown, tap anything that's declined, and tap **Served**.
 4. Watch **Will it last?** for shortages. At the end, close the day under **Totals**, which you can
@@ -160,6 +160,12 @@ view draws, or what a button sends.
 - **A bag is as full as it can be.** Counting what was handed back, it has the whole portion, or as
   many items as the household could get without someone else losing one that's set aside. Nobody has
   more than a basic share set aside, and extras are withheld only while someone has less.
+- **Marked foods come first.** A part that has any unmarked food has as many marked items as the
+  household could get without someone else losing one that's set aside. That covers extras and
+  substitutes, but not a part that has had a minus, or that an arrival would have rearranged.
+- **Marking changes just that food's mark,** and no portion, turn or count in stock, nor any other
+  group's foods or records. It's refused only for a closed day or a food that isn't listed. Serving,
+  editing and recounting keep the mark.
 - **A short bag gives a reason, and the reason is true.** With none shown, a bag has the group's
   whole portion, less what was handed back.
 
@@ -186,8 +192,8 @@ view draws, or what a button sends.
   recorded with a decline.
 - **A decline records just what the bag was offering of that food at the tap,** counting any that
   had been handed back. No other step changes that count while the household is in line.
-- **A new day has just the food that was left,** with its names and ingredients, and the same guess
-  and basic shares, and no site. Every other count starts at zero.
+- **A new day has just the food that was left,** with its names, ingredients and marks, and the same
+  guess and basic shares, and no site. Every other count starts at zero.
 - **Nobody is served before opening.** A household that signs in early joins the same line, at minute
   0, so the rule about extras covers it too.
 - **A day has a row for Past days just if it's closed and issued a ticket,** and the row has its site
@@ -229,7 +235,12 @@ These are only tested.
   keeps its other foods after a minus. Drawn runs of minus, plus, Decline and Offer again are held
   to a plain count, while households arrive and the stock changes.
 - That a household that declines nothing has no less because of the declines of others in line.
-- That a tap changes nothing that the bag shows of another group.
+- That a tap or a mark changes nothing that the bag shows of another group.
+- That a mark changes neither the size of the bag nor how much is set aside for anyone, that a part
+  keeps its foods through a mark after a minus, and that marked foods come first in one that an arrival
+  would have rearranged. These are held to a plain count on drawn runs.
+- That marked foods run down together, and that marking every food gives the same bags as marking
+  none. Once, by hand, 40,000 drawn runs of each gave the same bags as the version before marks.
 - That an arrival takes no more out of the bag than the line needs.
 - That "This bag has changed" stays until the counts are back or the bag is tapped, and then goes.
 - That when several groups go by turns, the households miss them evenly.
