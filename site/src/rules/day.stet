@@ -511,7 +511,7 @@ spec fn Day.has_noted(
 }
 
 spec fn has_same_notes(shelf: Shelf, before: Household, after: Household) -> Bool {
-  after.offered_in_all.get(shelf.group) == before.offered_in_all.get(shelf.group)
+  after.has_same_group_notes(before, shelf.group)
     and every food in shelf.foods { after.has_same_note(before, food.id) }
 }
 

@@ -61,6 +61,12 @@ pub spec fn Household.differs_only_by_mark(self, other: Household, group: Group)
   }
 }
 
+pub spec fn Household.has_same_group_notes(self, other: Household, group: Group) -> Bool {
+  @offered_in_all.get(group) == other.offered_in_all.get(group)
+    and identical(@noted_firsts.get(group), other.noted_firsts.get(group))
+    and identical(@before_mark.get(group), other.before_mark.get(group))
+}
+
 pub spec fn Household.has_same_note(self, other: Household, food_id: Int) -> Bool {
   @limits.get(food_id) == other.limits.get(food_id)
     and @offers.get(food_id) == other.offers.get(food_id)

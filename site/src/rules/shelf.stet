@@ -312,8 +312,7 @@ pub fn Plan.note_bag(self, edit household: Household, group: Group) {
   }
 
   claim every other: Group {
-    other == group
-      or household.offered_in_all.get(other) == (old household).offered_in_all.get(other)
+    other == group or household.has_same_group_notes(old household, other)
   }
 
   if not household.has_had_minus(group, @reserve.foods) {

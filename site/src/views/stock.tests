@@ -166,6 +166,21 @@ test "a part that has had a minus keeps its foods, and the next bag follows the 
   expect packed(tab) == ["2 × Bread"]
 }
 
+test "such a part keeps its substitutes through a mark, a tap in another group and a reload" {
+  tab = open_with([("Bread", 40), ("Pasta", 40), ("Rice", 40), ("Apples", 90)])
+  arrive(tab, 8)
+  for target in ["One fewer Pasta", "One more Pasta", "Decline Bread"] {
+    tab.click(target)
+    wait(1s)
+  }
+
+  expect packed(tab) == ["2 × Pasta", "2 × Rice", "3 × Apples"]
+  tap_give_first(tab, ["Rice"])
+  tab.click("One fewer Apples")
+  tab.reload()
+  expect packed(tab) == ["2 × Pasta", "2 × Rice", "2 × Apples"]
+}
+
 test "a mark doesn't reconsider the portions, and a recount's extras are the marked food" {
   tab = open_with([("Bread", 60), ("Pasta", 60)])
   arrive(tab, 4)
