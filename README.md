@@ -141,33 +141,39 @@ To see it all in a minute, press **Try a practice day**. `?` opens the help and 
 
 ## What's proved and what's tested
 
-These are proved of the code in site/src/rules, for every call that returns. No proof covers what a
-view draws, or what a button sends.
+The rules below are proved of the code in site/src/rules, for every call that returns. Three things
+that they rest on are only tested.
+
+- **The page:** what it draws, what each button sends, and what it saves.
+- **That enough is set aside for the line.** The proofs show that no bag takes what's set aside, and
+  that extras wait for the line's whole basic share. They don't show that a bag with no extras leaves
+  the Rice for a household behind that can eat nothing else.
+- **How much food is needed:** the forecast, and the count of what those in line could take. That count
+  is too high when several households need the same scarce food, so a portion can be cut though
+  there's enough. REVIEWS.md has an example.
+
+### Proved of the bag
 
 - **Portions are whole items, and never exceed what remains** of any food.
 - **Extras come only after the line's basic share.** If a bag has more of a group than the basic
   share, every other waiting household has its whole basic share of that group set aside, in foods
   that it can eat and hasn't declined or handed back, with no item counted twice. The exceptions are
   a household that can take nothing that's left, and any of its basic share that one has handed back.
-- **The bag that's worked out for the screen is just what Served takes from the stock,** and both
-  are planned against everyone else in line.
+- **Served takes from the stock just the bag that's worked out for the screen,** and that bag allows
+  for everyone else in line.
 - **Declined food stays in stock.** A declined food is never in the bag, and only Served and the
   steps under Stock change the stock.
 - **Nothing that the household at the table declines or hands back changes how much is set aside
   for any other,** whenever that one came.
 - **Nothing in a bag breaks a restriction,** whether it's a substitute or not. That goes by the
-  ingredients marked for each food, so someone still has to read the packets.
+  ingredients marked for each food, so someone still has to read the packets. Which ingredients each
+  restriction rules out is only tested.
 - **A bag is as full as it can be.** Counting what was handed back, it has the whole portion, or as
   many items as the household could get without someone else losing one that's set aside. Nobody has
   more than a basic share set aside, and extras are withheld only while someone has less.
-- **Marked foods come first.** A part that has any unmarked food has as many marked items as the
-  household could get without someone else losing one that's set aside. That covers extras and
-  substitutes, but not a part that has had a minus, or that an arrival would have rearranged.
-- **Marking changes just that food's mark,** and no portion, turn or count in stock, nor any other
-  group's foods or records. It's refused only for a closed day or a food that isn't listed. Serving,
-  editing and recounting keep the mark.
 - **A short bag gives a reason, and the reason is true.** With none shown, a bag has the group's
-  whole portion, less what was handed back.
+  whole portion, less what was handed back. That can leave nothing, if the portion has come down
+  since the minus.
 
   | The bag says | Only if |
   |-|-|
@@ -178,50 +184,64 @@ view draws, or what a button sends.
   | No extras | It was offered its basic share, and another's isn't all set aside. |
   | What was handed back isn't made up | It has handed something back, and there's more it would take. |
 
-- **Each tap is recorded, for that household alone.** Minus and plus record the count that they're
-  sent, and the household is given no more of that food. From a group's first minus, each minus,
-  plus and Decline in it, and each Edit, also records that part of the bag as it stood: what was
-  offered of each food, and what was kept. A tap leaves the other groups' records alone. Decline and
-  Offer again add or remove just that one decline.
+- **Marked foods come first,** even as extras or substitutes. A bag has an unmarked food only once it
+  has all of that group's marked food that the household would take and the line can spare. It's only
+  tested for a household that was already in line when a mark changed, was at the table when another
+  arrived, or has had a minus in that group.
+- **Marking a food changes no portion, turn, count in stock or other food.** It's refused only for a
+  closed day or a food that isn't listed. Serving, editing and recounting keep the mark.
+- **A tap on a bag is recorded for that household alone, and for that group alone.** After a minus,
+  the household is given no more of that food than it kept, and the page remembers what that part of
+  the bag held. Decline and Offer again add or remove just that one decline.
+- **No tap on the bag changes a portion or whose turn it is,** and nor does an arrival while a
+  household is at the table.
+- **An arrival never changes the bag without saying so.** Each food whose count it changes is listed,
+  with the count before the first such change, unless it's back to that. The list is emptied when
+  another household comes to the table. Edit and the steps under Stock can change the bag with no
+  such notice, even from another tab.
+
+### Proved of the portions
+
+These hold once the line has opened. The *margin* is a quarter of the households likely to come, plus
+three, or none if nobody is expected. A *busy day* brings the forecast plus the margin, and a *quiet
+day* the forecast less half of it.
+
+- **A portion isn't changed without cause,** unless its basic share is set. It's lowered only if it
+  wouldn't last a quiet day, and raised only to one that would last a busy day. After a change to the
+  stock, the guess or the site, it may also rise as far as the basic share if that would last the
+  forecast. Whose turn it is can still move with another group's portion.
+- **The portions are reconsidered** when a household comes to an empty line, goes or is edited, and
+  when the stock, the guess or the site changes. Each then would last through the line and a quiet
+  day, unless it's already the lowest or the group is all gone. If a busy day could have one item
+  each, households don't take turns, and if it could have the basic share, the portion is no less.
+
+### Proved of the line, the totals and the past days
+
 - **A household keeps its ticket, and only Edit changes its size or restrictions.** No two in line
   have the same ticket.
-- **The books balance, and the totals agree with them.** For each group, the households received
-  just as many items as the stock gave out. The households waiting, served and gone add up to the
-  tickets issued. People served is the sum of those households' sizes. Each food has one row, the
-  rows add up to the totals, and Declined rises by what was handed back, or by the count that was
-  recorded with a decline.
-- **A decline records just what the bag was offering of that food at the tap,** counting any that
-  had been handed back. No other step changes that count while the household is in line.
-- **A new day has just the food that was left,** with its names, ingredients and marks, and the same
-  guess and basic shares, and no site. Every other count starts at zero.
 - **Nobody is served before opening.** A household that signs in early joins the same line, at minute
   0, so the rule about extras covers it too.
+- **The books balance, and the totals agree with them.** For each group, the households received
+  just as many items as the stock gave out. The households waiting, served and gone add up to the
+  tickets issued. People served is the sum of those households' sizes. Each food has one row, and the
+  rows add up to the totals.
+- **Declined rises at Served by what the bag then counts as handed back.** For a declined food, it
+  rises by all that the bag was offering of it at the tap, counting any that had been handed back.
+- **A new day has just the food that was left,** with its names, ingredients and marks, and the same
+  guess and basic shares, and no site. Every other count starts at zero.
 - **A day has a row for Past days just if it's closed and issued a ticket,** and the row has its site
   and its totals. The list is newest first, and has no day twice. Adding or deleting one leaves the
   others as they were. That the page adds each day when it should is only tested.
 - **Each listed day is in one month's row,** whose counts are the sums of that month's days.
-- **A site is planned from its own latest three listed days,** or as many as it has, and from no
-  others. That holds after choosing it, opening or reopening the line, and deleting one of its days
-  before today has closed. Deleting any other day leaves today as it was. Which names are the same
-  site is only tested.
-- **A planned forecast is 0 just from closing time, or with Nobody else is coming.** The guess that's
-  worked out for a site is its days' mean, rounded up and at most 9,999, and the latest one's minutes.
-- **No tap on the bag changes a portion or whose turn it is,** and nor does an arrival while a
-  household is at the table. Nobody is at the table until the line opens.
-- **An arrival never changes the bag without saying so.** Each food whose count it changes is listed,
-  with the count before the first such change, unless it's back to that. The list is emptied when
-  another household comes to the table.
-- **A portion isn't changed without cause** once the line has opened, unless its basic share is
-  set. It's lowered only if it wouldn't last even with fewer arrivals than forecast. It's raised only
-  to one that would last with the forecast's margin added, though after a change to the stock, the guess
-  or the site, only extras need that margin. Whose turn it is can still move with another group's
-  portion.
-- **The portions are reconsidered,** once the line has opened, when a household comes to an empty
-  line, goes or is edited, and when the stock, the guess or the site changes. By count, each then
-  covers everyone in line and the forecast less half its margin, unless it's already the lowest or
-  the group is all gone. If there's one item each with the whole margin added, households don't take
-  turns, and if there's a basic share each, the portion is no less. This rule and the last go by the
-  forecast and by the count of what the line needs, which are only tested.
+- **The days picked to plan a site are its own latest three,** or as many as it has. That holds after
+  choosing it, opening or reopening the line, and deleting one of its days before today has closed.
+  Deleting any other day leaves today as it was. Which names are the same site is only tested, and so
+  is that the forecast uses the days that were picked.
+- **The guess that's worked out for a site** is those days' mean number of tickets, rounded up and at
+  most 9,999, and the latest one's minutes. The forecast that's worked out from them is 0 just from
+  closing time, or with Nobody else is coming.
+
+### Checked or tested
 
 A saved day is checked each time that it's read. It's refused if its books don't balance, or if two
 households in line have one ticket, or two foods one id. The past days are refused if they're out of
@@ -230,7 +250,7 @@ order, or one is there twice.
 These are only tested.
 
 - That as much is set aside for the line as could be, which is compared with a brute-force answer on
-  generated lines. The proofs above would allow too little, with the extras then withheld.
+  generated lines.
 - That a declined item is made up item for item, that one that was handed back isn't, and that a bag
   keeps its other foods after a minus. Drawn runs of minus, plus, Decline and Offer again are held
   to a plain count, while households arrive and the stock changes.
@@ -246,8 +266,8 @@ These are only tested.
 - That when several groups go by turns, the households miss them evenly.
 - That the page draws the bag and the totals that were worked out, that each button sends what it
   should, and what's in the download.
-- That the line is counted for no more than it could take, which is compared with a plain count on
-  drawn lines.
+- That each household in line is counted for no more than it could take, which is compared with a
+  plain count on drawn lines.
 - That each arrival before opening sets the portions afresh.
 - That each closed day stays listed, once and with the totals that it closed with. Drawn runs of
   opening, closing, Reopen, new days, deleting, Undo and reloading are held to a plain diary.
@@ -257,7 +277,6 @@ These are only tested.
 - The planned forecast, which is compared with the rule above, in floating point, on drawn days.
 - That a tap doesn't write the past days, and saves no more with 300 of them than with 30. Timed by
   hand in Chromium, taps took as long with 300 or 5,000 as with none.
-- Which ingredients each restriction rules out.
 - The forecast, the warnings, the chart and the list of portion changes, which are compared with
   answers worked out by hand. On drawn lines, a warning about restrictions shows just if someone
   waiting would have to go short.
