@@ -78,3 +78,74 @@ These follow the README, but each could hurt someone.
   that's the only way to correct an earlier ticket.
 - **A food that runs out loses its corrected ingredients.** Corn tortillas were marked as containing
   gluten, and all given out. Added again the next day, they came with "None of these" already ticked.
+
+## 2027-01-09, at 00900ca
+
+A second review of the same code, looking where the first didn't. I drew 100,000 short runs that mix
+taps on the bag with adding, removing and relabeling foods, and served 90,000 drawn lines to the end,
+many of them by turns in two to five groups. Each case below was seen in Chromium.
+
+I also tried these there, and found no fault: killing the browser just after Served, a new day and
+Undo; double taps by touch at three widths; sorting, paging and deleting past days; food names that
+look like formulas in the download; and other languages. Nothing panicked. With 400 in line, a tap
+took 0.1 seconds with 50 foods, and about 1 with 150.
+
+Each case starts on a new day with the line open and the starting guess. Households are of 4, with no
+restriction, unless the case says otherwise.
+
+### Bugs, worst first
+
+**1. A food that's added after a minus replaces what the household kept, and makes up what it handed back.**
+
+- Input: Bread 60 and Pasta 60. Tap in and serve 20 households, one at a time. Tap in #21, whose bag is
+  1 of each, and tap minus on Pasta. Under Stock, add Rice 20, and then tap Served.
+- Right: 1 Bread, and 1 Pasta declined. The portion is still 1 per 2 people. The README says "What's
+  handed back with minus isn't made up", and that the part "keeps its foods as far as it can".
+- Seen: the bag becomes 2 Rice. Totals has 2 Rice given out, no Bread for #21, and 0 Pasta declined.
+- It needs no Edit and no change of portion, unlike bugs 2 and 3 of the first review. As the day's first
+  household, one of 8 that hands back 1 Pasta likewise gets 1 Rice for it.
+- Lifting a restriction also makes it up. With Bread 60 and Rice 60, a household with No gluten hands
+  back 1 of its 2 Rice. Once Edit has taken off No gluten, it has 1 Rice and 1 Bread, and Totals has 0
+  Rice declined.
+
+**2. When several groups go by turns, a portion goes up and down though nothing new has happened.**
+
+- Input: Chicken 3 and Bread 4. Tap in eight households, turn on Nobody else is coming, and serve them
+  in order.
+- Right: Grains is never lowered. It starts at 1 for every 2nd household, which is just 4 Bread for 8,
+  and nobody comes, leaves or declines. The spec says that portions change "as seldom as it can". With
+  no Chicken listed, Grains is never lowered, and changes once.
+- Seen: Grains changes at five Serveds in a row, from #3 to #7. It's lowered, raised, raised, lowered
+  and raised. The bag flags each one, and Totals lists them all.
+- With Chicken 16, Bread 16, Carrots 11 and 24 households, Vegetables goes back and forth between every
+  4th and every 2nd household at four Serveds in a row, and the day has 14 changes. A portion was
+  lowered in 45% of 30,000 drawn lines of this kind, with two to five groups by turns.
+
+### For the owner to decide
+
+The README allows each of these, but each could hurt someone.
+
+- **A line that's opened too early gives the food away, and its clock can't be restarted.** With Bread
+  120, I opened the line and reloaded 15 hours later, as if it had been set up the evening before. Each
+  of the first 20 households got 6 Bread, and the next got none. Will it last? showed Extras and no
+  warning, and the only sign was "Past closing time". Undo had gone with the reload. Should the page
+  ask when a household arrives long after closing time?
+- **Adding minutes, as the README advises for staying late, makes a site expect its rush again.** Elm's
+  one past day had 10 tickets at minute 0 and 30 at minute 100, and so had today. At minute 120, 29 were
+  in line with just their 58 Bread. Changing Minutes open to 150 took likely to come from 0 to 53.
+  Nobody came, three households got no Bread, and 9 were left over.
+- **Turns can give some households an empty bag while others get from every group.** With Chicken 7,
+  Bread 13, 20 households and Nobody else is coming, #4 and #8 got nothing, and #13 and #17 got both.
+  Turns ignore restrictions too. With Bread 30 and Milk 30, #2 had No dairy, and got nothing, since its
+  only turn was for Milk. An empty bag still counts under People served.
+- **With less than one item for every four households, none reaches the end of the line.** With Milk 5,
+  60 in line and Nobody else is coming, the last Milk went to #17.
+- **Late in the day, Households expected hardly moves the forecast.** With no site, at minute 90 with 45
+  tickets, raising it from 60 to 100 took likely to come from 16 to 18. So a volunteer who hears that a
+  bus is coming can't usefully say so.
+- **Past days is real during practice.** I deleted a real day there, under a bar that said "Nothing here
+  touches your real day". End practice then cleared Undo, so the day was gone for good. Should Delete
+  be hidden during practice?
+- **With no signal, a reload loses the page.** It goes on working offline, but a reload gave Chromium's
+  error page, so the saved day can't be reached until the signal is back. That was with a plain file
+  server. The README doesn't warn of it.
