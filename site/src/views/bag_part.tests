@@ -1,0 +1,141 @@
+// What becomes of a part of the bag after a minus.
+import test_tabs { BrowserTab, css }
+import ../helpers { add_food, arrive, open_with, packed, serve, set_field }
+
+with test_tabs
+
+fn after_minus(foods: [(Str, Int)], people: Int, food: Str, diets: [Str] = []) -> BrowserTab {
+  tab = open_with(foods)
+  arrive(tab, people, diets: diets)
+  tab.click("One fewer {food}")
+  tab
+}
+
+fn edit_size(tab: BrowserTab, people: Int) {
+  tab.click("Edit")
+  tab.type("People", "{people}")
+  tab.click("Save")
+}
+
+fn toggle_no_gluten(tab: BrowserTab) {
+  tab.click("Edit")
+  tab.click(css("dialog button", text: "No gluten"))
+  tab.click("Save")
+}
+
+fn set_under_stock(tab: BrowserTab, label: Str, number: Int) {
+  tab.click("Stock")
+  set_field(tab, label, number)
+  tab.click("Counter")
+}
+
+fn deliver(tab: BrowserTab, food: Str, count: Int) {
+  tab.click("Stock")
+  add_food(tab, food, count)
+  tab.click("Counter")
+}
+
+// Serves the bag, and reads each food's row under Totals.
+fn totals_once_served(tab: BrowserTab) -> List<Text> {
+  serve(tab)
+  tab.click("Totals")
+  tab.texts(css(".foods td")).chunks(5).map(row => "{row[0]}: {row[2]} given, {row[3]} declined")
+}
+
+test "when Edit brings the portion down, what was handed back comes off it, and isn't declined" {
+  tab = after_minus([("Bread", 40), ("Pasta", 60)], 4, "Pasta")
+  expect packed(tab) == ["1 × Bread", "0 × Pasta"]
+  edit_size(tab, 2)
+  expect packed(tab) == ["1 × Bread"]
+  expect totals_once_served(tab) == ["Bread: 1 given, 0 declined", "Pasta: 0 given, 0 declined"]
+}
+
+test "so it does when a new guess brings the portion down" {
+  tab = after_minus([("Bread", 50), ("Pasta", 70)], 4, "Pasta")
+  set_under_stock(tab, "Households expected", 100)
+  expect packed(tab) == ["1 × Bread"]
+}
+
+test "so it does when the rest of that food has been declined" {
+  tab = after_minus([("Bread", 60), ("Pasta", 60)], 8, "Bread")
+  tab.click("Decline Bread")
+  expect packed(tab) == ["3 × Pasta"]
+  edit_size(tab, 2)
+  expect packed(tab) == ["1 × Pasta"]
+  expect totals_once_served(tab) == ["Bread: 0 given, 1 declined", "Pasta: 1 given, 0 declined"]
+}
+
+test "a recount leaves a bag alone whose portion has come down since a minus" {
+  tab = after_minus([("Bread", 40), ("Pasta", 40), ("Rice", 40), ("Cereal", 60)], 9, "Pasta")
+  edit_size(tab, 6)
+  expect packed(tab) == ["1 × Bread", "1 × Rice", "1 × Cereal"]
+  set_under_stock(tab, "Rice in stock", 43)
+  expect packed(tab) == ["1 × Bread", "1 × Rice", "1 × Cereal"]
+}
+
+test "a portion that's changed and then changed back leaves the bag as it was after the minus" {
+  tab = after_minus([("Bread", 60), ("Pasta", 60)], 8, "Pasta")
+  for people in [each(2, 12), 8] { edit_size(tab, people) }
+  expect packed(tab) == ["2 × Bread", "1 × Pasta"]
+  expect totals_once_served(tab) == ["Bread: 2 given, 0 declined", "Pasta: 1 given, 1 declined"]
+}
+
+test "a food that's added after a minus doesn't replace what was kept" {
+  set_time_limit(120s)
+  tab = open_with([("Bread", 60), ("Pasta", 60)])
+  for _ in 0..20 {
+    arrive(tab, 4)
+    serve(tab)
+  }
+
+  arrive(tab, 4)
+  tab.click("One fewer Pasta")
+  deliver(tab, "Rice", 20)
+  expect packed(tab) == ["1 × Bread", "0 × Pasta"]
+  expect totals_once_served(tab)
+    == ["Bread: 21 given, 0 declined", "Pasta: 20 given, 1 declined", "Rice: 0 given, 0 declined"]
+}
+
+test "nor does it make up what was handed back" {
+  tab = after_minus([("Bread", 60), ("Pasta", 60)], 8, "Pasta")
+  deliver(tab, "Rice", 5)
+  expect packed(tab) == ["2 × Bread", "1 × Pasta"]
+}
+
+test "nor does it replace a substitute" {
+  tab = after_minus([("Bread", 40), ("Pasta", 40), ("Rice", 40)], 6, "Bread")
+  tab.click("Decline Pasta")
+  deliver(tab, "Cereal", 20)
+  expect packed(tab) == ["0 × Bread", "2 × Rice"]
+}
+
+test "lifting a restriction doesn't make up what was handed back" {
+  tab = after_minus([("Bread", 60), ("Rice", 60)], 4, "Rice", diets: ["No gluten"])
+  toggle_no_gluten(tab)
+  expect packed(tab) == ["1 × Rice"]
+  expect totals_once_served(tab) == ["Bread: 0 given, 0 declined", "Rice: 1 given, 1 declined"]
+}
+
+test "a handed-back food that's then ruled out is made up" {
+  tab = after_minus([("Bread", 60), ("Rice", 60)], 4, "Bread")
+  toggle_no_gluten(tab)
+  expect packed(tab) == ["2 × Rice"]
+}
+
+test "so is one that's removed" {
+  tab = after_minus([("Bread", 10), ("Rice", 120)], 4, "Bread")
+  for target in ["Stock", "Edit Bread", "Remove", "Counter"] { tab.click(target) }
+  expect packed(tab) == ["2 × Rice"]
+}
+
+test "what was kept is set aside while another is called up, though the portion has come down" {
+  tab = open_with([("Bread", 140), ("Rice", 2)])
+  arrive(tab, 4, diets: ["No gluten"])
+  tab.click("One fewer Rice")
+  edit_size(tab, 2)
+  arrive(tab, 4, diets: ["No gluten"])
+  tab.click(css(".waiting .ticket", text: "#2"))
+  expect packed(tab) == ["1 × Rice"]
+  serve(tab)
+  expect packed(tab) == ["1 × Rice"]
+}
