@@ -3,6 +3,8 @@ import ./catalog { common_foods }
 import ./diet { Diet }
 import ./food { Label }
 import ./forecast { Outlook }
+import ./household { Offer }
+import ./rate { Basic, Rate }
 
 type Few = Int where 1 <= it <= 8
 type Stocked = Int where 0 <= it <= 25
@@ -54,7 +56,11 @@ fn take_step(edit day: Day, step: Step) {
 // the part of each share that can't come from outside it.
 fn can_cover(foods: [Food], line: [Household]) -> Bool {
   for chosen in 0..(1 << foods.size) {
-    outside = foods.filter(food => (chosen >> (food.id - 1)) & 1 == 0)
+    var outside = List<Food>()
+    for at, food in foods {
+      if (chosen >> at) & 1 == 0 { outside.push(food) }
+    }
+
     inside = foods.sum(food => food.left) - outside.sum(food => food.left)
     confined = line.sum(home => {
       share = (home.people + 1) / 2
@@ -728,4 +734,203 @@ test "unmarking doesn't make up what was handed back, in a bag whose portion has
   taps: List<Tap> = [:mark(0), :minus(0), :arrive(1, none), :serve_another]
   expect bag_after([2, 0, 1, 0], line, taps) == [1, 0, 0, 0]
   expect bag_after([2, 0, 1, 0], line, taps + [Tap.mark(0)]) == [1, 0, 0, 0]
+}
+
+// Everything that can happen to a bag.
+type Upset =
+  | tap(Tap)
+  | add(left: Stocked)
+  | remove(food: Row)
+  | relabel(food: Row, like: Row)
+  | expect_more(households: Few?)
+  | set_basic(is_smaller: Bool)
+
+// These come in pairs, so that over half of them are taps.
+type Upsets = List<(Tap, Upset)> where it.size <= 12
+
+// Ticket 1 is back at the table after each of these. The result is whether its bag was tapped.
+fn upset(edit day: Day, step: Upset) -> Bool {
+  (part, foods) = (front_bag(day)[0], copy day.shelf(:protein).foods)
+  match step {
+    :tap(:minus(row)) => {
+      item = at_row(part.items.filter(each => each.count > 0), row) else return false
+      day.take_only(1, item.food.id, item.count - 1, item.offered)
+    }
+    :tap(:plus(row)) => {
+      item = at_row(part.items.filter(each => each.can_add), row) else return false
+      day.take_only(1, item.food.id, item.count + 1, item.offered)
+    }
+    :tap(:decline(row)) => day.decline(1, at_row(part.items, row)?.food.id else return false)
+    :tap(:offer_again(row)) => day.reconsider(1, at_row(part.declined, row)?.id else return false)
+    else => {
+      change_around_bag(edit day, foods, step)
+      return false
+    }
+  }
+
+  true
+}
+
+fn change_around_bag(edit day: Day, foods: [Food], step: Upset) {
+  match step {
+    :tap(:edit_household(people, diet)) =>
+      day.correct(1, people, Diet.all.filter(each => each == diet), 0)
+    :tap(:recount(row, left)) => day.recount_food(:protein, foods[row % foods.size].id, left, 0)
+    :tap(:mark(row)) => {
+      food = foods[row % foods.size]
+      day.mark_food(:protein, food.id, not food.is_marked)
+    }
+    :tap(:arrive(people, diet)) => take_step(edit day, :arrive(people, diet))
+    :tap(:serve_another) => if day.line.get(1)?.ticket is some(ticket) {
+      day.call(ticket)
+      day.serve(ticket, 0)
+    }
+    :add(left) => if foods.size < 5 {
+      day.add_food(:protein, common_foods(:protein)[foods.size], left, 0)
+    }
+    :remove(row) => if foods.size > 1 and foods[row % foods.size].given == 0 {
+      day.remove_food(:protein, foods[row % foods.size].id, 0)
+    }
+    :relabel(row, like) =>
+      day.relabel_food(:protein, foods[row % foods.size].id, common_foods(:protein)[like], 0)
+    :expect_more(households) => take_step(edit day, :expect_more(households))
+    :set_basic(is_smaller) =>
+      day.set_basic(:protein, Basic(if is_smaller { Rate.per_four } else { Rate.per_two }), 0)
+    else => {}
+  }
+}
+
+// What the bag at the table has of each food, by its id, and how many it was offered.
+type Shown = Map<Int, Offer>
+
+fn front_plan(day: Day) -> Plan { day.shelf(:protein).plan(day.line[0], day.others(0)) }
+
+fn shown(day: Day) -> Shown {
+  var offers = Shown()
+  plan = front_plan(day)
+  for at, kept in plan.reserve.held[0] {
+    offers[plan.reserve.foods[at].id] = Offer { kept, offered: kept + plan.handed_back[at] }
+  }
+
+  offers
+}
+
+fn kept_of(day: Day, bag: Shown) -> List<Count> {
+  day.shelf(:protein).foods.map(food => bag.get(food.id)?.kept else 0)
+}
+
+// Whether the stock, the household's restrictions and what's set aside allow it this bag.
+fn is_possible(day: Day, bag: [Count]) -> Bool {
+  for at, food in day.shelf(:protein).foods {
+    if bag[at] > food.left or (bag[at] > 0 and not day.line[0].accepts(food)) { return false }
+  }
+
+  leaves_enough(day, bag, set_aside_for_others(day))
+}
+
+// Holds the bag to what the household kept, and to what it handed back, at its last tap.
+fn check_against_tap(day: Day, tapped: Shown) {
+  (foods, portion) = (day.shelf(:protein).foods, front_plan(day).allowed)
+  (bag, kept) = (kept_of(day, shown(day)), kept_of(day, tapped))
+  still_kept = List<Count>.filled_by(foods.size, at => min(bag[at], kept[at]))
+  for at in 0..foods.size {
+    if bag[at] >= kept[at] or still_kept.sum() == portion { continue }
+    var one_more = copy still_kept
+    one_more[at] += 1
+    expect not is_possible(day, one_more)
+  }
+
+  // What was handed back isn't made up, unless it's gone from the list or ruled out.
+  handed_back = foods.sum(food => {
+    offer = tapped.get(food.id) else Offer {}
+    if day.line[0].can_eat(food) { offer.offered - offer.kept } else { 0 }
+  })
+
+  came_off = max(0, tapped.values().sum(offer => offer.offered) - portion)
+  expect bag.sum() <= portion - max(0, handed_back - came_off)
+  expect front_plan(day).handed_back.sum() == max(0, handed_back - came_off)
+}
+
+// A whole bag that could stay as it is, does, with its substitutes and anything else it has gained.
+fn check_is_still(before: Day, after: Day, tapped: Shown) {
+  (was, now) = (shown(before), shown(after))
+  for id, offer in tapped {
+    if before.line[0].declined.has(id) { continue }
+    if (was.get(id)?.kept else 0) < offer.kept { return }
+  }
+
+  if front_plan(after).allowed < front_plan(before).allowed { return }
+  if front_plan(after).handed_back.sum() > front_plan(before).handed_back.sum() { return }
+  if not is_possible(after, kept_of(after, was)) { return }
+  for id, offer in now { expect offer.kept >= (was.get(id)?.kept else 0) }
+}
+
+// What the household has settled on at a tap. That leaves out anything that the tap adds to the
+// bag, such as a substitute.
+fn settled_at(step: Upset, before: Day, after: Day) -> Shown {
+  var bag = shown(before)
+  items = front_bag(before)[0].items
+  (item, kept) = match step {
+    :tap(:minus(row)) => {
+      tapped = at_row(items.filter(each => each.count > 0), row) else panic("it was tapped")
+      (tapped, tapped.count - 1)
+    }
+    :tap(:plus(row)) => {
+      tapped = at_row(items.filter(each => each.can_add), row) else panic("it was tapped")
+      (tapped, min(tapped.count + 1, tapped.offered))
+    }
+    // If none of the food was kept, it's what was handed back that is declined.
+    :tap(:decline(row)) => {
+      tapped = at_row(items, row) else panic("it was tapped")
+      (tapped, if tapped.count == 0 { tapped.offered } else { tapped.count })
+    }
+    else => return shown(after)
+  }
+
+  bag[item.food.id] = Offer { kept, offered: item.offered }
+  bag
+}
+
+fn check_upsets(stock: [Stocked], line: [(Few, Diet?)], steps: [Upset]) {
+  var day = protein_day(stock, line), tapped = Shown()
+  for step in steps {
+    before = copy day
+    is_tap = upset(edit day, step)
+    if is_tap and (step is :tap(:minus(_)) or not tapped.is_empty()) {
+      tapped = settled_at(step, before, day)
+    }
+
+    // Once all the foods that it went through are off the list, it has a new bag.
+    if not tapped.any((id, offer) => offer.offered > 0 and day.shelf(:protein).has_food(id)) {
+      tapped.clear()
+      continue
+    }
+
+    if not is_tap { check_is_still(before, day, tapped) }
+
+    // An arrival that would have disturbed the bag for nothing puts it on record as it stands.
+    if step is :tap(:arrive(_, _)) and day.line[0].offers != before.line[0].offers {
+      tapped = shown(before)
+    }
+
+    check_against_tap(day, tapped)
+  }
+}
+
+test "whatever follows a minus, the household keeps what it kept, and the rest isn't made up" (
+  stock: [Stocked; 3],
+  scarce: [Scarce; 3],
+  is_scarce: Bool,
+  first: [(Few, Diet?); 2],
+  row: Row,
+  steps: Upsets,
+) {
+  counts: List<Stocked> = if is_scarce {
+    [stock[0], scarce[1], scarce[2]]
+  } else {
+    stock.map(n => n)
+  }
+
+  later = steps.flat_map(pair => [Upset.tap(pair.0), pair.1])
+  check_upsets(counts, first, [Upset.tap(:minus(row))] + later)
 }
