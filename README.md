@@ -132,12 +132,18 @@ To see it all in a minute, press **Try a practice day**. `?` opens the help and 
   only be asking for one.
 - If another household is called up meanwhile, nothing is set aside for what was handed back. Extras
   count as handed back first.
-- **Offer again** takes back a decline. Plus puts back what was handed back, and leaves a substitute
-  in the bag, unless the line can spare only one of the two.
-- From the first minus in a group, that part of the bag keeps its foods as far as it can.
+- **Offer again** takes back a decline, and its substitutes, even one that was handed back. Plus puts
+  back what was handed back, and leaves a substitute in the bag, unless the line can spare only one of
+  the two.
+- **After a minus, a household keeps what it kept,** as far as its portion, its restrictions, the stock
+  and what's set aside allow. A new food, a recount or a lifted restriction doesn't rearrange that part.
+- **If the portion comes down, what was handed back comes off it first.** That goes by the bag at its
+  last tap, so a portion that's changed and changed back gives the same bag again. An arrival that
+  would disturb the bag for nothing counts as a tap here.
+- A handed-back food that's then removed, or ruled out by a restriction, is made up.
 - **Declined,** under Totals, counts each item that was handed back. For a declined food, even a
   substitute, it counts all that was on offer at the tap. It's counted at **Served,** and not for a
-  household that leaves, or for extras that have since been withdrawn.
+  household that leaves, or for anything handed back that has since come off the portion.
 
 ## What's proved and what's tested
 
@@ -172,8 +178,7 @@ that they rest on are only tested.
   many items as the household could get without someone else losing one that's set aside. Nobody has
   more than a basic share set aside, and extras are withheld only while someone has less.
 - **A short bag gives a reason, and the reason is true.** With none shown, a bag has the group's
-  whole portion, less what was handed back. That can leave nothing, if the portion has come down
-  since the minus.
+  whole portion, less what was handed back.
 
   | The bag says | Only if |
   |-|-|
@@ -184,6 +189,8 @@ that they rest on are only tested.
   | No extras | It was offered its basic share, and another's isn't all set aside. |
   | What was handed back isn't made up | It has handed something back, and there's more it would take. |
 
+- **What was handed back never crowds out what was kept.** A bag counts an item as handed back only
+  if its portion also has room for as many as were kept. That it has those very foods is only tested.
 - **Marked foods come first,** even as extras or substitutes. A bag has an unmarked food only once it
   has all of that group's marked food that the household would take and the line can spare. It's only
   tested for a household that was already in line when a mark changed, was at the table when another
@@ -226,7 +233,8 @@ day* the forecast less half of it.
   tickets issued. People served is the sum of those households' sizes. Each food has one row, and the
   rows add up to the totals.
 - **Declined rises at Served by what the bag then counts as handed back.** For a declined food, it
-  rises by all that the bag was offering of it at the tap, counting any that had been handed back.
+  rises by all that the bag was offering of it at the tap, counting any that had been handed back
+  and that the bag still counts.
 - **A new day has just the food that was left,** with its names, ingredients and marks, and the same
   guess and basic shares, and no site. Every other count starts at zero.
 - **A day has a row for Past days just if it's closed and issued a ticket,** and the row has its site
@@ -253,7 +261,7 @@ These are only tested.
   generated lines.
 - That a declined item is made up item for item, that one that was handed back isn't, and that a bag
   keeps its other foods after a minus. Drawn runs of minus, plus, Decline and Offer again are held
-  to a plain count, while households arrive and the stock changes.
+  to a plain count, while households arrive or are edited, and the stock, foods and portions change.
 - That a household that declines nothing has no less because of the declines of others in line.
 - That a tap or a mark changes nothing that the bag shows of another group.
 - That a mark changes neither the size of the bag nor how much is set aside for anyone, that a part

@@ -81,7 +81,9 @@ fn rest_of_line(day: Day) -> List<Household> {
   for home in day.line[1..] {
     if shelf.foods.all(food => home.takes(food, food.left) == 0) { continue }
     share = (home.people + 1) / 2
-    kept = max(share, shelf.portion(home)) - shelf.foods.sum(food => home.handed_back(food))
+    size = max(share, shelf.portion(home))
+    came_off = max(0, (home.offered_in_all.get(:protein) else 0) - size)
+    kept = size - max(0, shelf.foods.sum(food => home.handed_back(food)) - came_off)
     if kept > 0 {
       rest.push(Household { ..home, people: 2 * min(share, kept) })
     }
@@ -340,6 +342,14 @@ test "Offer again doesn't make up what was handed back, in a bag that has change
   expect bag_after([0, 2, 0, 3], [(1, none), (1, none), (1, none)], taps) == [0, 1, 0, 1]
 }
 
+test "Offer again fills a bag that had lost an item for want of a substitute" {
+  taps: List<Tap> = [
+    :minus(0), :edit_household(5, none), :decline(1), :recount(3, 1), :recount(2, 0),
+    :offer_again(0),
+  ]
+  expect bag_after([1, 1, 1, 0], [(1, none), (1, none)], taps) == [0, 1, 0, 1]
+}
+
 test "declining the rest of a food takes nothing that was set aside" {
   line: List<(Few, Diet?)> = [(4, none), (4, :vegetarian)]
   expect bag_after([2, 2, 0, 0], line, [:minus(0), :decline(0)]) == [0, 0, 0, 0]
@@ -403,24 +413,30 @@ test "a food that was all handed back can be declined after the group has run ou
   expect bag_after([1, 0, 0, 0], [(1, none)], [:minus(0), :recount(0, 0), :decline(0)]).sum() == 0
 }
 
-test "whatever else is tapped, a declined food counts as many as its row had offered" (
+test "whatever else is tapped, a declined food counts what its row offered, less what came off" (
   stock: [Stocked; 4],
   first: [(Few, Diet?); 3],
   taps: List<Tap>,
 ) {
-  var day = protein_day(stock, first), notes = Notes(), declined = Map<Int, Count>()
+  var day = protein_day(stock, first), notes = Notes(), declined = Map<Int, Item>()
   for step in taps {
     if step is :decline(row) and at_row(front_bag(day)[0].items, row) is some(item) {
-      declined[item.food.id] = item.offered
+      declined[item.food.id] = item
     }
 
     tap(edit day, edit notes, step)
   }
 
-  household = copy day.line[0]
+  (household, plan) = (copy day.line[0], front_plan(day))
   day.serve(1, 0)
-  for food in day.shelf(:protein).foods {
-    if household.declined.has(food.id) { expect declined.get(food.id) == food.declined }
+  for at, food in day.shelf(:protein).foods {
+    if not household.declined.has(food.id) { continue }
+    item = declined.get(food.id) else panic("it was declined from a row")
+    if item.count > 0 and household.can_eat(food) {
+      expect food.declined == item.count + plan.handed_back[at]
+    } else {
+      expect food.declined == item.offered
+    }
   }
 }
 
@@ -729,11 +745,12 @@ test "a part that has had a minus keeps its foods if the mark comes while anothe
   expect counts_shown(day) == [2, 0, 5, 4]
 }
 
-test "unmarking doesn't make up what was handed back, in a bag whose portion has come down" {
+test "unmarking leaves what was kept, in a bag whose portion has come down by what was handed back" {
   line: List<(Few, Diet?)> = [(2, none), (1, :vegetarian)]
   taps: List<Tap> = [:mark(0), :minus(0), :arrive(1, none), :serve_another]
-  expect bag_after([2, 0, 1, 0], line, taps) == [1, 0, 0, 0]
-  expect bag_after([2, 0, 1, 0], line, taps + [Tap.mark(0)]) == [1, 0, 0, 0]
+  expect bag_after([2, 0, 1, 0], line, taps[..2]) == [1, 0, 1, 0]
+  expect bag_after([2, 0, 1, 0], line, taps) == [1, 0, 1, 0]
+  expect bag_after([2, 0, 1, 0], line, taps + [Tap.mark(0)]) == [1, 0, 1, 0]
 }
 
 // Everything that can happen to a bag.

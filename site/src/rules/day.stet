@@ -4,7 +4,7 @@ import ./diet { Diet }
 import ./food { Count, Food, Group, Label, Stock }
 import ./forecast { Crowd, Outlook, households_to_come }
 import ./household { Household, Minute, People, Ticket }
-import ./packed { Packing, packed, record_changes, records_changes }
+import ./packed { Packing, differs_in, packed, record_changes, records_changes, taken_out }
 import ./rate { Basic, Rate }
 import ./shelf { Shelf, counted_declines, gave_bag, gave_only_accepted, has_distinct_foods }
 import ./site { Site }
@@ -81,8 +81,7 @@ pub type Day {
     decline,
     take_only,
     reconsider,
-    mark_food,
-  ] { identical(@line, old @line) }
+  ] { @has_line_of(old self, Group.all) }
   // What's recorded with a decline stays with its household until that one is served.
   claim every pub method except [decline] {
     every home in @line {
@@ -152,6 +151,12 @@ spec fn Day.records_only_real_changes(self, earlier: [RateChange]) -> Bool {
   every change in @changes {
     earlier.has(change) or @shelves[Int(change.group)].foods.any(food => food.given > 0)
   }
+}
+
+// The line is the same, but for a memory of what the bag at the table showed of these groups.
+spec fn Day.has_line_of(self, before: Day, groups: [Group]) -> Bool {
+  @line.size == before.line.size
+    and every place, home in before.line { @line[place].differs_only_in_shown(home, groups) }
 }
 
 table usual_basic(group: Group) -> Basic {
@@ -249,6 +254,7 @@ pub fn Day.set_outlook(edit self, outlook: Outlook, now: Minute) {
   claim @outlook == outlook
   claim @is_reviewed(old self, now, Group.all)
 
+  @remember_bag(Group.all)
   @outlook = outlook
   @review(now, news_for: Group.all)
 }
@@ -324,12 +330,35 @@ fn Day.hold_bag(self, edit longer: List<Household>, before: Packing) -> Packing 
   if afresh == before { return afresh }
 
   var noted = copy longer
-  noted[0] =
-    @with_bag_noted(0, shelf => shelf.foods.any(food => afresh.get(food.id) != before.get(food.id)))
+  noted[0] = @with_bag_noted(0, shelf => differs_in(shelf, before, afresh))
   held = packed(@shelves, noted)
   if held == afresh { return afresh }
-  longer = noted
-  held
+
+  // A new note erases what was kept at a minus, so it has to be the only way to spare that part.
+  longer[0] = @with_bag_noted(0, shelf => if @line[0].has_had_minus(shelf.group, shelf.foods) {
+    taken_out(shelf, before, held) < taken_out(shelf, before, afresh)
+  } else {
+    differs_in(shelf, before, afresh)
+  })
+
+  packed(@shelves, longer)
+}
+
+// Before a step that could rearrange them, remembers these parts of the bag at the table, if
+// they've had a minus. Noting them would keep their foods too, but would forget what the household
+// had kept of a larger bag, and a substitute would then not give way at Offer again.
+fn Day.remember_bag(edit self, groups: [Group]) {
+  claim identical(self, Day { ..old self, line: @line }) and @has_line_of(old self, groups)
+
+  if @line.is_empty() { return }
+
+  var household = copy @line[0]
+  for group in groups {
+    if not household.has_had_minus(group, @shelf(group).foods) { continue }
+    household.last_shown[group] = @shelf(group).plan(@line[0], @others(0)).offers()
+  }
+
+  @line[0] = household
 }
 
 // Whether this is the household at the table, with some of its bag put on record as it stands.
@@ -352,13 +381,9 @@ pub fn Day.correct(edit self, ticket: Ticket, people: People, diets: [Diet], now
   claim if succeeds {
     @line.size == old @line.size and every at, home in old @line {
       if home.ticket == ticket {
-        @line[at].is_same_as(Household { ..home, people, diets })
-          and @line[at].declined == home.declined
-          and every shelf in old @shelves {
-            (old self).has_noted(shelf, at, @line[at], home.has_adjusted(shelf.foods), none)
-          }
+        @line[at].differs_only_in_shown(Household { ..home, people, diets }, Group.all)
       } else {
-        identical(@line[at], home)
+        @line[at].differs_only_in_shown(home, Group.all)
       }
     }
   }
@@ -366,13 +391,9 @@ pub fn Day.correct(edit self, ticket: Ticket, people: People, diets: [Diet], now
   claim if succeeds { @is_reviewed(old self, now, no_news) }
 
   place = @place_of(ticket)
-  noted = @with_bag_noted(place, shelf => @line[place].has_adjusted(shelf.foods))
-  corrected = Household { ..noted, people, diets }
-  prove every shelf in @shelves {
-    @has_noted(shelf, place, corrected, @line[place].has_adjusted(shelf.foods), none)
-  }
-
-  @line[place] = corrected
+  @remember_bag(Group.all)
+  @line[place].people = people
+  @line[place].diets = diets
   @review(now)
 }
 
@@ -529,9 +550,13 @@ fn Day.with_bag_noted(self, place: Size, is_due: pure fn(Shelf) -> Bool) -> Hous
       @has_noted(each, place, household, at < done and is_due(each), none)
     }
 
-    if is_due(shelf) {
-      shelf.plan(@line[place], others).note_bag(edit household, shelf.group)
-    }
+    if not is_due(shelf) { continue }
+
+    spec so_far = household
+    shelf.plan(@line[place], others).note_bag(edit household, shelf.group)
+    prove every food in shelf.foods { so_far.has_lost(food) == @line[place].has_lost(food) }
+    prove @has_noted(shelf, place, household, true, none)
+    prove every at, each in @shelves { at == done or has_same_notes(each, so_far, household) }
   }
 
   household
@@ -544,26 +569,43 @@ pub fn Day.reconsider(edit self, ticket: Ticket, food_id: Int) {
   claim @line.size == old @line.size and every place, before in old @line {
     after = @line[place]
     if succeeds and before.ticket == ticket {
-      identical(after, Household { ..before, declined: after.declined }) and every id: Int {
-        after.declined.has(id) == (id != food_id and before.declined.has(id))
-      }
+      after.differs_only_in_notes(Household { ..before, declined: after.declined })
+        and (every shelf in @shelves {
+          shelf.has_food(food_id) or has_same_notes(shelf, before, after)
+        })
+        and every id: Int {
+          after.declined.has(id) == (id != food_id and before.declined.has(id))
+        }
     } else {
       identical(after, before)
     }
   }
 
   place = @place_of(ticket)
-  @line[place].reconsider(food_id)
+  if @shelves.first_where(shelf => shelf.has_food(food_id)) is some(shelf)
+      and @line[place].has_had_minus(shelf.group, shelf.foods) {
+    @line[place] = shelf.offer_again(@line[place], food_id, @others(place))
+  } else {
+    @line[place].reconsider(food_id)
+  }
+
   if place == 0 { @bag_was.clear() }
 }
 
 // Brings a household to the table out of turn. The others stay in the order of their tickets.
 pub fn Day.call(edit self, ticket: Ticket) {
   claim succeeds == old @is_waiting(ticket)
-  claim is_permutation(@line, old @line)
+  claim @line.size == old @line.size and every home in old @line {
+    any after in @line { after.differs_only_in_shown(home, Group.all) }
+  }
+
   claim if succeeds { @line[0].ticket == ticket }
 
-  if @place_of(ticket) > 0 { @bag_was.clear() }
+  if @place_of(ticket) > 0 {
+    @remember_bag(Group.all)
+    @bag_was.clear()
+  }
+
   @line.sort_by(home => if home.ticket == ticket { 0 } else { home.ticket })
 }
 
@@ -678,6 +720,7 @@ pub fn Day.add_food(
   claim @differs_only_in_stock(old self, group)
   claim @is_reviewed(old self, now, [group])
 
+  @remember_bag([group])
   @last_food_id += 1
   @shelves[Int(group)].foods.push(Food { id: @last_food_id, label, left, is_marked })
   @review(now, news_for: [group])
@@ -694,6 +737,7 @@ pub fn Day.recount_food(edit self, group: Group, id: Int, left: Stock, now: Minu
   claim if succeeds { @is_reviewed(old self, now, [group]) }
 
   at = @find_food(group, id)
+  @remember_bag([group])
   @shelves[Int(group)].foods[at].left = left
   @review(now, news_for: [group])
 }
@@ -708,6 +752,7 @@ pub fn Day.relabel_food(edit self, group: Group, id: Int, label: Label, now: Min
   claim if succeeds { @is_reviewed(old self, now, no_news) }
 
   at = @find_food(group, id)
+  @remember_bag([group])
   @shelves[Int(group)].foods[at].label = label
   @review(now)
 }
@@ -727,20 +772,13 @@ pub fn Day.mark_food(edit self, group: Group, id: Int, is_marked: Bool) {
     identical(@shelves[at], Shelf { ..shelf, foods: @shelves[at].foods })
   }
 
-  claim @line.size == old @line.size
-    and every place, home in old @line { @line[place].differs_only_by_mark(home, group) }
+  claim @has_line_of(old self, [group])
 
   if @phase == :closed { fail Refusal.not_open }
 
   at = @find_food(group, id)
-  earlier = copy @shelf(group)
+  @remember_bag([group])
   @shelves[Int(group)].foods[at].is_marked = is_marked
-  for place in 0..@line.size {
-    if @line[place].has_had_minus(group, earlier.foods) {
-      @line[place] = @shelf(group).with_foods_kept(earlier, @line[place], @others(place))
-    }
-  }
-
   @forget_restored()
 }
 
@@ -758,6 +796,7 @@ pub fn Day.remove_food(edit self, group: Group, id: Int, now: Minute) {
 
   at = @find_food(group, id)
   if @shelf(group).foods[at].given > 0 { fail Refusal.already_given }
+  @remember_bag([group])
   @shelves[Int(group)].foods.remove(at)
   @review(now, news_for: [group])
 }
@@ -770,6 +809,7 @@ pub fn Day.set_basic(edit self, group: Group, basic: Basic, now: Minute) {
   claim @shelf(group).basic == basic and keeps_up(@shelf(group), @crowd(now), @shelf(group).rate)
   claim every at, shelf in old @shelves { shelf.group == group or identical(@shelves[at], shelf) }
 
+  @remember_bag([group])
   @shelves[Int(group)].basic = basic
   @set_rate(group, fresh_rate(@shelf(group), @crowd(now)))
   @forget_restored()

@@ -1,4 +1,5 @@
 // A household in line, and what it will and won't take.
+import json { Json }
 import ./diet { Diet, forbids }
 import ./food { Count, Food, Group }
 
@@ -30,11 +31,13 @@ pub data Household {
   offered_in_all: Map<Group, Count> = Map(),
   // For each such group that has had no minus, the foods that came first when it was last noted.
   noted_firsts: Map<Group, List<Int>> = Map(),
-  // For each that has, if a mark would have rearranged it since, what it had of each food then.
-  before_mark: Map<Group, Map<Int, Offer>> = Map(),
+  // For each that has, what its bag showed before the latest step that could have rearranged it.
+  last_shown: Map<Group, Map<Int, Offer>> = Map(),
   // How many of a food it was being offered when it last declined that food.
   declined_counts: Map<Int, Count> = Map(),
 }
+
+pub Household is Json { last_shown as "before_mark" }
 
 // Whether the two differ only in what they've turned down.
 pub spec fn Household.is_same_as(self, other: Household) -> Bool {
@@ -51,20 +54,20 @@ pub spec fn Household.differs_only_in_notes(self, other: Household) -> Bool {
     offers: @offers,
     offered_in_all: @offered_in_all,
     noted_firsts: @noted_firsts,
-    before_mark: @before_mark,
+    last_shown: @last_shown,
   })
 }
 
-pub spec fn Household.differs_only_by_mark(self, other: Household, group: Group) -> Bool {
-  identical(self, Household { ..other, before_mark: @before_mark }) and every each: Group {
-    each == group or @before_mark.get(each) == other.before_mark.get(each)
+pub spec fn Household.differs_only_in_shown(self, other: Household, groups: [Group]) -> Bool {
+  identical(self, Household { ..other, last_shown: @last_shown }) and every each: Group {
+    groups.has(each) or @last_shown.get(each) == other.last_shown.get(each)
   }
 }
 
 pub spec fn Household.has_same_group_notes(self, other: Household, group: Group) -> Bool {
   @offered_in_all.get(group) == other.offered_in_all.get(group)
     and identical(@noted_firsts.get(group), other.noted_firsts.get(group))
-    and identical(@before_mark.get(group), other.before_mark.get(group))
+    and identical(@last_shown.get(group), other.last_shown.get(group))
 }
 
 pub spec fn Household.has_same_note(self, other: Household, food_id: Int) -> Bool {
@@ -123,9 +126,24 @@ pub fn Household.handed_back(self, food: Food) -> Count {
   if @can_eat(food) { max(0, (@offers.get(food.id) else food.left) - kept) } else { 0 }
 }
 
-// What counts under Declined, given how many of the food its bag shows as handed back.
+// What counts under Declined, given how many of the food its bag still has as handed back.
 pub fn Household.turned_down(self, food: Food, handed_back: Count) -> Count {
-  if @declined.has(food.id) { @declined_counts.get(food.id) else handed_back } else { handed_back }
+  if not @declined.has(food.id) { return handed_back }
+  offered = @declined_counts.get(food.id) else return handed_back
+  kept = @limits.get(food.id) else return offered
+  if @can_eat(food) { min(offered, kept + handed_back) } else { offered }
+}
+
+// How many items this part of its bag had when it was last noted or shown, if that was more.
+pub fn Household.last_size(self, group: Group) -> Count {
+  noted = @offered_in_all.get(group) else 0
+  shown = @last_shown.get(group) else return noted
+  max(noted, shown.values().sum(offer => offer.offered))
+}
+
+// Whether it was once offered this food, which a restriction has since ruled out.
+pub fn Household.has_lost(self, food: Food) -> Bool {
+  @offers.has(food.id) and not @can_eat(food) and not @declined.has(food.id)
 }
 
 // Whether this part of its bag is on record, even if plus has since put back every minus.
@@ -150,7 +168,7 @@ pub fn Household.on_arrival(self) -> Household {
     offers: Map(),
     offered_in_all: Map(),
     noted_firsts: Map(),
-    before_mark: Map(),
+    last_shown: Map(),
     declined_counts: Map(),
   }
 }

@@ -47,6 +47,15 @@ spec fn lists_bag(packing: Packing, shelf: Shelf, line: [Household]) -> Bool {
 
 pub fn count_in_bag(packing: Packing, food_id: Int) -> Count { packing.get(food_id)?.count else 0 }
 
+pub fn differs_in(shelf: Shelf, before: Packing, after: Packing) -> Bool {
+  shelf.foods.any(food => after.get(food.id) != before.get(food.id))
+}
+
+// How many items of this shelf's foods have to come out of a bag, to make it the one `after`.
+pub fn taken_out(shelf: Shelf, before: Packing, after: Packing) -> Count {
+  shelf.foods.sum(food => max(0, count_in_bag(before, food.id) - count_in_bag(after, food.id)))
+}
+
 // As the bag goes from `before` to `after`, its record goes from `earlier` to `later`. That has
 // each food that has changed, now or earlier, as it was before the first change, unless its count
 // is back.

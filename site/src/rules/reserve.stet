@@ -179,20 +179,24 @@ pub spec fn Reserve.is_no_fussier(self, place: Size, household: Household) -> Bo
 pub data Keeping {
   // How many of each food the household was last offered.
   offers: Map<Int, Count> = Map(),
+  // After a minus, a food that isn't among those has to wait for them all.
+  is_after_minus: Bool = false,
   // The marked foods that may take the place of an unmarked one even so.
   gives_way_to: List<Int> = [],
-  // What it had of each food when the marks changed.
-  before_mark: Map<Int, Offer> = Map(),
+  // What it has shown since, which decides among foods that those leave equal.
+  last_shown: Map<Int, Offer> = Map(),
 }
 
 spec fn Keeping.is_blank(self, foods: [Food]) -> Bool {
-  @before_mark.is_empty() and every food in foods { not @offers.has(food.id) }
+  not @is_after_minus
+    and @last_shown.is_empty()
+    and every food in foods { not @offers.has(food.id) }
 }
 
 // The food with the lowest rank gives the bag its next item.
 fn Keeping.rank(self, food: Food, so_far: Offer) -> (Bool, Bool, Bool, Bool, Bool) {
-  is_new = @offers.get(food.id) is some(last) and so_far.offered >= last
-  before = @before_mark.get(food.id) else Offer {}
+  is_new = @offers.get(food.id).map(last => so_far.offered >= last) else @is_after_minus
+  before = @last_shown.get(food.id) else Offer {}
   (
     is_new and not @gives_way_to.has(food.id),
     so_far.kept >= before.kept,
@@ -210,14 +214,14 @@ pub fn Reserve.repack(
   place: Size,
   household: Household,
   count: Count,
-  most_passed: Int,
+  most_passed: Count,
   keeping: Keeping,
 ) -> List<Count> {
   require place < @line.size
   proved require @is_no_fussier(place, household)
 
   claim identical(@foods, old @foods) and identical(@line, old @line)
-  claim @held[place].sum() + result.sum() <= count
+  claim @held[place].sum() + result.sum() <= count and result.sum() <= most_passed
   claim @held[place].sum() + result.sum() == count
     or @can_spare_at_most(place, household, @held[place].sum())
   claim every other in 0..@line.size {
@@ -230,7 +234,7 @@ pub fn Reserve.repack(
   var handed_back = List<Count>.filled(@foods.size, 0)
   @release_all(place)
   for packed in 0..count {
-    invariant @held[place].sum() + handed_back.sum() == packed
+    invariant @held[place].sum() + handed_back.sum() == packed and handed_back.sum() <= most_passed
 
     may_pass = handed_back.sum() < most_passed
     if not @repack_item(place, household, edit handed_back, may_pass, keeping) { break }
@@ -261,6 +265,7 @@ fn Reserve.repack_item(
   claim heeds(household, @foods, @held[place], handed_back)
   claim @held[place].sum() + handed_back.sum()
     == old @held[place].sum() + old handed_back.sum() + if result { 1 } else { 0 }
+  claim handed_back.sum() <= old handed_back.sum() + if may_pass { 1 } else { 0 }
   claim result or @can_spare_at_most(place, household, @held[place].sum())
   claim if keeping.is_blank(@foods) and old @puts_marked_first(place, household) {
     @puts_marked_first(place, household)

@@ -76,8 +76,14 @@ pub fn Shelf.owed(self, household: Household) -> Count {
 
 // How much of a basic share the household keeps out of a bag of this size. Extras go back first.
 fn Shelf.basic_part(self, household: Household, size: Count) -> Count {
-  handed_back = @foods.sum(food => household.handed_back(food))
-  min(@basic_share(household), max(0, size - handed_back))
+  min(@basic_share(household), max(0, size - @still_handed_back(household, size)))
+}
+
+// How many items of a bag of this size count as handed back. If the bag has come down since it was
+// last noted, those are what came off it first.
+fn Shelf.still_handed_back(self, household: Household, size: Count) -> Count {
+  came_off = max(0, (household.offered_in_all.get(@group) else 0) - size)
+  max(0, @foods.sum(food => household.handed_back(food)) - came_off)
 }
 
 pub data Plan {
@@ -105,7 +111,7 @@ pub fn Shelf.plan(self, household: Household, others: [Household]) -> Plan {
 
   // Nobody has more than a basic share set aside, and extras wait only if someone has less.
   claim every place, other in others {
-    kept = max(0, @portion(other) - @foods.sum(food => other.handed_back(food)))
+    kept = max(0, @portion(other) - @still_handed_back(other, @portion(other)))
     result.reserve.held[place + 1].sum() <= min(kept, @basic_share(other))
   }
 
@@ -119,8 +125,14 @@ pub fn Shelf.plan(self, household: Household, others: [Household]) -> Plan {
   claim offered <= result.allowed
   claim offered == result.allowed or result.reserve.can_spare_at_most(0, household, offered)
 
+  // What was handed back never takes the place of what was kept, however small the portion gets.
+  spec noted_size = household.offered_in_all.get(@group) else 0
+  claim result.handed_back.sum() == 0
+    or noted_size - @foods.sum(food => household.handed_back(food)) + result.handed_back.sum()
+      <= result.allowed
+
   // Marked foods come first, even as extras or substitutes, unless the bag has foods to keep.
-  claim if not household.has_adjusted(@foods) and not household.before_mark.has(@group) {
+  claim if not household.has_adjusted(@foods) and not household.last_shown.has(@group) {
     result.reserve.puts_marked_first(0, household)
   }
 
@@ -147,12 +159,9 @@ pub fn Shelf.plan(self, household: Household, others: [Household]) -> Plan {
 
   // What was handed back may have gone to someone else since. The bag still counts it, so it has to
   // keep its size, or the household would lose as many again.
-  last_size = household.offered_in_all.get(@group) else 0
+  last_size = household.last_size(@group)
   due = max(reserve.held[0].sum(), min(last_size, allowed))
-
-  // If extras that it was offered now have to wait, those that it handed back go first.
-  withdrawn = max(0, min(last_size, @portion(household)) - allowed)
-  most_passed = @foods.sum(food => household.handed_back(food)) - withdrawn
+  most_passed = @still_handed_back(household, allowed)
   handed_back = reserve.repack(0, household, due, most_passed, @keeping(household, reserve))
   proof a_bound_carries_over(packed, reserve, 0, household, packed.held[0].sum(), due)
   missing = due - reserve.held[0].sum() - handed_back.sum()
@@ -163,8 +172,10 @@ pub fn Shelf.plan(self, household: Household, others: [Household]) -> Plan {
 // of an arrival starts afresh under other marks, and gives way to a marked food that's spare. It
 // doesn't give way to one that the line needs all of, or an arrival could rearrange it.
 fn Shelf.keeping(self, household: Household, reserve: Reserve) -> Keeping {
-  (offers, before_mark) = (household.offers, household.before_mark.get(@group) else Map())
-  noted = household.noted_firsts.get(@group) else return Keeping { offers, before_mark }
+  (offers, last_shown) = (household.offers, household.last_shown.get(@group) else Map())
+  noted = household.noted_firsts.get(@group)
+    else return Keeping { offers, is_after_minus: household.has_adjusted(@foods), last_shown }
+
   if noted != firsts(@foods) { return Keeping {} }
   Keeping { offers, gives_way_to: noted.filter(id => reserve.has_spare(id)) }
 }
@@ -286,7 +297,8 @@ pub spec fn Plan.is_noted(
 }
 
 // The offer on record is what's kept plus what was handed back, and any limit is what's kept. A
-// food that was declined keeps its limit, so that Offer again can bring it back as it was.
+// food that was declined keeps its limit, so that Offer again can bring it back as it was. One
+// that has been ruled out has no place in the bag to come back to.
 spec fn notes_food(
   before: Household,
   after: Household,
@@ -295,6 +307,11 @@ spec fn notes_food(
   handed_back: Count,
   is_tapped: Bool,
 ) -> Bool {
+  if before.has_lost(food) {
+    return after.offers.get(food.id) == 0
+      and (is_tapped or after.limits.get(food.id) == before.limits.get(food.id))
+  }
+
   kept = if before.accepts(food) { some(packed) } else { before.limits.get(food.id) }
   count = kept else return is_tapped or after.has_same_note(before, food.id)
   offered = after.offers.get(food.id) else return false
@@ -319,7 +336,7 @@ pub fn Plan.note_bag(self, edit household: Household, group: Group) {
     household.noted_firsts[group] = firsts(@reserve.foods)
   }
 
-  _ = household.before_mark.swap_remove(group)
+  _ = household.last_shown.swap_remove(group)
   household.offered_in_all[group] = @reserve.held[0].sum() + @handed_back.sum()
   for at, food in @reserve.foods {
     invariant every each, other in @reserve.foods {
@@ -341,30 +358,46 @@ pub fn Plan.note_bag(self, edit household: Household, group: Group) {
     if household.accepts(food) {
       household.offers[food.id] = packed + handed_back
       if household.limits.has(food.id) { household.limits[food.id] = packed }
+    } else if household.has_lost(food) {
+      household.offers[food.id] = 0
     } else if household.limits.get(food.id) is some(kept) {
       household.offers[food.id] = kept + handed_back
     }
   }
 }
 
-// The household once the marks have changed from those `before`, with the same foods in its bag.
-// Noting the bag would do that too, but its substitutes would then not give way at Offer again.
-pub fn Shelf.with_foods_kept(
+// Takes back a decline in a part that has had a minus. The food has its place in the bag again,
+// which stays as large. That's then noted, so that nothing that gave way can come back later.
+pub fn Shelf.offer_again(
   self,
-  before: Shelf,
   household: Household,
+  food_id: Int,
   others: [Household],
 ) -> Household {
-  claim result.differs_only_by_mark(household, @group)
+  proved require are_distinct(@foods) and @has_food(food_id)
+  claim result.differs_only_in_notes(Household { ..household, declined: result.declined })
+  claim every id: Int {
+    result.declined.has(id) == (id != food_id and household.declined.has(id))
+  }
 
-  bag = before.plan(household, others).offers()
-  var kept = copy household
-  _ = kept.before_mark.swap_remove(@group)
-  if @plan(kept, others).offers() != bag { kept.before_mark[@group] = bag }
-  kept
+  claim every id: Int { @has_food(id) or result.has_same_note(household, id) }
+  claim every other: Group {
+    other == @group or result.has_same_group_notes(household, other)
+  }
+
+  bag = @plan(household, others)
+  size = bag.reserve.held[0].sum() + bag.handed_back.sum() + bag.missing
+
+  var after = copy household
+  after.reconsider(food_id)
+  _ = after.offers.get_or_insert(food_id, household.declined_counts.get(food_id) else 0)
+  after.offered_in_all[@group] = max(size, household.offered_in_all.get(@group) else 0)
+  _ = after.last_shown.swap_remove(@group)
+  @plan(after, others).note_bag(edit after, @group)
+  after
 }
 
-fn Plan.offers(self) -> Map<Int, Offer> {
+pub fn Plan.offers(self) -> Map<Int, Offer> {
   var offers = Map<Int, Offer>()
   for at, kept in @reserve.held[0] {
     offers[@reserve.foods[at].id] = Offer { kept, offered: kept + @handed_back[at] }
@@ -430,7 +463,8 @@ pub spec fn gave_bag(
 }
 
 // Declined rises by what was handed back of a food, or if that food was declined, by what was being
-// offered at the time. It never rises for a food that nobody tapped.
+// offered at the time, less any that was handed back and has since come off the portion. It never
+// rises for a food that nobody tapped.
 pub spec fn counted_declines(
   before: Shelf,
   after: Shelf,
@@ -443,7 +477,12 @@ pub spec fn counted_declines(
     after.foods.size == before.foods.size and every at, food in before.foods {
       rise = after.foods[at].declined - food.declined
       if household.declined.has(food.id) and household.declined_counts.get(food.id) is some(count) {
-        rise == count
+        rise
+          == if household.limits.get(food.id) is some(kept) and household.can_eat(food) {
+            min(count, kept + plan.handed_back[at])
+          } else {
+            count
+          }
       } else {
         rise == plan.handed_back[at] and (rise == 0 or household.limits.has(food.id))
       }
