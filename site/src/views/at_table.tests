@@ -519,6 +519,37 @@ test "a portion isn't cut to save food that the household behind can't eat" {
   expect (in_stock(tab, "Bread"), in_stock(tab, "Rice")) == ("0", "0")
 }
 
+// Each run of households is how many there are, their size, and whether they have No gluten.
+fn last_of_the_day(foods: [(Str, Int)], runs: [(Int, Int, Bool)]) -> BrowserTab {
+  tab = open_with(foods)
+  for (households, people, has_no_gluten) in runs {
+    for _ in 0..households {
+      if has_no_gluten { tab.click(css(".arrivals button", text: "No gluten")) }
+      arrive(tab, people)
+    }
+  }
+
+  close_line(tab)
+  tab
+}
+
+test "nor is it cut when several households behind need the same scarce food" {
+  set_time_limit(120s)
+  (bread, rice, ahead, people, behind, share) =
+    each((4, 1, 2, 4, 6, 2), (8, 2, 2, 8, 4, 4), (100, 6, 50, 4, 10, 2), (50, 6, 50, 4, 10, 1))
+  tab = last_of_the_day(
+    [("Bread", bread), ("Rice", rice)],
+    [(ahead, people, false), (behind, 4, true)],
+  )
+  for _ in 0..ahead {
+    expect packed(tab) == ["{share} × Bread"]
+    serve(tab)
+  }
+
+  for _ in 0..behind { serve(tab) }
+  expect (in_stock(tab, "Bread"), in_stock(tab, "Rice")) == ("0", "0")
+}
+
 test "the last household gets all that's left, if that's less than its basic share" {
   tab = open_with([("Bread", 3)])
   tab.click("Add a household of 10 or more")
