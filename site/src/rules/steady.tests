@@ -1,4 +1,5 @@
-import ./diet { Diet }
+import ./diet { Diet, Ingredient }
+import ./food { Food }
 import ./helpers { food_of, home }
 import ./household { Household }
 
@@ -59,16 +60,22 @@ test "a new rate isn't changed again until something else changes" (
 }
 
 type Few = Int where 0 <= it <= 6
-type Choice = bread | rice | both | neither
 type Reason = restriction | decline | minus
 
+// A set of the three foods, with a bit for each.
+type Foods = Int where 0 <= it <= 7
+
+const unsuitable: List<(Ingredient, Diet)> = [
+  (:gluten, :no_gluten), (:soy, :no_soy), (:egg, :no_egg),
+]
+
 // What this household would take, and why it won't take the rest.
-data Taker { more_people: Few, choice: Choice, reason: Reason }
+data Taker { more_people: Few, choice: Foods, reason: Reason }
 
 fn Taker.household(self, ticket: Size) -> Household {
   var household = home(ticket + 1, 1 + @more_people)
-  for id, (only, diet) in [(Choice.bread, Diet.no_gluten), (:rice, :no_soy)] {
-    if @choice == only or @choice == :both { continue }
+  for id, (_, diet) in unsuitable {
+    if (@choice >> id) & 1 == 1 { continue }
     match @reason {
       :restriction => household.diets.push(diet)
       :decline => household.decline(id, 1)
@@ -79,46 +86,86 @@ fn Taker.household(self, ticket: Size) -> Household {
   household
 }
 
-fn Taker.within_reach(self, bread: Few, rice: Few) -> Int {
-  match @choice {
-    :bread => bread
-    :rice => rice
-    :both => bread + rice
-    :neither => 0
+fn left_of(stock: [Few], foods: Foods) -> Int {
+  var left = 0
+  for id, count in stock {
+    if (foods >> id) & 1 == 1 { left += count }
   }
+
+  left
 }
 
-test "the last households get the highest portion that lasts, counting only what each could take" (
-  bread: Few,
-  rice: Few,
-  takers: [Taker; 3],
+// Each household counts for no more than is left of its foods. Whichever foods are picked, short of
+// all that are left, those that can take nothing else count together for no more than those.
+fn counted(stock: [Few], takers: [Taker], portions: [Int]) -> Int {
+  var fewest = portions.sum()
+  for foods in 0..8 {
+    if left_of(stock, Foods(foods)) == left_of(stock, 7) { continue }
+    var count = left_of(stock, Foods(foods))
+    for place, taker in takers {
+      if left_of(stock, Foods(taker.choice & ~foods)) > 0 {
+        count += min(portions[place], left_of(stock, taker.choice))
+      }
+    }
+
+    fewest = min(fewest, count)
+  }
+
+  fewest
+}
+
+test "the last households get the highest portion that lasts, counting only what they could take" (
+  stock: [Few; 3],
+  takers: [Taker; 5],
   rate: Rate,
 ) {
-  foods = [
-    food_of(0, "Bread", bread, contains: [:gluten]),
-    food_of(1, "Rice", rice, contains: [:soy]),
-  ]
+  foods =
+    List<Food>.filled_by(3, id => food_of(id, "Food", stock[id], contains: [unsuitable[id].0]))
   shelf = Shelf { group: :grains, foods, basic: :per_two, rate }
   waiting = List<Household>.filled_by(takers.size, place => takers[place].household(place))
 
   var highest = Rate.one_in_four
   for each in Rate.all[..Int(Rate.three_per_two) + 1] {
-    var needed = 0
-    for place, taker in takers {
-      portion = each.portion(waiting[place], 0)
-      if not each.is_above(:per_two) {
-        needed += min(portion, taker.within_reach(bread, rice))
-      } else if waiting[place].accepts_any(foods) {
-        needed += portion
-      }
-    }
-
-    if needed <= bread + rice { highest = each }
+    portions =
+      waiting.map(home => if home.accepts_any(foods) { Int(each.portion(home, 0)) } else { 0 })
+    needed = if each.is_above(:per_two) { portions.sum() } else { counted(stock, takers, portions) }
+    if needed <= shelf.left() { highest = each }
   }
 
   crowd = Crowd { waiting, to_come: 0 }
   expect fresh_rate(shelf, crowd) == highest
-  if bread + rice > 0 and not rate.is_above(:three_per_two) {
+  if shelf.left() > 0 and not rate.is_above(:three_per_two) {
     expect next_rate(shelf, crowd, true) == highest
   }
+}
+
+test "however many wait who can't eat a food, those who can aren't cut while it covers them" (
+  sizes: [Few; 3],
+  rice: Few,
+  behind: [Few; 8],
+  rate: Rate,
+) {
+  var waiting = List<Household>()
+  for more in sizes { waiting.push(home(waiting.size + 1, 1 + more)) }
+  bread = waiting.sum(household => (household.people + 1) / 2)
+  for more in behind {
+    waiting.push(home(waiting.size + 1, 1 + more, diets: [:no_gluten]))
+  }
+
+  foods = [food_of(0, "Bread", bread, contains: [:gluten]), food_of(1, "Rice", rice)]
+  shelf = Shelf { group: :grains, foods, basic: :per_two, rate }
+  expect not Rate.per_two.is_above(next_rate(shelf, Crowd { waiting, to_come: 0 }, false))
+}
+
+test "households that between them are short of every food are still cut" {
+  foods = [
+    food_of(0, "Chicken", 6, contains: [:meat]),
+    food_of(1, "Peanut butter", 6, contains: [:nuts]),
+  ]
+  shelf = Shelf { group: :protein, foods, basic: :per_two, rate: :per_two }
+  waiting = List<Household>.filled_by(12, place => {
+    home(place + 1, 4, diets: [if place < 6 { Diet.vegetarian } else { Diet.no_nuts }])
+  })
+
+  expect next_rate(shelf, Crowd { waiting, to_come: 0 }, false) == :per_four
 }
