@@ -65,8 +65,11 @@ To see it all in a minute, press **Try a practice day**. `?` opens the help and 
 - **A portion isn't cut to save food that nobody behind can take.** In judging whether the basic
   share or a smaller portion will last, each waiting household counts for no more items than are left
   of the foods that it would take. Those are the ones that it can eat, hasn't declined and hasn't
-  handed all back. Extras and the warnings count its whole portion, if anything that's left suits it
-  and hasn't been declined.
+  handed all back. Households that can take only some of what's left count, together, for no more than
+  is left of those foods. Extras and the warnings count each one's whole portion, if anything that's
+  left suits it and hasn't been declined.
+- **A shortage of the whole group still cuts the portion.** That includes one where every household in
+  line has a restriction, and between them they're short of every food.
 - **Nothing is set aside for households that haven't come.** The page warns when too little suits a
   restriction, but anyone may be given that food. On practice days, about one in ten of the later
   households with No gluten gets no grains, since the Rice has run out.
@@ -154,9 +157,7 @@ that they rest on are only tested.
 - **That enough is set aside for the line.** The proofs show that no bag takes what's set aside, and
   that extras wait for the line's whole basic share. They don't show that a bag with no extras leaves
   the Rice for a household behind that can eat nothing else.
-- **How much food is needed:** the forecast, and the count of what those in line could take. That count
-  is too high when several households need the same scarce food, so a portion can be cut though
-  there's enough. REVIEWS.md has an example.
+- **How much food is needed:** the forecast, and the count of what those in line could take.
 
 ### Proved of the bag
 
@@ -274,8 +275,8 @@ These are only tested.
 - That when several groups go by turns, the households miss them evenly.
 - That the page draws the bag and the totals that were worked out, that each button sends what it
   should, and what's in the download.
-- That each household in line is counted for no more than it could take, which is compared with a
-  plain count on drawn lines.
+- That the households in line are counted for no more than they could take, alone or together, which
+  is compared with a plain count over every set of foods on drawn lines.
 - That each arrival before opening sets the portions afresh.
 - That each closed day stays listed, once and with the totals that it closed with. Drawn runs of
   opening, closing, Reopen, new days, deleting, Undo and reloading are held to a plain diary.
@@ -348,10 +349,11 @@ These are only tested.
 ## The code
 
 site/src/rules has the rules, with no vars or views. Start at shelf.stet, which makes a bag,
-reserve.stet, which sets food aside, and steady.stet, which chooses the portions. packed.stet
-compares a bag with the one before an arrival. The lemmas about setting aside are in
-proofs/reserve.stet there. past.stet keeps the closed days, site.stet forecasts from them, and
-months.stet adds them up. pantry.stet and steps.stet hold the state, and site/src/views draws it.
+reserve.stet, which sets food aside, and steady.stet, which chooses the portions. choosy.stet counts
+what households with restrictions could take, and packed.stet compares a bag with the one before an
+arrival. The lemmas about setting aside are in proofs/reserve.stet there. past.stet keeps the closed
+days, site.stet forecasts from them, and months.stet adds them up. pantry.stet and steps.stet hold the
+state, and site/src/views draws it.
 
 The page uses Stet's look, icons, dialogs, toasts, tabs, tooltips, shortcuts, combobox, undo and data
 table. It leaves out two parts that might have fit. Restrictions and ingredients are toggle buttons

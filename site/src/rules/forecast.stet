@@ -1,4 +1,5 @@
 // Who is likely still to come, and how much food they and the line will need.
+import ./choosy { Choosy, a_lower_rate_takes_no_more, is_choosy }
 import ./food { Count }
 import ./household { Household, Minute, People }
 import ./rate { Rate, full_turns }
@@ -52,12 +53,23 @@ pub fn Crowd.line_needs(self, shelf: Shelf, rate: Rate) -> Int {
 }
 
 // What the line counts for, in judging whether a rate will last. Up to the basic share, that's no
-// more for each household than is left of the foods that it would take, since cutting a portion
-// can't give it more. Extras have to leave room for whole portions.
+// more for each household than is left of the foods that it would take, and likewise for the choosy
+// ones together, since cutting a portion can't give them more. Extras have to leave room for whole
+// portions.
 pub fn Crowd.line_takes(self, shelf: Shelf, rate: Rate) -> Int {
-  @waiting.sum(home => {
-    needed = needs(home, shelf, rate)
-    if rate.is_above(shelf.basic) { needed } else { min(needed, shelf.left_for(home)) }
+  if rate.is_above(shelf.basic) { return @line_needs(shelf, rate) }
+
+  choosy = @takes(shelf, rate, are_choosy: true)
+  most = Choosy(shelf.foods, shelf.first_turn, @waiting).most(rate) else choosy
+  @takes(shelf, rate, are_choosy: false) + min(choosy, most)
+}
+
+// What the choosy households, or else the others, count for one at a time.
+fn Crowd.takes(self, shelf: Shelf, rate: Rate, are_choosy: Bool) -> Int {
+  @waiting.sum(home => if is_choosy(home, shelf.foods) == are_choosy {
+    min(needs(home, shelf, rate), shelf.left_for(home))
+  } else {
+    0
   })
 }
 
@@ -91,8 +103,33 @@ pub proof fn a_lower_rate_needs_no_more(
   later: Int,
 ) {
   require later >= 0 and not low.is_above(high)
-  claim crowd.line_takes(shelf, low) <= crowd.line_takes(shelf, high)
+  claim if crowd.line_takes(shelf, low) returns fewer
+      and crowd.line_takes(shelf, high) returns more {
+    fewer <= more
+  }
+
   claim crowd.exact_later_needs(low, later) <= crowd.exact_later_needs(high, later)
+
+  if Choosy(shelf.foods, shelf.first_turn, crowd.waiting) returns choosy {
+    a_lower_rate_takes_no_more(choosy, low, high)
+  }
+
+  prove every kind: Bool {
+    if crowd.takes(shelf, low, kind) returns fewer and crowd.takes(shelf, high, kind) returns more {
+      fewer <= more
+    }
+  }
+
+  prove if crowd.takes(shelf, low, true) returns choosy
+      and crowd.takes(shelf, low, false) returns others
+      and crowd.line_needs(shelf, high) returns needed {
+    choosy + others <= needed
+  }
+
+  prove if crowd.line_needs(shelf, low) returns fewer
+      and crowd.line_needs(shelf, high) returns more {
+    fewer <= more
+  }
 
   prove every people: People { low.items_for(people) <= high.items_for(people) }
 

@@ -101,12 +101,14 @@ pub fn set_aside(foods: [Food], line: [Household], shares: [Count]) -> Reserve {
 
 // Goes round the line an item at a time, so if some have to go short, they all get a first item
 // before any gets a second. Marks play no part here, so they can't change how much anyone has.
-fn Reserve.fill(edit self, shares: [Count]) {
+pub fn Reserve.fill(edit self, shares: [Count]) {
   require shares.size == @line.size
   claim identical(@foods, old @foods) and identical(@line, old @line)
   claim every place, row in old @held {
     row.sum() <= @held[place].sum() <= max(row.sum(), shares[place])
   }
+
+  claim @free.sum() <= old @free.sum()
 
   for round in 0..(shares.max() else 0) {
     for place, share in shares {
@@ -312,6 +314,7 @@ fn Reserve.add_item(edit self, place: Size, is_for_bag: Bool) -> Bool {
   require place < @line.size
   claim identical(@foods, old @foods) and identical(@line, old @line)
   claim @held[place].sum() == old @held[place].sum() + if result { 1 } else { 0 }
+  claim @free.sum() <= old @free.sum()
   claim result or @can_spare_at_most(place, @line[place], @held[place].sum())
   claim if is_for_bag and old @puts_marked_first(place, @line[place]) {
     @puts_marked_first(place, @line[place])
@@ -348,6 +351,7 @@ fn Reserve.free_up(edit self, food: Size, asker: Size, edit tried: Set<Size>) ->
   require food < @foods.size
   claim identical(@foods, old @foods) and identical(@line, old @line)
   claim if result { @free[food] > 0 }
+  claim @free.sum() == old @free.sum()
   claim if asker < @line.size { identical(@held[asker], old @held[asker]) }
   claim every place in 0..@line.size { @held[place].sum() == old @held[place].sum() }
   claim if not result { identical(self, old self) and tried.has(food) }
@@ -398,6 +402,23 @@ pub fn Reserve.has_spare(self, food_id: Int) -> Bool {
   var moved = copy self, tried = Set<Size>()
   nobody = @line.size
   moved.free_up(food, nobody, edit tried)
+}
+
+// Whether one more item of any food in stock would help a household that has less than its share.
+pub fn Reserve.is_short_of_everything(self, shares: [Count]) -> Bool {
+  require shares.size == @line.size
+
+  if @free.any(count => count > 0) { return false }
+
+  var searched = copy self, tried = Set<Size>()
+  for place, share in shares {
+    if @held[place].sum() >= share { continue }
+    for food in 0..@foods.size {
+      if @has_room(place, food) { _ = searched.free_up(food, place, edit tried) }
+    }
+  }
+
+  tried.count(food => @foods[food].left > 0) == @foods.count(food => food.left > 0)
 }
 
 // Whether the household would take one more of this food than it holds.

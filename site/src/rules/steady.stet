@@ -89,7 +89,11 @@ proof fn a_busy_day_is_the_test(shelf: Shelf, crowd: Crowd, lower: Rate) {
   claim every rate: Rate {
     if is_enough(shelf, crowd, rate, crowd.to_come + margin(crowd)) {
       is_enough(shelf, crowd, rate, crowd.to_come)
-        and (lower.is_above(rate) or is_enough(shelf, crowd, lower, quiet_day(crowd)))
+        and if not lower.is_above(rate)
+            and crowd.line_takes(shelf, rate) returns _
+            and crowd.line_takes(shelf, lower) returns _ {
+              is_enough(shelf, crowd, lower, quiet_day(crowd))
+            }
     }
   } by {
     fewer_need_no_more(crowd, rate, crowd.to_come, crowd.to_come + margin(crowd))
