@@ -1,5 +1,7 @@
-import test_tabs { css, open_tab, wait }
-import ../helpers { add_food, add_food, arrive, open_with, progress, set_field }
+import test_tabs { BrowserTab, css, open_tab, wait }
+import ../helpers {
+  add_food, arrive, close_day, open_with, packed, progress, serve, set_field, start_new_day,
+}
 
 with test_tabs
 
@@ -69,6 +71,37 @@ test "a restriction isn't lost when the wrong size is tapped and undone" {
   tab.click("Undo")
   arrive(tab, 4)
   expect tab.texts(css(".item .what")) == ["2 × Eggs"]
+}
+
+fn marked(tab: BrowserTab) -> List<Text> { tab.texts(css(".arrivals [aria-pressed=true]")) }
+
+test "an undone arrival's restrictions wait for its own ticket" {
+  tab = open_with([("Bread", 60), ("Rice", 60)])
+  arrive(tab, 2)
+  arrive(tab, 3, diets: ["No gluten"])
+  tab.click("Undo")
+  expect marked(tab) == ["No gluten"]
+  tab.click("Undo")
+  expect marked(tab).is_empty()
+  arrive(tab, 4)
+  expect marked(tab) == ["No gluten"]
+  arrive(tab, 3)
+  expect marked(tab).is_empty()
+  expect tab.count(css(".table .diet")) == 0
+  serve(tab)
+  expect tab.texts(css(".table .diet")) == ["No gluten"] and packed(tab) == ["2 × Rice"]
+}
+
+test "a restriction that's undone in practice doesn't go to the first real household" {
+  set_time_limit(120s)
+  tab = open_tab("/")
+  add_food(tab, "Bread", 160)
+  tab.click("Try a practice day")
+  arrive(tab, 3, diets: ["No gluten"])
+  for target in ["Undo", "End practice", "Open the line"] { tab.click(target) }
+  expect marked(tab).is_empty()
+  arrive(tab, 4)
+  expect tab.count(css(".diet")) == 0 and packed(tab) == ["2 × Bread"]
 }
 
 test "households that sign in early are counted, and get no bag until the line opens" {
