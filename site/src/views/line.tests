@@ -1,3 +1,4 @@
+import random
 import test_tabs { BrowserTab, css, open_tab, wait }
 import ../helpers {
   add_food, arrive, close_day, open_with, packed, progress, serve, set_field, start_new_day,
@@ -102,6 +103,110 @@ test "a restriction that's undone in practice doesn't go to the first real house
   expect marked(tab).is_empty()
   arrive(tab, 4)
   expect tab.count(css(".diet")) == 0 and packed(tab) == ["2 × Bread"]
+}
+
+// The restrictions that the volunteer has marked by hand, and those of each undone ticket.
+data Pad { by_hand: List<Text> = [], undone: Map<Int, List<Text>> = Map() }
+
+const three_diets: List<Text> = ["No pork", "No gluten", "No soy"]
+
+fn Pad.marked_for(self, ticket: Int) -> List<Text> {
+  undone = @undone.get(ticket) else []
+  three_diets.filter(diet => @by_hand.has(diet) or undone.has(diet))
+}
+
+test "after any run of marks, arrivals and Undos, each household has just its own restrictions" {
+  set_time_limit(120s)
+  var dice = random.new(u64(each(0..8)))
+  tab = open_with([("Rice", 50)])
+
+  // `steps` says which of those that can be undone were arrivals.
+  var pad = Pad {}, line = List<List<Text>>(), steps = List<Bool>()
+  for _ in 0..50 {
+    next = line.size + 1
+    match dice.below(10) {
+      0..=2 => {
+        diet = three_diets[dice.below(3)]
+        tab.click(css(".arrivals button", text: diet))
+        if pad.marked_for(next).has(diet) {
+          pad.by_hand.retain(each => each != diet)
+          pad.undone.get_or_insert(next, []).retain(each => each != diet)
+        } else {
+          pad.by_hand.push(diet)
+        }
+      }
+      3..=5 => {
+        arrive(tab, 2)
+        line.push(pad.marked_for(next))
+        pad.by_hand.clear()
+        steps.push(true)
+      }
+      6 => {
+        tab.click("Nobody else is coming")
+        steps.push(false)
+      }
+      else => if steps.pop() is some(is_arrival) {
+        tab.click("Undo")
+        if is_arrival { pad.undone[next - 1] = line.remove(line.size - 1) }
+      }
+    }
+
+    expect marked(tab) == pad.marked_for(line.size + 1)
+    expect tab.texts(css(".waiting .diet")) == line.flat_map(diets => diets)
+  }
+}
+
+// One restriction is marked by hand, and the next two tickets each have one that was undone.
+fn leave_restrictions(tab: BrowserTab) {
+  tab.click("Counter")
+  for diet in ["No gluten", "No soy"] { arrive(tab, 2, diets: [diet]) }
+  for target in ["Undo", "Undo"] { tab.click(target) }
+  tab.click(css(".arrivals button", text: "No egg"))
+  expect marked(tab) == ["No egg", "No gluten"]
+}
+
+type Crossing = into_practice | out_of_practice | new_day
+
+test "no restriction crosses into or out of practice, or into a new day, whichever tab goes there" {
+  set_time_limit(120s)
+  tab = open_tab("/")
+  add_food(tab, "Rice", 50)
+  (crossing, is_same_tab) = (each(Crossing.all), each(true, false))
+  if crossing == :out_of_practice { tab.click("Try a practice day") }
+  leave_restrictions(tab)
+
+  other = if is_same_tab { tab } else { open_tab("/") }
+  match crossing {
+    :into_practice => for target in ["Stock", "Try a practice day"] { other.click(target) }
+    :out_of_practice => other.click("End practice")
+    :new_day => {
+      other.click("Open the line")
+      close_day(other)
+      start_new_day(other)
+    }
+  }
+
+  tab.click("Counter")
+  expect marked(tab).is_empty()
+  if crossing == :into_practice { other.click("End practice") }
+
+  // Practice starts with eight tickets issued.
+  tab.click("Counter")
+  for _ in 0..10 { arrive(tab, 2) }
+  expect tab.count(css(".waiting .diet")) == 0
+}
+
+// On the practice day, a household with No pork comes at minute 8.
+test "undoing a skip ahead marks nothing, even if just one household came in it" {
+  set_time_limit(120s)
+  tab = open_tab("/")
+  for target in ["Try a practice day", "Stock"] { tab.click(target) }
+  set_field(tab, "Minutes open", 9)
+  wait(7m)
+  for target in ["Counter", "Skip 15 minutes"] { tab.click(target) }
+  expect tab.texts(css(".progress dd"))[..2].sum(count => count.to_int() else 0) == 9
+  tab.click("Undo")
+  expect marked(tab).is_empty()
 }
 
 test "households that sign in early are counted, and get no bag until the line opens" {
