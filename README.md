@@ -278,6 +278,8 @@ These are only tested.
 - That the households in line are counted for no more than they could take, alone or together, which
   is compared with a plain count over every set of foods on drawn lines.
 - That each arrival before opening sets the portions afresh.
+- That each household gets just its own restrictions, over drawn runs of marks, arrivals and Undos, and
+  that none is carried into or out of practice, or into a new day.
 - That each closed day stays listed, once and with the totals that it closed with. Drawn runs of
   opening, closing, Reopen, new days, deleting, Undo and reloading are held to a plain diary.
 - That a practice day has no site, is never listed, and affects no plan.
@@ -342,7 +344,10 @@ These are only tested.
   don't. A form saves only what was changed in it, so it doesn't erase another tab's change.
 - A past day of 100 households takes about 400 bytes, of the 5 MB or so that a browser allows.
 - Undo goes back 100 steps, and is cleared by a reload, by another tab's change and by ending
-  practice. Undoing an arrival marks its restrictions again, ready for the right size.
+  practice.
+- An undone arrival's restrictions are marked again just when its ticket is the next to be issued.
+  What's marked by hand stays through an Undo. Entering or leaving practice, or starting a new day,
+  clears and forgets both kinds, in every tab.
 - A new day erases the last one's rows for each food, its chart and its portion changes. It keeps the
   guess, the basic shares and the food that was left.
 

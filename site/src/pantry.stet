@@ -57,6 +57,7 @@ pub live listed: Past = {
 
 pub live is_past_unreadable = @past_store.is_unreadable
 pub live today = @store.value.session.day
+pub live day_number = @store.value.session.number
 pub live now = @store.value.session.minute_at(@clock)
 pub live crowd = @today.crowd(@now)
 pub live opened_at = @store.value.session.opened_at

@@ -13,8 +13,8 @@ pub view DietTags(diets: [Diet]) {
   for diet in diets { <span class="diet">{diet.label}</span> }
 }
 
-pub view DietToggles(legend: Str, edit diets: List<Diet>) {
-  <Toggles legend={legend} all={Diet.all} chosen={@diets} on.change={@diets = value}>
+pub view DietToggles(legend: Str, diets: [Diet], on.change: List<Diet>) {
+  <Toggles legend={legend} all={Diet.all} chosen={diets} on.change={on.change(value)}>
     view label(diet) { {diet.label} }
   </Toggles>
 }
@@ -37,7 +37,7 @@ pub view HouseholdDialog(title: Str, latest: Details, on.save: Details, on.close
     <form on.submit={save()}>
       <h2>{title}</h2>
       <label>"People" <input inputmode="numeric" required autofocus value={edit @people}/></label>
-      <DietToggles legend="Dietary restrictions" diets={edit @diets}/>
+      <DietToggles legend="Dietary restrictions" diets={@diets} on.change={@diets = value}/>
       <footer>
         <button type="button" on.click={on.close()}>"Cancel"</button>
         <button class="primary">"Save"</button>

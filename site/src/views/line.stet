@@ -1,27 +1,52 @@
 // The pad for tapping in arrivals, and the households that are waiting.
 import ../pantry
 import ../rules/diet { Diet }
-import ../rules/household { Household, People }
+import ../rules/household { Household, People, Ticket }
 import ../steps
 import ./details { Details, DietTags, DietToggles, HouseholdDialog, count_people }
 
 pub const pad_sizes: List<People> = [1, 2, 3, 4, 5, 6, 7, 8, 9]
 
-// The restrictions that have been marked for the next arrival.
-var next_diets: List<Diet> = []
+// What's marked by hand is for whoever comes next. An undone arrival's restrictions wait for its
+// own ticket, ready for the right size.
+var hand_marked: List<Diet> = []
+var undone_diets = Map<Ticket, List<Diet>>()
 
-pub fn add_arrival(people: People) {
-  steps.arrive(people, @next_diets)
-  @next_diets = []
+live next_ticket = Ticket(pantry.today.last_ticket + 1)
+
+live next_diets = Diet.all.filter(diet => {
+  @hand_marked.has(diet) or (@undone_diets.get(@next_ticket)?.has(diet) else false)
+})
+
+// No restriction is carried from one day into another, whichever tab goes there.
+task forget_diets {
+  restart on pantry.is_practice, pantry.day_number
+
+  @hand_marked.clear()
+  @undone_diets.clear()
 }
 
-// If the step was an arrival, its restrictions are marked again, ready for the right size.
+fn mark(diets: [Diet]) {
+  @hand_marked = diets.filter(diet => @hand_marked.has(diet) or not @next_diets.has(diet))
+  if edit @undone_diets.get(@next_ticket) is some(waiting) {
+    waiting.retain(diet => diets.has(diet))
+  }
+}
+
+pub fn add_arrival(people: People) {
+  ticket = @next_ticket
+  steps.arrive(people, @next_diets)
+  @hand_marked.clear()
+  _ = @undone_diets.swap_remove(ticket)
+}
+
+// Starting practice and skipping ahead issue tickets too, but they also move the day's opening.
 pub fn undo_tap() {
-  (last_ticket, was_practice) = (pantry.today.last_ticket, pantry.is_practice)
-  newest = pantry.today.line.first_where(home => home.ticket == last_ticket)?.diets else []
+  opened_at = pantry.opened_at
+  newest = copy pantry.today.line.first_where(home => home.ticket == pantry.today.last_ticket)
   pantry.undo_step()
-  if pantry.today.last_ticket == last_ticket - 1 and pantry.is_practice == was_practice {
-    @next_diets = Diet.all.filter(diet => newest.has(diet) or @next_diets.has(diet))
+  if newest is some(home) and home.ticket == @next_ticket and pantry.opened_at == opened_at {
+    @undone_diets[home.ticket] = home.diets
   }
 }
 
@@ -30,7 +55,7 @@ pub view ArrivalPad() {
 
   <section class="panel arrivals">
     <h2>"Who just arrived?"</h2>
-    <DietToggles legend="Mark any restrictions first" diets={edit @next_diets}/>
+    <DietToggles legend="Mark any restrictions first" diets={@next_diets} on.change={mark(value)}/>
     <fieldset class="pad">
       <legend>"Then tap the household's size"</legend>
       for people in pad_sizes {
@@ -51,7 +76,7 @@ pub view ArrivalPad() {
         title="Add a large household"
         latest={Details { people: 10, diets: @next_diets }}
         on.save={
-          @next_diets = value.diets
+          mark(value.diets)
           add_arrival(value.people)
         }
         on.close={@is_entering_large = false}
