@@ -550,6 +550,22 @@ test "nor is it cut when several households behind need the same scarce food" {
   expect (in_stock(tab, "Bread"), in_stock(tab, "Rice")) == ("0", "0")
 }
 
+const short_trucks: List<(List<(Text, Int)>, Int)> = [
+  ([("Chicken", 3), ("Bread", 4)], 8),
+  ([("Chicken", 16), ("Bread", 16), ("Carrots", 11)], 24),
+]
+
+test "when several groups go by turns, just serving the line lowers no portion" {
+  set_time_limit(120s)
+  (foods, households) = each(short_trucks)
+  tab = last_of_the_day(foods.map(food => (food.0[..], food.1)), [(households, 4, false)])
+  for _ in 0..households { serve(tab) }
+  tab.click("Totals")
+  changes = tab.texts(css(".changes li span"))
+  expect changes.size > 0 and changes.filter(change => not change.contains("raised")).is_empty()
+  expect tab.texts(css(".figures dd"))[3] == "0"
+}
+
 test "the last household gets all that's left, if that's less than its basic share" {
   tab = open_with([("Bread", 3)])
   tab.click("Add a household of 10 or more")
