@@ -1,3 +1,5 @@
+import random
+
 fn label(name: Str) -> Label { Label { name, emoji: "" } }
 
 // An open day with only beans, whose line is closed, so that nobody is forecast.
@@ -149,6 +151,77 @@ test "whichever groups go by turns, no household gets two items more than anothe
   bags = day.visits.map(visit => visit.items.sum())
   expect bags.sum() == 2 * quarters.sum(count => Int(count))
   expect bags.all(bag => bags.all(other => bag <= other + 1))
+}
+
+type Scarce = Int where 0 <= it <= 30
+type Small = Int where 1 <= it <= 6
+type Line = List<Small> where 1 <= it.size <= 30
+
+// An open day with one food in each group, and nobody else coming.
+fn short_day(stock: [Scarce], sizes: [Small]) -> Day {
+  var day = Day()
+  for at, group in Group.all { day.add_food(group, label("Food"), stock[at], 0) }
+  day.open()
+  for people in sizes { day.arrive(people, [], 0) }
+  day.set_outlook(Outlook { is_line_closed: true }, 0)
+  day
+}
+
+test "with nobody else coming, just serving the line in order never lowers a portion" (
+  stock: [Scarce; 5],
+  sizes: Line,
+) {
+  var day = short_day(stock, sizes)
+  for ticket in 1..=sizes.size {
+    before = copy day.shelves
+    day.serve(ticket, 0)
+    for at, shelf in day.shelves { expect not before[at].rate.is_above(shelf.rate) }
+  }
+}
+
+test "no portion comes down because another group is recounted" (
+  stock: [Scarce; 5],
+  sizes: Line,
+  recounts: List<(Group, Scarce)>,
+) {
+  var day = short_day(stock, sizes)
+  for (group, left) in recounts {
+    before = copy day.shelves
+    day.recount_food(group, day.shelf(group).foods[0].id, left, 0)
+    for at, shelf in day.shelves {
+      if shelf.group != group { expect not before[at].rate.is_above(shelf.rate) }
+    }
+  }
+}
+
+// Each line is of 8 to 40 households, and two to five groups have less than one item for each. The
+// result is how many households in a hundred got more than one item above or below their line's
+// mean.
+fn percent_uneven(lines: Size) -> Int {
+  var dice = random.new(1), uneven = 0, households = 0
+  for _ in 0..lines {
+    (size, groups) = (8 + dice.below(33), 2 + dice.below(4))
+    var day = Day()
+    for group in Group.all[..groups] {
+      day.add_food(group, label("Food"), size / 4 + dice.below(size - size / 4), 0)
+    }
+
+    day.open()
+    for _ in 0..size { day.arrive(1, [], 0) }
+    day.set_outlook(Outlook { is_line_closed: true }, 0)
+    for ticket in 1..=size { day.serve(ticket, 0) }
+
+    missed = day.visits.map(visit => visit.items[..groups].count(count => count == 0))
+    uneven += missed.count(count => (count * size - missed.sum()).abs() > size)
+    households += size
+  }
+
+  100 * uneven / households
+}
+
+test "over whole lines, households still miss groups about evenly" {
+  set_time_limit(120s)
+  expect percent_uneven(300) <= 2
 }
 
 test "only a listed food can be marked, and only until the day closes" {
