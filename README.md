@@ -80,6 +80,9 @@ To see it all in a minute, press **Try a practice day**. `?` opens the help and 
   so that some reaches the end of the line. A household can therefore go without a group while
   there's still some on the table, and the bag says why. If several groups go by turns, each takes
   up where the last left off, so that it isn't the same households that miss them all.
+- **No portion comes down because another group's changed or ran out.** A group's turns stay where
+  they are for as long as moving them would lower its portion. With nobody else coming and no
+  restrictions, just serving the line in order never lowers one.
 - **What changes as seldom as it can is the portion,** which is how many items of a group a household
   of each size gets. The foods that make it up may vary from bag to bag, so that they run down
   together and the end of the line has about the same choice as the front, unless some are marked
@@ -217,7 +220,10 @@ day* the forecast less half of it.
 - **A portion isn't changed without cause,** unless its basic share is set. It's lowered only if it
   wouldn't last a quiet day, and raised only to one that would last a busy day. After a change to the
   stock, the guess or the site, it may also rise as far as the basic share if that would last the
-  forecast. Whose turn it is can still move with another group's portion.
+  forecast.
+- **A portion is lowered only if it wouldn't last with the turns that it already had,** so another
+  group's change is never the cause. Its turns take up where the last group's left off, unless it
+  wouldn't last a quiet day that way.
 - **The portions are reconsidered** when a household comes to an empty line, goes or is edited, and
   when the stock, the guess or the site changes. Each then would last through the line and a quiet
   day, unless it's already the lowest or the group is all gone. If a busy day could have one item
@@ -272,7 +278,9 @@ These are only tested.
   none. Once, by hand, 40,000 drawn runs of each gave the same bags as the version before marks.
 - That an arrival takes no more out of the bag than the line needs.
 - That "This bag has changed" stays until the counts are back or the bag is tapped, and then goes.
-- That when several groups go by turns, the households miss them evenly.
+- That just serving a line never lowers a portion, on drawn lines with nobody else coming.
+- That when several groups go by turns, the households miss them about evenly. On drawn lines, under 3
+  in 100 are more than one group from their line's mean.
 - That the page draws the bag and the totals that were worked out, that each button sends what it
   should, and what's in the download.
 - That the households in line are counted for no more than they could take, alone or together, which

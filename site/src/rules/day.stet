@@ -9,7 +9,7 @@ import ./rate { Basic, Rate }
 import ./shelf { Shelf, counted_declines, gave_bag, gave_only_accepted, has_distinct_foods }
 import ./site { Site }
 import ./steady {
-  fresh_rate, is_justified, keeps_up, next_rate, rate_after_news, steady_households,
+  fresh_rate, has_to_come_down, is_justified, keeps_up, next_turn_and_rate, steady_households,
 }
 
 pub type Phase = setting_up | open | closed
@@ -820,17 +820,28 @@ const no_news: List<Group> = []
 // Each rate has been reconsidered for the stock and the line as they are now, and has changed only
 // if it had to. Before the line opens there's no past to keep to.
 spec fn Day.is_reviewed(self, before: Day, now: Minute, news_for: [Group]) -> Bool {
-  @turns_follow_on(@shelves.size)
+  (every at, shelf in before.shelves { @has_fair_turns(at, shelf, @crowd(now)) })
     and (@phase == :setting_up or every at, shelf in @shelves {
       unchanged = Shelf { ..shelf, rate: before.shelves[at].rate }
       is_justified(unchanged, @crowd(now), shelf.rate, news_for.has(shelf.group))
     })
 }
 
-spec fn Day.turns_follow_on(self, end: Size) -> Bool {
-  every at, shelf in @shelves {
-    if 0 < at < end and @shelves[at - 1].next_turn() returns turn { shelf.first_turn == turn }
-  }
+// A group's turns take up where the last group's left off, unless that would lower its rate. A rate
+// comes down only if it had to with the turns that it had, so never for another group's sake.
+spec fn Day.has_fair_turns(self, at: Size, before: Shelf, crowd: Crowd) -> Bool {
+  require at < @shelves.size
+
+  shelf = @shelves[at]
+  unchanged = Shelf { ..shelf, rate: before.rate, first_turn: before.first_turn }
+  (if at > 0 and @shelves[at - 1].next_turn() returns turn and shelf.first_turn != turn {
+    @phase != :setting_up
+      and shelf.first_turn == before.first_turn
+      and has_to_come_down(Shelf { ..unchanged, first_turn: turn }, crowd)
+  })
+    and if @phase != :setting_up and before.rate.is_above(shelf.rate) {
+      has_to_come_down(unchanged, crowd)
+    }
 }
 
 spec fn Day.differs_only_in_portions(self, before: Day) -> Bool {
@@ -855,30 +866,31 @@ fn Day.review(edit self, now: Minute, news_for: [Group] = []) {
 
   crowd = @crowd(now)
   for done, group in Group.all {
-    invariant @differs_only_in_portions(old self) and @turns_follow_on(done)
+    invariant @differs_only_in_portions(old self)
     invariant every at, shelf in old @shelves {
       if at >= done {
-        @shelves[at].rate == shelf.rate
+        identical(@shelves[at], shelf)
       } else {
-        @phase == :setting_up
-          or is_justified(
-            Shelf { ..@shelves[at], rate: shelf.rate },
-            crowd,
-            @shelves[at].rate,
-            news_for.has(shelf.group),
-          )
+        @has_fair_turns(at, shelf, crowd)
+          and (@phase == :setting_up
+            or is_justified(
+              Shelf { ..@shelves[at], rate: shelf.rate },
+              crowd,
+              @shelves[at].rate,
+              news_for.has(shelf.group),
+            ))
       }
     }
 
-    if done > 0 { @shelves[done].first_turn = @shelves[done - 1].next_turn() }
-    rate = if @phase == :setting_up {
-      fresh_rate(@shelf(group), crowd)
-    } else if news_for.has(group) {
-      rate_after_news(@shelf(group), crowd)
+    wanted = if done > 0 { @shelves[done - 1].next_turn() } else { @shelves[done].first_turn }
+    (turn, rate) = if @phase == :setting_up {
+      (wanted, fresh_rate(Shelf { ..@shelf(group), first_turn: wanted }, crowd))
     } else {
-      next_rate(@shelf(group), crowd, @is_settled(group, crowd))
+      is_settled = @is_settled(group, crowd)
+      next_turn_and_rate(@shelf(group), crowd, wanted, news_for.has(group), is_settled)
     }
 
+    @shelves[done].first_turn = turn
     @set_rate(group, rate)
   }
 

@@ -2,7 +2,7 @@
 // swings in the forecast, comes down as soon as it won't last, and goes up only with food to spare.
 import ./food { Count }
 import ./forecast { Crowd, a_lower_rate_needs_no_more, fewer_need_no_more }
-import ./rate { Rate, full_turns }
+import ./rate { Rate, Turn, full_turns }
 import ./shelf { Shelf }
 
 // The forecast is allowed to be out by this percentage, and by a few households more.
@@ -24,12 +24,15 @@ pub spec fn is_justified(shelf: Shelf, crowd: Crowd, to: Rate, is_news: Bool) ->
     and stints_nobody(shelf, crowd, to)
 }
 
+// Whether a shelf's rate wouldn't last a quiet day, with its turns where they are.
+pub spec fn has_to_come_down(shelf: Shelf, crowd: Crowd) -> Bool {
+  not is_enough(shelf, crowd, shelf.rate, quiet_day(crowd))
+}
+
 // A rate comes down only when it wouldn't last through a quiet day. It goes up only to one that
 // would last through a busy day, though after news it's only extras that need that margin.
 spec fn has_cause(shelf: Shelf, crowd: Crowd, to: Rate, is_news: Bool) -> Bool {
-  if shelf.rate.is_above(to) {
-    return not is_enough(shelf, crowd, shelf.rate, quiet_day(crowd))
-  }
+  if shelf.rate.is_above(to) { return has_to_come_down(shelf, crowd) }
 
   to == shelf.rate
     or is_enough(shelf, crowd, to, crowd.to_come + margin(crowd))
@@ -173,4 +176,32 @@ pub fn rate_after_news(shelf: Shelf, crowd: Crowd) -> Rate {
   if shelf.left() == 0 or crowd.size() == 0 { return shelf.rate }
   fresh = fresh_rate(shelf, crowd)
   if fresh.is_above(shelf.rate) { fresh } else { next_rate(shelf, crowd, false) }
+}
+
+// A shelf's next rate, and where its turns begin. They move to `wanted`, unless that would bring
+// the rate down further than it has to come anyway.
+pub fn next_turn_and_rate(
+  shelf: Shelf,
+  crowd: Crowd,
+  wanted: Turn,
+  is_news: Bool,
+  is_settled: Bool,
+) -> (Turn, Rate) {
+  claim is_justified(Shelf { ..shelf, first_turn: result.0 }, crowd, result.1, is_news)
+  claim if shelf.rate.is_above(result.1) { has_to_come_down(shelf, crowd) }
+  claim result.0 == wanted
+    or (result.0 == shelf.first_turn
+      and has_to_come_down(Shelf { ..shelf, first_turn: wanted }, crowd))
+
+  if_moved = rate_for(Shelf { ..shelf, first_turn: wanted }, crowd, is_news, is_settled)
+  if wanted == shelf.first_turn or not shelf.rate.is_above(if_moved) { return (wanted, if_moved) }
+
+  if_left = rate_for(shelf, crowd, is_news, is_settled)
+  if if_left.is_above(if_moved) { (shelf.first_turn, if_left) } else { (wanted, if_moved) }
+}
+
+fn rate_for(shelf: Shelf, crowd: Crowd, is_news: Bool, is_settled: Bool) -> Rate {
+  claim is_justified(shelf, crowd, result, is_news)
+
+  if is_news { rate_after_news(shelf, crowd) } else { next_rate(shelf, crowd, is_settled) }
 }
