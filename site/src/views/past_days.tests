@@ -169,6 +169,36 @@ test "an earlier day is deleted after a question, and Undo brings it back" {
   expect past_rows(tab) == both
 }
 
+const elm_row: Text = "Mar 1, 2027 | Elm | 0 | 0 | 1 | 0 | 9"
+
+fn after_one_day() -> BrowserTab {
+  tab = open_tab("/")
+  add_food(tab, "Bread", 9)
+  hold_day(tab, "Elm", 1)
+  tab
+}
+
+test "a real day is listed during practice, and can't be deleted until that ends" {
+  set_time_limit(120s)
+  tab = after_one_day()
+  tab.click("Try a practice day")
+  expect past_rows(tab) == [elm_row] and not tab.is_visible("Delete Mar 1, 2027 at Elm")
+  tab.click("End practice")
+  expect past_rows(tab) == [elm_row] and tab.is_visible("Delete Mar 1, 2027 at Elm")
+  delete_row(tab, 1)
+  expect past_rows(tab).is_empty()
+  tab.click("Undo")
+  expect past_rows(tab) == [elm_row]
+}
+
+test "nor can it be deleted by a question that was open when another tab began to practice" {
+  tab = after_one_day()
+  for target in ["Past days", "Delete Mar 1, 2027 at Elm"] { tab.click(target) }
+  open_tab("/").click("Try a practice day")
+  tab.click(css("dialog button", text: "Delete"))
+  expect past_rows(tab) == [elm_row] and tab.is_visible("No day can be deleted during practice.")
+}
+
 test "two tabs that delete at once delete just what each asked about, and Undo erases neither" {
   tab = open_tab("/")
   add_food(tab, "Bread", 9)
