@@ -1,5 +1,6 @@
-import test_tabs { css, open_tab }
-import ../helpers { add_food, progress }
+import json
+import test_tabs { BrowserTab, css, open_tab }
+import ../helpers { add_food, hold_day, progress, sign_in, type_site }
 
 with test_tabs
 
@@ -25,4 +26,59 @@ test "practice leaves the real truck as it was, even across a reload" {
   tab.click("End practice")
   expect tab.texts(css(".food strong")) == ["Ham"] and tab.value("Ham in stock") == "12"
   expect tab.is_disabled("Undo") and not tab.is_visible("End practice")
+}
+
+// The real day is planned from a past one, and has a household signed in.
+fn real_day() -> BrowserTab {
+  tab = open_tab("/")
+  add_food(tab, "Chicken", 12)
+  hold_day(tab, "Elm", 2)
+  type_site(tab, "Elm")
+  sign_in(tab, 1)
+  tab.click("Stock")
+  tab
+}
+
+// Today and the past days, as they're saved.
+fn all_saved(tab: BrowserTab) -> (Text, Text?) {
+  today = tab.stored(:unsent, "pantry") else panic("the day is saved")
+  (json.parse(today).at("session").json(), tab.stored(:unsent, "past_days"))
+}
+
+test "whichever button is pressed in practice, the real day and the past days stay as they were" {
+  set_time_limit(120s)
+  tab = real_day()
+  before = all_saved(tab)
+  for target in ["Try a practice day", each("Counter", "Stock", "Totals", "Past days")] {
+    tab.click(target)
+  }
+
+  // This goes through the screen by keyboard, so that it also finds a button that's added later.
+  var presses = 0
+  for _ in 0..70 {
+    tab.press("tab")
+    if tab.count(css("main button:focus")) == 0 { continue }
+    tab.press("enter")
+    presses += 1
+    if tab.texts(css("dialog button")).last() is some(accept) {
+      tab.press_in(css("dialog button", text: accept), "enter")
+    }
+
+    if tab.count(css("dialog")) > 0 { tab.press("escape") }
+  }
+
+  expect presses > 0
+  tab.click("End practice")
+  expect all_saved(tab) == before
+}
+
+test "a number that's being typed in practice doesn't reach the real day when another tab ends it" {
+  set_time_limit(120s)
+  tab = real_day()
+  before = all_saved(tab)
+  for target in ["Try a practice day", "Stock"] { tab.click(target) }
+  tab.type(each("Chicken in stock", "Households expected", "Minutes open"), "5")
+  open_tab("/").click("End practice")
+  tab.click("Past days")
+  expect all_saved(tab) == before
 }
