@@ -40,6 +40,8 @@ To see it all in a minute, press **Try a practice day**. `?` opens the help and 
   items left, and the download has both the days and the months.
 - An earlier day can be deleted, after a question, and Undo brings it back. Today can't be deleted
   until a new day has been started.
+- **Nothing done during practice changes the real day, its next household or the past days.** They're
+  still listed then, but none can be deleted.
 
 ## Planning from a site's past days
 
@@ -290,7 +292,8 @@ These are only tested.
   that none is carried into or out of practice, or into a new day.
 - That each closed day stays listed, once and with the totals that it closed with. Drawn runs of
   opening, closing, Reopen, new days, deleting, Undo and reloading are held to a plain diary.
-- That a practice day has no site, is never listed, and affects no plan.
+- That a practice day has no site, is never listed, and affects no plan, and that the buttons on its
+  screens leave the real day and the past days as they were.
 - That choosing a site puts its guess in the fields, and that deleting one of its days reconsiders the
   portions.
 - The planned forecast, which is compared with the rule above, in floating point, on drawn days.

@@ -64,7 +64,8 @@ view Page() {
           "The day that was saved in this browser couldn't be read, so this is a new one."
         </p>
       }
-      <CurrentScreen/>
+      // A form that's open in practice mustn't go on to the real day, if another tab ends that.
+      <CurrentScreen key={pantry.is_practice}/>
     </main>
     if @shows_help {
       <HelpDialog commands={named_keys} on.close={@shows_help = false}/>

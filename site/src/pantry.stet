@@ -86,8 +86,8 @@ fn Session.as_past(self) -> PastDay? {
   as_past(@day, opening, locale.local_date(opening.at) else time.date(opening.at))
 }
 
-fn Saved.real(self) -> edit Session {
-  if edit @real_session is some(session) { session } else { @session }
+fn Saved.real(self) -> read Session {
+  if @real_session is some(session) { session } else { @session }
 }
 
 table explain(refusal: Refusal) -> Str {
@@ -98,6 +98,7 @@ table explain(refusal: Refusal) -> Str {
   :already_given => "Some of that food has been given out, so it has to stay in the totals."
   :in_practice   => "A practice day has no site."
   :no_such_day   => "That day is no longer one of the earlier days."
+  :deleting_in_practice => "No day can be deleted during practice."
 }
 
 // Saves a change, and returns what it replaced. A refusal usually means that another tab got there
@@ -173,13 +174,13 @@ pub fn start_new_day() {
   @history.record(Before { saved: before, past })
 }
 
-// During practice, it's the real day that may have to be planned again.
+// Another tab may have begun to practice while this one was asking.
 pub fn delete_day(opening: Opening) {
   days = copy @earlier
   before = save("deleting a day", (saved, moment) => {
+    if saved.real_session is not none { fail Refusal.deleting_in_practice }
     var remaining = copy days
-    edit real = saved.real()
-    remaining.delete(opening, edit real.day, real.minute_at(moment))
+    remaining.delete(opening, edit saved.session.day, saved.session.minute_at(moment))
   }) else return
 
   past = change_past(past => past.remove(opening))

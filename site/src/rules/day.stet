@@ -22,6 +22,7 @@ pub type Refusal =
   | already_given
   | in_practice
   | no_such_day
+  | deleting_in_practice
 
 // `items` has a count for each shelf, and `basic_share` is what a full basic bag would have held
 // of the groups that came on the truck.

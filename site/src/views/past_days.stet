@@ -92,7 +92,9 @@ view Days() {
       view cell(row, field) {
         match field {
           "date" => "{locale.date(row.date)}"
-          "actions" => if row.opening != pantry.real_opening { <DeleteButton row={row}/> }
+          "actions" => if row.opening != pantry.real_opening and not pantry.is_practice {
+            <DeleteButton row={row}/>
+          }
           else => "{@table.cell_text(row, field)}"
         }
       }

@@ -209,20 +209,13 @@ test "deleting the site's day reconsiders the portions, and Undo brings the plan
   expect_bag(tab, "1", "2 × Bread", "1 per 2 people")
 }
 
-test "a day that's deleted during practice, or after closing, is out of the real day's plan" {
+test "a day that's deleted after closing is out of the plan once today is reopened" {
   set_time_limit(120s)
   tab = forty_of_four()
   type_site(tab, "Elm Street")
-  if each(true, false) {
-    tab.click("Try a practice day")
-    delete_row(tab, 1)
-    for target in ["End practice", "Stock", "Open the line"] { tab.click(target) }
-  } else {
-    tab.click("Open the line")
-    close_day(tab)
-    delete_row(tab, 2)
-    for target in ["Totals", "Reopen"] { tab.click(target) }
-  }
-
+  tab.click("Open the line")
+  close_day(tab)
+  delete_row(tab, 2)
+  for target in ["Totals", "Reopen"] { tab.click(target) }
   expect_bag(tab, "10", "1 × Bread", "1 per 4 people")
 }
