@@ -153,6 +153,29 @@ To see it all in a minute, press **Try a practice day**. `?` opens the help and 
   substitute, it counts all that was on offer at the tap. It's counted at **Served,** and not for a
   household that leaves, or for anything handed back that has since come off the portion.
 
+## Limits, and ways round them
+
+- **A line that's opened hours early** is past closing time when people come, so it gives the largest
+  extras with no warning. Sign households in early instead, and open when serving starts. If it's
+  already open, use Undo, or close the day and start a new one, which keeps the food.
+- **Naming the site late** replaces Households expected and Minutes open, which can put the day past
+  closing time. Name it first, or enter both again afterwards.
+- **Adding minutes at a site with a late rush** makes the page expect that rush again. Leave the
+  minutes alone, since you can still serve after closing time, or turn on Nobody else is coming.
+- **Raising Households expected late in the day** hardly moves the forecast. If a bus is coming, tap
+  its households in as soon as you know of them, or set smaller basic shares.
+- **Turns can leave a bag empty** while others get from every group, and they ignore restrictions. You
+  can add an item by hand and recount that food, though Totals won't count it as given out.
+- **Turns don't reach the end of the line** with less than one item for every four households. To save
+  some, list only part of that food, and recount it later.
+- **A food that's listed again has its usual ingredients,** and not those that you corrected before it
+  was removed, or ran out on an earlier day. Check the packet, and mark them again.
+- **A signed-in line whose truck never comes** stays in line, since a day with no food can't be opened
+  or closed. Undo the arrivals, or list one item, open, close and start a new day. Then remove that
+  item, and delete the day under Past days if it shouldn't count.
+- **Reloading with no signal** loses the page until the signal is back, though the day is still saved.
+  A page that's already open goes on working, so don't reload or close it.
+
 ## What's proved and what's tested
 
 The rules below are proved of the code in site/src/rules, for every call that returns. Three things
@@ -343,7 +366,8 @@ These are only tested.
 
 - With no site, or no past day there, the forecast starts from your guess. After the first 15 minutes
   it blends in the real pace.
-- Any forecast is zero after closing time, so if you stay open late, add minutes under **Stock**.
+- Any forecast is zero after closing time, so if you expect more households after that, add minutes
+  under **Stock**, unless the site has a late rush.
 - A rise waits until 12 households have been served at the old portion, with 12 still to serve,
   unless it ends the turns or restores the basic share. A recount, a new food, a new guess or
   **Nobody else is coming** can raise it at once. Extras stop three steps above the basic share.
