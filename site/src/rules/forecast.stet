@@ -126,18 +126,12 @@ pub proof fn a_lower_rate_needs_no_more(
     choosy + others <= needed
   }
 
-  prove if crowd.line_needs(shelf, low) returns fewer
-      and crowd.line_needs(shelf, high) returns more {
-    fewer <= more
-  }
-
   prove every people: People { low.items_for(people) <= high.items_for(people) }
 
   sample = typical_sizes + crowd.sizes
   prove 0
     <= sample.sum(people => low.items_for(people))
     <= sample.sum(people => high.items_for(people))
-  prove 0 <= low.turns <= high.turns
 }
 
 pub fn Crowd.needs(self, shelf: Shelf, rate: Rate) -> Int {
