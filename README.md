@@ -219,7 +219,8 @@ that they rest on are only tested.
   | What was handed back isn't made up | It has handed something back, and there's more it would take. |
 
 - **What was handed back never crowds out what was kept.** A bag counts an item as handed back only
-  if its portion also has room for as many as were kept. That it has those very foods is only tested.
+  if its portion also has room for as many as are on record as kept. That it then has those very foods,
+  and that what was handed back isn't made up, are only tested.
 - **Marked foods come first,** even as extras or substitutes. A bag has an unmarked food only once it
   has all of that group's marked food that the household would take and the line can spare. It's only
   tested for a household that was already in line when a mark changed, was at the table when another
@@ -246,9 +247,9 @@ day* the forecast less half of it.
   wouldn't last a quiet day, and raised only to one that would last a busy day. After a change to the
   stock, the guess or the site, it may also rise as far as the basic share if that would last the
   forecast.
-- **A portion is lowered only if it wouldn't last with the turns that it already had,** so another
-  group's change is never the cause. Its turns take up where the last group's left off, unless it
-  wouldn't last a quiet day that way.
+- **When it's reconsidered, a portion is lowered only if it wouldn't last with the turns that it
+  already had,** and so not because another group has just moved them. Its turns take up where the last
+  group's left off, unless it wouldn't last a quiet day that way.
 - **The portions are reconsidered** when a household comes to an empty line, goes or is edited, and
   when the stock, the guess or the site changes. Each then would last through the line and a quiet
   day, unless it's already the lowest or the group is all gone. If a busy day could have one item
@@ -335,7 +336,7 @@ These are only tested.
   | 75, all there at opening | 116%, though the first quarter gets 83% | 2 or 3 |
   | 75, tapering off | 93% | 4 |
   | 75, in three busloads | 125%, though the first quarter gets 81% | 7 |
-  | 75, most in the last half hour | 67%, and at worst 53% | 7 |
+  | 75, most in the last half hour | 67%, and at worst 52% | 7 |
   | 60, with the large households last | 101% | 4 |
   | 120 at a steady pace | 63%, and at worst 53% | 5 |
   | 30 at a steady pace | 178% | 1 |
@@ -349,9 +350,9 @@ These are only tested.
   | 75, all there at opening | 94% (83%) | 109% (116%) | 86% (73%) | 3.5 (13.2) | 9 changes |
   | 75, tapering off | 93% (108%) | 118% (93%) | 88% (82%) | 7.9 (18.9) | |
   | 75, in three busloads | 95% (81%) | 116% (125%) | 89% (67%) | 14.0 (35.9) | 34 changes |
-  | 75, most in the last half hour | 93% (119%) | 137% (67%) | 88% (53%) | 9.9 (36.6) | 55% at worst |
+  | 75, most in the last half hour | 93% (119%) | 137% (67%) | 88% (52%) | 9.9 (35.8) | 55% at worst |
   | 60, with the large households last | 111% (114%) | 104% (101%) | 75% (77%) | 17.1 (18.9) | |
-  | 120 at a steady pace | 63% (97%) | 82% (63%) | 57% (53%) | 12.0 (25.7) | |
+  | 120 at a steady pace | 63% (97%) | 82% (63%) | 57% (53%) | 12.0 (25.0) | |
   | 30 at a steady pace | 191% (115%) | 209% (178%) | 177% (115%) | 2.0 (6.1) | |
 
   A plan goes by when households came, and not by their sizes. On one of the days with the large
