@@ -91,13 +91,13 @@ fn Saved.real(self) -> read Session {
 }
 
 table explain(refusal: Refusal) -> Str {
-  :not_open      => "The line isn't open."
-  :not_closed    => "The day is still open."
-  :not_in_line   => "That household is no longer in line."
-  :no_such_food  => "That food is no longer on the list."
-  :already_given => "Some of that food has been given out, so it has to stay in the totals."
-  :in_practice   => "A practice day has no site."
-  :no_such_day   => "That day is no longer one of the earlier days."
+  :not_open             => "The line isn't open."
+  :not_closed           => "The day is still open."
+  :not_in_line          => "That household is no longer in line."
+  :no_such_food         => "That food is no longer on the list."
+  :already_given        => "Some of that food has been given out, so it has to stay in the totals."
+  :in_practice          => "A practice day has no site."
+  :no_such_day          => "That day is no longer one of the earlier days."
   :deleting_in_practice => "No day can be deleted during practice."
 }
 
