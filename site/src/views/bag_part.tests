@@ -139,3 +139,100 @@ test "what was kept is set aside while another is called up, though the portion 
   serve(tab)
   expect packed(tab) == ["1 × Rice"]
 }
+
+fn mark(tab: BrowserTab, food: Str) {
+  for target in ["Stock", "Give first: {food}", "Counter"] { tab.click(target) }
+}
+
+// #1 declines its Bread and hands back this food, and then #2 is called up and served.
+fn after_serving_another(handed_back: Str) -> BrowserTab {
+  tab = open_with([("Bread", 30), ("Pasta", 30), ("Rice", 40)])
+  for _ in 0..2 { arrive(tab, 4) }
+  expect packed(tab) == ["1 × Bread", "1 × Rice"]
+  tab.click("Decline Bread")
+  expect packed(tab) == ["1 × Pasta", "1 × Rice"]
+  tab.click("One fewer {handed_back}")
+  tab.click(css(".waiting .ticket", text: "#2"))
+  expect packed(tab) == ["1 × Bread", "1 × Rice"]
+  serve(tab)
+  tab
+}
+
+test "Offer again takes back a substitute that was handed back, after another has been served" {
+  tab = after_serving_another("Pasta")
+  tab.click("Offer Bread again")
+  expect packed(tab) == ["1 × Bread", "1 × Rice"]
+  expect totals_once_served(tab)
+    == ["Bread: 2 given, 0 declined", "Pasta: 0 given, 0 declined", "Rice: 2 given, 0 declined"]
+}
+
+test "it takes back one that was kept, and leaves what else was handed back" {
+  tab = after_serving_another("Rice")
+  tab.click("Offer Bread again")
+  expect packed(tab) == ["1 × Bread", "0 × Rice"]
+  expect totals_once_served(tab)
+    == ["Bread: 2 given, 0 declined", "Pasta: 0 given, 0 declined", "Rice: 1 given, 1 declined"]
+}
+
+fn with_pasta_for_bread() -> BrowserTab {
+  tab = open_with([("Bread", 60), ("Pasta", 60), ("Rice", 60)])
+  arrive(tab, 6)
+  expect packed(tab) == ["1 × Bread", "1 × Pasta", "1 × Rice"]
+  tab.click("Decline Bread")
+  expect packed(tab) == ["2 × Pasta", "1 × Rice"]
+  tab
+}
+
+// Either way, a new bag would have no Rice.
+fn mark_or_recount(tab: BrowserTab) {
+  if each(true, false) { mark(tab, "Pasta") } else { set_under_stock(tab, "Rice in stock", 3) }
+}
+
+test "after a mark or a recount, Offer again leaves what was kept" {
+  tab = with_pasta_for_bread()
+  tab.click("One fewer Pasta")
+  mark_or_recount(tab)
+  tab.click("Offer Bread again")
+  expect packed(tab) == ["1 × Bread", "1 × Pasta", "1 × Rice"]
+  expect totals_once_served(tab)
+    == ["Bread: 1 given, 0 declined", "Pasta: 1 given, 0 declined", "Rice: 1 given, 0 declined"]
+}
+
+test "nor does it make up what was handed back, even after a reload" {
+  tab = with_pasta_for_bread()
+  tab.click("One fewer Rice")
+  mark_or_recount(tab)
+  if each(true, false) { tab.reload() }
+  tab.click("Offer Bread again")
+  expect packed(tab) == ["1 × Bread", "1 × Pasta", "0 × Rice"]
+  expect totals_once_served(tab)
+    == ["Bread: 1 given, 0 declined", "Pasta: 1 given, 0 declined", "Rice: 0 given, 1 declined"]
+}
+
+test "a substitute stays if the food that's offered again has run out" {
+  tab = with_pasta_for_bread()
+  tab.click("One fewer Rice")
+  set_under_stock(tab, "Bread in stock", 0)
+  tab.click("Offer Bread again")
+  expect packed(tab) == ["2 × Pasta", "0 × Rice"]
+  expect totals_once_served(tab)
+    == ["Bread: 0 given, 0 declined", "Pasta: 2 given, 0 declined", "Rice: 0 given, 1 declined"]
+}
+
+test "Offer again doesn't bring back what has come off the portion" {
+  tab = with_pasta_for_bread()
+  tab.click("One fewer Rice")
+  edit_size(tab, 4)
+  tab.click("Offer Bread again")
+  expect packed(tab) == ["1 × Bread", "1 × Pasta"]
+  expect totals_once_served(tab)
+    == ["Bread: 1 given, 0 declined", "Pasta: 1 given, 0 declined", "Rice: 0 given, 0 declined"]
+}
+
+test "with no minus, Offer again follows the marks" {
+  tab = with_pasta_for_bread()
+  mark(tab, "Pasta")
+  expect packed(tab) == ["3 × Pasta"]
+  tab.click("Offer Bread again")
+  expect packed(tab) == ["3 × Pasta"]
+}
