@@ -951,3 +951,128 @@ test "whatever follows a minus, the household keeps what it kept, and the rest i
   later = steps.flat_map(pair => [Upset.tap(pair.0), pair.1])
   check_upsets(counts, first, [Upset.tap(:minus(row))] + later)
 }
+
+// How many of each food a bag has, counting what was handed back.
+fn offered_of(bag: Shown) -> Map<Int, Count> {
+  Map.of(bag.keys(), id => (id, bag.get(id)?.offered else 0))
+}
+
+// For each declined food, how many of each other the volunteer saw go into the bag at that tap.
+type Witnessed = Map<Int, Map<Int, Count>>
+
+// Keeps only what's beyond doubt. That leaves out a bag that has been rearranged since, a food that
+// wasn't all made up, and one whose substitute was declined in its turn.
+fn witness(edit seen: Witnessed, before: Day, after: Day, has_had_minus: Bool) {
+  (was, now) = (shown(before), shown(after))
+  (earlier, later) = (before.line[0].declined, after.line[0].declined)
+  if later.first_where(id => not earlier.has(id)) is some(declined) {
+    var added = Map<Int, Count>(), lost = 0
+    for id, offer in now {
+      change = offer.offered - (was.get(id)?.offered else 0)
+      if change > 0 { added[id] = change } else { lost -= change }
+      if change < 0 and id != declined {
+        seen.clear()
+        return
+      }
+    }
+
+    seen.retain((_, substitutes) => not substitutes.has(declined))
+    if added.values().sum() == lost { seen[declined] = added }
+  } else if earlier.first_where(id => not later.has(id)) is some(offered) {
+    if seen.swap_remove(offered) is none or not has_had_minus { seen.clear() }
+  } else if offered_of(was) != offered_of(now) {
+    seen.clear()
+  }
+}
+
+// Tries Offer again on a part that has had a minus.
+fn check_offer_again(day: Day, declined: Int, seen: Witnessed) {
+  var after = copy day
+  after.reconsider(1, declined)
+  expect set_aside_for_others(after) == set_aside_for_others(day) and after.shelves == day.shelves
+  expect front_plan(after).handed_back.sum() <= front_plan(day).handed_back.sum()
+
+  // Nothing leaves the bag unless the declined food takes its place.
+  (was, now) = (shown(day), shown(after))
+  taken_out = was.keys().sum(id => {
+    max(0, (was.get(id)?.offered else 0) - (now.get(id)?.offered else 0))
+  })
+
+  expect taken_out <= (now.get(declined)?.kept else 0)
+
+  // Only its substitutes leave, and those that were handed back go first.
+  substitutes = seen.get(declined) else return
+  var right = Shown()
+  for id, offer in was {
+    offered = offer.offered - (substitutes.get(id) else 0)
+    right[id] = Offer { kept: min(offer.kept, offered), offered }
+    left = now.get(id) else Offer {}
+    expect left.kept >= min(offer.kept, offered)
+    expect left.offered - left.kept >= offered - offer.kept
+  }
+
+  // They all do, if it can all come back.
+  count = substitutes.values().sum()
+  right[declined] = Offer { kept: count, offered: count + (was.get(declined)?.offered else 0) }
+  if front_bag(day)[0].shortfall is none and is_possible(after, kept_of(after, right)) {
+    expect now == right
+  }
+}
+
+fn check_offers_again(stock: [Stocked], line: [(Few, Diet?)], steps: [Upset]) {
+  var day = protein_day(stock, line), seen = Witnessed(), has_had_minus = false
+  for step in steps {
+    before = copy day
+    is_tap = upset(edit day, step)
+    witness(edit seen, before, day, has_had_minus)
+    if is_tap and step is :tap(:minus(_)) { has_had_minus = true }
+
+    // Once all the foods that it went through are off the list, it has a new bag.
+    if not day.line[0].has_adjusted(day.shelf(:protein).foods) { has_had_minus = false }
+    if not has_had_minus { continue }
+    for food in front_bag(day)[0].declined { check_offer_again(day, food.id, seen) }
+  }
+}
+
+test "whatever comes between the taps, Offer again swaps just a food's substitutes for it" (
+  stock: [Stocked; 4],
+  scarce: [Scarce; 2],
+  is_scarce: Bool,
+  first: [(Few, Diet?); 2],
+  rows: [Row; 2],
+  early: Upset,
+  steps: Upsets,
+) {
+  counts: List<Stocked> = if is_scarce {
+    [stock[0], scarce[0], stock[2], scarce[1]]
+  } else {
+    stock.map(n => n)
+  }
+
+  opening = [Upset.tap(:decline(rows[0])), early, :tap(:minus(rows[1]))]
+  later = steps.flat_map(pair => [pair.1, Upset.tap(pair.0)])
+  check_offers_again(counts, first, opening + later)
+}
+
+type Whim = decline(Row) | offer_again(Row) | mark(food: Row)
+type Whims = List<Whim> where it.size <= 16
+
+test "even if substitutes are declined in turn, offering everything again gives the first bag" (
+  people: Few,
+  whims: Whims,
+  order: [Row; 4],
+) {
+  var day = protein_day([25; 4], [(people, none)]), notes = Notes()
+  for step in [Tap.minus(0), :plus(0)] { tap(edit day, edit notes, step) }
+  first = counts_shown(day)
+  for whim in whims {
+    tap(edit day, edit notes, match whim {
+      :decline(row) => :decline(row)
+      :offer_again(row) => :offer_again(row)
+      :mark(food) => :mark(food)
+    })
+  }
+
+  for row in order { tap(edit day, edit notes, :offer_again(row)) }
+  expect counts_shown(day) == first
+}
