@@ -143,6 +143,15 @@ To see it all in a minute, press **Try a practice day**. `?` opens the help and 
 - **Offer again** takes back a decline, and its substitutes, even one that was handed back. Plus puts
   back what was handed back, and leaves a substitute in the bag, unless the line can spare only one of
   the two.
+- **After a minus, Offer again puts the food back and takes out just its substitutes.** Those are the
+  items that went in at its Decline, or whatever has replaced them since. Serving another household,
+  a mark or a recount doesn't change which they are. All else that was kept stays, and all else that
+  was handed back stays handed back. With no minus, the part is packed afresh.
+- A substitute stays if the food can't come back in its place. If only some can, it replaces those
+  that were handed back first. If a substitute has come off the portion, the food doesn't come back
+  for it. Where a row has both, a minus hands back the substitute first.
+- While a decline stands that an earlier version saved, Offer again in that part still goes by what's
+  marked and plentiful, so check the bag.
 - **After a minus, a household keeps what it kept,** as far as its portion, its restrictions, the stock
   and what's set aside allow. A new food, a recount or a lifted restriction doesn't rearrange that part.
 - **If the portion comes down, what was handed back comes off it first.** That goes by the bag at its
@@ -295,6 +304,8 @@ These are only tested.
 - That a declined item is made up item for item, that one that was handed back isn't, and that a bag
   keeps its other foods after a minus. Drawn runs of minus, plus, Decline and Offer again are held
   to a plain count, while households arrive or are edited, and the stock, foods and portions change.
+- That after a minus, Offer again takes out just the food's substitutes. On drawn runs with every kind
+  of step between the taps, it's held to the items that were seen to go in at the Decline.
 - That a household that declines nothing has no less because of the declines of others in line.
 - That a tap or a mark changes nothing that the bag shows of another group.
 - That a mark changes neither the size of the bag nor how much is set aside for anyone, that a part
@@ -391,10 +402,10 @@ These are only tested.
 
 site/src/rules has the rules, with no vars or views. Start at shelf.stet, which makes a bag,
 reserve.stet, which sets food aside, and steady.stet, which chooses the portions. choosy.stet counts
-what households with restrictions could take, and packed.stet compares a bag with the one before an
-arrival. The lemmas about setting aside are in proofs/reserve.stet there. past.stet keeps the closed
-days, site.stet forecasts from them, and months.stet adds them up. pantry.stet and steps.stet hold the
-state, and site/src/views draws it.
+what households with restrictions could take, places.stet follows which items are substitutes, and
+packed.stet compares a bag with the one before an arrival. The lemmas about setting aside are in
+proofs/reserve.stet there. past.stet keeps the closed days, site.stet forecasts from them, and
+months.stet adds them up. pantry.stet and steps.stet hold the state, and site/src/views draws it.
 
 The page uses Stet's look, icons, dialogs, toasts, tabs, tooltips, shortcuts, combobox, undo and data
 table. It leaves out two parts that might have fit. Restrictions and ingredients are toggle buttons

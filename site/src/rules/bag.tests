@@ -1076,3 +1076,39 @@ test "even if substitutes are declined in turn, offering everything again gives 
   for row in order { tap(edit day, edit notes, :offer_again(row)) }
   expect counts_shown(day) == first
 }
+
+test "a substitute isn't taken for that of an earlier decline, whose place has come off the portion" {
+  taps: List<Tap> = [
+    :edit_household(3, none), :minus(0), :decline(0), :decline(0), :edit_household(1, none),
+  ]
+  line: List<(Few, Diet?)> = [(1, :vegetarian)]
+  expect bag_after([25, 1, 25, 2], line, taps + [Tap.decline(0), :offer_again(1)])
+    == bag_after([25, 1, 25, 2], line, taps)
+}
+
+test "Offer again brings back no more than was declined, in a bag that's short" {
+  taps: List<Tap> = [
+    :serve_another, :recount(1, 2), :arrive(1, none), :minus(0), :decline(1), :offer_again(0),
+  ]
+  expect bag_after([1, 0, 0, 0], [(2, none), (1, none)], taps) == [0, 1, 0, 0]
+}
+
+test "a second Offer again, as from another tab, leaves the bag alone" {
+  var day = protein_day([25; 4], [(8, none)]), notes = Notes()
+  for step in [Tap.minus(0), :decline(1), :offer_again(0), :mark(3)] {
+    tap(edit day, edit notes, step)
+  }
+
+  day.reconsider(1, 2)
+  expect counts_shown(day) == [2, 3, 3, 3]
+}
+
+// The vegetarian needs the beans that were kept, or else the peanut butter that replaced the
+// chicken.
+test "what was kept comes back, if the line can have the substitute in its place" {
+  taps: List<Tap> = [
+    :mark(1), :decline(0), :minus(0), :plus(0), :mark(1), :mark(3), :arrive(1, :vegetarian),
+  ]
+  expect bag_after([25, 1, 0, 1], [(1, none)], taps) == [0, 0, 0, 1]
+  expect bag_after([25, 1, 0, 1], [(1, none)], taps + [Tap.offer_again(0)]) == [1, 1, 0, 0]
+}

@@ -409,13 +409,7 @@ pub fn Day.decline(edit self, ticket: Ticket, food_id: Int) {
         after.declined.has(id) == (id == food_id or before.declined.has(id))
       })
         and every shelf in old @shelves {
-          (old self).has_noted(
-            shelf,
-            place,
-            after,
-            shelf.has_food(food_id) and before.has_adjusted(shelf.foods),
-            if after.limits.has(food_id) { none } else { some(food_id) },
-          )
+          (old self).has_noted_decline(shelf, place, after, food_id)
         }
     } else {
       identical(after, before)
@@ -441,14 +435,46 @@ pub fn Day.decline(edit self, ticket: Ticket, food_id: Int) {
     shelf => shelf.has_food(food_id) and @line[place].has_adjusted(shelf.foods),
   )
   household.decline(food_id, @on_offer(place, food_id))
-  spec tapped = if household.limits.has(food_id) { none } else { some(food_id) }
-  prove every shelf in @shelves {
-    is_due = shelf.has_food(food_id) and @line[place].has_adjusted(shelf.foods)
-    @has_noted(shelf, place, household, is_due, tapped)
-  }
+  @note_places(place, edit household, food_id)
+  prove every shelf in @shelves { @has_noted_decline(shelf, place, household, food_id) }
 
   @line[place] = household
   if place == 0 { @bag_was.clear() }
+}
+
+// Notes which items are substitutes, now that this household has declined a food or taken that back.
+fn Day.note_places(self, place: Size, edit household: Household, food_id: Int) {
+  require place < @line.size
+  claim identical(household, Household { ..old household, places: household.places })
+  claim every shelf in @shelves {
+    shelf.has_food(food_id)
+      or identical(household.places.get(shelf.group), (old household).places.get(shelf.group))
+  }
+
+  shelf = @shelves.first_where(each => each.has_food(food_id)) else return
+  places = shelf.places_after(@line[place], household, food_id, @others(place)) else return
+  household.places[shelf.group] = places
+}
+
+// The declined food's group has new places, and is noted if it's on record. No other group changes.
+spec fn Day.has_noted_decline(
+  self,
+  shelf: Shelf,
+  place: Size,
+  after: Household,
+  food_id: Int,
+) -> Bool {
+  require place < @line.size
+
+  before = @line[place]
+  if not shelf.has_food(food_id) { return has_same_notes(shelf, before, after) }
+  @has_noted(
+    shelf,
+    place,
+    Household { ..after, places: before.places },
+    before.has_adjusted(shelf.foods),
+    if after.limits.has(food_id) { none } else { some(food_id) },
+  )
 }
 
 // Whether this household's bag shows `count` of a food, counting any that it has handed back.
@@ -563,7 +589,7 @@ fn Day.with_bag_noted(self, place: Size, is_due: pure fn(Shelf) -> Bool) -> Hous
   household
 }
 
-// Takes back a decline. The bag isn't noted first, so that the substitute gives way.
+// Takes back a decline, and its substitutes.
 pub fn Day.reconsider(edit self, ticket: Ticket, food_id: Int) {
   claim succeeds == old @is_waiting(ticket)
   claim if fails { identical(self, old self) }
@@ -587,7 +613,10 @@ pub fn Day.reconsider(edit self, ticket: Ticket, food_id: Int) {
       and @line[place].has_had_minus(shelf.group, shelf.foods) {
     @line[place] = shelf.offer_again(@line[place], food_id, @others(place))
   } else {
-    @line[place].reconsider(food_id)
+    var household = copy @line[place]
+    household.reconsider(food_id)
+    @note_places(place, edit household, food_id)
+    @line[place] = household
   }
 
   if place == 0 { @bag_was.clear() }

@@ -2,6 +2,7 @@
 import json { Json }
 import ./diet { Diet, forbids }
 import ./food { Count, Food, Group }
+import ./places { Place }
 
 pub const max_people = 99
 
@@ -35,6 +36,8 @@ pub data Household {
   last_shown: Map<Group, Map<Int, Offer>> = Map(),
   // How many of a food it was being offered when it last declined that food.
   declined_counts: Map<Int, Count> = Map(),
+  // From its first decline in a group, what each item there stood in for at the last tap.
+  places: Map<Group, List<Place>> = Map(),
 }
 
 pub Household is Json { last_shown as "before_mark" }
@@ -55,6 +58,7 @@ pub spec fn Household.differs_only_in_notes(self, other: Household) -> Bool {
     offered_in_all: @offered_in_all,
     noted_firsts: @noted_firsts,
     last_shown: @last_shown,
+    places: @places,
   })
 }
 
@@ -68,6 +72,7 @@ pub spec fn Household.has_same_group_notes(self, other: Household, group: Group)
   @offered_in_all.get(group) == other.offered_in_all.get(group)
     and identical(@noted_firsts.get(group), other.noted_firsts.get(group))
     and identical(@last_shown.get(group), other.last_shown.get(group))
+    and identical(@places.get(group), other.places.get(group))
 }
 
 pub spec fn Household.has_same_note(self, other: Household, food_id: Int) -> Bool {
@@ -170,6 +175,7 @@ pub fn Household.on_arrival(self) -> Household {
     noted_firsts: Map(),
     last_shown: Map(),
     declined_counts: Map(),
+    places: Map(),
   }
 }
 

@@ -309,6 +309,23 @@ fn Reserve.repack_item(
   false
 }
 
+// Gives a household an item of `food`, in place of one of `given_up` if there is one. Nothing
+// changes if that would cost another household an item.
+pub fn Reserve.exchange(edit self, place: Size, given_up: Size?, food: Size) -> Bool {
+  require place < @line.size and food < @foods.size
+  claim identical(@foods, old @foods) and identical(@line, old @line)
+
+  var tried = Set<Size>()
+  if given_up is some(other) { @release(place, other, 1) }
+  if @has_room(place, food) and @free_up(food, place, edit tried) {
+    @hold(place, food)
+    return true
+  }
+
+  if given_up is some(other) { @hold(place, other) }
+  false
+}
+
 // Sets one more item aside for a household, if that can be done at nobody else's expense.
 fn Reserve.add_item(edit self, place: Size, is_for_bag: Bool) -> Bool {
   require place < @line.size

@@ -2,6 +2,7 @@
 import ./diet { forbids }
 import ./food { Count, Food, Group, are_distinct, firsts }
 import ./household { Household, Offer }
+import ./places { Place, refilled, vacate }
 import ./rate { Basic, Rate, Turn, full_turns }
 import ./reserve {
   Keeping, Reserve, a_bound_carries_over, declining_gains_nothing, heeds, set_aside,
@@ -95,6 +96,8 @@ pub data Plan {
   handed_back: List<Count>,
   // How many items it has lost since its first minus, for want of a substitute.
   missing: Count,
+  // How many of each food it would have had if it had turned nothing down.
+  first_offer: List<Count>,
 }
 
 // Divides the shelf between the household at the table and the others who are waiting.
@@ -151,10 +154,17 @@ pub fn Shelf.plan(self, household: Household, others: [Household]) -> Plan {
   }
 
   reserve.pack(0, allowed)
+  first_offer = copy reserve.held[0]
   spec packed = reserve
   proof declining_gains_nothing(packed, 0, household, packed.held[0].sum())
   if not household.has_adjusted(@foods) and not household.has_declined(@foods) {
-    return Plan { reserve, allowed, handed_back: List.filled(@foods.size, 0), missing: 0 }
+    return Plan {
+      reserve,
+      allowed,
+      handed_back: List.filled(@foods.size, 0),
+      missing: 0,
+      first_offer,
+    }
   }
 
   // What was handed back may have gone to someone else since. The bag still counts it, so it has to
@@ -165,7 +175,7 @@ pub fn Shelf.plan(self, household: Household, others: [Household]) -> Plan {
   handed_back = reserve.repack(0, household, due, most_passed, @keeping(household, reserve))
   proof a_bound_carries_over(packed, reserve, 0, household, packed.held[0].sum(), due)
   missing = due - reserve.held[0].sum() - handed_back.sum()
-  Plan { reserve, allowed, handed_back, missing }
+  Plan { reserve, allowed, handed_back, missing, first_offer }
 }
 
 // A part that has had a minus keeps its foods whatever is marked. One that's on record only because
@@ -332,6 +342,7 @@ pub fn Plan.note_bag(self, edit household: Household, group: Group) {
     other == group or household.has_same_group_notes(old household, other)
   }
 
+  if @places(household, group) is some(places) { household.places[group] = places }
   if not household.has_had_minus(group, @reserve.foods) {
     household.noted_firsts[group] = firsts(@reserve.foods)
   }
@@ -366,8 +377,49 @@ pub fn Plan.note_bag(self, edit household: Household, group: Group) {
   }
 }
 
-// Takes back a decline in a part that has had a minus. The food has its place in the bag again,
-// which stays as large. That's then noted, so that nothing that gave way can come back later.
+// What each item in this bag stands in for, if that's on record.
+pub fn Plan.places(self, household: Household, group: Group) -> List<Place>? {
+  claim (result is not none) == household.places.has(group)
+
+  places = try household.places.get(group)
+  if places.size <= @allowed or household.has_had_minus(group, @reserve.foods) {
+    return refilled(places, @offers())
+  }
+
+  // With no minus, a smaller portion is packed afresh, so it may have substitutes of its own.
+  var afresh = List<Place>()
+  for at, food in @reserve.foods {
+    afresh.grow_by(@first_offer[at], Place { food: food.id })
+    if household.declined.has(food.id) { vacate(edit afresh, food.id, 0) }
+  }
+
+  refilled(if afresh.any(place => place.is_substitute()) { afresh } else { places }, @offers())
+}
+
+// The places in a part once a tap has taken the household from `before` to `after`, by declining a
+// food or offering it again. There are none while a decline stands that an earlier version saved.
+pub fn Shelf.places_after(
+  self,
+  before: Household,
+  after: Household,
+  food_id: Int,
+  others: [Household],
+) -> List<Place>? {
+  if before.has_declined(@foods) and not before.places.has(@group) { return none }
+
+  (earlier, bag) = (@plan(before, others), @plan(after, others).offers())
+  var places = earlier.places(before, @group) else refilled([], earlier.offers())
+  if after.declined.has(food_id) {
+    vacate(edit places, food_id, bag.get(food_id)?.offered else 0)
+  } else {
+    for edit place in places { place.reconsider(food_id, is_back: true) }
+  }
+
+  refilled(places, bag)
+}
+
+// Takes back a decline in a part that has had a minus. The food replaces its substitutes, and the
+// bag stays as large. That's then noted, so that nothing that gave way can come back later.
 pub fn Shelf.offer_again(
   self,
   household: Household,
@@ -385,17 +437,68 @@ pub fn Shelf.offer_again(
     other == @group or result.has_same_group_notes(household, other)
   }
 
-  bag = @plan(household, others)
-  size = bag.reserve.held[0].sum() + bag.handed_back.sum() + bag.missing
-
-  var after = copy household
+  var bag = @plan(household, others), after = copy household
+  size = bag.size() + bag.missing
   after.reconsider(food_id)
-  _ = after.offers.get_or_insert(food_id, household.declined_counts.get(food_id) else 0)
-  after.offered_in_all[@group] = max(size, household.offered_in_all.get(@group) else 0)
-  _ = after.last_shown.swap_remove(@group)
+  if bag.places(household, @group) is some(places) {
+    after.places[@group] = bag.put_back(after, food_id, places)
+    bag.note_bag(edit after, @group)
+  } else {
+    // An earlier version saved this decline, so which items are its substitutes isn't known.
+    _ = after.offers.get_or_insert(food_id, household.declined_counts.get(food_id) else 0)
+    _ = after.last_shown.swap_remove(@group)
+  }
+
+  after.offered_in_all[@group] = max(size, after.offered_in_all.get(@group) else 0)
   @plan(after, others).note_bag(edit after, @group)
   after
 }
+
+// Puts a food back in each place that it was declined from, as far as it can be, and returns the
+// places. Those whose substitute was handed back come first, and then those that are empty.
+fn Plan.put_back(edit self, household: Household, food_id: Int, places: [Place]) -> List<Place> {
+  claim identical(@reserve.foods, old @reserve.foods) and @handed_back.size == old @handed_back.size
+
+  (before, food) = (@offers(), @position(food_id))
+  var sorted = places.sorted_by(
+    place => place.food.map(id => if @handed_back[@position(id)] > 0 { 0 } else { 2 }) else 1
+  )
+
+  for edit place in sorted {
+    if not place.declined.has(food_id) { continue }
+    is_back = @exchange(household, place.food.map(id => @position(id)), food)
+    place.reconsider(food_id, is_back)
+  }
+
+  // Giving up a substitute can free something that the household kept, and then lost to the line.
+  for at in 0..@reserve.foods.size {
+    if at == food { continue }
+    id = @reserve.foods[at].id
+    for _ in (before.get(id)?.offered else 0)..(household.offers.get(id) else 0) {
+      _ = @exchange(household, none, at)
+    }
+  }
+
+  sorted
+}
+
+// Adds an item of a food to the bag, in place of one of `given_up` or else in room that's empty.
+// One that was handed back is given up before one that was kept.
+fn Plan.exchange(edit self, household: Household, given_up: Size?, food: Size) -> Bool {
+  if not household.wants_more(@reserve.foods[food], @reserve.held[0][food]) { return false }
+  other = given_up else return @size() < @allowed and @reserve.exchange(0, none, food)
+  if @handed_back[other] == 0 { return @reserve.exchange(0, other, food) }
+  if not @reserve.exchange(0, none, food) { return false }
+  @handed_back[other] -= 1
+  true
+}
+
+fn Plan.position(self, food_id: Int) -> Size {
+  @reserve.foods.find_where(food => food.id == food_id) else panic("the food is on this shelf")
+}
+
+// How many items the bag has, counting those that were handed back.
+fn Plan.size(self) -> Count { @reserve.held[0].sum() + @handed_back.sum() }
 
 pub fn Plan.offers(self) -> Map<Int, Offer> {
   var offers = Map<Int, Offer>()

@@ -236,3 +236,85 @@ test "with no minus, Offer again follows the marks" {
   tab.click("Offer Bread again")
   expect packed(tab) == ["3 × Pasta"]
 }
+
+test "a part that a mark has rearranged before its first minus still has a substitute" {
+  tab = with_pasta_for_bread()
+  mark(tab, "Rice")
+  tab.click("One fewer Rice")
+  tab.click("Offer Bread again")
+  expect packed(tab) == ["1 × Bread", "2 × Rice"]
+}
+
+const four_grains: List<(Str, Int)> = [("Bread", 50), ("Pasta", 50), ("Rice", 50), ("Cereal", 30)]
+
+test "what has replaced a substitute that ran out is taken back in its place" {
+  tab = open_with(four_grains)
+  arrive(tab, 6)
+  for target in ["Decline Bread", "One fewer Rice"] { tab.click(target) }
+  expect packed(tab) == ["1 × Pasta", "0 × Rice", "1 × Cereal"]
+  set_under_stock(tab, "Cereal in stock", 0)
+  mark(tab, "Pasta")
+  tab.click("Offer Bread again")
+  expect packed(tab) == ["1 × Bread", "1 × Pasta", "0 × Rice"]
+}
+
+test "a substitute that was handed back is still the one, when the rest of that food runs out" {
+  tab = with_pasta_for_bread()
+  tab.click("One fewer Pasta")
+  set_under_stock(tab, "Pasta in stock", 0)
+  expect packed(tab) == ["0 × Pasta", "2 × Rice"]
+  tab.click("Offer Bread again")
+  expect totals_once_served(tab)
+    == ["Bread: 1 given, 0 declined", "Pasta: 0 given, 0 declined", "Rice: 2 given, 0 declined"]
+}
+
+test "Offer again leaves the substitute for another food" {
+  tab = open_with(four_grains)
+  arrive(tab, 6)
+  for target in ["Decline Bread", "One fewer Cereal", "Decline Rice"] { tab.click(target) }
+  expect packed(tab) == ["2 × Pasta", "0 × Cereal"]
+  tab.click("Offer Rice again")
+  expect packed(tab) == ["1 × Pasta", "1 × Rice", "0 × Cereal"]
+}
+
+test "if only some of a food can come back, it replaces what was handed back first" {
+  tab = open_with([("Bread", 60), ("Pasta", 60), ("Rice", 60)])
+  arrive(tab, 6)
+  edit_size(tab, 12)
+  for target in ["Decline Bread", "One fewer Rice"] { tab.click(target) }
+  expect packed(tab) == ["3 × Pasta", "2 × Rice"]
+  set_under_stock(tab, "Bread in stock", 1)
+  tab.click("Offer Bread again")
+  expect totals_once_served(tab)
+    == ["Bread: 1 given, 0 declined", "Pasta: 3 given, 0 declined", "Rice: 2 given, 0 declined"]
+}
+
+test "a bag that's made smaller before its first minus still has a substitute to take back" {
+  tab = with_pasta_for_bread()
+  edit_size(tab, 4)
+  expect packed(tab) == ["1 × Pasta", "1 × Rice"]
+  for target in ["One fewer Rice", "Offer Bread again"] { tab.click(target) }
+  expect packed(tab) == ["1 × Bread", "1 × Pasta"]
+}
+
+test "a decline that an earlier version saved can still be taken back" {
+  tab = with_pasta_for_bread()
+  tab.click("One fewer Rice")
+  saved = tab.stored(:unsent, "pantry") else panic("the day is saved")
+  tab.store(:unsent, "pantry", without_places(saved))
+  tab.reload()
+  expect packed(tab) == ["2 × Pasta", "0 × Rice"]
+  if each(true, false) {
+    for target in ["Decline Pasta", "Offer Pasta again"] { tab.click(target) }
+  }
+
+  tab.click("Offer Bread again")
+  expect packed(tab) == ["1 × Bread", "1 × Pasta", "0 × Rice"]
+}
+
+// The places are the last thing that's saved of the only household in line.
+fn without_places(saved: Str) -> Text {
+  (before, some(rest)) = saved.cut_text(`,"places":`) else panic("the places are saved")
+  (_, some(after)) = rest.cut_text(`}],"visits"`) else panic("the visits come next")
+  before + `}],"visits"` + after
+}
