@@ -318,3 +318,10 @@ fn without_places(saved: Str) -> Text {
   (_, some(after)) = rest.cut_text(`}],"visits"`) else panic("the visits come next")
   before + `}],"visits"` + after
 }
+
+test "after a minus, a mark or a recount doesn't change which row is called a substitute" {
+  tab = with_pasta_for_bread()
+  for target in ["One fewer Rice", "One more Rice"] { tab.click(target) }
+  mark_or_recount(tab)
+  expect tab.texts(css(".what:has(+ .substitute)")) == ["2 × Pasta"]
+}
