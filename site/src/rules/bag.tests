@@ -1019,6 +1019,17 @@ fn check_offer_again(day: Day, declined: Int, seen: Witnessed) {
   }
 }
 
+// A row is called a substitute just if one has been kept there. A restriction has its own.
+fn check_labels(day: Day, seen: Witnessed) {
+  household = day.line[0]
+  is_all_seen = household.diets.is_empty() and household.declined.all(id => seen.has(id))
+  for item in front_bag(day)[0].items {
+    substitutes = seen.values().sum(added => added.get(item.food.id) else 0)
+    is_one_kept = item.count > item.offered - substitutes
+    if is_one_kept or is_all_seen { expect item.is_substitute == is_one_kept }
+  }
+}
+
 fn check_offers_again(stock: [Stocked], line: [(Few, Diet?)], steps: [Upset]) {
   var day = protein_day(stock, line), seen = Witnessed(), has_had_minus = false
   for step in steps {
@@ -1030,6 +1041,7 @@ fn check_offers_again(stock: [Stocked], line: [(Few, Diet?)], steps: [Upset]) {
     // Once all the foods that it went through are off the list, it has a new bag.
     if not day.line[0].has_adjusted(day.shelf(:protein).foods) { has_had_minus = false }
     if not has_had_minus { continue }
+    check_labels(day, seen)
     for food in front_bag(day)[0].declined { check_offer_again(day, food.id, seen) }
   }
 }
