@@ -145,8 +145,9 @@ To see it all in a minute, press **Try a practice day**. `?` opens the help and 
   the two.
 - **After a minus, Offer again puts the food back and takes out just its substitutes.** Those are the
   items that went in at its Decline, or whatever has replaced them since. Serving another household,
-  a mark or a recount doesn't change which they are. All else that was kept stays, and all else that
-  was handed back stays handed back. With no minus, the part is packed afresh.
+  a mark or a recount doesn't change which they are, or which rows the bag calls substitutes for it.
+  All else that was kept stays, and all else that was handed back stays handed back. With no minus,
+  the part is packed afresh.
 - A substitute stays if the food can't come back in its place. If only some can, it replaces those
   that were handed back first. If a substitute has come off the portion, the food doesn't come back
   for it. Where a row has both, a minus hands back the substitute first.

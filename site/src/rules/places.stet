@@ -37,6 +37,11 @@ fn count_holding(places: [Place], food: Int?) -> Count {
   places.count(place => place.food == food)
 }
 
+// Whether there's a substitute among this many items of a food that the household has kept.
+pub fn keeps_substitute(places: [Place], food_id: Int, kept: Count) -> Bool {
+  kept > places.count(place => place.food == food_id and not place.is_substitute())
+}
+
 // Empties the places of a food that has been declined, but for this many that were handed back.
 pub fn vacate(edit places: List<Place>, food_id: Int, handed_back: Count) {
   var due = count_holding(places, food_id) - handed_back
