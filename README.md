@@ -240,6 +240,9 @@ that they rest on are only tested.
 - **A tap on a bag is recorded for that household alone, and for that group alone.** After a minus,
   the household is given no more of that food than it kept, and the page remembers what that part of
   the bag held. Decline and Offer again add or remove just that one decline.
+- **Offer again can't undo a minus.** Afterwards, a household may have no more of a food that it handed
+  back than it could before. Offer again changes no portion, and takes nothing that's set aside. That
+  it takes out just the substitutes, and makes up nothing else, is only tested.
 - **No tap on the bag changes a portion or whose turn it is,** and nor does an arrival while a
   household is at the table.
 - **An arrival never changes the bag without saying so.** Each food whose count it changes is listed,

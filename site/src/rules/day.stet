@@ -442,7 +442,8 @@ pub fn Day.decline(edit self, ticket: Ticket, food_id: Int) {
   if place == 0 { @bag_was.clear() }
 }
 
-// Notes which items are substitutes, now that this household has declined a food or taken that back.
+// Notes which items are substitutes, now that this household has declined a food or taken that
+// back.
 fn Day.note_places(self, place: Size, edit household: Household, food_id: Int) {
   require place < @line.size
   claim identical(household, Household { ..old household, places: household.places })
@@ -607,6 +608,9 @@ pub fn Day.reconsider(edit self, ticket: Ticket, food_id: Int) {
       identical(after, before)
     }
   }
+
+  // A household may have no more of a food that it handed back than it could before.
+  claim every place, before in old @line { @line[place].has_undone_no_minus(before) }
 
   place = @place_of(ticket)
   if @shelves.first_where(shelf => shelf.has_food(food_id)) is some(shelf)

@@ -80,6 +80,17 @@ pub spec fn Household.has_same_note(self, other: Household, food_id: Int) -> Boo
     and @offers.get(food_id) == other.offers.get(food_id)
 }
 
+// Whether it has a limit on just the same foods as `before`, and none of them is higher.
+pub spec fn Household.has_undone_no_minus(self, before: Household) -> Bool {
+  every id: Int {
+    if before.limits.get(id) is some(kept) {
+      @limits.get(id) is some(most) and most <= kept
+    } else {
+      not @limits.has(id)
+    }
+  }
+}
+
 // Whether this is the other household, having also declined each of these foods that's unmarked.
 pub spec fn Household.takes_only_marked(self, other: Household, foods: [Food]) -> Bool {
   every food in foods {

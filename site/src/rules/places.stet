@@ -33,9 +33,7 @@ pub fn refilled(places: [Place], bag: Map<Int, Offer>) -> List<Place> {
   filled + over.map(id => Place { food: id })
 }
 
-fn count_holding(places: [Place], food: Int?) -> Count {
-  places.count(place => place.food == food)
-}
+fn count_holding(places: [Place], food: Int?) -> Count { places.count(place => place.food == food) }
 
 // Whether there's a substitute among this many items of a food that the household has kept.
 pub fn keeps_substitute(places: [Place], food_id: Int, kept: Count) -> Bool {

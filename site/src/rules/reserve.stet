@@ -314,6 +314,9 @@ fn Reserve.repack_item(
 pub fn Reserve.exchange(edit self, place: Size, given_up: Size?, food: Size) -> Bool {
   require place < @line.size and food < @foods.size
   claim identical(@foods, old @foods) and identical(@line, old @line)
+  claim every each, count in old @held[place] {
+    @held[place][each] <= count + if each == food { 1 } else { 0 }
+  }
 
   var tried = Set<Size>()
   if given_up is some(other) { @release(place, other, 1) }

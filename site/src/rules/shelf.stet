@@ -329,11 +329,19 @@ spec fn notes_food(
   offered == count + handed_back and (is_tapped or after.limits.get(food.id) == limit)
 }
 
+// The bag has no more of any food than the household kept at a minus.
+pub spec fn Plan.is_within_limits(self, household: Household) -> Bool {
+  @reserve.line.size > 0 and every at, food in @reserve.foods {
+    if household.limits.get(food.id) is some(kept) { @reserve.held[0][at] <= kept }
+  }
+}
+
 // Notes a household's bag, so that the next change starts from it.
 pub fn Plan.note_bag(self, edit household: Household, group: Group) {
   proved require are_distinct(@reserve.foods) and @handed_back.size == @reserve.foods.size
   claim household.differs_only_in_notes(old household)
   claim @is_noted(group, old household, household, none)
+  claim if @is_within_limits(old household) { household.has_undone_no_minus(old household) }
   claim every id: Int {
     @reserve.foods.any(food => food.id == id) or household.has_same_note(old household, id)
   }
@@ -432,6 +440,7 @@ pub fn Shelf.offer_again(
     result.declined.has(id) == (id != food_id and household.declined.has(id))
   }
 
+  claim result.has_undone_no_minus(household)
   claim every id: Int { @has_food(id) or result.has_same_note(household, id) }
   claim every other: Group {
     other == @group or result.has_same_group_notes(household, other)
@@ -458,6 +467,7 @@ pub fn Shelf.offer_again(
 // places. Those whose substitute was handed back come first, and then those that are empty.
 fn Plan.put_back(edit self, household: Household, food_id: Int, places: [Place]) -> List<Place> {
   claim identical(@reserve.foods, old @reserve.foods) and @handed_back.size == old @handed_back.size
+  claim if old @is_within_limits(household) { @is_within_limits(household) }
 
   (before, food) = (@offers(), @position(food_id))
   var sorted = places.sorted_by(
