@@ -442,8 +442,7 @@ pub fn Day.decline(edit self, ticket: Ticket, food_id: Int) {
   if place == 0 { @bag_was.clear() }
 }
 
-// Notes which items are substitutes, now that this household has declined a food or taken that
-// back.
+// Notes which items are substitutes, once a household has declined a food or taken that back.
 fn Day.note_places(self, place: Size, edit household: Household, food_id: Int) {
   require place < @line.size
   claim identical(household, Household { ..old household, places: household.places })
