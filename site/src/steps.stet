@@ -59,8 +59,8 @@ pub fn decline(ticket: Ticket, food: Food) {
   change_day("declining {food.label.name}", (day, _) => day.decline(ticket, food.id))
 }
 
-pub fn reconsider(ticket: Ticket, food: Food) {
-  change_day("taking {food.label.name}", (day, _) => day.reconsider(ticket, food.id))
+pub fn offer_again(ticket: Ticket, food: Food) {
+  change_day("taking {food.label.name}", (day, _) => day.offer_again(ticket, food.id))
 }
 
 pub fn take_only(ticket: Ticket, item: Item, count: Count) {

@@ -265,7 +265,7 @@ fn tap_decline(edit day: Day, edit notes: Notes, item: Item) {
 
   // Offer again gives back the very same bag.
   var undone = copy day
-  undone.reconsider(1, item.food.id)
+  undone.offer_again(1, item.food.id)
   if item.count > 0 {
     for id in 1..=4 {
       expect count_of(front_bag(undone)[0], id) == count_of(before, id)
@@ -307,7 +307,7 @@ fn tap(edit day: Day, edit notes: Notes, step: Tap) {
     :decline(row) => if at_row(part.items, row) is some(item) {
       tap_decline(edit day, edit notes, item)
     }
-    :offer_again(row) => if at_row(part.declined, row) is some(food) { day.reconsider(1, food.id) }
+    :offer_again(row) => if at_row(part.declined, row) is some(food) { day.offer_again(1, food.id) }
     :edit_household(people, diet) =>
       day.correct(1, people, Diet.all.filter(each => each == diet), 0)
     :recount(food, left) => take_step(edit day, :recount(food + 1, left))
@@ -460,7 +460,7 @@ test "whatever is tapped in one group, the bag's other groups stay just as they 
     match turn % 3 {
       0 => day.take_only(1, apples, 0, 1)
       1 => day.decline(1, apples)
-      else => day.reconsider(1, apples)
+      else => day.offer_again(1, apples)
     }
 
     expect front_bag(day)[0] == protein
@@ -559,7 +559,7 @@ test "plus and Offer again are taps on the bag too, but a late tap on another's 
   day.arrive(4, [], 0)
   day.decline(2, 1)
   expect bag_changes(day).size == 1
-  if each(true, false) { day.take_only(1, 2, 1, 1) } else { day.reconsider(1, 1) }
+  if each(true, false) { day.take_only(1, 2, 1, 1) } else { day.offer_again(1, 1) }
   expect bag_changes(day).is_empty()
 }
 
@@ -778,7 +778,7 @@ fn upset(edit day: Day, step: Upset) -> Bool {
       day.take_only(1, item.food.id, item.count + 1, item.offered)
     }
     :tap(:decline(row)) => day.decline(1, at_row(part.items, row)?.food.id else return false)
-    :tap(:offer_again(row)) => day.reconsider(1, at_row(part.declined, row)?.id else return false)
+    :tap(:offer_again(row)) => day.offer_again(1, at_row(part.declined, row)?.id else return false)
     else => {
       change_around_bag(edit day, foods, step)
       return false
@@ -988,7 +988,7 @@ fn witness(edit seen: Witnessed, before: Day, after: Day, has_had_minus: Bool) {
 // Tries Offer again on a part that has had a minus.
 fn check_offer_again(day: Day, declined: Int, seen: Witnessed) {
   var after = copy day
-  after.reconsider(1, declined)
+  after.offer_again(1, declined)
   expect set_aside_for_others(after) == set_aside_for_others(day) and after.shelves == day.shelves
   expect front_plan(after).handed_back.sum() <= front_plan(day).handed_back.sum()
 
@@ -1111,7 +1111,7 @@ test "a second Offer again, as from another tab, leaves the bag alone" {
     tap(edit day, edit notes, step)
   }
 
-  day.reconsider(1, 2)
+  day.offer_again(1, 2)
   expect counts_shown(day) == [2, 3, 3, 3]
 }
 

@@ -81,7 +81,7 @@ pub type Day {
     serve,
     decline,
     take_only,
-    reconsider,
+    offer_again,
   ] { @has_line_of(old self, Group.all) }
   // What's recorded with a decline stays with its household until that one is served.
   claim every pub method except [decline] {
@@ -253,11 +253,11 @@ pub fn Day.next(self) -> Day {
 
 pub fn Day.set_outlook(edit self, outlook: Outlook, now: Minute) {
   claim @outlook == outlook
-  claim @is_reviewed(old self, now, Group.all)
+  claim @has_reconsidered(old self, now, Group.all)
 
   @remember_bag(Group.all)
   @outlook = outlook
-  @review(now, news_for: Group.all)
+  @reconsider_portions(now, news_for: Group.all)
 }
 
 // A site comes with a guess, so that the portions are reconsidered once, for both.
@@ -265,7 +265,7 @@ pub fn Day.set_site(edit self, site: Site?, outlook: Outlook, now: Minute) {
   claim succeeds == (old @phase != :closed)
   claim if fails { identical(self, old self) }
   claim if succeeds {
-    identical(@site, site) and @outlook == outlook and @is_reviewed(old self, now, Group.all)
+    identical(@site, site) and @outlook == outlook and @has_reconsidered(old self, now, Group.all)
   }
 
   if @phase == :closed { fail Refusal.not_open }
@@ -290,7 +290,7 @@ pub fn Day.arrive(edit self, people: People, diets: [Diet], now: Minute) {
       }
   }
 
-  claim if succeeds and not is_packing { @is_reviewed(old self, now, no_news) }
+  claim if succeeds and not is_packing { @has_reconsidered(old self, now, no_news) }
   claim if is_packing { identical(@shelves, old @shelves) }
 
   // An arrival never changes the bag at the table without saying so.
@@ -315,7 +315,7 @@ pub fn Day.arrive(edit self, people: People, diets: [Diet], now: Minute) {
 
   @last_ticket += 1
   @line = line
-  if not has_bag { @review(now) }
+  if not has_bag { @reconsider_portions(now) }
 }
 
 // Returns the bag at the table once the line is `longer`. If working it out afresh would disturb
@@ -389,13 +389,13 @@ pub fn Day.correct(edit self, ticket: Ticket, people: People, diets: [Diet], now
     }
   }
 
-  claim if succeeds { @is_reviewed(old self, now, no_news) }
+  claim if succeeds { @has_reconsidered(old self, now, no_news) }
 
   place = @place_of(ticket)
   @remember_bag(Group.all)
   @line[place].people = people
   @line[place].diets = diets
-  @review(now)
+  @reconsider_portions(now)
 }
 
 // Records that a household wants a substitute for a food.
@@ -590,7 +590,7 @@ fn Day.with_bag_noted(self, place: Size, is_due: pure fn(Shelf) -> Bool) -> Hous
 }
 
 // Takes back a decline, and its substitutes.
-pub fn Day.reconsider(edit self, ticket: Ticket, food_id: Int) {
+pub fn Day.offer_again(edit self, ticket: Ticket, food_id: Int) {
   claim succeeds == old @is_waiting(ticket)
   claim if fails { identical(self, old self) }
   claim @line.size == old @line.size and every place, before in old @line {
@@ -617,7 +617,7 @@ pub fn Day.reconsider(edit self, ticket: Ticket, food_id: Int) {
     @line[place] = shelf.offer_again(@line[place], food_id, @others(place))
   } else {
     var household = copy @line[place]
-    household.reconsider(food_id)
+    household.offer_again(food_id)
     @note_places(place, edit household, food_id)
     @line[place] = household
   }
@@ -651,17 +651,17 @@ pub fn Day.leave(edit self, ticket: Ticket, now: Minute) {
     }
   }
 
-  claim if succeeds { @is_reviewed(old self, now, no_news) }
+  claim if succeeds { @has_reconsidered(old self, now, no_news) }
 
   place = @place_of(ticket)
   @gone.push(@line.remove(place))
   if place == 0 { @bag_was.clear() }
-  @review(now)
+  @reconsider_portions(now)
 }
 
 // Gives a household the bag that's suggested for it.
 pub fn Day.serve(edit self, ticket: Ticket, now: Minute) {
-  claim if succeeds { @is_reviewed(old self, now, no_news) }
+  claim if succeeds { @has_reconsidered(old self, now, no_news) }
   claim succeeds == old @is_waiting(ticket)
   claim if fails { identical(self, old self) }
   claim every place, home in old @line {
@@ -718,7 +718,7 @@ pub fn Day.serve(edit self, ticket: Ticket, now: Minute) {
   @visits.push(Visit { household, items, basic_share })
   @line = others
   if place == 0 { @bag_was.clear() }
-  @review(now)
+  @reconsider_portions(now)
 }
 
 spec fn Day.is_waiting(self, ticket: Ticket) -> Bool {
@@ -751,12 +751,12 @@ pub fn Day.add_food(
     old @shelf(group).foods + [Food { id: @last_food_id, label, left, is_marked }],
   )
   claim @differs_only_in_stock(old self, group)
-  claim @is_reviewed(old self, now, [group])
+  claim @has_reconsidered(old self, now, [group])
 
   @remember_bag([group])
   @last_food_id += 1
   @shelves[Int(group)].foods.push(Food { id: @last_food_id, label, left, is_marked })
-  @review(now, news_for: [group])
+  @reconsider_portions(now, news_for: [group])
 }
 
 // Sets how many of a food are left, after a recount or a second delivery.
@@ -767,12 +767,12 @@ pub fn Day.recount_food(edit self, group: Group, id: Int, left: Stock, now: Minu
   }
 
   claim @differs_only_in_stock(old self, group)
-  claim if succeeds { @is_reviewed(old self, now, [group]) }
+  claim if succeeds { @has_reconsidered(old self, now, [group]) }
 
   at = @find_food(group, id)
   @remember_bag([group])
   @shelves[Int(group)].foods[at].left = left
-  @review(now, news_for: [group])
+  @reconsider_portions(now, news_for: [group])
 }
 
 pub fn Day.relabel_food(edit self, group: Group, id: Int, label: Label, now: Minute) {
@@ -782,12 +782,12 @@ pub fn Day.relabel_food(edit self, group: Group, id: Int, label: Label, now: Min
   }
 
   claim @differs_only_in_stock(old self, group)
-  claim if succeeds { @is_reviewed(old self, now, no_news) }
+  claim if succeeds { @has_reconsidered(old self, now, no_news) }
 
   at = @find_food(group, id)
   @remember_bag([group])
   @shelves[Int(group)].foods[at].label = label
-  @review(now)
+  @reconsider_portions(now)
 }
 
 // Marks a food Give first, or unmarks it. The stock is the same, so no portion is reconsidered.
@@ -825,13 +825,13 @@ pub fn Day.remove_food(edit self, group: Group, id: Int, now: Minute) {
   }
 
   claim @differs_only_in_stock(old self, group)
-  claim if succeeds { @is_reviewed(old self, now, [group]) }
+  claim if succeeds { @has_reconsidered(old self, now, [group]) }
 
   at = @find_food(group, id)
   if @shelf(group).foods[at].given > 0 { fail Refusal.already_given }
   @remember_bag([group])
   @shelves[Int(group)].foods.remove(at)
-  @review(now, news_for: [group])
+  @reconsider_portions(now, news_for: [group])
 }
 
 fn Day.find_food(self, group: Group, id: Int) -> Size {
@@ -852,7 +852,7 @@ const no_news: List<Group> = []
 
 // Each rate has been reconsidered for the stock and the line as they are now, and has changed only
 // if it had to. Before the line opens there's no past to keep to.
-spec fn Day.is_reviewed(self, before: Day, now: Minute, news_for: [Group]) -> Bool {
+spec fn Day.has_reconsidered(self, before: Day, now: Minute, news_for: [Group]) -> Bool {
   (every at, shelf in before.shelves { @has_fair_turns(at, shelf, @crowd(now)) })
     and (@phase == :setting_up or every at, shelf in @shelves {
       unchanged = Shelf { ..shelf, rate: before.shelves[at].rate }
@@ -892,9 +892,9 @@ spec fn Day.differs_only_in_portions(self, before: Day) -> Bool {
 
 // Reconsiders each rate. The clock never calls this, and nor does a tap on the bag or an arrival
 // behind it, so a portion doesn't change while it's being packed.
-fn Day.review(edit self, now: Minute, news_for: [Group] = []) {
+fn Day.reconsider_portions(edit self, now: Minute, news_for: [Group] = []) {
   claim @differs_only_in_portions(old self)
-  claim @is_reviewed(old self, now, news_for)
+  claim @has_reconsidered(old self, now, news_for)
   claim if old @bag_was.is_empty() { @bag_was.is_empty() }
 
   crowd = @crowd(now)

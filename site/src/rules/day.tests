@@ -129,7 +129,7 @@ test "a food that's handed back and then declined is counted once" {
 test "a decline isn't counted if it's taken back, or if the household leaves" {
   var day = bean_day(20, [2, 2])
   for ticket in 1..=2 { day.decline(ticket, 1) }
-  day.reconsider(1, 1)
+  day.offer_again(1, 1)
   day.serve(1, 0)
   day.leave(2, 0)
   expect declined_counts(day) == [0]

@@ -212,7 +212,7 @@ pub fn Household.decline(edit self, food_id: Int, offered: Count) {
   @limits.retain((id, kept) => id != food_id or kept > 0)
 }
 
-pub fn Household.reconsider(edit self, food_id: Int) { @declined.retain(id => id != food_id) }
+pub fn Household.offer_again(edit self, food_id: Int) { @declined.retain(id => id != food_id) }
 
 // Taking all that's offered lifts the limit, so that it can't hold back a later substitute.
 pub fn Household.take_only(edit self, food_id: Int, count: Count, offered: Count) {

@@ -52,7 +52,7 @@ pub fn vacate(edit places: List<Place>, food_id: Int, handed_back: Count) {
 }
 
 // Takes back a decline of this food. If it's back in this place, whatever stood in for it has gone.
-pub fn Place.reconsider(edit self, food_id: Int, is_back: Bool) {
+pub fn Place.offer_again(edit self, food_id: Int, is_back: Bool) {
   at = @declined.find(food_id) else return
   if is_back {
     @food = food_id

@@ -420,7 +420,7 @@ pub fn Shelf.places_after(
   if after.declined.has(food_id) {
     vacate(edit places, food_id, bag.get(food_id)?.offered else 0)
   } else {
-    for edit place in places { place.reconsider(food_id, is_back: true) }
+    for edit place in places { place.offer_again(food_id, is_back: true) }
   }
 
   refilled(places, bag)
@@ -448,7 +448,7 @@ pub fn Shelf.offer_again(
 
   var bag = @plan(household, others), after = copy household
   size = bag.size() + bag.missing
-  after.reconsider(food_id)
+  after.offer_again(food_id)
   if bag.places(household, @group) is some(places) {
     after.places[@group] = bag.put_back(after, food_id, places)
     bag.note_bag(edit after, @group)
@@ -477,7 +477,7 @@ fn Plan.put_back(edit self, household: Household, food_id: Int, places: [Place])
   for edit place in sorted {
     if not place.declined.has(food_id) { continue }
     is_back = @exchange(household, place.food.map(id => @position(id)), food)
-    place.reconsider(food_id, is_back)
+    place.offer_again(food_id, is_back)
   }
 
   // Giving up a substitute can free something that the household kept, and then lost to the line.

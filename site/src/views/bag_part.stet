@@ -29,7 +29,7 @@ pub view BagPart(ticket: Ticket, part: Part) {
           <button
             class="link"
             aria-label="Offer {food.label.name} again"
-            on.click={steps.reconsider(ticket, food)}
+            on.click={steps.offer_again(ticket, food)}
           >
             "Offer again"
           </button>
