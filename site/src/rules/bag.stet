@@ -5,7 +5,7 @@ import ./diet { forbids }
 import ./food { Count, Food, Group, are_distinct }
 import ./household { Household, Minute }
 import ./packed { count_in_bag, packed }
-import ./places { keeps_substitute }
+import ./pockets { keeps_substitute }
 import ./rate { full_turns }
 import ./reserve { a_full_bag_leaves_none_free }
 import ./shelf { Plan, Shelf }
@@ -205,11 +205,11 @@ fn part_for(shelf: Shelf, household: Household, others: [Household]) -> Part {
 
   // After a minus, the substitutes for a declined food are those that Offer again would take out.
   has_had_minus = household.has_had_minus(shelf.group, shelf.foods)
-  places = if has_had_minus { plan.places(household, shelf.group) } else { none }
+  pockets = if has_had_minus { plan.pockets(household, shelf.group) } else { none }
 
   var items = List<Item>(), is_replacing = false
   for at, food in shelf.foods {
-    is_replaced = if places is none {
+    is_replaced = if pockets is none {
       not household.accepts(food)
     } else {
       not household.can_eat(food)
@@ -234,7 +234,7 @@ fn part_for(shelf: Shelf, household: Household, others: [Household]) -> Part {
     can_add = taken[at] < offered or (is_held_down and taken[at] < food.left)
     if not household.accepts(food) or (taken[at] == 0 and not can_add) { continue }
     is_substitute = (is_replacing and taken[at] > usual[at])
-      or (places is some(recorded) and keeps_substitute(recorded, food.id, taken[at]))
+      or (pockets is some(recorded) and keeps_substitute(recorded, food.id, taken[at]))
     items.push(Item { food, count: taken[at], offered, can_add, is_substitute })
   }
 

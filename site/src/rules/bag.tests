@@ -1089,7 +1089,7 @@ test "even if substitutes are declined in turn, offering everything again gives 
   expect counts_shown(day) == first
 }
 
-test "a substitute isn't taken for that of an earlier decline, whose place has come off the portion" {
+test "a substitute isn't taken for that of an earlier decline, whose pocket has come off the portion" {
   taps: List<Tap> = [
     :edit_household(3, none), :minus(0), :decline(0), :decline(0), :edit_household(1, none),
   ]

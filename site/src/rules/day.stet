@@ -435,7 +435,7 @@ pub fn Day.decline(edit self, ticket: Ticket, food_id: Int) {
     shelf => shelf.has_food(food_id) and @line[place].has_adjusted(shelf.foods),
   )
   household.decline(food_id, @on_offer(place, food_id))
-  @note_places(place, edit household, food_id)
+  @note_pockets(place, edit household, food_id)
   prove every shelf in @shelves { @has_noted_decline(shelf, place, household, food_id) }
 
   @line[place] = household
@@ -443,20 +443,21 @@ pub fn Day.decline(edit self, ticket: Ticket, food_id: Int) {
 }
 
 // Notes which items are substitutes, once a household has declined a food or taken that back.
-fn Day.note_places(self, place: Size, edit household: Household, food_id: Int) {
+fn Day.note_pockets(self, place: Size, edit household: Household, food_id: Int) {
   require place < @line.size
-  claim identical(household, Household { ..old household, places: household.places })
+  claim identical(household, Household { ..old household, pockets: household.pockets })
   claim every shelf in @shelves {
     shelf.has_food(food_id)
-      or identical(household.places.get(shelf.group), (old household).places.get(shelf.group))
+      or identical(household.pockets.get(shelf.group), (old household).pockets.get(shelf.group))
   }
 
   shelf = @shelves.first_where(each => each.has_food(food_id)) else return
-  places = shelf.places_after(@line[place], household, food_id, @others(place)) else return
-  household.places[shelf.group] = places
+  pockets = shelf.pockets_after(@line[place], household, food_id, @others(place)) else return
+  household.pockets[shelf.group] = pockets
 }
 
-// The declined food's group has new places, and is noted if it's on record. No other group changes.
+// The declined food's group has new pockets, and is noted if it's on record. No other group
+// changes.
 spec fn Day.has_noted_decline(
   self,
   shelf: Shelf,
@@ -471,7 +472,7 @@ spec fn Day.has_noted_decline(
   @has_noted(
     shelf,
     place,
-    Household { ..after, places: before.places },
+    Household { ..after, pockets: before.pockets },
     before.has_adjusted(shelf.foods),
     if after.limits.has(food_id) { none } else { some(food_id) },
   )
@@ -618,7 +619,7 @@ pub fn Day.offer_again(edit self, ticket: Ticket, food_id: Int) {
   } else {
     var household = copy @line[place]
     household.offer_again(food_id)
-    @note_places(place, edit household, food_id)
+    @note_pockets(place, edit household, food_id)
     @line[place] = household
   }
 

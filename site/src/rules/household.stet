@@ -2,7 +2,7 @@
 import json { Json }
 import ./diet { Diet, forbids }
 import ./food { Count, Food, Group }
-import ./places { Place }
+import ./pockets { Pocket }
 
 pub const max_people = 99
 
@@ -37,10 +37,13 @@ pub data Household {
   // How many of a food it was being offered when it last declined that food.
   declined_counts: Map<Int, Count> = Map(),
   // From its first decline in a group, what each item there stood in for at the last tap.
-  places: Map<Group, List<Place>> = Map(),
+  pockets: Map<Group, List<Pocket>> = Map(),
 }
 
-pub Household is Json { last_shown as "before_mark" }
+pub Household is Json {
+  last_shown as "before_mark"
+  pockets as "places"
+}
 
 // Whether the two differ only in what they've turned down.
 pub spec fn Household.is_same_as(self, other: Household) -> Bool {
@@ -58,7 +61,7 @@ pub spec fn Household.differs_only_in_notes(self, other: Household) -> Bool {
     offered_in_all: @offered_in_all,
     noted_firsts: @noted_firsts,
     last_shown: @last_shown,
-    places: @places,
+    pockets: @pockets,
   })
 }
 
@@ -72,7 +75,7 @@ pub spec fn Household.has_same_group_notes(self, other: Household, group: Group)
   @offered_in_all.get(group) == other.offered_in_all.get(group)
     and identical(@noted_firsts.get(group), other.noted_firsts.get(group))
     and identical(@last_shown.get(group), other.last_shown.get(group))
-    and identical(@places.get(group), other.places.get(group))
+    and identical(@pockets.get(group), other.pockets.get(group))
 }
 
 pub spec fn Household.has_same_note(self, other: Household, food_id: Int) -> Bool {
@@ -186,7 +189,7 @@ pub fn Household.on_arrival(self) -> Household {
     noted_firsts: Map(),
     last_shown: Map(),
     declined_counts: Map(),
-    places: Map(),
+    pockets: Map(),
   }
 }
 

@@ -2,7 +2,7 @@
 import ./diet { forbids }
 import ./food { Count, Food, Group, are_distinct, firsts }
 import ./household { Household, Offer }
-import ./places { Place, refilled, vacate }
+import ./pockets { Pocket, refilled, vacate }
 import ./rate { Basic, Rate, Turn, full_turns }
 import ./reserve {
   Keeping, Reserve, a_bound_carries_over, declining_gains_nothing, heeds, set_aside,
@@ -350,7 +350,7 @@ pub fn Plan.note_bag(self, edit household: Household, group: Group) {
     other == group or household.has_same_group_notes(old household, other)
   }
 
-  if @places(household, group) is some(places) { household.places[group] = places }
+  if @pockets(household, group) is some(pockets) { household.pockets[group] = pockets }
   if not household.has_had_minus(group, @reserve.foods) {
     household.noted_firsts[group] = firsts(@reserve.foods)
   }
@@ -386,44 +386,44 @@ pub fn Plan.note_bag(self, edit household: Household, group: Group) {
 }
 
 // What each item in this bag stands in for, if that's on record.
-pub fn Plan.places(self, household: Household, group: Group) -> List<Place>? {
-  claim (result is not none) == household.places.has(group)
+pub fn Plan.pockets(self, household: Household, group: Group) -> List<Pocket>? {
+  claim (result is not none) == household.pockets.has(group)
 
-  places = try household.places.get(group)
-  if places.size <= @allowed or household.has_had_minus(group, @reserve.foods) {
-    return refilled(places, @offers())
+  pockets = try household.pockets.get(group)
+  if pockets.size <= @allowed or household.has_had_minus(group, @reserve.foods) {
+    return refilled(pockets, @offers())
   }
 
   // With no minus, a smaller portion is packed afresh, so it may have substitutes of its own.
-  var afresh = List<Place>()
+  var afresh = List<Pocket>()
   for at, food in @reserve.foods {
-    afresh.grow_by(@first_offer[at], Place { food: food.id })
+    afresh.grow_by(@first_offer[at], Pocket { food: food.id })
     if household.declined.has(food.id) { vacate(edit afresh, food.id, 0) }
   }
 
-  refilled(if afresh.any(place => place.is_substitute()) { afresh } else { places }, @offers())
+  refilled(if afresh.any(pocket => pocket.is_substitute()) { afresh } else { pockets }, @offers())
 }
 
-// The places in a part once a tap has taken the household from `before` to `after`, by declining a
+// The pockets in a part once a tap has taken the household from `before` to `after`, by declining a
 // food or offering it again. There are none while a decline stands that an earlier version saved.
-pub fn Shelf.places_after(
+pub fn Shelf.pockets_after(
   self,
   before: Household,
   after: Household,
   food_id: Int,
   others: [Household],
-) -> List<Place>? {
-  if before.has_declined(@foods) and not before.places.has(@group) { return none }
+) -> List<Pocket>? {
+  if before.has_declined(@foods) and not before.pockets.has(@group) { return none }
 
   (earlier, bag) = (@plan(before, others), @plan(after, others).offers())
-  var places = earlier.places(before, @group) else refilled([], earlier.offers())
+  var pockets = earlier.pockets(before, @group) else refilled([], earlier.offers())
   if after.declined.has(food_id) {
-    vacate(edit places, food_id, bag.get(food_id)?.offered else 0)
+    vacate(edit pockets, food_id, bag.get(food_id)?.offered else 0)
   } else {
-    for edit place in places { place.offer_again(food_id, is_back: true) }
+    for edit pocket in pockets { pocket.offer_again(food_id, is_back: true) }
   }
 
-  refilled(places, bag)
+  refilled(pockets, bag)
 }
 
 // Takes back a decline in a part that has had a minus. The food replaces its substitutes, and the
@@ -449,8 +449,8 @@ pub fn Shelf.offer_again(
   var bag = @plan(household, others), after = copy household
   size = bag.size() + bag.missing
   after.offer_again(food_id)
-  if bag.places(household, @group) is some(places) {
-    after.places[@group] = bag.put_back(after, food_id, places)
+  if bag.pockets(household, @group) is some(pockets) {
+    after.pockets[@group] = bag.put_back(after, food_id, pockets)
     bag.note_bag(edit after, @group)
   } else {
     // An earlier version saved this decline, so which items are its substitutes isn't known.
@@ -463,21 +463,21 @@ pub fn Shelf.offer_again(
   after
 }
 
-// Puts a food back in each place that it was declined from, as far as it can be, and returns the
-// places. Those whose substitute was handed back come first, and then those that are empty.
-fn Plan.put_back(edit self, household: Household, food_id: Int, places: [Place]) -> List<Place> {
+// Puts a food back in each pocket that it was declined from, as far as it can be, and returns the
+// pockets. Those whose substitute was handed back come first, and then those that are empty.
+fn Plan.put_back(edit self, household: Household, food_id: Int, pockets: [Pocket]) -> List<Pocket> {
   claim identical(@reserve.foods, old @reserve.foods) and @handed_back.size == old @handed_back.size
   claim if old @is_within_limits(household) { @is_within_limits(household) }
 
   (before, food) = (@offers(), @position(food_id))
-  var sorted = places.sorted_by(
-    place => place.food.map(id => if @handed_back[@position(id)] > 0 { 0 } else { 2 }) else 1
+  var sorted = pockets.sorted_by(
+    pocket => pocket.food.map(id => if @handed_back[@position(id)] > 0 { 0 } else { 2 }) else 1
   )
 
-  for edit place in sorted {
-    if not place.declined.has(food_id) { continue }
-    is_back = @exchange(household, place.food.map(id => @position(id)), food)
-    place.offer_again(food_id, is_back)
+  for edit pocket in sorted {
+    if not pocket.declined.has(food_id) { continue }
+    is_back = @exchange(household, pocket.food.map(id => @position(id)), food)
+    pocket.offer_again(food_id, is_back)
   }
 
   // Giving up a substitute can free something that the household kept, and then lost to the line.

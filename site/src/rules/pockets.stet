@@ -1,0 +1,66 @@
+// Which items in a part of a bag are substitutes, and for what. Foods are known here by their ids.
+import ./food { Count }
+import ./household { Offer }
+
+// Room for one item. `food` is what's in it, even if that was handed back, and `declined` has the
+// foods that were in it until they were declined, earliest first.
+pub data Pocket { food: Int?, declined: List<Int> = [] }
+
+pub fn Pocket.is_substitute(self) -> Bool { not @declined.is_empty() }
+
+// Of a food's items, a substitute is the first to be lost or handed back. A pocket that was already
+// empty is the last to be filled.
+fn Pocket.rank(self) -> (Bool, Bool) { (@food is none, @is_substitute()) }
+
+// The pockets in this bag. Each keeps its food if it can, and any that can't gets one of the items
+// that are over. If there are too few, it's a substitute that's missing.
+pub fn refilled(pockets: [Pocket], bag: Map<Int, Offer>) -> List<Pocket> {
+  ranked = pockets.sorted_by(pocket => pocket.rank())
+  var filled = List<Pocket>(), over = List<Int>()
+  for at, pocket in ranked {
+    offer = pocket.food.map(id => bag.get(id) else Offer {}) else Offer {}
+    is_kept = count_holding(ranked[..at], pocket.food) < offer.kept
+    is_handed_back = count_holding(ranked[at + 1..], pocket.food) < offer.offered - offer.kept
+    filled.push(if is_kept or is_handed_back { pocket } else { Pocket { ..pocket, food: none } })
+  }
+
+  for id, offer in bag { over.grow_by(offer.offered - count_holding(filled, id), id) }
+  for edit pocket in filled {
+    if pocket.food is none and not over.is_empty() { pocket.food = over.remove(0) }
+  }
+
+  filled.retain(pocket => pocket.food is not none or pocket.is_substitute())
+  filled + over.map(id => Pocket { food: id })
+}
+
+fn count_holding(pockets: [Pocket], food: Int?) -> Count {
+  pockets.count(pocket => pocket.food == food)
+}
+
+// Whether there's a substitute among this many items of a food that the household has kept.
+pub fn keeps_substitute(pockets: [Pocket], food_id: Int, kept: Count) -> Bool {
+  kept > pockets.count(pocket => pocket.food == food_id and not pocket.is_substitute())
+}
+
+// Empties the pockets of a food that has been declined, but for this many that were handed back.
+pub fn vacate(edit pockets: List<Pocket>, food_id: Int, handed_back: Count) {
+  var due = count_holding(pockets, food_id) - handed_back
+  pockets.sort_by(pocket => pocket.rank())
+  for edit pocket in pockets {
+    if pocket.food != food_id or due <= 0 { continue }
+    pocket = Pocket { food: none, declined: pocket.declined + [food_id] }
+    due -= 1
+  }
+}
+
+// Takes back a decline of this food. If it's back in this pocket, whatever stood in for it has
+// gone.
+pub fn Pocket.offer_again(edit self, food_id: Int, is_back: Bool) {
+  at = @declined.find(food_id) else return
+  if is_back {
+    @food = food_id
+    @declined.truncate(at)
+  } else {
+    _ = @declined.remove(at)
+  }
+}
