@@ -80,7 +80,7 @@ pub fn bag_changes(day: Day) -> List<Change> {
 }
 
 spec fn is_safe_for(household: Household, food: Food) -> Bool {
-  not household.declined.has(food.id) and every diet in household.diets {
+  not household.bag.declines.has(food.id) and every diet in household.diets {
     every ingredient in food.label.contains { not forbids(diet, ingredient) }
   }
 }
@@ -178,7 +178,8 @@ pub fn what_is_shown_is_declined(day: Day, item: Item) -> ProofOnly<Bool> {
   declined.decline(day.line[0].ticket, item.food.id)
   proof_only(
     every part in parts {
-      not part.items.has(item) or declined.line[0].declined_counts.get(item.food.id) == item.offered
+      not part.items.has(item)
+        or declined.line[0].bag.declines.get(item.food.id)?.offered == item.offered
     }
   )
 }
@@ -204,7 +205,7 @@ fn part_for(shelf: Shelf, household: Household, others: [Household]) -> Part {
   usual = shelf.first_offer(Household { ..household, diets: [] }, others)
 
   // After a minus, the substitutes for a declined food are those that Offer again would take out.
-  has_had_minus = household.has_had_minus(shelf.group, shelf.foods)
+  has_had_minus = household.bag.has_had_minus(shelf.group, shelf.foods)
   pockets = if has_had_minus { plan.pockets(household, shelf.group) } else { none }
 
   var items = List<Item>(), is_replacing = false
@@ -230,7 +231,7 @@ fn part_for(shelf: Shelf, household: Household, others: [Household]) -> Part {
       <= shelf.foods[..at].sum(each => household.handed_back(each))
 
     offered = taken[at] + plan.handed_back[at]
-    is_held_down = plan.missing > 0 and household.limits.get(food.id) == taken[at]
+    is_held_down = plan.missing > 0 and household.bag.limits.get(food.id) == taken[at]
     can_add = taken[at] < offered or (is_held_down and taken[at] < food.left)
     if not household.accepts(food) or (taken[at] == 0 and not can_add) { continue }
     is_substitute = (is_replacing and taken[at] > usual[at])
@@ -242,7 +243,7 @@ fn part_for(shelf: Shelf, household: Household, others: [Household]) -> Part {
     group: shelf.group,
     items,
     declined: shelf.foods.filter(
-      food => household.can_eat(food) and household.declined.has(food.id)
+      food => household.can_eat(food) and household.bag.declines.has(food.id)
     ),
     unsafe: shelf.foods.filter(food => food.left > 0 and not household.can_eat(food)),
     extras: max(0, taken.sum() - shelf.basic_share(household)),

@@ -1,9 +1,9 @@
 // Random days, in which each bag that's shown is held to the brief's rules by plain counting.
+import ./bag_record { BagRecord, Offer }
 import ./catalog { common_foods }
 import ./diet { Diet }
 import ./food { Label }
 import ./forecast { Outlook }
-import ./household { Offer }
 import ./rate { Basic, Rate }
 
 type Few = Int where 1 <= it <= 8
@@ -82,7 +82,7 @@ fn rest_of_line(day: Day) -> List<Household> {
     if shelf.foods.all(food => home.takes(food, food.left) == 0) { continue }
     share = (home.people + 1) / 2
     size = max(share, shelf.portion(home))
-    came_off = max(0, (home.offered_in_all.get(:protein) else 0) - size)
+    came_off = max(0, home.bag.part(:protein).size - size)
     kept = size - max(0, shelf.foods.sum(food => home.handed_back(food)) - came_off)
     if kept > 0 {
       rest.push(Household { ..home, people: 2 * min(share, kept) })
@@ -93,7 +93,9 @@ fn rest_of_line(day: Day) -> List<Household> {
 }
 
 // The household at the table has a share set aside as though it had handed nothing back.
-fn with_no_minus(household: Household) -> Household { Household { ..household, limits: Map() } }
+fn with_no_minus(household: Household) -> Household {
+  Household { ..household, bag: BagRecord { ..household.bag, limits: Map() } }
+}
 
 fn check_front_bag(day: Day) {
   household = day.line.first() else return
@@ -115,7 +117,7 @@ fn check_front_bag(day: Day) {
     and not before.basic.is_above(before.rate)
   if part.extras > 0 or could_cover { expect can_cover(after.foods, others) }
 
-  if could_cover and household.limits.is_empty() {
+  if could_cover and household.bag.limits.is_empty() {
     expect part.items.sum(item => item.offered) >= (household.people + 1) / 2
   }
 
@@ -199,7 +201,7 @@ fn can_spare(day: Day, part: Part, id: Int) -> Bool {
 fn wanted_foods(day: Day, part: Part) -> List<Food> {
   day.shelf(:protein).foods.filter(food => {
     count = count_of(part, food.id)
-    count < food.left and day.line[0].accepts(food) and day.line[0].limits.get(food.id) != count
+    count < food.left and day.line[0].accepts(food) and day.line[0].bag.limits.get(food.id) != count
   })
 }
 
@@ -430,7 +432,7 @@ test "whatever else is tapped, a declined food counts what its row offered, less
   (household, plan) = (copy day.line[0], front_plan(day))
   day.serve(1, 0)
   for at, food in day.shelf(:protein).foods {
-    if not household.declined.has(food.id) { continue }
+    if not household.bag.declines.has(food.id) { continue }
     item = declined.get(food.id) else panic("it was declined from a row")
     if item.count > 0 and household.can_eat(food) {
       expect food.declined == item.count + plan.handed_back[at]
@@ -503,14 +505,14 @@ test "a household that declines nothing has no less because others have declined
     if step is not :decline(_) { take_step(edit undeclined, step) }
 
     (household, part) = (day.line[0], front_bag(day)[0])
-    if household.declined.is_empty() {
+    if household.bag.declines.is_empty() {
       expect size_of(part) >= min(size_of(front_bag(undeclined)[0]), (household.people + 1) / 2)
     }
 
     // Once the bag has gone, there's still all that the others would have had set aside.
     var owed = set_aside_for_others(undeclined)
     for place, other in day.others(0) {
-      if not other.declined.is_empty() { owed[place] = 0 }
+      if not other.bag.declines.is_empty() { owed[place] = 0 }
     }
 
     expect leaves_enough(day, counts_shown(day), owed)
@@ -569,7 +571,7 @@ fn check_arrival(edit day: Day, people: Few, diet: Diet?) {
   (before, was_short) = (counts_shown(day), front_bag(day)[0].shortfall is not none)
   take_step(edit day, :arrive(people, diet))
   (after, household) = (counts_shown(day), day.line[0])
-  has_turned_down = not household.declined.is_empty() or not household.limits.is_empty()
+  has_turned_down = not household.bag.declines.is_empty() or not household.bag.limits.is_empty()
   expect after.sum() <= before.sum() or (was_short and has_turned_down)
 
   kept = List<Count>.filled_by(4, at => min(before[at], after[at]))
@@ -654,7 +656,7 @@ fn check_marked_first(day: Day) {
   (foods, bag, owed) = (day.shelf(:protein).foods, counts_shown(day), set_aside_for_others(day))
   for at, food in foods {
     if not food.is_marked or not day.line[0].accepts(food) or bag[at] == food.left { continue }
-    if day.line[0].has_adjusted(foods) and not is_spare(day, at) { continue }
+    if day.line[0].bag.is_noted(foods) and not is_spare(day, at) { continue }
     for other_at, other in foods {
       if other.is_marked or bag[other_at] == 0 { continue }
       var swapped = copy bag
@@ -872,7 +874,7 @@ fn check_against_tap(day: Day, tapped: Shown) {
 fn check_is_still(before: Day, after: Day, tapped: Shown) {
   (was, now) = (shown(before), shown(after))
   for id, offer in tapped {
-    if before.line[0].declined.has(id) { continue }
+    if before.line[0].bag.declines.has(id) { continue }
     if (was.get(id)?.kept else 0) < offer.kept { return }
   }
 
@@ -926,7 +928,7 @@ fn check_upsets(stock: [Stocked], line: [(Few, Diet?)], steps: [Upset]) {
     if not is_tap { check_is_still(before, day, tapped) }
 
     // An arrival that would have disturbed the bag for nothing puts it on record as it stands.
-    if step is :tap(:arrive(_, _)) and day.line[0].offers != before.line[0].offers {
+    if step is :tap(:arrive(_, _)) and day.line[0].bag.offers != before.line[0].bag.offers {
       tapped = shown(before)
     }
 
@@ -964,7 +966,7 @@ type Witnessed = Map<Int, Map<Int, Count>>
 // wasn't all made up, and one whose substitute was declined in its turn.
 fn witness(edit seen: Witnessed, before: Day, after: Day, has_had_minus: Bool) {
   (was, now) = (shown(before), shown(after))
-  (earlier, later) = (before.line[0].declined, after.line[0].declined)
+  (earlier, later) = (before.line[0].bag.declines.keys(), after.line[0].bag.declines.keys())
   if later.first_where(id => not earlier.has(id)) is some(declined) {
     var added = Map<Int, Count>(), lost = 0
     for id, offer in now {
@@ -1022,7 +1024,7 @@ fn check_offer_again(day: Day, declined: Int, seen: Witnessed) {
 // A row is called a substitute just if one has been kept there. A restriction has its own.
 fn check_labels(day: Day, seen: Witnessed) {
   household = day.line[0]
-  is_all_seen = household.diets.is_empty() and household.declined.all(id => seen.has(id))
+  is_all_seen = household.diets.is_empty() and household.bag.declines.all((id, _) => seen.has(id))
   for item in front_bag(day)[0].items {
     substitutes = seen.values().sum(added => added.get(item.food.id) else 0)
     is_one_kept = item.count > item.offered - substitutes
@@ -1039,7 +1041,7 @@ fn check_offers_again(stock: [Stocked], line: [(Few, Diet?)], steps: [Upset]) {
     if is_tap and step is :tap(:minus(_)) { has_had_minus = true }
 
     // Once all the foods that it went through are off the list, it has a new bag.
-    if not day.line[0].has_adjusted(day.shelf(:protein).foods) { has_had_minus = false }
+    if not day.line[0].bag.is_noted(day.shelf(:protein).foods) { has_had_minus = false }
     if not has_had_minus { continue }
     check_labels(day, seen)
     for food in front_bag(day)[0].declined { check_offer_again(day, food.id, seen) }

@@ -1,5 +1,6 @@
 // The waiting households that would take only some of what's left of a group. They can't have more
 // between them than there is of those foods, however much the rest of the line does without.
+import ./bag_record { BagRecord, Decline }
 import ./food { Count, Food }
 import ./household { Household }
 import ./rate { Rate, Turn }
@@ -41,7 +42,11 @@ fn Choosy.divided(self, rate: Rate) -> Reserve? {
   var reserve = if Int(rate) > 0 {
     try @divided(Rate.all[Int(rate) - 1])
   } else {
-    line = @kinds.keys().map(declined => Household { ticket: 1, people: 1, declined })
+    line = @kinds.keys().map(unwanted => {
+      declines = Map.of(unwanted, id => (id, Decline { offered: none }))
+      Household { ticket: 1, people: 1, bag: BagRecord { declines } }
+    })
+
     set_aside(@foods, line, List<Count>.filled(line.size, 0))
   }
 

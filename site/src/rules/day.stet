@@ -1,5 +1,6 @@
 // One day's distribution: the shelves, the line, and the record of who got what.
 import json { Json }
+import ./bag_record { BagRecord, PartRecord }
 import ./diet { Diet }
 import ./food { Count, Food, Group, Label, Stock }
 import ./forecast { Crowd, Outlook, households_to_come }
@@ -83,11 +84,11 @@ pub type Day {
     take_only,
     offer_again,
   ] { @has_line_of(old self, Group.all) }
-  // What's recorded with a decline stays with its household until that one is served.
-  claim every pub method except [decline] {
+  // What's recorded with a decline stays with its household until it's taken back.
+  claim every pub method except [decline, offer_again] {
     every home in @line {
       every before in old @line {
-        home.ticket != before.ticket or identical(home.declined_counts, before.declined_counts)
+        home.ticket != before.ticket or identical(home.bag.declines, before.bag.declines)
       }
     }
   }
@@ -336,7 +337,7 @@ fn Day.hold_bag(self, edit longer: List<Household>, before: Packing) -> Packing 
   if held == afresh { return afresh }
 
   // A new note erases what was kept at a minus, so it has to be the only way to spare that part.
-  longer[0] = @with_bag_noted(0, shelf => if @line[0].has_had_minus(shelf.group, shelf.foods) {
+  longer[0] = @with_bag_noted(0, shelf => if @line[0].bag.has_had_minus(shelf.group, shelf.foods) {
     taken_out(shelf, before, held) < taken_out(shelf, before, afresh)
   } else {
     differs_in(shelf, before, afresh)
@@ -355,8 +356,8 @@ fn Day.remember_bag(edit self, groups: [Group]) {
 
   var household = copy @line[0]
   for group in groups {
-    if not household.has_had_minus(group, @shelf(group).foods) { continue }
-    household.last_shown[group] = @shelf(group).plan(@line[0], @others(0)).offers()
+    if not household.bag.has_had_minus(group, @shelf(group).foods) { continue }
+    household.bag.edit_part(group).last_shown = @shelf(group).plan(@line[0], @others(0)).offers()
   }
 
   @line[0] = household
@@ -406,7 +407,7 @@ pub fn Day.decline(edit self, ticket: Ticket, food_id: Int) {
     after = @line[place]
     if succeeds and before.ticket == ticket {
       (every id: Int {
-        after.declined.has(id) == (id == food_id or before.declined.has(id))
+        after.bag.declines.has(id) == (id == food_id or before.bag.declines.has(id))
       })
         and every shelf in old @shelves {
           (old self).has_noted_decline(shelf, place, after, food_id)
@@ -419,22 +420,22 @@ pub fn Day.decline(edit self, ticket: Ticket, food_id: Int) {
   // The count that's recorded is what the bag was offering of that food. No other count changes,
   // and nor does this one if the food was already declined.
   claim every place, before in old @line {
-    counts = @line[place].declined_counts
+    declines = @line[place].bag.declines
     (every id: Int {
-      (id == food_id and not before.declined.has(id))
-        or counts.get(id) == before.declined_counts.get(id)
+      (id == food_id and not before.bag.declines.has(id))
+        or declines.get(id) == before.bag.declines.get(id)
     })
-      and if succeeds and before.ticket == ticket and not before.declined.has(food_id) {
-        counts.get(food_id) is some(count) and (old self).offers(place, food_id, count)
+      and if succeeds and before.ticket == ticket and not before.bag.declines.has(food_id) {
+        declines.get(food_id)?.offered is some(count) and (old self).offers(place, food_id, count)
       }
   }
 
   place = @place_of(ticket)
   var household = @with_bag_noted(
     place,
-    shelf => shelf.has_food(food_id) and @line[place].has_adjusted(shelf.foods),
+    shelf => shelf.has_food(food_id) and @line[place].bag.is_noted(shelf.foods),
   )
-  household.decline(food_id, @on_offer(place, food_id))
+  household.bag.decline(food_id, @on_offer(place, food_id))
   @note_pockets(place, edit household, food_id)
   prove every shelf in @shelves { @has_noted_decline(shelf, place, household, food_id) }
 
@@ -445,15 +446,23 @@ pub fn Day.decline(edit self, ticket: Ticket, food_id: Int) {
 // Notes which items are substitutes, once a household has declined a food or taken that back.
 fn Day.note_pockets(self, place: Size, edit household: Household, food_id: Int) {
   require place < @line.size
-  claim identical(household, Household { ..old household, pockets: household.pockets })
+  claim household.is_same_as(old household)
+  claim identical(household.bag, BagRecord { ..old household.bag, parts: household.bag.parts })
   claim every shelf in @shelves {
-    shelf.has_food(food_id)
-      or identical(household.pockets.get(shelf.group), (old household).pockets.get(shelf.group))
+    (before, after) = (old household.bag.part(shelf.group), household.bag.part(shelf.group))
+    identical(
+      after,
+      if shelf.has_food(food_id) {
+        PartRecord { ..before, pockets: after.pockets }
+      } else {
+        before
+      },
+    )
   }
 
   shelf = @shelves.first_where(each => each.has_food(food_id)) else return
   pockets = shelf.pockets_after(@line[place], household, food_id, @others(place)) else return
-  household.pockets[shelf.group] = pockets
+  household.bag.edit_part(shelf.group).pockets = pockets
 }
 
 // The declined food's group has new pockets, and is noted if it's on record. No other group
@@ -469,13 +478,14 @@ spec fn Day.has_noted_decline(
 
   before = @line[place]
   if not shelf.has_food(food_id) { return has_same_notes(shelf, before, after) }
-  @has_noted(
-    shelf,
-    place,
-    Household { ..after, pockets: before.pockets },
-    before.has_adjusted(shelf.foods),
-    if after.limits.has(food_id) { none } else { some(food_id) },
-  )
+  if before.bag.is_noted(shelf.foods) {
+    tapped = if after.bag.limits.has(food_id) { none } else { some(food_id) }
+    return @has_noted(shelf, place, after, true, tapped)
+  }
+
+  (was, now) = (before.bag.part(shelf.group), after.bag.part(shelf.group))
+  identical(now, PartRecord { ..was, pockets: now.pockets })
+    and every food in shelf.foods { after.bag.has_same_note(before.bag, food.id) }
 }
 
 // Whether this household's bag shows `count` of a food, counting any that it has handed back.
@@ -511,11 +521,11 @@ pub fn Day.take_only(edit self, ticket: Ticket, food_id: Int, count: Count, offe
   claim @line.size == old @line.size and every place, before in old @line {
     after = @line[place]
     if succeeds and before.ticket == ticket {
-      after.declined == before.declined
+      after.bag.declines == before.bag.declines
         and (if count < offered {
-          after.limits.get(food_id) == count
+          after.bag.limits.get(food_id) == count
         } else {
-          not after.limits.has(food_id)
+          not after.bag.limits.has(food_id)
         })
         and every shelf in old @shelves {
           (old self).has_noted(shelf, place, after, shelf.has_food(food_id), food_id)
@@ -527,8 +537,11 @@ pub fn Day.take_only(edit self, ticket: Ticket, food_id: Int, count: Count, offe
 
   place = @place_of(ticket)
   var household = @with_bag_noted(place, shelf => shelf.has_food(food_id))
-  household.take_only(food_id, count, offered)
-  household.noted_firsts.retain((group, _) => not @shelf(group).has_food(food_id))
+  household.bag.take_only(food_id, count, offered)
+  if @shelves.first_where(shelf => shelf.has_food(food_id)) is some(shelf) {
+    household.bag.edit_part(shelf.group).cause = :minus
+  }
+
   prove every shelf in @shelves {
     @has_noted(shelf, place, household, shelf.has_food(food_id), food_id)
   }
@@ -560,8 +573,8 @@ spec fn Day.has_noted(
 }
 
 spec fn has_same_notes(shelf: Shelf, before: Household, after: Household) -> Bool {
-  after.has_same_group_notes(before, shelf.group)
-    and every food in shelf.foods { after.has_same_note(before, food.id) }
+  after.bag.has_same_part(before.bag, shelf.group)
+    and every food in shelf.foods { after.bag.has_same_note(before.bag, food.id) }
 }
 
 // The household at this place, with a note of each part of its bag for which one `is_due`.
@@ -597,12 +610,10 @@ pub fn Day.offer_again(edit self, ticket: Ticket, food_id: Int) {
   claim @line.size == old @line.size and every place, before in old @line {
     after = @line[place]
     if succeeds and before.ticket == ticket {
-      after.differs_only_in_notes(Household { ..before, declined: after.declined })
-        and (every shelf in @shelves {
+      after.is_same_as(before)
+        and after.bag.has_taken_back(before.bag, food_id)
+        and every shelf in @shelves {
           shelf.has_food(food_id) or has_same_notes(shelf, before, after)
-        })
-        and every id: Int {
-          after.declined.has(id) == (id != food_id and before.declined.has(id))
         }
     } else {
       identical(after, before)
@@ -610,15 +621,15 @@ pub fn Day.offer_again(edit self, ticket: Ticket, food_id: Int) {
   }
 
   // A household may have no more of a food that it handed back than it could before.
-  claim every place, before in old @line { @line[place].has_undone_no_minus(before) }
+  claim every place, before in old @line { @line[place].bag.has_undone_no_minus(before.bag) }
 
   place = @place_of(ticket)
   if @shelves.first_where(shelf => shelf.has_food(food_id)) is some(shelf)
-      and @line[place].has_had_minus(shelf.group, shelf.foods) {
+      and @line[place].bag.has_had_minus(shelf.group, shelf.foods) {
     @line[place] = shelf.offer_again(@line[place], food_id, @others(place))
   } else {
     var household = copy @line[place]
-    household.offer_again(food_id)
+    household.bag.take_back_decline(food_id)
     @note_pockets(place, edit household, food_id)
     @line[place] = household
   }

@@ -14,6 +14,11 @@ pub fn home(ticket: Ticket, people: People, diets: List<Diet> = []) -> Household
   Household { ticket, people, diets }
 }
 
+pub fn declining(take household: Household, food_id: Int) -> Household {
+  household.bag.decline(food_id, 1)
+  household
+}
+
 pub fn opening_at(hour: Int, number: Count) -> Opening {
   Opening { at: Date { year: 2027, month: 1, day: 9 }.start_of_day() + 1h * hour, number }
 }

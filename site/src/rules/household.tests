@@ -1,5 +1,6 @@
 import ./diet { Ingredient }
 import ./food { Label }
+import ./helpers { declining }
 
 fn food_with(contains: List<Ingredient>, left: Count = 1) -> Food {
   Food { id: 7, label: Label { name: "Stew", emoji: "", contains }, left }
@@ -32,5 +33,5 @@ test "a household has no use for food that it declined, or that's gone" {
   household = Household { ticket: 1, people: 2 }
   expect household.accepts_any([food_with([])])
   expect not household.accepts_any([food_with([], left: 0)])
-  expect not Household { ..household, declined: [7] }.accepts_any([food_with([])])
+  expect not declining(household, 7).accepts_any([food_with([])])
 }

@@ -1,6 +1,6 @@
 // Which items in a part of a bag are substitutes, and for what. Foods are known here by their ids.
+import ./bag_record { Offer }
 import ./food { Count }
-import ./household { Offer }
 
 // Room for one item. `food` is what's in it, even if that was handed back, and `declined` has the
 // foods that were in it until they were declined, earliest first.

@@ -1,7 +1,8 @@
 // Sets real items aside for the households in line. Counting them isn't enough: ten loaves are no
 // use to a household that can't eat gluten, so it's the rice that has to be kept for that one.
+import ./bag_record { Offer }
 import ./food { Count, Food }
-import ./household { Household, Offer }
+import ./household { Household }
 
 part proofs/reserve
 
@@ -54,7 +55,7 @@ pub spec fn Reserve.within_reach(self, place: Size, household: Household, end: S
   if end == 0 { return 0 }
   food = @foods[end - 1]
   there = @held[place][end - 1] + @free[end - 1]
-  taken = if household.limits.get(food.id) is some(kept) { min(kept, there) } else { there }
+  taken = if household.bag.limits.get(food.id) is some(kept) { min(kept, there) } else { there }
   @within_reach(place, household, end - 1) + if household.accepts(food) { taken } else { 0 }
 }
 
@@ -172,7 +173,7 @@ pub spec fn heeds(household: Household, foods: [Food], bag: [Count], passed_over
 
 // The household that's on record at this place would take whatever this one would.
 pub spec fn Reserve.is_no_fussier(self, place: Size, household: Household) -> Bool {
-  place < @line.size and @line[place].limits.is_empty() and every food in @foods {
+  place < @line.size and @line[place].bag.limits.is_empty() and every food in @foods {
     if household.accepts(food) { @line[place].accepts(food) }
   }
 }

@@ -74,7 +74,7 @@ test "as much is set aside as any arrangement could manage" (
     shares.push(share)
   }
 
-  for (place, id, kept) in limits { line[place].limits[id] = kept }
+  for (place, id, kept) in limits { line[place].bag.limits[id] = kept }
 
   var reserve = set_aside(foods, line, shares)
   expect reserve.held.sum(row => row.sum()) == most_possible(foods, line, shares)

@@ -1,7 +1,8 @@
 // One food group's stock, and what it suggests for the household at the table.
+import ./bag_record { Offer, PartRecord }
 import ./diet { forbids }
 import ./food { Count, Food, Group, are_distinct, firsts }
-import ./household { Household, Offer }
+import ./household { Household }
 import ./pockets { Pocket, refilled, vacate }
 import ./rate { Basic, Rate, Turn, full_turns }
 import ./reserve {
@@ -83,7 +84,7 @@ fn Shelf.basic_part(self, household: Household, size: Count) -> Count {
 // How many items of a bag of this size count as handed back. If the bag has come down since it was
 // last noted, those are what came off it first.
 fn Shelf.still_handed_back(self, household: Household, size: Count) -> Count {
-  came_off = max(0, (household.offered_in_all.get(@group) else 0) - size)
+  came_off = max(0, household.bag.part(@group).size - size)
   max(0, @foods.sum(food => household.handed_back(food)) - came_off)
 }
 
@@ -129,13 +130,13 @@ pub fn Shelf.plan(self, household: Household, others: [Household]) -> Plan {
   claim offered == result.allowed or result.reserve.can_spare_at_most(0, household, offered)
 
   // What was handed back never takes the place of what was kept, however small the portion gets.
-  spec noted_size = household.offered_in_all.get(@group) else 0
+  spec noted_size = household.bag.part(@group).size
   claim result.handed_back.sum() == 0
     or noted_size - @foods.sum(food => household.handed_back(food)) + result.handed_back.sum()
       <= result.allowed
 
   // Marked foods come first, even as extras or substitutes, unless the bag has foods to keep.
-  claim if not household.has_adjusted(@foods) and not household.last_shown.has(@group) {
+  claim if not household.bag.is_noted(@foods) and household.bag.part(@group).last_shown.is_empty() {
     result.reserve.puts_marked_first(0, household)
   }
 
@@ -157,7 +158,7 @@ pub fn Shelf.plan(self, household: Household, others: [Household]) -> Plan {
   first_offer = copy reserve.held[0]
   spec packed = reserve
   proof declining_gains_nothing(packed, 0, household, packed.held[0].sum())
-  if not household.has_adjusted(@foods) and not household.has_declined(@foods) {
+  if not household.bag.is_noted(@foods) and not household.bag.has_declined(@foods) {
     return Plan {
       reserve,
       allowed,
@@ -169,7 +170,7 @@ pub fn Shelf.plan(self, household: Household, others: [Household]) -> Plan {
 
   // What was handed back may have gone to someone else since. The bag still counts it, so it has to
   // keep its size, or the household would lose as many again.
-  last_size = household.last_size(@group)
+  last_size = household.bag.part(@group).last_size()
   due = max(reserve.held[0].sum(), min(last_size, allowed))
   most_passed = @still_handed_back(household, allowed)
   handed_back = reserve.repack(0, household, due, most_passed, @keeping(household, reserve))
@@ -182,12 +183,16 @@ pub fn Shelf.plan(self, household: Household, others: [Household]) -> Plan {
 // of an arrival starts afresh under other marks, and gives way to a marked food that's spare. It
 // doesn't give way to one that the line needs all of, or an arrival could rearrange it.
 fn Shelf.keeping(self, household: Household, reserve: Reserve) -> Keeping {
-  (offers, last_shown) = (household.offers, household.last_shown.get(@group) else Map())
-  noted = household.noted_firsts.get(@group)
-    else return Keeping { offers, is_after_minus: household.has_adjusted(@foods), last_shown }
-
-  if noted != firsts(@foods) { return Keeping {} }
-  Keeping { offers, gives_way_to: noted.filter(id => reserve.has_spare(id)) }
+  (offers, last_shown) = (household.bag.offers, household.bag.part(@group).last_shown)
+  match household.bag.cause(@group, @foods) {
+    none => Keeping { last_shown }
+    some(:minus) => Keeping { offers, is_after_minus: true, last_shown }
+    some(:arrival(noted)) if noted != firsts(@foods) => Keeping {}
+    some(:arrival(noted)) => Keeping {
+      offers,
+      gives_way_to: noted.filter(id => reserve.has_spare(id)),
+    }
+  }
 }
 
 // How much is set aside for a household, if there's enough.
@@ -202,7 +207,7 @@ fn Shelf.reserve_for(self, first: Household, others: [Household]) -> Reserve {
   var line: List<Household> = [first]
   line.extend(others)
   shares: List<Count> = line.map(each => @share(each))
-  if line.all(each => each.declined.is_empty()) { return set_aside(@foods, line, shares) }
+  if line.all(each => each.bag.declines.is_empty()) { return set_aside(@foods, line, shares) }
 
   var reserve = set_aside(@foods, line.map(each => each.without_declines()), shares)
   reserve.heed_declines(line, shares)
@@ -253,7 +258,7 @@ pub fn Shelf.suggest(self, household: Household, others: [Household]) -> List<Co
 
   // A household is given no more of a food than it kept.
   claim every at, food in @foods {
-    if household.limits.get(food.id) is some(kept) { result[at] <= kept }
+    if household.bag.limits.get(food.id) is some(kept) { result[at] <= kept }
   }
 
   // The bag takes nothing that the plan has set aside for someone else.
@@ -299,8 +304,8 @@ pub spec fn Plan.is_noted(
 ) -> Bool {
   @reserve.line.size > 0
     and @handed_back.size == @reserve.foods.size
-    and after.offered_in_all.get(group) is some(size)
-    and size == @reserve.held[0].sum() + @handed_back.sum()
+    and after.bag.part(group).cause is not none
+    and after.bag.part(group).size == @reserve.held[0].sum() + @handed_back.sum()
     and every at, food in @reserve.foods {
       notes_food(before, after, food, @reserve.held[0][at], @handed_back[at], food.id == tapped)
     }
@@ -318,21 +323,21 @@ spec fn notes_food(
   is_tapped: Bool,
 ) -> Bool {
   if before.has_lost(food) {
-    return after.offers.get(food.id) == 0
-      and (is_tapped or after.limits.get(food.id) == before.limits.get(food.id))
+    return after.bag.offers.get(food.id) == 0
+      and (is_tapped or after.bag.limits.get(food.id) == before.bag.limits.get(food.id))
   }
 
-  kept = if before.accepts(food) { some(packed) } else { before.limits.get(food.id) }
-  count = kept else return is_tapped or after.has_same_note(before, food.id)
-  offered = after.offers.get(food.id) else return false
-  limit = if before.limits.has(food.id) { kept } else { none }
-  offered == count + handed_back and (is_tapped or after.limits.get(food.id) == limit)
+  kept = if before.accepts(food) { some(packed) } else { before.bag.limits.get(food.id) }
+  count = kept else return is_tapped or after.bag.has_same_note(before.bag, food.id)
+  offered = after.bag.offers.get(food.id) else return false
+  limit = if before.bag.limits.has(food.id) { kept } else { none }
+  offered == count + handed_back and (is_tapped or after.bag.limits.get(food.id) == limit)
 }
 
 // The bag has no more of any food than the household kept at a minus.
 pub spec fn Plan.is_within_limits(self, household: Household) -> Bool {
   @reserve.line.size > 0 and every at, food in @reserve.foods {
-    if household.limits.get(food.id) is some(kept) { @reserve.held[0][at] <= kept }
+    if household.bag.limits.get(food.id) is some(kept) { @reserve.held[0][at] <= kept }
   }
 }
 
@@ -341,22 +346,22 @@ pub fn Plan.note_bag(self, edit household: Household, group: Group) {
   proved require are_distinct(@reserve.foods) and @handed_back.size == @reserve.foods.size
   claim household.differs_only_in_notes(old household)
   claim @is_noted(group, old household, household, none)
-  claim if @is_within_limits(old household) { household.has_undone_no_minus(old household) }
+  claim if @is_within_limits(old household) { household.bag.has_undone_no_minus(old household.bag) }
   claim every id: Int {
-    @reserve.foods.any(food => food.id == id) or household.has_same_note(old household, id)
+    @reserve.foods.any(food => food.id == id) or household.bag.has_same_note(old household.bag, id)
   }
 
   claim every other: Group {
-    other == group or household.has_same_group_notes(old household, other)
+    other == group or household.bag.has_same_part(old household.bag, other)
   }
 
-  if @pockets(household, group) is some(pockets) { household.pockets[group] = pockets }
-  if not household.has_had_minus(group, @reserve.foods) {
-    household.noted_firsts[group] = firsts(@reserve.foods)
+  has_had_minus = household.bag.has_had_minus(group, @reserve.foods)
+  household.bag.parts[group] = PartRecord {
+    cause: if has_had_minus { :minus } else { :arrival(firsts(@reserve.foods)) },
+    size: @size(),
+    pockets: @pockets(household, group),
   }
 
-  _ = household.last_shown.swap_remove(group)
-  household.offered_in_all[group] = @reserve.held[0].sum() + @handed_back.sum()
   for at, food in @reserve.foods {
     invariant every each, other in @reserve.foods {
       if each < at {
@@ -369,28 +374,28 @@ pub fn Plan.note_bag(self, edit household: Household, group: Group) {
           false,
         )
       } else {
-        household.has_same_note(old household, other.id)
+        household.bag.has_same_note(old household.bag, other.id)
       }
     }
 
     (packed, handed_back) = (@reserve.held[0][at], @handed_back[at])
     if household.accepts(food) {
-      household.offers[food.id] = packed + handed_back
-      if household.limits.has(food.id) { household.limits[food.id] = packed }
+      household.bag.offers[food.id] = packed + handed_back
+      if household.bag.limits.has(food.id) { household.bag.limits[food.id] = packed }
     } else if household.has_lost(food) {
-      household.offers[food.id] = 0
-    } else if household.limits.get(food.id) is some(kept) {
-      household.offers[food.id] = kept + handed_back
+      household.bag.offers[food.id] = 0
+    } else if household.bag.limits.get(food.id) is some(kept) {
+      household.bag.offers[food.id] = kept + handed_back
     }
   }
 }
 
 // What each item in this bag stands in for, if that's on record.
 pub fn Plan.pockets(self, household: Household, group: Group) -> List<Pocket>? {
-  claim (result is not none) == household.pockets.has(group)
+  claim (result is not none) == (household.bag.part(group).pockets is not none)
 
-  pockets = try household.pockets.get(group)
-  if pockets.size <= @allowed or household.has_had_minus(group, @reserve.foods) {
+  pockets = try household.bag.part(group).pockets
+  if pockets.size <= @allowed or household.bag.has_had_minus(group, @reserve.foods) {
     return refilled(pockets, @offers())
   }
 
@@ -398,7 +403,7 @@ pub fn Plan.pockets(self, household: Household, group: Group) -> List<Pocket>? {
   var afresh = List<Pocket>()
   for at, food in @reserve.foods {
     afresh.grow_by(@first_offer[at], Pocket { food: food.id })
-    if household.declined.has(food.id) { vacate(edit afresh, food.id, 0) }
+    if household.bag.declines.has(food.id) { vacate(edit afresh, food.id, 0) }
   }
 
   refilled(if afresh.any(pocket => pocket.is_substitute()) { afresh } else { pockets }, @offers())
@@ -413,11 +418,11 @@ pub fn Shelf.pockets_after(
   food_id: Int,
   others: [Household],
 ) -> List<Pocket>? {
-  if before.has_declined(@foods) and not before.pockets.has(@group) { return none }
+  if before.bag.has_declined(@foods) and before.bag.part(@group).pockets is none { return none }
 
   (earlier, bag) = (@plan(before, others), @plan(after, others).offers())
   var pockets = earlier.pockets(before, @group) else refilled([], earlier.offers())
-  if after.declined.has(food_id) {
+  if after.bag.declines.has(food_id) {
     vacate(edit pockets, food_id, bag.get(food_id)?.offered else 0)
   } else {
     for edit pocket in pockets { pocket.offer_again(food_id, is_back: true) }
@@ -435,30 +440,26 @@ pub fn Shelf.offer_again(
   others: [Household],
 ) -> Household {
   proved require are_distinct(@foods) and @has_food(food_id)
-  claim result.differs_only_in_notes(Household { ..household, declined: result.declined })
-  claim every id: Int {
-    result.declined.has(id) == (id != food_id and household.declined.has(id))
-  }
-
-  claim result.has_undone_no_minus(household)
-  claim every id: Int { @has_food(id) or result.has_same_note(household, id) }
+  claim result.is_same_as(household) and result.bag.has_taken_back(household.bag, food_id)
+  claim result.bag.has_undone_no_minus(household.bag)
+  claim every id: Int { @has_food(id) or result.bag.has_same_note(household.bag, id) }
   claim every other: Group {
-    other == @group or result.has_same_group_notes(household, other)
+    other == @group or result.bag.has_same_part(household.bag, other)
   }
 
   var bag = @plan(household, others), after = copy household
   size = bag.size() + bag.missing
-  after.offer_again(food_id)
+  after.bag.take_back_decline(food_id)
   if bag.pockets(household, @group) is some(pockets) {
-    after.pockets[@group] = bag.put_back(after, food_id, pockets)
+    after.bag.edit_part(@group).pockets = bag.put_back(after, food_id, pockets)
     bag.note_bag(edit after, @group)
   } else {
     // An earlier version saved this decline, so which items are its substitutes isn't known.
-    _ = after.offers.get_or_insert(food_id, household.declined_counts.get(food_id) else 0)
-    _ = after.last_shown.swap_remove(@group)
+    _ = after.bag.offers.get_or_insert(food_id, household.bag.declines.get(food_id)?.offered else 0)
+    after.bag.edit_part(@group).last_shown.clear()
   }
 
-  after.offered_in_all[@group] = max(size, after.offered_in_all.get(@group) else 0)
+  after.bag.edit_part(@group).size = max(size, after.bag.part(@group).size)
   @plan(after, others).note_bag(edit after, @group)
   after
 }
@@ -484,7 +485,7 @@ fn Plan.put_back(edit self, household: Household, food_id: Int, pockets: [Pocket
   for at in 0..@reserve.foods.size {
     if at == food { continue }
     id = @reserve.foods[at].id
-    for _ in (before.get(id)?.offered else 0)..(household.offers.get(id) else 0) {
+    for _ in (before.get(id)?.offered else 0)..(household.bag.offers.get(id) else 0) {
       _ = @exchange(household, none, at)
     }
   }
@@ -589,15 +590,15 @@ pub spec fn counted_declines(
   if before.plan(household, others) returns plan {
     after.foods.size == before.foods.size and every at, food in before.foods {
       rise = after.foods[at].declined - food.declined
-      if household.declined.has(food.id) and household.declined_counts.get(food.id) is some(count) {
+      if household.bag.declines.get(food.id)?.offered is some(count) {
         rise
-          == if household.limits.get(food.id) is some(kept) and household.can_eat(food) {
+          == if household.bag.limits.get(food.id) is some(kept) and household.can_eat(food) {
             min(count, kept + plan.handed_back[at])
           } else {
             count
           }
       } else {
-        rise == plan.handed_back[at] and (rise == 0 or household.limits.has(food.id))
+        rise == plan.handed_back[at] and (rise == 0 or household.bag.limits.has(food.id))
       }
     }
   }

@@ -1,4 +1,4 @@
-import ./helpers { food_of, home }
+import ./helpers { declining, food_of, home }
 
 fn grains(bread: Count, rice: Count, rate: Rate = :per_two) -> Shelf {
   foods = [food_of(0, "Bread", bread, contains: [:gluten]), food_of(1, "Rice", rice)]
@@ -15,7 +15,7 @@ test "a restriction gets a substitute, or nothing if none is safe" {
   celiac = home(1, 4, diets: [:no_gluten])
   expect grains(20, 20).suggest(celiac, []) == [0, 2]
   expect grains(20, 0).suggest(celiac, []) == [0, 0]
-  expect grains(20, 20).suggest(Household { ..celiac, declined: [1] }, []) == [0, 0]
+  expect grains(20, 20).suggest(declining(celiac, 1), []) == [0, 0]
 }
 
 test "extras are whatever is over once the line's basic shares are set aside" {
@@ -37,21 +37,21 @@ test "a household that can eat nothing on the shelf doesn't hold up the extras" 
 }
 
 test "a substitute isn't taken from what a waiting household depends on" {
-  picky = Household { ..home(1, 4), declined: [0] }
+  picky = declining(home(1, 4), 0)
   expect grains(50, 4).suggest(picky, [home(2, 4, diets: [:no_gluten])]) == [0, 2]
   expect grains(50, 3).suggest(picky, [home(2, 2, diets: [:no_gluten])]) == [0, 2]
 }
 
 test "declined food stays in stock, and its substitute leaves" {
   var shelf = grains(20, 20), household = home(1, 8)
-  household.decline(0, 2)
+  household.bag.decline(0, 2)
   expect shelf.hand_out(household, []) == 4
   expect shelf.foods.map(food => (food.left, food.given, food.declined)) == [(20, 0, 2), (16, 4, 0)]
 }
 
 test "an item that's handed back gets no substitute" {
   var shelf = grains(20, 20), household = home(1, 8)
-  household.limits[1] = 1
+  household.bag.limits[1] = 1
   expect shelf.hand_out(household, []) == 3
   expect shelf.foods.map(food => (food.left, food.given, food.declined)) == [(18, 2, 0), (19, 1, 1)]
 }

@@ -78,8 +78,8 @@ fn Taker.household(self, ticket: Size) -> Household {
     if (@choice >> id) & 1 == 1 { continue }
     match @reason {
       :restriction => household.diets.push(diet)
-      :decline => household.decline(id, 1)
-      :minus => household.take_only(id, 0, 1)
+      :decline => household.bag.decline(id, 1)
+      :minus => household.bag.take_only(id, 0, 1)
     }
   }
 
