@@ -5,10 +5,11 @@ import ./diet { forbids }
 import ./food { Count, Food, Group, are_distinct }
 import ./household { Household, Minute }
 import ./packed { count_in_bag, packed }
-import ./pockets { keeps_substitute }
+import ./plan { Plan }
+import ./pockets { keeps_substitute, pockets_in }
 import ./rate { full_turns }
 import ./reserve { a_full_bag_leaves_none_free }
-import ./shelf { Plan, Shelf }
+import ./shelf { Shelf }
 
 // `count` is less than `offered` when the household has handed some back. `can_add` is true then,
 // and also in a short bag whose household could lift its limit on the food.
@@ -202,11 +203,13 @@ fn part_for(shelf: Shelf, household: Household, others: [Household]) -> Part {
   plan = shelf.plan(household, others)
   shortfall = shortfall_of(shelf, household, plan)
   proof a_full_bag_leaves_none_free(plan.reserve, 0, household)
-  usual = shelf.first_offer(Household { ..household, diets: [] }, others)
+
+  // What it would have had with no restriction, and with nothing turned down.
+  usual = shelf.suggest(Household { ..household.on_arrival(), diets: [] }, others)
 
   // After a minus, the substitutes for a declined food are those that Offer again would take out.
   has_had_minus = household.bag.has_had_minus(shelf.group, shelf.foods)
-  pockets = if has_had_minus { plan.pockets(household, shelf.group) } else { none }
+  pockets = if has_had_minus { pockets_in(plan, household, shelf.group) } else { none }
 
   var items = List<Item>(), is_replacing = false
   for at, food in shelf.foods {

@@ -671,7 +671,7 @@ fn check_marked_first(day: Day) {
 fn is_spare(day: Day, at: Size) -> Bool {
   var foods = copy day.shelf(:protein).foods, line = List<Household>()
   foods[at].left -= 1
-  first_offer = day.shelf(:protein).first_offer(day.line[0], day.others(0))
+  first_offer = front_plan(day).first_offer
   for place, count in [first_offer.sum()] + set_aside_for_others(day) {
     home = if place == 0 { day.line[0].on_arrival() } else { day.line[place] }
     if count > 0 { line.push(Household { ..home, people: 2 * count }) }

@@ -5,7 +5,10 @@ import ./diet { Diet }
 import ./food { Count, Food, Group, Label, Stock }
 import ./forecast { Crowd, Outlook, households_to_come }
 import ./household { Household, Minute, People, Ticket }
+import ./noting { note_part, notes_part }
+import ./offer_again { offered_again }
 import ./packed { Packing, differs_in, packed, record_changes, records_changes, taken_out }
+import ./pockets { pockets_after_decline }
 import ./rate { Basic, Rate }
 import ./shelf { Shelf, counted_declines, gave_bag, gave_only_accepted, has_distinct_foods }
 import ./site { Site }
@@ -177,6 +180,11 @@ pub fn Day.new() -> Day {
 }
 
 pub fn Day.shelf(self, group: Group) -> read Shelf { @shelves[Int(group)] }
+
+// It's none if the food is off the list, as when another tab has just removed it.
+fn Day.shelf_with(self, food_id: Int) -> read Shelf? {
+  @shelves.first_where(shelf => shelf.has_food(food_id))
+}
 
 // The shelves of the groups that came on the truck, even if they're now empty.
 pub fn Day.stocked_shelves(self) -> List<Shelf> {
@@ -443,7 +451,7 @@ pub fn Day.decline(edit self, ticket: Ticket, food_id: Int) {
   if place == 0 { @bag_was.clear() }
 }
 
-// Notes which items are substitutes, once a household has declined a food or taken that back.
+// Notes which items are substitutes, once a household has declined a food.
 fn Day.note_pockets(self, place: Size, edit household: Household, food_id: Int) {
   require place < @line.size
   claim household.is_same_as(old household)
@@ -460,8 +468,8 @@ fn Day.note_pockets(self, place: Size, edit household: Household, food_id: Int) 
     )
   }
 
-  shelf = @shelves.first_where(each => each.has_food(food_id)) else return
-  pockets = shelf.pockets_after(@line[place], household, food_id, @others(place)) else return
+  shelf = @shelf_with(food_id) else return
+  pockets = pockets_after_decline(shelf, @line[place], household, food_id, @others(place)) else return
   household.bag.edit_part(shelf.group).pockets = pockets
 }
 
@@ -538,7 +546,7 @@ pub fn Day.take_only(edit self, ticket: Ticket, food_id: Int, count: Count, offe
   place = @place_of(ticket)
   var household = @with_bag_noted(place, shelf => shelf.has_food(food_id))
   household.bag.take_only(food_id, count, offered)
-  if @shelves.first_where(shelf => shelf.has_food(food_id)) is some(shelf) {
+  if @shelf_with(food_id) is some(shelf) {
     household.bag.edit_part(shelf.group).cause = :minus
   }
 
@@ -565,7 +573,7 @@ spec fn Day.has_noted(
   before = @line[place]
   if is_due {
     if shelf.plan(before, @line.without(place)) returns plan {
-      plan.is_noted(shelf.group, before, after, tapped)
+      notes_part(plan, shelf.group, before, after, tapped)
     }
   } else {
     has_same_notes(shelf, before, after)
@@ -594,7 +602,7 @@ fn Day.with_bag_noted(self, place: Size, is_due: pure fn(Shelf) -> Bool) -> Hous
     if not is_due(shelf) { continue }
 
     spec so_far = household
-    shelf.plan(@line[place], others).note_bag(edit household, shelf.group)
+    note_part(shelf.plan(@line[place], others), edit household, shelf.group)
     prove every food in shelf.foods { so_far.has_lost(food) == @line[place].has_lost(food) }
     prove @has_noted(shelf, place, household, true, none)
     prove every at, each in @shelves { at == done or has_same_notes(each, so_far, household) }
@@ -624,14 +632,10 @@ pub fn Day.offer_again(edit self, ticket: Ticket, food_id: Int) {
   claim every place, before in old @line { @line[place].bag.has_undone_no_minus(before.bag) }
 
   place = @place_of(ticket)
-  if @shelves.first_where(shelf => shelf.has_food(food_id)) is some(shelf)
-      and @line[place].bag.has_had_minus(shelf.group, shelf.foods) {
-    @line[place] = shelf.offer_again(@line[place], food_id, @others(place))
+  if @shelf_with(food_id) is some(shelf) {
+    @line[place] = offered_again(shelf, @line[place], food_id, @others(place))
   } else {
-    var household = copy @line[place]
-    household.bag.take_back_decline(food_id)
-    @note_pockets(place, edit household, food_id)
-    @line[place] = household
+    @line[place].bag.take_back_decline(food_id)
   }
 
   if place == 0 { @bag_was.clear() }

@@ -1,6 +1,9 @@
 // Which items in a part of a bag are substitutes, and for what. Foods are known here by their ids.
 import ./bag_record { Offer }
-import ./food { Count }
+import ./food { Count, Group }
+import ./household { Household }
+import ./plan { Plan }
+import ./shelf { Shelf }
 
 // Room for one item. `food` is what's in it, even if that was handed back, and `declined` has the
 // foods that were in it until they were declined, earliest first.
@@ -43,7 +46,7 @@ pub fn keeps_substitute(pockets: [Pocket], food_id: Int, kept: Count) -> Bool {
 }
 
 // Empties the pockets of a food that has been declined, but for this many that were handed back.
-pub fn vacate(edit pockets: List<Pocket>, food_id: Int, handed_back: Count) {
+fn vacate(edit pockets: List<Pocket>, food_id: Int, handed_back: Count) {
   var due = count_holding(pockets, food_id) - handed_back
   pockets.sort_by(pocket => pocket.rank())
   for edit pocket in pockets {
@@ -53,14 +56,47 @@ pub fn vacate(edit pockets: List<Pocket>, food_id: Int, handed_back: Count) {
   }
 }
 
-// Takes back a decline of this food. If it's back in this pocket, whatever stood in for it has
-// gone.
-pub fn Pocket.offer_again(edit self, food_id: Int, is_back: Bool) {
-  at = @declined.find(food_id) else return
-  if is_back {
-    @food = food_id
-    @declined.truncate(at)
-  } else {
-    _ = @declined.remove(at)
+// What each item in this part stands in for, if that's on record.
+pub fn pockets_in(plan: Plan, household: Household, group: Group) -> List<Pocket>? {
+  claim (result is none) == (household.bag.part(group).pockets is none)
+
+  pockets = try household.bag.part(group).pockets
+  if pockets.size <= plan.allowed or household.bag.has_had_minus(group, plan.reserve.foods) {
+    return refilled(pockets, plan.offers())
   }
+
+  // With no minus, a smaller portion is packed afresh, so it may have substitutes of its own.
+  var afresh = List<Pocket>()
+  for at, food in plan.reserve.foods {
+    afresh.grow_by(plan.first_offer[at], Pocket { food: food.id })
+    if household.bag.declines.has(food.id) { vacate(edit afresh, food.id, 0) }
+  }
+
+  has_substitute = afresh.any(pocket => pocket.is_substitute())
+  refilled(if has_substitute { afresh } else { pockets }, plan.offers())
+}
+
+// The pockets that Decline or Offer again starts from. They aren't known while a decline stands
+// that an earlier version saved.
+pub fn pockets_before_tap(shelf: Shelf, household: Household, others: [Household]) -> List<Pocket>? {
+  if household.bag.has_declined(shelf.foods) and household.bag.part(shelf.group).pockets is none {
+    return none
+  }
+
+  plan = shelf.plan(household, others)
+  pockets_in(plan, household, shelf.group) else refilled([], plan.offers())
+}
+
+// The pockets once declining this food has taken the household from `before` to `after`.
+pub fn pockets_after_decline(
+  shelf: Shelf,
+  before: Household,
+  after: Household,
+  food_id: Int,
+  others: [Household],
+) -> List<Pocket>? {
+  var pockets = try pockets_before_tap(shelf, before, others)
+  bag = shelf.plan(after, others).offers()
+  vacate(edit pockets, food_id, bag.get(food_id)?.offered else 0)
+  refilled(pockets, bag)
 }

@@ -1,9 +1,8 @@
 // One food group's stock, and what it suggests for the household at the table.
-import ./bag_record { Offer, PartRecord }
 import ./diet { forbids }
-import ./food { Count, Food, Group, are_distinct, firsts }
+import ./food { Count, Food, Group, firsts }
 import ./household { Household }
-import ./pockets { Pocket, refilled, vacate }
+import ./plan { Plan }
 import ./rate { Basic, Rate, Turn, full_turns }
 import ./reserve {
   Keeping, Reserve, a_bound_carries_over, declining_gains_nothing, heeds, set_aside,
@@ -86,19 +85,6 @@ fn Shelf.basic_part(self, household: Household, size: Count) -> Count {
 fn Shelf.still_handed_back(self, household: Household, size: Count) -> Count {
   came_off = max(0, household.bag.part(@group).size - size)
   max(0, @foods.sum(food => household.handed_back(food)) - came_off)
-}
-
-pub data Plan {
-  // The household at the table is its first.
-  reserve: Reserve,
-  // Its portion, less any extras that have to wait.
-  allowed: Count,
-  // How many of each food that household has handed back.
-  handed_back: List<Count>,
-  // How many items it has lost since its first minus, for want of a substitute.
-  missing: Count,
-  // How many of each food it would have had if it had turned nothing down.
-  first_offer: List<Count>,
 }
 
 // Divides the shelf between the household at the table and the others who are waiting.
@@ -285,239 +271,6 @@ proof fn shares_add_up(shelf: Shelf, held: [List<Count>], line: [Household]) {
   claim held.sum(row => row.sum()) >= line.sum(household => shelf.owed(household))
 
   if line.size > 0 { shares_add_up(shelf, held[1..], line[1..]) }
-}
-
-// What the household would have been offered if it had turned nothing down.
-pub fn Shelf.first_offer(self, household: Household, others: [Household]) -> List<Count> {
-  claim result.size == @foods.size
-
-  @suggest(household.on_arrival(), others)
-}
-
-// Whether `after` has this bag on record. The `tapped` food's limit is for the tap to say.
-pub spec fn Plan.is_noted(
-  self,
-  group: Group,
-  before: Household,
-  after: Household,
-  tapped: Int?,
-) -> Bool {
-  @reserve.line.size > 0
-    and @handed_back.size == @reserve.foods.size
-    and after.bag.part(group).cause is not none
-    and after.bag.part(group).size == @reserve.held[0].sum() + @handed_back.sum()
-    and every at, food in @reserve.foods {
-      notes_food(before, after, food, @reserve.held[0][at], @handed_back[at], food.id == tapped)
-    }
-}
-
-// The offer on record is what's kept plus what was handed back, and any limit is what's kept. A
-// food that was declined keeps its limit, so that Offer again can bring it back as it was. One
-// that has been ruled out has no place in the bag to come back to.
-spec fn notes_food(
-  before: Household,
-  after: Household,
-  food: Food,
-  packed: Count,
-  handed_back: Count,
-  is_tapped: Bool,
-) -> Bool {
-  if before.has_lost(food) {
-    return after.bag.offers.get(food.id) == 0
-      and (is_tapped or after.bag.limits.get(food.id) == before.bag.limits.get(food.id))
-  }
-
-  kept = if before.accepts(food) { some(packed) } else { before.bag.limits.get(food.id) }
-  count = kept else return is_tapped or after.bag.has_same_note(before.bag, food.id)
-  offered = after.bag.offers.get(food.id) else return false
-  limit = if before.bag.limits.has(food.id) { kept } else { none }
-  offered == count + handed_back and (is_tapped or after.bag.limits.get(food.id) == limit)
-}
-
-// The bag has no more of any food than the household kept at a minus.
-pub spec fn Plan.is_within_limits(self, household: Household) -> Bool {
-  @reserve.line.size > 0 and every at, food in @reserve.foods {
-    if household.bag.limits.get(food.id) is some(kept) { @reserve.held[0][at] <= kept }
-  }
-}
-
-// Notes a household's bag, so that the next change starts from it.
-pub fn Plan.note_bag(self, edit household: Household, group: Group) {
-  proved require are_distinct(@reserve.foods) and @handed_back.size == @reserve.foods.size
-  claim household.differs_only_in_notes(old household)
-  claim @is_noted(group, old household, household, none)
-  claim if @is_within_limits(old household) { household.bag.has_undone_no_minus(old household.bag) }
-  claim every id: Int {
-    @reserve.foods.any(food => food.id == id) or household.bag.has_same_note(old household.bag, id)
-  }
-
-  claim every other: Group {
-    other == group or household.bag.has_same_part(old household.bag, other)
-  }
-
-  has_had_minus = household.bag.has_had_minus(group, @reserve.foods)
-  household.bag.parts[group] = PartRecord {
-    cause: if has_had_minus { :minus } else { :arrival(firsts(@reserve.foods)) },
-    size: @size(),
-    pockets: @pockets(household, group),
-  }
-
-  for at, food in @reserve.foods {
-    invariant every each, other in @reserve.foods {
-      if each < at {
-        notes_food(
-          old household,
-          household,
-          other,
-          @reserve.held[0][each],
-          @handed_back[each],
-          false,
-        )
-      } else {
-        household.bag.has_same_note(old household.bag, other.id)
-      }
-    }
-
-    (packed, handed_back) = (@reserve.held[0][at], @handed_back[at])
-    if household.accepts(food) {
-      household.bag.offers[food.id] = packed + handed_back
-      if household.bag.limits.has(food.id) { household.bag.limits[food.id] = packed }
-    } else if household.has_lost(food) {
-      household.bag.offers[food.id] = 0
-    } else if household.bag.limits.get(food.id) is some(kept) {
-      household.bag.offers[food.id] = kept + handed_back
-    }
-  }
-}
-
-// What each item in this bag stands in for, if that's on record.
-pub fn Plan.pockets(self, household: Household, group: Group) -> List<Pocket>? {
-  claim (result is not none) == (household.bag.part(group).pockets is not none)
-
-  pockets = try household.bag.part(group).pockets
-  if pockets.size <= @allowed or household.bag.has_had_minus(group, @reserve.foods) {
-    return refilled(pockets, @offers())
-  }
-
-  // With no minus, a smaller portion is packed afresh, so it may have substitutes of its own.
-  var afresh = List<Pocket>()
-  for at, food in @reserve.foods {
-    afresh.grow_by(@first_offer[at], Pocket { food: food.id })
-    if household.bag.declines.has(food.id) { vacate(edit afresh, food.id, 0) }
-  }
-
-  refilled(if afresh.any(pocket => pocket.is_substitute()) { afresh } else { pockets }, @offers())
-}
-
-// The pockets in a part once a tap has taken the household from `before` to `after`, by declining a
-// food or offering it again. There are none while a decline stands that an earlier version saved.
-pub fn Shelf.pockets_after(
-  self,
-  before: Household,
-  after: Household,
-  food_id: Int,
-  others: [Household],
-) -> List<Pocket>? {
-  if before.bag.has_declined(@foods) and before.bag.part(@group).pockets is none { return none }
-
-  (earlier, bag) = (@plan(before, others), @plan(after, others).offers())
-  var pockets = earlier.pockets(before, @group) else refilled([], earlier.offers())
-  if after.bag.declines.has(food_id) {
-    vacate(edit pockets, food_id, bag.get(food_id)?.offered else 0)
-  } else {
-    for edit pocket in pockets { pocket.offer_again(food_id, is_back: true) }
-  }
-
-  refilled(pockets, bag)
-}
-
-// Takes back a decline in a part that has had a minus. The food replaces its substitutes, and the
-// bag stays as large. That's then noted, so that nothing that gave way can come back later.
-pub fn Shelf.offer_again(
-  self,
-  household: Household,
-  food_id: Int,
-  others: [Household],
-) -> Household {
-  proved require are_distinct(@foods) and @has_food(food_id)
-  claim result.is_same_as(household) and result.bag.has_taken_back(household.bag, food_id)
-  claim result.bag.has_undone_no_minus(household.bag)
-  claim every id: Int { @has_food(id) or result.bag.has_same_note(household.bag, id) }
-  claim every other: Group {
-    other == @group or result.bag.has_same_part(household.bag, other)
-  }
-
-  var bag = @plan(household, others), after = copy household
-  size = bag.size() + bag.missing
-  after.bag.take_back_decline(food_id)
-  if bag.pockets(household, @group) is some(pockets) {
-    after.bag.edit_part(@group).pockets = bag.put_back(after, food_id, pockets)
-    bag.note_bag(edit after, @group)
-  } else {
-    // An earlier version saved this decline, so which items are its substitutes isn't known.
-    _ = after.bag.offers.get_or_insert(food_id, household.bag.declines.get(food_id)?.offered else 0)
-    after.bag.edit_part(@group).last_shown.clear()
-  }
-
-  after.bag.edit_part(@group).size = max(size, after.bag.part(@group).size)
-  @plan(after, others).note_bag(edit after, @group)
-  after
-}
-
-// Puts a food back in each pocket that it was declined from, as far as it can be, and returns the
-// pockets. Those whose substitute was handed back come first, and then those that are empty.
-fn Plan.put_back(edit self, household: Household, food_id: Int, pockets: [Pocket]) -> List<Pocket> {
-  claim identical(@reserve.foods, old @reserve.foods) and @handed_back.size == old @handed_back.size
-  claim if old @is_within_limits(household) { @is_within_limits(household) }
-
-  (before, food) = (@offers(), @position(food_id))
-  var sorted = pockets.sorted_by(
-    pocket => pocket.food.map(id => if @handed_back[@position(id)] > 0 { 0 } else { 2 }) else 1
-  )
-
-  for edit pocket in sorted {
-    if not pocket.declined.has(food_id) { continue }
-    is_back = @exchange(household, pocket.food.map(id => @position(id)), food)
-    pocket.offer_again(food_id, is_back)
-  }
-
-  // Giving up a substitute can free something that the household kept, and then lost to the line.
-  for at in 0..@reserve.foods.size {
-    if at == food { continue }
-    id = @reserve.foods[at].id
-    for _ in (before.get(id)?.offered else 0)..(household.bag.offers.get(id) else 0) {
-      _ = @exchange(household, none, at)
-    }
-  }
-
-  sorted
-}
-
-// Adds an item of a food to the bag, in place of one of `given_up` or else in room that's empty.
-// One that was handed back is given up before one that was kept.
-fn Plan.exchange(edit self, household: Household, given_up: Size?, food: Size) -> Bool {
-  if not household.wants_more(@reserve.foods[food], @reserve.held[0][food]) { return false }
-  other = given_up else return @size() < @allowed and @reserve.exchange(0, none, food)
-  if @handed_back[other] == 0 { return @reserve.exchange(0, other, food) }
-  if not @reserve.exchange(0, none, food) { return false }
-  @handed_back[other] -= 1
-  true
-}
-
-fn Plan.position(self, food_id: Int) -> Size {
-  @reserve.foods.find_where(food => food.id == food_id) else panic("the food is on this shelf")
-}
-
-// How many items the bag has, counting those that were handed back.
-fn Plan.size(self) -> Count { @reserve.held[0].sum() + @handed_back.sum() }
-
-pub fn Plan.offers(self) -> Map<Int, Offer> {
-  var offers = Map<Int, Offer>()
-  for at, kept in @reserve.held[0] {
-    offers[@reserve.foods[at].id] = Offer { kept, offered: kept + @handed_back[at] }
-  }
-
-  offers
 }
 
 // Takes the suggested bag off the shelf, and returns how many items that was.
