@@ -3,6 +3,7 @@
 import ./bag_record { Offer }
 import ./food { Count, Food }
 import ./household { Household }
+import ./keeping { Keeping }
 
 part proofs/reserve
 
@@ -176,37 +177,6 @@ pub spec fn Reserve.is_no_fussier(self, place: Size, household: Household) -> Bo
   place < @line.size and @line[place].bag.limits.is_empty() and every food in @foods {
     if household.accepts(food) { @line[place].accepts(food) }
   }
-}
-
-// What a bag holds on to when it's chosen again. Foods are known here by their ids.
-pub data Keeping {
-  // How many of each food the household was last offered.
-  offers: Map<Int, Count> = Map(),
-  // After a minus, a food that isn't among those has to wait for them all.
-  is_after_minus: Bool = false,
-  // The marked foods that may take the place of an unmarked one even so.
-  gives_way_to: List<Int> = [],
-  // What it has shown since, which decides among foods that those leave equal.
-  last_shown: Map<Int, Offer> = Map(),
-}
-
-spec fn Keeping.is_blank(self, foods: [Food]) -> Bool {
-  not @is_after_minus
-    and @last_shown.is_empty()
-    and every food in foods { not @offers.has(food.id) }
-}
-
-// The food with the lowest rank gives the bag its next item.
-fn Keeping.rank(self, food: Food, so_far: Offer) -> (Bool, Bool, Bool, Bool, Bool) {
-  is_new = @offers.get(food.id).map(last => so_far.offered >= last) else @is_after_minus
-  before = @last_shown.get(food.id) else Offer {}
-  (
-    is_new and not @gives_way_to.has(food.id),
-    so_far.kept >= before.kept,
-    so_far.offered >= before.offered,
-    not food.is_marked,
-    is_new,
-  )
 }
 
 // Chooses `count` items again, for a household that has since turned some down. What it has handed

@@ -1,11 +1,12 @@
 // One food group's stock, and what it suggests for the household at the table.
 import ./diet { forbids }
-import ./food { Count, Food, Group, firsts }
+import ./food { Count, Food, Group }
 import ./household { Household }
+import ./keeping { keeping_of }
 import ./plan { Plan }
 import ./rate { Basic, Rate, Turn, full_turns }
 import ./reserve {
-  Keeping, Reserve, a_bound_carries_over, declining_gains_nothing, heeds, set_aside,
+  Reserve, a_bound_carries_over, declining_gains_nothing, heeds, set_aside,
 }
 
 pub data Shelf {
@@ -159,26 +160,10 @@ pub fn Shelf.plan(self, household: Household, others: [Household]) -> Plan {
   last_size = household.bag.part(@group).last_size()
   due = max(reserve.held[0].sum(), min(last_size, allowed))
   most_passed = @still_handed_back(household, allowed)
-  handed_back = reserve.repack(0, household, due, most_passed, @keeping(household, reserve))
+  handed_back = reserve.repack(0, household, due, most_passed, keeping_of(household.bag, @group, reserve))
   proof a_bound_carries_over(packed, reserve, 0, household, packed.held[0].sum(), due)
   missing = due - reserve.held[0].sum() - handed_back.sum()
   Plan { reserve, allowed, handed_back, missing, first_offer }
-}
-
-// A part that has had a minus keeps its foods whatever is marked. One that's on record only because
-// of an arrival starts afresh under other marks, and gives way to a marked food that's spare. It
-// doesn't give way to one that the line needs all of, or an arrival could rearrange it.
-fn Shelf.keeping(self, household: Household, reserve: Reserve) -> Keeping {
-  (offers, last_shown) = (household.bag.offers, household.bag.part(@group).last_shown)
-  match household.bag.cause(@group, @foods) {
-    none => Keeping { last_shown }
-    some(:minus) => Keeping { offers, is_after_minus: true, last_shown }
-    some(:arrival(noted)) if noted != firsts(@foods) => Keeping {}
-    some(:arrival(noted)) => Keeping {
-      offers,
-      gives_way_to: noted.filter(id => reserve.has_spare(id)),
-    }
-  }
 }
 
 // How much is set aside for a household, if there's enough.
