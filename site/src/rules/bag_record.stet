@@ -127,10 +127,6 @@ pub fn BagRecord.decline(edit self, food_id: Int, offered: Count) {
   @limits.retain((id, kept) => id != food_id or kept > 0)
 }
 
-pub fn BagRecord.take_back_decline(edit self, food_id: Int) {
-  @declines.retain((id, _) => id != food_id)
-}
-
 // Taking all that's offered lifts the limit, so that it can't hold back a later substitute.
 pub fn BagRecord.take_only(edit self, food_id: Int, count: Count, offered: Count) {
   claim identical(self, BagRecord { ..old self, limits: @limits, offers: @offers })

@@ -110,6 +110,12 @@ pub fn Household.has_lost(self, food: Food) -> Bool {
 // The household as it was before it turned anything down.
 pub fn Household.on_arrival(self) -> Household { Household { ..self, bag: BagRecord {} } }
 
-pub fn Household.without_declines(self) -> Household {
+pub fn Household.without_decline(self, food_id: Int) -> Household {
+  var household = copy self
+  household.bag.declines.retain((id, _) => id != food_id)
+  household
+}
+
+pub fn Household.without_any_declines(self) -> Household {
   Household { ..self, bag: BagRecord { ..@bag, declines: Map() } }
 }

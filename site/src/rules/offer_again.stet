@@ -21,8 +21,7 @@ pub fn offered_again(
     other == shelf.group or result.bag.has_same_part(household.bag, other)
   }
 
-  var after = copy household
-  after.bag.take_back_decline(food_id)
+  var after = household.without_decline(food_id)
   if household.bag.has_had_minus(shelf.group, shelf.foods) {
     swap_substitutes(shelf, household, edit after, food_id, others)
   } else if pockets_before_tap(shelf, household, others) is some(earlier) {

@@ -180,7 +180,7 @@ fn Shelf.reserve_for(self, first: Household, others: [Household]) -> Reserve {
   shares: List<Count> = line.map(each => @share(each))
   if line.all(each => each.bag.declines.is_empty()) { return set_aside(@foods, line, shares) }
 
-  var reserve = set_aside(@foods, line.map(each => each.without_declines()), shares)
+  var reserve = set_aside(@foods, line.map(each => each.without_any_declines()), shares)
   reserve.heed_declines(line, shares)
   reserve
 }

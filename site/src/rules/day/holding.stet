@@ -106,6 +106,12 @@ spec fn Day.has_only_noted(self, after: Household) -> Bool {
   }
 }
 
+// "This bag has changed" ends when that bag is tapped, or its household is no longer at the table.
+// Only the household at the table has such a notice.
+fn Day.end_notice_for(edit self, place: Size) {
+  if place == 0 { @bag_was.clear() }
+}
+
 // A food whose count is back is no longer a change, even if a later recount moves it again.
 fn Day.forget_restored(edit self) {
   if @bag_was.is_empty() { return }

@@ -79,7 +79,7 @@ pub fn Day.call(edit self, ticket: Ticket) {
 
   if @place_of(ticket) > 0 {
     @remember_bag(Group.all)
-    @bag_was.clear()
+    @end_notice_for(0)
   }
 
   @line.sort_by(home => if home.ticket == ticket { 0 } else { home.ticket })
@@ -98,7 +98,7 @@ pub fn Day.leave(edit self, ticket: Ticket, now: Minute) {
 
   place = @place_of(ticket)
   @gone.push(@line.remove(place))
-  if place == 0 { @bag_was.clear() }
+  @end_notice_for(place)
   @reconsider_portions(now)
 }
 
@@ -160,7 +160,7 @@ pub fn Day.serve(edit self, ticket: Ticket, now: Minute) {
 
   @visits.push(Visit { household, items, basic_share })
   @line = others
-  if place == 0 { @bag_was.clear() }
+  @end_notice_for(place)
   @reconsider_portions(now)
 }
 

@@ -41,8 +41,7 @@ pub fn Day.decline(edit self, ticket: Ticket, food_id: Int) {
   @note_pockets(place, edit household, food_id)
   prove every shelf in @shelves { @has_noted_decline(shelf, place, household, food_id) }
 
-  @line[place] = household
-  if place == 0 { @bag_was.clear() }
+  @record_tap(place, household)
 }
 
 // Notes which items are substitutes, once a household has declined a food.
@@ -147,8 +146,7 @@ pub fn Day.take_only(edit self, ticket: Ticket, food_id: Int, count: Count, offe
     @has_noted(shelf, place, household, shelf.has_food(food_id), food_id)
   }
 
-  @line[place] = household
-  if place == 0 { @bag_was.clear() }
+  @record_tap(place, household)
 }
 
 // Takes back a decline, and its substitutes.
@@ -172,11 +170,18 @@ pub fn Day.offer_again(edit self, ticket: Ticket, food_id: Int) {
   claim every place, before in old @line { @line[place].bag.has_undone_no_minus(before.bag) }
 
   place = @place_of(ticket)
-  if @shelf_with(food_id) is some(shelf) {
-    @line[place] = offered_again(shelf, @line[place], food_id, @others(place))
+  household = if @shelf_with(food_id) is some(shelf) {
+    offered_again(shelf, @line[place], food_id, @others(place))
   } else {
-    @line[place].bag.take_back_decline(food_id)
+    @line[place].without_decline(food_id)
   }
 
-  if place == 0 { @bag_was.clear() }
+  @record_tap(place, household)
+}
+
+fn Day.record_tap(edit self, place: Size, take household: Household) {
+  proved require place < @line.size and household.is_same_as(@line[place])
+
+  @line[place] = household
+  @end_notice_for(place)
 }
