@@ -9,7 +9,7 @@ import widgets/toasts
 import ./rules/day { Day, Refusal }
 import ./rules/food { Count }
 import ./rules/household { Minute }
-import ./rules/past { Opening, Past, PastDay, as_past }
+import ./rules/past { NoSuchDay, Opening, Past, PastDay, as_past }
 import ./rules/practice
 import ./rules/site { SiteName }
 
@@ -90,20 +90,25 @@ fn Saved.real(self) -> read Session {
   if @real_session is some(session) { session } else { @session }
 }
 
+// What can be refused about starting a day, or during practice. A Day knows nothing of these.
+type SessionRefusal = not_closed | site_in_practice | deleting_in_practice
+
 table explain(refusal: Refusal) -> Str {
   :not_open             => "The line isn't open."
-  :not_closed           => "The day is still open."
   :not_in_line          => "That household is no longer in line."
   :no_such_food         => "That food is no longer on the list."
   :already_given        => "Some of that food has been given out, so it has to stay in the totals."
-  :in_practice          => "A practice day has no site."
-  :no_such_day          => "That day is no longer one of the earlier days."
+}
+
+table explain_session(refusal: SessionRefusal) -> Str {
+  :not_closed           => "The day is still open."
+  :site_in_practice          => "A practice day has no site."
   :deleting_in_practice => "No day can be deleted during practice."
 }
 
 // Saves a change, and returns what it replaced. A refusal usually means that another tab got there
 // first.
-fn save(name: Str, change: pure fn(edit Saved, Moment) fails Refusal) -> Saved? {
+fn save(name: Str, change: pure fn(edit Saved, Moment) fails Refusal | SessionRefusal | NoSuchDay) -> Saved? {
   moment = Clock.now()
   @clock = moment
   @store.change(saved => {
@@ -111,14 +116,20 @@ fn save(name: Str, change: pure fn(edit Saved, Moment) fails Refusal) -> Saved? 
     change(edit saved, moment)
     saved.last_step = name
     previous
-  }) catch refusal {
-    toasts.show(explain(refusal), kind: :warning)
+  }) catch failure {
+    reason = match failure {
+      Refusal(refusal) => explain(refusal)
+      SessionRefusal(refusal) => explain_session(refusal)
+      NoSuchDay(_) => "That day is no longer one of the earlier days."
+    }
+
+    toasts.show(reason, kind: :warning)
     return none
   }
 }
 
 // Makes a change as one step that can be undone.
-fn step(name: Str, change: pure fn(edit Saved, Moment) fails Refusal) {
+fn step(name: Str, change: pure fn(edit Saved, Moment) fails Refusal | SessionRefusal) {
   saved = save(name, change) else return
   @history.record(Before { saved })
 
@@ -156,7 +167,7 @@ pub fn open_line() {
 pub fn choose_site(name: SiteName?) {
   past = copy @earlier
   step("the site", (saved, moment) => {
-    if saved.real_session is not none { fail Refusal.in_practice }
+    if saved.real_session is not none { fail SessionRefusal.site_in_practice }
     past.choose_site(edit saved.session.day, name, saved.session.minute_at(moment))
   })
 }
@@ -164,7 +175,7 @@ pub fn choose_site(name: SiteName?) {
 // Another tab may have reopened the day while this one was asking.
 pub fn start_new_day() {
   before = save("starting a new day", (saved, _) => {
-    if saved.session.day.phase != :closed { fail Refusal.not_closed }
+    if saved.session.day.phase != :closed { fail SessionRefusal.not_closed }
     saved.session = Session { day: saved.session.day.next(), number: saved.session.number + 1 }
   }) else return
 
@@ -178,7 +189,7 @@ pub fn start_new_day() {
 pub fn delete_day(opening: Opening) {
   days = copy @earlier
   before = save("deleting a day", (saved, moment) => {
-    if saved.real_session is not none { fail Refusal.deleting_in_practice }
+    if saved.real_session is not none { fail SessionRefusal.deleting_in_practice }
     var remaining = copy days
     remaining.delete(opening, edit saved.session.day, saved.session.minute_at(moment))
   }) else return

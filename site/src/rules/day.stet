@@ -21,15 +21,7 @@ part day/stock, day/line, day/taps, day/holding, day/portions
 
 pub type Phase = setting_up | open | closed
 
-pub type Refusal =
-  | not_open
-  | not_closed
-  | not_in_line
-  | no_such_food
-  | already_given
-  | in_practice
-  | no_such_day
-  | deleting_in_practice
+pub type Refusal = not_open | not_in_line | no_such_food | already_given
 
 // `items` has a count for each shelf, and `basic_share` is what a full basic bag would have held
 // of the groups that came on the truck.

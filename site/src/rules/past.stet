@@ -2,7 +2,7 @@
 import json { Json }
 import time { Date }
 import unicode
-import ./day { Day, Refusal }
+import ./day { Day }
 import ./food { Count }
 import ./household { Minute }
 import ./site { Attendance, Site, SiteName, is_same_site }
@@ -120,6 +120,8 @@ spec fn Past.plans(self, day: Day) -> Bool {
   if day.site is some(site) { site == @site_named(site.name) }
 }
 
+pub data NoSuchDay {}
+
 // Deletes a day, and plans today again if it's at the same site. A closed day is left as it closed.
 pub fn Past.delete(edit self, opening: Opening, edit today: Day, now: Minute) {
   spec is_at_site = (old today).site is some(site)
@@ -133,7 +135,7 @@ pub fn Past.delete(edit self, opening: Opening, edit today: Day, now: Minute) {
     identical(today, old today)
   }
 
-  deleted = copy (@days.first_where(day => day.opening == opening) else fail Refusal.no_such_day)
+  deleted = copy (@days.first_where(day => day.opening == opening) else fail NoSuchDay {})
   @remove(opening)
   name = copy (today.site?.name else return)
   if deleted.was_at(name) and today.phase != :closed {
