@@ -1,6 +1,5 @@
 // The waiting households that would take only some of what's left of a group. They can't have more
 // between them than there is of those foods, however much the rest of the line does without.
-import ./bag_record { BagRecord, Decline }
 import ./food { Count, Food }
 import ./household { Household }
 import ./rate { Rate, Turn }
@@ -24,29 +23,29 @@ pub fn Choosy.new(foods: [Food], first_turn: Turn, line: [Household]) -> Choosy 
   Choosy { foods, first_turn, kinds }
 }
 
-// How many items they could have between them at this rate. It's none if they'd be short of every
-// food, since that's a shortage of the whole group.
-pub fn Choosy.most(self, rate: Rate) -> Int? {
-  reserve = try @divided(rate)
-  @foods.sum(food => food.left) - reserve.free.sum()
+pub type Demand =
+  // They could have this many items between them.
+  | at_most(Int)
+  // It's a shortage of the whole group, and not just of the foods that they would take.
+  | short_of_every_food
+
+pub fn Choosy.demand(self, rate: Rate) -> Demand {
+  reserve = @divided_unless_short(rate) else return :short_of_every_food
+  :at_most(@foods.sum(food => food.left) - reserve.free.sum())
 }
 
-// Households of a kind are served as one, which keeps this quick on a long line. Each rung adds to
-// what the one below set aside.
-fn Choosy.divided(self, rate: Rate) -> Reserve? {
+// The first household of a kind holds the shares of them all, which keeps this quick on a long
+// line. Each rung adds to what the one below set aside.
+fn Choosy.divided_unless_short(self, rate: Rate) -> Reserve? {
   decreases Int(rate)
   claim if result is some(reserve) {
     reserve.line.size == @kinds.size and identical(reserve.foods, @foods)
   }
 
   var reserve = if Int(rate) > 0 {
-    try @divided(Rate.all[Int(rate) - 1])
+    try @divided_unless_short(Rate.all[Int(rate) - 1])
   } else {
-    line = @kinds.keys().map(unwanted => {
-      declines = Map.of(unwanted, id => (id, Decline { offered: none }))
-      Household { ticket: 1, people: 1, bag: BagRecord { declines } }
-    })
-
+    line = @kinds.map((_, households) => as_its_kind(households[0]))
     set_aside(@foods, line, List<Count>.filled(line.size, 0))
   }
 
@@ -59,10 +58,17 @@ fn Choosy.divided(self, rate: Rate) -> Reserve? {
   if reserve.is_short_of_everything(shares) { none } else { reserve }
 }
 
+// A limit on a food that the household still takes is its own, and mustn't hold back the others.
+fn as_its_kind(household: Household) -> Household {
+  var shared = copy household
+  shared.bag.limits.retain((_, kept) => kept == 0)
+  shared
+}
+
 pub proof fn a_lower_rate_takes_no_more(choosy: Choosy, low: Rate, high: Rate) {
   require not low.is_above(high)
-  claim if choosy.most(high) returns some(most) and choosy.most(low) returns fewer {
-    fewer is some(count) and count <= most
+  claim if choosy.demand(high) returns :at_most(most) and choosy.demand(low) returns fewer {
+    fewer is :at_most(count) and count <= most
   }
 
   each_rung_adds(choosy, low, high)
@@ -71,9 +77,9 @@ pub proof fn a_lower_rate_takes_no_more(choosy: Choosy, low: Rate, high: Rate) {
 proof fn each_rung_adds(choosy: Choosy, low: Rate, high: Rate) {
   require not low.is_above(high)
   decreases Int(high)
-  claim if choosy.divided(high) returns some(above) {
-    choosy.divided(low) returns _
-      and choosy.divided(low) is some(below)
+  claim if choosy.divided_unless_short(high) returns some(above) {
+    choosy.divided_unless_short(low) returns _
+      and choosy.divided_unless_short(low) is some(below)
       and above.free.sum() <= below.free.sum()
   }
 

@@ -1,4 +1,6 @@
-// Who is likely still to come, and how much food they and the line will need.
+// Who is likely still to come, and how much food they and the line will need. Each count here
+// is of items. A *whole* portion is all that a rate gives a household, and a *capped* one is no
+// more than is left of the foods that it would take.
 import ./choosy { Choosy, a_lower_rate_takes_no_more, is_choosy }
 import ./food { Count }
 import ./household { Household, Minute, People }
@@ -44,54 +46,64 @@ pub data Crowd { waiting: List<Household>, to_come: Count, sizes: List<People> =
 
 pub fn Crowd.size(self) -> Int { @waiting.size + @to_come }
 
-fn needs(household: Household, shelf: Shelf, rate: Rate) -> Count {
+// A household that would take nothing that's left counts for nothing.
+fn whole_portion(household: Household, shelf: Shelf, rate: Rate) -> Count {
   if household.accepts_any(shelf.foods) { rate.portion(household, shelf.first_turn) } else { 0 }
 }
 
-pub fn Crowd.line_needs(self, shelf: Shelf, rate: Rate) -> Int {
-  @waiting.sum(home => needs(home, shelf, rate))
+pub fn Crowd.whole_portions_in_line(self, shelf: Shelf, rate: Rate) -> Int {
+  @waiting.sum(home => whole_portion(home, shelf, rate))
 }
 
 // What the line counts for, in judging whether a rate will last. Up to the basic share, that's no
 // more for each household than is left of the foods that it would take, and likewise for the choosy
 // ones together, since cutting a portion can't give them more. Extras have to leave room for whole
 // portions.
-pub fn Crowd.line_takes(self, shelf: Shelf, rate: Rate) -> Int {
-  if rate.is_above(shelf.basic) { return @line_needs(shelf, rate) }
+pub fn Crowd.capped_portions_in_line(self, shelf: Shelf, rate: Rate) -> Int {
+  if rate.is_above(shelf.basic) { return @whole_portions_in_line(shelf, rate) }
 
-  choosy = @takes(shelf, rate, are_choosy: true)
-  most = Choosy(shelf.foods, shelf.first_turn, @waiting).most(rate) else choosy
-  @takes(shelf, rate, are_choosy: false) + min(choosy, most)
+  singly = @portions_capped_singly(shelf, rate, are_choosy: true)
+  choosy = match Choosy(shelf.foods, shelf.first_turn, @waiting).demand(rate) {
+    :at_most(together) => min(singly, together)
+    :short_of_every_food => singly
+  }
+
+  @portions_capped_singly(shelf, rate, are_choosy: false) + choosy
 }
 
 // What the choosy households, or else the others, count for one at a time.
-fn Crowd.takes(self, shelf: Shelf, rate: Rate, are_choosy: Bool) -> Int {
+fn Crowd.portions_capped_singly(self, shelf: Shelf, rate: Rate, are_choosy: Bool) -> Int {
   @waiting.sum(home => if is_choosy(home, shelf.foods) == are_choosy {
-    min(needs(home, shelf, rate), shelf.left_for(home))
+    min(whole_portion(home, shelf, rate), shelf.left_for(home))
   } else {
     0
   })
 }
 
 // What this many more households would need, if they're the size of those so far.
-pub fn Crowd.later_needs(self, rate: Rate, households: Count) -> Count {
-  claim result == @exact_later_needs(rate, households)
+pub fn Crowd.whole_portions_to_come(self, rate: Rate, households: Count) -> Count {
+  claim result == @exact_portions_to_come(rate, households)
 
   sample = typical_sizes + @sizes
   items = sample.sum(people => rate.items_for(people))
   (households * items * rate.turns).ceil_div(sample.size * full_turns)
 }
 
-// The same for claims, in numbers that can't overflow.
-pub spec fn Crowd.exact_later_needs(self, rate: Rate, households: Int) -> Int {
+// The same count for claims, in numbers that can't overflow.
+pub spec fn Crowd.exact_portions_to_come(self, rate: Rate, households: Int) -> Int {
   sample = typical_sizes + @sizes
   items = sample.sum(people => rate.items_for(people))
   (households * items * rate.turns).ceil_div(sample.size * full_turns)
+}
+
+// What the rest of the day would need, which is what the warnings go by.
+pub fn Crowd.whole_portions_in_all(self, shelf: Shelf, rate: Rate) -> Int {
+  @whole_portions_in_line(shelf, rate) + @whole_portions_to_come(rate, @to_come)
 }
 
 pub proof fn fewer_need_no_more(crowd: Crowd, rate: Rate, few: Int, many: Int) {
   claim if few <= many {
-    crowd.exact_later_needs(rate, few) <= crowd.exact_later_needs(rate, many)
+    crowd.exact_portions_to_come(rate, few) <= crowd.exact_portions_to_come(rate, many)
   }
 }
 
@@ -103,26 +115,27 @@ pub proof fn a_lower_rate_needs_no_more(
   later: Int,
 ) {
   require later >= 0 and not low.is_above(high)
-  claim if crowd.line_takes(shelf, low) returns fewer
-      and crowd.line_takes(shelf, high) returns more {
+  claim if crowd.capped_portions_in_line(shelf, low) returns fewer
+      and crowd.capped_portions_in_line(shelf, high) returns more {
     fewer <= more
   }
 
-  claim crowd.exact_later_needs(low, later) <= crowd.exact_later_needs(high, later)
+  claim crowd.exact_portions_to_come(low, later) <= crowd.exact_portions_to_come(high, later)
 
   if Choosy(shelf.foods, shelf.first_turn, crowd.waiting) returns choosy {
     a_lower_rate_takes_no_more(choosy, low, high)
   }
 
   prove every kind: Bool {
-    if crowd.takes(shelf, low, kind) returns fewer and crowd.takes(shelf, high, kind) returns more {
+    if crowd.portions_capped_singly(shelf, low, kind) returns fewer
+        and crowd.portions_capped_singly(shelf, high, kind) returns more {
       fewer <= more
     }
   }
 
-  prove if crowd.takes(shelf, low, true) returns choosy
-      and crowd.takes(shelf, low, false) returns others
-      and crowd.line_needs(shelf, high) returns needed {
+  prove if crowd.portions_capped_singly(shelf, low, true) returns choosy
+      and crowd.portions_capped_singly(shelf, low, false) returns others
+      and crowd.whole_portions_in_line(shelf, high) returns needed {
     choosy + others <= needed
   }
 
@@ -132,8 +145,4 @@ pub proof fn a_lower_rate_needs_no_more(
   prove 0
     <= sample.sum(people => low.items_for(people))
     <= sample.sum(people => high.items_for(people))
-}
-
-pub fn Crowd.needs(self, shelf: Shelf, rate: Rate) -> Int {
-  @line_needs(shelf, rate) + @later_needs(rate, @to_come)
 }

@@ -46,8 +46,8 @@ test "demand is the line's portions, and an average one for each household to co
   foods = [food_of(0, "Milk", 9, contains: [:dairy])]
   shelf = Shelf { group: :dairy, foods, basic: :per_two, rate: :per_two }
   crowd = Crowd { waiting: [home(1, 5), home(2, 4, diets: [:no_dairy])], to_come: 12 }
-  expect crowd.needs(shelf, :per_person) == 5 + 37
-  expect crowd.needs(shelf, :per_household) == 1 + 12
-  expect crowd.later_needs(:one_in_four, 12) == 3
-  expect Crowd { ..crowd, sizes: [15] }.later_needs(:per_person, 13) == 37 + 15
+  expect crowd.whole_portions_in_all(shelf, :per_person) == 5 + 37
+  expect crowd.whole_portions_in_all(shelf, :per_household) == 1 + 12
+  expect crowd.whole_portions_to_come(:one_in_four, 12) == 3
+  expect Crowd { ..crowd, sizes: [15] }.whole_portions_to_come(:per_person, 13) == 37 + 15
 }

@@ -53,7 +53,8 @@ pub spec fn keeps_up(shelf: Shelf, crowd: Crowd, to: Rate) -> Bool {
 pub spec fn stints_nobody(shelf: Shelf, crowd: Crowd, to: Rate) -> Bool {
   busy_day = crowd.to_come + margin(crowd)
   shelf.left() == 0 or crowd.size() == 0 or every floor in [Rate.per_household, shelf.basic] {
-    if crowd.line_takes(shelf, floor) returns _ and is_enough(shelf, crowd, floor, busy_day) {
+    if crowd.capped_portions_in_line(shelf, floor) returns _
+        and is_enough(shelf, crowd, floor, busy_day) {
       not floor.is_above(to)
     }
   }
@@ -66,7 +67,8 @@ spec fn margin(crowd: Crowd) -> Int {
 spec fn quiet_day(crowd: Crowd) -> Int { max(0, crowd.to_come - margin(crowd) / 2) }
 
 spec fn is_enough(shelf: Shelf, crowd: Crowd, rate: Rate, later: Int) -> Bool {
-  crowd.line_takes(shelf, rate) + crowd.exact_later_needs(rate, later) <= shelf.left()
+  crowd.capped_portions_in_line(shelf, rate) + crowd.exact_portions_to_come(rate, later)
+    <= shelf.left()
 }
 
 fn doubt(crowd: Crowd) -> Count {
@@ -84,7 +86,8 @@ fn if_busy(crowd: Crowd) -> Count { crowd.to_come + doubt(crowd) }
 fn lasts(shelf: Shelf, crowd: Crowd, rate: Rate, later: Count) -> Bool {
   claim result == is_enough(shelf, crowd, rate, later)
 
-  crowd.line_takes(shelf, rate) + crowd.later_needs(rate, later) <= shelf.left()
+  crowd.capped_portions_in_line(shelf, rate) + crowd.whole_portions_to_come(rate, later)
+    <= shelf.left()
 }
 
 // A rate that lasts through a busy day lasts through the forecast, and `lower` through a quiet day.
@@ -93,8 +96,8 @@ proof fn a_busy_day_is_the_test(shelf: Shelf, crowd: Crowd, lower: Rate) {
     if is_enough(shelf, crowd, rate, crowd.to_come + margin(crowd)) {
       is_enough(shelf, crowd, rate, crowd.to_come)
         and if not lower.is_above(rate)
-            and crowd.line_takes(shelf, rate) returns _
-            and crowd.line_takes(shelf, lower) returns _ {
+            and crowd.capped_portions_in_line(shelf, rate) returns _
+            and crowd.capped_portions_in_line(shelf, lower) returns _ {
               is_enough(shelf, crowd, lower, quiet_day(crowd))
             }
     }
@@ -122,7 +125,7 @@ fn highest_lasting(shelf: Shelf, crowd: Crowd, later: Count, up_to: Int) -> Rate
 
 // The best rate for a shelf with no past to keep to. Only extras need food to spare.
 pub fn fresh_rate(shelf: Shelf, crowd: Crowd) -> Rate {
-  claim result == lowest or crowd.line_takes(shelf, result) <= shelf.left()
+  claim result == lowest or crowd.capped_portions_in_line(shelf, result) <= shelf.left()
   claim keeps_up(shelf, crowd, result) and stints_nobody(shelf, crowd, result)
 
   proof a_busy_day_is_the_test(shelf, crowd, shelf.rate)
@@ -150,7 +153,9 @@ pub fn next_rate(shelf: Shelf, crowd: Crowd, is_settled: Bool) -> Rate {
 
   // A rate is never one that would run out before the last household that's standing in line,
   // while there's any food and a lower rate to go to.
-  claim result == lowest or shelf.left() == 0 or crowd.line_takes(shelf, result) <= shelf.left()
+  claim result == lowest
+    or shelf.left() == 0
+    or crowd.capped_portions_in_line(shelf, result) <= shelf.left()
 
   if shelf.left() == 0 or crowd.size() == 0 { return shelf.rate }
   if not lasts(shelf, crowd, shelf.rate, if_quiet(crowd)) {
@@ -171,7 +176,9 @@ pub fn next_rate(shelf: Shelf, crowd: Crowd, is_settled: Bool) -> Rate {
 // rate, that starts at once.
 pub fn rate_after_news(shelf: Shelf, crowd: Crowd) -> Rate {
   claim is_justified(shelf, crowd, result, true)
-  claim result == lowest or shelf.left() == 0 or crowd.line_takes(shelf, result) <= shelf.left()
+  claim result == lowest
+    or shelf.left() == 0
+    or crowd.capped_portions_in_line(shelf, result) <= shelf.left()
 
   if shelf.left() == 0 or crowd.size() == 0 { return shelf.rate }
   fresh = fresh_rate(shelf, crowd)

@@ -157,6 +157,15 @@ test "however many wait who can't eat a food, those who can aren't cut while it 
   expect not Rate.per_two.is_above(next_rate(shelf, Crowd { waiting, to_come: 0 }, false))
 }
 
+test "one household's minus doesn't limit the others that would take the same foods" {
+  foods = [food_of(0, "Bread", 1, contains: [:gluten]), food_of(1, "Rice", 5)]
+  shelf = Shelf { group: :grains, foods, basic: :per_two, rate: :per_two }
+  var first = home(1, 4, diets: [:no_gluten])
+  first.bag.take_only(1, 1, 2)
+  crowd = Crowd { waiting: [first, home(2, 4, diets: [:no_gluten])], to_come: 0 }
+  expect crowd.capped_portions_in_line(shelf, :per_two) == 4
+}
+
 test "households that between them are short of every food are still cut" {
   foods = [
     food_of(0, "Chicken", 6, contains: [:meat]),

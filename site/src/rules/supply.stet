@@ -48,9 +48,9 @@ pub fn supply_of(shelf: Shelf, crowd: Crowd, arrivals: [Household]) -> Supply {
 
 // Nobody accepts anything from an empty shelf, but the line still needs its share.
 fn basic_needs(shelf: Shelf, crowd: Crowd) -> Int {
-  if shelf.left() > 0 { return crowd.needs(shelf, shelf.basic) }
+  if shelf.left() > 0 { return crowd.whole_portions_in_all(shelf, shelf.basic) }
   crowd.waiting.sum(household => shelf.basic_share(household))
-    + crowd.later_needs(shelf.basic, crowd.to_come)
+    + crowd.whole_portions_to_come(shelf.basic, crowd.to_come)
 }
 
 fn status_of(shelf: Shelf, needed: Int) -> Status {
@@ -69,7 +69,7 @@ fn households_covered(shelf: Shelf, crowd: Crowd) -> Int {
     if left < 0 { return place }
   }
 
-  crowd.waiting.size + left * crowd.to_come / crowd.later_needs(shelf.basic, crowd.to_come)
+  crowd.waiting.size + left * crowd.to_come / crowd.whole_portions_to_come(shelf.basic, crowd.to_come)
 }
 
 // So that the first arrival's restriction isn't taken to be everyone's, the share of households
@@ -110,7 +110,7 @@ fn gap_in(pool: Pool, shelf: Shelf, crowd: Crowd, arrivals: [Household]) -> Diet
   seen = arrivals.filter(home => not rest.any(food => home.can_eat(food)))
   waiting = crowd.waiting.filter(home => not rest.any(food => home.can_eat(food)))
   later = crowd.to_come * seen.size / (arrivals.size + unrestricted_allowance)
-  needed = waiting.sum(home => shelf.basic_share(home)) + crowd.later_needs(shelf.basic, later)
+  needed = waiting.sum(home => shelf.basic_share(home)) + crowd.whole_portions_to_come(shelf.basic, later)
   suitable = shelf.left() - rest.sum(food => food.left)
   if needed <= suitable { return none }
   DietGap { restrictions: name_restrictions(shelf, seen), suitable, needed }
