@@ -7,10 +7,11 @@ import widgets/toasts
 import widgets/tooltips
 import ./pantry
 import ./rules/household { People }
+import ./steps
 import ./views/at_table
 import ./views/counter { CounterScreen }
 import ./views/help { HelpDialog }
-import ./views/line { add_arrival, pad_sizes, undo_tap }
+import ./views/line { pad_sizes }
 import ./views/past_days { PastScreen }
 import ./views/report { ReportScreen }
 import ./views/stock { StockScreen }
@@ -45,11 +46,11 @@ fn press(key: KeyEvent) {
 
   shortcut = @listener.press(key, named_keys + size_keys) else return
   match shortcut {
-    :arrive(people) => if @is_at_counter { add_arrival(people) }
+    :arrive(people) => if @is_at_counter { steps.arrive(people) }
     :serve => if @is_serving and pantry.today.line.first()?.ticket is some(ticket) {
       at_table.finish(ticket, :served)
     }
-    :undo => undo_tap()
+    :undo => steps.undo()
     :help => @shows_help = true
   }
 }

@@ -7,6 +7,7 @@ import time
 import extra/undo
 import widgets/toasts
 import ./rules/day { Day, Refusal }
+import ./rules/diet { Diet }
 import ./rules/food { Count }
 import ./rules/household { Minute }
 import ./rules/past { NoSuchDay, Opening, Past, PastDay, as_past }
@@ -20,8 +21,11 @@ data Session { day: Day, opened_at: Moment? = none, number: Count = 0 }
 data Saved { session: Session, real_session: Session? = none, last_step: Text = "" }
 Saved is Json
 
+// Undo has to know whether a step was an arrival, and with which restrictions.
+pub type StepKind = arrival(List<Diet>) | other
+
 // What Undo goes back to. It has the past days only if the step changed them.
-data Before { saved: Saved, past: Past? = none }
+data Before { saved: Saved, past: Past? = none, kind: StepKind = :other }
 
 var history = undo.History<Before>.new(max_steps: 100)
 var clock = Clock.now()
@@ -94,21 +98,24 @@ fn Saved.real(self) -> read Session {
 type SessionRefusal = not_closed | site_in_practice | deleting_in_practice
 
 table explain(refusal: Refusal) -> Str {
-  :not_open             => "The line isn't open."
-  :not_in_line          => "That household is no longer in line."
-  :no_such_food         => "That food is no longer on the list."
-  :already_given        => "Some of that food has been given out, so it has to stay in the totals."
+  :not_open      => "The line isn't open."
+  :not_in_line   => "That household is no longer in line."
+  :no_such_food  => "That food is no longer on the list."
+  :already_given => "Some of that food has been given out, so it has to stay in the totals."
 }
 
 table explain_session(refusal: SessionRefusal) -> Str {
   :not_closed           => "The day is still open."
-  :site_in_practice          => "A practice day has no site."
+  :site_in_practice     => "A practice day has no site."
   :deleting_in_practice => "No day can be deleted during practice."
 }
 
 // Saves a change, and returns what it replaced. A refusal usually means that another tab got there
 // first.
-fn save(name: Str, change: pure fn(edit Saved, Moment) fails Refusal | SessionRefusal | NoSuchDay) -> Saved? {
+fn save(
+  name: Str,
+  change: pure fn(edit Saved, Moment) fails Refusal | SessionRefusal | NoSuchDay,
+) -> Saved? {
   moment = Clock.now()
   @clock = moment
   @store.change(saved => {
@@ -129,9 +136,13 @@ fn save(name: Str, change: pure fn(edit Saved, Moment) fails Refusal | SessionRe
 }
 
 // Makes a change as one step that can be undone.
-fn step(name: Str, change: pure fn(edit Saved, Moment) fails Refusal | SessionRefusal) {
+fn step(
+  name: Str,
+  change: pure fn(edit Saved, Moment) fails Refusal | SessionRefusal,
+  kind: StepKind = :other,
+) {
   saved = save(name, change) else return
-  @history.record(Before { saved })
+  @history.record(Before { saved, kind })
 
   // Otherwise today could be saved over a day that never reached the list.
   if @past_store.has_failed {
@@ -149,11 +160,15 @@ fn change_past(change: pure fn(edit Past)) -> Past {
 }
 
 // A closed day keeps the totals that it closed with, whatever another tab still has to send.
-pub fn change_day(name: Str, change: pure fn(edit Day, Minute) fails Refusal) {
+pub fn change_day(
+  name: Str,
+  change: pure fn(edit Day, Minute) fails Refusal,
+  kind: StepKind = :other,
+) {
   step(name, (saved, moment) => {
     if saved.session.day.phase == :closed { fail Refusal.not_open }
     change(edit saved.session.day, saved.session.minute_at(moment))
-  })
+  }, kind: kind)
 }
 
 pub fn open_line() {
@@ -231,9 +246,11 @@ pub fn end_practice() {
   @history.clear()
 }
 
-pub fn undo_step() {
+// Takes back the last step, if there is one, and returns what kind it was.
+pub fn undo_step() -> StepKind? {
   var before = Before { saved: @store.value }
-  if not @history.undo(edit before) { return }
+  if not @history.undo(edit before) { return none }
   if before.past is some(past) { @past_store.set(past) }
   @store.set(before.saved)
+  before.kind
 }

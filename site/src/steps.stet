@@ -1,4 +1,5 @@
 // Each thing that a volunteer can do to the day, with the name that Undo gives it.
+import ./next_arrival
 import ./pantry { change_day }
 import ./rules/bag { Item }
 import ./rules/diet { Diet }
@@ -39,8 +40,14 @@ pub fn set_outlook(outlook: Outlook) {
   change_day("the forecast", (day, now) => day.set_outlook(outlook, now))
 }
 
-pub fn arrive(people: People, diets: [Diet]) {
-  change_day("a household of {people}", (day, now) => day.arrive(people, diets, now))
+// The household has the restrictions that are marked for the next arrival.
+pub fn arrive(people: People) {
+  diets = next_arrival.take_diets()
+  change_day(
+    "a household of {people}",
+    (day, now) => day.arrive(people, diets, now),
+    kind: :arrival(diets),
+  )
 }
 
 pub fn correct_household(ticket: Ticket, people: People, diets: [Diet]) {
@@ -74,3 +81,9 @@ pub fn serve(ticket: Ticket) {
 }
 
 pub fn close_day() { change_day("closing the day", (day, _) => day.close()) }
+
+// The page's Undo. An arrival's restrictions are marked again, since it's often just its size that
+// was wrong.
+pub fn undo() {
+  if pantry.undo_step() is some(:arrival(diets)) { next_arrival.restore(diets) }
+}

@@ -30,8 +30,10 @@ pub fn keeping_of(bag: BagRecord, group: Group, reserve: Reserve) -> Keeping {
     none => Keeping { last_shown }
     some(:minus) => Keeping { offers, is_after_minus: true, last_shown }
     some(:arrival(noted)) if noted != firsts(reserve.foods) => Keeping {}
-    some(:arrival(noted)) =>
-      Keeping { offers, gives_way_to: noted.filter(id => reserve.has_spare(id)) }
+    some(:arrival(noted)) => Keeping {
+      offers,
+      gives_way_to: noted.filter(id => reserve.has_spare(id)),
+    }
   }
 }
 

@@ -18,7 +18,14 @@ pub spec fn notes_part(
     and after.bag.part(group).cause is not none
     and after.bag.part(group).size == plan.reserve.held[0].sum() + plan.handed_back.sum()
     and every at, food in plan.reserve.foods {
-      notes_food(before, after, food, plan.reserve.held[0][at], plan.handed_back[at], food.id == tapped)
+      notes_food(
+        before,
+        after,
+        food,
+        plan.reserve.held[0][at],
+        plan.handed_back[at],
+        food.id == tapped,
+      )
     }
 }
 
@@ -47,12 +54,17 @@ spec fn notes_food(
 
 // Notes a part of a household's bag, so that the next change starts from it.
 pub fn note_part(plan: Plan, edit household: Household, group: Group) {
-  proved require are_distinct(plan.reserve.foods) and plan.handed_back.size == plan.reserve.foods.size
+  proved require are_distinct(plan.reserve.foods)
+    and plan.handed_back.size == plan.reserve.foods.size
   claim household.differs_only_in_notes(old household)
   claim notes_part(plan, group, old household, household, none)
-  claim if plan.is_within_limits(old household) { household.bag.has_undone_no_minus(old household.bag) }
+  claim if plan.is_within_limits(old household) {
+    household.bag.has_undone_no_minus(old household.bag)
+  }
+
   claim every id: Int {
-    plan.reserve.foods.any(food => food.id == id) or household.bag.has_same_note(old household.bag, id)
+    plan.reserve.foods.any(food => food.id == id)
+      or household.bag.has_same_note(old household.bag, id)
   }
 
   claim every other: Group {

@@ -16,7 +16,10 @@ pub fn offered_again(
   proved require are_distinct(shelf.foods) and shelf.has_food(food_id)
   claim result.is_same_as(household) and result.bag.has_taken_back(household.bag, food_id)
   claim result.bag.has_undone_no_minus(household.bag)
-  claim every id: Int { shelf.has_food(id) or result.bag.has_same_note(household.bag, id) }
+  claim every id: Int {
+    shelf.has_food(id) or result.bag.has_same_note(household.bag, id)
+  }
+
   claim every other: Group {
     other == shelf.group or result.bag.has_same_part(household.bag, other)
   }
@@ -48,8 +51,13 @@ fn swap_substitutes(
   proved require identical(after.bag.limits, before.bag.limits)
   claim after.differs_only_in_notes(old after)
   claim after.bag.has_undone_no_minus(before.bag)
-  claim every id: Int { shelf.has_food(id) or after.bag.has_same_note(old after.bag, id) }
-  claim every other: Group { other == shelf.group or after.bag.has_same_part(old after.bag, other) }
+  claim every id: Int {
+    shelf.has_food(id) or after.bag.has_same_note(old after.bag, id)
+  }
+
+  claim every other: Group {
+    other == shelf.group or after.bag.has_same_part(old after.bag, other)
+  }
 
   var plan = shelf.plan(before, others)
   size = plan.size() + plan.missing
@@ -76,7 +84,12 @@ fn contents_of(pocket: Pocket, plan: Plan) -> Contents {
 
 // Puts a food back in each pocket that it was declined from, as far as it can be, and returns the
 // pockets.
-fn put_back(edit plan: Plan, household: Household, food_id: Int, pockets: [Pocket]) -> List<Pocket> {
+fn put_back(
+  edit plan: Plan,
+  household: Household,
+  food_id: Int,
+  pockets: [Pocket],
+) -> List<Pocket> {
   claim identical(plan.reserve.foods, old plan.reserve.foods)
   claim plan.handed_back.size == old plan.handed_back.size
   claim if old plan.is_within_limits(household) { plan.is_within_limits(household) }

@@ -78,7 +78,11 @@ pub fn pockets_in(plan: Plan, household: Household, group: Group) -> List<Pocket
 
 // The pockets that Decline or Offer again starts from. They aren't known while a decline stands
 // that an earlier version saved.
-pub fn pockets_before_tap(shelf: Shelf, household: Household, others: [Household]) -> List<Pocket>? {
+pub fn pockets_before_tap(
+  shelf: Shelf,
+  household: Household,
+  others: [Household],
+) -> List<Pocket>? {
   if household.bag.has_declined(shelf.foods) and household.bag.part(shelf.group).pockets is none {
     return none
   }

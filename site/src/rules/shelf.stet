@@ -5,9 +5,7 @@ import ./household { Household }
 import ./keeping { keeping_of }
 import ./plan { Plan }
 import ./rate { Basic, Rate, Turn, full_turns }
-import ./reserve {
-  Reserve, a_bound_carries_over, declining_gains_nothing, heeds, set_aside,
-}
+import ./reserve { Reserve, a_bound_carries_over, declining_gains_nothing, heeds, set_aside }
 
 pub data Shelf {
   key group: Group,
@@ -160,7 +158,8 @@ pub fn Shelf.plan(self, household: Household, others: [Household]) -> Plan {
   last_size = household.bag.part(@group).last_size()
   due = max(reserve.held[0].sum(), min(last_size, allowed))
   most_passed = @still_handed_back(household, allowed)
-  handed_back = reserve.repack(0, household, due, most_passed, keeping_of(household.bag, @group, reserve))
+  handed_back =
+    reserve.repack(0, household, due, most_passed, keeping_of(household.bag, @group, reserve))
   proof a_bound_carries_over(packed, reserve, 0, household, packed.held[0].sum(), due)
   missing = due - reserve.held[0].sum() - handed_back.sum()
   Plan { reserve, allowed, handed_back, missing, first_offer }

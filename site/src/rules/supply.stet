@@ -69,7 +69,8 @@ fn households_covered(shelf: Shelf, crowd: Crowd) -> Int {
     if left < 0 { return place }
   }
 
-  crowd.waiting.size + left * crowd.to_come / crowd.whole_portions_to_come(shelf.basic, crowd.to_come)
+  crowd.waiting.size
+    + left * crowd.to_come / crowd.whole_portions_to_come(shelf.basic, crowd.to_come)
 }
 
 // So that the first arrival's restriction isn't taken to be everyone's, the share of households
@@ -110,7 +111,8 @@ fn gap_in(pool: Pool, shelf: Shelf, crowd: Crowd, arrivals: [Household]) -> Diet
   seen = arrivals.filter(home => not rest.any(food => home.can_eat(food)))
   waiting = crowd.waiting.filter(home => not rest.any(food => home.can_eat(food)))
   later = crowd.to_come * seen.size / (arrivals.size + unrestricted_allowance)
-  needed = waiting.sum(home => shelf.basic_share(home)) + crowd.whole_portions_to_come(shelf.basic, later)
+  needed =
+    waiting.sum(home => shelf.basic_share(home)) + crowd.whole_portions_to_come(shelf.basic, later)
   suitable = shelf.left() - rest.sum(food => food.left)
   if needed <= suitable { return none }
   DietGap { restrictions: name_restrictions(shelf, seen), suitable, needed }

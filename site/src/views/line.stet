@@ -1,65 +1,26 @@
 // The pad for tapping in arrivals, and the households that are waiting.
+import ../next_arrival
 import ../pantry
-import ../rules/diet { Diet }
-import ../rules/household { Household, People, Ticket }
+import ../rules/household { Household, People }
 import ../steps
 import ./details { Details, DietTags, DietToggles, HouseholdDialog, count_people }
 
 pub const pad_sizes: List<People> = [1, 2, 3, 4, 5, 6, 7, 8, 9]
-
-// What's marked by hand is for whoever comes next. An undone arrival's restrictions wait for its
-// own ticket, ready for the right size.
-var hand_marked: List<Diet> = []
-var undone_diets = Map<Ticket, List<Diet>>()
-
-live next_ticket = Ticket(pantry.today.last_ticket + 1)
-
-live next_diets = Diet.all.filter(diet => {
-  @hand_marked.has(diet) or (@undone_diets.get(@next_ticket)?.has(diet) else false)
-})
-
-// No restriction is carried from one day into another, whichever tab goes there.
-task forget_diets {
-  restart on pantry.is_practice, pantry.day_number
-
-  @hand_marked.clear()
-  @undone_diets.clear()
-}
-
-fn mark(diets: [Diet]) {
-  @hand_marked = diets.filter(diet => @hand_marked.has(diet) or not @next_diets.has(diet))
-  if edit @undone_diets.get(@next_ticket) is some(waiting) {
-    waiting.retain(diet => diets.has(diet))
-  }
-}
-
-pub fn add_arrival(people: People) {
-  ticket = @next_ticket
-  steps.arrive(people, @next_diets)
-  @hand_marked.clear()
-  _ = @undone_diets.swap_remove(ticket)
-}
-
-// Starting practice and skipping ahead issue tickets too, but they also move the day's opening.
-pub fn undo_tap() {
-  opened_at = pantry.opened_at
-  newest = copy pantry.today.line.first_where(home => home.ticket == pantry.today.last_ticket)
-  pantry.undo_step()
-  if newest is some(home) and home.ticket == @next_ticket and pantry.opened_at == opened_at {
-    @undone_diets[home.ticket] = home.diets
-  }
-}
 
 pub view ArrivalPad() {
   var is_entering_large = false
 
   <section class="panel arrivals">
     <h2>"Who just arrived?"</h2>
-    <DietToggles legend="Mark any restrictions first" diets={@next_diets} on.change={mark(value)}/>
+    <DietToggles
+      legend="Mark any restrictions first"
+      diets={next_arrival.diets}
+      on.change={next_arrival.mark(value)}
+    />
     <fieldset class="pad">
       <legend>"Then tap the household's size"</legend>
       for people in pad_sizes {
-        <button aria-label="Add a household of {people}" on.click={add_arrival(people)}>
+        <button aria-label="Add a household of {people}" on.click={steps.arrive(people)}>
           "{people}"
         </button>
       }
@@ -74,10 +35,10 @@ pub view ArrivalPad() {
     if @is_entering_large {
       <HouseholdDialog
         title="Add a large household"
-        latest={Details { people: 10, diets: @next_diets }}
+        latest={Details { people: 10, diets: next_arrival.diets }}
         on.save={
-          mark(value.diets)
-          add_arrival(value.people)
+          next_arrival.mark(value.diets)
+          steps.arrive(value.people)
         }
         on.close={@is_entering_large = false}
       />

@@ -3,7 +3,7 @@ import icons { Icon }
 import widgets/tabs
 import ../pantry
 import ../rules/day { Phase }
-import ./line { undo_tap }
+import ../steps
 
 pub table Screen | label: Str {
   counter        | "Counter"
@@ -62,7 +62,7 @@ view UndoButton() {
     class="undo"
     aria-label="Undo"
     disabled={pantry.undoable_step is none}
-    on.click={undo_tap()}
+    on.click={steps.undo()}
   >
     <Icon name={icons.undo_2}/>
     "Undo"
