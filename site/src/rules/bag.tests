@@ -1,56 +1,13 @@
 // Random days, in which each bag that's shown is held to the brief's rules by plain counting.
 import ./bag_record { BagRecord, Offer }
+import ./bag_steps {
+  Few, LineStep, MixedRun, Pair, Row, Scarce, ShortRun, Shown, Step, Stocked, TableStep, count_of,
+  counts_shown, front_part, front_plan, in_order, kept_of, protein_day, set_aside_for_others, shown,
+  size_of, take_step, tapped_decline, tapped_item,
+}
 import ./catalog { common_foods }
 import ./diet { Diet }
 import ./food { Label }
-import ./forecast { Outlook }
-import ./rate { Basic, Rate }
-
-type Few = Int where 1 <= it <= 8
-type Stocked = Int where 0 <= it <= 25
-
-type Step =
-  | arrive(people: Few, diet: Diet?)
-  | decline(food: Few)
-  | hand_back(food: Few)
-  | recount(food: Few, left: Stocked)
-  | mark(food: Few)
-  | call(ticket: Few)
-  | expect_more(households: Few?)
-  | leave
-  | serve
-
-// The foods are chicken, beans, tuna and peanut butter, so the diets overlap in every way.
-fn protein_day(stock: [Stocked], line: [(Few, Diet?)]) -> Day {
-  var day = Day()
-  for at, left in stock { day.add_food(:protein, common_foods(:protein)[at], left, 0) }
-  day.open()
-  for (people, diet) in line { take_step(edit day, :arrive(people, diet)) }
-  day.set_outlook(Outlook { is_line_closed: true }, 0)
-  day
-}
-
-fn marked_ids(day: Day) -> List<Int> {
-  day.shelf(:protein).foods.filter(food => food.is_marked).map(food => food.id)
-}
-
-fn take_step(edit day: Day, step: Step) {
-  front = day.line.first()?.ticket else 1
-  match step {
-    :arrive(people, diet) => day.arrive(people, Diet.all.filter(each => each == diet), 0)
-    :decline(food) => day.decline(front, food)
-    :hand_back(food) => day.take_only(front, food, 1, 2)
-    :recount(food, left) => day.recount_food(:protein, food, left, 0)
-    :mark(food) => day.mark_food(:protein, food, not marked_ids(day).has(food))
-    :call(ticket) => day.call(ticket)
-    :expect_more(households) => day.set_outlook(
-      Outlook { households: households else 1, is_line_closed: households is none },
-      0,
-    )
-    :leave => day.leave(front, 0)
-    :serve => day.serve(front, 0)
-  }
-}
 
 // By Hall's theorem, every household can have its share just if each set of foods has enough for
 // the part of each share that can't come from outside it.
@@ -99,7 +56,7 @@ fn with_no_minus(household: Household) -> Household {
 
 fn check_front_bag(day: Day) {
   household = day.line.first() else return
-  part = front_bag(day)[0]
+  part = front_part(day)
   check_reason(day, part)
   var served = copy day
   served.serve(household.ticket, 0)
@@ -135,12 +92,12 @@ fn check_front_bag(day: Day) {
 test "each bag is safe, is what leaves the stock, and leaves the line its share" (
   stock: [Stocked; 4],
   first: [(Few, Diet?); 3],
-  steps: List<Step>,
+  steps: List<LineStep>,
 ) {
   var day = protein_day(stock, first)
   for step in steps {
     check_front_bag(day)
-    take_step(edit day, step) catch :not_in_line | :no_such_food {}
+    take_step(edit day, step) catch :not_in_line {}
   }
 }
 
@@ -153,36 +110,9 @@ test "a very long line is served down to the last item" {
   expect day.visits[200..].sum(visit => visit.items.sum()) >= 33
 }
 
-// A row of the bag. The count goes round, so that a tap nearly always lands on a button.
-type Row = Int where 0 <= it <= 3
-
-// What can happen while ticket 1 is at the table.
-type Tap =
-  | minus(Row)
-  | plus(Row)
-  | decline(Row)
-  | offer_again(Row)
-  | edit_household(people: Few, diet: Diet?)
-  | recount(food: Row, left: Stocked)
-  | mark(food: Row)
-  | arrive(people: Few, diet: Diet?)
-  | serve_another
-
-type Taps = List<Tap> where it.size <= 24
-
 // The volunteer's own note of a food that has been handed back.
 data Note { kept: Count, handed_back: Count }
 type Notes = Map<Int, Note>
-
-fn at_row<T: Copy>(rows: [T], row: Row) -> T? {
-  if rows.is_empty() { none } else { rows[row % rows.size] }
-}
-
-fn size_of(part: Part) -> Int { part.items.sum(item => item.count) }
-
-fn count_of(part: Part, id: Int) -> Int {
-  part.items.sum(item => if item.food.id == id { item.count } else { 0 })
-}
 
 // Whether the bag could have one more of this food, and leave the line its basic shares.
 fn can_spare(day: Day, part: Part, id: Int) -> Bool {
@@ -234,15 +164,14 @@ fn check_reason(day: Day, part: Part) {
   }
 }
 
-// Taps minus or plus, which changes nothing else in a bag that isn't short.
-fn tap_count(edit day: Day, edit notes: Notes, item: Item, change: Int) {
-  (before, id, count) = (front_bag(day)[0], item.food.id, item.count + change)
-  day.take_only(1, id, count, item.offered)
+// Minus or plus changes nothing else in a bag that isn't short.
+fn check_count(day: Day, before: Part, edit notes: Notes, item: Item, change: Int) {
+  (id, count) = (item.food.id, item.count + change)
   handed_back = max(0, (notes.get(id)?.handed_back else 0) - change)
   notes[id] = Note { kept: count, handed_back }
   if count >= item.offered { notes.retain((each, _) => each != id) }
 
-  after = front_bag(day)[0]
+  after = front_part(day)
   if before.shortfall is not none { return }
   expect size_of(after) <= size_of(before) + change
 
@@ -253,24 +182,15 @@ fn tap_count(edit day: Day, edit notes: Notes, item: Item, change: Int) {
   }
 }
 
-fn set_aside_for_others(day: Day) -> List<Int> {
-  day.shelf(:protein).plan(day.line[0], day.others(0)).reserve.held[1..].map(row => row.sum())
-}
-
-fn tap_decline(edit day: Day, edit notes: Notes, item: Item) {
-  (before, set_aside) = (front_bag(day)[0], set_aside_for_others(day))
-  day.decline(1, item.food.id)
-  after = front_bag(day)[0]
-
-  // A substitute never comes out of what was set aside.
-  expect set_aside_for_others(day) == set_aside
+fn check_decline(day: Day, before: Part, edit notes: Notes, item: Item) {
+  after = front_part(day)
 
   // Offer again gives back the very same bag.
   var undone = copy day
   undone.offer_again(1, item.food.id)
   if item.count > 0 {
     for id in 1..=4 {
-      expect count_of(front_bag(undone)[0], id) == count_of(before, id)
+      expect count_of(front_part(undone), id) == count_of(before, id)
     }
   }
 
@@ -297,38 +217,30 @@ fn tap_decline(edit day: Day, edit notes: Notes, item: Item) {
   expect after.shortfall == reason
 }
 
-fn tap(edit day: Day, edit notes: Notes, step: Tap) {
-  part = front_bag(day)[0]
-  match step {
-    :minus(row) => if at_row(part.items.filter(item => item.count > 0), row) is some(item) {
-      tap_count(edit day, edit notes, item, -1)
-    }
-    :plus(row) => if at_row(part.items.filter(item => item.can_add), row) is some(item) {
-      tap_count(edit day, edit notes, item, 1)
-    }
-    :decline(row) => if at_row(part.items, row) is some(item) {
-      tap_decline(edit day, edit notes, item)
-    }
-    :offer_again(row) => if at_row(part.declined, row) is some(food) { day.offer_again(1, food.id) }
-    :edit_household(people, diet) =>
-      day.correct(1, people, Diet.all.filter(each => each == diet), 0)
-    :recount(food, left) => take_step(edit day, :recount(food + 1, left))
-    :mark(food) => take_step(edit day, :mark(food + 1))
-    :arrive(people, diet) => take_step(edit day, :arrive(people, diet))
-    :serve_another => if day.line.get(1)?.ticket is some(ticket) { day.serve(ticket, 0) }
+// Takes a step. If it's a minus, a plus or a Decline, that's checked, and the notes follow it.
+fn take_checked_step(edit day: Day, edit notes: Notes, step: Step) {
+  item = tapped_item(day, step) else return take_step(edit day, step)
+  (before, set_aside) = (front_part(day), set_aside_for_others(day))
+  take_step(edit day, step)
+  if step is :decline(_) {
+    // A substitute never comes out of what was set aside.
+    expect set_aside_for_others(day) == set_aside
+    check_decline(day, before, edit notes, item)
+  } else {
+    check_count(day, before, edit notes, item, if step is :plus(_) { 1 } else { -1 })
   }
 }
 
 // The bag of the first household in line, after these taps.
-fn bag_after(stock: [Stocked], line: [(Few, Diet?)], taps: [Tap]) -> List<Int> {
+fn bag_after(stock: [Stocked], line: [(Few, Diet?)], steps: [Step]) -> List<Int> {
   var day = protein_day(stock, line), notes = Notes()
-  for step in taps { tap(edit day, edit notes, step) }
-  List<Int>.filled_by(stock.size, at => count_of(front_bag(day)[0], at + 1))
+  for step in steps { take_checked_step(edit day, edit notes, step) }
+  List<Int>.filled_by(stock.size, at => count_of(front_part(day), at + 1))
 }
 
 test "what was handed back isn't made up when the food runs out" {
-  taps: List<Tap> = [:minus(0), :minus(0), :recount(0, 2), :recount(1, 0), :plus(0)]
-  expect bag_after([0, 2, 0, 0], [(1, none)], taps) == [1, 0, 0, 0]
+  steps: List<Step> = [:minus(0), :minus(0), :recount(0, 2), :recount(1, 0), :plus(0)]
+  expect bag_after([0, 2, 0, 0], [(1, none)], steps) == [1, 0, 0, 0]
 }
 
 test "a food that was handed back can free a substitute that another household needed" {
@@ -338,18 +250,18 @@ test "a food that was handed back can free a substitute that another household n
 }
 
 test "Offer again doesn't make up what was handed back, in a bag that has changed size" {
-  taps: List<Tap> = [
+  steps: List<Step> = [
     :minus(0), :edit_household(3, none), :minus(0), :plus(1), :decline(0), :offer_again(0),
   ]
-  expect bag_after([0, 2, 0, 3], [(1, none), (1, none), (1, none)], taps) == [0, 1, 0, 1]
+  expect bag_after([0, 2, 0, 3], [(1, none), (1, none), (1, none)], steps) == [0, 1, 0, 1]
 }
 
 test "Offer again fills a bag that had lost an item for want of a substitute" {
-  taps: List<Tap> = [
+  steps: List<Step> = [
     :minus(0), :edit_household(5, none), :decline(1), :recount(3, 1), :recount(2, 0),
     :offer_again(0),
   ]
-  expect bag_after([1, 1, 1, 0], [(1, none), (1, none)], taps) == [0, 1, 0, 1]
+  expect bag_after([1, 1, 1, 0], [(1, none), (1, none)], steps) == [0, 1, 0, 1]
 }
 
 test "declining the rest of a food takes nothing that was set aside" {
@@ -358,16 +270,16 @@ test "declining the rest of a food takes nothing that was set aside" {
 }
 
 test "a bag keeps the rest of its food when what it handed back goes to a new arrival" {
-  taps: List<Tap> = [:minus(0), :arrive(1, :vegetarian)]
-  expect bag_after([25, 1, 0, 1], [(3, :vegetarian)], taps) == [0, 0, 0, 1]
+  steps: List<Step> = [:minus(0), :arrive(1, :vegetarian)]
+  expect bag_after([25, 1, 0, 1], [(3, :vegetarian)], steps) == [0, 0, 0, 1]
 }
 
-fn check_taps(stock: [Stocked], line: [(Few, Diet?)], taps: [Tap]) {
+fn check_taps(stock: [Stocked], line: [(Few, Diet?)], steps: [Step]) {
   var day = protein_day(stock, line), notes = Notes(), gone_through = 0
-  for step in taps {
-    (before, household) = (front_bag(day)[0], copy day.line[0])
-    tap(edit day, edit notes, step)
-    part = front_bag(day)[0]
+  for step in steps {
+    (before, household) = (front_part(day), copy day.line[0])
+    take_checked_step(edit day, edit notes, step)
+    part = front_part(day)
     check_reason(day, part)
     for id, note in notes { expect count_of(part, id) <= note.kept }
     handed_back = notes.values().sum(note => note.handed_back)
@@ -389,26 +301,24 @@ fn check_taps(stock: [Stocked], line: [(Few, Diet?)], taps: [Tap]) {
 test "whatever is tapped, a bag is short only by what was handed back, or it says why" (
   stock: [Stocked; 4],
   first: [(Few, Diet?); 3],
-  taps: List<Tap>,
+  steps: List<TableStep>,
 ) {
-  check_taps(stock, first, taps)
+  check_taps(stock, first, steps)
 }
-
-type Scarce = Int where 0 <= it <= 3
 
 // The chicken keeps the portions up, so these bags are often short, and compete for the same foods.
 test "the same holds where vegetarians share the little that they can eat" (
   beans: Scarce,
   peanut_butter: Scarce,
   people: Few,
-  taps: List<Tap>,
+  steps: List<TableStep>,
 ) {
-  vegetarian_taps = taps.map(step => match step {
-    :arrive(size, none) => Tap.arrive(size, :vegetarian)
+  vegetarian_steps = steps.map(step => match step {
+    :arrive(size, none) => Step.arrive(size, :vegetarian)
     else => step
   })
 
-  check_taps([25, beans, 25, peanut_butter], [(people, :vegetarian)], vegetarian_taps)
+  check_taps([25, beans, 25, peanut_butter], [(people, :vegetarian)], vegetarian_steps)
 }
 
 test "a food that was all handed back can be declined after the group has run out" {
@@ -418,15 +328,15 @@ test "a food that was all handed back can be declined after the group has run ou
 test "whatever else is tapped, a declined food counts what its row offered, less what came off" (
   stock: [Stocked; 4],
   first: [(Few, Diet?); 3],
-  taps: List<Tap>,
+  steps: List<TableStep>,
 ) {
   var day = protein_day(stock, first), notes = Notes(), declined = Map<Int, Item>()
-  for step in taps {
-    if step is :decline(row) and at_row(front_bag(day)[0].items, row) is some(item) {
+  for step in steps {
+    if step is :decline(_) and tapped_item(day, step) is some(item) {
       declined[item.food.id] = item
     }
 
-    tap(edit day, edit notes, step)
+    take_checked_step(edit day, edit notes, step)
   }
 
   (household, plan) = (copy day.line[0], front_plan(day))
@@ -445,27 +355,27 @@ test "whatever else is tapped, a declined food counts what its row offered, less
 test "whatever is tapped in one group, the bag's other groups stay just as they were" (
   stock: [Scarce; 3],
   people: Few,
-  taps: Taps,
+  steps: ShortRun,
 ) {
   var day = protein_day([25, stock[0], stock[1], stock[2]], [(people, :vegetarian)])
   var notes = Notes()
   day.add_food(:fruit, common_foods(:fruit)[0], 50, 0)
   apples = day.shelf(:fruit).foods[0].id
-  for turn, step in taps {
+  for turn, step in steps {
     fruit = front_bag(day)[1]
-    tap(edit day, edit notes, step)
+    take_checked_step(edit day, edit notes, step)
     if step is :minus(_) | :plus(_) | :decline(_) | :offer_again(_) | :mark(_) {
       expect front_bag(day)[1] == fruit
     }
 
-    protein = front_bag(day)[0]
+    protein = front_part(day)
     match turn % 3 {
       0 => day.take_only(1, apples, 0, 1)
       1 => day.decline(1, apples)
       else => day.offer_again(1, apples)
     }
 
-    expect front_bag(day)[0] == protein
+    expect front_part(day) == protein
   }
 }
 
@@ -482,31 +392,25 @@ fn leaves_enough(day: Day, bag: [Count], owed: [Int]) -> Bool {
   can_cover(rest, line)
 }
 
-// What can happen before anyone is served.
-type Shuffle = arrive(people: Few, diet: Diet?) | decline(food: Row) | call(ticket: Row)
-type Shuffles = List<Shuffle> where it.size <= 24
+// What can happen before any of the first three households is served.
+type EarlyStep = Step where it is :arrive(_, _) | :late_decline(1..=4) | :call(1..=3)
+type EarlyRun = List<EarlyStep> where it.size <= 24
 
 test "a household that declines nothing has no less because others have declined something" (
   chicken: Stocked,
   stock: [Scarce; 3],
   first: [(Few, Diet?); 3],
-  shuffles: Shuffles,
+  steps: EarlyRun,
 ) {
   var day = protein_day([chicken, stock[0], stock[1], stock[2]], first)
   var undeclined = copy day
-  for shuffle in shuffles {
-    step: Step = match shuffle {
-      :arrive(people, diet) => :arrive(people, diet)
-      :decline(food) => :decline(food + 1)
-      :call(ticket) => :call(ticket % 3 + 1)
-    }
-
+  for step in steps {
     take_step(edit day, step)
-    if step is not :decline(_) { take_step(edit undeclined, step) }
+    if step is not :late_decline(_) { take_step(edit undeclined, step) }
 
-    (household, part) = (day.line[0], front_bag(day)[0])
+    (household, part) = (day.line[0], front_part(day))
     if household.bag.declines.is_empty() {
-      expect size_of(part) >= min(size_of(front_bag(undeclined)[0]), (household.people + 1) / 2)
+      expect size_of(part) >= min(size_of(front_part(undeclined)), (household.people + 1) / 2)
     }
 
     // Once the bag has gone, there's still all that the others would have had set aside.
@@ -519,23 +423,18 @@ test "a household that declines nothing has no less because others have declined
   }
 }
 
-fn counts_shown(day: Day) -> List<Count> {
-  parts = front_bag(day)
-  List<Count>.filled_by(4, at => parts.sum(part => count_of(part, at + 1)))
-}
-
 test "whatever happens, the bag tells of just the counts that arrivals changed and aren't back" (
   stock: [Scarce; 4],
   people: Few,
-  steps: List<Step>,
+  steps: List<LineStep>,
 ) {
   var day = protein_day(stock.map(left => Stocked(left)), [(people, none)])
   var was = Map<Count, Count>()
   for step in steps {
     (front, before) = (day.line.first()?.ticket, counts_shown(day))
-    take_step(edit day, step) catch :not_in_line | :no_such_food {}
+    take_step(edit day, step) catch :not_in_line {}
     now = counts_shown(day)
-    if day.line.first()?.ticket != front or step is :decline(_) | :hand_back(_) {
+    if day.line.first()?.ticket != front or step is :late_decline(_) | :late_minus(_) {
       was.clear()
     } else if step is :arrive(_, _) {
       for at, count in before { _ = was.get_or_insert(at, count) }
@@ -568,7 +467,7 @@ test "plus and Offer again are taps on the bag too, but a late tap on another's 
 // Each item that an arrival takes out of the bag is needed for the line, or is an extra that has to
 // wait. The bag can grow only if it was short, and its share had been in food that it turned down.
 fn check_arrival(edit day: Day, people: Few, diet: Diet?) {
-  (before, was_short) = (counts_shown(day), front_bag(day)[0].shortfall is not none)
+  (before, was_short) = (counts_shown(day), front_part(day).shortfall is not none)
   take_step(edit day, :arrive(people, diet))
   (after, household) = (counts_shown(day), day.line[0])
   has_turned_down = not household.bag.declines.is_empty() or not household.bag.limits.is_empty()
@@ -590,7 +489,7 @@ test "whatever has been tapped, an arrival changes the bag only for the line's s
   scarce: [Scarce; 4],
   is_all_scarce: Bool,
   first: [(Few, Diet?); 2],
-  taps: Taps,
+  steps: ShortRun,
 ) {
   stock: List<Stocked> = if is_all_scarce {
     scarce.map(left => Stocked(left))
@@ -599,13 +498,13 @@ test "whatever has been tapped, an arrival changes the bag only for the line's s
   }
 
   var day = protein_day(stock, first), notes = Notes()
-  for step in taps {
+  for step in steps {
     var tried = copy day
     check_arrival(edit tried, 4, :vegetarian)
     if step is :arrive(people, diet) {
       check_arrival(edit day, people, diet)
     } else {
-      tap(edit day, edit notes, step)
+      take_checked_step(edit day, edit notes, step)
     }
   }
 }
@@ -621,18 +520,18 @@ test "a short bag gets an item that an arrival has freed, and says so" {
 }
 
 test "so does one that's short after a minus" {
-  taps: List<Tap> = [
+  steps: List<Step> = [
     :recount(1, 4), :serve_another, :recount(3, 2), :minus(1), :arrive(5, :no_nuts),
     :edit_household(3, none),
   ]
   line: List<(Few, Diet?)> = [(1, none), (1, none)]
-  expect bag_after([1, 0, 0, 0], line, taps) == [0, 0, 0, 0]
-  expect bag_after([1, 0, 0, 0], line, taps + [Tap.arrive(4, :vegetarian)]) == [1, 0, 0, 0]
+  expect bag_after([1, 0, 0, 0], line, steps) == [0, 0, 0, 0]
+  expect bag_after([1, 0, 0, 0], line, steps + [Step.arrive(4, :vegetarian)]) == [1, 0, 0, 0]
 }
 
 // The arrival frees some beans, and the bag is put on record so that it keeps its chicken.
-fn held_bag_after(earlier: [Tap], later: [Tap]) -> List<Int> {
-  bag_after([1, 2, 0, 0], [(2, none), (4, :vegetarian)], earlier + [Tap.arrive(2, none)] + later)
+fn held_bag_after(earlier: [Step], later: [Step]) -> List<Int> {
+  bag_after([1, 2, 0, 0], [(2, none), (4, :vegetarian)], earlier + [Step.arrive(2, none)] + later)
 }
 
 test "a mark applies to a bag that was held still at an arrival, unless it has had a minus" {
@@ -686,11 +585,11 @@ fn check_mark(before: Day, after: Day, has_had_minus: Bool) {
   expect set_aside_for_others(after) == set_aside_for_others(before)
 }
 
-fn check_marks(stock: [Stocked], line: [(Few, Diet?)], taps: [Tap]) {
+fn check_marks(stock: [Stocked], line: [(Few, Diet?)], steps: [Step]) {
   var day = protein_day(stock, line), notes = Notes(), has_had_minus = false
-  for step in taps {
+  for step in steps {
     before = copy day
-    tap(edit day, edit notes, step)
+    take_checked_step(edit day, edit notes, step)
     if not notes.is_empty() { has_had_minus = true }
     if step is :mark(_) { check_mark(before, day, has_had_minus) }
     if not has_had_minus { check_marked_first(day) }
@@ -702,31 +601,31 @@ test "whatever is tapped, marked foods come first until a minus, and cost nobody
   stock: [Scarce; 3],
   first: [(Few, Diet?); 2],
   marked: Row,
-  taps: Taps,
+  steps: ShortRun,
 ) {
-  check_marks([chicken, stock[0], stock[1], stock[2]], first, [Tap.mark(marked)] + taps)
+  check_marks([chicken, stock[0], stock[1], stock[2]], first, [Step.mark(marked)] + steps)
 }
 
 test "whatever is tapped, a group with every food marked gives the same bags as with none" (
   chicken: Stocked,
   stock: [Scarce; 3],
   first: [(Few, Diet?); 2],
-  taps: Taps,
+  steps: ShortRun,
 ) {
   var day = protein_day([chicken, stock[0], stock[1], stock[2]], first), notes = Notes()
   var marked = copy day, marked_notes = Notes()
   for food in 1..=4 { marked.mark_food(:protein, food, true) }
-  for step in taps {
+  for step in steps {
     if step is :mark(_) { continue }
-    tap(edit day, edit notes, step)
-    tap(edit marked, edit marked_notes, step)
+    take_checked_step(edit day, edit notes, step)
+    take_checked_step(edit marked, edit marked_notes, step)
     expect counts_shown(marked) == counts_shown(day) and marked.visits == day.visits
   }
 }
 
 // The bag has three of each food. One chicken is handed back, and the beans are declined.
-fn substituted_bag_after(later: [Tap]) -> List<Int> {
-  bag_after([25; 4], [(8, none)], [Tap.minus(0), :decline(1)] + later)
+fn substituted_bag_after(later: [Step]) -> List<Int> {
+  bag_after([25; 4], [(8, none)], [Step.minus(0), :decline(1)] + later)
 }
 
 test "after a minus, a mark leaves even the substitutes alone, and Offer again still works" {
@@ -742,100 +641,17 @@ test "what's added to a part after a minus is marked food" {
 
 test "a part that has had a minus keeps its foods if the mark comes while another is called up" {
   var day = protein_day([25; 4], [(8, none), (1, none)]), notes = Notes()
-  for step in [Tap.minus(0), :decline(1)] { tap(edit day, edit notes, step) }
-  for step in [Step.call(2), :mark(4), :call(1)] { take_step(edit day, step) }
+  for step in [Step.minus(0), :decline(1)] { take_checked_step(edit day, edit notes, step) }
+  for step in [Step.call(2), :mark(3), :call(1)] { take_step(edit day, step) }
   expect counts_shown(day) == [2, 0, 5, 4]
 }
 
 test "unmarking leaves what was kept, in a bag whose portion has come down by what was handed back" {
   line: List<(Few, Diet?)> = [(2, none), (1, :vegetarian)]
-  taps: List<Tap> = [:mark(0), :minus(0), :arrive(1, none), :serve_another]
-  expect bag_after([2, 0, 1, 0], line, taps[..2]) == [1, 0, 1, 0]
-  expect bag_after([2, 0, 1, 0], line, taps) == [1, 0, 1, 0]
-  expect bag_after([2, 0, 1, 0], line, taps + [Tap.mark(0)]) == [1, 0, 1, 0]
-}
-
-// Everything that can happen to a bag.
-type Upset =
-  | tap(Tap)
-  | add(left: Stocked)
-  | remove(food: Row)
-  | relabel(food: Row, like: Row)
-  | expect_more(households: Few?)
-  | set_basic(is_smaller: Bool)
-
-// These come in pairs, so that over half of them are taps.
-type Upsets = List<(Tap, Upset)> where it.size <= 12
-
-// Ticket 1 is back at the table after each of these. The result is whether its bag was tapped.
-fn upset(edit day: Day, step: Upset) -> Bool {
-  (part, foods) = (front_bag(day)[0], copy day.shelf(:protein).foods)
-  match step {
-    :tap(:minus(row)) => {
-      item = at_row(part.items.filter(each => each.count > 0), row) else return false
-      day.take_only(1, item.food.id, item.count - 1, item.offered)
-    }
-    :tap(:plus(row)) => {
-      item = at_row(part.items.filter(each => each.can_add), row) else return false
-      day.take_only(1, item.food.id, item.count + 1, item.offered)
-    }
-    :tap(:decline(row)) => day.decline(1, at_row(part.items, row)?.food.id else return false)
-    :tap(:offer_again(row)) => day.offer_again(1, at_row(part.declined, row)?.id else return false)
-    else => {
-      change_around_bag(edit day, foods, step)
-      return false
-    }
-  }
-
-  true
-}
-
-fn change_around_bag(edit day: Day, foods: [Food], step: Upset) {
-  match step {
-    :tap(:edit_household(people, diet)) =>
-      day.correct(1, people, Diet.all.filter(each => each == diet), 0)
-    :tap(:recount(row, left)) => day.recount_food(:protein, foods[row % foods.size].id, left, 0)
-    :tap(:mark(row)) => {
-      food = foods[row % foods.size]
-      day.mark_food(:protein, food.id, not food.is_marked)
-    }
-    :tap(:arrive(people, diet)) => take_step(edit day, :arrive(people, diet))
-    :tap(:serve_another) => if day.line.get(1)?.ticket is some(ticket) {
-      day.call(ticket)
-      day.serve(ticket, 0)
-    }
-    :add(left) => if foods.size < 5 {
-      day.add_food(:protein, common_foods(:protein)[foods.size], left, 0)
-    }
-    :remove(row) => if foods.size > 1 and foods[row % foods.size].given == 0 {
-      day.remove_food(:protein, foods[row % foods.size].id, 0)
-    }
-    :relabel(row, like) =>
-      day.relabel_food(:protein, foods[row % foods.size].id, common_foods(:protein)[like], 0)
-    :expect_more(households) => take_step(edit day, :expect_more(households))
-    :set_basic(is_smaller) =>
-      day.set_basic(:protein, Basic(if is_smaller { Rate.per_four } else { Rate.per_two }), 0)
-    else => {}
-  }
-}
-
-// What the bag at the table has of each food, by its id, and how many it was offered.
-type Shown = Map<Int, Offer>
-
-fn front_plan(day: Day) -> Plan { day.shelf(:protein).plan(day.line[0], day.others(0)) }
-
-fn shown(day: Day) -> Shown {
-  var offers = Shown()
-  plan = front_plan(day)
-  for at, kept in plan.reserve.held[0] {
-    offers[plan.reserve.foods[at].id] = Offer { kept, offered: kept + plan.handed_back[at] }
-  }
-
-  offers
-}
-
-fn kept_of(day: Day, bag: Shown) -> List<Count> {
-  day.shelf(:protein).foods.map(food => bag.get(food.id)?.kept else 0)
+  steps: List<Step> = [:mark(0), :minus(0), :arrive(1, none), :serve_another]
+  expect bag_after([2, 0, 1, 0], line, steps[..2]) == [1, 0, 1, 0]
+  expect bag_after([2, 0, 1, 0], line, steps) == [1, 0, 1, 0]
+  expect bag_after([2, 0, 1, 0], line, steps + [Step.mark(0)]) == [1, 0, 1, 0]
 }
 
 // Whether the stock, the household's restrictions and what's set aside allow it this bag.
@@ -886,36 +702,27 @@ fn check_is_still(before: Day, after: Day, tapped: Shown) {
 
 // What the household has settled on at a tap. That leaves out anything that the tap adds to the
 // bag, such as a substitute.
-fn settled_at(step: Upset, before: Day, after: Day) -> Shown {
-  var bag = shown(before)
-  items = front_bag(before)[0].items
-  (item, kept) = match step {
-    :tap(:minus(row)) => {
-      tapped = at_row(items.filter(each => each.count > 0), row) else panic("it was tapped")
-      (tapped, tapped.count - 1)
-    }
-    :tap(:plus(row)) => {
-      tapped = at_row(items.filter(each => each.can_add), row) else panic("it was tapped")
-      (tapped, min(tapped.count + 1, tapped.offered))
-    }
+fn settled_at(step: Step, before: Day, after: Day) -> Shown {
+  item = tapped_item(before, step) else return shown(after)
+  kept = match step {
+    :minus(_) => item.count - 1
+    :plus(_) => min(item.count + 1, item.offered)
     // If none of the food was kept, it's what was handed back that is declined.
-    :tap(:decline(row)) => {
-      tapped = at_row(items, row) else panic("it was tapped")
-      (tapped, if tapped.count == 0 { tapped.offered } else { tapped.count })
-    }
-    else => return shown(after)
+    else => if item.count == 0 { item.offered } else { item.count }
   }
 
+  var bag = shown(before)
   bag[item.food.id] = Offer { kept, offered: item.offered }
   bag
 }
 
-fn check_upsets(stock: [Stocked], line: [(Few, Diet?)], steps: [Upset]) {
+fn check_keeping(stock: [Stocked], line: [(Few, Diet?)], steps: [Step]) {
   var day = protein_day(stock, line), tapped = Shown()
   for step in steps {
     before = copy day
-    is_tap = upset(edit day, step)
-    if is_tap and (step is :tap(:minus(_)) or not tapped.is_empty()) {
+    is_tap = tapped_item(day, step) is not none or tapped_decline(day, step) is not none
+    take_step(edit day, step)
+    if is_tap and (step is :minus(_) or not tapped.is_empty()) {
       tapped = settled_at(step, before, day)
     }
 
@@ -928,7 +735,7 @@ fn check_upsets(stock: [Stocked], line: [(Few, Diet?)], steps: [Upset]) {
     if not is_tap { check_is_still(before, day, tapped) }
 
     // An arrival that would have disturbed the bag for nothing puts it on record as it stands.
-    if step is :tap(:arrive(_, _)) and day.line[0].bag.offers != before.line[0].bag.offers {
+    if step is :arrive(_, _) and day.line[0].bag.offers != before.line[0].bag.offers {
       tapped = shown(before)
     }
 
@@ -942,7 +749,7 @@ test "whatever follows a minus, the household keeps what it kept, and the rest i
   is_scarce: Bool,
   first: [(Few, Diet?); 2],
   row: Row,
-  steps: Upsets,
+  later: MixedRun,
 ) {
   counts: List<Stocked> = if is_scarce {
     [stock[0], scarce[1], scarce[2]]
@@ -950,8 +757,7 @@ test "whatever follows a minus, the household keeps what it kept, and the rest i
     stock.map(n => n)
   }
 
-  later = steps.flat_map(pair => [Upset.tap(pair.0), pair.1])
-  check_upsets(counts, first, [Upset.tap(:minus(row))] + later)
+  check_keeping(counts, first, [Step.minus(row)] + in_order(later))
 }
 
 // How many of each food a bag has, counting what was handed back.
@@ -1016,7 +822,7 @@ fn check_offer_again(day: Day, declined: Int, seen: Witnessed) {
   // They all do, if it can all come back.
   count = substitutes.values().sum()
   right[declined] = Offer { kept: count, offered: count + (was.get(declined)?.offered else 0) }
-  if front_bag(day)[0].shortfall is none and is_possible(after, kept_of(after, right)) {
+  if front_part(day).shortfall is none and is_possible(after, kept_of(after, right)) {
     expect now == right
   }
 }
@@ -1025,26 +831,26 @@ fn check_offer_again(day: Day, declined: Int, seen: Witnessed) {
 fn check_labels(day: Day, seen: Witnessed) {
   household = day.line[0]
   is_all_seen = household.diets.is_empty() and household.bag.declines.all((id, _) => seen.has(id))
-  for item in front_bag(day)[0].items {
+  for item in front_part(day).items {
     substitutes = seen.values().sum(added => added.get(item.food.id) else 0)
     is_one_kept = item.count > item.offered - substitutes
     if is_one_kept or is_all_seen { expect item.is_substitute == is_one_kept }
   }
 }
 
-fn check_offers_again(stock: [Stocked], line: [(Few, Diet?)], steps: [Upset]) {
+fn check_offers_again(stock: [Stocked], line: [(Few, Diet?)], steps: [Step]) {
   var day = protein_day(stock, line), seen = Witnessed(), has_had_minus = false
   for step in steps {
     before = copy day
-    is_tap = upset(edit day, step)
+    take_step(edit day, step)
     witness(edit seen, before, day, has_had_minus)
-    if is_tap and step is :tap(:minus(_)) { has_had_minus = true }
+    if step is :minus(_) and tapped_item(before, step) is not none { has_had_minus = true }
 
     // Once all the foods that it went through are off the list, it has a new bag.
     if not day.line[0].bag.is_noted(day.shelf(:protein).foods) { has_had_minus = false }
     if not has_had_minus { continue }
     check_labels(day, seen)
-    for food in front_bag(day)[0].declined { check_offer_again(day, food.id, seen) }
+    for food in front_part(day).declined { check_offer_again(day, food.id, seen) }
   }
 }
 
@@ -1054,8 +860,8 @@ test "whatever comes between the taps, Offer again swaps just a food's substitut
   is_scarce: Bool,
   first: [(Few, Diet?); 2],
   rows: [Row; 2],
-  early: Upset,
-  steps: Upsets,
+  early: Pair,
+  later: MixedRun,
 ) {
   counts: List<Stocked> = if is_scarce {
     [stock[0], scarce[0], stock[2], scarce[1]]
@@ -1063,54 +869,46 @@ test "whatever comes between the taps, Offer again swaps just a food's substitut
     stock.map(n => n)
   }
 
-  opening = [Upset.tap(:decline(rows[0])), early, :tap(:minus(rows[1]))]
-  later = steps.flat_map(pair => [pair.1, Upset.tap(pair.0)])
-  check_offers_again(counts, first, opening + later)
+  opening = [Step.decline(rows[0])] + in_order([early]) + [Step.minus(rows[1])]
+  check_offers_again(counts, first, opening + in_order(later))
 }
 
-type Whim = decline(Row) | offer_again(Row) | mark(food: Row)
-type Whims = List<Whim> where it.size <= 16
+type DecliningStep = Step where it is :decline(_) | :offer_again(_) | :mark(_)
+type DecliningRun = List<DecliningStep> where it.size <= 16
 
 test "even if substitutes are declined in turn, offering everything again gives the first bag" (
   people: Few,
-  whims: Whims,
+  steps: DecliningRun,
   order: [Row; 4],
 ) {
   var day = protein_day([25; 4], [(people, none)]), notes = Notes()
-  for step in [Tap.minus(0), :plus(0)] { tap(edit day, edit notes, step) }
+  for step in [Step.minus(0), :plus(0)] { take_checked_step(edit day, edit notes, step) }
   first = counts_shown(day)
-  for whim in whims {
-    tap(edit day, edit notes, match whim {
-      :decline(row) => :decline(row)
-      :offer_again(row) => :offer_again(row)
-      :mark(food) => :mark(food)
-    })
-  }
-
-  for row in order { tap(edit day, edit notes, :offer_again(row)) }
+  for step in steps { take_checked_step(edit day, edit notes, step) }
+  for row in order { take_checked_step(edit day, edit notes, :offer_again(row)) }
   expect counts_shown(day) == first
 }
 
 test "a substitute isn't taken for that of an earlier decline, whose pocket has come off the portion" {
-  taps: List<Tap> = [
+  steps: List<Step> = [
     :edit_household(3, none), :minus(0), :decline(0), :decline(0), :edit_household(1, none),
   ]
   line: List<(Few, Diet?)> = [(1, :vegetarian)]
-  expect bag_after([25, 1, 25, 2], line, taps + [Tap.decline(0), :offer_again(1)])
-    == bag_after([25, 1, 25, 2], line, taps)
+  expect bag_after([25, 1, 25, 2], line, steps + [Step.decline(0), :offer_again(1)])
+    == bag_after([25, 1, 25, 2], line, steps)
 }
 
 test "Offer again brings back no more than was declined, in a bag that's short" {
-  taps: List<Tap> = [
+  steps: List<Step> = [
     :serve_another, :recount(1, 2), :arrive(1, none), :minus(0), :decline(1), :offer_again(0),
   ]
-  expect bag_after([1, 0, 0, 0], [(2, none), (1, none)], taps) == [0, 1, 0, 0]
+  expect bag_after([1, 0, 0, 0], [(2, none), (1, none)], steps) == [0, 1, 0, 0]
 }
 
 test "a second Offer again, as from another tab, leaves the bag alone" {
   var day = protein_day([25; 4], [(8, none)]), notes = Notes()
-  for step in [Tap.minus(0), :decline(1), :offer_again(0), :mark(3)] {
-    tap(edit day, edit notes, step)
+  for step in [Step.minus(0), :decline(1), :offer_again(0), :mark(3)] {
+    take_checked_step(edit day, edit notes, step)
   }
 
   day.offer_again(1, 2)
@@ -1120,9 +918,9 @@ test "a second Offer again, as from another tab, leaves the bag alone" {
 // The vegetarian needs the beans that were kept, or else the peanut butter that replaced the
 // chicken.
 test "what was kept comes back, if the line can have the substitute in its place" {
-  taps: List<Tap> = [
+  steps: List<Step> = [
     :mark(1), :decline(0), :minus(0), :plus(0), :mark(1), :mark(3), :arrive(1, :vegetarian),
   ]
-  expect bag_after([25, 1, 0, 1], [(1, none)], taps) == [0, 0, 0, 1]
-  expect bag_after([25, 1, 0, 1], [(1, none)], taps + [Tap.offer_again(0)]) == [1, 1, 0, 0]
+  expect bag_after([25, 1, 0, 1], [(1, none)], steps) == [0, 0, 0, 1]
+  expect bag_after([25, 1, 0, 1], [(1, none)], steps + [Step.offer_again(0)]) == [1, 1, 0, 0]
 }

@@ -33,6 +33,8 @@ pub fn Day.add_food(
 // Sets how many of a food are left, after a recount or a second delivery.
 pub fn Day.recount_food(edit self, group: Group, id: Int, left: Stock, now: Minute) {
   spec before = old @shelf(group).foods
+  claim succeeds == before.any(food => food.id == id)
+  claim if fails { identical(self, old self) }
   claim @shelf(group).foods.size == before.size and every at, food in before {
     @shelf(group).foods[at] == if food.id == id { Food { ..food, left } } else { food }
   }
