@@ -9,9 +9,17 @@ import ./catalog { common_foods }
 import ./diet { Diet }
 import ./food { Label }
 
+// A household, and how many items have to be found for it.
+data Need { household: Household, share: Int }
+
+// The basic share of protein is one item for two people.
+fn basic_share_of(household: Household) -> Int { (household.people + 1) / 2 }
+
+fn basic_need(household: Household) -> Need { Need { household, share: basic_share_of(household) } }
+
 // By Hall's theorem, every household can have its share just if each set of foods has enough for
 // the part of each share that can't come from outside it.
-fn can_cover(foods: [Food], line: [Household]) -> Bool {
+fn can_cover(foods: [Food], needs: [Need]) -> Bool {
   for chosen in 0..(1 << foods.size) {
     var outside = List<Food>()
     for at, food in foods {
@@ -19,9 +27,8 @@ fn can_cover(foods: [Food], line: [Household]) -> Bool {
     }
 
     inside = foods.sum(food => food.left) - outside.sum(food => food.left)
-    confined = line.sum(home => {
-      share = (home.people + 1) / 2
-      max(0, share - outside.sum(food => home.takes(food, share)))
+    confined = needs.sum(need => {
+      max(0, need.share - outside.sum(food => need.household.takes(food, need.share)))
     })
 
     if confined > inside { return false }
@@ -31,19 +38,17 @@ fn can_cover(foods: [Food], line: [Household]) -> Bool {
 }
 
 // The households behind the first that food can be set aside for. One that has handed back part of
-// its basic share counts as a smaller one.
-fn rest_of_line(day: Day) -> List<Household> {
+// its basic share needs only the rest.
+fn rest_of_line(day: Day) -> List<Need> {
   shelf = day.shelf(:protein)
-  var rest = List<Household>()
+  var rest = List<Need>()
   for home in day.line[1..] {
     if shelf.foods.all(food => home.takes(food, food.left) == 0) { continue }
-    share = (home.people + 1) / 2
+    share = basic_share_of(home)
     size = max(share, shelf.portion(home))
     came_off = max(0, home.bag.part(:protein).size - size)
     kept = size - max(0, shelf.foods.sum(food => home.handed_back(food)) - came_off)
-    if kept > 0 {
-      rest.push(Household { ..home, people: 2 * min(share, kept) })
-    }
+    if kept > 0 { rest.push(Need { household: home, share: min(share, kept) }) }
   }
 
   rest
@@ -70,12 +75,12 @@ fn check_front_bag(day: Day) {
 
   // Neither extras nor a basic share take what the rest of the line could have counted on.
   others = rest_of_line(day)
-  could_cover = can_cover(before.foods, others + [with_no_minus(household)])
+  could_cover = can_cover(before.foods, others + [basic_need(with_no_minus(household))])
     and not before.basic.is_above(before.rate)
   if part.extras > 0 or could_cover { expect can_cover(after.foods, others) }
 
   if could_cover and household.bag.limits.is_empty() {
-    expect part.items.sum(item => item.offered) >= (household.people + 1) / 2
+    expect part.items.sum(item => item.offered) >= basic_share_of(household)
   }
 
   // After a minus too, the bag has as much of its portion as there's room for beside the line's
@@ -84,7 +89,7 @@ fn check_front_bag(day: Day) {
   offered =
     part.items.sum(item => item.offered) + part.declined.sum(food => household.handed_back(food))
   if offered < before.portion(household) {
-    wanting_one_more = Household { ..with_no_minus(household), people: 2 * (offered + 1) }
+    wanting_one_more = Need { household: with_no_minus(household), share: offered + 1 }
     expect not can_cover(before.foods, others + [wanting_one_more])
   }
 }
@@ -152,13 +157,13 @@ fn check_reason(day: Day, part: Part) {
     :nothing_else => expect wanted.is_empty()
     :set_aside => {
       shares =
-        others.sum(other => if other.accepts_any(wanted) { (other.people + 1) / 2 } else { 0 })
+        others.sum(other => if other.household.accepts_any(wanted) { other.share } else { 0 })
       expect 0 < wanted.sum(food => food.left - count_of(part, food.id)) <= shares
       if handed_back == 0 { expect not could_have_more(day, part) }
     }
     :extras_wait => {
-      expect size_of(part) + handed_back >= (household.people + 1) / 2
-      expect not can_cover(shelf.foods, others + [with_no_minus(household)])
+      expect size_of(part) + handed_back >= basic_share_of(household)
+      expect not can_cover(shelf.foods, others + [basic_need(with_no_minus(household))])
     }
     :not_made_up => expect handed_back > 0 and not wanted.is_empty()
   }
@@ -292,7 +297,7 @@ fn check_taps(stock: [Stocked], line: [(Few, Diet?)], steps: [Step]) {
     }
 
     if could_have_more(day, part) {
-      basic_share = (day.line[0].people + 1) / 2
+      basic_share = basic_share_of(day.line[0])
       expect size_of(part) + handed_back >= min(gone_through, min(portion, basic_share))
     }
   }
@@ -381,15 +386,10 @@ test "whatever is tapped in one group, the bag's other groups stay just as they 
 
 // Whether the others could each have this many items, once this bag had gone.
 fn leaves_enough(day: Day, bag: [Count], owed: [Int]) -> Bool {
-  var rest = copy day.shelf(:protein).foods, line = List<Household>()
+  var rest = copy day.shelf(:protein).foods, needs = List<Need>()
   for at, count in bag { rest[at].left -= count }
-  for place, count in owed {
-    if count > 0 {
-      line.push(Household { ..day.line[place + 1], people: 2 * count })
-    }
-  }
-
-  can_cover(rest, line)
+  for place, share in owed { needs.push(Need { household: day.line[place + 1], share }) }
+  can_cover(rest, needs)
 }
 
 // What can happen before any of the first three households is served.
@@ -410,7 +410,7 @@ test "a household that declines nothing has no less because others have declined
 
     (household, part) = (day.line[0], front_part(day))
     if household.bag.declines.is_empty() {
-      expect size_of(part) >= min(size_of(front_part(undeclined)), (household.people + 1) / 2)
+      expect size_of(part) >= min(size_of(front_part(undeclined)), basic_share_of(household))
     }
 
     // Once the bag has gone, there's still all that the others would have had set aside.
@@ -474,9 +474,11 @@ fn check_arrival(edit day: Day, people: Few, diet: Diet?) {
   expect after.sum() <= before.sum() or (was_short and has_turned_down)
 
   kept = List<Count>.filled_by(4, at => min(before[at], after[at]))
-  is_line_short =
-    not can_cover(day.shelf(:protein).foods, rest_of_line(day) + [household.on_arrival()])
-  if is_line_short and kept.sum() >= (household.people + 1) / 2 { return }
+  is_line_short = not can_cover(
+    day.shelf(:protein).foods,
+    rest_of_line(day) + [basic_need(household.on_arrival())],
+  )
+  if is_line_short and kept.sum() >= basic_share_of(household) { return }
   for at, count in before {
     if kept[at] == count { continue }
     one_more = List<Count>.filled_by(4, each => kept[each] + if each == at { 1 } else { 0 })
@@ -568,15 +570,15 @@ fn check_marked_first(day: Day) {
 
 // Whether everyone in line could be offered as many items with one fewer of this food.
 fn is_spare(day: Day, at: Size) -> Bool {
-  var foods = copy day.shelf(:protein).foods, line = List<Household>()
+  var foods = copy day.shelf(:protein).foods, needs = List<Need>()
   foods[at].left -= 1
   first_offer = front_plan(day).first_offer
-  for place, count in [first_offer.sum()] + set_aside_for_others(day) {
-    home = if place == 0 { day.line[0].on_arrival() } else { day.line[place] }
-    if count > 0 { line.push(Household { ..home, people: 2 * count }) }
+  for place, share in [first_offer.sum()] + set_aside_for_others(day) {
+    household = if place == 0 { day.line[0].on_arrival() } else { day.line[place] }
+    needs.push(Need { household, share })
   }
 
-  can_cover(foods, line)
+  can_cover(foods, needs)
 }
 
 fn check_mark(before: Day, after: Day, has_had_minus: Bool) {
