@@ -1,7 +1,7 @@
 import random
 import test_tabs { BrowserTab, css, open_blank_tab, open_tab, wait }
 import ./helpers {
-  add_food, arrive, close_day, delete_row, open_with, past_rows, progress, serve, set_field,
+  add_food, arrive, close_day, delete_row, open_with, packed, past_rows, progress, serve,
   start_new_day, type_site,
 }
 
@@ -77,7 +77,7 @@ test "a day that an earlier version saved still opens, and can be carried on" {
   tab = open_tab("/")
   tab.store(:unsent, "pantry", earlier_save)
   tab.reload()
-  expect tab.texts(css(".item .what")) == ["1 × Bread", "2 × Rice"]
+  expect packed(tab) == ["1 × Bread", "2 × Rice"]
   tab.click("Decline Bread")
   expect tab.is_visible("Served #3 · 3 items")
 }

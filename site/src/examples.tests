@@ -1,13 +1,11 @@
 // Short days that are run on the page from start to finish.
 import test_tabs { BrowserTab, css, open_tab, wait }
 import ./helpers {
-  add_food, arrive, close_line, guess, hold_day, open_with, packed, progress, serve, set_field,
-  type_site,
+  add_food, arrive, close_line, edit_size, guess, hold_day, open_with, packed, portions, progress,
+  serve, set_field, shortfalls, totals_once_served, type_site,
 }
 
 with test_tabs
-
-fn shortfalls(tab: BrowserTab) -> List<Text> { tab.texts(css(".shortfall")) }
 
 const anothers_turn: Text = "There may not be one for everyone, and it's another's turn."
 
@@ -15,7 +13,7 @@ test "two Milk for twelve households go to the first and the fifth" {
   tab = open_with([("Milk", 2)])
   for _ in 0..12 { arrive(tab, 4) }
   close_line(tab)
-  expect tab.texts(css(".part .rate")) == ["1 for every 4th household"]
+  expect portions(tab) == ["1 for every 4th household"]
   for ticket in 1..=5 {
     if ticket is 1 | 5 {
       expect packed(tab) == ["1 × Milk"]
@@ -33,7 +31,7 @@ test "a household whose only turn is for food that it can't eat gets nothing, an
   tab = open_with([("Bread", 30), ("Milk", 30)])
   arrive(tab, 4)
   arrive(tab, 4, diets: ["No dairy"])
-  expect tab.texts(css(".part .rate")) == ["1 for every 2nd household", "1 for every 2nd household"]
+  expect portions(tab) == ["1 for every 2nd household", "1 for every 2nd household"]
   expect packed(tab) == ["1 × Bread"]
   serve(tab)
   expect packed(tab).is_empty()
@@ -95,17 +93,11 @@ test "an undone arrival's restrictions go into the form for a large household, a
 test "Offer again swaps back only what was declined, in a bag that has grown since a minus" {
   tab = open_with([("Bread", 60), ("Pasta", 60), ("Rice", 60)])
   arrive(tab, 6)
-  for target in ["Decline Bread", "One fewer Rice", "Edit"] { tab.click(target) }
-  tab.type("People", "9")
-  tab.click("Save")
+  for target in ["Decline Bread", "One fewer Rice"] { tab.click(target) }
+  edit_size(tab, 9)
   expect packed(tab) == ["4 × Pasta", "0 × Rice"]
   tab.click("Offer Bread again")
   expect packed(tab) == ["1 × Bread", "3 × Pasta", "0 × Rice"]
-  serve(tab)
-  tab.click("Totals")
-  expect tab.texts(css(".foods td")) == [
-    "Bread", "Grains", "1", "0", "59",
-    "Pasta", "Grains", "3", "0", "57",
-    "Rice", "Grains", "0", "1", "60",
-  ]
+  expect totals_once_served(tab)
+    == ["Bread: 1 given, 0 declined", "Pasta: 3 given, 0 declined", "Rice: 0 given, 1 declined"]
 }

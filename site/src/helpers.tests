@@ -12,6 +12,20 @@ pub fn set_field(tab: BrowserTab, label: Str, number: Int) {
   tab.press("enter")
 }
 
+// Sets a field under Stock, and goes back to the counter.
+pub fn set_under_stock(tab: BrowserTab, label: Str, number: Int) {
+  tab.click("Stock")
+  set_field(tab, label, number)
+  tab.click("Counter")
+}
+
+// Marks or unmarks these foods, and goes back to the counter.
+pub fn tap_give_first(tab: BrowserTab, names: [Str]) {
+  tab.click("Stock")
+  for name in names { tab.click("Give first: {name}") }
+  tab.click("Counter")
+}
+
 // An open line, with these foods on the truck.
 pub fn open_with(foods: [(Str, Int)]) -> BrowserTab {
   tab = open_tab("/")
@@ -25,16 +39,46 @@ pub fn arrive(tab: BrowserTab, people: Int, diets: [Str] = []) {
   tab.click("Add a household of {people}")
 }
 
+pub fn call_up(tab: BrowserTab, ticket: Int) {
+  tab.click(css(".waiting .ticket", text: "#{ticket}"))
+}
+
+// These two edit the household at the table.
+pub fn edit_size(tab: BrowserTab, people: Int) {
+  tab.click("Edit")
+  tab.type("People", "{people}")
+  tab.click("Save")
+}
+
+pub fn toggle_no_gluten(tab: BrowserTab) {
+  tab.click("Edit")
+  tab.click(css("dialog button", text: "No gluten"))
+  tab.click("Save")
+}
+
 // The households served, in line and likely to come.
 pub fn progress(tab: BrowserTab) -> List<Text> { tab.texts(css(".progress dd")) }
 
 pub fn packed(tab: BrowserTab) -> List<Text> { tab.texts(css(".item .what")) }
+
+pub fn substitutes(tab: BrowserTab) -> List<Text> { tab.texts(css(".what:has(+ .substitute)")) }
+
+pub fn shortfalls(tab: BrowserTab) -> List<Text> { tab.texts(css(".shortfall")) }
+
+pub fn portions(tab: BrowserTab) -> List<Text> { tab.texts(css(".part .rate")) }
 
 pub fn close_line(tab: BrowserTab) { tab.click("Nobody else is coming") }
 
 pub fn serve(tab: BrowserTab) {
   tab.click(css(".serve"))
   wait(1s)
+}
+
+// Serves the bag, and reads each food's row under Totals.
+pub fn totals_once_served(tab: BrowserTab) -> List<Text> {
+  serve(tab)
+  tab.click("Totals")
+  tab.texts(css(".foods td")).chunks(5).map(row => "{row[0]}: {row[2]} given, {row[3]} declined")
 }
 
 pub fn in_stock(tab: BrowserTab, name: Str) -> Text {

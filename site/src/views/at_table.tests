@@ -1,5 +1,8 @@
 import test_tabs { BrowserTab, css, open_tab, wait }
-import ../helpers { arrive, close_line, in_stock, open_with, packed, progress, serve, set_field }
+import ../helpers {
+  arrive, call_up, close_line, in_stock, open_with, packed, portions, progress, serve, set_field,
+  set_under_stock, shortfalls, substitutes, toggle_no_gluten,
+}
 
 with test_tabs
 
@@ -11,7 +14,7 @@ test "a household is served its bag, which comes out of the stock" {
   expect tab.is_visible("Nobody is at the table")
   arrive(tab, 5)
   expect packed(tab) == ["2 × Bread", "1 × Rice"]
-  expect tab.texts(css(".part .rate")) == ["1 per 2 people"]
+  expect portions(tab) == ["1 per 2 people"]
   expect tab.is_visible("Served #1 · 3 items")
   serve(tab)
   expect progress(tab) == ["1", "0", "59"]
@@ -35,7 +38,7 @@ test "only the food that stands in for another is called a substitute" {
   arrive(tab, 4)
   tab.click("Decline Bread")
   expect packed(tab) == ["1 × Rice", "1 × Pasta"]
-  expect tab.texts(css(".what:has(+ .substitute)")) == ["1 × Pasta"]
+  expect substitutes(tab) == ["1 × Pasta"]
 }
 
 test "a household can decline everything, and change its mind" {
@@ -75,14 +78,12 @@ fn minus_then_decline(foods: [(Str, Int)], people: Int) -> BrowserTab {
   tab
 }
 
-fn substitutes(tab: BrowserTab) -> List<Text> { tab.texts(css(".what:has(+ .substitute)")) }
-
 const three_grains: [(Str, Int)] = [("Bread", 50), ("Pasta", 50), ("Rice", 50)]
 
 test "after a minus, a declined food is made up from one that wasn't handed back" {
   tab = minus_then_decline(three_grains, 6)
   expect packed(tab) == ["0 × Bread", "2 × Rice"] and substitutes(tab) == ["2 × Rice"]
-  expect tab.count(css(".shortfall")) == 0
+  expect shortfalls(tab).is_empty()
   serve(tab)
   expect ["Bread", "Pasta", "Rice"].map(name => in_stock(tab, name)) == ["50", "50", "48"]
   tab.click("Totals")
@@ -114,7 +115,7 @@ test "after a minus, a scarce food is a substitute too" {
 test "the bag says so when the only other food is one that was handed back" {
   tab = minus_then_decline([("Bread", 70), ("Pasta", 70)], 4)
   expect tab.is_visible("Served #1 · 0 items")
-  expect tab.texts(css(".shortfall")) == ["There's nothing else here for them."]
+  expect shortfalls(tab) == ["There's nothing else here for them."]
 }
 
 test "after a minus, the bag says so when the only substitute is set aside" {
@@ -124,7 +125,7 @@ test "after a minus, the bag says so when the only substitute is set aside" {
   tab.click("One fewer Bread")
   tab.click("Decline Pasta")
   expect tab.is_visible("Served #1 · 0 items")
-  expect tab.texts(css(".shortfall")) == ["What's left is set aside for others in line."]
+  expect shortfalls(tab) == ["What's left is set aside for others in line."]
   serve(tab)
   expect packed(tab) == ["2 × Rice"]
 }
@@ -134,7 +135,7 @@ test "declining the rest of a food makes up what was kept, and not what was hand
   arrive(tab, 8)
   tab.click("One fewer Bread")
   tab.click("Decline Bread")
-  expect packed(tab) == ["3 × Rice"] and tab.count(css(".shortfall")) == 0
+  expect packed(tab) == ["3 × Rice"] and shortfalls(tab).is_empty()
   tab.click("Offer Bread again")
   expect packed(tab) == ["1 × Bread", "2 × Rice"]
   tab.click("One fewer Bread")
@@ -148,9 +149,7 @@ test "after a minus, a restriction that's stated at the table gets its substitut
   tab = open_with([("Bread", 50), ("Rice", 50), ("Corn tortillas", 50)])
   arrive(tab, 6)
   tab.click("One fewer Rice")
-  tab.click("Edit")
-  tab.click(css("dialog button", text: "No gluten"))
-  tab.click("Save")
+  toggle_no_gluten(tab)
   expect packed(tab) == ["0 × Rice", "2 × Corn tortillas"]
 }
 
@@ -164,7 +163,7 @@ test "plus is there for a food that was handed back, whenever it's all that coul
   tab.click("Decline Bread")
   expect packed(tab) == ["0 × Rice"] and tab.is_visible("There's nothing else here for them.")
   tab.click("One more Rice")
-  expect packed(tab) == ["1 × Rice"] and tab.count(css(".shortfall")) == 0
+  expect packed(tab) == ["1 × Rice"] and shortfalls(tab).is_empty()
 }
 
 test "a minus that was saved before offers were noted still stands, and a decline is made up" {
@@ -223,13 +222,13 @@ test "a short bag doesn't say that nothing is there when it's a minus that holds
   tab = open_with([("Bread", 140), ("Rice", 1), ("Corn tortillas", 1)])
   arrive(tab, 6, diets: ["No gluten"])
   tab.click("One fewer Rice")
-  expect tab.texts(css(".shortfall")) == ["There's nothing else here for them."]
+  expect shortfalls(tab) == ["There's nothing else here for them."]
   tab.click("Stock")
   set_field(tab, "Rice in stock", 0)
   set_field(tab, "Corn tortillas in stock", 2)
   tab.click("Counter")
   expect packed(tab) == ["0 × Rice", "1 × Corn tortillas"]
-  expect tab.texts(css(".shortfall")) == ["What was handed back isn't made up."]
+  expect shortfalls(tab) == ["What was handed back isn't made up."]
 }
 
 test "with less than an item each, households take turns until it's gone" {
@@ -292,7 +291,7 @@ test "households stop taking turns once there's plenty for one each, however few
   for _ in 0..3 { arrive(tab, 6) }
   expect progress(tab) == ["1", "3", "4"] and in_stock(tab, "Rice") == "13"
   for _ in 0..3 {
-    expect tab.texts(css(".shortfall")).is_empty() and packed(tab).size == 1
+    expect shortfalls(tab).is_empty() and packed(tab).size == 1
     serve(tab)
   }
 }
@@ -305,8 +304,6 @@ test "when two groups are short, it isn't the same households that miss both" {
     serve(tab)
   }
 }
-
-fn call_up(tab: BrowserTab, ticket: Int) { tab.click(css(".waiting .ticket", text: "#{ticket}")) }
 
 test "what a household has handed back isn't held for it while another is called up" {
   tab = open_with([("Bread", 140), ("Rice", 2)])
@@ -340,8 +337,6 @@ test "saving an open form doesn't erase a restriction that another tab has marke
   expect packed(counter) == ["3 × Rice"]
 }
 
-fn portions(tab: BrowserTab) -> List<Text> { tab.texts(css(".part .rate")) }
-
 test "a minus after a quiet spell changes nothing else in the bag" {
   tab = open_with([("Bread", 60), ("Rice", 60)])
   arrive(tab, 4)
@@ -364,19 +359,13 @@ test "a rush is warned of at once, and lowers the portion only for the next hous
   expect packed(tab) == ["2 × Bread"] and portions(tab) == ["1 per 3 people"]
 }
 
-fn recount(tab: BrowserTab, name: Str, left: Int) {
-  tab.click("Stock")
-  set_field(tab, "{name} in stock", left)
-  tab.click("Counter")
-}
-
 test "a tap on the fruit doesn't cost a household any of the grains that it kept" {
   tab = open_with([("Bread", 140), ("Rice", 3), ("Apples", 100)])
   arrive(tab, 6, diets: ["No gluten"])
   tab.click("One fewer Rice")
-  recount(tab, "Rice", 1)
+  set_under_stock(tab, "Rice in stock", 1)
   tab.click(each("One fewer Apples", "Decline Apples"))
-  recount(tab, "Rice", 3)
+  set_under_stock(tab, "Rice in stock", 3)
   expect packed(tab)[0] == "2 × Rice"
 }
 
@@ -392,7 +381,7 @@ fn decline_before_no_gluten() -> BrowserTab {
 test "a decline takes nothing that's set aside for the household behind" {
   tab = decline_before_no_gluten()
   expect tab.is_visible("Served #1 · 0 items")
-  expect tab.texts(css(".shortfall")) == ["What's left is set aside for others in line."]
+  expect shortfalls(tab) == ["What's left is set aside for others in line."]
   serve(tab)
   expect packed(tab) == ["2 × Rice"]
 }
@@ -468,10 +457,10 @@ test "the notice goes when another household is called up, and doesn't come back
 test "the notice follows a recount until the count is back, and a later one doesn't revive it" {
   tab = open_with([("Bread", 120), ("Rice", 3)])
   for _ in 0..2 { arrive(tab, 6, diets: ["No gluten"]) }
-  recount(tab, "Rice", 2)
+  set_under_stock(tab, "Rice in stock", 2)
   expect notice(tab)[1..] == ["Rice was 3, now 1"]
   for left in [6, 2] {
-    recount(tab, "Rice", left)
+    set_under_stock(tab, "Rice in stock", left)
     expect notice(tab).is_empty()
   }
 }
@@ -502,7 +491,7 @@ test "what a household kept comes back once there's enough, however many arrival
   tab.click("One fewer Rice")
   for _ in 0..3 { arrive(tab, 2, diets: ["No gluten"]) }
   expect notice(tab)[1..] == ["Rice was 3, now 1"]
-  recount(tab, "Rice", 9)
+  set_under_stock(tab, "Rice in stock", 9)
   expect packed(tab) == ["3 × Rice"] and notice(tab).is_empty()
 }
 
@@ -519,14 +508,11 @@ test "a portion isn't cut to save food that the household behind can't eat" {
   expect (in_stock(tab, "Bread"), in_stock(tab, "Rice")) == ("0", "0")
 }
 
-// Each run of households is how many there are, their size, and whether they have No gluten.
-fn last_of_the_day(foods: [(Str, Int)], runs: [(Int, Int, Bool)]) -> BrowserTab {
+// Each run of households is how many there are, their size and their restrictions.
+fn last_of_the_day(foods: [(Str, Int)], runs: [(Int, Int, [Str])]) -> BrowserTab {
   tab = open_with(foods)
-  for (households, people, has_no_gluten) in runs {
-    for _ in 0..households {
-      if has_no_gluten { tab.click(css(".arrivals button", text: "No gluten")) }
-      arrive(tab, people)
-    }
+  for (households, people, diets) in runs {
+    for _ in 0..households { arrive(tab, people, diets: diets) }
   }
 
   close_line(tab)
@@ -539,7 +525,7 @@ test "nor is it cut when several households behind need the same scarce food" {
     each((4, 1, 2, 4, 6, 2), (8, 2, 2, 8, 4, 4), (100, 6, 50, 4, 10, 2), (50, 6, 50, 4, 10, 1))
   tab = last_of_the_day(
     [("Bread", bread), ("Rice", rice)],
-    [(ahead, people, false), (behind, 4, true)],
+    [(ahead, people, []), (behind, 4, ["No gluten"])],
   )
   for _ in 0..ahead {
     expect packed(tab) == ["{share} × Bread"]
@@ -558,7 +544,7 @@ const short_trucks: List<(List<(Text, Int)>, Int)> = [
 test "when several groups go by turns, just serving the line lowers no portion" {
   set_time_limit(120s)
   (foods, households) = each(short_trucks)
-  tab = last_of_the_day(foods.map(food => (food.0[..], food.1)), [(households, 4, false)])
+  tab = last_of_the_day(foods.map(food => (food.0[..], food.1)), [(households, 4, [])])
   for _ in 0..households { serve(tab) }
   tab.click("Totals")
   changes = tab.texts(css(".changes li span"))

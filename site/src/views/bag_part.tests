@@ -1,6 +1,9 @@
 // What becomes of a part of the bag after a minus.
 import test_tabs { BrowserTab, css }
-import ../helpers { add_food, arrive, open_with, packed, serve, set_field }
+import ../helpers {
+  add_food, arrive, call_up, edit_size, open_with, packed, serve, set_under_stock, substitutes,
+  tap_give_first, toggle_no_gluten, totals_once_served,
+}
 
 with test_tabs
 
@@ -11,35 +14,10 @@ fn after_minus(foods: [(Str, Int)], people: Int, food: Str, diets: [Str] = []) -
   tab
 }
 
-fn edit_size(tab: BrowserTab, people: Int) {
-  tab.click("Edit")
-  tab.type("People", "{people}")
-  tab.click("Save")
-}
-
-fn toggle_no_gluten(tab: BrowserTab) {
-  tab.click("Edit")
-  tab.click(css("dialog button", text: "No gluten"))
-  tab.click("Save")
-}
-
-fn set_under_stock(tab: BrowserTab, label: Str, number: Int) {
-  tab.click("Stock")
-  set_field(tab, label, number)
-  tab.click("Counter")
-}
-
 fn deliver(tab: BrowserTab, food: Str, count: Int) {
   tab.click("Stock")
   add_food(tab, food, count)
   tab.click("Counter")
-}
-
-// Serves the bag, and reads each food's row under Totals.
-fn totals_once_served(tab: BrowserTab) -> List<Text> {
-  serve(tab)
-  tab.click("Totals")
-  tab.texts(css(".foods td")).chunks(5).map(row => "{row[0]}: {row[2]} given, {row[3]} declined")
 }
 
 test "when Edit brings the portion down, what was handed back comes off it, and isn't declined" {
@@ -134,14 +112,10 @@ test "what was kept is set aside while another is called up, though the portion 
   tab.click("One fewer Rice")
   edit_size(tab, 2)
   arrive(tab, 4, diets: ["No gluten"])
-  tab.click(css(".waiting .ticket", text: "#2"))
+  call_up(tab, 2)
   expect packed(tab) == ["1 × Rice"]
   serve(tab)
   expect packed(tab) == ["1 × Rice"]
-}
-
-fn mark(tab: BrowserTab, food: Str) {
-  for target in ["Stock", "Give first: {food}", "Counter"] { tab.click(target) }
 }
 
 // #1 declines its Bread and hands back this food, and then #2 is called up and served.
@@ -152,7 +126,7 @@ fn after_serving_another(handed_back: Str) -> BrowserTab {
   tab.click("Decline Bread")
   expect packed(tab) == ["1 × Pasta", "1 × Rice"]
   tab.click("One fewer {handed_back}")
-  tab.click(css(".waiting .ticket", text: "#2"))
+  call_up(tab, 2)
   expect packed(tab) == ["1 × Bread", "1 × Rice"]
   serve(tab)
   tab
@@ -185,7 +159,11 @@ fn with_pasta_for_bread() -> BrowserTab {
 
 // Either way, a new bag would have no Rice.
 fn mark_or_recount(tab: BrowserTab) {
-  if each(true, false) { mark(tab, "Pasta") } else { set_under_stock(tab, "Rice in stock", 3) }
+  if each(true, false) {
+    tap_give_first(tab, ["Pasta"])
+  } else {
+    set_under_stock(tab, "Rice in stock", 3)
+  }
 }
 
 test "after a mark or a recount, Offer again leaves what was kept" {
@@ -231,7 +209,7 @@ test "Offer again doesn't bring back what has come off the portion" {
 
 test "with no minus, Offer again follows the marks" {
   tab = with_pasta_for_bread()
-  mark(tab, "Pasta")
+  tap_give_first(tab, ["Pasta"])
   expect packed(tab) == ["3 × Pasta"]
   tab.click("Offer Bread again")
   expect packed(tab) == ["3 × Pasta"]
@@ -239,7 +217,7 @@ test "with no minus, Offer again follows the marks" {
 
 test "a part that a mark has rearranged before its first minus still has a substitute" {
   tab = with_pasta_for_bread()
-  mark(tab, "Rice")
+  tap_give_first(tab, ["Rice"])
   tab.click("One fewer Rice")
   tab.click("Offer Bread again")
   expect packed(tab) == ["1 × Bread", "2 × Rice"]
@@ -253,7 +231,7 @@ test "what has replaced a substitute that ran out is taken back in its place" {
   for target in ["Decline Bread", "One fewer Rice"] { tab.click(target) }
   expect packed(tab) == ["1 × Pasta", "0 × Rice", "1 × Cereal"]
   set_under_stock(tab, "Cereal in stock", 0)
-  mark(tab, "Pasta")
+  tap_give_first(tab, ["Pasta"])
   tab.click("Offer Bread again")
   expect packed(tab) == ["1 × Bread", "1 × Pasta", "0 × Rice"]
 }
@@ -323,5 +301,5 @@ test "after a minus, a mark or a recount doesn't change which row is called a su
   tab = with_pasta_for_bread()
   for target in ["One fewer Rice", "One more Rice"] { tab.click(target) }
   mark_or_recount(tab)
-  expect tab.texts(css(".what:has(+ .substitute)")) == ["2 × Pasta"]
+  expect substitutes(tab) == ["2 × Pasta"]
 }

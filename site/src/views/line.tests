@@ -1,7 +1,8 @@
 import random
 import test_tabs { BrowserTab, css, open_tab, wait }
 import ../helpers {
-  add_food, arrive, close_day, open_with, packed, progress, serve, set_field, start_new_day,
+  add_food, arrive, call_up, close_day, open_with, packed, progress, serve, set_field,
+  start_new_day,
 }
 
 with test_tabs
@@ -42,8 +43,8 @@ test "a large household is typed in, and keeps the restrictions that were marked
 test "a household can be called out of turn, and the rest keep their order" {
   tab = open_with([("Rice", 50)])
   for people in 1..=4 { arrive(tab, people) }
-  tab.click(css(".ticket", text: "#4"))
-  tab.click(css(".ticket", text: "#3"))
+  call_up(tab, 4)
+  call_up(tab, 3)
   expect tab.texts(css(".waiting .ticket")) == ["#3", "#1", "#2", "#4"]
 }
 
@@ -71,7 +72,7 @@ test "a restriction isn't lost when the wrong size is tapped and undone" {
   arrive(tab, 3, diets: ["No nuts"])
   tab.click("Undo")
   arrive(tab, 4)
-  expect tab.texts(css(".item .what")) == ["2 × Eggs"]
+  expect packed(tab) == ["2 × Eggs"]
 }
 
 fn marked(tab: BrowserTab) -> List<Text> { tab.texts(css(".arrivals [aria-pressed=true]")) }
@@ -221,7 +222,7 @@ test "households that sign in early are counted, and get no bag until the line o
   expect tab.texts(css(".supply .figures")) == ["120 left · 163 needed"]
 
   tab.click("Open the line")
-  expect tab.texts(css(".item .what")) == ["2 × Bread"] and tab.is_visible("Served #1 · 2 items")
+  expect packed(tab) == ["2 × Bread"] and tab.is_visible("Served #1 · 2 items")
   expect tab.is_visible("1 per 3 people") and tab.is_visible("2h to go")
   expect tab.count(css(".bag-changed, .changed")) == 0
   tab.click("Totals")
@@ -250,7 +251,7 @@ test "extras wait for the basic share of a household that signed in early" {
   arrive(tab, 2)
   arrive(tab, 4, diets: ["No gluten"])
   tab.click("Open the line")
-  expect tab.texts(css(".item .what")) == ["1 × Bread"]
+  expect packed(tab) == ["1 × Bread"]
   expect tab.is_visible("No extras while someone in line is short of a basic share.")
 }
 

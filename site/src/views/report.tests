@@ -1,15 +1,13 @@
 import test_tabs { BrowserTab, css, open_tab, wait }
-import ../helpers { add_food, arrive, close_line, open_with, progress, serve, set_field, small_day }
+import ../helpers {
+  add_food, arrive, close_day, close_line, open_with, progress, serve, set_field, set_under_stock,
+  small_day,
+}
 
 with test_tabs
 
 // The people and households served, the items given out and left, and the households not served.
 fn figures(tab: BrowserTab) -> List<Text> { tab.texts(css(".figures dd")) }
-
-fn close(tab: BrowserTab) {
-  tab.click("Close the day")
-  tab.click("Close anyway")
-}
 
 test "the totals count only the households that were served, and only what they took" {
   tab = small_day()
@@ -35,7 +33,7 @@ test "closing asks about those still in line, and they're there again if the day
   expect tab.is_visible("Close with 1 household still in line?")
   tab.click("Cancel")
   expect tab.is_visible("Totals so far")
-  close(tab)
+  for target in ["Close the day", "Close anyway"] { tab.click(target) }
   wait(10m)
   tab.reload()
   expect figures(tab)[4] == "2"
@@ -53,9 +51,7 @@ test "each change of portion is listed" {
   for _ in 0..2 { arrive(tab, 2) }
   for count in [60, 120] {
     serve(tab)
-    tab.click("Stock")
-    set_field(tab, "Rice in stock", count)
-    tab.click("Counter")
+    set_under_stock(tab, "Rice in stock", count)
   }
 
   tab.click("Totals")
@@ -88,8 +84,7 @@ test "a new day erases the totals, and keeps the settings and what was left over
   set_field(tab, "Bread in stock", 0)
   set_field(tab, "Households expected", 45)
   tab.type("Basic share of fruit", "1 per person")
-  tab.click("Totals")
-  close(tab)
+  close_day(tab)
   tab.click("Start a new day")
   tab.click("Cancel")
   expect figures(tab)[0] == "11"
@@ -212,19 +207,15 @@ test "a question about closing the practice day can't close the real one" {
 test "no question outlasts the day that it was about, even once the next is at the same stage" {
   tab = small_day()
   is_erasing = each(false, true)
-  if is_erasing { close(tab) }
+  if is_erasing { close_day(tab) }
   tab.click(if is_erasing { "Start a new day" } else { "Close the day" })
   expect tab.count(css("dialog[open]")) == 1
 
   other = open_tab("/")
-  if not is_erasing {
-    other.click("Totals")
-    close(other)
-  }
+  if not is_erasing { close_day(other) }
 
   for target in ["Start a new day", "Erase and start", "Open the line"] { other.click(target) }
   arrive(other, 2)
-  other.click("Totals")
-  if is_erasing { close(other) }
+  if is_erasing { close_day(other) } else { other.click("Totals") }
   expect tab.count(css("dialog[open]")) == 0
 }

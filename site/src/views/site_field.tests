@@ -1,7 +1,7 @@
 import test_tabs { BrowserTab, css, open_tab, wait }
 import ../helpers {
-  add_food, arrive, close_day, close_line, delete_row, guess, hold_day, past_rows, progress, serve,
-  set_field, sign_in, start_new_day, type_site,
+  add_food, arrive, close_day, close_line, delete_row, guess, hold_day, packed, past_rows, progress,
+  serve, set_field, sign_in, start_new_day, type_site,
 }
 
 with test_tabs
@@ -14,7 +14,7 @@ fn likely(tab: BrowserTab) -> Text { progress(tab)[2] }
 
 fn serve_line(tab: BrowserTab) {
   while tab.count(css(".serve")) > 0 {
-    expect tab.texts(css(".item .what")) == ["1 × Bread"]
+    expect packed(tab) == ["1 × Bread"]
     serve(tab)
   }
 }
@@ -149,7 +149,7 @@ fn forty_of_four() -> BrowserTab {
 
 fn expect_bag(tab: BrowserTab, to_come: Str, bag: Str, portion: Str) {
   tab.click("Counter")
-  expect likely(tab) == to_come and tab.texts(css(".item .what")) == [bag]
+  expect likely(tab) == to_come and packed(tab) == [bag]
   expect tab.is_visible(portion)
 }
 

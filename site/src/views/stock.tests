@@ -1,6 +1,7 @@
 import test_tabs { BrowserTab, css, open_tab, role, wait }
 import ../helpers {
-  add_food, arrive, close_day, open_with, packed, serve, set_field, start_new_day,
+  add_food, arrive, close_day, open_with, packed, portions, serve, set_field, set_under_stock,
+  start_new_day, tap_give_first,
 }
 
 with test_tabs
@@ -85,12 +86,6 @@ test "Undo doesn't erase what another tab has done" {
   expect first.is_disabled("Undo")
   second.click("Undo")
   expect first.texts(css(".food strong")) == ["Rice"]
-}
-
-fn tap_give_first(tab: BrowserTab, names: [Str]) {
-  tab.click("Stock")
-  for name in names { tab.click("Give first: {name}") }
-  tab.click("Counter")
 }
 
 fn is_marked(tab: BrowserTab, name: Str) -> Bool { tab.is_checked("Give first: {name}") }
@@ -186,11 +181,9 @@ test "a mark doesn't reconsider the portions, and a recount's extras are the mar
   arrive(tab, 4)
   wait(110m)
   tap_give_first(tab, ["Bread"])
-  expect packed(tab) == ["2 × Bread"] and tab.texts(css(".part .rate")) == ["1 per 2 people"]
-  tab.click("Stock")
-  set_field(tab, "Bread in stock", 61)
-  tab.click("Counter")
-  expect packed(tab) == ["6 × Bread"] and tab.texts(css(".part .rate")) == ["3 per 2 people"]
+  expect packed(tab) == ["2 × Bread"] and portions(tab) == ["1 per 2 people"]
+  set_under_stock(tab, "Bread in stock", 61)
+  expect packed(tab) == ["6 × Bread"] and portions(tab) == ["3 per 2 people"]
 }
 
 fn after_25_households(marked: [Str]) -> BrowserTab {

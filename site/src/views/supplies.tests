@@ -1,5 +1,7 @@
 import test_tabs { css, open_tab }
-import ../helpers { add_food, arrive, close_line, open_with, serve, set_field }
+import ../helpers {
+  add_food, arrive, close_line, open_with, portions, serve, set_field, set_under_stock,
+}
 
 with test_tabs
 
@@ -31,7 +33,7 @@ test "a small shortfall is warned of, and leaves the portion alone" {
   arrive(tab, 6)
   expect tab.texts(css(".figures")) == ["105 left · 112 needed"]
   expect tab.texts(css(".state")) == ["Tight"]
-  expect tab.texts(css(".part .rate")) == ["1 per 2 people"]
+  expect portions(tab) == ["1 per 2 people"]
 }
 
 test "a shortage within the line says how far down it the food would reach" {
@@ -67,9 +69,7 @@ test "a changed portion is pointed out for the next three households" {
   for _ in 0..5 { arrive(tab, 2) }
   serve(tab)
   expect tab.count(css(".changed")) == 0
-  tab.click("Stock")
-  set_field(tab, "Rice in stock", 62)
-  tab.click("Counter")
+  set_under_stock(tab, "Rice in stock", 62)
   for _ in 0..3 {
     expect tab.texts(css(".changed")) == ["▼ Just lowered"]
     serve(tab)
