@@ -34,6 +34,9 @@ pub fn open_with(foods: [(Str, Int)]) -> BrowserTab {
   tab
 }
 
+// There's enough for the sixty who are expected to have the basic share, but no extras.
+pub fn grain_day() -> BrowserTab { open_with([("Bread", 70), ("Rice", 70)]) }
+
 pub fn arrive(tab: BrowserTab, people: Int, diets: [Str] = []) {
   for diet in diets { tab.click(css(".arrivals button", text: diet)) }
   tab.click("Add a household of {people}")

@@ -1,5 +1,4 @@
-// The steps that the tests of a bag take, on a day with one group of food, and ways to read the
-// bag.
+// The steps that the tests of a bag take, on a day with one group, and ways to read the bag.
 import ./bag { Item, Part, front_bag }
 import ./bag_record { Offer }
 import ./catalog { common_foods }

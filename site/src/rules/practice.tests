@@ -132,9 +132,8 @@ fn planned_days(shape: Shape) -> List<Day> {
 
 data Bounds { end: Int, worst: Int, changes: Int, empty_bags: Int = 0 }
 
-// These are as in Shape, and are also just outside what the page achieves. The owner asked for at
-// most 9 changes with everyone there at opening, 34 with busloads, and at worst 55% with a late
-// rush. `empty_bags` is for all the days together.
+// These are as in Shape, and are also just outside what the page achieves. `empty_bags` is for all
+// the days together.
 table planned_bounds(shape: Shape) -> Bounds {
   :all_at_opening  => Bounds { end: 105, worst: 80, changes: 5 }
   :tapering_off    => Bounds { end: 115, worst: 85, changes: 9 }

@@ -32,8 +32,8 @@ test "the guess stops at the most that its field allows" {
 
 type Short = Int where 1 <= it <= 200
 
-// The ticket's words, in floating point. The nudge takes up its rounding errors, and is far less
-// than the smallest step between two of these fractions.
+// The README's rule for a site's forecast, in floating point. The nudge takes up its rounding
+// errors, and is far less than the smallest step between two of these fractions.
 fn plain_forecast(days: [Attendance], outlook: Outlook, tickets: Count, now: Minute) -> Int {
   if now >= outlook.minutes { return 0 }
 
@@ -49,7 +49,7 @@ fn plain_forecast(days: [Attendance], outlook: Outlook, tickets: Count, now: Min
   likely
 }
 
-test "the forecast is the one that the ticket describes" (
+test "a site's forecast is the largest of its pattern, the guess and one, rounded up" (
   drawn: [(Short, [u8; 5], Short); 3],
   households: Short,
   minutes: Short,

@@ -275,3 +275,17 @@ test "where Will it last? is under the table, it's straight under, however long 
     expect 11.0 < tab.bounding_box(css(".supplies")).y - (above.y + above.height) < 17.0
   }
 }
+
+test "an undone arrival's restrictions go into the form for a large household, and back again" {
+  tab = open_with([("Bread", 120)])
+  arrive(tab, 4, diets: ["No gluten"])
+  for target in ["Undo", "Add a household of 10 or more"] { tab.click(target) }
+  expect tab.texts(css("dialog [aria-pressed=true]")) == ["No gluten"]
+  tab.click(css("dialog button", text: "No nuts"))
+  tab.click("Save")
+  expect tab.texts(css(".waiting :is(.ticket, .people, .diet)"))
+    == ["#1", "10 people", "No gluten", "No nuts"]
+  expect tab.texts(css(".arrivals [aria-pressed=true]")).is_empty()
+  tab.click("Undo")
+  expect tab.texts(css(".arrivals [aria-pressed=true]")) == ["No gluten", "No nuts"]
+}

@@ -191,7 +191,7 @@ test "a real day is listed during practice, and can't be deleted until that ends
   expect past_rows(tab) == [elm_row]
 }
 
-test "nor can it be deleted by a question that was open when another tab began to practice" {
+test "no day is deleted by a question that was open when another tab began to practice" {
   tab = after_one_day()
   for target in ["Past days", "Delete Mar 1, 2027 at Elm"] { tab.click(target) }
   open_tab("/").click("Try a practice day")

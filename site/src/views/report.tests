@@ -1,7 +1,7 @@
 import test_tabs { BrowserTab, css, open_tab, wait }
 import ../helpers {
-  add_food, arrive, close_day, close_line, open_with, progress, serve, set_field, set_under_stock,
-  small_day,
+  add_food, arrive, close_day, close_line, open_with, packed, progress, serve, set_field,
+  set_under_stock, small_day,
 }
 
 with test_tabs
@@ -218,4 +218,20 @@ test "no question outlasts the day that it was about, even once the next is at t
   arrive(other, 2)
   if is_erasing { close_day(other) } else { other.click("Totals") }
   expect tab.count(css("dialog[open]")) == 0
+}
+
+test "a declined food counts as many as the bag was offering at the tap" {
+  tab = open_with([("Bread", 50), ("Pasta", 50), ("Rice", 50)])
+  arrive(tab, 6)
+  expect packed(tab) == ["1 × Bread", "1 × Pasta", "1 × Rice"]
+  tab.click("Decline Bread")
+  expect packed(tab) == ["2 × Pasta", "1 × Rice"]
+  tab.click("Decline Pasta")
+  serve(tab)
+  tab.click("Totals")
+  expect tab.texts(css(".foods td")) == [
+    "Bread", "Grains", "0", "1", "50",
+    "Pasta", "Grains", "0", "2", "50",
+    "Rice", "Grains", "3", "0", "47",
+  ]
 }

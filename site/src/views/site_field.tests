@@ -219,3 +219,18 @@ test "a day that's deleted after closing is out of the plan once today is reopen
   for target in ["Totals", "Reopen"] { tab.click(target) }
   expect_bag(tab, "10", "1 × Bread", "1 per 4 people")
 }
+
+test "naming the site late replaces the guess, which can put the day past closing time" {
+  tab = open_tab("/")
+  add_food(tab, "Bread", 120)
+  hold_day(tab, "Elm", 2, minutes: 60)
+  set_field(tab, "Minutes open", 120)
+  expect guess(tab) == ["60", "120"]
+  tab.click("Open the line")
+  wait(70m + 11s)
+  expect progress(tab) == ["0", "0", "8"]
+  type_site(tab, "Elm")
+  expect guess(tab) == ["2", "60"]
+  tab.click("Counter")
+  expect progress(tab) == ["0", "0", "0"]
+}

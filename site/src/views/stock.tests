@@ -161,7 +161,7 @@ test "a part that has had a minus keeps its foods, and the next bag follows the 
   expect packed(tab) == ["2 × Bread"]
 }
 
-test "such a part keeps its substitutes through a mark, a tap in another group and a reload" {
+test "after a minus, substitutes stay through a mark, a tap in another group and a reload" {
   tab = open_with([("Bread", 40), ("Pasta", 40), ("Rice", 40), ("Apples", 90)])
   arrive(tab, 8)
   for target in ["One fewer Pasta", "One more Pasta", "Decline Bread"] {
@@ -218,4 +218,16 @@ test "with both foods marked, or neither, they run down together" {
     "Bread", "Grains", "25", "0", "35",
     "Pasta", "Grains", "25", "0", "35",
   ]
+}
+
+test "a food that's removed and listed again has its usual ingredients" {
+  tab = open_with([("Rice", 120)])
+  arrive(tab, 4, diets: ["No gluten"])
+  expect packed(tab) == ["2 × Rice"]
+  for target in ["Stock", "Edit Rice", "Gluten", "Save", "Counter"] { tab.click(target) }
+  expect packed(tab).is_empty()
+  for target in ["Stock", "Edit Rice", "Remove"] { tab.click(target) }
+  add_food(tab, "Rice", 120)
+  tab.click("Counter")
+  expect packed(tab) == ["2 × Rice"]
 }
