@@ -4,8 +4,8 @@ import ./bag_model {
   leaves_enough, rest_of_line, take_checked_step, with_no_minus,
 }
 import ./bag_steps {
-  Few, LineStep, Scarce, ShortRun, Step, Stocked, TableStep, count_of, counts_shown, front_part,
-  front_plan, protein_day, set_aside_for_others, size_of, take_step, tapped_item,
+  Few, Run, Scarce, Step, Stocked, count_of, counts_shown, front_part, front_plan, line_steps,
+  protein_day, set_aside_for_others, size_of, table_steps, take_step, tapped_item,
 }
 import ./catalog { common_foods }
 import ./diet { Diet }
@@ -48,10 +48,10 @@ fn check_front_bag(day: Day) {
 test "each bag is safe, is what leaves the stock, and leaves the line its share" (
   stock: [Stocked; 4],
   first: [(Few, Diet?); 3],
-  steps: List<LineStep>,
+  run: List<Step>,
 ) {
   var day = protein_day(stock, first)
-  for step in steps {
+  for step in line_steps(run) {
     check_front_bag(day)
     take_step(edit day, step) catch :not_in_line {}
   }
@@ -104,9 +104,9 @@ fn check_taps(stock: [Stocked], line: [(Few, Diet?)], steps: [Step]) {
 test "whatever is tapped, a bag is short only by what was handed back, or it says why" (
   stock: [Stocked; 4],
   first: [(Few, Diet?); 3],
-  steps: List<TableStep>,
+  run: List<Step>,
 ) {
-  check_taps(stock, first, steps)
+  check_taps(stock, first, table_steps(run))
 }
 
 // The chicken keeps the portions up, so these bags are often short, and compete for the same foods.
@@ -114,9 +114,9 @@ test "where vegetarians share a little food, a bag is short only by a minus, or 
   beans: Scarce,
   peanut_butter: Scarce,
   people: Few,
-  steps: List<TableStep>,
+  run: List<Step>,
 ) {
-  vegetarian_steps = steps.map(step => match step {
+  vegetarian_steps = table_steps(run).map(step => match step {
     :arrive(size, none) => Step.arrive(size, :vegetarian)
     else => step
   })
@@ -131,10 +131,10 @@ test "a food that was all handed back can be declined after the group has run ou
 test "whatever else is tapped, a declined food counts what its row offered, less what came off" (
   stock: [Stocked; 4],
   first: [(Few, Diet?); 3],
-  steps: List<TableStep>,
+  run: List<Step>,
 ) {
   var day = protein_day(stock, first), notes = Notes(), declined = Map<Int, Item>()
-  for step in steps {
+  for step in table_steps(run) {
     if step is :decline(_) and tapped_item(day, step) is some(item) {
       declined[item.food.id] = item
     }
@@ -158,13 +158,13 @@ test "whatever else is tapped, a declined food counts what its row offered, less
 test "whatever is tapped in one group, the bag's other groups stay just as they were" (
   stock: [Scarce; 3],
   people: Few,
-  steps: ShortRun,
+  run: Run,
 ) {
   var day = protein_day([25, stock[0], stock[1], stock[2]], [(people, :vegetarian)])
   var notes = Notes()
   day.add_food(:fruit, common_foods(:fruit)[0], 50, 0)
   apples = day.shelf(:fruit).foods[0].id
-  for turn, step in steps {
+  for turn, step in table_steps(run) {
     fruit = front_bag(day)[1]
     take_checked_step(edit day, edit notes, step)
     if step is :minus(_) | :plus(_) | :decline(_) | :offer_again(_) | :mark(_) {
@@ -182,20 +182,26 @@ test "whatever is tapped in one group, the bag's other groups stay just as they 
   }
 }
 
-// What can happen before any of the first three households is served.
-type EarlyStep = Step where it is :arrive(_, _) | :late_decline(1..=4) | :call(1..=3)
-
-type EarlyRun = List<EarlyStep> where it.size <= 24
+// Arrivals, declines of the four foods, and calls of the first three households.
+fn steps_before_serving(run: [Step]) -> List<Step> {
+  run.filter_map(step => match step {
+    :arrive(_, _) => step
+    :decline(row) => Step.late_decline(row + 1)
+    :late_decline(food_id) => Step.late_decline(food_id % 4 + 1)
+    :call(ticket) => Step.call(ticket % 3 + 1)
+    else => none
+  })
+}
 
 test "a household that declines nothing has no less because others have declined something" (
   chicken: Stocked,
   stock: [Scarce; 3],
   first: [(Few, Diet?); 3],
-  steps: EarlyRun,
+  run: Run,
 ) {
   var day = protein_day([chicken, stock[0], stock[1], stock[2]], first)
   var undeclined = copy day
-  for step in steps {
+  for step in steps_before_serving(run) {
     take_step(edit day, step)
     if step is not :late_decline(_) { take_step(edit undeclined, step) }
 

@@ -5,8 +5,8 @@ import ./bag_model {
   take_checked_step,
 }
 import ./bag_steps {
-  Few, LineStep, Scarce, ShortRun, Step, Stocked, counts_shown, front_part, protein_day,
-  set_aside_for_others, take_step,
+  Few, Run, Scarce, Step, Stocked, counts_shown, front_part, line_steps, protein_day,
+  set_aside_for_others, table_steps, take_step,
 }
 import ./day { Day }
 import ./diet { Diet }
@@ -15,11 +15,11 @@ import ./food { Count, Label }
 test "whatever happens, the bag tells of just the counts that arrivals changed and aren't back" (
   stock: [Scarce; 4],
   people: Few,
-  steps: List<LineStep>,
+  run: List<Step>,
 ) {
   var day = protein_day(stock.map(left => Stocked(left)), [(people, none)])
   var was = Map<Count, Count>()
-  for step in steps {
+  for step in line_steps(run) {
     (front, before) = (day.line.first()?.ticket, counts_shown(day))
     take_step(edit day, step) catch :not_in_line {}
     now = counts_shown(day)
@@ -80,7 +80,7 @@ test "whatever has been tapped, an arrival changes the bag only for the line's s
   scarce: [Scarce; 4],
   is_all_scarce: Bool,
   first: [(Few, Diet?); 2],
-  steps: ShortRun,
+  run: Run,
 ) {
   stock: List<Stocked> = if is_all_scarce {
     scarce.map(left => Stocked(left))
@@ -89,7 +89,7 @@ test "whatever has been tapped, an arrival changes the bag only for the line's s
   }
 
   var day = protein_day(stock, first), notes = Notes()
-  for step in steps {
+  for step in table_steps(run) {
     var tried = copy day
     check_arrival(edit tried, 4, :vegetarian)
     if step is :arrive(people, diet) {

@@ -1,8 +1,8 @@
 // What marking a food Give first does to a bag.
 import ./bag_model { Need, Notes, bag_after, can_cover, leaves_enough, take_checked_step }
 import ./bag_steps {
-  Few, Row, Scarce, ShortRun, Step, Stocked, counts_shown, front_plan, protein_day,
-  set_aside_for_others, take_step,
+  Few, Row, Run, Scarce, Step, Stocked, counts_shown, front_plan, protein_day, set_aside_for_others,
+  table_steps, take_step,
 }
 import ./day { Day }
 import ./diet { Diet }
@@ -79,21 +79,25 @@ test "whatever is tapped, marked foods come first until a minus, and cost nobody
   stock: [Scarce; 3],
   first: [(Few, Diet?); 2],
   marked: Row,
-  steps: ShortRun,
+  run: Run,
 ) {
-  check_marks([chicken, stock[0], stock[1], stock[2]], first, [Step.mark(marked)] + steps)
+  check_marks(
+    [chicken, stock[0], stock[1], stock[2]],
+    first,
+    [Step.mark(marked)] + table_steps(run),
+  )
 }
 
 test "whatever is tapped, a group with every food marked gives the same bags as with none" (
   chicken: Stocked,
   stock: [Scarce; 3],
   first: [(Few, Diet?); 2],
-  steps: ShortRun,
+  run: Run,
 ) {
   var day = protein_day([chicken, stock[0], stock[1], stock[2]], first), notes = Notes()
   var marked = copy day, marked_notes = Notes()
   for food in 1..=4 { marked.mark_food(:protein, food, true) }
-  for step in steps {
+  for step in table_steps(run) {
     if step is :mark(_) { continue }
     take_checked_step(edit day, edit notes, step)
     take_checked_step(edit marked, edit marked_notes, step)

@@ -42,35 +42,34 @@ pub type Step =
   | expect_more(households: Few?)
   | set_basic(is_smaller: Bool)
 
-// The steps that are drawn while ticket 1 stays at the table, with the same foods on the list.
-pub type TableStep = Step
-  where it is :minus(_) | :plus(_) | :decline(_) | :offer_again(_)
-    or it is :arrive(_, _) | :edit_household(_, _) | :serve_another | :recount(_, _) | :mark(_)
+// A test draws every kind of step, and then picks those that it's about. A `where` on the step
+// would do that too, but then most of the long runs are thrown away.
+pub type Run = List<Step> where it.size <= 64
 
-pub type ShortRun = List<TableStep> where it.size <= 24
+fn is_at_table(step: Step) -> Bool {
+  step is :minus(_) | :plus(_) | :decline(_) | :offer_again(_)
+    or step is :arrive(_, _) | :edit_household(_, _) | :serve_another | :recount(_, _) | :mark(_)
+}
 
-// The steps that are drawn while households come to the table and go.
-pub type LineStep = Step
-  where it is :arrive(_, _) | :call(_) | :serve | :leave
-    or it is :late_minus(_) | :late_decline(_) | :recount(_, _) | :mark(_) | :expect_more(_)
+// The steps that leave ticket 1 at the table, with the same foods on the list.
+pub fn table_steps(run: [Step]) -> List<Step> { run.filter(is_at_table) }
 
-// The steps that change the list of foods or the settings.
-pub type SetupStep = Step
-  where it is :add(_) | :remove(_) | :relabel(_, _) | :expect_more(_) | :set_basic(_)
+// Those, and the steps that change the list of foods or the settings. Another household is called
+// up before it's served, as it has to be on the page.
+pub fn table_and_setup_steps(run: [Step]) -> List<Step> {
+  run.filter_map(step => match step {
+    :serve_another | :call_and_serve_another => Step.call_and_serve_another
+    :add(_) | :remove(_) | :relabel(_, _) | :expect_more(_) | :set_basic(_) => step
+    else => if is_at_table(step) { step } else { none }
+  })
+}
 
-// Everything that can happen to one bag. It's drawn in pairs, so that most of it is at the table.
-pub type Pair = (SetupStep?, TableStep)
-pub type MixedRun = List<Pair> where it.size <= 16
-
-// Another household is called up before it's served, as it has to be on the page.
-pub fn in_order(run: [Pair]) -> List<Step> {
-  var steps = List<Step>()
-  for (setup, at_table) in run {
-    if setup is some(step) { steps.push(step) }
-    steps.push(if at_table is :serve_another { :call_and_serve_another } else { at_table })
-  }
-
-  steps
+// The steps that can be taken whoever is at the table, or if nobody is.
+pub fn line_steps(run: [Step]) -> List<Step> {
+  run.filter(step => {
+    step is :arrive(_, _) | :call(_) | :serve | :leave | :late_minus(_) | :late_decline(_)
+      or step is :recount(_, _) | :mark(_) | :expect_more(_)
+  })
 }
 
 // The foods are chicken, beans, tuna and peanut butter, so the diets overlap in every way.

@@ -1,8 +1,8 @@
 // What a household keeps after a minus, whatever happens next.
 import ./bag_model { bag_after, is_possible }
 import ./bag_steps {
-  Few, MixedRun, Row, Scarce, Shown, Step, Stocked, front_plan, in_order, kept_of, protein_day,
-  shown, take_step, tapped_decline, tapped_item,
+  Few, Row, Run, Scarce, Shown, Step, Stocked, front_plan, kept_of, protein_day, shown,
+  table_and_setup_steps, take_step, tapped_decline, tapped_item,
 }
 import ./day { Day }
 import ./diet { Diet }
@@ -93,7 +93,7 @@ test "whatever follows a minus, the household keeps what it kept, and the rest i
   is_scarce: Bool,
   first: [(Few, Diet?); 2],
   row: Row,
-  later: MixedRun,
+  run: Run,
 ) {
   counts: List<Stocked> = if is_scarce {
     [stock[0], scarce[1], scarce[2]]
@@ -101,7 +101,18 @@ test "whatever follows a minus, the household keeps what it kept, and the rest i
     stock.map(n => n)
   }
 
-  check_keeping(counts, first, [Step.minus(row)] + in_order(later))
+  check_keeping(counts, first, [Step.minus(row)] + table_and_setup_steps(run))
+}
+
+// Drawn runs seldom reach these, in which a step would swap a food that the bag has gained since.
+test "after a minus, a bag keeps its foods through a new basic share, a new guess or a removal" {
+  check_keeping(
+    [7, 1, 0],
+    [(7, :no_fish), (7, :no_fish)],
+    [:minus(1), :arrive(1, none), :set_basic(true), :recount(2, 3), :set_basic(false)],
+  )
+  check_keeping([1, 1, 1], [(1, none), (1, :vegetarian)], [:minus(0), :decline(0), :expect_more(4)])
+  check_keeping([0, 1, 1], [(3, none), (1, none)], [:minus(0), :add(1), :remove(3)])
 }
 
 test "what was handed back isn't made up when the food runs out" {

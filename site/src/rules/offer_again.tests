@@ -2,8 +2,8 @@
 import ./bag_model { Notes, bag_after, is_possible, take_checked_step }
 import ./bag_record { Offer }
 import ./bag_steps {
-  Few, MixedRun, Pair, Row, Scarce, Shown, Step, Stocked, counts_shown, front_part, front_plan,
-  in_order, kept_of, protein_day, set_aside_for_others, shown, take_step, tapped_item,
+  Few, Row, Run, Scarce, Shown, Step, Stocked, counts_shown, front_part, front_plan, kept_of,
+  protein_day, set_aside_for_others, shown, table_and_setup_steps, take_step, tapped_item,
 }
 import ./day { Day }
 import ./diet { Diet }
@@ -109,8 +109,8 @@ test "whatever comes between the taps, Offer again swaps just a food's substitut
   is_scarce: Bool,
   first: [(Few, Diet?); 2],
   rows: [Row; 2],
-  early: Pair,
-  later: MixedRun,
+  early: [Step; 2],
+  run: Run,
 ) {
   counts: List<Stocked> = if is_scarce {
     [stock[0], scarce[0], stock[2], scarce[1]]
@@ -118,23 +118,22 @@ test "whatever comes between the taps, Offer again swaps just a food's substitut
     stock.map(n => n)
   }
 
-  opening = [Step.decline(rows[0])] + in_order([early]) + [Step.minus(rows[1])]
-  check_offers_again(counts, first, opening + in_order(later))
+  opening = [Step.decline(rows[0])] + table_and_setup_steps(early) + [Step.minus(rows[1])]
+  check_offers_again(counts, first, opening + table_and_setup_steps(run))
 }
-
-type DecliningStep = Step where it is :decline(_) | :offer_again(_) | :mark(_)
-
-type DecliningRun = List<DecliningStep> where it.size <= 16
 
 test "even if substitutes are declined in turn, offering everything again gives the first bag" (
   people: Few,
-  steps: DecliningRun,
+  run: List<Step>,
   order: [Row; 4],
 ) {
   var day = protein_day([25; 4], [(people, none)]), notes = Notes()
   for step in [Step.minus(0), :plus(0)] { take_checked_step(edit day, edit notes, step) }
   first = counts_shown(day)
-  for step in steps { take_checked_step(edit day, edit notes, step) }
+  for step in run.filter(each => each is :decline(_) | :offer_again(_) | :mark(_)) {
+    take_checked_step(edit day, edit notes, step)
+  }
+
   for row in order { take_checked_step(edit day, edit notes, :offer_again(row)) }
   expect counts_shown(day) == first
 }
