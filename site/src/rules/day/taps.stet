@@ -67,8 +67,7 @@ fn Day.note_pockets(self, place: Size, edit household: Household, food_id: Int) 
   household.bag.edit_part(shelf.group).pockets = pockets
 }
 
-// The declined food's group has new pockets, and is noted if it's on record. No other group
-// changes.
+// The declined food's part has new pockets, and is noted again if it had been. No other changes.
 spec fn Day.has_noted_decline(
   self,
   shelf: Shelf,
@@ -131,6 +130,7 @@ pub fn Day.take_only(edit self, ticket: Ticket, food_id: Int, count: Count, offe
         })
         and every shelf in old @shelves {
           (old self).has_noted(shelf, place, after, shelf.has_food(food_id), food_id)
+            and if shelf.has_food(food_id) { after.bag.has_had_minus(shelf.group, shelf.foods) }
         }
     } else {
       identical(after, before)
