@@ -1,223 +1,129 @@
 # Pantry Line Portions
 
-A counter for a mobile food pantry. It suggests what to put in each bag, and adjusts the portions so
-that the end of the line gets a fair share. It runs in the browser, with no server. It's written in
-Stet, whose pages are experimental, and it has been tried only in Chromium.
+This page is a counter for a mobile food pantry. A truck brings whatever it has, and the line keeps
+growing, so it's easy to give too much at the start and have nothing at the end. The page tells a
+volunteer what to put in each bag, and adjusts the amounts so that the end of the line gets a fair
+share. It warns of shortages early, and adds up the people served and the food given out.
 
-1. Enter what came on the truck, and mark what won't keep **Give first.** Choose the site or guess how
-   many households will come, and open the line.
-2. As each household arrives, even before opening, mark any dietary restrictions and tap its size.
-3. Pack the bag that's shown, tap anything that's declined, and tap **Served**.
-4. Watch **Will it last?** for shortages. At the end, close the day under **Totals**, which you can
-   print or download. It's then listed under **Past days**.
+It runs in the browser, with no server, and saves the day there after every tap. It's written in
+Stet, whose pages are experimental. It has been tried only in Chromium, and not yet at a real
+pantry.
 
-To see it all in a minute, press **Try a practice day**. `?` opens the help and lists the keys.
+A volunteer needs only the next four sections. [The rules](#the-rules) and [the
+limits](#limits-and-ways-round-them) are for looking things up, and [the code](#the-code) tells a
+programmer how to start the page.
 
-    stet run --watch    # serves the page, and needs Node 22.15 or later
-    stet test           # runs the tests
-    stet prove          # proves the claims
-    stet release        # writes the site to site/dist
+## The words that the page uses
 
-## Signing in early
+- An **item** is whatever is handed over in one piece, such as a can, a loaf or a bag of apples.
+- Each food belongs to one of five **groups:** protein, grains, vegetables, fruit and dairy.
+- A group's **basic share** is what every household should get of it, if the truck allows. It starts
+  as one item for two people, or for three in fruit and dairy, and is rounded up.
+- A group's **portion** is how many items a household of each size is getting now. It's less than
+  the basic share when food is short, and more when there's plenty.
+- **Extras** are the items in a bag beyond the basic share.
+- Food is **set aside** when the page keeps it out of a bag because a household that's waiting needs
+  it. This happens only in the page's count, so nobody has to move anything.
+- A **part** of a bag is what it has from one group.
+- A **substitute** is an item that stands in for a food that a household declines or can't eat.
+- The household **at the table** is the one whose bag is on the screen.
+- The **guess** is how many households you expect, and how many minutes you'll be open. The
+  **forecast** is how many the page thinks are still to come.
 
-- Households can be tapped in at the **Counter** before **Open the line,** even before any food is
-  listed. They get tickets, and count as arriving at minute 0.
-- **Nobody is served before opening,** and those signed in early have their basic share set aside
-  before any extras.
-- Until opening there's no bag, and each arrival sets the portions afresh, with no change listed.
-  Undo takes back a wrong tap. Edit, Left the line and calling out of turn wait for the opening.
+## Running a day
 
-## Sites and past days
+To see all of this in a minute, press **Try a practice day.** The `?` key opens the help, which
+lists the other keys. **Undo** takes back a wrong tap.
 
-- A day may have a site, which can be changed under **Stock** until the day closes. A new day has
-  none, and nor does a practice day.
-- A site has at most 40 characters, and case and outer spaces don't tell sites apart. Earlier sites
-  are offered, and one that's typed takes its latest spelling. Typing today's site again in another
-  case changes the spelling, and leaves the guess alone.
-- **Each real day that closes with a ticket issued is listed once under Past days, with the totals
-  that it closed with,** until it's reopened, deleted or undone. A practice day is never listed.
-- The list is newest first, by when each day opened. Each calendar month has totals of all but the
-  items left, and the download has both the days and the months.
-- An earlier day can be deleted, after a question, and Undo brings it back. Today can't be deleted
-  until a new day has been started.
-- **Nothing done during practice changes the real day, its next household or the past days.** They're
-  still listed then, but none can be deleted.
+1. **List what came on the truck.** Under **Stock,** tap each food, enter how many came, and check
+   its ingredients against the packet. Mark anything that won't keep **Give first.**
+2. **Say what you expect.** Name the site, which fills in the guess if the page has past days there.
+   Otherwise enter a rough guess yourself. Then press **Open the line** when serving starts.
+3. **Tap in each household as it arrives.** At the **Counter,** mark any dietary restrictions, and
+   then tap the household's size. It gets the next ticket number. You can do this before opening,
+   too.
+4. **Pack the bag that's shown, and tap Served.** If the household wants something else in place of
+   a food, tap **Decline** for a substitute, and **Offer again** if it changes its mind. If it just
+   wants fewer, tap minus to hand one back, and plus to put it in again. **Edit** corrects its size
+   or restrictions, and tapping another household in line calls that one to the table out of turn.
+5. **Keep an eye on Will it last?** It warns when a group is running short. Turn on **Nobody else is
+   coming** when you know that the line is complete, so that no food is saved for latecomers.
+6. **Close the day under Totals,** which you can print or download. The day is then listed under
+   **Past days,** and **Start a new day** carries over the food that's left.
 
-## Planning from a site's past days
+## An example
 
-- **A site is planned from its latest three past days,** or as many as it has. No other site's day
-  affects its plan, and no practice day does.
-- Choosing it sets Households expected to their mean number of tickets, rounded up, and Minutes open
-  to the latest one's. Both can still be changed. A site with no past day leaves them as they were.
-- The *later share* is the fraction of all those days' households that arrived after the present
-  minute, with each day's times scaled, unrounded, to today's Minutes open. Before opening, it's
-  minute 0. **Likely to come** is the largest of these, rounded up:
-  - later share × (tickets so far + later share × Households expected)
-  - (Households expected − tickets so far) × the fraction of Minutes open that's left
-  - 1
-- It's 0 from closing time, or with **Nobody else is coming.**
-- Changing the site, or deleting one of its days, reconsiders the portions as a new guess does. A
-  deletion leaves the guess alone, and if today is closed, the portions wait for **Reopen.**
-- **A day unlike the site's last three is planned poorly.**
+List 2 Bread, 2 Pasta, 2 Rice and 7 Apples, and open the line. Tap in a household of 4, one of 3
+with No gluten, and one of 2. Then turn on Nobody else is coming.
 
-## Sharing the food
+Their basic shares come to 5 grains and 4 fruit. Six grains are too few for a larger portion, but
+seven Apples are enough for everyone to have an extra one. Serve the three in order, like this.
 
-- **A waiting household that can take nothing that's left in a group doesn't hold up that group's
-  extras.** If it can take even one item, extras wait until its whole basic share is set aside.
-- **A portion isn't cut to save food that nobody behind can take.** In judging whether the basic
-  share or a smaller portion will last, each waiting household counts for no more items than are left
-  of the foods that it would take. Those are the ones that it can eat, hasn't declined and hasn't
-  handed all back. Households that can take only some of what's left count, together, for no more than
-  is left of those foods. Extras and the warnings count each one's whole portion, if anything that's
-  left suits it and hasn't been declined.
-- **A shortage of the whole group still cuts the portion.** That includes one where every household in
-  line has a restriction, and between them they're short of every food.
-- **Nothing is set aside for households that haven't come.** The page warns when too little suits a
-  restriction, but anyone may be given that food. On practice days, about one in ten of the later
-  households with No gluten gets no grains, since the Rice has run out.
-- **With no past day to plan from, the forecast expects the pace so far to go on, so busloads and a
-  late rush are its limit.** On such days a group's portion changes about seven times. After a late
-  rush the end of the line takes about two thirds of the basic share, though the front had extras.
-- **With less than one item each, households take turns by ticket,** as in every second household,
-  so that some reaches the end of the line. A household can therefore go without a group while
-  there's still some on the table, and the bag says why. If several groups go by turns, each takes
-  up where the last left off, so that it isn't the same households that miss them all.
-- **No portion comes down because another group's changed or ran out.** A group's turns stay where
-  they are for as long as moving them would lower its portion. With nobody else coming and no
-  restrictions, just serving the line in order never lowers one.
-- **What changes as seldom as it can is the portion,** which is how many items of a group a household
-  of each size gets. The foods that make it up may vary from bag to bag, so that they run down
-  together and the end of the line has about the same choice as the front, unless some are marked
-  Give first.
+| Household | The bag that's shown | What you tap | What it takes home |
+|-|-|-|-|
+| #1, 4 people | 1 Bread, 1 Pasta, 3 Apples | Decline on Bread, then Served | 2 Pasta, 3 Apples |
+| #2, 3 people, No gluten | 2 Rice, 2 Apples | Minus on Apples, then Served | 2 Rice, 1 Apple |
+| #3, 2 people | 1 Bread, 2 Apples | Served | 1 Bread, 2 Apples |
 
-## Giving out first what won't keep
+The first household's substitute is Pasta, because the Rice is set aside for the second, which can
+eat no other grain. The Apple that's handed back gets no substitute, and stays in stock. The last
+household gets no more than its portion, which changes as seldom as it can, so a little is left
+over.
 
-- Under **Stock,** one tap marks a food **Give first** and another unmarks it, until the day closes.
-  Undo takes either back.
-- **Each group's part of a bag is filled from its marked foods, as far as it can be,** and only then
-  from the others. That goes for extras and substitutes too. The marked foods run down together, and
-  so do the others once they're reached.
-- **The end of the line may get none of a marked food.** What a waiting household needs is still set
-  aside, but nothing is kept for one that hasn't come, even if it can eat nothing else.
-- A mark applies at once, even to the bag at the table. A part that has had a minus keeps its foods,
-  substitutes and all, even if plus has put everything back. What's added to it later follows the marks.
-- An arrival still changes the bag only for the line's sake. If dividing a scarce food again frees a
-  marked item, a full bag isn't rearranged to take it, since those in line will have it all anyway.
-  That lasts until the group's marks change, or some of that food is spare.
-- **Marking or unmarking changes no portion, nobody's turn, no count in stock, and nothing in another
-  group.** It isn't a change to the stock, so the portions aren't reconsidered.
-- **A group with every food marked gives the same bags as one with none.**
-- A food starts unmarked, as does each in a day that an earlier version saved. It keeps its mark when
-  it's edited, recounted or carried into a new day.
+Totals then shows 9 people and 3 households served, with 11 items given out and 2 left.
 
-## While a bag is being packed
+| Food | Given out | Declined | Left |
+|-|-|-|-|
+| Bread | 1 | 1 | 1 |
+| Pasta | 2 | 0 | 0 |
+| Rice | 2 | 0 | 0 |
+| Apples | 6 | 1 | 1 |
 
-- **The portion holds still.** While a household is at the table, no arrival, minus, plus, Decline or
-  Offer again changes any portion, or whose turn it is. Nor does the clock. A tap on the bag changes
-  only that food's group.
-- Portions are reconsidered at an arrival to an empty line, **Served,** **Left the line,** **Edit,**
-  **Nobody else is coming,** and a change to the stock, the guess, the site or a basic share.
-  **Will it last?** compares needs with stock at every arrival.
-- **An arrival changes the bag only so that those in line have their share set aside.** It takes out
-  what they need, and any extras if someone is short, starting with extras that were handed back.
-  Other foods make that up if they can. Dividing a scarce food again can also free an item for a bag
-  that was short after a decline or a minus, and the bag then gets it.
-- **If an arrival changes the bag, it says "This bag has changed",** and gives each such food as "Rice
-  was 2, now 0". After several arrivals, "was" is the count before the first that changed that food.
-  Every tab shows this until the counts are back, the bag is tapped, or another household is at the
-  table. Edit and the steps under Stock aren't taps on the bag.
+## What's proved and what's only tested
 
-## Declining and handing back
+A rule is *proved* when Stet has checked that it holds for every possible stock, line and run of
+taps, whenever the code gives an answer. A rule is *only tested* when it has been tried on examples,
+many of them drawn at random and compared with a plain count.
 
-- What's declined is made up, item for item, from the group's other foods that the household can eat,
-  hasn't declined and hasn't handed any back of. That goes as far as the stock allows, after what's
-  set aside for others in line. If an item can't be made up, the bag says why.
-- **No substitute takes what would be set aside for another household had nothing been declined.**
-  That holds for one that arrives after the decline, and for one that's called up out of turn.
-- What's handed back with minus isn't made up, and the household is given no more of that food than
-  it kept. If it then declines that food, only what it kept is made up.
-- **Decline on a food that was all handed back gets a substitute,** since with none kept, the tap can
-  only be asking for one.
-- If another household is called up meanwhile, nothing is set aside for what was handed back. Extras
-  count as handed back first.
-- **Offer again** takes back a decline, and its substitutes, even one that was handed back. Plus puts
-  back what was handed back, and leaves a substitute in the bag, unless the line can spare only one of
-  the two.
-- **After a minus, Offer again puts the food back and takes out just its substitutes.** Those are the
-  items that went in at its Decline, or whatever has replaced them since. Serving another household,
-  a mark or a recount doesn't change which they are, or which rows the bag calls substitutes for it.
-  All else that was kept stays, and all else that was handed back stays handed back. With no minus,
-  the part is packed afresh.
-- A substitute stays if the food can't come back in its place. If only some can, it replaces those
-  that were handed back first. If a substitute has come off the portion, the food doesn't come back
-  for it. Where a row has both, a minus hands back the substitute first.
-- While a decline stands that an earlier version saved, Offer again in that part still goes by what's
-  marked and plentiful, so check the bag.
-- **After a minus, a household keeps what it kept,** as far as its portion, its restrictions, the stock
-  and what's set aside allow. A new food, a recount or a lifted restriction doesn't rearrange that part.
-- **If the portion comes down, what was handed back comes off it first.** That goes by the bag at its
-  last tap, so a portion that's changed and changed back gives the same bag again. An arrival that
-  would disturb the bag for nothing counts as a tap here.
-- A handed-back food that's then removed, or ruled out by a restriction, is made up.
-- **Declined,** under Totals, counts each item that was handed back. For a declined food, even a
-  substitute, it counts all that was on offer at the tap. It's counted at **Served,** and not for a
-  household that leaves, or for anything handed back that has since come off the portion.
+These are the main things that are proved.
 
-## Limits, and ways round them
+- A bag has whole items, and never more of a food than is left.
+- Nothing in a bag breaks a household's restriction, going by the ingredients that you marked.
+  Someone still has to read the packets.
+- A bag has extras only once the basic share is set aside for everyone waiting who could use it.
+- Declined food stays in stock, and the totals agree with what the households received.
 
-- **A line that's opened hours early** is past closing time when people come, so it gives the largest
-  extras with no warning. Sign households in early instead, and open when serving starts. If it's
-  already open, use Undo, or close the day and start a new one, which keeps the food.
-- **Naming the site late** replaces Households expected and Minutes open, which can put the day past
-  closing time. Name it first, or enter both again afterwards.
-- **Adding minutes at a site with a late rush** makes the page expect that rush again. Leave the
-  minutes alone, since you can still serve after closing time, or turn on Nobody else is coming.
-- **Raising Households expected late in the day** hardly moves the forecast. If a bus is coming, tap
-  its households in as soon as you know of them, or set smaller basic shares.
-- **Turns can leave a bag empty** while others get from every group, and they ignore restrictions. You
-  can add an item by hand and recount that food, though Totals won't count it as given out.
-- **Turns don't reach the end of the line** with less than one item for every four households. To save
-  some, list only part of that food, and recount it later.
-- **A food that's listed again has its usual ingredients,** and not those that you corrected before it
-  was removed, or ran out on an earlier day. Check the packet, and mark them again.
-- **A signed-in line whose truck never comes** stays in line, since a day with no food can't be opened
-  or closed. Undo the arrivals, or list one item, open, close and start a new day. Then remove that
-  item, and delete the day under Past days if it shouldn't count.
-- **Reloading with no signal** loses the page until the signal is back, though the day is still saved.
-  A page that's already open goes on working, so don't reload or close it.
+The proofs rest on three things that are only tested.
 
-## What's proved and what's tested
+- **The page itself** is only tested: what it draws, what each button sends, and what it saves and
+  downloads.
+- **That enough is set aside** is only tested, against a brute-force answer. The proofs show that no
+  bag takes what's set aside. They don't show that a bag with no extras leaves the Rice for a
+  household behind that can eat nothing else.
+- **How much food is needed** is only tested. That covers the forecast, the warnings, and the count
+  of what those in line could take.
 
-The rules below are proved of the code in site/src/rules, for every call that returns. Three things
-that they rest on are only tested.
+Each section of the rules says which of its own are proved.
 
-- **The page:** what it draws, what each button sends, and what it saves.
-- **That enough is set aside for the line.** The proofs show that no bag takes what's set aside, and
-  that extras wait for the line's whole basic share. They don't show that a bag with no extras leaves
-  the Rice for a household behind that can eat nothing else.
-- **How much food is needed:** the forecast, and the count of what those in line could take.
+## The rules
 
-### Proved of the bag
+### What goes in a bag
 
-- **Portions are whole items, and never exceed what remains** of any food.
-- **Extras come only after the line's basic share.** If a bag has more of a group than the basic
-  share, every other waiting household has its whole basic share of that group set aside, in foods
-  that it can eat and hasn't declined or handed back, with no item counted twice. The exceptions are
-  a household that can take nothing that's left, and any of its basic share that one has handed back.
-- **Served takes from the stock just the bag that's worked out for the screen,** and that bag allows
-  for everyone else in line.
-- **Declined food stays in stock.** A declined food is never in the bag, and only Served and the
-  steps under Stock change the stock.
-- **Nothing that the household at the table declines or hands back changes how much is set aside
-  for any other,** whenever that one came.
-- **Nothing in a bag breaks a restriction,** whether it's a substitute or not. That goes by the
-  ingredients marked for each food, so someone still has to read the packets. Which ingredients each
-  restriction rules out is only tested.
-- **A bag is as full as it can be.** Counting what was handed back, it has the whole portion, or as
-  many items as the household could get without someone else losing one that's set aside. Nobody has
-  more than a basic share set aside, and extras are withheld only while someone has less.
-- **A short bag gives a reason, and the reason is true.** With none shown, a bag has the group's
-  whole portion, less what was handed back.
+These are proved.
+
+- Portions are whole items, and never exceed what remains of any food.
+- Nothing in a bag breaks a restriction or has been declined, whether it's a substitute or not.
+- If a bag has extras of a group, every other waiting household has its whole basic share of that
+  group set aside. That's in foods that it can eat and hasn't declined or handed back, with no item
+  counted twice. The exceptions are a household that can take nothing that's left, and any of its
+  basic share that one has handed back.
+- Nobody has more than a basic share set aside, and extras are withheld only while someone has less.
+  So a household that can take nothing that's left in a group doesn't hold up its extras.
+- A bag is as full as it can be. Counting what was handed back, it has the whole portion, or as many
+  items as the household could get without someone else losing one that's set aside.
+- Served takes from the stock just the bag that's worked out for the screen, which allows for
+  everyone else in line. Only Served and the steps under Stock change the stock.
+- A part has the group's whole portion, less what was handed back, or else it gives a true reason.
 
   | The bag says | Only if |
   |-|-|
@@ -228,190 +134,339 @@ that they rest on are only tested.
   | No extras | It was offered its basic share, and another's isn't all set aside. |
   | What was handed back isn't made up | It has handed something back, and there's more it would take. |
 
-- **What was handed back never crowds out what was kept.** A bag counts an item as handed back only
-  if its portion also has room for as many as are on record as kept. That it then has those very foods,
-  and that what was handed back isn't made up, are only tested.
-- **Marked foods come first,** even as extras or substitutes. A bag has an unmarked food only once it
-  has all of that group's marked food that the household would take and the line can spare. It's only
-  tested for a household that was already in line when a mark changed, was at the table when another
-  arrived, or has had a minus in that group.
-- **Marking a food changes no portion, turn, count in stock or other food.** It's refused only for a
-  closed day or a food that isn't listed. Serving, editing and recounting keep the mark.
-- **A tap on a bag is recorded for that household alone, and for that group alone.** After a minus,
-  the household is given no more of that food than it kept, and the page remembers what that part of
-  the bag held. Decline and Offer again add or remove just that one decline.
-- **Offer again can't undo a minus.** Afterwards, a household may have no more of a food that it handed
-  back than it could before. Offer again changes no portion, and takes nothing that's set aside. That
-  it takes out just the substitutes, and makes up nothing else, is only tested.
-- **No tap on the bag changes a portion or whose turn it is,** and nor does an arrival while a
-  household is at the table.
-- **An arrival never changes the bag without saying so.** Each food whose count it changes is listed,
-  with the count before the first such change, unless it's back to that. The list is emptied when
-  another household comes to the table. Edit and the steps under Stock can change the bag with no
-  such notice, even from another tab.
+These are only tested.
 
-### Proved of the portions
+- Each restriction rules out just the ingredients that its name says.
+- The foods that make up a portion may vary from bag to bag, so that they run down together, and the
+  end of the line has about the same choice as the front. Give first is the exception.
+- As much is set aside for the line as could be, but nothing is for households that haven't come.
+  The page warns when too little suits a restriction, but anyone may be given that food. With nobody
+  else coming, that warning shows just if someone waiting would have to go short.
 
-These hold once the line has opened. The *margin* is a quarter of the households likely to come, plus
-three, or none if nobody is expected. A *busy day* brings the forecast plus the margin, and a *quiet
-day* the forecast less half of it.
+### When the portions change
 
-- **A portion isn't changed without cause,** unless its basic share is set. It's lowered only if it
-  wouldn't last a quiet day, and raised only to one that would last a busy day. After a change to the
-  stock, the guess or the site, it may also rise as far as the basic share if that would last the
-  forecast.
-- **When it's reconsidered, a portion is lowered only if it wouldn't last with the turns that it
-  already had,** and so not because another group has just moved them. Its turns take up where the last
-  group's left off, unless it wouldn't last a quiet day that way.
-- **The portions are reconsidered** when a household comes to an empty line, goes or is edited, and
-  when the stock, the guess or the site changes. Each then would last through the line and a quiet
-  day, unless it's already the lowest or the group is all gone. If a busy day could have one item
-  each, households don't take turns, and if it could have the basic share, the portion is no less.
+A portion changes as seldom as it can. The *margin* here is a quarter of the households likely to
+come, plus three, or none if nobody is expected. A *busy day* brings the forecast plus the margin,
+and a *quiet day* the forecast less half of it.
 
-### Proved of the line, the totals and the past days
+These are proved, once the line has opened.
 
-- **A household keeps its ticket, and only Edit changes its size or restrictions.** No two in line
-  have the same ticket.
-- **Nobody is served before opening.** A household that signs in early joins the same line, at minute
-  0, so the rule about extras covers it too.
-- **The books balance, and the totals agree with them.** For each group, the households received
-  just as many items as the stock gave out. The households waiting, served and gone add up to the
-  tickets issued. People served is the sum of those households' sizes. Each food has one row, and the
-  rows add up to the totals.
-- **Declined rises at Served by what the bag then counts as handed back.** For a declined food, it
-  rises by all that the bag was offering of it at the tap, counting any that had been handed back
-  and that the bag still counts.
-- **A new day has just the food that was left,** with its names, ingredients and marks, and the same
-  guess and basic shares, and no site. Every other count starts at zero.
-- **A day has a row for Past days just if it's closed and issued a ticket,** and the row has its site
-  and its totals. The list is newest first, and has no day twice. Adding or deleting one leaves the
-  others as they were. That the page adds each day when it should is only tested.
-- **Each listed day is in one month's row,** whose counts are the sums of that month's days.
-- **The days picked to plan a site are its own latest three,** or as many as it has. That holds after
-  choosing it, opening or reopening the line, and deleting one of its days before today has closed.
-  Deleting any other day leaves today as it was. Which names are the same site is only tested, and so
-  is that the forecast uses the days that were picked.
-- **The guess that's worked out for a site** is those days' mean number of tickets, rounded up and at
-  most 9,999, and the latest one's minutes. The forecast that's worked out from them is 0 just from
-  closing time, or with Nobody else is coming.
-
-### Checked or tested
-
-A saved day is checked each time that it's read. It's refused if its books don't balance, or if two
-households in line have one ticket, or two foods one id. The past days are refused if they're out of
-order, or one is there twice.
+- The portions are reconsidered at an arrival to an empty line, at Served, Left the line and Edit,
+  and when the stock, the guess, the site or Nobody else is coming changes. Setting a basic share
+  chooses just that group's portion afresh. Either way, a portion then would last through the line
+  and a quiet day, unless it's already the lowest or the group is all gone.
+- While a household is at the table, no arrival, minus, plus, Decline or Offer again changes any
+  portion, or whose turn it is.
+- Unless its basic share is set, a portion is lowered only if it wouldn't last a quiet day, and
+  raised only to one that would last a busy day. After a change to the stock, the guess or the site,
+  it may also rise as far as the basic share if that would last the forecast.
+- Once the portions have been reconsidered, households don't take turns if a busy day could have one
+  item each. If it could have the basic share, the portion is no less.
+- When they're reconsidered and several groups go by turns, each takes up where the last left off,
+  unless it wouldn't last a quiet day that way. A portion is then lowered only if it wouldn't last
+  with the turns that it already had, so none comes down because another group's changed or ran out.
 
 These are only tested.
 
-- That as much is set aside for the line as could be, which is compared with a brute-force answer on
-  generated lines.
-- That a declined item is made up item for item, that one that was handed back isn't, and that a bag
-  keeps its other foods after a minus. Drawn runs of minus, plus, Decline and Offer again are held
-  to a plain count, while households arrive or are edited, and the stock, foods and portions change.
-- That after a minus, Offer again takes out just the food's substitutes. On drawn runs with every kind
-  of step between the taps, it's held to the items that were seen to go in at the Decline.
-- That a household that declines nothing has no less because of the declines of others in line.
-- That a tap or a mark changes nothing that the bag shows of another group.
-- That a mark changes neither the size of the bag nor how much is set aside for anyone, that a part
-  keeps its foods through a mark after a minus, and that marked foods come first in one that an arrival
-  would have rearranged. These are held to a plain count on drawn runs.
-- That marked foods run down together, and that marking every food gives the same bags as marking
-  none. Once, by hand, 40,000 drawn runs of each gave the same bags as the version before marks.
-- That an arrival takes no more out of the bag than the line needs.
-- That "This bag has changed" stays until the counts are back or the bag is tapped, and then goes.
-- That just serving a line never lowers a portion, on drawn lines with nobody else coming.
-- That when several groups go by turns, the households miss them about evenly. On drawn lines, under 3
-  in 100 are more than one group from their line's mean.
-- That the page draws the bag and the totals that were worked out, that each button sends what it
-  should, and what's in the download.
-- That the households in line are counted for no more than they could take, alone or together, which
-  is compared with a plain count over every set of foods on drawn lines.
-- That each arrival before opening sets the portions afresh.
-- That each household gets just its own restrictions, over drawn runs of marks, arrivals and Undos, and
-  that none is carried into or out of practice, or into a new day.
-- That each closed day stays listed, once and with the totals that it closed with. Drawn runs of
-  opening, closing, Reopen, new days, deleting, Undo and reloading are held to a plain diary.
-- That a practice day has no site, is never listed, and affects no plan, and that the buttons on its
-  screens leave the real day and the past days as they were.
-- That choosing a site puts its guess in the fields, and that deleting one of its days reconsiders the
-  portions.
-- The planned forecast, which is compared with the rule above, in floating point, on drawn days.
-- That a tap doesn't write the past days, and saves no more with 300 of them than with 30. Timed by
-  hand in Chromium, taps took as long with 300 or 5,000 as with none.
-- The forecast, the warnings, the chart and the list of portion changes, which are compared with
-  answers worked out by hand. On drawn lines, a warning about restrictions shows just if someone
-  waiting would have to go short.
-- How well it all works, on made-up days with the practice truck, no site and a guess of 60.
-  These are averages over 40 days for the first row, and 10 for each other. The tests fail if they get much
-  worse. It hasn't been used at a real pantry.
-
-  | The day | The last quarter's take, of its basic share | Changes to a group's portion |
-  |-|-|-|
-  | About 75 at a steady pace | at least 90%, and never under 60% | 2 or 3 |
-  | 75, all there at opening | 116%, though the first quarter gets 83% | 2 or 3 |
-  | 75, tapering off | 93% | 4 |
-  | 75, in three busloads | 125%, though the first quarter gets 81% | 7 |
-  | 75, most in the last half hour | 67%, and at worst 52% | 7 |
-  | 60, with the large households last | 101% | 4 |
-  | 120 at a steady pace | 63%, and at worst 53% | 5 |
-  | 30 at a steady pace | 178% | 1 |
-
-- How well planning works, on the same days at a site with three like days behind it, whose opening
-  line is signed in early. Changes here are a day's, over all five groups, and the worst is the least
-  that any day's first or last quarter took. The figures with no site are in brackets.
-
-  | The day | First quarter | Last quarter | At worst | Changes | The owner's bound |
-  |-|-|-|-|-|-|
-  | 75, all there at opening | 94% (83%) | 109% (116%) | 86% (73%) | 3.5 (13.2) | 9 changes |
-  | 75, tapering off | 93% (108%) | 118% (93%) | 88% (82%) | 7.9 (18.9) | |
-  | 75, in three busloads | 95% (81%) | 116% (125%) | 89% (67%) | 14.0 (35.9) | 34 changes |
-  | 75, most in the last half hour | 93% (119%) | 137% (67%) | 88% (52%) | 9.9 (35.8) | 55% at worst |
-  | 60, with the large households last | 111% (114%) | 104% (101%) | 75% (77%) | 17.1 (18.9) | |
-  | 120 at a steady pace | 63% (97%) | 82% (63%) | 57% (53%) | 12.0 (25.0) | |
-  | 30 at a steady pace | 191% (115%) | 209% (178%) | 177% (115%) | 2.0 (6.1) | |
-
-  A plan goes by when households came, and not by their sizes. On one of the days with the large
-  households last, five came in the last five minutes, and two of them got nothing.
-
-- That each food's name, Given out, Declined and Left can be read in full under **Totals**, with no
-  sideways scrolling, at widths from 360 to 1920 pixels and with the print styles. So can **Past
-  days,** on the screen.
-- Saving, opening a day that an earlier version saved, Undo, double taps, and two tabs on one day.
-
-## Other things you might notice
-
-- With no site, or no past day there, the forecast starts from your guess. After the first 15 minutes
-  it blends in the real pace.
-- Any forecast is zero after closing time, so if you expect more households after that, add minutes
-  under **Stock**, unless the site has a late rush.
+- The clock changes no portion. Will it last? compares needs with stock at every arrival.
 - A rise waits until 12 households have been served at the old portion, with 12 still to serve,
-  unless it ends the turns or restores the basic share. A recount, a new food, a new guess or
-  **Nobody else is coming** can raise it at once. Extras stop three steps above the basic share.
-- With one household left and nobody else expected, a stretched portion goes back up to the basic
-  share, even if there's too little left for the bag to be any larger.
+  unless it ends the turns or restores the basic share. A recount, a new food, a new guess or Nobody
+  else is coming can raise it at once. Extras stop three steps above the basic share.
+- With nobody else coming and no restrictions, just serving the line in order never lowers a
+  portion. For the last household, a stretched portion goes back up to the basic share, even if
+  there's too little left for the bag to be any larger.
+- With less than one item each, households take turns by ticket, as in every second household, so
+  that some reaches the end of the line. A household can therefore go without a group while there's
+  still some on the table. Households miss such groups about evenly: on drawn lines, under 3 in 100
+  are more than one group from their line's mean.
+- A portion isn't cut to save food that nobody behind can take. In judging whether the basic share
+  or a smaller portion will last, each waiting household counts for no more items than are left of
+  the foods that it would take. Those are the ones that it can eat, hasn't declined and hasn't
+  handed all back. Households that can take only some of what's left count, together, for no more
+  than is left of those foods. Extras and the warnings count each one's whole portion, if anything
+  that's left suits it and hasn't been declined.
+- A shortage of the whole group still cuts the portion. That includes one where every household in
+  line has a restriction, and between them they're short of every food.
 - A change of portion is flagged and listed only once some of that group has been given out.
-- Tap a household in line to bring it to the table out of turn.
-- The days are saved in this browser only, and hold no household's name. Tabs share them, but devices
-  don't. A form saves only what was changed in it, so it doesn't erase another tab's change.
-- A past day of 100 households takes about 400 bytes, of the 5 MB or so that a browser allows.
-- Undo goes back 100 steps, and is cleared by a reload, by another tab's change and by ending
+
+### Declining and handing back
+
+These are proved.
+
+- Declined food stays in stock. After a minus, the household is given no more of that food than it
+  kept.
+- A tap on a bag is recorded for that household and that group alone. Decline and Offer again add or
+  remove just that one decline, and after a minus the page remembers what that part held.
+- Nothing that the household at the table declines or hands back changes how much is set aside for
+  any other, whenever that one came.
+- What was handed back never crowds out what was kept. A bag counts an item as handed back only if
+  its portion also has room for as many as are on record as kept.
+- Declined, under Totals, rises at Served by each item that the bag then counts as handed back. For
+  a declined food, even a substitute, it rises by all that was on offer at the tap, less any that
+  was handed back and has since come off the portion.
+
+These are only tested.
+
+- What's declined is made up, item for item, from the group's other foods that the household can
+  eat, hasn't declined and hasn't handed any back of. That goes as far as the stock allows, after
+  what's set aside for others.
+- No substitute takes what would be set aside for another household had nothing been declined, even
+  if that one is called up out of turn. So a household that declines nothing has no less because
+  others have.
+- What's handed back with minus isn't made up, unless that food is then removed, or ruled out by a
+  restriction. If the household then declines the food, only what it kept is made up. But if it kept
+  none, Decline gets a substitute, since the tap can only be asking for one.
+- Plus puts back what was handed back. It leaves a substitute in the bag, unless the line can spare
+  only one of the two.
+- After a minus, a household keeps what it kept, as far as its portion, its restrictions, the stock
+  and what's set aside allow. A new food, a recount or a lifted restriction doesn't rearrange that
+  part.
+- If the portion comes down, what was handed back comes off it first. That goes by the bag at its
+  last tap, so a portion that's changed and changed back gives the same bag again. An arrival that
+  would disturb the bag for nothing counts as a tap here.
+- If another household is called up meanwhile, nothing is set aside for what was handed back. Extras
+  count as handed back first.
+- A tap changes nothing that the bag shows of another group.
+- Nothing counts under Declined for a household that leaves.
+
+### Offer again
+
+It's proved that Offer again can't undo a minus: afterwards, a household may have no more of a food
+that it handed back than it could before. It also takes nothing that's set aside. The rest is only
+tested.
+
+- Offer again takes back a decline and its substitutes, even one that was handed back. With no
+  minus, the part is packed afresh.
+- After a minus, it puts the food back and takes out just its substitutes. Those are the items that
+  went in at its Decline, or whatever has replaced them since. Serving another household, a mark or
+  a recount doesn't change which they are, or which rows the bag calls substitutes for it. All else
+  that was kept stays, and all else that was handed back stays handed back.
+- A substitute stays if the food can't come back in its place. If only some can, it replaces those
+  that were handed back first. If a substitute has come off the portion, the food doesn't come back
+  for it. Where a row has both, a minus hands back the substitute first.
+- While a decline stands that an earlier version saved, Offer again in that part still goes by
+  what's marked and plentiful, so check the bag.
+
+### An arrival while a bag is being packed
+
+It's proved that an arrival never changes the bag without recording each food whose count it
+changed, with the count before the first such change, unless it's back to that. The record is
+emptied when another household comes to the table. The rest is only tested.
+
+- The bag then says "This bag has changed", and gives each such food as "Rice was 2, now 0". Every
+  tab shows this until the counts are back, the bag is tapped, or another household is at the table.
+- Edit and the steps under Stock aren't taps on the bag. They can change it with no such notice,
+  even from another tab.
+- An arrival changes the bag only so that those in line have their share set aside. It takes out
+  what they need, and any extras if someone is short, starting with extras that were handed back.
+  Other foods make that up if they can.
+- Dividing a scarce food again can free an item for a bag that was short after a decline or a minus,
+  and the bag then gets it. A full bag isn't rearranged to take a marked item that's freed in this
+  way, since those in line will have it all anyway. That lasts until the group's marks change, or
+  some of that food is spare.
+
+### Giving out first what won't keep
+
+These are proved.
+
+- Marked foods come first, even as extras or substitutes. A bag has an unmarked food only once it
+  has all of that group's marked food that the household would take and the line can spare. This is
+  only tested for a household that was already in line when a mark changed, was at the table when
+  another arrived, or has had a minus in that group.
+- Any listed food can be marked or unmarked until the day closes. That changes no portion, turn,
+  count in stock or other food, so the portions aren't reconsidered.
+- A food keeps its mark when it's served, edited, recounted or carried into a new day.
+
+These are only tested.
+
+- One tap under Stock marks a food, another unmarks it, and Undo takes either back. A food starts
+  unmarked, as does each in a day that an earlier version saved.
+- A mark applies at once, even to the bag at the table. It changes neither the size of the bag, nor
+  how much is set aside for anyone, nor anything in another group.
+- A part that has had a minus keeps its foods through a mark, substitutes and all, even if plus has
+  put everything back. What's added to it later follows the marks.
+- The marked foods run down together, and so do the others once they're reached. A group with every
+  food marked gives the same bags as one with none.
+
+### The line and the totals
+
+These are proved.
+
+- A household keeps its ticket, and only Edit changes its size or restrictions. No two in line have
+  the same ticket.
+- Nobody is served before opening. A household that signs in early gets a ticket and joins the same
+  line, at minute 0, so its basic share is set aside before any extras. Edit, Left the line and
+  calling out of turn wait for the opening.
+- For each group, the households received just as many items as the stock gave out. The households
+  waiting, served and gone add up to the tickets issued. People served is the sum of those
+  households' sizes. Each food has one row under Totals, and the rows add up to the totals.
+- A new day has just the food that was left, with its names and ingredients, and the same guess and
+  basic shares. It has no site, and every other count starts at zero, so the last day's rows for
+  each food, its chart and its portion changes are erased.
+
+These are only tested.
+
+- Households can sign in even before any food is listed. Until opening there's no bag, and each
+  arrival sets the portions afresh, with no change listed.
+- Each household gets just its own restrictions. An undone arrival's are marked again just when its
+  ticket is the next to be issued, and what's marked by hand stays through an Undo. Entering or
+  leaving practice, or starting a new day, clears and forgets both kinds, in every tab.
+- The chart and the list of portion changes match answers that were worked out by hand.
+- Each food's name, Given out, Declined and Left can be read in full under Totals, with no sideways
+  scrolling, at widths from 360 to 1920 pixels and in print. So can Past days, on the screen.
+
+### Sites and past days
+
+These are proved.
+
+- A day has a row for Past days just if it's closed and issued a ticket, and the row has its site
+  and its totals. The list is newest first, by when each day opened, and has no day twice. Adding or
+  deleting one leaves the others as they were.
+- Each listed day is in one calendar month's row, whose counts are the sums of that month's days.
+
+These are only tested.
+
+- Each real day that closes stays listed, with the totals that it closed with, until it's reopened,
+  deleted or undone. A month has totals of all but the items left, and the download has both the
+  days and the months.
+- An earlier day can be deleted, after a question, and Undo brings it back. Today can't be deleted
+  until a new day has been started.
+- A day may have a site, which can be changed under Stock until the day closes. A site has at most
+  40 characters, and case and outer spaces don't tell sites apart. Earlier sites are offered, and
+  one that's typed takes its latest spelling. Typing today's site again in another case changes the
+  spelling, and leaves the guess alone.
+- A practice day has no site, is never listed and affects no plan. Nothing done during practice
+  changes the real day, its next household or the past days. They're still listed then, but none can
+  be deleted.
+
+### The forecast
+
+These are proved.
+
+- The days that are picked to plan a site are its own latest three, or as many as it has. That holds
+  after choosing it, opening or reopening the line, and deleting one of its days before today has
+  closed. Deleting any other day leaves today as it was, and no deletion changes the guess.
+- The guess that's worked out for a site is those days' mean number of tickets, rounded up and at
+  most 9,999, and the latest one's minutes. A site with no past day leaves the guess as it was.
+- Any forecast is 0 from closing time, or with Nobody else is coming. One from a site's past days is
+  never 0 otherwise.
+
+These are only tested.
+
+- Choosing a site puts its guess in Households expected and Minutes open, and both can still be
+  changed.
+- Deleting one of the site's days reconsiders the portions, as a new guess does. If today is closed,
+  they wait for Reopen.
+- With no site, or no past day there, the forecast starts from your guess. After the first 15
+  minutes it blends in the real pace, and expects that to go on.
+- Otherwise it goes by the days that were picked. The *later share* is the fraction of all their
+  households that arrived after the present minute, with each day's times scaled, unrounded, to
+  today's Minutes open. Before opening, it's minute 0. Likely to come is the largest of these,
+  rounded up:
+  - later share × (tickets so far + later share × Households expected)
+  - (Households expected − tickets so far) × the fraction of Minutes open that's left
+  - 1
+
+### Saving and Undo
+
+None of this is proved. The tests cover saving, opening a day that an earlier version saved, Undo,
+double taps, and two tabs on one day.
+
+- The days are saved in this browser only, and hold no household's name. Tabs share them, but
+  devices don't. A form saves only what was changed in it, so it doesn't erase another tab's change.
+- A saved day is checked each time that it's read. It's refused if its books don't balance, or if
+  two households in line have one ticket, or two foods one id. The past days are refused if they're
+  out of order, or one is there twice.
+- A tap doesn't write the past days, and saves no more with 300 of them than with 30. A past day of
+  100 households takes about 400 bytes, of the 5 MB or so that a browser allows.
+- Undo goes back 100 steps. It's cleared by a reload, by another tab's change and by ending
   practice.
-- An undone arrival's restrictions are marked again just when its ticket is the next to be issued.
-  What's marked by hand stays through an Undo. Entering or leaving practice, or starting a new day,
-  clears and forgets both kinds, in every tab.
-- A new day erases the last one's rows for each food, its chart and its portion changes. It keeps the
-  guess, the basic shares and the food that was left.
+
+## Limits, and ways round them
+
+- **Busloads and a late rush upset the forecast,** if there's no past day to plan from. On such days
+  a group's portion changes about seven times. After a late rush the end of the line takes about two
+  thirds of the basic share, though the front had extras.
+- **A day unlike the site's last three is planned poorly.** A plan also goes by when households
+  came, and not by their sizes. On one made-up day with the large households last, five came in the
+  last five minutes, and two of them got nothing.
+- **A latecomer may find nothing that it can eat,** or none of a marked food, since nothing is kept
+  for a household that hasn't come. On practice days, about one in ten of the later households with
+  No gluten gets no grains, since the Rice has run out.
+- **A line that's opened hours early** is past closing time when people come, so it gives the
+  largest extras with no warning. Sign households in early instead, and open when serving starts. If
+  it's already open, use Undo, or close the day and start a new one, which keeps the food.
+- **Naming the site late** replaces Households expected and Minutes open, which can put the day past
+  closing time. Name it first, or enter both again afterwards.
+- **Nobody is expected after closing time,** so add minutes under Stock if more will come. But at a
+  site with a late rush, that makes the page expect the rush again. Leave the minutes alone there,
+  since you can still serve after closing time, or turn on Nobody else is coming.
+- **Raising Households expected late in the day** hardly moves the forecast. If a bus is coming, tap
+  its households in as soon as you know of them, or set smaller basic shares.
+- **Turns can leave a bag empty** while others get from every group, and they ignore restrictions.
+  You can add an item by hand and recount that food, though Totals won't count it as given out.
+- **Turns don't reach the end of the line** with less than one item for every four households. To
+  save some, list only some of that food, and recount it later.
+- **A food that's listed again has its usual ingredients,** and not those that you corrected before
+  it was removed, or ran out on an earlier day. Check the packet, and mark them again.
+- **A signed-in line whose truck never comes** stays in line, since a day with no food can't be
+  opened or closed. Undo the arrivals, or list one item, open, close and start a new day. Then
+  remove that item, and delete the day under Past days if it shouldn't count.
+- **Reloading with no signal** loses the page until the signal is back, though the day is still
+  saved. A page that's already open goes on working, so don't reload or close it.
+
+## How well it shares the food
+
+The tests run made-up days with the practice truck and a guess of 60, and fail if the results get
+much worse than these. Over 40 days on which about 75 households come at a steady pace, with no
+site, the last quarter of the line takes at least 90% of its basic share on average, and never under
+60%. A group's portion changes two or three times.
+
+Each row below is the average of 10 days at a site with three like days behind it, whose opening
+line is signed in early. The figures with no site are in brackets. The percentages are of the basic
+share, and the worst is the least that any day's first or last quarter took. The changes of portion
+are a day's, over all five groups.
+
+| The day | First quarter | Last quarter | At worst | Changes |
+|-|-|-|-|-|
+| 75, all there at opening | 94% (83%) | 109% (116%) | 86% (73%) | 3.5 (13.2) |
+| 75, tapering off | 93% (108%) | 118% (93%) | 88% (82%) | 7.9 (18.9) |
+| 75, in three busloads | 95% (81%) | 116% (125%) | 89% (67%) | 14.0 (35.9) |
+| 75, most in the last half hour | 93% (119%) | 137% (67%) | 88% (52%) | 9.9 (35.8) |
+| 60, with the large households last | 111% (114%) | 104% (101%) | 75% (77%) | 17.1 (18.9) |
+| 120 at a steady pace | 63% (97%) | 82% (63%) | 57% (53%) | 12.0 (25.0) |
+| 30 at a steady pace | 191% (115%) | 209% (178%) | 177% (115%) | 2.0 (6.1) |
 
 ## The code
 
-site/src/rules has the rules, with no vars or views. Start at shelf.stet, which makes a bag,
-reserve.stet, which sets food aside, and steady.stet, which chooses the portions. choosy.stet counts
-what households with restrictions could take, places.stet follows which items are substitutes, and
-packed.stet compares a bag with the one before an arrival. The lemmas about setting aside are in
-proofs/reserve.stet there. past.stet keeps the closed days, site.stet forecasts from them, and
-months.stet adds them up. pantry.stet and steps.stet hold the state, and site/src/views draws it.
+    stet run --watch    # serves the page, and needs Node 22.15 or later
+    stet test           # runs the tests
+    stet prove          # proves the claims
+    stet release        # writes the site to site/dist
 
-The page uses Stet's look, icons, dialogs, toasts, tabs, tooltips, shortcuts, combobox, undo and data
-table. It leaves out two parts that might have fit. Restrictions and ingredients are toggle buttons
-and not combobox's MultiSelect, since there are only eight of each, and one tap beats typing at a busy
-table. The line isn't extra/sortable, since it should stay in ticket order but for the one called up.
+site/src/rules has the rules and their claims, with no vars or views. A portion is a `Rate` there.
+Start at shelf.stet, which makes one part of a bag, and then find the rest by subject.
+
+| Subject | Files |
+|-|-|
+| A day, and each step that changes it | day.stet, and its five files in day/ |
+| Setting food aside | reserve.stet, with its lemmas in proofs/reserve.stet |
+| The bag as it's shown, and its notice of changes | plan.stet, bag.stet, packed.stet |
+| What's on record of a bag, and how that's saved | bag_record.stet, saved_household.stet |
+| Holding a part still after a minus or an arrival | noting.stet, keeping.stet |
+| Which items are substitutes, and Offer again | pockets.stet, offer_again.stet |
+| Choosing the portions | rate.stet, steady.stet, forecast.stet, choosy.stet |
+| The warnings and the totals | supply.stet, totals.stet |
+| Past days, and planning from them | past.stet, months.stet, site.stet |
+
+In site/src, pantry.stet holds the saved state, next_arrival.stet the restrictions that are marked
+for the next household, and steps.stet what a volunteer can do. site/src/views draws the page.
+
+The tests are beside the code, by subject. The drawn tests of a bag take their steps from
+bag_steps.tests and their plain counts from bag_model.tests. example.tests runs the example above.
+
+The page uses Stet's look, icons, dialogs, toasts, tabs, tooltips, shortcuts, combobox, undo and
+data table. It leaves out two of Stet's parts that might have fit. Restrictions and ingredients are
+toggle buttons and not combobox's MultiSelect, since there are only eight of each, and one tap beats
+typing at a busy table. The line isn't extra/sortable, since it should stay in ticket order but for
+the one called up.
